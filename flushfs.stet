@@ -1,0 +1,3 @@
+// A write-back file system whose unsaved changes always fit in its backup capacitor.
+
+pub module
