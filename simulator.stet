@@ -1,0 +1,114 @@
+// A device in memory, with a backup capacitor and a mains supply that can be cut at any moment.
+
+pub module
+
+import ./device { Device, Fault, Geometry }
+import ./energy { Costs, Microjoules }
+
+// What a block holds until it's first written, as in erased flash.
+const erased: u8 = 0xff
+
+// - `clean_cut`: the mains fail just before an operation.
+// - `tearing_cut`: they fail during one, and a block that was being written is left as garbage.
+// - `io_error`: one operation fails in the same way, but the power stays on.
+pub type Mishap = clean_cut | tearing_cut | io_error
+
+type Supply = mains | nothing | capacitor
+type Scheduled { mishap: Mishap, operations_left: Size }
+
+pub type Simulator {
+  shape: Geometry,
+  costs: Costs,
+  blocks: Map<Int, List<u8>> = Map(),
+  supply: Supply = :mains,
+  scheduled: Scheduled? = none,
+  // The energy left in the capacitor.
+  pub readonly charge: Microjoules,
+  // These count the operations that succeeded.
+  pub readonly reads: Int = 0,
+  pub readonly writes: Int = 0,
+}
+
+pub fn Simulator.new(geometry: Geometry, costs: Costs, charge: Microjoules) -> Simulator {
+  Simulator { shape: geometry, costs, charge }
+}
+
+pub fn Simulator.cut_power(edit self) {
+  @supply = :nothing
+  @scheduled = none
+}
+
+// Brings the mains back, and leaves the capacitor with this charge.
+pub fn Simulator.restore_power(edit self, charge: Microjoules) {
+  @supply = :mains
+  @charge = charge
+}
+
+// Lets this many more reads and writes succeed, and has the mishap strike the next one. It replaces
+// any mishap that's still to come.
+pub fn Simulator.schedule(edit self, mishap: Mishap, operations: Size) {
+  @scheduled = Scheduled { mishap, operations_left: operations }
+}
+
+pub Simulator is Device {
+  fn geometry(self) -> Geometry { @shape }
+
+  fn read(edit self, block: Size, edit into: [u8]) fails Fault {
+    @check_request(block, into.size)
+    if @supply is :nothing { fail Fault.no_power }
+    if @count_down() is some(mishap) { fail @suffer(mishap) }
+
+    if @blocks.get(block) is some(bytes) { into.copy_from(bytes) } else { into.fill(erased) }
+    @reads += 1
+  }
+
+  fn write(edit self, block: Size, bytes: [u8]) fails Fault {
+    @check_request(block, bytes.size)
+    if @supply is :nothing { fail Fault.no_power }
+    if @count_down() is some(mishap) {
+      if mishap is not :clean_cut { @blocks[block] = bytes.map(byte => ~byte) }
+      fail @suffer(mishap)
+    }
+
+    if @supply is :capacitor { @spend(@costs.block_write) }
+    @blocks.get_or_insert_by(block, () => List.filled(bytes.size, erased)).copy_from(bytes)
+    @writes += 1
+  }
+
+  fn switch_to_capacitor(edit self) fails Fault {
+    @spend(@costs.startup)
+    @supply = :capacitor
+  }
+}
+
+fn Simulator.check_request(self, block: Size, size: Size) {
+  if block >= @shape.block_count { panic("a block number is past the end of the device") }
+  if size != @shape.block_size { panic("a read or a write isn't one block long") }
+}
+
+// Counts an operation, and returns the mishap that strikes it, if any.
+fn Simulator.count_down(edit self) -> Mishap? {
+  edit scheduled = try @scheduled
+  if scheduled.operations_left > 0 {
+    scheduled.operations_left -= 1
+    return none
+  }
+
+  @scheduled.take()?.mishap
+}
+
+fn Simulator.suffer(edit self, mishap: Mishap) -> Fault {
+  if mishap is :io_error { return :io_error }
+  @cut_power()
+  :no_power
+}
+
+fn Simulator.spend(edit self, energy: Microjoules) fails Fault {
+  if energy > @charge {
+    @charge = 0
+    @cut_power()
+    fail Fault.no_power
+  }
+
+  @charge -= energy
+}
