@@ -1,0 +1,130 @@
+// The blocks that are waiting to be written, and the price of writing them.
+//
+// Every change to a mounted volume is made to a block that's held here, so an emergency flush needs
+// nothing else. It reads nothing and allocates no block. Each is held once, under its number,
+// however many changes share it.
+
+import ../device { Device, Fault }
+import ../energy { Costs, Microjoules, exact_price }
+
+// These are in the order of an emergency flush. A directory entry only reaches the device after all
+// that it refers to, and bitmaps come last because a mount can rebuild them.
+pub type Kind = data | pointer | directory | bitmap
+
+type Page { kind: Kind, bytes: List<u8> }
+
+pub type Buffer {
+  block_size: Size,
+  pub readonly costs: Costs,
+  pub readonly reserve: Microjoules,
+  pages: Map<Size, Page> = Map(),
+  // The memory of pages that were saved, for the next ones to use.
+  spare: List<List<u8>> = [],
+}
+  claim exact_price(@costs, @pages.size) <= @reserve
+
+pub fn Buffer.new(block_size: Size, costs: Costs, reserve: Microjoules) -> Buffer {
+  Buffer { block_size, costs, reserve }
+}
+
+pub fn Buffer.size(self) -> Size { @pages.size }
+
+pub fn Buffer.count(self, kind: Kind) -> Int { @pages.count((_, page) => page.kind == kind) }
+
+pub fn Buffer.has(self, block: Size) -> Bool { @pages.has(block) }
+
+pub fn Buffer.price(self) -> Microjoules {
+  claim result == exact_price(@costs, @size()) and result <= @reserve
+
+  @costs.price(@pages.size)
+}
+
+// How many more blocks the reserve can pay for.
+pub fn Buffer.room(self) -> Int { @costs.blocks_within(@reserve) - @pages.size }
+
+pub fn Buffer.set_reserve(edit self, reserve: Microjoules) {
+  require @size() <= @costs.blocks_within(reserve)
+
+  @reserve = reserve
+}
+
+// The bytes of a block that's held, to read or to change.
+pub fn Buffer.bytes(self, block: Size) -> edit [u8] { @pages[block].bytes[..] }
+
+// Starts holding a block, as it is on the device.
+pub fn Buffer.load(edit self, block: Size, kind: Kind) fails Fault {
+  require not @has(block), @room() > 0
+  claim @size() == old @size() + if succeeds { 1 } else { 0 }
+
+  var bytes = @spare.pop() else { List.filled(@block_size, u8(0)) }
+  Device.read(block, edit bytes)
+  @pages[block] = Page { kind, bytes }
+}
+
+// Starts holding a block of zeros, for one whose contents on the device don't matter.
+pub fn Buffer.add_blank(edit self, block: Size, kind: Kind) {
+  require not @has(block), @room() > 0
+  claim @size() == old @size() + 1
+
+  var bytes = @spare.pop() else { List.filled(@block_size, u8(0)) }
+  bytes.fill(0)
+  @pages[block] = Page { kind, bytes }
+}
+
+// Stops holding a block without writing it.
+pub fn Buffer.discard(edit self, block: Size) {
+  require @has(block)
+
+  if @pages.swap_remove(block) is some(page) { @spare.push(page.bytes) }
+}
+
+// Writes a block and stops holding it. If the write fails, the block stays, and is still paid for,
+// so that the emergency flush mends what a cut has torn.
+pub fn Buffer.save(edit self, block: Size) fails Fault {
+  require @has(block)
+  claim if succeeds {
+    Device.write(block, (old @pages)[block].bytes) returned _ and not @has(block)
+  } else {
+    identical(self, old self)
+  }
+
+  Device.write(block, @pages[block].bytes)
+  @discard(block)
+}
+
+// Writes every block on the capacitor's energy. If that fails, the ones that are left stay held.
+pub fn Buffer.emergency_flush(edit self) fails Fault {
+  claim energy_drawn(old @costs) <= exact_price(old @costs, old @size())
+  claim Device.read never called
+
+  // Nothing that was held is left out, and nothing else on the device is touched.
+  claim if succeeds {
+    every block, page in old @pages { Device.write(block, page.bytes) returned _ }
+  }
+
+  claim before Device.write(block, bytes) {
+    (old @pages).has(block) and bytes == (old @pages)[block].bytes
+  }
+
+  if @pages.is_empty() { return }
+  blocks = @pages.keys().sorted_by(block => Int(@pages[block].kind))
+  Device.switch_to_capacitor()
+  for done, block in blocks {
+    invariant Device.write.calls.size == done and Device.switch_to_capacitor.calls.size == 1
+    invariant every i in 0..done {
+      Device.write(blocks[i], (old @pages)[blocks[i]].bytes) returned _
+    }
+
+    invariant every held, page in @pages {
+      (old @pages).has(held) and page.bytes == (old @pages)[held].bytes
+    }
+
+    @save(block)
+  }
+}
+
+// What the calls to the device so far cost on the capacitor, including any that failed.
+pub spec fn energy_drawn(costs: Costs) -> Int {
+  costs.startup * Device.switch_to_capacitor.calls.size
+    + costs.block_write * Device.write.calls.size
+}
