@@ -1,0 +1,145 @@
+// Where everything is on the device. All numbers are little-endian.
+//
+// - Block 0 is the superblock, which is only written by a format.
+// - The bitmap follows, with a bit for each block of the device. It's set if the block is free.
+// - Then comes the directory, with an entry of 128 bytes for each file that the volume can have.
+// - The rest are data and pointer blocks. A file's entry names its first pointer block, and each of
+//   those holds the number of the next one, and then the numbers of data blocks.
+//
+// A file's size says how many of its pointers are in use. Any others mean nothing.
+
+import crc
+import ../device { Geometry }
+import ./ranking { Slot }
+
+pub const max_name_size = 100
+
+const magic = "FLUSHFS1"
+const entry_size = 128
+const pointer_size = 4
+
+// Where each field is in a directory entry.
+const size_at = 0
+const generation_at = 8
+const first_pointer_at = 16
+const name_size_at = 20
+const name_at = entry_size - max_name_size
+
+type BlockSize = Int where 256 <= it <= 1 << 20
+
+// A position on the device: a block, and a byte in it.
+pub data Place { block: Size, at: Size }
+
+pub type Layout {
+  pub readonly block_size: BlockSize,
+  // This is the base 2 logarithm of the block size, since a shift is much faster than a division.
+  block_bits: Int,
+  pub readonly block_count: Size,
+  pub readonly max_files: Size,
+  pub readonly directory_start: Size,
+  pub readonly data_start: Size,
+}
+
+pub const bitmap_start = 1
+
+pub fn is_supported(geometry: Geometry) -> Bool {
+  BlockSize.of(geometry.block_size) is not none
+    and geometry.block_size.is_power_of_two()
+    and 1 <= geometry.block_count <= 0xffff_ffff
+}
+
+// Returns none if that many files would leave no room for one data block and its pointer block.
+pub fn Layout.of(geometry: Geometry, max_files: u32) -> Layout? {
+  require is_supported(geometry)
+
+  Geometry { block_size, block_count } = geometry
+  directory_start = bitmap_start + block_count.ceil_div(block_size * 8)
+  data_start = directory_start + (Int(max_files) * entry_size).ceil_div(block_size)
+  if data_start + 2 > block_count { return none }
+
+  block_bits = block_size.trailing_zeros()
+  Layout { block_size, block_bits, block_count, max_files, directory_start, data_start }
+}
+
+// Splits a position in a run of blocks, such as a file, into a block of that run and a byte in it.
+pub fn Layout.split(self, position: Size) -> Place {
+  Place { block: position >> @block_bits, at: position & (@block_size - 1) }
+}
+
+pub fn Layout.entry_place(self, slot: Slot) -> Place {
+  @split(@directory_start * @block_size + slot * entry_size)
+}
+
+// The byte of the bitmap that has a block's bit.
+pub fn Layout.bit_place(self, block: Size) -> Place {
+  @split(bitmap_start * @block_size + block / 8)
+}
+
+pub fn set_free(edit byte: u8, block: Size, is_free: Bool) {
+  bit = u8(1) << (block % 8)
+  byte = if is_free { byte | bit } else { byte & ~bit }
+}
+
+pub fn Layout.pointers_per_block(self) -> Int { @block_size / pointer_size - 1 }
+
+// Where a pointer block has the number of the next one, and of each data block.
+pub const next_pointer_at = 0
+
+pub fn data_pointer_at(index: Size) -> Int { (index + 1) * pointer_size }
+
+// How many data and pointer blocks a file of this size has.
+pub fn Layout.blocks_for(self, size: Size) -> Int {
+  data_blocks = size.ceil_div(@block_size)
+  data_blocks + data_blocks.ceil_div(@pointers_per_block())
+}
+
+pub fn Layout.superblock(self) -> List<u8> {
+  var bytes = copy magic.bytes
+  for field in [@block_size, @block_count, @max_files] { bytes.put_le32(u32(field)) }
+  bytes.put_le32(crc.crc32(0, bytes))
+  bytes.grow_to(@block_size, 0)
+  bytes
+}
+
+// Returns none unless this is the superblock of a volume that fits the device.
+pub fn Layout.from_superblock(bytes: [u8], device: Geometry) -> Layout? {
+  geometry = Geometry { ..device, block_count: try bytes.le32(magic.size + 4) }
+  if not is_supported(geometry) or geometry.block_count > device.block_count { return none }
+  layout = try Layout.of(geometry, try bytes.le32(magic.size + 8))
+  if layout.superblock() == bytes { layout } else { none }
+}
+
+// A slot is vacant if its name is empty. Its generation counts the files that were removed from it.
+pub data Entry { name: Text = "", generation: u64 = 0, size: Size = 0, first_pointer: u32 = 0 }
+
+// Returns none if the entry is damaged.
+pub fn Entry.load(block: [u8], at: Size) -> Entry? {
+  bytes = try block.slice(at, at + entry_size)
+  name = try bytes.slice(name_at, name_at + bytes[name_size_at])
+  Entry {
+    name: try name.utf8(),
+    generation: bytes.load_le64(generation_at),
+    size: try Size.of(try bytes.le_i64(size_at)),
+    first_pointer: bytes.load_le32(first_pointer_at),
+  }
+}
+
+pub fn Entry.store(self, edit block: [u8], at: Size) {
+  require @name.size <= max_name_size
+
+  block[at..at + entry_size].fill(0)
+  store_size(edit block, at, @size)
+  store_first_pointer(edit block, at, @first_pointer)
+  block.store_le64(at + generation_at, @generation)
+  block[at + name_size_at] = u8(@name.size)
+  block[at + name_at..at + name_at + @name.size].copy_from(@name)
+}
+
+// These change one field of the entry that starts at `at`.
+pub fn store_size(edit block: [u8], at: Size, size: Size) {
+  block.store_le64(at + size_at, u64(size))
+}
+
+pub fn store_first_pointer(edit block: [u8], at: Size, pointer_block: u32) {
+  block.store_le32(at + first_pointer_at, pointer_block)
+}
