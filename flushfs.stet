@@ -1,3 +1,152 @@
 // A write-back file system whose unsaved changes always fit in its backup capacitor.
+//
+// A change is acknowledged when its call returns. It may then be only in memory, but the reserve is
+// enough to save it, along with all the others. When the power fails, call `emergency_flush`.
 
 pub module
+
+import ./device { Device, Fault }
+import ./energy { Costs, Microjoules }
+import ./internals/buffer { Buffer, energy_drawn }
+import ./internals/layout { Entry }
+import ./internals/ledger { Ledger, Need }
+import ./internals/ranking { Slot }
+import ./internals/volume { Inode, Volume }
+
+pub type VolumeError = volume.VolumeError
+
+// The longest name, in bytes.
+pub const max_name_size = layout.max_name_size
+
+// The reserve has to pay for this many blocks, which is the most that one step of a write touches:
+// two data blocks, two pointer blocks, two of the bitmap and one of the directory.
+pub const min_reserve_blocks = 7
+
+// Why a call was refused. No file has changed.
+pub type Refusal = bad_name | too_many_files | reserve_too_low | shut_down
+
+Refusal is Shown {
+  fn text(self) -> Text {
+    match self {
+      :bad_name => "a name has to have from 1 to {max_name_size} bytes"
+      :too_many_files => "the volume has as many files as it was formatted for"
+      :reserve_too_low => "the reserve is too low to accept changes"
+      :shut_down => "there has been an emergency flush, so the volume has to be mounted again"
+    }
+  }
+}
+
+// Refers to a file of one volume. It needn't be closed, and still works after the next mount.
+pub type File { slot: Slot, generation: u64 }
+
+File is Equal
+
+// How many blocks of each kind an emergency flush would write.
+pub data Pending {
+  data_blocks: Int,
+  directory_blocks: Int,
+  pointer_blocks: Int,
+  bitmap_blocks: Int,
+}
+
+// It's unique because two copies would give out the same blocks and count on the same reserve.
+pub unique type FileSystem {
+  volume: Volume,
+  buffer: Buffer,
+  ledger: Ledger = Ledger.new(),
+  // The lowest is last, so that new files share directory blocks.
+  vacant: List<Slot>,
+  // Why changes are being refused, if they are.
+  halted: Refusal?,
+  // How many bitmap blocks the mount had to rewrite.
+  pub readonly repairs: Int,
+}
+
+// Erases the device, and makes an empty volume with room for this many files.
+pub fn format(max_files: u32) fails VolumeError | Fault uses Device { volume.format(max_files) }
+
+// Opens the volume on the device. `reserve` is the energy that the capacitor is sure to give.
+pub fn mount(costs: Costs, reserve: Microjoules) -> FileSystem fails VolumeError | Fault
+    uses Device {
+  loaded = Volume.load()
+  repairs = loaded.repair_bitmap()
+  var vacant = List<Slot>()
+  for slot, inode in reverse loaded.inodes {
+    if inode.name.is_empty() { vacant.push(slot) }
+  }
+
+  buffer = Buffer.new(loaded.layout.block_size, costs, reserve)
+  FileSystem { volume: loaded, buffer, vacant, halted: refusal_at(costs, reserve), repairs }
+}
+
+fn refusal_at(costs: Costs, reserve: Microjoules) -> Refusal? {
+  if costs.blocks_within(reserve) < min_reserve_blocks { :reserve_too_low } else { none }
+}
+
+pub fn FileSystem.costs(self) -> Costs { @buffer.costs }
+
+pub fn FileSystem.reserve(self) -> Microjoules { @buffer.reserve }
+
+// The running price, which is the energy that an emergency flush would take now.
+pub fn FileSystem.price(self) -> Microjoules {
+  claim result <= @reserve()
+
+  @buffer.price()
+}
+
+// What the price is for. Unlike `price`, this looks at every unsaved block.
+pub fn FileSystem.pending(self) -> Pending {
+  Pending {
+    data_blocks: @buffer.count(:data),
+    directory_blocks: @buffer.count(:directory),
+    pointer_blocks: @buffer.count(:pointer),
+    bitmap_blocks: @buffer.count(:bitmap),
+  }
+}
+
+// Every file's name, sorted by its bytes.
+pub fn FileSystem.names(self) -> List<Text> { @volume.slots.keys().sorted() }
+
+pub fn FileSystem.find(self, name: Str) -> File? {
+  slot = try @volume.slots.get(name)
+  File { slot, generation: @volume.inodes[slot].generation }
+}
+
+// Returns the file with this name, after making an empty one if there's none.
+pub fn FileSystem.open(edit self, name: Str) -> File fails Refusal | Fault uses Device {
+  if @find(name) is some(file) { return file }
+  if not 1 <= name.size <= max_name_size { fail Refusal.bad_name }
+  if @halted is some(refusal) { fail refusal }
+  slot = @vacant.last() else fail Refusal.too_many_files
+
+  generation = @volume.inodes[slot].generation
+  @reset_slot(slot, name, generation)
+  @vacant.pop()
+  @volume.slots[name] = slot
+  File { slot, generation }
+}
+
+// Makes a slot an empty file, or vacant if the name is empty.
+fn FileSystem.reset_slot(edit self, slot: Slot, name: Str, generation: u64) fails Fault {
+  place = @volume.layout.entry_place(slot)
+  @ledger.admit(edit @buffer, slot, [Need { block: place.block, kind: :directory }])
+  Entry { name, generation }.store(edit @buffer.bytes(place.block), place.at)
+  @volume.inodes[slot] = Inode { name, generation }
+}
+
+// Saves everything on the mains, which brings the price to 0.
+pub fn FileSystem.sync(edit self) fails Refusal | Fault uses Device {
+  if @halted is some(:shut_down) { fail Refusal.shut_down }
+  @ledger.save_down_to(edit @buffer, 0)
+}
+
+// Saves everything on the capacitor. Call it as soon as the power fails, whatever the last call
+// returned. The capacitor is then spent, so changes are refused until the volume is mounted again.
+// If the device fails, calling this again carries on from the block that failed.
+pub fn FileSystem.emergency_flush(edit self) fails Fault uses Device {
+  claim energy_drawn((old self).costs()) <= (old self).price()
+  claim Device.read never called
+
+  @halted = :shut_down
+  @buffer.emergency_flush()
+}

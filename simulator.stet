@@ -16,7 +16,8 @@ pub type Mishap = clean_cut | tearing_cut | io_error
 type Supply = mains | nothing | capacitor
 type Scheduled { mishap: Mishap, operations_left: Size }
 
-pub type Simulator {
+// It's shared so that a test's helpers can change it, as in `Device.cut_power()`.
+pub shared type Simulator {
   shape: Geometry,
   costs: Costs,
   blocks: Map<Int, List<u8>> = Map(),
