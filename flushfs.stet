@@ -5,12 +5,15 @@
 
 pub module
 
+part contents
+
 import ./device { Device, Fault }
 import ./energy { Costs, Microjoules }
-import ./internals/buffer { Buffer, energy_drawn }
-import ./internals/layout { Entry }
+import ./internals/buffer { Buffer, Kind, energy_drawn }
+import ./internals/layout { Entry, Layout }
 import ./internals/ledger { Ledger, Need }
 import ./internals/ranking { Slot }
+import ./internals/space { Space }
 import ./internals/volume { Inode, Volume }
 
 pub type VolumeError = volume.VolumeError
@@ -23,12 +26,22 @@ pub const max_name_size = layout.max_name_size
 pub const min_reserve_blocks = 7
 
 // Why a call was refused. No file has changed.
-pub type Refusal = bad_name | too_many_files | reserve_too_low | shut_down
+pub type Refusal =
+  | bad_name
+  | no_such_file
+  | past_end
+  | too_many_files
+  | no_space
+  | reserve_too_low
+  | shut_down
 
 Refusal is Shown {
   fn text(self) -> Text {
     match self {
       :bad_name => "a name has to have from 1 to {max_name_size} bytes"
+      :no_such_file => "the file isn't on this volume"
+      :past_end => "a write can't start past the end of its file"
+      :no_space => "the volume doesn't have room for the whole write"
       :too_many_files => "the volume has as many files as it was formatted for"
       :reserve_too_low => "the reserve is too low to accept changes"
       :shut_down => "there has been an emergency flush, so the volume has to be mounted again"
@@ -51,7 +64,10 @@ pub data Pending {
 
 // It's unique because two copies would give out the same blocks and count on the same reserve.
 pub unique type FileSystem {
-  volume: Volume,
+  layout: Layout,
+  inodes: List<Inode>,
+  slots: Map<Text, Slot>,
+  space: Space,
   buffer: Buffer,
   ledger: Ledger = Ledger.new(),
   // The lowest is last, so that new files share directory blocks.
@@ -70,13 +86,22 @@ pub fn mount(costs: Costs, reserve: Microjoules) -> FileSystem fails VolumeError
     uses Device {
   loaded = Volume.load()
   repairs = loaded.repair_bitmap()
+  Volume { layout: shape, inodes, slots, free } = take loaded
   var vacant = List<Slot>()
-  for slot, inode in reverse loaded.inodes {
+  for slot, inode in reverse inodes {
     if inode.name.is_empty() { vacant.push(slot) }
   }
 
-  buffer = Buffer.new(loaded.layout.block_size, costs, reserve)
-  FileSystem { volume: loaded, buffer, vacant, halted: refusal_at(costs, reserve), repairs }
+  FileSystem {
+    layout: shape,
+    inodes,
+    slots,
+    space: Space.new(free),
+    buffer: Buffer.new(shape.block_size, costs, reserve),
+    vacant,
+    halted: refusal_at(costs, reserve),
+    repairs,
+  }
 }
 
 fn refusal_at(costs: Costs, reserve: Microjoules) -> Refusal? {
@@ -104,12 +129,21 @@ pub fn FileSystem.pending(self) -> Pending {
   }
 }
 
+// How many blocks are free for data and pointers.
+pub fn FileSystem.free_blocks(self) -> Int { @space.free_count }
+
 // Every file's name, sorted by its bytes.
-pub fn FileSystem.names(self) -> List<Text> { @volume.slots.keys().sorted() }
+pub fn FileSystem.names(self) -> List<Text> { @slots.keys().sorted() }
 
 pub fn FileSystem.find(self, name: Str) -> File? {
-  slot = try @volume.slots.get(name)
-  File { slot, generation: @volume.inodes[slot].generation }
+  slot = try @slots.get(name)
+  File { slot, generation: @inodes[slot].generation }
+}
+
+fn FileSystem.inode(self, file: File) -> read Inode fails Refusal {
+  inode = @inodes.get(file.slot) else fail Refusal.no_such_file
+  if inode.generation != file.generation or inode.name.is_empty() { fail Refusal.no_such_file }
+  inode
 }
 
 // Returns the file with this name, after making an empty one if there's none.
@@ -119,19 +153,19 @@ pub fn FileSystem.open(edit self, name: Str) -> File fails Refusal | Fault uses 
   if @halted is some(refusal) { fail refusal }
   slot = @vacant.last() else fail Refusal.too_many_files
 
-  generation = @volume.inodes[slot].generation
+  generation = @inodes[slot].generation
   @reset_slot(slot, name, generation)
   @vacant.pop()
-  @volume.slots[name] = slot
+  @slots[name] = slot
   File { slot, generation }
 }
 
 // Makes a slot an empty file, or vacant if the name is empty.
 fn FileSystem.reset_slot(edit self, slot: Slot, name: Str, generation: u64) fails Fault {
-  place = @volume.layout.entry_place(slot)
+  place = @layout.entry_place(slot)
   @ledger.admit(edit @buffer, slot, [Need { block: place.block, kind: :directory }])
   Entry { name, generation }.store(edit @buffer.bytes(place.block), place.at)
-  @volume.inodes[slot] = Inode { name, generation }
+  @inodes[slot] = Inode { name, generation }
 }
 
 // Saves everything on the mains, which brings the price to 0.

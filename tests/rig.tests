@@ -1,5 +1,6 @@
 // What the tests of the whole package share.
 
+import random
 import ../device { Device, Geometry }
 import ../energy { Costs }
 import ../flushfs { FileSystem }
@@ -34,4 +35,10 @@ pub fn quake(edit files: FileSystem) {
   left = Device.charge - files.price()
   files.emergency_flush()
   expect Device.charge == left and files.price() == 0
+}
+
+// Bytes that differ from one block to the next, and from one seed to another.
+pub fn noise(size: Size, seed: Int = 0) -> List<u8> {
+  var rng = random.new(seed)
+  rng.bytes(size)
 }
