@@ -56,7 +56,8 @@ pub fn FileSystem.write(edit self, file: File, at: Size, bytes: [u8]) fails Refu
   if @halted is some(refusal) { fail refusal }
   if at > size { fail Refusal.past_end }
   new_blocks = @layout.blocks_for(at + bytes.size) - @layout.blocks_for(size)
-  if new_blocks > @space.free_count { fail Refusal.no_space }
+  if new_blocks > @free_blocks() { fail Refusal.no_space }
+  if new_blocks > @space.free_count { @sync() }
 
   step = @layout.block_size
   for done in 0..bytes.size by step {
@@ -111,7 +112,11 @@ fn FileSystem.plan_growth(self, inode: Inode, edit needs: List<Need>) {
 
 fn FileSystem.plan_new_block(self, block: u32, kind: Kind, edit needs: List<Need>) {
   needs.push(Need { block, kind, is_blank: true })
-  needs.push_unique(Need { block: @layout.bit_place(block).block, kind: :bitmap })
+  needs.push_unique(@bitmap_need(block))
+}
+
+fn FileSystem.bitmap_need(self, block: u32) -> Need {
+  Need { block: @layout.bit_place(block).block, kind: :bitmap }
 }
 
 // Where a file's next data block goes in its pointer block. At 0, it needs a new one.

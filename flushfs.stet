@@ -70,8 +70,12 @@ pub unique type FileSystem {
   space: Space,
   buffer: Buffer,
   ledger: Ledger = Ledger.new(),
-  // The lowest is last, so that new files share directory blocks.
+  // A mount puts the lowest last, so that new files share directory blocks.
   vacant: List<Slot>,
+  // The files removed since the last sync. The device may still have their entries, so their names,
+  // slots and blocks aren't used again until the next one. Otherwise a crash with no emergency
+  // flush could leave one file's bytes in another.
+  removed: Map<Text, Slot> = Map(),
   // Why changes are being refused, if they are.
   halted: Refusal?,
   // How many bitmap blocks the mount had to rewrite.
@@ -130,7 +134,7 @@ pub fn FileSystem.pending(self) -> Pending {
 }
 
 // How many blocks are free for data and pointers.
-pub fn FileSystem.free_blocks(self) -> Int { @space.free_count }
+pub fn FileSystem.free_blocks(self) -> Int { @space.free_count + @space.retired.size }
 
 // Every file's name, sorted by its bytes.
 pub fn FileSystem.names(self) -> List<Text> { @slots.keys().sorted() }
@@ -151,27 +155,54 @@ pub fn FileSystem.open(edit self, name: Str) -> File fails Refusal | Fault uses 
   if @find(name) is some(file) { return file }
   if not 1 <= name.size <= max_name_size { fail Refusal.bad_name }
   if @halted is some(refusal) { fail refusal }
+  if @removed.has(name) or (@vacant.is_empty() and not @removed.is_empty()) { @sync() }
   slot = @vacant.last() else fail Refusal.too_many_files
 
   generation = @inodes[slot].generation
-  @reset_slot(slot, name, generation)
+  _ = @reset_slot(slot, name, generation)
   @vacant.pop()
   @slots[name] = slot
   File { slot, generation }
 }
 
-// Makes a slot an empty file, or vacant if the name is empty.
-fn FileSystem.reset_slot(edit self, slot: Slot, name: Str, generation: u64) fails Fault {
+// Removes a file, and drops its unsaved bytes. If the device fails, the file is either gone or
+// whole.
+pub fn FileSystem.remove(edit self, file: File) fails Refusal | Fault uses Device {
+  _ = @inode(file)
+  if @halted is some(refusal) { fail refusal }
+
+  // A generation is only ever compared, so it may wrap.
+  gone = @reset_slot(file.slot, "", file.generation +% 1)
+  @ledger.discard_own(edit @buffer, file.slot)
+  @slots.swap_remove(gone.name)
+  @removed[gone.name] = file.slot
+  blocks = (gone.data_blocks + gone.pointer_blocks).sorted()
+  @space.retire(blocks)
+
+  // A large file may have more bitmap blocks than the reserve covers, so they're paid for one at a
+  // time. If that's cut short, the next mount clears the bits that are left.
+  for run in blocks.chunks_by(block => @layout.bit_place(block).block) {
+    @ledger.admit(edit @buffer, file.slot, [@bitmap_need(run[0])])
+    for block in run { @mark(block, is_free: true) }
+  }
+}
+
+// Makes a slot an empty file, or vacant if the name is empty, and returns what it held.
+fn FileSystem.reset_slot(edit self, slot: Slot, name: Str, generation: u64) -> Inode fails Fault {
   place = @layout.entry_place(slot)
   @ledger.admit(edit @buffer, slot, [Need { block: place.block, kind: :directory }])
   Entry { name, generation }.store(edit @buffer.bytes(place.block), place.at)
-  @inodes[slot] = Inode { name, generation }
+  replace(edit @inodes[slot], Inode { name, generation })
 }
 
 // Saves everything on the mains, which brings the price to 0.
 pub fn FileSystem.sync(edit self) fails Refusal | Fault uses Device {
   if @halted is some(:shut_down) { fail Refusal.shut_down }
   @ledger.save_down_to(edit @buffer, 0)
+
+  @space.reclaim()
+  for _, slot in @removed { @vacant.push(slot) }
+  @removed.clear()
 }
 
 // Saves everything on the capacitor. Call it as soon as the power fails, whatever the last call

@@ -74,6 +74,14 @@ fn Ledger.join(edit self, slot: Slot, block: Size) {
   @accounts[slot].shared_blocks.push(block)
 }
 
+// Drops a removed file's own blocks, which need never be written.
+pub fn Ledger.discard_own(edit self, edit buffer: Buffer, slot: Slot) {
+  edit account = @accounts.get(slot) else return
+  @ranking.adjust(slot, -(account.data_blocks.size + account.pointer_blocks.size))
+  while account.data_blocks.pop_front() is some(block) { buffer.discard(block) }
+  while account.pointer_blocks.pop_front() is some(block) { buffer.discard(block) }
+}
+
 // Saves until the buffer holds no more than this many blocks.
 pub fn Ledger.save_down_to(edit self, edit buffer: Buffer, blocks: Size) fails Fault {
   while buffer.size() > blocks { @save_best(edit buffer) }

@@ -3,7 +3,13 @@
 
 import bitset { BitSet }
 
-pub type Space { free: BitSet, pub readonly free_count: Size, cursor: Size = 0 }
+pub type Space {
+  free: BitSet,
+  pub readonly free_count: Size,
+  cursor: Size = 0,
+  // The blocks of removed files, which aren't given out until `reclaim`.
+  pub readonly retired: List<u32> = [],
+}
 
 pub fn Space.new(take free: BitSet) -> Space { Space { free_count: free.count(), free } }
 
@@ -23,4 +29,12 @@ pub fn Space.use_next(edit self) -> u32 {
   @free_count -= 1
   @cursor = block + 1
   block
+}
+
+pub fn Space.retire(edit self, blocks: [u32]) { @retired.extend(blocks) }
+
+pub fn Space.reclaim(edit self) {
+  for block in @retired { @free.add(block) }
+  @free_count += @retired.size
+  @retired = []
 }
