@@ -205,6 +205,18 @@ pub fn FileSystem.sync(edit self) fails Refusal | Fault uses Device {
   @removed.clear()
 }
 
+// Reports a new reserve, as the capacitor charges, cools or ages, and saves enough to fit in it.
+// If that fails, the old reserve stands, but changes are refused until a call of this succeeds.
+pub fn FileSystem.set_reserve(edit self, reserve: Microjoules) fails Refusal | Fault uses Device {
+  claim if succeeds { @reserve() == reserve }
+
+  if @halted is some(:shut_down) { fail Refusal.shut_down }
+  @halted = :reserve_too_low
+  @ledger.save_down_to(edit @buffer, @costs().blocks_within(reserve))
+  @buffer.set_reserve(reserve)
+  @halted = refusal_at(@costs(), reserve)
+}
+
 // Saves everything on the capacitor. Call it as soon as the power fails, whatever the last call
 // returned. The capacitor is then spent, so changes are refused until the volume is mounted again.
 // If the device fails, calling this again carries on from the block that failed.

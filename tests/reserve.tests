@@ -1,0 +1,44 @@
+import ../device { Device, Fault }
+import ../flushfs { Refusal }
+import ./rig { block_size, card, costs, fresh, noise, power_up, quake }
+
+with Device = card()
+
+test "when the reserve falls, enough is saved for the weaker capacitor" {
+  var files = fresh(40)
+  file = files.open("a")
+  files.append(file, noise(30 * block_size))
+  weaker = each(0, 599, 600, 1199, 1200, 3000)
+  files.set_reserve(weaker)
+  Device.restore_power(weaker)
+
+  quake(edit files)
+  expect files.set_reserve(10_000) fails Refusal.shut_down
+  expect power_up(40).read_all(file) == noise(30 * block_size)
+}
+
+test "changes are refused while the capacitor is low, and accepted once it has charged" {
+  var files = fresh(7)
+  file = files.open("a")
+  files.append(file, "1")
+  files.set_reserve(costs.price(7) - 1)
+  expect files.append(file, "2") fails Refusal.reserve_too_low
+  expect files.remove(file) fails Refusal.reserve_too_low
+
+  files.set_reserve(costs.price(7))
+  files.append(file, "3")
+  expect files.read_all(file) == "13".bytes
+}
+
+test "if a fall can't be met, nothing more is acknowledged on the old reserve" {
+  var files = fresh(40)
+  file = files.open("a")
+  files.append(file, noise(30 * block_size - 1))
+  Device.schedule(:io_error, 3)
+  expect files.set_reserve(costs.price(10)) fails Fault.io_error
+  expect files.append(file, "x") fails Refusal.reserve_too_low
+
+  files.set_reserve(costs.price(10))
+  files.append(file, "x")
+  expect files.price() <= costs.price(10)
+}
