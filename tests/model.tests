@@ -1,0 +1,173 @@
+// Runs the file system beside a plain Map of byte lists, through cuts and device errors.
+
+import random
+import ../device { Device, Fault }
+import ../flushfs { FileSystem, Refusal }
+import ../simulator { Mishap }
+import ./rig { block_size, card, costs, fresh, noise, power_up, quake }
+
+// A ballast file fills this up to 7 blocks before the end of the first bitmap block, and leaves 400
+// free. So the files under test cross that boundary, wrap around the device, and run out of space.
+with Device = card(2441)
+
+const ballast_blocks = 2002
+const spare_blocks = 400
+
+type Name = a | b | c | d | e | f
+type Reserve = Int where 7 <= it <= 24
+type Length = Int where 0 <= it <= 70 * 256
+
+// The position of a write is taken modulo the file's size.
+type Change =
+  | append(Name, Length)
+  | write(Name, u16, Length)
+  | remove(Name)
+  | sync
+  | reserve(Reserve)
+
+// A change may have a mishap due after so many device operations. If it doesn't strike in time, the
+// power is cut after the change.
+data Step { change: Change, trouble: (Mishap, u8)? }
+
+type Model = Map<Text, List<u8>>
+
+fn snapshot(files: FileSystem) -> Model {
+  names = files.names().filter(name => name != "ballast")
+  Map.of(names, name => (name, files.read_all(files.find(name) else panic("it's listed"))))
+}
+
+fn position(model: Model, name: Name, pick: u16) -> Int {
+  pick % ((model.get(name.name)?.size else 0) + 1)
+}
+
+fn blocks_left(model: Model) -> Int {
+  spare_blocks - model.values().sum(file => file.size.ceil_div(256) + file.size.ceil_div(63 * 256))
+}
+
+fn run(edit files: FileSystem, model: Model, change: Change, bytes: [u8]) {
+  match change {
+    :append(name, _) => files.append(files.open(name.name), bytes)
+    :write(name, pick, _) => files.write(files.open(name.name), position(model, name, pick), bytes)
+    :remove(name) => if files.find(name.name) is some(file) { files.remove(file) }
+    :sync => files.sync()
+    :reserve(blocks) => {
+      files.set_reserve(costs.price(blocks))
+      Device.restore_power(costs.price(blocks))
+    }
+  }
+}
+
+fn expected(model: Model, change: Change, bytes: [u8]) -> Model {
+  var next = copy model
+  match change {
+    :append(name, _) => next.get_or_insert(name.name, []).extend(bytes)
+    :write(name, pick, _) => {
+      at = position(model, name, pick)
+      edit file = next.get_or_insert(name.name, [])
+      file = file[..at] + bytes + file[min(at + bytes.size, file.size)..]
+    }
+    :remove(name) => _ = next.swap_remove(name.name)
+    :sync | :reserve(_) => {}
+  }
+
+  next
+}
+
+// A call that failed has done nothing, or has written its bytes up to a multiple of a block.
+fn is_partly_done(found: Model, model: Model, change: Change, bytes: [u8]) -> Bool {
+  for size in 0..=bytes.size by block_size {
+    if found == expected(model, change, bytes[..size]) { return true }
+  }
+
+  found == model
+}
+
+// Takes a step, and brings the model up to date. Returns the device's fault, if there was one.
+fn take_step(edit files: FileSystem, edit model: Model, step: Step, bytes: [u8]) -> Fault? {
+  wanted = expected(model, step.change, bytes)
+  if step.trouble is some((mishap, operations)) { Device.schedule(mishap, operations) }
+  run(edit files, model, step.change, bytes) catch e {
+    match e {
+      Fault(fault) => return fault
+      Refusal(refusal) => expect refusal == :no_space and blocks_left(wanted) < 0
+    }
+
+    model = expected(model, step.change, [])
+    return none
+  }
+
+  model = wanted
+  none
+}
+
+fn check_against_model(steps: [Step], reserve: Reserve) {
+  var files = fresh(reserve, max_files: 7), model = Model(), may_need_repair = false
+  files.append(files.open("ballast"), List.filled(ballast_blocks * block_size, u8(7)))
+  for number, step in steps {
+    length = match step.change {
+      :append(_, count) | :write(_, _, count) => count
+      else => 0
+    }
+
+    bytes = noise(length, seed: number)
+    fault = take_step(edit files, edit model, step, bytes)
+    expect files.price() <= Device.charge
+    if fault is not none and step.change is :remove(_) { may_need_repair = true }
+
+    if fault is some(:io_error) {
+      files.set_reserve(Device.charge)
+    } else if step.trouble is not none {
+      quake(edit files)
+      files = power_up(reserve)
+      expect files.repairs == 0 or may_need_repair
+      may_need_repair = false
+    }
+
+    if step.trouble is not none {
+      found = snapshot(files)
+      expect found == model
+        or (fault is not none and is_partly_done(found, model, step.change, bytes))
+      model = found
+    }
+
+    expect files.free_blocks() == blocks_left(model)
+  }
+
+  expect snapshot(files) == model
+  quake(edit files)
+  files = power_up(reserve)
+  expect snapshot(files) == model and files.free_blocks() == blocks_left(model)
+  expect files.repairs == 0 or may_need_repair
+  expect files.read_all(files.open("ballast")) == List.filled(ballast_blocks * block_size, u8(7))
+}
+
+type Steps = List<Step> where it.size <= 20
+
+test "every acknowledged byte survives" (steps: Steps, reserve: Reserve) {
+  set_time_limit(120s)
+  check_against_model(steps, reserve)
+}
+
+// Generated lists are short, so these go on long enough to fill the buffer and the device.
+fn long_run(seed: Int, count: Size) -> List<Step> {
+  var rng = random.new(seed)
+  List.filled_by(count, _ => {
+    name = Name.all[rng.below(6)]
+    length = rng.below([20, 20, 300, 600, 17_000][rng.below(5)])
+    change: Change = match rng.below(40) {
+      0..=25 => :append(name, length)
+      26..=34 => :write(name, u16(rng.below(1 << 16)), length)
+      35..=37 => :remove(name)
+      38 => :reserve(rng.between(7, 24))
+      else => :sync
+    }
+
+    trouble = (Mishap.all[rng.below(3)], u8(rng.below(5)))
+    Step { change, trouble: if rng.below(10) == 0 { trouble } else { none } }
+  })
+}
+
+test "every acknowledged byte survives a long run" (seed: u32, reserve: Reserve) {
+  set_time_limit(120s)
+  check_against_model(long_run(seed, 300), reserve)
+}
