@@ -1,0 +1,52 @@
+// Counts the device writes that small appends take in normal running.
+
+import ../device { Device }
+import ./rig { block_size, card, fresh }
+
+with Device = card()
+
+const record = "12345678"
+const records_per_block = block_size / record.size
+
+// Has the sensors take turns until each has filled this many blocks, and returns the writes it
+// took.
+fn writes_to_log(sensors: Size, reserve: Size, blocks_each: Size) -> Int {
+  var files = fresh(reserve)
+  logs = List.filled_by(sensors, floor => files.open("floor-{floor}"))
+  before = Device.writes
+  for _ in 0..blocks_each * records_per_block {
+    for log in logs { files.append(log, record) }
+  }
+
+  Device.writes - before
+}
+
+test "appends that fit in the reserve take no writes" {
+  expect writes_to_log(sensors: 4, reserve: 20, blocks_each: 3) == 0
+}
+
+test "with room for each sensor's last blocks, there's about one write for each block filled" {
+  expect writes_to_log(sensors: 1, reserve: 7, blocks_each: 400) <= 420
+  expect writes_to_log(sensors: 10, reserve: 40, blocks_each: 40) <= 420
+}
+
+test "with room for little more than each sensor's last data block, there are still few" {
+  // That's at most 4 writes for each block's 32 appends.
+  expect writes_to_log(sensors: 10, reserve: 20, blocks_each: 40) <= 4 * 400
+}
+
+test "files that have gone quiet give way to busy ones" {
+  var files = fresh(24)
+  quiet = List.filled_by(40, number => files.open("quiet-{number}"))
+  busy = List.filled_by(4, number => files.open("busy-{number}"))
+  for file in quiet + busy { files.append(file, record) }
+  files.sync()
+  for file in quiet { files.append(file, record) }
+
+  before = Device.writes
+  for _ in 0..40 * records_per_block {
+    for file in busy { files.append(file, record) }
+  }
+
+  expect Device.writes - before <= 4 * 160
+}
