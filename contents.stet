@@ -19,8 +19,8 @@ pub fn FileSystem.read(self, file: File, at: Size, edit into: [u8]) -> Int fails
     block = inode.data_blocks[place.block]
     count = min(total - done, block_size - place.at)
     edit piece = into[done..done + count]
-    if @buffer.has(block) {
-      piece.copy_from(@buffer.bytes(block)[place.at..place.at + count])
+    if @buffer.get(block) is some(unsaved) {
+      piece.copy_from(unsaved[place.at..place.at + count])
     } else if count == block_size {
       Device.read(block, edit piece)
     } else {
@@ -43,7 +43,25 @@ pub fn FileSystem.read_all(self, file: File) -> List<u8> fails Refusal | Fault u
 
 // Adds bytes to the end of a file, as `write` does.
 pub fn FileSystem.append(edit self, file: File, bytes: [u8]) fails Refusal | Fault uses Device {
-  @write(file, @size(file), bytes)
+  size = @size(file)
+  if @halted is none and @append_if_paid_for(file.slot, bytes) { return }
+  @write(file, size, bytes)
+}
+
+// Most small appends fit in a last block that's already in the price, as is the file's entry. They
+// need no planning. Returns false, having done nothing, for any other.
+fn FileSystem.append_if_paid_for(edit self, slot: Slot, bytes: [u8]) -> Bool {
+  edit inode = @inodes[slot]
+  end = @layout.split(inode.size)
+  if end.at == 0 or bytes.size > @layout.block_size - end.at { return false }
+  entry = @layout.entry_place(slot)
+  if not @ledger.shares(slot, entry.block) { return false }
+  edit last_block = @buffer.get(inode.data_blocks[end.block]) else return false
+
+  last_block[end.at..end.at + bytes.size].copy_from(bytes)
+  inode.size += bytes.size
+  layout.store_size(edit @buffer.bytes(entry.block), entry.at, inode.size)
+  true
 }
 
 // Writes bytes at a position in a file or at its end. If this returns, they'll survive a power cut.

@@ -48,7 +48,10 @@ pub fn Buffer.set_reserve(edit self, reserve: Microjoules) {
   @reserve = reserve
 }
 
-// The bytes of a block that's held, to read or to change.
+// The bytes of a block, to read or to change, if it's held.
+pub fn Buffer.get(self, block: Size) -> edit [u8]? { (try @pages.get(block)).bytes[..] }
+
+// The same, for a block that's known to be held.
 pub fn Buffer.bytes(self, block: Size) -> edit [u8] { @pages[block].bytes[..] }
 
 // Starts holding a block, as it is on the device.

@@ -29,6 +29,11 @@ pub type Ledger {
 
 pub fn Ledger.new() -> Ledger { Ledger {} }
 
+// Whether a file already has a share in this directory or bitmap block, and so may change it.
+pub fn Ledger.shares(self, slot: Slot, block: Size) -> Bool {
+  @accounts.get(slot) is some(account) and account.shared_blocks.has(block)
+}
+
 // Has the buffer hold these distinct blocks for a file, after saving whatever it takes to pay for
 // them. The reserve has to be enough for these blocks alone. If this fails, no blank was added, so
 // the buffer still agrees with what the files hold.
