@@ -16,3 +16,17 @@
 4. A block that several changes share is paid for once.
 5. When room is needed, the file whose saving releases the most energy goes first.
 6. Repeated small appends cost few device writes.
+
+## Other rules
+- With nothing unsaved, the price is 0, without the startup.
+- On a reserve of fewer than 7 blocks, every change is refused, and reading still works.
+- If `set_reserve` fails, changes are refused until a later call of it succeeds.
+- A file that's picked for saving and has several unsaved data blocks saves all but the newest, and
+  then the choice is made again. Otherwise it's saved whole. Ties are broken by a seeded generator.
+- A write that's refused changes no file. One that the device fails keeps a whole number of
+  block-length steps from its start. A removal that it fails leaves the file gone or whole.
+- A write can't start past the end of its file. A name is any text of 1 to 100 bytes.
+- A `File` works across mounts of its volume, and never again once its file is removed.
+- Reusing a removed file's name, or needing its slot or its space, first saves everything.
+- An emergency flush stops at a device error. Calling it again resumes, and pays the startup again.
+- A mount rewrites bitmap blocks that disagree with the files, and counts them in `repairs`.

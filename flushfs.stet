@@ -223,6 +223,7 @@ pub fn FileSystem.set_reserve(edit self, reserve: Microjoules) fails Refusal | F
 pub fn FileSystem.emergency_flush(edit self) fails Fault uses Device {
   claim energy_drawn((old self).costs()) <= (old self).price()
   claim Device.read never called
+  claim if succeeds { Buffer.emergency_flush returned _ }
 
   @halted = :shut_down
   @buffer.emergency_flush()
