@@ -88,7 +88,7 @@ pub fn Ledger.discard_own(edit self, edit buffer: Buffer, slot: Slot) {
 }
 
 // Saves until the buffer holds no more than this many blocks.
-pub fn Ledger.save_down_to(edit self, edit buffer: Buffer, blocks: Size) fails Fault {
+pub fn Ledger.save_down_to(edit self, edit buffer: Buffer, blocks: Int) fails Fault {
   while buffer.size() > blocks { @save_best(edit buffer) }
 }
 

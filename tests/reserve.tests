@@ -42,3 +42,10 @@ test "if a fall can't be met, nothing more is acknowledged on the old reserve" {
   files.append(file, "x")
   expect files.price() <= costs.price(10)
 }
+
+test "the largest reserve means that nothing has to be saved" {
+  var files = fresh(7)
+  files.set_reserve(Int.max_value())
+  files.append(files.open("a"), noise(100 * block_size))
+  expect files.reserve() == Int.max_value() and files.pending().data_blocks == 100
+}
