@@ -81,6 +81,8 @@ pub unique type FileSystem {
   // How many bitmap blocks the mount had to rewrite.
   pub readonly repairs: Int,
 }
+  claim every pub method { @costs() == (old self).costs() }
+  claim every pub method except [set_reserve] { @reserve() == (old self).reserve() }
 
 // Erases the device, and makes an empty volume with room for this many files.
 pub fn format(max_files: u32) fails VolumeError | Fault uses Device { volume.format(max_files) }
@@ -88,6 +90,8 @@ pub fn format(max_files: u32) fails VolumeError | Fault uses Device { volume.for
 // Opens the volume on the device. `reserve` is the energy that the capacitor is sure to give.
 pub fn mount(costs: Costs, reserve: Microjoules) -> FileSystem fails VolumeError | Fault
     uses Device {
+  claim if succeeds { result.costs() == costs and result.reserve() == reserve }
+
   loaded = Volume.load()
   repairs = loaded.repair_bitmap()
   Volume { layout: shape, inodes, slots, free } = take loaded
@@ -208,7 +212,7 @@ pub fn FileSystem.sync(edit self) fails Refusal | Fault uses Device {
 // Reports a new reserve, as the capacitor charges, cools or ages, and saves enough to fit in it.
 // If that fails, the old reserve stands, but changes are refused until a call of this succeeds.
 pub fn FileSystem.set_reserve(edit self, reserve: Microjoules) fails Refusal | Fault uses Device {
-  claim if succeeds { @reserve() == reserve }
+  claim @reserve() == if succeeds { reserve } else { (old self).reserve() }
 
   if @halted is some(:shut_down) { fail Refusal.shut_down }
   @halted = :reserve_too_low
