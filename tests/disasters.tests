@@ -97,3 +97,30 @@ test "a volume with a wrong byte is refused, or else is safe to use" (block: u8,
   files.sync()
   expect power_up(7).names().is_empty()
 }
+
+test "an entry isn't saved ahead of bytes that were appended to an overwritten block" {
+  var files = fresh(12, max_files: 2)
+  (a, b) = (files.open("a"), files.open("b"))
+  files.append(a, "old")
+  files.sync()
+  files.write(a, 0, "O")
+  files.append(b, "b")
+  files.append(a, "new")
+
+  // This saves b, which releases more. Then the program crashes.
+  files.set_reserve(costs.price(2))
+  files = power_up(7)
+  expect files.read_all(a) == "old".bytes
+}
+
+test "a crash doesn't find a name twice, after it's removed and used again" {
+  var files = fresh(12, max_files: 4)
+  for name in ["a", "b"] { _ = files.open(name) }
+  files.sync()
+  files.remove(files.open("a"))
+  _ = files.open("c")
+  files.append(files.open("a"), "new")
+
+  files.set_reserve(costs.price(each(0..6)))
+  expect power_up(7).names().has("b")
+}
