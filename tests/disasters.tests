@@ -118,9 +118,22 @@ test "a crash doesn't find a name twice, after it's removed and used again" {
   for name in ["a", "b"] { _ = files.open(name) }
   files.sync()
   files.remove(files.open("a"))
-  _ = files.open("c")
   files.append(files.open("a"), "new")
 
   files.set_reserve(costs.price(each(0..6)))
   expect power_up(7).names().has("b")
+}
+
+test "a crash doesn't find a removed file with the bytes of one that took its blocks"
+    with Device = card(10) {
+  var files = fresh(12, max_files: 4)
+  files.append(files.open("a"), noise(5 * block_size))
+  _ = files.open("b")
+  files.sync()
+  files.remove(files.open("a"))
+  files.append(files.open("c"), noise(5 * block_size, seed: 1))
+
+  files.set_reserve(costs.price(each(0..10)))
+  files = power_up(7)
+  expect files.find("a") is none or files.read_all(files.open("a")) == noise(5 * block_size)
 }
