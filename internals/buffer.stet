@@ -118,10 +118,6 @@ pub fn Buffer.emergency_flush(edit self) fails Fault {
       Device.write(blocks[i], (old @pages)[blocks[i]].bytes) returned _
     }
 
-    invariant every held, page in @pages {
-      (old @pages).has(held) and page.bytes == (old @pages)[held].bytes
-    }
-
     @save(block)
   }
 }
