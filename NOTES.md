@@ -26,7 +26,8 @@
 - A write that's refused changes no file. One that the device fails keeps a whole number of
   block-length steps from its start. A removal that it fails leaves the file gone or whole.
 - A write can't start past the end of its file. A name is any text of 1 to 100 bytes.
-- A `File` works across mounts of its volume, and never again once its file is removed.
+- A `File` works across mounts of its volume, and never again once its file is removed. After a
+  crash that lost changes, look files up by name again, since a lost file's handle may be reissued.
 - Reusing a removed file's name, or needing its slot or its space, first saves everything.
 - An emergency flush stops at a device error. Calling it again resumes, and pays the startup again.
 - A mount rewrites bitmap blocks that disagree with the files, and counts them in `repairs`.
