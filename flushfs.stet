@@ -227,7 +227,20 @@ pub fn FileSystem.set_reserve(edit self, reserve: Microjoules) fails Refusal | F
 pub fn FileSystem.emergency_flush(edit self) fails Fault uses Device {
   claim energy_drawn((old self).costs()) <= (old self).price()
   claim Device.read never called
-  claim if succeeds { Buffer.emergency_flush returned _ }
+
+  // Only the device can make it fail.
+  claim fails == (Device.switch_to_capacitor failed _ or Device.write failed _)
+
+  // Each block that was held as the call began is written, or else the call fails and it's still
+  // held. Nothing else on the device is touched.
+  claim if succeeds { @price() == 0 }
+  claim every block, page in old @buffer.pages {
+    Device.write(block, page.bytes) returned _ or (fails and @buffer.pages.get(block) == page)
+  }
+
+  claim before Device.write(block, bytes) {
+    (old @buffer.pages).get(block) is some(page) and bytes == page.bytes
+  }
 
   @halted = :shut_down
   @buffer.emergency_flush()

@@ -11,17 +11,19 @@ import ../energy { Costs, Microjoules, exact_price }
 // that it refers to, and bitmaps come last because a mount can rebuild them.
 pub type Kind = data | pointer | directory | bitmap
 
-type Page { kind: Kind, bytes: List<u8> }
+pub data Page { kind: Kind, bytes: List<u8> }
 
 pub type Buffer {
-  block_size: Size,
+  pub readonly block_size: Size,
   pub readonly costs: Costs,
   pub readonly reserve: Microjoules,
-  pages: Map<Size, Page> = Map(),
+  pub readonly pages: Map<Size, Page> = Map(),
   // The memory of pages that were saved, for the next ones to use.
   spare: List<List<u8>> = [],
 }
   claim exact_price(@costs, @pages.size) <= @reserve
+  claim every _, page in @pages { page.bytes.size == @block_size }
+  claim every bytes in @spare { bytes.size == @block_size }
 
 pub fn Buffer.new(block_size: Size, costs: Costs, reserve: Microjoules) -> Buffer {
   Buffer { block_size, costs, reserve }
@@ -100,9 +102,18 @@ pub fn Buffer.emergency_flush(edit self) fails Fault {
   claim energy_drawn(old @costs) <= exact_price(old @costs, old @size())
   claim Device.read never called
 
+  // Only the device can make it fail.
+  claim fails == (Device.switch_to_capacitor failed _ or Device.write failed _)
+
   // Nothing that was held is left out, and nothing else on the device is touched.
+  claim if succeeds { @size() == 0 }
   claim if succeeds {
     every block, page in old @pages { Device.write(block, page.bytes) returned _ }
+  }
+
+  // If it fails, a block that it hasn't written is still held, for the next try.
+  claim every block, page in old @pages {
+    Device.write(block, page.bytes) returned _ or @pages.get(block) == page
   }
 
   claim before Device.write(block, bytes) {
@@ -114,6 +125,8 @@ pub fn Buffer.emergency_flush(edit self) fails Fault {
   Device.switch_to_capacitor()
   for done, block in blocks {
     invariant Device.write.calls.size == done and Device.switch_to_capacitor.calls.size == 1
+    invariant @size() == blocks.size - done
+    invariant every i in done..blocks.size { @pages.get(blocks[i]) == (old @pages)[blocks[i]] }
     invariant every i in 0..done {
       Device.write(blocks[i], (old @pages)[blocks[i]].bytes) returned _
     }
