@@ -41,8 +41,10 @@ pub fn Buffer.price(self) -> Microjoules {
   @costs.price(@pages.size)
 }
 
-// How many more blocks the reserve can pay for.
-pub fn Buffer.room(self) -> Int { @costs.blocks_within(@reserve) - @pages.size }
+// How many blocks the reserve can pay for.
+pub fn Buffer.capacity(self) -> Int { @costs.blocks_within(@reserve) }
+
+pub fn Buffer.room(self) -> Int { @capacity() - @pages.size }
 
 pub fn Buffer.set_reserve(edit self, reserve: Microjoules) {
   require @size() <= @costs.blocks_within(reserve)
@@ -60,6 +62,7 @@ pub fn Buffer.bytes(self, block: Size) -> edit [u8] { @pages[block].bytes[..] }
 pub fn Buffer.load(edit self, block: Size, kind: Kind) fails Fault {
   require not @has(block), @room() > 0
   claim @size() == old @size() + if succeeds { 1 } else { 0 }
+  claim @has(block) == succeeds and @holds_the_rest_of(old self, block)
 
   var bytes = @spare.pop() else { List.filled(@block_size, u8(0)) }
   Device.read(block, edit bytes)
@@ -70,6 +73,7 @@ pub fn Buffer.load(edit self, block: Size, kind: Kind) fails Fault {
 pub fn Buffer.add_blank(edit self, block: Size, kind: Kind) {
   require not @has(block), @room() > 0
   claim @size() == old @size() + 1
+  claim @has(block) and @holds_the_rest_of(old self, block)
 
   var bytes = @spare.pop() else { List.filled(@block_size, u8(0)) }
   bytes.fill(0)
@@ -79,6 +83,8 @@ pub fn Buffer.add_blank(edit self, block: Size, kind: Kind) {
 // Stops holding a block without writing it.
 pub fn Buffer.discard(edit self, block: Size) {
   require @has(block)
+  claim @size() == old @size() - 1
+  claim not @has(block) and @holds_the_rest_of(old self, block)
 
   if @pages.swap_remove(block) is some(page) { @spare.push(page.bytes) }
 }
@@ -87,6 +93,8 @@ pub fn Buffer.discard(edit self, block: Size) {
 // so that the emergency flush mends what a cut has torn.
 pub fn Buffer.save(edit self, block: Size) fails Fault {
   require @has(block)
+  claim @size() == old @size() - if succeeds { 1 } else { 0 }
+  claim @holds_the_rest_of(old self, block)
   claim if succeeds {
     Device.write(block, (old @pages)[block].bytes) returned _ and not @has(block)
   } else {
@@ -132,6 +140,13 @@ pub fn Buffer.emergency_flush(edit self) fails Fault {
     }
 
     @save(block)
+  }
+}
+
+// Whether every block but this one is held as it was before.
+pub spec fn Buffer.holds_the_rest_of(self, before: Buffer, block: Size) -> Bool {
+  every other: Size {
+    other == block or identical(@pages.get(other), before.pages.get(other))
   }
 }
 

@@ -5,12 +5,16 @@
 // written when the last file that changed it is saved. So a directory block never reaches the
 // device ahead of the blocks that its entries refer to.
 
+must only panic explicitly
+
 import ../device { Fault }
 import ./buffer { Buffer, Kind }
 import ./ranking { Ranking, Slot }
 
 // A block that a change is about to touch. If it's blank, its contents on the device aren't needed.
 pub data Need { block: Size, kind: Kind, is_blank: Bool = false }
+
+pub fn Need.is_shared(self) -> Bool { @kind is :directory | :bitmap }
 
 // The unsaved blocks of one file. Its own are listed oldest first.
 type Account {
@@ -19,98 +23,391 @@ type Account {
   shared_blocks: List<Size> = [],
 }
 
+type Sharers = Map<Size, Set<Slot>>
+
 pub type Ledger {
   accounts: Map<Slot, Account> = Map(),
-  sharers: Map<Size, Set<Slot>> = Map(),
-  // Each account's release is how many blocks would leave the price if it were saved. That's all of
-  // its own, and the shared ones that no other file is waiting on.
+  sharers: Sharers = Map(),
   ranking: Ranking = Ranking.new(),
+  // The file that each unsaved data or pointer block belongs to.
+  pub readonly owners: ProofOnly<SpecMap<Size, Slot>> = proof_only(SpecMap()),
+}
+  // Each block is listed once by its owner, or once by each of its sharers, and by no other file.
+  claim every slot: Slot {
+    every block: Size {
+      times_owned(@accounts, slot, block) == Int(@owners.get(block) == slot)
+    }
+  }
+  claim every slot: Slot {
+    every block: Size {
+      times_shared(@accounts, slot, block) == Int(has_share(@sharers, slot, block))
+    }
+  }
+  claim every block, slots in @sharers { slots.size > 0 and not @owners.has(block) }
+  // The ranking has every account, by its release.
+  claim every slot: Slot { @ranking.releases.has(slot) == @accounts.has(slot) }
+  claim every slot, account in @accounts {
+    @ranking.releases.get(slot) == account.release(@sharers)
+  }
+
+spec fn times_owned(accounts: Map<Slot, Account>, slot: Slot, block: Size) -> Int {
+  account = accounts.get(slot) else return 0
+  account.data_blocks.items().count_of(block) + account.pointer_blocks.items().count_of(block)
 }
 
-pub fn Ledger.new() -> Ledger { Ledger {} }
+spec fn times_shared(accounts: Map<Slot, Account>, slot: Slot, block: Size) -> Int {
+  account = accounts.get(slot) else return 0
+  account.shared_blocks.count_of(block)
+}
+
+spec fn has_share(sharers: Sharers, slot: Slot, block: Size) -> Bool {
+  sharers.get(block) is some(slots) and slots.has(slot)
+}
+
+// How many blocks would leave the price if a file were saved. That's all of its own, and the shared
+// ones that no other file is waiting on.
+spec fn Account.release(self, sharers: Sharers) -> Int {
+  @data_blocks.size + @pointer_blocks.size + count_sole(@shared_blocks, sharers)
+}
+
+spec fn count_sole(blocks: [Size], sharers: Sharers) -> Int {
+  claim 0 <= result <= blocks.size
+
+  block = blocks.last() else return 0
+  count_sole(blocks[..blocks.size - 1], sharers) + Int(is_sole(sharers, block))
+}
+
+spec fn is_sole(sharers: Sharers, block: Size) -> Bool {
+  sharers.get(block) is some(slots) and slots.size == 1
+}
+
+// Whether the buffer holds just the blocks that are in the accounts.
+pub spec fn Ledger.covers(self, buffer: Buffer) -> Bool {
+  every block: Size {
+    buffer.has(block) == (@owners.has(block) or @sharers.has(block))
+  }
+}
+
+// Whether the only change to the owners is that some blocks have left.
+pub spec fn Ledger.owns_part_of(self, before: Ledger) -> Bool {
+  every block, owner in @owners { before.owners.get(block) == owner }
+}
+
+pub fn Ledger.new() -> Ledger {
+  claim every block: Size {
+    not result.owners.has(block) and not result.sharers.has(block)
+  }
+
+  Ledger {}
+}
 
 // Whether a file already has a share in this directory or bitmap block, and so may change it.
 pub fn Ledger.shares(self, slot: Slot, block: Size) -> Bool {
+  claim result == has_share(@sharers, slot, block)
+
+  prove times_shared(@accounts, slot, block) == Int(has_share(@sharers, slot, block))
   @accounts.get(slot) is some(account) and account.shared_blocks.has(block)
+}
+
+pub fn count_missing(needs: [Need], buffer: Buffer) -> Int {
+  needs.count(need => not buffer.has(need.block))
 }
 
 // Has the buffer hold these distinct blocks for a file, after saving whatever it takes to pay for
 // them. The reserve has to be enough for these blocks alone. If this fails, no blank was added, so
 // the buffer still agrees with what the files hold.
 pub fn Ledger.admit(edit self, edit buffer: Buffer, slot: Slot, needs: [Need]) fails Fault {
-  // This is counted anew each time, since a save may write some of the blocks that are needed.
-  while needs.count(need => not buffer.has(need.block)) > buffer.room() { @save_best(edit buffer) }
-
-  for need in needs {
-    if not need.is_blank { @hold(edit buffer, slot, need) }
+  proved require @covers(buffer) and needs.size <= buffer.capacity()
+  proved require @can_share(needs)
+  claim @covers(buffer)
+  claim if succeeds {
+    every need in needs { buffer.has(need.block) }
   }
 
-  for need in needs {
-    if need.is_blank { @hold(edit buffer, slot, need) }
+  claim every block, owner in @owners {
+    (old @owners).get(block) == owner or (owner == slot and asks_to_own(needs, block, succeeds))
+  }
+
+  // This is counted anew each time, since a save may write some of the blocks that are needed.
+  while count_missing(needs, buffer) > buffer.room() {
+    invariant @covers(buffer) and @owns_part_of(old self)
+    decreases buffer.size() + @accounts.size
+
+    @save_best(edit buffer)
+  }
+
+  @hold_all(edit buffer, slot, needs, are_blank: false)
+  @hold_all(edit buffer, slot, needs, are_blank: true)
+}
+
+// Whether each block that's needed as a shared one is nobody's own, now or once these are held.
+pub spec fn Ledger.can_share(self, needs: [Need]) -> Bool {
+  every need in needs {
+    not need.is_shared() or not (@owners.has(need.block) or asks_to_own(needs, need.block, true))
   }
 }
 
+pub spec fn asks_to_own(needs: [Need], block: Size, with_blanks: Bool) -> Bool {
+  any need in needs {
+    need.block == block and not need.is_shared() and (with_blanks or not need.is_blank)
+  }
+}
+
+// Holds the blocks that are blank, or else those that aren't.
+fn Ledger.hold_all(edit self, edit buffer: Buffer, slot: Slot, needs: [Need], are_blank: Bool)
+    fails Fault {
+  proved require @covers(buffer) and @can_share(needs)
+  proved require count_missing(needs, buffer) <= buffer.room()
+  claim @covers(buffer) and count_missing(needs, buffer) <= buffer.room()
+  claim if are_blank { succeeds }
+  claim every block: Size { buffer.has(block) or not (old buffer).has(block) }
+  claim if succeeds {
+    every need in needs { need.is_blank != are_blank or buffer.has(need.block) }
+  }
+
+  claim every block, owner in @owners {
+    (old @owners).get(block) == owner or (owner == slot and asks_to_own(needs, block, are_blank))
+  }
+
+  for done, need in needs {
+    invariant @covers(buffer) and count_missing(needs, buffer) <= buffer.room()
+    invariant every block: Size { buffer.has(block) or not (old buffer).has(block) }
+    invariant every i in 0..done { needs[i].is_blank != are_blank or buffer.has(needs[i].block) }
+    invariant every block, owner in @owners {
+      (old @owners).get(block) == owner or (owner == slot and asks_to_own(needs, block, are_blank))
+    }
+
+    if need.is_blank != are_blank { continue }
+    spec before = buffer
+    prove buffer.has(need.block) or count_missing(needs, buffer) > 0
+    @hold(edit buffer, slot, need) catch fault {
+      proof fewer_are_missing(needs, before, buffer, done)
+      fail fault
+    }
+
+    proof fewer_are_missing(needs, before, buffer, done)
+  }
+}
+
+proof fn fewer_are_missing(needs: [Need], before: Buffer, after: Buffer, at: Int) {
+  require 0 <= at < needs.size
+  require every block: Size { after.has(block) or not before.has(block) }
+  claim count_missing(needs, after) + Int(after.has(needs[at].block))
+    <= count_missing(needs, before) + Int(before.has(needs[at].block))
+}
+
 fn Ledger.hold(edit self, edit buffer: Buffer, slot: Slot, need: Need) fails Fault {
+  proved require @covers(buffer) and (buffer.has(need.block) or buffer.room() > 0)
+  proved require not (need.is_shared() and @owners.has(need.block))
+  claim @covers(buffer)
+  claim if need.is_blank { succeeds }
+  claim buffer.has(need.block) == succeeds and buffer.holds_the_rest_of(old buffer, need.block)
+  claim buffer.size() == old buffer.size() + Int(succeeds) - Int((old buffer).has(need.block))
+  claim every block, owner in @owners {
+    (old @owners).get(block) == owner
+      or (owner == slot and block == need.block and not need.is_shared())
+  }
+
   Need { block, kind, is_blank } = need
   is_new = not buffer.has(block)
   if is_new {
     if is_blank { buffer.add_blank(block, kind) } else { buffer.load(block, kind) }
   }
 
-  edit account = @accounts.get_or_insert_by(slot, () => Account {})
-  if kind is :directory | :bitmap {
-    if not account.shared_blocks.has(block) { @join(slot, block) }
+  if need.is_shared() {
+    if not @shares(slot, block) { @join(slot, block) }
   } else if is_new {
-    edit own = if kind is :data { account.data_blocks } else { account.pointer_blocks }
-    own.push_back(block)
-    @ranking.adjust(slot, 1)
+    @own(slot, block, kind)
   }
 }
 
+fn Ledger.own(edit self, slot: Slot, block: Size, kind: Kind) {
+  proved require not @owners.has(block) and not @sharers.has(block)
+  claim identical(@owners, (old @owners).with_entry(block, slot))
+
+  edit account = @accounts.get_or_insert_by(slot, () => Account {})
+  edit own = if kind is :data { account.data_blocks } else { account.pointer_blocks }
+  own.push_back(block)
+  @ranking.adjust(slot, 1)
+  @owners = proof_only(@owners.with_entry(block, slot))
+}
+
 fn Ledger.join(edit self, slot: Slot, block: Size) {
+  proved require not @owners.has(block) and not has_share(@sharers, slot, block)
+  claim every other: Size {
+    @sharers.has(other) == (other == block or (old @sharers).has(other))
+  }
+
   edit sharers = @sharers.get_or_insert_by(block, () => Set())
-  if sharers.size == 1 {
-    for other in sharers { @ranking.adjust(other, -1) }
+  if sole_member(sharers) is some(other) {
+    prove times_shared(@accounts, other, block) == 1
+    proof sole_is_counted(@accounts[other].shared_blocks, old @sharers, block)
+    @ranking.adjust(other, -1)
   }
 
   // A file that releases nothing is ranked too, since its sharers are waiting on it.
   @ranking.adjust(slot, Int(sharers.is_empty()))
   sharers.add(slot)
-  @accounts[slot].shared_blocks.push(block)
+  @accounts.get_or_insert_by(slot, () => Account {}).shared_blocks.push(block)
+  prove every other, account in @accounts {
+    @ranking.releases.get(other) == account.release(@sharers)
+  } by {
+    prove times_shared(old @accounts, other, block) == Int(has_share(old @sharers, other, block))
+    one_block_changes(account.shared_blocks, old @sharers, @sharers, block)
+  }
+}
+
+fn sole_member(slots: Set<Slot>) -> Slot? {
+  claim (result is not none) == (slots.size == 1)
+  claim if result is some(sole) {
+    every slot: Slot { slots.has(slot) == (slot == sole) }
+  }
+
+  if slots.size == 1 {
+    for slot in slots { return slot }
+  }
+
+  none
+}
+
+proof fn sole_is_counted(blocks: [Size], sharers: Sharers, block: Size) {
+  require is_sole(sharers, block)
+  claim count_sole(blocks, sharers) >= blocks.count_of(block)
+}
+
+proof fn one_block_changes(blocks: [Size], before: Sharers, after: Sharers, block: Size) {
+  require every other: Size {
+    other == block or is_sole(before, other) == is_sole(after, other)
+  }
+
+  claim count_sole(blocks, after) - (if is_sole(after, block) { blocks.count_of(block) } else { 0 })
+    == count_sole(blocks, before)
+      - (if is_sole(before, block) { blocks.count_of(block) } else { 0 })
 }
 
 // Drops a removed file's own blocks, which need never be written.
 pub fn Ledger.discard_own(edit self, edit buffer: Buffer, slot: Slot) {
-  edit account = @accounts.get(slot) else return
-  @ranking.adjust(slot, -(account.data_blocks.size + account.pointer_blocks.size))
-  while account.data_blocks.pop_front() is some(block) { buffer.discard(block) }
-  while account.pointer_blocks.pop_front() is some(block) { buffer.discard(block) }
+  proved require @covers(buffer)
+  claim @covers(buffer) and @owns_part_of(old self)
+  claim every _, owner in @owners { owner != slot }
+
+  for kind in [Kind.data, :pointer] {
+    while @count_own(slot, kind) > 0 {
+      decreases @count_own(slot, kind)
+      invariant @covers(buffer) and @owns_part_of(old self)
+
+      buffer.discard(@oldest(slot, kind))
+      @disown_oldest(slot, kind)
+    }
+  }
+}
+
+fn Account.own(self, kind: Kind) -> read Deque<Size> {
+  if kind is :data { @data_blocks } else { @pointer_blocks }
+}
+
+fn Ledger.count_own(self, slot: Slot, kind: Kind) -> Size {
+  account = @accounts.get(slot) else return 0
+  account.own(kind).size
+}
+
+fn Ledger.oldest(self, slot: Slot, kind: Kind) -> Size {
+  proved require @count_own(slot, kind) > 0
+  claim @owners.get(result) == slot
+
+  block = @accounts[slot].own(kind)[0]
+  prove times_owned(@accounts, slot, block) > 0
+  block
+}
+
+fn Ledger.disown_oldest(edit self, slot: Slot, kind: Kind) {
+  proved require @count_own(slot, kind) > 0
+  claim identical(@owners, (old @owners).without((old self).oldest(slot, kind)))
+  claim @accounts.size == old @accounts.size and @accounts.has(slot)
+  claim every other: Kind {
+    @count_own(slot, other)
+      == (old self).count_own(slot, other) - Int((other is :data) == (kind is :data))
+  }
+
+  claim @ranking.releases.get(slot) == (old @ranking.releases)[slot] - 1
+
+  block = @oldest(slot, kind)
+  edit account = @accounts[slot]
+  if kind is :data { account.data_blocks.pop_front() } else { account.pointer_blocks.pop_front() }
+  @ranking.adjust(slot, -1)
+  @owners = proof_only(@owners.without(block))
 }
 
 // Saves until the buffer holds no more than this many blocks.
 pub fn Ledger.save_down_to(edit self, edit buffer: Buffer, blocks: Int) fails Fault {
-  while buffer.size() > blocks { @save_best(edit buffer) }
+  proved require @covers(buffer) and blocks >= 0
+  claim @covers(buffer) and @owns_part_of(old self)
+  claim if succeeds { buffer.size() <= blocks }
+
+  while buffer.size() > blocks {
+    invariant @covers(buffer) and @owns_part_of(old self)
+    decreases buffer.size() + @accounts.size
+
+    @save_best(edit buffer)
+  }
 }
 
 // Saves from the file that releases the most. If it has several data blocks, this stops after all
 // but the newest. That's often room enough, and the file's next append would only have to pay for
 // its other blocks again.
 fn Ledger.save_best(edit self, edit buffer: Buffer) fails Fault {
-  slot = @ranking.best() else panic("every unsaved block is in some file's account")
-  if @accounts[slot].data_blocks.size > 1 {
+  proved require @covers(buffer) and buffer.size() > 0
+  claim @covers(buffer) and @owns_part_of(old self)
+  claim if succeeds {
+    buffer.size() + @accounts.size < old buffer.size() + old @accounts.size
+  }
+
+  proof some_file_is_ranked(self, buffer)
+  slot = @ranking.best() else never
+  if @count_own(slot, :data) > 1 {
     @save_own(edit buffer, slot, :data, 1)
   } else {
     @save_file(edit buffer, slot)
   }
 }
 
+// Every unsaved block is in some file's account.
+proof fn some_file_is_ranked(ledger: Ledger, buffer: Buffer) {
+  require ledger.covers(buffer) and buffer.size() > 0
+  claim any slot: Slot { ledger.ranking.releases.has(slot) }
+
+  block = buffer.pages.key_at(0)
+  prove buffer.has(block)
+  slot = ledger.owners.get(block) else { ledger.sharers[block].keys()[0] }
+  prove times_owned(ledger.accounts, slot, block) + times_shared(ledger.accounts, slot, block) > 0
+  prove ledger.ranking.releases.has(slot)
+}
+
 // Each step leaves the ledger right, in case the next write fails.
 fn Ledger.save_file(edit self, edit buffer: Buffer, slot: Slot) fails Fault {
+  proved require @covers(buffer) and @accounts.has(slot)
+  claim @covers(buffer) and @owns_part_of(old self)
+
+  // The release that a file is ranked by is just what saving it takes off the price.
+  claim if succeeds {
+    buffer.size() == old buffer.size() - (old @ranking.releases)[slot]
+  }
+
+  claim if succeeds {
+    not @accounts.has(slot) and @accounts.size == old @accounts.size - 1
+  }
+
   @save_own(edit buffer, slot, :data, 0)
   @save_own(edit buffer, slot, :pointer, 0)
-  while @accounts[slot].shared_blocks.last() is some(block) {
-    @leave(edit buffer, slot, block)
-    @accounts[slot].shared_blocks.pop()
+  while not @accounts[slot].shared_blocks.is_empty() {
+    invariant @covers(buffer) and @owns_part_of(old self)
+    invariant @accounts.has(slot) and @accounts.size == old @accounts.size
+    invariant @count_own(slot, :data) == 0 and @count_own(slot, :pointer) == 0
+    invariant buffer.size() - @ranking.releases[slot]
+      == old buffer.size() - (old @ranking.releases)[slot]
+    decreases @accounts[slot].shared_blocks.size
+
+    @leave_newest(edit buffer, slot)
   }
 
   @accounts.swap_remove(slot)
@@ -119,27 +416,62 @@ fn Ledger.save_file(edit self, edit buffer: Buffer, slot: Slot) fails Fault {
 
 // Saves a file's data or pointer blocks, apart from the newest few.
 fn Ledger.save_own(edit self, edit buffer: Buffer, slot: Slot, kind: Kind, kept: Size) fails Fault {
-  edit account = @accounts[slot]
-  edit own = if kind is :data { account.data_blocks } else { account.pointer_blocks }
-  while own.size > kept {
-    buffer.save(own[0])
-    _ = own.pop_front()
-    @ranking.adjust(slot, -1)
+  proved require @covers(buffer) and @accounts.has(slot)
+  claim @covers(buffer) and @owns_part_of(old self)
+  claim @accounts.has(slot) and @accounts.size == old @accounts.size
+  claim buffer.size() - @ranking.releases[slot] == old buffer.size() - (old @ranking.releases)[slot]
+  claim buffer.size() - @count_own(slot, kind)
+    == old buffer.size() - (old self).count_own(slot, kind)
+  claim @count_own(slot, :data) <= (old self).count_own(slot, :data)
+  claim if succeeds { @count_own(slot, kind) <= kept }
+
+  while @count_own(slot, kind) > kept {
+    invariant @covers(buffer) and @owns_part_of(old self)
+    invariant @accounts.has(slot) and @accounts.size == old @accounts.size
+    invariant buffer.size() - @ranking.releases[slot]
+      == old buffer.size() - (old @ranking.releases)[slot]
+    invariant buffer.size() - @count_own(slot, kind)
+      == old buffer.size() - (old self).count_own(slot, kind)
+    invariant @count_own(slot, :data) <= (old self).count_own(slot, :data)
+    decreases @count_own(slot, kind)
+
+    buffer.save(@oldest(slot, kind))
+    @disown_oldest(slot, kind)
   }
 }
 
-// Gives up a file's share of a block. The last to leave writes it.
-fn Ledger.leave(edit self, edit buffer: Buffer, slot: Slot, block: Size) fails Fault {
-  edit sharers = @sharers[block]
-  if sharers.size == 1 {
+// Gives up a file's newest share of a block. The last to leave writes it.
+fn Ledger.leave_newest(edit self, edit buffer: Buffer, slot: Slot) fails Fault {
+  proved require @covers(buffer) and @accounts.has(slot) and @accounts[slot].shared_blocks.size > 0
+  claim @covers(buffer)
+  claim @accounts.has(slot) and @accounts.size == old @accounts.size
+  claim @count_own(slot, :data) == (old self).count_own(slot, :data)
+  claim @count_own(slot, :pointer) == (old self).count_own(slot, :pointer)
+  claim buffer.size() - @ranking.releases[slot] == old buffer.size() - (old @ranking.releases)[slot]
+  claim if succeeds {
+    @accounts[slot].shared_blocks.size < (old @accounts)[slot].shared_blocks.size
+  }
+
+  block = @accounts[slot].shared_blocks.last() else never
+  prove times_shared(@accounts, slot, block) > 0 and has_share(@sharers, slot, block)
+  if @sharers[block].size == 1 {
     buffer.save(block)
     @ranking.adjust(slot, -1)
     @sharers.swap_remove(block)
-    return
+  } else {
+    edit sharers = @sharers[block]
+    sharers.swap_remove(slot)
+    if sole_member(sharers) is some(other) {
+      prove times_shared(@accounts, other, block) == 1
+      @ranking.adjust(other, 1)
+    }
   }
 
-  sharers.swap_remove(slot)
-  if sharers.size == 1 {
-    for other in sharers { @ranking.adjust(other, 1) }
+  @accounts[slot].shared_blocks.pop()
+  prove every other, account in @accounts {
+    @ranking.releases.get(other) == account.release(@sharers)
+  } by {
+    prove times_shared(old @accounts, other, block) == Int(has_share(old @sharers, other, block))
+    one_block_changes(account.shared_blocks, old @sharers, @sharers, block)
   }
 }

@@ -1,5 +1,7 @@
 // Finds the file whose saving would release the most blocks, without looking at every file.
 
+must only panic explicitly
+
 import random
 
 // A file's position in the directory.
@@ -23,6 +25,7 @@ pub fn Ranking.new() -> Ranking { Ranking {} }
 
 // Changes a file's release. A file that isn't ranked yet starts from 0.
 pub fn Ranking.adjust(edit self, slot: Slot, change: Int) {
+  require 0 <= (@releases.get(slot) else 0) + change < 1 << 56
   claim @releases.get(slot) == ((old @releases).get(slot) else 0) + change
   claim every other: Slot {
     other == slot or @releases.get(other) == (old @releases).get(other)
