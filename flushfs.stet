@@ -228,6 +228,10 @@ pub fn FileSystem.emergency_flush(edit self) fails Fault uses Device {
   claim energy_drawn((old self).costs()) <= (old self).price()
   claim Device.read never called
 
+  // The price is for one write of each block, however many changes share it.
+  claim if succeeds { energy_drawn((old self).costs()) == (old self).price() }
+  claim before Device.write(block, _) { not Device.write(block: block) called }
+
   // Only the device can make it fail.
   claim fails == (Device.switch_to_capacitor failed _ or Device.write failed _)
 

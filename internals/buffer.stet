@@ -110,6 +110,13 @@ pub fn Buffer.emergency_flush(edit self) fails Fault {
   claim energy_drawn(old @costs) <= exact_price(old @costs, old @size())
   claim Device.read never called
 
+  // The price is for one write of each block, however many changes share it.
+  claim if succeeds {
+    energy_drawn(old @costs) == exact_price(old @costs, old @size())
+  }
+
+  claim before Device.write(block, _) { not Device.write(block: block) called }
+
   // Only the device can make it fail.
   claim fails == (Device.switch_to_capacitor failed _ or Device.write failed _)
 
@@ -134,6 +141,8 @@ pub fn Buffer.emergency_flush(edit self) fails Fault {
   for done, block in blocks {
     invariant Device.write.calls.size == done and Device.switch_to_capacitor.calls.size == 1
     invariant @size() == blocks.size - done
+    invariant Device.write never failed
+    invariant every Device.write(written, _) returned _ { not @has(written) }
     invariant every i in done..blocks.size { @pages.get(blocks[i]) == (old @pages)[blocks[i]] }
     invariant every i in 0..done {
       Device.write(blocks[i], (old @pages)[blocks[i]].bytes) returned _

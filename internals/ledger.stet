@@ -7,7 +7,7 @@
 
 must only panic explicitly
 
-import ../device { Fault }
+import ../device { Device, Fault }
 import ./buffer { Buffer, Kind }
 import ./ranking { Ranking, Slot }
 
@@ -127,6 +127,9 @@ pub fn Ledger.admit(edit self, edit buffer: Buffer, slot: Slot, needs: [Need]) f
   claim every block, owner in @owners {
     (old @owners).get(block) == owner or (owner == slot and asks_to_own(needs, block, succeeds))
   }
+
+  // Nothing is saved while there's room.
+  claim if count_missing(needs, old buffer) <= (old buffer).room() { Device.write never called }
 
   // This is counted anew each time, since a save may write some of the blocks that are needed.
   while count_missing(needs, buffer) > buffer.room() {
@@ -362,6 +365,17 @@ fn Ledger.save_best(edit self, edit buffer: Buffer) fails Fault {
     buffer.size() + @accounts.size < old buffer.size() + old @accounts.size
   }
 
+  // No other file's blocks leave, and the price falls by all that this one was picked for.
+  claim if succeeds {
+    any slot: Slot {
+      (old self).releases_most(slot)
+        and (old self).saved_by_pick(slot) == old buffer.size() - buffer.size()
+        and every block: Size {
+          buffer.has(block) or not (old self).is_for_others(slot, block)
+        }
+    }
+  }
+
   proof some_file_is_ranked(self, buffer)
   slot = @ranking.best() else never
   if @count_own(slot, :data) > 1 {
@@ -370,6 +384,16 @@ fn Ledger.save_best(edit self, edit buffer: Buffer) fails Fault {
     @save_file(edit buffer, slot)
   }
 }
+
+spec fn Ledger.releases_most(self, slot: Slot) -> Bool {
+  @accounts.has(slot) and every other, _ in @accounts { @release(other) <= @release(slot) }
+}
+
+spec fn Ledger.saved_by_pick(self, slot: Slot) -> Int {
+  if @count_own(slot, :data) > 1 { @count_own(slot, :data) - 1 } else { @release(slot) }
+}
+
+spec fn Ledger.release(self, slot: Slot) -> Int { @ranking.releases.get(slot) else 0 }
 
 // Every unsaved block is in some file's account.
 proof fn some_file_is_ranked(ledger: Ledger, buffer: Buffer) {
@@ -388,23 +412,24 @@ fn Ledger.save_file(edit self, edit buffer: Buffer, slot: Slot) fails Fault {
   proved require @covers(buffer) and @accounts.has(slot)
   claim @covers(buffer) and @owns_part_of(old self)
 
+  claim if succeeds { @accounts.size == old @accounts.size - 1 }
+
   // The release that a file is ranked by is just what saving it takes off the price.
   claim if succeeds {
-    buffer.size() == old buffer.size() - (old @ranking.releases)[slot]
+    buffer.size() == old buffer.size() - (old self).release(slot)
   }
 
+  // A block stays just if another file is waiting on it.
   claim if succeeds {
-    not @accounts.has(slot) and @accounts.size == old @accounts.size - 1
+    every block: Size { buffer.has(block) == (old self).is_for_others(slot, block) }
   }
 
   @save_own(edit buffer, slot, :data, 0)
   @save_own(edit buffer, slot, :pointer, 0)
   while not @accounts[slot].shared_blocks.is_empty() {
     invariant @covers(buffer) and @owns_part_of(old self)
-    invariant @accounts.has(slot) and @accounts.size == old @accounts.size
+    invariant @has_only_saved(slot, old self, old buffer.size() - buffer.size())
     invariant @count_own(slot, :data) == 0 and @count_own(slot, :pointer) == 0
-    invariant buffer.size() - @ranking.releases[slot]
-      == old buffer.size() - (old @ranking.releases)[slot]
     decreases @accounts[slot].shared_blocks.size
 
     @leave_newest(edit buffer, slot)
@@ -412,24 +437,43 @@ fn Ledger.save_file(edit self, edit buffer: Buffer, slot: Slot) fails Fault {
 
   @accounts.swap_remove(slot)
   @ranking.remove(slot)
+  prove every block: Size { not has_share(@sharers, slot, block) } by {
+    prove times_shared(@accounts, slot, block) == 0
+  }
+}
+
+// Whether a file's release has fallen by this many blocks, and the others are waiting on the same
+// ones as before.
+spec fn Ledger.has_only_saved(self, slot: Slot, before: Ledger, blocks: Int) -> Bool {
+  @accounts.has(slot)
+    and @accounts.size == before.accounts.size
+    and @release(slot) == before.release(slot) - blocks
+    and every block: Size {
+      @is_for_others(slot, block) == before.is_for_others(slot, block)
+    }
+}
+
+spec fn Ledger.is_for_others(self, slot: Slot, block: Size) -> Bool {
+  if @owners.get(block) is some(owner) { return owner != slot }
+  @sharers.has(block) and not (is_sole(@sharers, block) and has_share(@sharers, slot, block))
 }
 
 // Saves a file's data or pointer blocks, apart from the newest few.
 fn Ledger.save_own(edit self, edit buffer: Buffer, slot: Slot, kind: Kind, kept: Size) fails Fault {
   proved require @covers(buffer) and @accounts.has(slot)
   claim @covers(buffer) and @owns_part_of(old self)
-  claim @accounts.has(slot) and @accounts.size == old @accounts.size
-  claim buffer.size() - @ranking.releases[slot] == old buffer.size() - (old @ranking.releases)[slot]
+  claim @has_only_saved(slot, old self, old buffer.size() - buffer.size())
   claim buffer.size() - @count_own(slot, kind)
     == old buffer.size() - (old self).count_own(slot, kind)
   claim @count_own(slot, :data) <= (old self).count_own(slot, :data)
-  claim if succeeds { @count_own(slot, kind) <= kept }
+  claim if succeeds {
+    @count_own(slot, kind) == min(kept, (old self).count_own(slot, kind))
+  }
 
   while @count_own(slot, kind) > kept {
     invariant @covers(buffer) and @owns_part_of(old self)
-    invariant @accounts.has(slot) and @accounts.size == old @accounts.size
-    invariant buffer.size() - @ranking.releases[slot]
-      == old buffer.size() - (old @ranking.releases)[slot]
+    invariant @has_only_saved(slot, old self, old buffer.size() - buffer.size())
+    invariant @count_own(slot, kind) >= min(kept, (old self).count_own(slot, kind))
     invariant buffer.size() - @count_own(slot, kind)
       == old buffer.size() - (old self).count_own(slot, kind)
     invariant @count_own(slot, :data) <= (old self).count_own(slot, :data)
@@ -444,10 +488,9 @@ fn Ledger.save_own(edit self, edit buffer: Buffer, slot: Slot, kind: Kind, kept:
 fn Ledger.leave_newest(edit self, edit buffer: Buffer, slot: Slot) fails Fault {
   proved require @covers(buffer) and @accounts.has(slot) and @accounts[slot].shared_blocks.size > 0
   claim @covers(buffer)
-  claim @accounts.has(slot) and @accounts.size == old @accounts.size
+  claim @has_only_saved(slot, old self, old buffer.size() - buffer.size())
   claim @count_own(slot, :data) == (old self).count_own(slot, :data)
   claim @count_own(slot, :pointer) == (old self).count_own(slot, :pointer)
-  claim buffer.size() - @ranking.releases[slot] == old buffer.size() - (old @ranking.releases)[slot]
   claim if succeeds {
     @accounts[slot].shared_blocks.size < (old @accounts)[slot].shared_blocks.size
   }
