@@ -11,6 +11,7 @@ pub data Costs { startup: Microjoules, block_write: Microjoules } where block_wr
 
 // The energy that it takes to flush this many blocks. With none, the device needn't even start.
 pub fn Costs.price(self, blocks: Size) -> Microjoules {
+  require blocks <= @blocks_within(Int.max_value())
   claim result == exact_price(self, blocks)
 
   if blocks == 0 { 0 } else { @startup + blocks * @block_write }

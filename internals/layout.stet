@@ -8,6 +8,8 @@
 //
 // A file's size says how many of its pointers are in use. Any others mean nothing.
 
+must only panic explicitly
+
 import crc
 import ../device { Geometry }
 import ./ranking { Slot }
@@ -15,7 +17,7 @@ import ./ranking { Slot }
 pub const max_name_size = 100
 
 const magic = "FLUSHFS1"
-const entry_size = 128
+pub const entry_size = 128
 const pointer_size = 4
 
 // Where each field is in a directory entry.
@@ -39,6 +41,12 @@ pub type Layout {
   pub readonly directory_start: Size,
   pub readonly data_start: Size,
 }
+  claim 8 <= @block_bits <= 20 and @block_size == 1 << @block_bits
+  claim @block_count <= 0xffff_ffff and @max_files <= 0xffff_ffff
+  // The bitmap and the directory are large enough, and they end before the device does.
+  claim bitmap_start < @directory_start <= @data_start <= @block_count
+  claim (@directory_start - bitmap_start) * @block_size * 8 >= @block_count
+  claim (@data_start - @directory_start) * @block_size >= @max_files * entry_size
 
 pub const bitmap_start = 1
 
@@ -63,15 +71,26 @@ pub fn Layout.of(geometry: Geometry, max_files: u32) -> Layout? {
 
 // Splits a position in a run of blocks, such as a file, into a block of that run and a byte in it.
 pub fn Layout.split(self, position: Size) -> Place {
+  claim result.block == position / @block_size and result.at == position % @block_size
+  claim result.block * @block_size + result.at == position and result.at < @block_size
+
   Place { block: position >> @block_bits, at: position & (@block_size - 1) }
 }
 
 pub fn Layout.entry_place(self, slot: Slot) -> Place {
+  require slot < @max_files
+  claim @directory_start <= result.block < @data_start
+  claim result.at % entry_size == 0 and result.at + entry_size <= @block_size
+  claim (result.block - @directory_start) * @block_size + result.at == slot * entry_size
+
   @split(@directory_start * @block_size + slot * entry_size)
 }
 
 // The byte of the bitmap that has a block's bit.
 pub fn Layout.bit_place(self, block: Size) -> Place {
+  require block < @block_count
+  claim bitmap_start <= result.block < @directory_start and result.at < @block_size
+
   @split(bitmap_start * @block_size + block / 8)
 }
 
@@ -80,7 +99,11 @@ pub fn set_free(edit byte: u8, block: Size, is_free: Bool) {
   byte = if is_free { byte | bit } else { byte & ~bit }
 }
 
-pub fn Layout.pointers_per_block(self) -> Int { @block_size / pointer_size - 1 }
+pub fn Layout.pointers_per_block(self) -> Int {
+  claim result > 1 and (result + 1) * pointer_size == @block_size
+
+  @block_size / pointer_size - 1
+}
 
 // Where a pointer block has the number of the next one, and of each data block.
 pub const next_pointer_at = 0
@@ -89,8 +112,27 @@ pub fn data_pointer_at(index: Size) -> Int { (index + 1) * pointer_size }
 
 // How many data and pointer blocks a file of this size has.
 pub fn Layout.blocks_for(self, size: Size) -> Int {
+  claim result == @data_blocks_for(size) + @pointer_blocks_for(@data_blocks_for(size))
+
   data_blocks = size.ceil_div(@block_size)
   data_blocks + data_blocks.ceil_div(@pointers_per_block())
+}
+
+pub spec fn Layout.data_blocks_for(self, size: Int) -> Int { pieces(size, @block_size) }
+
+pub spec fn Layout.pointer_blocks_for(self, data_blocks: Int) -> Int {
+  pieces(data_blocks, @pointers_per_block())
+}
+
+// How many pieces of this length it takes to hold so many items.
+pub spec fn pieces(items: Int, length: Int) -> Int {
+  opaque
+
+  claim if items >= 0 and length > 0 {
+    0 <= result <= items and (result - 1) * length < items <= result * length
+  }
+
+  if length > 0 { (items + length - 1) / length } else { 0 }
 }
 
 pub fn Layout.superblock(self) -> List<u8> {
@@ -125,7 +167,7 @@ pub fn Entry.load(block: [u8], at: Size) -> Entry? {
 }
 
 pub fn Entry.store(self, edit block: [u8], at: Size) {
-  require @name.size <= max_name_size
+  require @name.size <= max_name_size, at + entry_size <= block.size
 
   block[at..at + entry_size].fill(0)
   store_size(edit block, at, @size)
@@ -137,9 +179,13 @@ pub fn Entry.store(self, edit block: [u8], at: Size) {
 
 // These change one field of the entry that starts at `at`.
 pub fn store_size(edit block: [u8], at: Size, size: Size) {
+  require at + entry_size <= block.size
+
   block.store_le64(at + size_at, u64(size))
 }
 
 pub fn store_first_pointer(edit block: [u8], at: Size, pointer_block: u32) {
+  require at + entry_size <= block.size
+
   block.store_le32(at + first_pointer_at, pointer_block)
 }
