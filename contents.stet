@@ -145,7 +145,7 @@ fn FileSystem.next_pointer_index(self, inode: Inode) -> Int {
 // Gives a file one more data block.
 fn FileSystem.grow(edit self, slot: Slot) {
   index = @next_pointer_index(@inodes[slot])
-  data_block = @allocate()
+  data_block = @allocate(Use { slot, is_pointer: false, index: @inodes[slot].data_blocks.size })
   if index == 0 { @add_pointer_block(slot) }
 
   edit inode = @inodes[slot]
@@ -155,7 +155,7 @@ fn FileSystem.grow(edit self, slot: Slot) {
 }
 
 fn FileSystem.add_pointer_block(edit self, slot: Slot) {
-  block = @allocate()
+  block = @allocate(Use { slot, is_pointer: true, index: @inodes[slot].pointer_blocks.size })
   edit chain = @inodes[slot].pointer_blocks
   if chain.last() is some(previous) {
     @buffer.bytes(previous).store_le32(layout.next_pointer_at, block)
@@ -167,8 +167,8 @@ fn FileSystem.add_pointer_block(edit self, slot: Slot) {
   chain.push(block)
 }
 
-fn FileSystem.allocate(edit self) -> u32 {
-  block = @space.use_next()
+fn FileSystem.allocate(edit self, use: Use) -> u32 {
+  block = @space.use_next(proof_only(use))
   @mark(block, is_free: false)
   block
 }

@@ -13,7 +13,7 @@ import ./internals/buffer { Buffer, Kind, energy_drawn }
 import ./internals/layout { Entry, Layout }
 import ./internals/ledger { Ledger, Need }
 import ./internals/ranking { Slot }
-import ./internals/space { Space }
+import ./internals/space { Space, Use }
 import ./internals/volume { Inode, Volume }
 
 pub type VolumeError = volume.VolumeError
@@ -94,7 +94,7 @@ pub fn mount(costs: Costs, reserve: Microjoules) -> FileSystem fails VolumeError
 
   loaded = Volume.load()
   repairs = loaded.repair_bitmap()
-  Volume { layout: shape, inodes, slots, free } = take loaded
+  Volume { layout: shape, inodes, slots, space } = take loaded
   var vacant = List<Slot>()
   for slot, inode in reverse inodes {
     if inode.name.is_empty() { vacant.push(slot) }
@@ -104,7 +104,7 @@ pub fn mount(costs: Costs, reserve: Microjoules) -> FileSystem fails VolumeError
     layout: shape,
     inodes,
     slots,
-    space: Space.new(free),
+    space,
     buffer: Buffer.new(shape.block_size, costs, reserve),
     vacant,
     halted: refusal_at(costs, reserve),

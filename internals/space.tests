@@ -1,15 +1,18 @@
-test "blocks are given out once each, in the order that was foretold" {
-  var space = Space.new(BitSet.of([200, 5, 70]))
-  expect space.next() == 5 and space.next_but_one() == 70
-  expect [space.use_next(), space.use_next(), space.use_next()] == [5, 70, 200]
-  expect space.free_count == 0
+const use = Use { slot: 0, is_pointer: false, index: 0 }
+
+fn space_of(free: [u32]) -> Space {
+  var space = Space.new(2, 300)
+  for block in 2..300 {
+    if not free.has(u32(block)) { expect space.use_block(u32(block), proof_only(use)) }
+  }
+
+  space
 }
 
-test "a retired block is given out again only once it's reclaimed" {
-  var space = Space.new(BitSet.of([5, 70]))
-  space.retire([space.use_next()])
-  expect space.free_count == 1
+fn Space.take_next(edit self) -> u32 { @use_next(proof_only(use)) }
 
-  space.reclaim()
-  expect space.free_count == 2 and space.next() == 70 and space.next_but_one() == 5
+test "a block that's outside the space or already taken is refused" {
+  var space = space_of([5, 70])
+  expect not space.use_block(each(0, 1, 6, 300), proof_only(use))
+  expect space.free_count == 2
 }

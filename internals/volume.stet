@@ -1,10 +1,12 @@
 // Makes a volume, and reads one's index into memory, checking all of it on the way. These work on
 // the device directly, since nothing has been acknowledged yet.
 
-import bitset { BitSet }
+must only panic explicitly
+
 import ../device { Device, Fault }
 import ./layout { Entry, Layout }
 import ./ranking { Slot }
+import ./space { Space, Use }
 
 // - `unsupported_device`: blocks have to be a power of two from 256 bytes to 1 MiB, and number
 //   fewer than 2^32.
@@ -35,13 +37,46 @@ pub data Volume {
   layout: Layout,
   inodes: List<Inode> = [],
   slots: Map<Text, Slot> = Map(),
-  free: BitSet,
+  space: Space,
+}
+
+// Whether each file has as many blocks as its size takes, and no block has two uses.
+pub spec fn are_placed(layout: Layout, inodes: [Inode], space: Space) -> Bool {
+  space.start == layout.data_start
+    and space.end == layout.block_count
+    and every slot, inode in inodes { inode.fits(layout) and inode.is_placed(slot, space.used) }
+}
+
+pub spec fn Inode.fits(self, layout: Layout) -> Bool {
+  @data_blocks.size == layout.data_blocks_for(@size)
+    and @pointer_blocks.size == layout.pointer_blocks_for(@data_blocks.size)
+}
+
+pub spec fn Inode.is_placed(self, slot: Int, used: SpecMap<Size, Use>) -> Bool {
+  are_used(@data_blocks, slot, false, used) and are_used(@pointer_blocks, slot, true, used)
+}
+
+spec fn are_used(blocks: [u32], slot: Int, is_pointer: Bool, used: SpecMap<Size, Use>) -> Bool {
+  every index, block in blocks {
+    used.get(block) is some(use)
+      and use.slot == slot
+      and use.is_pointer == is_pointer
+      and use.index == index
+  }
+}
+
+// Whether each file is found under its own name, and a vacant slot is empty.
+pub spec fn are_named(inodes: [Inode], slots: Map<Text, Slot>) -> Bool {
+  (every name, slot in slots {
+    not name.is_empty() and slot < inodes.size and inodes[slot].name == name
+  })
+    and every slot, inode in inodes {
+      if inode.name.is_empty() { inode.size == 0 } else { slots.get(inode.name) == slot }
+    }
 }
 
 fn Volume.empty(take layout: Layout) -> Volume {
-  var free = BitSet.new()
-  _ = free.add_range(layout.data_start, layout.block_count)
-  Volume { layout, free }
+  Volume { space: Space.new(u32(layout.data_start), u32(layout.block_count)), layout }
 }
 
 pub fn format(max_files: u32) fails VolumeError | Fault uses Device {
@@ -65,6 +100,12 @@ pub fn format(max_files: u32) fails VolumeError | Fault uses Device {
 
 // Reads the directory and every pointer block. The free blocks are the ones that no file has.
 pub fn Volume.load() -> Volume fails VolumeError | Fault {
+  claim if succeeds {
+    result.inodes.size == result.layout.max_files
+      and are_placed(result.layout, result.inodes, result.space)
+      and are_named(result.inodes, result.slots)
+  }
+
   geometry = Device.geometry()
   if not layout.is_supported(geometry) { fail VolumeError.unsupported_device }
   var bytes = List.filled(geometry.block_size, u8(0))
@@ -73,6 +114,10 @@ pub fn Volume.load() -> Volume fails VolumeError | Fault {
 
   var volume = Volume.empty(found)
   for slot in 0..found.max_files {
+    invariant volume.inodes.size == slot and bytes.size == found.block_size
+    invariant are_placed(found, volume.inodes, volume.space)
+    invariant are_named(volume.inodes, volume.slots)
+
     place = found.entry_place(slot)
     if place.at == 0 { Device.read(place.block, edit bytes) }
     entry = Entry.load(bytes, place.at) else fail VolumeError.damaged(place.block)
@@ -84,24 +129,46 @@ pub fn Volume.load() -> Volume fails VolumeError | Fault {
 
     if not is_sound { fail VolumeError.damaged(place.block) }
 
-    inode = volume.load_inode(entry, place.block)
+    inode = Inode.load(found, edit volume.space, slot, entry)
     volume.inodes.push(inode)
   }
 
   volume
 }
 
-fn Volume.load_inode(edit self, entry: Entry, entry_block: Size) -> Inode {
+fn Inode.load(shape: Layout, edit space: Space, slot: Slot, entry: Entry) -> Inode {
+  require slot < shape.max_files
+  claim if succeeds { result.name == entry.name and result.size == entry.size }
+  claim if succeeds { result.fits(shape) and result.is_placed(slot, space.used) }
+  claim every block, use in old space.used { space.used.get(block) == use }
+
   var inode = Inode { name: entry.name, generation: entry.generation, size: entry.size }
-  var bytes = List<u8>(), next = entry.first_pointer, referrer = entry_block
-  wanted = entry.size.ceil_div(@layout.block_size)
+  var bytes = List<u8>(), next = entry.first_pointer, referrer = shape.entry_place(slot).block
+  wanted = entry.size.ceil_div(shape.block_size)
+  per_block = shape.pointers_per_block()
   while inode.data_blocks.size < wanted {
-    inode.pointer_blocks.push(@claim_block(next, referrer))
+    invariant inode.data_blocks.size == min(wanted, inode.pointer_blocks.size * per_block)
+    invariant (inode.pointer_blocks.size - 1) * per_block < wanted
+    invariant inode.is_placed(slot, space.used) and bytes.size <= shape.block_size
+    invariant every block, use in old space.used { space.used.get(block) == use }
+    decreases wanted - inode.data_blocks.size
+
+    as_pointer: ProofOnly<Use> =
+      proof_only(Use { slot, is_pointer: true, index: inode.pointer_blocks.size })
+    inode.pointer_blocks.push(claim_block(edit space, next, referrer, as_pointer))
     referrer = next
-    bytes.grow_to(@layout.block_size, 0)
+    bytes.grow_to(shape.block_size, 0)
     Device.read(referrer, edit bytes)
-    for index in 0..min(wanted - inode.data_blocks.size, @layout.pointers_per_block()) {
-      inode.data_blocks.push(@claim_block(bytes.load_le32(layout.data_pointer_at(index)), referrer))
+    spec first = inode.data_blocks.size
+    for index in 0..min(wanted - inode.data_blocks.size, per_block) {
+      invariant inode.data_blocks.size == first + index
+      invariant inode.is_placed(slot, space.used)
+      invariant every block, use in old space.used { space.used.get(block) == use }
+
+      block = bytes.load_le32(layout.data_pointer_at(index))
+      as_data: ProofOnly<Use> =
+        proof_only(Use { slot, is_pointer: false, index: inode.data_blocks.size })
+      inode.data_blocks.push(claim_block(edit space, block, referrer, as_data))
     }
 
     next = bytes.load_le32(layout.next_pointer_at)
@@ -111,8 +178,8 @@ fn Volume.load_inode(edit self, entry: Entry, entry_block: Size) -> Inode {
 }
 
 // This refuses a block that's outside the data area or already in use, and so any loop of pointers.
-fn Volume.claim_block(edit self, block: u32, referrer: Size) -> u32 {
-  if not @free.remove(block) { fail VolumeError.damaged(referrer) }
+fn claim_block(edit space: Space, block: u32, referrer: Size, use: ProofOnly<Use>) -> u32 {
+  if not space.use_block(block, use) { fail VolumeError.damaged(referrer) }
   block
 }
 
@@ -132,7 +199,9 @@ pub fn Volume.repair_bitmap(self) -> Int fails Fault {
 }
 
 fn Volume.bitmap_block(self, block: Size) -> List<u8> {
-  words = @free.key()
+  require layout.bitmap_start <= block < @layout.directory_start
+
+  words = @space.free.key()
   per_block = @layout.block_size / 8
   first = (block - layout.bitmap_start) * per_block
   var bytes = List<u8>()

@@ -25,7 +25,8 @@ test "a new volume has no files, and all of its data blocks are free" {
   format(5)
   volume = Volume.load()
   expect volume.inodes.size == 5 and volume.slots.is_empty()
-  expect volume.free.first_from(0) == 6 and volume.free.count() == 2994
+  expect volume.space.next() == 6 and volume.space.free_count == 2994
+  expect volume.space.free.count() == 2994
   expect volume.repair_bitmap() == 0
 }
 
