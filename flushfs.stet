@@ -5,16 +5,21 @@
 
 pub module
 
-part contents
+must only panic explicitly
+must terminate
+
+part contents, planning
 
 import ./device { Device, Fault }
 import ./energy { Costs, Microjoules }
 import ./internals/buffer { Buffer, Kind, energy_drawn }
-import ./internals/layout { Entry, Layout }
+import ./internals/edits { mark, record_growth, store_data, store_entry, store_size }
+import ./internals/inodes { Inode, are_placed, step_grows_by_one }
+import ./internals/layout { Entry, Layout, more_bytes_take_more_blocks, step_spans_two }
 import ./internals/ledger { Ledger, Need }
 import ./internals/ranking { Slot }
 import ./internals/space { Space, Use }
-import ./internals/volume { Inode, Volume }
+import ./internals/volume { Volume, are_named }
 
 pub type VolumeError = volume.VolumeError
 
@@ -81,8 +86,26 @@ pub unique type FileSystem {
   // How many bitmap blocks the mount had to rewrite.
   pub readonly repairs: Int,
 }
+  claim @inodes.size == @layout.max_files and @buffer.block_size == @layout.block_size
+  claim are_placed(@layout, @inodes, @space) and are_named(@inodes, @slots)
+  // A slot that's waiting to be used again has no file, and is only listed once.
+  claim every slot in @vacant { is_vacant(@inodes, slot) }
+  claim @vacant.all_distinct(slot => slot)
+  claim every _, slot in @removed { is_vacant(@inodes, slot) and not @vacant.has(slot) }
+  claim every name, slot in @removed {
+    every other, same in @removed { same != slot or other == name }
+  }
+  // Each unsaved block is in the account of the file that has it, until the capacitor is spent.
+  claim @halted is some(:shut_down) or @ledger.covers(@buffer)
+  claim every block, owner in @ledger.owners { @space.used.get(block)?.slot == owner }
+  // Changes are only accepted on a reserve that pays for any one step.
+  claim @halted is not none or @buffer.capacity() >= min_reserve_blocks
   claim every pub method { @costs() == (old self).costs() }
   claim every pub method except [set_reserve] { @reserve() == (old self).reserve() }
+
+spec fn is_vacant(inodes: [Inode], slot: Slot) -> Bool {
+  slot < inodes.size and inodes[slot].name.is_empty()
+}
 
 // Erases the device, and makes an empty volume with room for this many files.
 pub fn format(max_files: u32) fails VolumeError | Fault uses Device { volume.format(max_files) }
@@ -97,6 +120,9 @@ pub fn mount(costs: Costs, reserve: Microjoules) -> FileSystem fails VolumeError
   Volume { layout: shape, inodes, slots, space } = take loaded
   var vacant = List<Slot>()
   for slot, inode in reverse inodes {
+    invariant every listed in vacant { listed >= slot and is_vacant(inodes, listed) }
+    invariant vacant.all_distinct(listed => listed)
+
     if inode.name.is_empty() { vacant.push(slot) }
   }
 
@@ -163,7 +189,9 @@ pub fn FileSystem.open(edit self, name: Str) -> File fails Refusal | Fault uses 
   slot = @vacant.last() else fail Refusal.too_many_files
 
   generation = @inodes[slot].generation
-  _ = @reset_slot(slot, name, generation)
+  @admit_entry(slot)
+  store_entry(@layout, edit @buffer, slot, Entry { name, generation })
+  @inodes[slot] = Inode { name, generation }
   @vacant.pop()
   @slots[name] = slot
   File { slot, generation }
@@ -175,37 +203,72 @@ pub fn FileSystem.remove(edit self, file: File) fails Refusal | Fault uses Devic
   _ = @inode(file)
   if @halted is some(refusal) { fail refusal }
 
-  // A generation is only ever compared, so it may wrap.
-  gone = @reset_slot(file.slot, "", file.generation +% 1)
-  @ledger.discard_own(edit @buffer, file.slot)
-  @slots.swap_remove(gone.name)
-  @removed[gone.name] = file.slot
-  blocks = (gone.data_blocks + gone.pointer_blocks).sorted()
-  @space.retire(blocks)
+  @admit_entry(file.slot)
+  blocks = @vacate(file.slot)
 
   // A large file may have more bitmap blocks than the reserve covers, so they're paid for one at a
   // time. If that's cut short, the next mount clears the bits that are left.
   for run in blocks.chunks_by(block => @layout.bit_place(block).block) {
-    @ledger.admit(edit @buffer, file.slot, [@bitmap_need(run[0])])
-    for block in run { @mark(block, is_free: true) }
+    @mark_free(file.slot, run)
   }
 }
 
-// Makes a slot an empty file, or vacant if the name is empty, and returns what it held.
-fn FileSystem.reset_slot(edit self, slot: Slot, name: Str, generation: u64) -> Inode fails Fault {
-  place = @layout.entry_place(slot)
-  @ledger.admit(edit @buffer, slot, [Need { block: place.block, kind: :directory }])
-  Entry { name, generation }.store(edit @buffer.bytes(place.block), place.at)
-  replace(edit @inodes[slot], Inode { name, generation })
+// Takes a file out of its slot, and returns the blocks that it had, in order.
+fn FileSystem.vacate(edit self, slot: Slot) -> List<u32> {
+  proved require @halted is none and slot < @inodes.size and not is_vacant(@inodes, slot)
+  proved require @buffer.has(@layout.entry_place(slot).block)
+  claim every block in result { block < @layout.block_count }
+
+  // A generation is only ever compared, so it may wrap.
+  generation = @inodes[slot].generation +% 1
+  store_entry(@layout, edit @buffer, slot, Entry { generation })
+  gone = replace(edit @inodes[slot], Inode { generation })
+  @ledger.discard_own(edit @buffer, slot)
+  @slots.swap_remove(gone.name)
+  @removed[gone.name] = slot
+  blocks = gone.sorted_blocks(proof_only(slot), @space.used)
+  @space.retire(blocks)
+  blocks
+}
+
+// Marks some blocks as free, which all have their bits in one block of the bitmap.
+fn FileSystem.mark_free(edit self, slot: Slot, run: [u32]) fails Fault {
+  proved require @halted is none and run.size > 0
+  proved require every block in run {
+    block < @layout.block_count
+      and @layout.bit_place(block).block == @layout.bit_place(run[0]).block
+  }
+
+  @ledger.admit(edit @buffer, slot, [@bitmap_need(run[0])])
+  spec admitted = @buffer
+  for block in run {
+    invariant @buffer.holds_the_same_as(admitted)
+
+    mark(@layout, edit @buffer, block, is_free: true)
+  }
+}
+
+// Pays for a change to a slot's entry.
+fn FileSystem.admit_entry(edit self, slot: Slot) fails Fault {
+  proved require @halted is none and slot < @inodes.size
+  claim if succeeds { @buffer.has(@layout.entry_place(slot).block) }
+
+  block = @layout.entry_place(slot).block
+  @ledger.admit(edit @buffer, slot, [Need { block, kind: :directory }])
 }
 
 // Saves everything on the mains, which brings the price to 0.
 pub fn FileSystem.sync(edit self) fails Refusal | Fault uses Device {
+  claim @free_blocks() == (old self).free_blocks()
+  claim if succeeds {
+    @price() == 0 and @space.retired.is_empty() and @removed.is_empty()
+  }
+
   if @halted is some(:shut_down) { fail Refusal.shut_down }
   @ledger.save_down_to(edit @buffer, 0)
 
   @space.reclaim()
-  for _, slot in @removed { @vacant.push(slot) }
+  @vacant.append(@removed.values())
   @removed.clear()
 }
 

@@ -55,9 +55,6 @@ pub fn Buffer.set_reserve(edit self, reserve: Microjoules) {
 // The bytes of a block, to read or to change, if it's held.
 pub fn Buffer.get(self, block: Size) -> edit [u8]? { (try @pages.get(block)).bytes[..] }
 
-// The same, for a block that's known to be held.
-pub fn Buffer.bytes(self, block: Size) -> edit [u8] { @pages[block].bytes[..] }
-
 // Starts holding a block, as it is on the device.
 pub fn Buffer.load(edit self, block: Size, kind: Kind) fails Fault {
   require not @has(block), @room() > 0
@@ -157,6 +154,14 @@ pub spec fn Buffer.holds_the_rest_of(self, before: Buffer, block: Size) -> Bool 
   every other: Size {
     other == block or identical(@pages.get(other), before.pages.get(other))
   }
+}
+
+// Whether the same blocks are held, whatever their bytes.
+pub spec fn Buffer.holds_the_same_as(self, before: Buffer) -> Bool {
+  @block_size == before.block_size
+    and @costs == before.costs
+    and @reserve == before.reserve
+    and every block: Size { @has(block) == before.has(block) }
 }
 
 // What the calls to the device so far cost on the capacitor, including any that failed.

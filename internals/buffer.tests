@@ -21,14 +21,15 @@ test "a change waits in memory, and is priced until it's saved" {
   Device.write(2, "abcd")
   var buffer = Buffer.new(4, costs, 90)
   buffer.load(2, :data)
-  buffer.bytes(2)[0] = 'x'
+  edit page = buffer.get(2) else panic("it's held")
+  page[0] = 'x'
   expect buffer.price() == 60 and buffer.room() == 3 and on_device(2) == "abcd".bytes
 
   buffer.save(2)
   expect buffer.price() == 0 and on_device(2) == "xbcd".bytes
 
   buffer.add_blank(3, :data)
-  expect buffer.bytes(3) == [0, 0, 0, 0]
+  expect buffer.get(3) is some([0, 0, 0, 0])
 }
 
 test "an emergency flush spends the price, and writes a directory after what it refers to" {

@@ -189,3 +189,17 @@ pub fn store_first_pointer(edit block: [u8], at: Size, pointer_block: u32) {
 
   block.store_le32(at + first_pointer_at, pointer_block)
 }
+
+pub proof fn step_spans_two(shape: Layout, at: Int, count: Int, blocks: Int) {
+  require at >= 0, 0 < count <= shape.block_size
+
+  spec first = at / shape.block_size
+  spec last = (at + count - 1) / shape.block_size
+  claim last == first + Int(at % shape.block_size + count > shape.block_size)
+  claim (last >= blocks) == (at + count > blocks * shape.block_size)
+}
+
+pub proof fn more_bytes_take_more_blocks(shape: Layout, less: Size, more: Size) {
+  require less <= more
+  claim shape.blocks_for(less) <= shape.blocks_for(more)
+}

@@ -4,6 +4,7 @@
 must only panic explicitly
 
 import ../device { Device, Fault }
+import ./inodes { Inode, are_placed }
 import ./layout { Entry, Layout }
 import ./ranking { Slot }
 import ./space { Space, Use }
@@ -24,45 +25,11 @@ VolumeError is Shown {
   }
 }
 
-// One slot of the directory, which is vacant if its name is empty.
-pub data Inode {
-  name: Text = "",
-  generation: u64 = 0,
-  size: Size = 0,
-  data_blocks: List<u32> = [],
-  pointer_blocks: List<u32> = [],
-}
-
 pub data Volume {
   layout: Layout,
   inodes: List<Inode> = [],
   slots: Map<Text, Slot> = Map(),
   space: Space,
-}
-
-// Whether each file has as many blocks as its size takes, and no block has two uses.
-pub spec fn are_placed(layout: Layout, inodes: [Inode], space: Space) -> Bool {
-  space.start == layout.data_start
-    and space.end == layout.block_count
-    and every slot, inode in inodes { inode.fits(layout) and inode.is_placed(slot, space.used) }
-}
-
-pub spec fn Inode.fits(self, layout: Layout) -> Bool {
-  @data_blocks.size == layout.data_blocks_for(@size)
-    and @pointer_blocks.size == layout.pointer_blocks_for(@data_blocks.size)
-}
-
-pub spec fn Inode.is_placed(self, slot: Int, used: SpecMap<Size, Use>) -> Bool {
-  are_used(@data_blocks, slot, false, used) and are_used(@pointer_blocks, slot, true, used)
-}
-
-spec fn are_used(blocks: [u32], slot: Int, is_pointer: Bool, used: SpecMap<Size, Use>) -> Bool {
-  every index, block in blocks {
-    used.get(block) is some(use)
-      and use.slot == slot
-      and use.is_pointer == is_pointer
-      and use.index == index
-  }
 }
 
 // Whether each file is found under its own name, and a vacant slot is empty.
@@ -129,14 +96,14 @@ pub fn Volume.load() -> Volume fails VolumeError | Fault {
 
     if not is_sound { fail VolumeError.damaged(place.block) }
 
-    inode = Inode.load(found, edit volume.space, slot, entry)
+    inode = load_inode(found, edit volume.space, slot, entry)
     volume.inodes.push(inode)
   }
 
   volume
 }
 
-fn Inode.load(shape: Layout, edit space: Space, slot: Slot, entry: Entry) -> Inode {
+fn load_inode(shape: Layout, edit space: Space, slot: Slot, entry: Entry) -> Inode {
   require slot < shape.max_files
   claim if succeeds { result.name == entry.name and result.size == entry.size }
   claim if succeeds { result.fits(shape) and result.is_placed(slot, space.used) }

@@ -1,0 +1,99 @@
+// What's kept in memory of each file: its name, its size and the numbers of its blocks.
+
+must only panic explicitly
+
+import ./layout { Layout }
+import ./ranking { Slot }
+import ./space { Space, Use }
+
+// One slot of the directory, which is vacant if its name is empty.
+pub data Inode {
+  name: Text = "",
+  generation: u64 = 0,
+  size: Size = 0,
+  data_blocks: List<u32> = [],
+  pointer_blocks: List<u32> = [],
+}
+
+pub spec fn Inode.fits(self, layout: Layout) -> Bool {
+  @data_blocks.size == layout.data_blocks_for(@size)
+    and @pointer_blocks.size == layout.pointer_blocks_for(@data_blocks.size)
+}
+
+pub spec fn Inode.is_placed(self, slot: Int, used: SpecMap<Size, Use>) -> Bool {
+  are_used(@data_blocks, slot, false, used) and are_used(@pointer_blocks, slot, true, used)
+}
+
+spec fn are_used(blocks: [u32], slot: Int, is_pointer: Bool, used: SpecMap<Size, Use>) -> Bool {
+  every index, block in blocks {
+    used.get(block) is some(use)
+      and use.slot == slot
+      and use.is_pointer == is_pointer
+      and use.index == index
+  }
+}
+
+// Whether each file has as many blocks as its size takes, and no block has two uses.
+pub spec fn are_placed(layout: Layout, inodes: [Inode], space: Space) -> Bool {
+  space.start == layout.data_start
+    and space.end == layout.block_count
+    and every slot, inode in inodes { inode.fits(layout) and inode.is_placed(slot, space.used) }
+}
+
+// All of a file's blocks, in order.
+pub fn Inode.sorted_blocks(
+  self,
+  slot: ProofOnly<Slot>,
+  used: ProofOnly<SpecMap<Size, Use>>,
+) -> List<u32> {
+  proved require @is_placed(slot, used)
+  claim result.size == @data_blocks.size + @pointer_blocks.size
+    and result.all_distinct(block => block)
+  claim every block in result { used.get(block)?.slot == slot }
+
+  (@data_blocks + @pointer_blocks).sorted()
+}
+
+pub fn Inode.outgrows(self, shape: Layout, size: Size) -> Bool {
+  claim result == (size > @data_blocks.size * shape.block_size)
+
+  size > 0 and shape.split(size - 1).block >= @data_blocks.size
+}
+
+// Whether a file's next data block needs a new pointer block.
+pub fn Inode.has_full_chain(self, shape: Layout) -> Bool {
+  @data_blocks.size % shape.pointers_per_block() == 0
+}
+
+pub spec fn Inode.growth(self, shape: Layout) -> Int { 1 + Int(@has_full_chain(shape)) }
+
+// Gives a file one more data block, and a pointer block if it needs one.
+pub fn Inode.grow(edit self, shape: Layout, slot: Slot, edit space: Space) {
+  spec was_full = (old self).has_full_chain(shape)
+  proved require @growth(shape) <= space.free_count and @is_placed(slot, space.used)
+  claim @data_blocks == old @data_blocks + [(old space).next()]
+  claim @pointer_blocks
+    == old @pointer_blocks + if was_full { [(old space).next_but_one()] } else { [] }
+  claim @is_placed(slot, space.used)
+  claim space.free_count == old space.free_count - (old self).growth(shape)
+  claim every block, use in old space.used { space.used.get(block) == use }
+
+  is_full = @has_full_chain(shape)
+  data_block = space.use_next(proof_only(Use { slot, is_pointer: false, index: @data_blocks.size }))
+  @data_blocks.push(data_block)
+  if is_full {
+    block = space.use_next(proof_only(Use { slot, is_pointer: true, index: @pointer_blocks.size }))
+    @pointer_blocks.push(block)
+  }
+}
+
+pub proof fn step_grows_by_one(shape: Layout, inode: Inode, end: Size) {
+  require inode.fits(shape), end <= inode.size + shape.block_size
+
+  spec blocks = inode.data_blocks.size
+  claim inode.size <= blocks * shape.block_size
+  claim shape.data_blocks_for(max(inode.size, end)) == blocks + Int(inode.outgrows(shape, end))
+  claim shape.pointer_blocks_for(blocks + 1)
+    == inode.pointer_blocks.size + Int(inode.has_full_chain(shape))
+  claim blocks / shape.pointers_per_block() == shape.pointer_blocks_for(blocks + 1) - 1
+}
