@@ -44,6 +44,12 @@ pub fn FileSystem.read_all(self, file: File) -> List<u8> fails Refusal | Fault u
 
 // Adds bytes to the end of a file, as `write` does.
 pub fn FileSystem.append(edit self, file: File, bytes: [u8]) fails Refusal | Fault uses Device {
+  spec end = (old @inodes).get(file.slot)?.size else 0
+  claim match (old self).refusal_to_write(file, end, bytes.size) {
+    some(refusal) => fails Refusal(given) and given == refusal and identical(self, old self)
+    none => succeeds or (fails Fault and device_has_failed())
+  }
+
   size = @size(file)
   if @halted is none and @append_if_paid_for(file.slot, bytes) { return }
   @write(file, size, bytes)
@@ -54,6 +60,9 @@ pub fn FileSystem.append(edit self, file: File, bytes: [u8]) fails Refusal | Fau
 fn FileSystem.append_if_paid_for(edit self, slot: Slot, bytes: [u8]) -> Bool {
   proved require @halted is none and slot < @inodes.size and not is_vacant(@inodes, slot)
   claim result or identical(self, old self)
+  claim if result {
+    (old self).has_space(slot, (old @inodes)[slot].size + bytes.size)
+  }
 
   proof size_is_limited(self, slot)
   edit inode = @inodes[slot]
@@ -74,6 +83,11 @@ fn FileSystem.append_if_paid_for(edit self, slot: Slot, bytes: [u8]) -> Bool {
 // device fails, the steps so far stay done. A write no longer than a block is all or nothing.
 pub fn FileSystem.write(edit self, file: File, at: Size, bytes: [u8]) fails Refusal | Fault
     uses Device {
+  claim match (old self).refusal_to_write(file, at, bytes.size) {
+    some(refusal) => fails Refusal(given) and given == refusal and identical(self, old self)
+    none => succeeds or (fails Fault and device_has_failed())
+  }
+
   size = @size(file)
   if @halted is some(refusal) { fail refusal }
   if at > size { fail Refusal.past_end }
@@ -94,11 +108,29 @@ pub fn FileSystem.write(edit self, file: File, at: Size, bytes: [u8]) fails Refu
   }
 }
 
+// These are the only reasons to refuse a write. How much is unsaved isn't one of them.
+spec fn FileSystem.refusal_to_write(self, file: File, at: Size, count: Int) -> Refusal? {
+  if not @has(file) { return :no_such_file }
+  if @halted is some(refusal) { return refusal }
+  if at > @inodes[file.slot].size { return :past_end }
+  if @has_space(file.slot, at + count) { none } else { :no_space }
+}
+
+// Whether the data area could hold all the files, if this one had this size.
+spec fn FileSystem.has_space(self, slot: Slot, size: Int) -> Bool {
+  inode = @inodes.get(slot) else return false
+  others = count_blocks(@inodes) - inode.data_blocks.size - inode.pointer_blocks.size
+  data_blocks = @layout.data_blocks_for(size)
+  others + data_blocks + @layout.pointer_blocks_for(data_blocks)
+    <= @layout.block_count - @layout.data_start
+}
+
 // Every block that the step touches is paid for first, and nothing after that can fail. So a cut
 // never finds a step half made.
 fn FileSystem.write_step(edit self, slot: Slot, at: Size, bytes: [u8]) fails Fault {
   spec size = (old @inodes)[slot].size
   proved require @halted is none and @can_take_step(slot, at, bytes.size)
+  claim if fails { device_has_failed() }
   claim @inodes.size == old @inodes.size and not is_vacant(@inodes, slot)
   claim @inodes[slot].size == if succeeds { max(size, at + bytes.size) } else { size }
   claim @space.free_count + @layout.blocks_for(@inodes[slot].size)

@@ -11,10 +11,10 @@ must terminate
 part contents, planning
 
 import ./device { Device, Fault }
-import ./energy { Costs, Microjoules }
-import ./internals/buffer { Buffer, Kind, energy_drawn }
+import ./energy { Costs, Microjoules, exact_price }
+import ./internals/buffer { Buffer, Kind, device_has_failed, energy_drawn }
 import ./internals/edits { mark, record_growth, store_data, store_entry, store_size }
-import ./internals/inodes { Inode, are_placed, step_grows_by_one }
+import ./internals/inodes { Inode, are_placed, count_blocks, step_grows_by_one }
 import ./internals/layout { Entry, Layout, more_bytes_take_more_blocks, step_spans_two }
 import ./internals/ledger { Ledger, Need }
 import ./internals/ranking { Slot }
@@ -95,11 +95,21 @@ pub unique type FileSystem {
   claim every name, slot in @removed {
     every other, same in @removed { same != slot or other == name }
   }
+  // No slot and no block is ever lost.
+  claim every slot, inode in @inodes {
+    not inode.name.is_empty() or @vacant.has(slot) or any _, listed in @removed { listed == slot }
+  }
+  claim every name, _ in @removed { not @slots.has(name) }
+  claim @space.free_count + @space.retired.size + count_blocks(@inodes) == @space.end - @space.start
   // Each unsaved block is in the account of the file that has it, until the capacitor is spent.
   claim @halted is some(:shut_down) or @ledger.covers(@buffer)
   claim every block, owner in @ledger.owners { @space.used.get(block)?.slot == owner }
   // Changes are only accepted on a reserve that pays for any one step.
-  claim @halted is not none or @buffer.capacity() >= min_reserve_blocks
+  claim match @halted {
+    none => @buffer.capacity() >= min_reserve_blocks
+    some(refusal) => refusal is :reserve_too_low | :shut_down
+  }
+  claim every pub method except [set_reserve, emergency_flush] { @halted == old @halted }
   claim every pub method { @costs() == (old self).costs() }
   claim every pub method except [set_reserve] { @reserve() == (old self).reserve() }
 
@@ -114,6 +124,7 @@ pub fn format(max_files: u32) fails VolumeError | Fault uses Device { volume.for
 pub fn mount(costs: Costs, reserve: Microjoules) -> FileSystem fails VolumeError | Fault
     uses Device {
   claim if succeeds { result.costs() == costs and result.reserve() == reserve }
+  claim if succeeds { result.is_open_if_paid_for() }
 
   loaded = Volume.load()
   repairs = loaded.repair_bitmap()
@@ -121,6 +132,7 @@ pub fn mount(costs: Costs, reserve: Microjoules) -> FileSystem fails VolumeError
   var vacant = List<Slot>()
   for slot, inode in reverse inodes {
     invariant every listed in vacant { listed >= slot and is_vacant(inodes, listed) }
+    invariant every other in slot..inodes.size { not is_vacant(inodes, other) or vacant.has(other) }
     invariant vacant.all_distinct(listed => listed)
 
     if inode.name.is_empty() { vacant.push(slot) }
@@ -140,6 +152,15 @@ pub fn mount(costs: Costs, reserve: Microjoules) -> FileSystem fails VolumeError
 
 fn refusal_at(costs: Costs, reserve: Microjoules) -> Refusal? {
   if costs.blocks_within(reserve) < min_reserve_blocks { :reserve_too_low } else { none }
+}
+
+// Whether changes are accepted, unless the reserve can't pay for the costliest step.
+spec fn FileSystem.is_open_if_paid_for(self) -> Bool {
+  if exact_price(@costs(), min_reserve_blocks) <= @reserve() {
+    @halted is none
+  } else {
+    @halted is some(:reserve_too_low)
+  }
 }
 
 pub fn FileSystem.costs(self) -> Costs { @buffer.costs }
@@ -174,6 +195,12 @@ pub fn FileSystem.find(self, name: Str) -> File? {
   File { slot, generation: @inodes[slot].generation }
 }
 
+spec fn FileSystem.has(self, file: File) -> Bool {
+  @inodes.get(file.slot) is some(inode)
+    and inode.generation == file.generation
+    and not inode.name.is_empty()
+}
+
 fn FileSystem.inode(self, file: File) -> read Inode fails Refusal {
   inode = @inodes.get(file.slot) else fail Refusal.no_such_file
   if inode.generation != file.generation or inode.name.is_empty() { fail Refusal.no_such_file }
@@ -182,6 +209,16 @@ fn FileSystem.inode(self, file: File) -> read Inode fails Refusal {
 
 // Returns the file with this name, after making an empty one if there's none.
 pub fn FileSystem.open(edit self, name: Str) -> File fails Refusal | Fault uses Device {
+  claim if succeeds { @find(name) == result and @has(result) }
+  claim if fails Fault(_) { device_has_failed() }
+  claim if fails Refusal(refusal) {
+    (old self).find(name) is none and match refusal {
+      :bad_name => not 1 <= name.size <= max_name_size
+      :too_many_files => every inode in old @inodes { not inode.name.is_empty() }
+      else => old @halted == refusal
+    }
+  }
+
   if @find(name) is some(file) { return file }
   if not 1 <= name.size <= max_name_size { fail Refusal.bad_name }
   if @halted is some(refusal) { fail refusal }
@@ -200,6 +237,10 @@ pub fn FileSystem.open(edit self, name: Str) -> File fails Refusal | Fault uses 
 // Removes a file, and drops its unsaved bytes. If the device fails, the file is either gone or
 // whole.
 pub fn FileSystem.remove(edit self, file: File) fails Refusal | Fault uses Device {
+  claim if fails Fault(_) { device_has_failed() }
+  claim if fails Refusal(_) { not (old self).has(file) or old @halted is not none }
+  claim if succeeds { not @has(file) }
+
   _ = @inode(file)
   if @halted is some(refusal) { fail refusal }
 
@@ -218,6 +259,7 @@ fn FileSystem.vacate(edit self, slot: Slot) -> List<u32> {
   proved require @halted is none and slot < @inodes.size and not is_vacant(@inodes, slot)
   proved require @buffer.has(@layout.entry_place(slot).block)
   claim every block in result { block < @layout.block_count }
+  claim is_vacant(@inodes, slot)
 
   // A generation is only ever compared, so it may wrap.
   generation = @inodes[slot].generation +% 1
@@ -239,6 +281,8 @@ fn FileSystem.mark_free(edit self, slot: Slot, run: [u32]) fails Fault {
       and @layout.bit_place(block).block == @layout.bit_place(run[0]).block
   }
 
+  claim if fails { device_has_failed() }
+
   @ledger.admit(edit @buffer, slot, [@bitmap_need(run[0])])
   spec admitted = @buffer
   for block in run {
@@ -251,7 +295,7 @@ fn FileSystem.mark_free(edit self, slot: Slot, run: [u32]) fails Fault {
 // Pays for a change to a slot's entry.
 fn FileSystem.admit_entry(edit self, slot: Slot) fails Fault {
   proved require @halted is none and slot < @inodes.size
-  claim if succeeds { @buffer.has(@layout.entry_place(slot).block) }
+  claim if succeeds { @buffer.has(@layout.entry_place(slot).block) } else { device_has_failed() }
 
   block = @layout.entry_place(slot).block
   @ledger.admit(edit @buffer, slot, [Need { block, kind: :directory }])
@@ -259,6 +303,8 @@ fn FileSystem.admit_entry(edit self, slot: Slot) fails Fault {
 
 // Saves everything on the mains, which brings the price to 0.
 pub fn FileSystem.sync(edit self) fails Refusal | Fault uses Device {
+  claim if fails Fault(_) { device_has_failed() }
+  claim if fails Refusal(refusal) { @halted == refusal and refusal is :shut_down }
   claim @free_blocks() == (old self).free_blocks()
   claim if succeeds {
     @price() == 0 and @space.retired.is_empty() and @removed.is_empty()
@@ -276,6 +322,8 @@ pub fn FileSystem.sync(edit self) fails Refusal | Fault uses Device {
 // If that fails, the old reserve stands, but changes are refused until a call of this succeeds.
 pub fn FileSystem.set_reserve(edit self, reserve: Microjoules) fails Refusal | Fault uses Device {
   claim @reserve() == if succeeds { reserve } else { (old self).reserve() }
+  claim if succeeds { @is_open_if_paid_for() } else { @halted is not none }
+  claim if fails { device_has_failed() or old @halted is some(:shut_down) }
 
   if @halted is some(:shut_down) { fail Refusal.shut_down }
   @halted = :reserve_too_low

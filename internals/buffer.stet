@@ -164,6 +164,8 @@ pub spec fn Buffer.holds_the_same_as(self, before: Buffer) -> Bool {
     and every block: Size { @has(block) == before.has(block) }
 }
 
+pub spec fn device_has_failed() -> Bool { Device.read failed _ or Device.write failed _ }
+
 // What the calls to the device so far cost on the capacitor, including any that failed.
 pub spec fn energy_drawn(costs: Costs) -> Int {
   costs.startup * Device.switch_to_capacitor.calls.size

@@ -40,6 +40,10 @@ pub spec fn are_placed(layout: Layout, inodes: [Inode], space: Space) -> Bool {
     and every slot, inode in inodes { inode.fits(layout) and inode.is_placed(slot, space.used) }
 }
 
+pub spec fn count_blocks(inodes: [Inode]) -> Int {
+  inodes.sum(inode => inode.data_blocks.size + inode.pointer_blocks.size)
+}
+
 // All of a file's blocks, in order.
 pub fn Inode.sorted_blocks(
   self,

@@ -8,7 +8,7 @@
 must only panic explicitly
 
 import ../device { Device, Fault }
-import ./buffer { Buffer, Kind }
+import ./buffer { Buffer, Kind, device_has_failed }
 import ./ranking { Ranking, Slot }
 
 // A block that a change is about to touch. If it's blank, its contents on the device aren't needed.
@@ -127,6 +127,8 @@ pub fn Ledger.admit(edit self, edit buffer: Buffer, slot: Slot, needs: [Need]) f
   claim every block, owner in @owners {
     (old @owners).get(block) == owner or (owner == slot and asks_to_own(needs, block, succeeds))
   }
+
+  claim if fails { device_has_failed() }
 
   // Nothing is saved while there's room.
   claim if count_missing(needs, old buffer) <= (old buffer).room() { Device.write never called }
@@ -345,7 +347,7 @@ fn Ledger.disown_oldest(edit self, slot: Slot, kind: Kind) {
 pub fn Ledger.save_down_to(edit self, edit buffer: Buffer, blocks: Int) fails Fault {
   proved require @covers(buffer) and blocks >= 0
   claim @covers(buffer) and @owns_part_of(old self)
-  claim if succeeds { buffer.size() <= blocks }
+  claim if succeeds { buffer.size() <= blocks } else { device_has_failed() }
 
   while buffer.size() > blocks {
     invariant @covers(buffer) and @owns_part_of(old self)

@@ -37,6 +37,7 @@ pub fn Space.new(start: u32, end: u32) -> Space {
   require start <= end
   claim result.start == start and result.end == end
   claim every block: Size { result.free.has(block) == (start <= block < end) }
+  claim result.free_count == end - start
   claim result.used.is_empty() and result.retired.is_empty()
 
   var free = BitSet.new().complement(end)

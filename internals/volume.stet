@@ -4,7 +4,7 @@
 must only panic explicitly
 
 import ../device { Device, Fault }
-import ./inodes { Inode, are_placed }
+import ./inodes { Inode, are_placed, count_blocks }
 import ./layout { Entry, Layout }
 import ./ranking { Slot }
 import ./space { Space, Use }
@@ -71,6 +71,9 @@ pub fn Volume.load() -> Volume fails VolumeError | Fault {
     result.inodes.size == result.layout.max_files
       and are_placed(result.layout, result.inodes, result.space)
       and are_named(result.inodes, result.slots)
+      and result.space.retired.is_empty()
+      and result.space.free_count + count_blocks(result.inodes)
+        == result.space.end - result.space.start
   }
 
   geometry = Device.geometry()
@@ -83,6 +86,8 @@ pub fn Volume.load() -> Volume fails VolumeError | Fault {
   for slot in 0..found.max_files {
     invariant volume.inodes.size == slot and bytes.size == found.block_size
     invariant are_placed(found, volume.inodes, volume.space)
+    invariant volume.space.free_count + count_blocks(volume.inodes)
+      == found.block_count - found.data_start
     invariant are_named(volume.inodes, volume.slots)
 
     place = found.entry_place(slot)
@@ -107,6 +112,10 @@ fn load_inode(shape: Layout, edit space: Space, slot: Slot, entry: Entry) -> Ino
   require slot < shape.max_files
   claim if succeeds { result.name == entry.name and result.size == entry.size }
   claim if succeeds { result.fits(shape) and result.is_placed(slot, space.used) }
+  claim if succeeds {
+    space.free_count + result.data_blocks.size + result.pointer_blocks.size == old space.free_count
+  }
+
   claim every block, use in old space.used { space.used.get(block) == use }
 
   var inode = Inode { name: entry.name, generation: entry.generation, size: entry.size }
@@ -118,6 +127,8 @@ fn load_inode(shape: Layout, edit space: Space, slot: Slot, entry: Entry) -> Ino
     invariant (inode.pointer_blocks.size - 1) * per_block < wanted
     invariant inode.is_placed(slot, space.used) and bytes.size <= shape.block_size
     invariant every block, use in old space.used { space.used.get(block) == use }
+    invariant space.free_count + inode.data_blocks.size + inode.pointer_blocks.size
+      == old space.free_count
     decreases wanted - inode.data_blocks.size
 
     as_pointer: ProofOnly<Use> =
@@ -130,6 +141,8 @@ fn load_inode(shape: Layout, edit space: Space, slot: Slot, entry: Entry) -> Ino
     for index in 0..min(wanted - inode.data_blocks.size, per_block) {
       invariant inode.data_blocks.size == first + index
       invariant inode.is_placed(slot, space.used)
+      invariant space.free_count + inode.data_blocks.size + inode.pointer_blocks.size
+        == old space.free_count
       invariant every block, use in old space.used { space.used.get(block) == use }
 
       block = bytes.load_le32(layout.data_pointer_at(index))
