@@ -13,6 +13,9 @@ pub type Kind = data | pointer | directory | bitmap
 
 pub data Page { kind: Kind, bytes: List<u8> }
 
+// The bytes of some of a device's blocks, for proofs.
+pub type Image = SpecMap<Size, List<u8>>
+
 pub type Buffer {
   pub readonly block_size: Size,
   pub readonly costs: Costs,
@@ -20,10 +23,50 @@ pub type Buffer {
   pub readonly pages: Map<Size, Page> = Map(),
   // The memory of pages that were saved, for the next ones to use.
   spare: List<List<u8>> = [],
+  // What each block had when it was last written, or when the mount read it. A block that's held
+  // may have been torn since.
+  pub readonly on_device: ProofOnly<Image> = proof_only(Image()),
+  // Whether every read of those blocks has given the same bytes back. All that's proved about a
+  // file's bytes depends on this.
+  pub readonly is_device_sound: ProofOnly<Bool> = proof_only(true),
 }
   claim exact_price(@costs, @pages.size) <= @reserve
   claim every _, page in @pages { page.bytes.size == @block_size }
   claim every bytes in @spare { bytes.size == @block_size }
+  // A block is only taken to be on the device once a write of it has returned.
+  claim every pub method except [get] {
+    every block, bytes in @on_device {
+      (old @on_device).get(block) == bytes or Device.write(block, bytes) returned _
+    }
+  }
+  claim every pub method except [get, load] { @is_device_sound == old @is_device_sound }
+  claim every pub method except [get, add_blank, discard] { @keeps(old self) }
+
+// What the device would have if the buffer were flushed now.
+pub spec fn Buffer.image(self) -> Image {
+  opaque
+
+  claim every block: Size {
+    result.get(block)
+      == if @pages.get(block) is some(page) { page.bytes } else { @on_device.get(block) }
+  }
+
+  var image = @on_device
+  for block, page in @pages { image = image.with_entry(block, page.bytes) }
+  image
+}
+
+// Whether no block has been lost or changed, unless the device has given a wrong one back.
+pub spec fn Buffer.keeps(self, before: Buffer) -> Bool {
+  (before.is_device_sound or not @is_device_sound)
+    and every block: Size { @keeps_block(before, block) }
+}
+
+pub spec fn Buffer.keeps_block(self, before: Buffer, block: Size) -> Bool {
+  not @is_device_sound
+    or not before.image().has(block)
+    or @image().get(block) == before.image().get(block)
+}
 
 pub fn Buffer.new(block_size: Size, costs: Costs, reserve: Microjoules) -> Buffer {
   Buffer { block_size, costs, reserve }
@@ -60,9 +103,11 @@ pub fn Buffer.load(edit self, block: Size, kind: Kind) fails Fault {
   require not @has(block), @room() > 0
   claim @size() == old @size() + if succeeds { 1 } else { 0 }
   claim @has(block) == succeeds and @holds_the_rest_of(old self, block)
+  claim @is_device_sound == (old @is_device_sound and reads_agree_with(@on_device))
 
   var bytes = @spare.pop() else { List.filled(@block_size, u8(0)) }
   Device.read(block, edit bytes)
+  @is_device_sound = proof_only(@is_device_sound and agrees(@on_device, block, bytes))
   @pages[block] = Page { kind, bytes }
 }
 
@@ -82,7 +127,9 @@ pub fn Buffer.discard(edit self, block: Size) {
   require @has(block)
   claim @size() == old @size() - 1
   claim not @has(block) and @holds_the_rest_of(old self, block)
+  claim identical(@on_device, (old @on_device).without(block))
 
+  @on_device = proof_only(@on_device.without(block))
   if @pages.swap_remove(block) is some(page) { @spare.push(page.bytes) }
 }
 
@@ -99,7 +146,9 @@ pub fn Buffer.save(edit self, block: Size) fails Fault {
   }
 
   Device.write(block, @pages[block].bytes)
+  written: ProofOnly<Image> = proof_only(@on_device.with_entry(block, @pages[block].bytes))
   @discard(block)
+  @on_device = written
 }
 
 // Writes every block on the capacitor's energy. If that fails, the ones that are left stay held.
@@ -138,7 +187,11 @@ pub fn Buffer.emergency_flush(edit self) fails Fault {
   for done, block in blocks {
     invariant Device.write.calls.size == done and Device.switch_to_capacitor.calls.size == 1
     invariant @size() == blocks.size - done
-    invariant Device.write never failed
+    invariant Device.write never failed and @keeps(old self)
+    invariant every written, bytes in @on_device {
+      (old @on_device).get(written) == bytes or Device.write(written, bytes) returned _
+    }
+
     invariant every Device.write(written, _) returned _ { not @has(written) }
     invariant every i in done..blocks.size { @pages.get(blocks[i]) == (old @pages)[blocks[i]] }
     invariant every i in 0..done {
@@ -162,6 +215,15 @@ pub spec fn Buffer.holds_the_same_as(self, before: Buffer) -> Bool {
     and @costs == before.costs
     and @reserve == before.reserve
     and every block: Size { @has(block) == before.has(block) }
+}
+
+// Whether each read so far gave what this image has, where it has the block.
+pub spec fn reads_agree_with(image: Image) -> Bool {
+  every Device.read(block, bytes) returned _ { agrees(image, block, bytes) }
+}
+
+spec fn agrees(image: Image, block: Size, bytes: [u8]) -> Bool {
+  not image.has(block) or image[block] == bytes
 }
 
 pub spec fn device_has_failed() -> Bool { Device.read failed _ or Device.write failed _ }

@@ -129,13 +129,14 @@ pub fn Ledger.admit(edit self, edit buffer: Buffer, slot: Slot, needs: [Need]) f
   }
 
   claim if fails { device_has_failed() }
+  claim keeps_all_but_blanks(buffer, old buffer, needs, succeeds)
 
   // Nothing is saved while there's room.
   claim if count_missing(needs, old buffer) <= (old buffer).room() { Device.write never called }
 
   // This is counted anew each time, since a save may write some of the blocks that are needed.
   while count_missing(needs, buffer) > buffer.room() {
-    invariant @covers(buffer) and @owns_part_of(old self)
+    invariant @covers(buffer) and @owns_part_of(old self) and buffer.keeps(old buffer)
     decreases buffer.size() + @accounts.size
 
     @save_best(edit buffer)
@@ -158,6 +159,18 @@ pub spec fn asks_to_own(needs: [Need], block: Size, with_blanks: Bool) -> Bool {
   }
 }
 
+pub spec fn keeps_all_but_blanks(
+  buffer: Buffer,
+  before: Buffer,
+  needs: [Need],
+  with_blanks: Bool,
+) -> Bool {
+  (before.is_device_sound or not buffer.is_device_sound) and every block: Size {
+    buffer.keeps_block(before, block)
+      or (with_blanks and any need in needs { need.block == block and need.is_blank })
+  }
+}
+
 // Holds the blocks that are blank, or else those that aren't.
 fn Ledger.hold_all(edit self, edit buffer: Buffer, slot: Slot, needs: [Need], are_blank: Bool)
     fails Fault {
@@ -165,6 +178,7 @@ fn Ledger.hold_all(edit self, edit buffer: Buffer, slot: Slot, needs: [Need], ar
   proved require count_missing(needs, buffer) <= buffer.room()
   claim @covers(buffer) and count_missing(needs, buffer) <= buffer.room()
   claim if are_blank { succeeds }
+  claim keeps_all_but_blanks(buffer, old buffer, needs, are_blank)
   claim every block: Size { buffer.has(block) or not (old buffer).has(block) }
   claim if succeeds {
     every need in needs { need.is_blank != are_blank or buffer.has(need.block) }
@@ -177,6 +191,7 @@ fn Ledger.hold_all(edit self, edit buffer: Buffer, slot: Slot, needs: [Need], ar
   for done, need in needs {
     invariant @covers(buffer) and count_missing(needs, buffer) <= buffer.room()
     invariant every block: Size { buffer.has(block) or not (old buffer).has(block) }
+    invariant keeps_all_but_blanks(buffer, old buffer, needs, are_blank)
     invariant every i in 0..done { needs[i].is_blank != are_blank or buffer.has(needs[i].block) }
     invariant every block, owner in @owners {
       (old @owners).get(block) == owner or (owner == slot and asks_to_own(needs, block, are_blank))
@@ -206,6 +221,7 @@ fn Ledger.hold(edit self, edit buffer: Buffer, slot: Slot, need: Need) fails Fau
   proved require not (need.is_shared() and @owners.has(need.block))
   claim @covers(buffer)
   claim if need.is_blank { succeeds }
+  claim keeps_all_but_blanks(buffer, old buffer, [need], true)
   claim buffer.has(need.block) == succeeds and buffer.holds_the_rest_of(old buffer, need.block)
   claim buffer.size() == old buffer.size() + Int(succeeds) - Int((old buffer).has(need.block))
   claim every block, owner in @owners {
@@ -295,15 +311,23 @@ pub fn Ledger.discard_own(edit self, edit buffer: Buffer, slot: Slot) {
   proved require @covers(buffer)
   claim @covers(buffer) and @owns_part_of(old self)
   claim every _, owner in @owners { owner != slot }
+  claim drops_only(buffer, old buffer, old self, slot)
 
   for kind in [Kind.data, :pointer] {
     while @count_own(slot, kind) > 0 {
       decreases @count_own(slot, kind)
       invariant @covers(buffer) and @owns_part_of(old self)
+      invariant drops_only(buffer, old buffer, old self, slot)
 
       buffer.discard(@oldest(slot, kind))
       @disown_oldest(slot, kind)
     }
+  }
+}
+
+pub spec fn drops_only(buffer: Buffer, before: Buffer, ledger: Ledger, slot: Slot) -> Bool {
+  buffer.is_device_sound == before.is_device_sound and every block: Size {
+    ledger.owners.get(block) == slot or buffer.image().get(block) == before.image().get(block)
   }
 }
 
@@ -346,11 +370,11 @@ fn Ledger.disown_oldest(edit self, slot: Slot, kind: Kind) {
 // Saves until the buffer holds no more than this many blocks.
 pub fn Ledger.save_down_to(edit self, edit buffer: Buffer, blocks: Int) fails Fault {
   proved require @covers(buffer) and blocks >= 0
-  claim @covers(buffer) and @owns_part_of(old self)
+  claim @covers(buffer) and @owns_part_of(old self) and buffer.keeps(old buffer)
   claim if succeeds { buffer.size() <= blocks } else { device_has_failed() }
 
   while buffer.size() > blocks {
-    invariant @covers(buffer) and @owns_part_of(old self)
+    invariant @covers(buffer) and @owns_part_of(old self) and buffer.keeps(old buffer)
     decreases buffer.size() + @accounts.size
 
     @save_best(edit buffer)
@@ -362,7 +386,7 @@ pub fn Ledger.save_down_to(edit self, edit buffer: Buffer, blocks: Int) fails Fa
 // its other blocks again.
 fn Ledger.save_best(edit self, edit buffer: Buffer) fails Fault {
   proved require @covers(buffer) and buffer.size() > 0
-  claim @covers(buffer) and @owns_part_of(old self)
+  claim @covers(buffer) and @owns_part_of(old self) and buffer.keeps(old buffer)
   claim if succeeds {
     buffer.size() + @accounts.size < old buffer.size() + old @accounts.size
   }
@@ -412,7 +436,7 @@ proof fn some_file_is_ranked(ledger: Ledger, buffer: Buffer) {
 // Each step leaves the ledger right, in case the next write fails.
 fn Ledger.save_file(edit self, edit buffer: Buffer, slot: Slot) fails Fault {
   proved require @covers(buffer) and @accounts.has(slot)
-  claim @covers(buffer) and @owns_part_of(old self)
+  claim @covers(buffer) and @owns_part_of(old self) and buffer.keeps(old buffer)
 
   claim if succeeds { @accounts.size == old @accounts.size - 1 }
 
@@ -429,7 +453,7 @@ fn Ledger.save_file(edit self, edit buffer: Buffer, slot: Slot) fails Fault {
   @save_own(edit buffer, slot, :data, 0)
   @save_own(edit buffer, slot, :pointer, 0)
   while not @accounts[slot].shared_blocks.is_empty() {
-    invariant @covers(buffer) and @owns_part_of(old self)
+    invariant @covers(buffer) and @owns_part_of(old self) and buffer.keeps(old buffer)
     invariant @has_only_saved(slot, old self, old buffer.size() - buffer.size())
     invariant @count_own(slot, :data) == 0 and @count_own(slot, :pointer) == 0
     decreases @accounts[slot].shared_blocks.size
@@ -463,7 +487,7 @@ spec fn Ledger.is_for_others(self, slot: Slot, block: Size) -> Bool {
 // Saves a file's data or pointer blocks, apart from the newest few.
 fn Ledger.save_own(edit self, edit buffer: Buffer, slot: Slot, kind: Kind, kept: Size) fails Fault {
   proved require @covers(buffer) and @accounts.has(slot)
-  claim @covers(buffer) and @owns_part_of(old self)
+  claim @covers(buffer) and @owns_part_of(old self) and buffer.keeps(old buffer)
   claim @has_only_saved(slot, old self, old buffer.size() - buffer.size())
   claim buffer.size() - @count_own(slot, kind)
     == old buffer.size() - (old self).count_own(slot, kind)
@@ -473,7 +497,7 @@ fn Ledger.save_own(edit self, edit buffer: Buffer, slot: Slot, kind: Kind, kept:
   }
 
   while @count_own(slot, kind) > kept {
-    invariant @covers(buffer) and @owns_part_of(old self)
+    invariant @covers(buffer) and @owns_part_of(old self) and buffer.keeps(old buffer)
     invariant @has_only_saved(slot, old self, old buffer.size() - buffer.size())
     invariant @count_own(slot, kind) >= min(kept, (old self).count_own(slot, kind))
     invariant buffer.size() - @count_own(slot, kind)
@@ -489,7 +513,7 @@ fn Ledger.save_own(edit self, edit buffer: Buffer, slot: Slot, kind: Kind, kept:
 // Gives up a file's newest share of a block. The last to leave writes it.
 fn Ledger.leave_newest(edit self, edit buffer: Buffer, slot: Slot) fails Fault {
   proved require @covers(buffer) and @accounts.has(slot) and @accounts[slot].shared_blocks.size > 0
-  claim @covers(buffer)
+  claim @covers(buffer) and buffer.keeps(old buffer)
   claim @has_only_saved(slot, old self, old buffer.size() - buffer.size())
   claim @count_own(slot, :data) == (old self).count_own(slot, :data)
   claim @count_own(slot, :pointer) == (old self).count_own(slot, :pointer)
