@@ -50,6 +50,9 @@ pub fn FileSystem.append(edit self, file: File, bytes: [u8]) fails Refusal | Fau
     none => succeeds or (fails Fault and device_has_failed())
   }
 
+  claim if succeeds { @has_written(old self, file.slot, end, bytes) }
+  claim if fails Fault(_) { @has_written_part(old self, file.slot, end, bytes) }
+
   size = @size(file)
   if @halted is none and @append_if_paid_for(file.slot, bytes) { return }
   @write(file, size, bytes)
@@ -61,19 +64,29 @@ fn FileSystem.append_if_paid_for(edit self, slot: Slot, bytes: [u8]) -> Bool {
   proved require @halted is none and slot < @inodes.size and not is_vacant(@inodes, slot)
   claim result or identical(self, old self)
   claim if result {
+    @has_written(old self, slot, (old @inodes)[slot].size, bytes)
+  }
+
+  claim if result {
     (old self).has_space(slot, (old @inodes)[slot].size + bytes.size)
   }
 
   proof size_is_limited(self, slot)
+  prove @inodes[slot].is_placed(slot, @space.used)
   edit inode = @inodes[slot]
   end = @layout.split(inode.size)
   if end.at == 0 or bytes.size > @layout.block_size - end.at { return false }
   if not @ledger.shares(slot, @layout.entry_place(slot).block) { return false }
-  edit last_block = @buffer.get(inode.data_blocks[end.block]) else return false
+  if not store_in_block(@layout, edit @buffer, inode.data_blocks, inode.size, bytes) {
+    return false
+  }
 
-  last_block[end.at..end.at + bytes.size].copy_from(bytes)
+  spec stored = @buffer
   inode.size += bytes.size
   store_size(@layout, edit @buffer, slot, inode.size)
+  proof same_blocks_same_bytes(@layout, @buffer.image(), stored.image(), inode.data_blocks)
+  prove keeps_blocks_of_others(@buffer, old @buffer, @space.used, slot)
+  proof others_are_kept(@buffer, old @buffer, old @inodes, @space.used, slot)
   true
 }
 
@@ -88,23 +101,43 @@ pub fn FileSystem.write(edit self, file: File, at: Size, bytes: [u8]) fails Refu
     none => succeeds or (fails Fault and device_has_failed())
   }
 
+  claim if succeeds { @has_written(old self, file.slot, at, bytes) }
+  claim if fails Fault(_) { @has_written_part(old self, file.slot, at, bytes) }
+
   size = @size(file)
   if @halted is some(refusal) { fail refusal }
   if at > size { fail Refusal.past_end }
   proof size_is_limited(self, file.slot)
   new_blocks = @layout.blocks_for(at + bytes.size) - @layout.blocks_for(size)
   if new_blocks > @free_blocks() { fail Refusal.no_space }
-  if new_blocks > @space.free_count { @sync() }
+  if new_blocks > @space.free_count {
+    @sync() catch e {
+      proof writing_nothing(self, old self, file.slot, at)
+      prove @has_written(old self, file.slot, at, bytes[..0])
+      fail e
+    }
+  }
+
+  proof writing_nothing(self, old self, file.slot, at)
 
   step = @layout.block_size
-  for done in 0..bytes.size by step {
-    invariant @inodes.size == old @inodes.size and not is_vacant(@inodes, file.slot)
-    invariant @inodes[file.slot].size == max(size, at + done)
+  var done = 0
+  while done < bytes.size {
+    invariant 0 <= done <= bytes.size and (done % step == 0 or done == bytes.size)
+    invariant @has_written(old self, file.slot, at, bytes[..done])
     invariant @layout.blocks_for(at + bytes.size) - @layout.blocks_for(@inodes[file.slot].size)
       <= @space.free_count
 
-    proof more_bytes_take_more_blocks(@layout, at + min(done + step, bytes.size), at + bytes.size)
-    @write_step(file.slot, at + done, bytes[done..min(done + step, bytes.size)])
+    end = min(done + step, bytes.size)
+    proof more_bytes_take_more_blocks(@layout, at + end, at + bytes.size)
+    spec middle = self
+    @write_step(file.slot, at + done, bytes[done..end]) catch fault {
+      proof writes_join(self, middle, old self, file.slot, at, bytes, done, done)
+      fail fault
+    }
+
+    proof writes_join(self, middle, old self, file.slot, at, bytes, done, end)
+    done = end
   }
 }
 
@@ -131,12 +164,20 @@ fn FileSystem.write_step(edit self, slot: Slot, at: Size, bytes: [u8]) fails Fau
   spec size = (old @inodes)[slot].size
   proved require @halted is none and @can_take_step(slot, at, bytes.size)
   claim if fails { device_has_failed() }
-  claim @inodes.size == old @inodes.size and not is_vacant(@inodes, slot)
-  claim @inodes[slot].size == if succeeds { max(size, at + bytes.size) } else { size }
+  claim @has_written(old self, slot, at, if succeeds { bytes } else { [] })
   claim @space.free_count + @layout.blocks_for(@inodes[slot].size)
     == old @space.free_count + @layout.blocks_for(size)
 
-  @ledger.admit(edit @buffer, slot, @plan_step(slot, at, bytes.size))
+  @ledger.admit(edit @buffer, slot, @plan_step(slot, at, bytes.size)) catch fault {
+    proof writing_nothing(self, old self, slot, at)
+    fail fault
+  }
+
+  spec admitted = @buffer
+  prove keeps_blocks_of_others(admitted, old @buffer, @space.used, slot)
+  prove every index, block in @inodes[slot].data_blocks {
+    admitted.keeps_block(old @buffer, block) or is_overwritten(@layout, index, at, bytes.size)
+  }
 
   end = at + bytes.size
   edit inode = @inodes[slot]
@@ -151,7 +192,20 @@ fn FileSystem.write_step(edit self, slot: Slot, at: Size, bytes: [u8]) fails Fau
     store_size(@layout, edit @buffer, slot, end)
   }
 
+  prove inode.is_placed(slot, @space.used)
+  prove every block in inode.data_blocks { is_unchanged(@buffer, admitted, block) }
+  proof unwritten_bytes_are_kept(
+    @layout,
+    @buffer,
+    old @buffer,
+    inode.data_blocks,
+    (old @inodes)[slot].data_blocks,
+    at,
+    bytes.size,
+  )
   store_data(@layout, edit @buffer, inode.data_blocks, at, bytes)
+  prove keeps_blocks_of_others(@buffer, old @buffer, old @space.used, slot)
+  proof others_are_kept(@buffer, old @buffer, old @inodes, old @space.used, slot)
   prove every other, file in @inodes { file.is_placed(other, @space.used) } by {
     cases other == slot
     prove (old @inodes)[other].is_placed(other, old @space.used)

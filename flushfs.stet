@@ -8,12 +8,14 @@ pub module
 must only panic explicitly
 must terminate
 
-part contents, planning
+part contents, planning, promise
 
 import ./device { Device, Fault }
 import ./energy { Costs, Microjoules, exact_price }
-import ./internals/buffer { Buffer, Kind, device_has_failed, energy_drawn }
-import ./internals/edits { mark, record_growth, store_data, store_entry, store_size }
+import ./internals/buffer { Buffer, Image, Kind, device_has_failed, energy_drawn }
+import ./internals/edits {
+  byte_of, is_unchanged, store_in_block, mark, record_growth, store_data, store_entry, store_size,
+}
 import ./internals/inodes { Inode, are_placed, count_blocks, step_grows_by_one }
 import ./internals/layout { Entry, Layout, more_bytes_take_more_blocks, step_spans_two }
 import ./internals/ledger { Ledger, Need }
@@ -110,12 +112,18 @@ pub unique type FileSystem {
     some(refusal) => refusal is :reserve_too_low | :shut_down
   }
   claim every pub method except [set_reserve, emergency_flush] { @halted == old @halted }
+  // Nothing but a write or a removal changes a file, whether the call succeeds or fails.
+  claim every pub method except [open, append, write, remove] { @keeps_files(old self) }
   claim every pub method { @costs() == (old self).costs() }
   claim every pub method except [set_reserve] { @reserve() == (old self).reserve() }
 
 spec fn is_vacant(inodes: [Inode], slot: Slot) -> Bool {
   slot < inodes.size and inodes[slot].name.is_empty()
 }
+
+// Once a volume is mounted, the buffer sees every write, and every read that a change depends on.
+claim never uses Device.write except [Buffer.save, format, mount]
+claim never uses Device.read except [Buffer.load, FileSystem.read, mount]
 
 // Erases the device, and makes an empty volume with room for this many files.
 pub fn format(max_files: u32) fails VolumeError | Fault uses Device { volume.format(max_files) }
@@ -124,7 +132,9 @@ pub fn format(max_files: u32) fails VolumeError | Fault uses Device { volume.for
 pub fn mount(costs: Costs, reserve: Microjoules) -> FileSystem fails VolumeError | Fault
     uses Device {
   claim if succeeds { result.costs() == costs and result.reserve() == reserve }
-  claim if succeeds { result.is_open_if_paid_for() }
+  claim if succeeds {
+    result.is_open_if_paid_for() and result.buffer.is_device_sound
+  }
 
   loaded = Volume.load()
   repairs = loaded.repair_bitmap()
@@ -209,6 +219,7 @@ fn FileSystem.inode(self, file: File) -> read Inode fails Refusal {
 
 // Returns the file with this name, after making an empty one if there's none.
 pub fn FileSystem.open(edit self, name: Str) -> File fails Refusal | Fault uses Device {
+  claim @keeps_files(old self)
   claim if succeeds { @find(name) == result and @has(result) }
   claim if fails Fault(_) { device_has_failed() }
   claim if fails Refusal(refusal) {
@@ -240,6 +251,7 @@ pub fn FileSystem.remove(edit self, file: File) fails Refusal | Fault uses Devic
   claim if fails Fault(_) { device_has_failed() }
   claim if fails Refusal(_) { not (old self).has(file) or old @halted is not none }
   claim if succeeds { not @has(file) }
+  claim @keeps_files(old self) or (not @has(file) and @keeps_others(old self, file.slot))
 
   _ = @inode(file)
   if @halted is some(refusal) { fail refusal }
@@ -250,6 +262,8 @@ pub fn FileSystem.remove(edit self, file: File) fails Refusal | Fault uses Devic
   // A large file may have more bitmap blocks than the reserve covers, so they're paid for one at a
   // time. If that's cut short, the next mount clears the bits that are left.
   for run in blocks.chunks_by(block => @layout.bit_place(block).block) {
+    invariant is_vacant(@inodes, file.slot) and @keeps_others(old self, file.slot)
+
     @mark_free(file.slot, run)
   }
 }
@@ -259,7 +273,7 @@ fn FileSystem.vacate(edit self, slot: Slot) -> List<u32> {
   proved require @halted is none and slot < @inodes.size and not is_vacant(@inodes, slot)
   proved require @buffer.has(@layout.entry_place(slot).block)
   claim every block in result { block < @layout.block_count }
-  claim is_vacant(@inodes, slot)
+  claim is_vacant(@inodes, slot) and @keeps_others(old self, slot)
 
   // A generation is only ever compared, so it may wrap.
   generation = @inodes[slot].generation +% 1
@@ -282,11 +296,15 @@ fn FileSystem.mark_free(edit self, slot: Slot, run: [u32]) fails Fault {
   }
 
   claim if fails { device_has_failed() }
+  claim @keeps_files(old self)
 
   @ledger.admit(edit @buffer, slot, [@bitmap_need(run[0])])
   spec admitted = @buffer
   for block in run {
     invariant @buffer.holds_the_same_as(admitted)
+    invariant every other: Size {
+      other < @layout.directory_start or is_unchanged(@buffer, admitted, other)
+    }
 
     mark(@layout, edit @buffer, block, is_free: true)
   }
@@ -295,6 +313,7 @@ fn FileSystem.mark_free(edit self, slot: Slot, run: [u32]) fails Fault {
 // Pays for a change to a slot's entry.
 fn FileSystem.admit_entry(edit self, slot: Slot) fails Fault {
   proved require @halted is none and slot < @inodes.size
+  claim @keeps_files(old self)
   claim if succeeds { @buffer.has(@layout.entry_place(slot).block) } else { device_has_failed() }
 
   block = @layout.entry_place(slot).block
@@ -348,7 +367,7 @@ pub fn FileSystem.emergency_flush(edit self) fails Fault uses Device {
 
   // Each block that was held as the call began is written, or else the call fails and it's still
   // held. Nothing else on the device is touched.
-  claim if succeeds { @price() == 0 }
+  claim if succeeds { @price() == 0 and @buffer.image() == @buffer.on_device }
   claim every block, page in old @buffer.pages {
     Device.write(block, page.bytes) returned _ or (fails and @buffer.pages.get(block) == page)
   }

@@ -26,6 +26,14 @@ fn FileSystem.plan_step(self, slot: Slot, at: Size, count: Size) -> List<Need> {
   claim if grows { @lists_growth(result, file) }
   claim every need in result { @may_need(need, slot, grows) }
 
+  // A block of the file only starts blank if all of it is about to be written.
+  claim every need in result {
+    not need.is_blank
+      or @space.free.has(need.block)
+      or (is_overwritten(@layout, at / @layout.block_size, at, count)
+        and file.data_blocks.get(at / @layout.block_size) == need.block)
+  }
+
   inode = @inodes[slot]
   end = at + count
   start = @layout.split(at)
@@ -66,7 +74,9 @@ fn FileSystem.plan_growth(self, slot: Slot, edit needs: List<Need>) {
   proved require slot < @inodes.size and @inodes[slot].growth(@layout) <= @space.free_count
   claim needs.size <= old needs.size + 5 and (old needs).is_prefix_of(needs)
   claim @lists_growth(needs, @inodes[slot])
-  claim every i in old needs.size..needs.size { @may_need(needs[i], slot, true) }
+  claim every i in old needs.size..needs.size {
+    @may_need(needs[i], slot, true) and (not needs[i].is_blank or @space.free.has(needs[i].block))
+  }
 
   inode = @inodes[slot]
   if inode.pointer_blocks.last() is some(block) { needs.push(Need { block, kind: :pointer }) }
