@@ -154,8 +154,52 @@ pub fn Layout.from_superblock(bytes: [u8], device: Geometry) -> Layout? {
 // A slot is vacant if its name is empty. Its generation counts the files that were removed from it.
 pub data Entry { name: Text = "", generation: u64 = 0, size: Size = 0, first_pointer: u32 = 0 }
 
+// What an entry's bytes say, whether or not they make sense.
+pub spec data Fields { name: List<u8>?, generation: u64, size: Int, first_pointer: u32 }
+
+pub spec fn fields_at(block: [u8], at: Int) -> Fields? {
+  opaque
+
+  claim (result is not none) == (0 <= at <= block.size - entry_size)
+
+  if not 0 <= at <= block.size - entry_size { return none }
+  name_size = block[at + name_size_at]
+  Fields {
+    name: if name_size <= max_name_size {
+      block[at + name_at..at + name_at + name_size]
+    } else {
+      none
+    },
+    generation: block[at..at + entry_size].load_le64(generation_at),
+    size: block[at..at + entry_size].load_le64(size_at),
+    first_pointer: block[at..at + entry_size].load_le32(first_pointer_at),
+  }
+}
+
+pub spec fn Entry.fields(self) -> Fields {
+  Fields { name: @name.bytes, generation: @generation, size: @size, first_pointer: @first_pointer }
+}
+
+// Whether a block is the same outside the entry that starts at `at`.
+pub spec fn keeps_neighbors(block: [u8], before: [u8], at: Int) -> Bool {
+  block.size == before.size
+    and every i in 0..block.size { at <= i < at + entry_size or block[i] == before[i] }
+}
+
+pub proof fn neighbors_read_the_same(block: [u8], before: [u8], at: Int, other: Int) {
+  require keeps_neighbors(block, before, at), other + entry_size <= at or other >= at + entry_size
+  claim fields_at(block, other) == fields_at(before, other)
+
+  if 0 <= other <= block.size - entry_size {
+    prove block[other..other + entry_size] == before[other..other + entry_size]
+  }
+}
+
 // Returns none if the entry is damaged.
 pub fn Entry.load(block: [u8], at: Size) -> Entry? {
+  claim if result is some(entry) { fields_at(block, at) == entry.fields() }
+  claim every entry: Entry { fields_at(block, at) != entry.fields() or result == entry }
+
   bytes = try block.slice(at, at + entry_size)
   name = try bytes.slice(name_at, name_at + bytes[name_size_at])
   Entry {
@@ -168,6 +212,7 @@ pub fn Entry.load(block: [u8], at: Size) -> Entry? {
 
 pub fn Entry.store(self, edit block: [u8], at: Size) {
   require @name.size <= max_name_size, at + entry_size <= block.size
+  claim fields_at(block, at) == @fields() and keeps_neighbors(block, old block, at)
 
   block[at..at + entry_size].fill(0)
   store_size(edit block, at, @size)
@@ -180,12 +225,17 @@ pub fn Entry.store(self, edit block: [u8], at: Size) {
 // These change one field of the entry that starts at `at`.
 pub fn store_size(edit block: [u8], at: Size, size: Size) {
   require at + entry_size <= block.size
+  claim fields_at(old block, at) is some(was) and fields_at(block, at) == Fields { ..was, size }
+  claim keeps_neighbors(block, old block, at)
 
   block.store_le64(at + size_at, u64(size))
 }
 
 pub fn store_first_pointer(edit block: [u8], at: Size, pointer_block: u32) {
   require at + entry_size <= block.size
+  claim fields_at(old block, at) is some(was)
+    and fields_at(block, at) == Fields { ..was, first_pointer: pointer_block }
+  claim keeps_neighbors(block, old block, at)
 
   block.store_le32(at + first_pointer_at, pointer_block)
 }
