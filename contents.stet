@@ -72,7 +72,7 @@ fn FileSystem.append_if_paid_for(edit self, slot: Slot, bytes: [u8]) -> Bool {
   }
 
   proof size_is_limited(self, slot)
-  prove @inodes[slot].is_placed(slot, @space.used)
+  proof file_is_recorded(self, slot)
   edit inode = @inodes[slot]
   end = @layout.split(inode.size)
   if end.at == 0 or bytes.size > @layout.block_size - end.at { return false }
@@ -82,11 +82,23 @@ fn FileSystem.append_if_paid_for(edit self, slot: Slot, bytes: [u8]) -> Bool {
   }
 
   spec stored = @buffer
+  proof data_keeps_records(@layout, stored, old @buffer, @space, slot, inode)
   inode.size += bytes.size
   store_size(@layout, edit @buffer, slot, inode.size)
   proof same_blocks_same_bytes(@layout, @buffer.image(), stored.image(), inode.data_blocks)
   prove keeps_blocks_of_others(@buffer, old @buffer, @space.used, slot)
   proof others_are_kept(@buffer, old @buffer, old @inodes, @space.used, slot)
+  proof if stored.is_device_sound {
+    same_blocks_same_chain(
+      @layout,
+      @buffer.image(),
+      stored.image(),
+      inode.data_blocks,
+      inode.pointer_blocks,
+    )
+  }
+
+  proof one_file_changes(old self, @buffer, @inodes, slot)
   true
 }
 
@@ -161,55 +173,28 @@ spec fn FileSystem.has_space(self, slot: Slot, size: Int) -> Bool {
 // Every block that the step touches is paid for first, and nothing after that can fail. So a cut
 // never finds a step half made.
 fn FileSystem.write_step(edit self, slot: Slot, at: Size, bytes: [u8]) fails Fault {
-  spec size = (old @inodes)[slot].size
+  spec was = (old @inodes)[slot]
   proved require @halted is none and @can_take_step(slot, at, bytes.size)
   claim if fails { device_has_failed() }
   claim @has_written(old self, slot, at, if succeeds { bytes } else { [] })
   claim @space.free_count + @layout.blocks_for(@inodes[slot].size)
-    == old @space.free_count + @layout.blocks_for(size)
+    == old @space.free_count + @layout.blocks_for(was.size)
 
-  @ledger.admit(edit @buffer, slot, @plan_step(slot, at, bytes.size)) catch fault {
+  needs = @plan_step(slot, at, bytes.size)
+  @ledger.admit(edit @buffer, slot, needs) catch fault {
     proof writing_nothing(self, old self, slot, at)
     fail fault
   }
 
   spec admitted = @buffer
-  prove keeps_blocks_of_others(admitted, old @buffer, @space.used, slot)
-  prove every index, block in @inodes[slot].data_blocks {
-    admitted.keeps_block(old @buffer, block) or is_overwritten(@layout, index, at, bytes.size)
-  }
+  proof blanks_are_harmless(old self, admitted, needs, slot, at, bytes.size)
+  proof step_is_held(old self, admitted, needs, slot, at, bytes.size)
+  proof file_is_recorded(old self, slot)
+  make_step(@layout, edit @buffer, edit @space, edit @inodes[slot], slot, at, bytes)
 
-  end = at + bytes.size
-  edit inode = @inodes[slot]
-  proof step_grows_by_one(@layout, inode, end)
-  if inode.outgrows(@layout, end) {
-    inode.grow(@layout, slot, edit @space)
-    record_growth(@layout, edit @buffer, slot, inode)
-  }
-
-  if end > inode.size {
-    inode.size = end
-    store_size(@layout, edit @buffer, slot, end)
-  }
-
-  prove inode.is_placed(slot, @space.used)
-  prove every block in inode.data_blocks { is_unchanged(@buffer, admitted, block) }
-  proof unwritten_bytes_are_kept(
-    @layout,
-    @buffer,
-    old @buffer,
-    inode.data_blocks,
-    (old @inodes)[slot].data_blocks,
-    at,
-    bytes.size,
-  )
-  store_data(@layout, edit @buffer, inode.data_blocks, at, bytes)
-  prove keeps_blocks_of_others(@buffer, old @buffer, old @space.used, slot)
-  proof others_are_kept(@buffer, old @buffer, old @inodes, old @space.used, slot)
-  prove every other, file in @inodes { file.is_placed(other, @space.used) } by {
-    cases other == slot
-    prove (old @inodes)[other].is_placed(other, old @space.used)
-  }
+  proof one_file_is_placed(@inodes, old @inodes, @space.used, old @space.used, slot)
+  proof step_keeps_the_rest(old self, admitted, @buffer, @inodes, @space.used, slot)
+  proof unwritten_bytes_are_kept(@layout, admitted, old @buffer, was.data_blocks, at, bytes.size)
 }
 
 // A file has fewer than 2^32 blocks, so its size is far from overflowing.

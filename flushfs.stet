@@ -14,14 +14,18 @@ import ./device { Device, Fault }
 import ./energy { Costs, Microjoules, exact_price }
 import ./internals/buffer { Buffer, Image, Kind, device_has_failed, energy_drawn }
 import ./internals/edits {
-  byte_of, is_unchanged, store_in_block, mark, record_growth, store_data, store_entry, store_size,
+  byte_of, is_unchanged, store_in_block, mark, can_make_step, data_keeps_records,
+  same_blocks_same_bytes, changes_file, make_step, store_entry, store_size,
 }
-import ./internals/inodes { Inode, are_placed, count_blocks, step_grows_by_one }
+import ./internals/inodes { Inode, are_placed, count_blocks, one_file_is_placed, step_grows_by_one }
 import ./internals/layout { Entry, Layout, more_bytes_take_more_blocks, step_spans_two }
-import ./internals/ledger { Ledger, Need }
+import ./internals/ledger { Ledger, Need, keeps_all_but_blanks }
 import ./internals/ranking { Slot }
+import ./internals/records {
+  are_recorded, entry_of, same_blocks_same_chain, is_recorded, keeps_entry, record_is_kept,
+}
 import ./internals/space { Space, Use }
-import ./internals/volume { Volume, are_named }
+import ./internals/volume { Volume, are_named, was_read }
 
 pub type VolumeError = volume.VolumeError
 
@@ -90,6 +94,8 @@ pub unique type FileSystem {
 }
   claim @inodes.size == @layout.max_files and @buffer.block_size == @layout.block_size
   claim are_placed(@layout, @inodes, @space) and are_named(@inodes, @slots)
+  // After a flush, the directory and the pointer blocks would describe these very files.
+  claim are_recorded(@layout, @buffer, @inodes)
   // A slot that's waiting to be used again has no file, and is only listed once.
   claim every slot in @vacant { is_vacant(@inodes, slot) }
   claim @vacant.all_distinct(slot => slot)
@@ -136,9 +142,11 @@ pub fn mount(costs: Costs, reserve: Microjoules) -> FileSystem fails VolumeError
     result.is_open_if_paid_for() and result.buffer.is_device_sound
   }
 
+  claim if succeeds { was_read(result.buffer.on_device) }
+
   loaded = Volume.load()
   repairs = loaded.repair_bitmap()
-  Volume { layout: shape, inodes, slots, space } = take loaded
+  Volume { layout: shape, inodes, slots, space, seen } = take loaded
   var vacant = List<Slot>()
   for slot, inode in reverse inodes {
     invariant every listed in vacant { listed >= slot and is_vacant(inodes, listed) }
@@ -148,12 +156,15 @@ pub fn mount(costs: Costs, reserve: Microjoules) -> FileSystem fails VolumeError
     if inode.name.is_empty() { vacant.push(slot) }
   }
 
+  buffer = Buffer.new(shape.block_size, costs, reserve, seen)
+  proof records.more_blocks_still_describe(shape, buffer.image(), seen, inodes)
+  prove are_recorded(shape, buffer, inodes)
   FileSystem {
     layout: shape,
     inodes,
     slots,
     space,
-    buffer: Buffer.new(shape.block_size, costs, reserve),
+    buffer,
     vacant,
     halted: refusal_at(costs, reserve),
     repairs,
@@ -238,8 +249,10 @@ pub fn FileSystem.open(edit self, name: Str) -> File fails Refusal | Fault uses 
 
   generation = @inodes[slot].generation
   @admit_entry(slot)
+  spec before = self
   store_entry(@layout, edit @buffer, slot, Entry { name, generation })
   @inodes[slot] = Inode { name, generation }
+  proof one_file_changes(before, @buffer, @inodes, slot)
   @vacant.pop()
   @slots[name] = slot
   File { slot, generation }
@@ -280,6 +293,7 @@ fn FileSystem.vacate(edit self, slot: Slot) -> List<u32> {
   store_entry(@layout, edit @buffer, slot, Entry { generation })
   gone = replace(edit @inodes[slot], Inode { generation })
   @ledger.discard_own(edit @buffer, slot)
+  proof one_file_changes(old self, @buffer, @inodes, slot)
   @slots.swap_remove(gone.name)
   @removed[gone.name] = slot
   blocks = gone.sorted_blocks(proof_only(slot), @space.used)
@@ -299,15 +313,17 @@ fn FileSystem.mark_free(edit self, slot: Slot, run: [u32]) fails Fault {
   claim @keeps_files(old self)
 
   @ledger.admit(edit @buffer, slot, [@bitmap_need(run[0])])
-  spec admitted = @buffer
+  spec admitted = self
   for block in run {
-    invariant @buffer.holds_the_same_as(admitted)
+    invariant @buffer.holds_the_same_as(admitted.buffer)
     invariant every other: Size {
-      other < @layout.directory_start or is_unchanged(@buffer, admitted, other)
+      other < @layout.directory_start or is_unchanged(@buffer, admitted.buffer, other)
     }
 
     mark(@layout, edit @buffer, block, is_free: true)
   }
+
+  proof only_the_bitmap_changes(admitted, @buffer)
 }
 
 // Pays for a change to a slot's entry.

@@ -14,24 +14,13 @@ spec fn FileSystem.can_take_step(self, slot: Slot, at: Size, count: Size) -> Boo
 
 // Lists the blocks that a step will touch.
 fn FileSystem.plan_step(self, slot: Slot, at: Size, count: Size) -> List<Need> {
-  spec file = @inodes[slot]
-  spec grows = file.outgrows(@layout, at + count)
+  spec grows = @inodes[slot].outgrows(@layout, at + count)
   proved require @can_take_step(slot, at, count)
   claim result.size <= min_reserve_blocks
-  claim every index in at / @layout.block_size..(at + count - 1) / @layout.block_size + 1 {
-    index >= file.data_blocks.size or lists(result, file.data_blocks[index])
-  }
-
-  claim if at + count > file.size { lists(result, @layout.entry_place(slot).block) }
-  claim if grows { @lists_growth(result, file) }
+  claim @lists_step(result, slot, at, count)
   claim every need in result { @may_need(need, slot, grows) }
-
-  // A block of the file only starts blank if all of it is about to be written.
   claim every need in result {
-    not need.is_blank
-      or @space.free.has(need.block)
-      or (is_overwritten(@layout, at / @layout.block_size, at, count)
-        and file.data_blocks.get(at / @layout.block_size) == need.block)
+    not need.is_blank or @may_be_blank(need.block, slot, at, count)
   }
 
   inode = @inodes[slot]
@@ -56,6 +45,25 @@ fn FileSystem.plan_step(self, slot: Slot, at: Size, count: Size) -> List<Need> {
 
   if inode.outgrows(@layout, end) { @plan_growth(slot, edit needs) }
   needs
+}
+
+// Whether these needs have every block that a step touches.
+spec fn FileSystem.lists_step(self, needs: [Need], slot: Slot, at: Size, count: Size) -> Bool {
+  inode = @inodes.get(slot) else return false
+  if slot >= @layout.max_files or at + count >= 1 << 56 { return false }
+  (at + count <= inode.size or lists(needs, @layout.entry_place(slot).block))
+    and (not inode.outgrows(@layout, at + count) or @lists_growth(needs, inode))
+    and every index in at / @layout.block_size..(at + count - 1) / @layout.block_size + 1 {
+      index >= inode.data_blocks.size or lists(needs, inode.data_blocks[index])
+    }
+}
+
+// Whether no file has a block yet, or else all of it is about to be written.
+spec fn FileSystem.may_be_blank(self, block: Size, slot: Slot, at: Size, count: Size) -> Bool {
+  inode = @inodes.get(slot) else return false
+  index = at / @layout.block_size
+  @space.free.has(block)
+    or (is_overwritten(@layout, index, at, count) and inode.data_blocks.get(index) == block)
 }
 
 spec fn lists(needs: [Need], block: Size) -> Bool {

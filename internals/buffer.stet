@@ -25,7 +25,7 @@ pub type Buffer {
   spare: List<List<u8>> = [],
   // What each block had when it was last written, or when the mount read it. A block that's held
   // may have been torn since.
-  pub readonly on_device: ProofOnly<Image> = proof_only(Image()),
+  pub readonly on_device: ProofOnly<Image>,
   // Whether every read of those blocks has given the same bytes back. All that's proved about a
   // file's bytes depends on this.
   pub readonly is_device_sound: ProofOnly<Bool> = proof_only(true),
@@ -68,9 +68,16 @@ pub spec fn Buffer.keeps_block(self, before: Buffer, block: Size) -> Bool {
     or @image().get(block) == before.image().get(block)
 }
 
-pub fn Buffer.new(block_size: Size, costs: Costs, reserve: Microjoules) -> Buffer {
-  Buffer { block_size, costs, reserve }
+pub fn Buffer.new(
+  block_size: Size,
+  costs: Costs,
+  reserve: Microjoules,
+  on_device: ProofOnly<Image> = no_blocks(),
+) -> Buffer {
+  Buffer { block_size, costs, reserve, on_device }
 }
+
+fn no_blocks() -> ProofOnly<Image> { proof_only(Image()) }
 
 pub fn Buffer.size(self) -> Size { @pages.size }
 

@@ -24,7 +24,7 @@ pub spec fn Inode.is_placed(self, slot: Int, used: SpecMap<Size, Use>) -> Bool {
   are_used(@data_blocks, slot, false, used) and are_used(@pointer_blocks, slot, true, used)
 }
 
-spec fn are_used(blocks: [u32], slot: Int, is_pointer: Bool, used: SpecMap<Size, Use>) -> Bool {
+pub spec fn are_used(blocks: [u32], slot: Int, is_pointer: Bool, used: SpecMap<Size, Use>) -> Bool {
   every index, block in blocks {
     used.get(block) is some(use)
       and use.slot == slot
@@ -40,9 +40,9 @@ pub spec fn are_placed(layout: Layout, inodes: [Inode], space: Space) -> Bool {
     and every slot, inode in inodes { inode.fits(layout) and inode.is_placed(slot, space.used) }
 }
 
-pub spec fn count_blocks(inodes: [Inode]) -> Int {
-  inodes.sum(inode => inode.data_blocks.size + inode.pointer_blocks.size)
-}
+pub spec fn Inode.block_count(self) -> Int { @data_blocks.size + @pointer_blocks.size }
+
+pub spec fn count_blocks(inodes: [Inode]) -> Int { inodes.sum(inode => inode.block_count()) }
 
 // All of a file's blocks, in order.
 pub fn Inode.sorted_blocks(
@@ -100,4 +100,18 @@ pub proof fn step_grows_by_one(shape: Layout, inode: Inode, end: Size) {
   claim shape.pointer_blocks_for(blocks + 1)
     == inode.pointer_blocks.size + Int(inode.has_full_chain(shape))
   claim blocks / shape.pointers_per_block() == shape.pointer_blocks_for(blocks + 1) - 1
+}
+
+pub proof fn one_file_is_placed(
+  inodes: [Inode],
+  before: [Inode],
+  used: SpecMap<Size, Use>,
+  old_used: SpecMap<Size, Use>,
+  slot: Slot,
+) {
+  require slot < inodes.size and inodes == before.with_item_at(slot, inodes[slot])
+  require every other, inode in before { inode.is_placed(other, old_used) }
+  require inodes[slot].is_placed(slot, used)
+    and every block, use in old_used { used.get(block) == use }
+  claim every other, inode in inodes { inode.is_placed(other, used) }
 }

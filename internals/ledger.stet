@@ -130,6 +130,7 @@ pub fn Ledger.admit(edit self, edit buffer: Buffer, slot: Slot, needs: [Need]) f
 
   claim if fails { device_has_failed() }
   claim keeps_all_but_blanks(buffer, old buffer, needs, succeeds)
+  claim if fails or needs.all(need => not need.is_blank) { buffer.keeps(old buffer) }
 
   // Nothing is saved while there's room.
   claim if count_missing(needs, old buffer) <= (old buffer).room() { Device.write never called }

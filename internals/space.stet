@@ -121,6 +121,15 @@ pub spec fn Space.has_taken(self, before: Space, block: u32, use: Use) -> Bool {
     }
 }
 
+// Whether this many free blocks have been put to use, and nothing else has changed.
+pub spec fn Space.has_used(self, before: Space, count: Int) -> Bool {
+  @free_count == before.free_count - count
+    and (every block, use in before.used { @used.get(block) == use })
+    and every block: Size {
+      @free.has(block) == (before.free.has(block) and not @used.has(block))
+    }
+}
+
 pub fn Space.retire(edit self, blocks: [u32]) {
   proved require blocks.all_distinct(block => block) and every block in blocks { @used.has(block) }
   claim @retired == old @retired + blocks

@@ -4,9 +4,14 @@
 must only panic explicitly
 
 import ../device { Device, Fault }
-import ./inodes { Inode, are_placed, count_blocks }
+import ./buffer { Image }
+import ./inodes { Inode, are_placed, are_used, count_blocks }
 import ./layout { Entry, Layout }
 import ./ranking { Slot }
+import ./records {
+  chain_gains_a_link, describes, extends, has_chain, has_entry, leads_to,
+  more_blocks_still_describe,
+}
 import ./space { Space, Use }
 
 // - `unsupported_device`: blocks have to be a power of two from 256 bytes to 1 MiB, and number
@@ -30,6 +35,8 @@ pub data Volume {
   inodes: List<Inode> = [],
   slots: Map<Text, Slot> = Map(),
   space: Space,
+  // The directory and pointer blocks that were read.
+  seen: ProofOnly<Image> = proof_only(Image()),
 }
 
 // Whether each file is found under its own name, and a vacant slot is empty.
@@ -67,14 +74,8 @@ pub fn format(max_files: u32) fails VolumeError | Fault uses Device {
 
 // Reads the directory and every pointer block. The free blocks are the ones that no file has.
 pub fn Volume.load() -> Volume fails VolumeError | Fault {
-  claim if succeeds {
-    result.inodes.size == result.layout.max_files
-      and are_placed(result.layout, result.inodes, result.space)
-      and are_named(result.inodes, result.slots)
-      and result.space.retired.is_empty()
-      and result.space.free_count + count_blocks(result.inodes)
-        == result.space.end - result.space.start
-  }
+  claim if succeeds { result.inodes.size == result.layout.max_files }
+  claim if succeeds { result.is_consistent() and was_read(result.seen) }
 
   geometry = Device.geometry()
   if not layout.is_supported(geometry) { fail VolumeError.unsupported_device }
@@ -85,38 +86,109 @@ pub fn Volume.load() -> Volume fails VolumeError | Fault {
   var volume = Volume.empty(found)
   for slot in 0..found.max_files {
     invariant volume.inodes.size == slot and bytes.size == found.block_size
-    invariant are_placed(found, volume.inodes, volume.space)
-    invariant volume.space.free_count + count_blocks(volume.inodes)
-      == found.block_count - found.data_start
-    invariant are_named(volume.inodes, volume.slots)
+    invariant volume.is_consistent() and volume.is_at_next_entry(bytes) and was_read(volume.seen)
 
-    place = found.entry_place(slot)
-    if place.at == 0 { Device.read(place.block, edit bytes) }
-    entry = Entry.load(bytes, place.at) else fail VolumeError.damaged(place.block)
-    is_sound = if entry.name.is_empty() {
-      entry.size == 0
-    } else {
-      volume.slots.put(entry.name, slot) is none
-    }
-
-    if not is_sound { fail VolumeError.damaged(place.block) }
-
-    inode = load_inode(found, edit volume.space, slot, entry)
-    volume.inodes.push(inode)
+    volume.load_next(edit bytes)
   }
 
   volume
 }
 
-fn load_inode(shape: Layout, edit space: Space, slot: Slot, entry: Entry) -> Inode {
-  require slot < shape.max_files
-  claim if succeeds { result.name == entry.name and result.size == entry.size }
-  claim if succeeds { result.fits(shape) and result.is_placed(slot, space.used) }
-  claim if succeeds {
-    space.free_count + result.data_blocks.size + result.pointer_blocks.size == old space.free_count
+// Whether the files so far have their own names and blocks, and are as the device describes them.
+pub spec fn Volume.is_consistent(self) -> Bool {
+  are_placed(@layout, @inodes, @space)
+    and are_named(@inodes, @slots)
+    and describes(@layout, @seen, @inodes)
+    and @space.retired.is_empty()
+    and @space.free_count + count_blocks(@inodes) == @space.end - @space.start
+}
+
+// Whether the directory has been read up to the next entry, whose block is in `bytes` unless the
+// entry starts it.
+spec fn Volume.is_at_next_entry(self, bytes: [u8]) -> Bool {
+  if @inodes.size >= @layout.max_files { return true }
+  place = @layout.entry_place(@inodes.size)
+  (place.at == 0 or @seen.get(place.block) == bytes) and every block, _ in @seen {
+    @space.used.has(block) or block < place.block + Int(place.at > 0)
+  }
+}
+
+// Adds the next slot of the directory.
+fn Volume.load_next(edit self, edit bytes: [u8]) {
+  proved require @inodes.size < @layout.max_files and @is_consistent() and @is_at_next_entry(bytes)
+  claim if succeeds { @inodes.size == old @inodes.size + 1 and @is_consistent() }
+  claim if succeeds { @is_at_next_entry(bytes) }
+
+  claim if succeeds { adds_what_was_read(@seen, old @seen) }
+
+  slot = @inodes.size
+  place = @layout.entry_place(slot)
+  if place.at == 0 { read_block(place.block, edit bytes, edit @seen) }
+  prove extends(@seen, old @seen)
+  prove every block, _ in @seen { @space.used.has(block) or block <= place.block }
+  entry = Entry.load(bytes, place.at) else fail VolumeError.damaged(place.block)
+  is_sound = if entry.name.is_empty() {
+    entry.size == 0
+  } else {
+    @slots.put(entry.name, slot) is none
   }
 
-  claim every block, use in old space.used { space.used.get(block) == use }
+  if not is_sound { fail VolumeError.damaged(place.block) }
+
+  inode = load_inode(@layout, edit @space, slot, entry, edit @seen)
+  prove @seen.get(place.block) == bytes and has_entry(@layout, @seen, slot, inode)
+  proof more_blocks_still_describe(@layout, @seen, old @seen, @inodes)
+  prove slot + 1 == @layout.max_files
+    or @layout.entry_place(slot + 1).block
+      == place.block + Int(@layout.entry_place(slot + 1).at == 0)
+  prove every block, _ in @seen { @space.used.has(block) or block <= place.block }
+  prove are_placed(@layout, @inodes, @space)
+  @inodes.push(inode)
+  prove are_placed(@layout, @inodes, @space)
+  prove are_named(@inodes, @slots)
+  prove describes(@layout, @seen, @inodes)
+}
+
+fn read_block(block: Size, edit bytes: [u8], edit seen: ProofOnly<Image>) fails Fault {
+  claim if succeeds {
+    identical(seen, (old seen).with_entry(block, bytes)) and has_read(block, bytes)
+  }
+
+  Device.read(block, edit bytes)
+  seen = proof_only(seen.with_entry(block, bytes))
+}
+
+spec fn has_read(block: Size, bytes: [u8]) -> Bool {
+  any Device.read(from, given) returned _ { from == block and given == bytes }
+}
+
+pub spec fn was_read(image: Image) -> Bool {
+  every block, bytes in image { has_read(block, bytes) }
+}
+
+fn load_inode(
+  shape: Layout,
+  edit space: Space,
+  slot: Slot,
+  entry: Entry,
+  edit seen: ProofOnly<Image>,
+) -> Inode {
+  proved require slot < shape.max_files and none_are_free(seen, space)
+  claim if succeeds {
+    result.name == entry.name and result.generation == entry.generation
+  }
+
+  claim if succeeds { result.size == entry.size and result.fits(shape) }
+  claim if succeeds {
+    is_loaded(shape, space, seen, slot, result)
+      and (result.pointer_blocks.first() else entry.first_pointer) == entry.first_pointer
+  }
+
+  claim if succeeds {
+    has_added(space, old space, seen, old seen, result.block_count())
+  }
+
+  claim if succeeds { adds_what_was_read(seen, old seen) }
 
   var inode = Inode { name: entry.name, generation: entry.generation, size: entry.size }
   var bytes = List<u8>(), next = entry.first_pointer, referrer = shape.entry_place(slot).block
@@ -125,42 +197,148 @@ fn load_inode(shape: Layout, edit space: Space, slot: Slot, entry: Entry) -> Ino
   while inode.data_blocks.size < wanted {
     invariant inode.data_blocks.size == min(wanted, inode.pointer_blocks.size * per_block)
     invariant (inode.pointer_blocks.size - 1) * per_block < wanted
-    invariant inode.is_placed(slot, space.used) and bytes.size <= shape.block_size
-    invariant every block, use in old space.used { space.used.get(block) == use }
-    invariant space.free_count + inode.data_blocks.size + inode.pointer_blocks.size
-      == old space.free_count
+      and bytes.size <= shape.block_size
+    invariant is_loaded(shape, space, seen, slot, inode)
+      and leads_to(seen, inode.pointer_blocks, next)
+    invariant (inode.pointer_blocks.first() else next) == entry.first_pointer
+    invariant has_added(space, old space, seen, old seen, inode.block_count())
+    invariant adds_what_was_read(seen, old seen)
     decreases wanted - inode.data_blocks.size
 
-    as_pointer: ProofOnly<Use> =
-      proof_only(Use { slot, is_pointer: true, index: inode.pointer_blocks.size })
-    inode.pointer_blocks.push(claim_block(edit space, next, referrer, as_pointer))
-    referrer = next
     bytes.grow_to(shape.block_size, 0)
-    Device.read(referrer, edit bytes)
-    spec first = inode.data_blocks.size
-    for index in 0..min(wanted - inode.data_blocks.size, per_block) {
-      invariant inode.data_blocks.size == first + index
-      invariant inode.is_placed(slot, space.used)
-      invariant space.free_count + inode.data_blocks.size + inode.pointer_blocks.size
-        == old space.free_count
-      invariant every block, use in old space.used { space.used.get(block) == use }
-
-      block = bytes.load_le32(layout.data_pointer_at(index))
-      as_data: ProofOnly<Use> =
-        proof_only(Use { slot, is_pointer: false, index: inode.data_blocks.size })
-      inode.data_blocks.push(claim_block(edit space, block, referrer, as_data))
-    }
-
+    count = min(wanted - inode.data_blocks.size, per_block)
+    load_link(shape, edit space, slot, edit inode, next, referrer, count, edit bytes, edit seen)
+    referrer = next
     next = bytes.load_le32(layout.next_pointer_at)
   }
 
   inode
 }
 
-// This refuses a block that's outside the data area or already in use, and so any loop of pointers.
-fn claim_block(edit space: Space, block: u32, referrer: Size, use: ProofOnly<Use>) -> u32 {
-  if not space.use_block(block, use) { fail VolumeError.damaged(referrer) }
-  block
+// Reads a file's next pointer block into `bytes`, and adds it and this many of its data blocks.
+fn load_link(
+  shape: Layout,
+  edit space: Space,
+  slot: Slot,
+  edit inode: Inode,
+  block: u32,
+  referrer: Size,
+  count: Size,
+  edit bytes: [u8],
+  edit seen: ProofOnly<Image>,
+) {
+  spec was = old inode
+  proved require is_loaded(shape, space, seen, slot, inode)
+    and leads_to(seen, inode.pointer_blocks, block)
+  proved require inode.data_blocks.size == inode.pointer_blocks.size * shape.pointers_per_block()
+  proved require count <= shape.pointers_per_block() and bytes.size == shape.block_size
+  claim if succeeds {
+    inode.pointer_blocks == was.pointer_blocks + [block]
+      and inode.data_blocks.size == was.data_blocks.size + count
+  }
+
+  claim if succeeds {
+    is_loaded(shape, space, seen, slot, inode) and seen.get(block) == bytes
+  }
+
+  claim if succeeds { has_added(space, old space, seen, old seen, count + 1) }
+  claim if succeeds { adds_what_was_read(seen, old seen) }
+
+  claim_block(edit space, edit inode.pointer_blocks, block, referrer, slot, is_pointer: true)
+  read_block(block, edit bytes, edit seen)
+  prove extends(seen, old seen)
+  claim_data_blocks(edit space, edit inode.data_blocks, bytes, count, block, slot)
+  proof chain_gains_a_link(shape, seen, old seen, inode, was, block)
+}
+
+// Whether a file's blocks so far are its own, and are those that its pointer blocks name.
+spec fn is_loaded(shape: Layout, space: Space, seen: Image, slot: Slot, inode: Inode) -> Bool {
+  inode.is_placed(slot, space.used)
+    and has_chain(shape, seen, inode.data_blocks, inode.pointer_blocks)
+    and none_are_free(seen, space)
+}
+
+spec fn none_are_free(seen: Image, space: Space) -> Bool {
+  every block, _ in seen { not space.free.has(block) }
+}
+
+// Whether this many more blocks are in use, and any more that have been seen are among them.
+spec fn has_added(
+  space: Space,
+  old_space: Space,
+  seen: Image,
+  old_seen: Image,
+  count: Int,
+) -> Bool {
+  space.has_used(old_space, count)
+    and extends(seen, old_seen)
+    and every block, _ in seen { old_seen.has(block) or space.used.has(block) }
+}
+
+// Adds the first few data blocks that a pointer block names.
+fn claim_data_blocks(
+  edit space: Space,
+  edit blocks: List<u32>,
+  bytes: [u8],
+  count: Size,
+  referrer: Size,
+  slot: Slot,
+) {
+  proved require (count + 1) * 4 <= bytes.size and are_used(blocks, slot, false, space.used)
+  claim if succeeds {
+    blocks.size == old blocks.size + count and (old blocks).is_prefix_of(blocks)
+  }
+
+  claim if succeeds {
+    every index in 0..count {
+      bytes.le32((index + 1) * 4) == blocks[old blocks.size + index]
+    }
+  }
+
+  claim if succeeds {
+    are_used(blocks, slot, false, space.used) and space.has_used(old space, count)
+  }
+
+  for index in 0..count {
+    invariant blocks.size == old blocks.size + index and (old blocks).is_prefix_of(blocks)
+    invariant every done in 0..index {
+      bytes.le32((done + 1) * 4) == blocks[old blocks.size + done]
+    }
+
+    invariant are_used(blocks, slot, false, space.used) and space.has_used(old space, index)
+
+    block = bytes.load_le32(layout.data_pointer_at(index))
+    claim_block(edit space, edit blocks, block, referrer, slot, is_pointer: false)
+  }
+}
+
+spec fn adds_what_was_read(image: Image, before: Image) -> Bool {
+  every block, bytes in image { before.get(block) == bytes or has_read(block, bytes) }
+}
+
+// Adds a block to one of a file's lists. This refuses one that's outside the data area or already
+// in use, and so any loop of pointers.
+fn claim_block(
+  edit space: Space,
+  edit blocks: List<u32>,
+  block: u32,
+  referrer: Size,
+  slot: Slot,
+  is_pointer: Bool,
+) {
+  proved require are_used(blocks, slot, is_pointer, space.used)
+  claim succeeds == (old space.free).has(block)
+  claim if succeeds {
+    blocks == old blocks + [block] and are_used(blocks, slot, is_pointer, space.used)
+  }
+
+  claim if succeeds { space.has_used(old space, 1) and space.used.has(block) }
+
+  if not space.use_block(block, proof_only(Use { slot, is_pointer, index: blocks.size })) {
+    fail VolumeError.damaged(referrer)
+  }
+
+  blocks.push(block)
 }
 
 // Rewrites the bitmap's blocks that disagree with the files, and returns how many did.
