@@ -2,23 +2,41 @@
 
 part of flushfs
 
-pub fn FileSystem.size(self, file: File) -> Size fails Refusal { @inode(file).size }
+pub fn FileSystem.size(self, file: File) -> Size fails Refusal {
+  claim if @has(file) { succeeds and result == @inodes[file.slot].size } else { fails }
+
+  @inode(file).size
+}
 
 // Fills `into` from this position, and returns how many bytes it read. That's fewer only if the
 // file ends first.
 pub fn FileSystem.read(self, file: File, at: Size, edit into: [u8]) -> Int fails Refusal | Fault
     uses Device {
+  claim if @has(file) { succeeds or (fails Fault and device_has_failed()) } else { fails Refusal }
+  claim if succeeds {
+    result == max(0, min(into.size, @inodes[file.slot].size - at))
+  }
+
+  claim every disk: Image {
+    if succeeds and reads_agree_with(disk) { @reads_as(disk, file.slot, at, into[..result]) }
+  }
+
   inode = @inode(file)
   block_size = @layout.block_size
   total = max(0, min(into.size, inode.size - at))
   var done = 0, scratch = List<u8>()
   while done < total {
-    invariant done >= 0 and scratch.size <= block_size
+    invariant 0 <= done <= total and scratch.size <= block_size
+    invariant every disk: Image {
+      if reads_agree_with(disk) { @reads_as(disk, file.slot, at, into[..done]) }
+    }
+
     decreases total - done
 
     place = @layout.split(at + done)
     block = inode.data_blocks[place.block]
     count = min(total - done, block_size - place.at)
+    proof piece_is_in_one_block(@layout, at + done, count)
     edit piece = into[done..done + count]
     if @buffer.get(block) is some(unsaved) {
       piece.copy_from(unsaved[place.at..place.at + count])
@@ -37,6 +55,12 @@ pub fn FileSystem.read(self, file: File, at: Size, edit into: [u8]) -> Int fails
 }
 
 pub fn FileSystem.read_all(self, file: File) -> List<u8> fails Refusal | Fault uses Device {
+  claim if @has(file) { succeeds or (fails Fault and device_has_failed()) } else { fails Refusal }
+  claim if succeeds { result.size == @inodes[file.slot].size }
+  claim every disk: Image {
+    if succeeds and reads_agree_with(disk) { @reads_as(disk, file.slot, 0, result) }
+  }
+
   var bytes = List.filled(@size(file), u8(0))
   _ = @read(file, 0, edit bytes)
   bytes

@@ -12,13 +12,15 @@ part contents, planning, promise
 
 import ./device { Device, Fault }
 import ./energy { Costs, Microjoules, exact_price }
-import ./internals/buffer { Buffer, Image, Kind, device_has_failed, energy_drawn }
+import ./internals/buffer { Buffer, Image, Kind, device_has_failed, energy_drawn, reads_agree_with }
 import ./internals/edits {
   byte_of, is_unchanged, store_in_block, mark, can_make_step, data_keeps_records,
   same_blocks_same_bytes, changes_file, make_step, store_entry, store_size,
 }
 import ./internals/inodes { Inode, are_placed, count_blocks, one_file_is_placed, step_grows_by_one }
-import ./internals/layout { Entry, Layout, more_bytes_take_more_blocks, step_spans_two }
+import ./internals/layout {
+  Entry, Layout, more_bytes_take_more_blocks, piece_is_in_one_block, step_spans_two,
+}
 import ./internals/ledger { Ledger, Need, keeps_all_but_blanks }
 import ./internals/ranking { Slot }
 import ./internals/records {

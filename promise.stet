@@ -10,6 +10,18 @@ spec fn FileSystem.byte(self, slot: Slot, at: Int) -> u8? {
   byte_of(@layout, @buffer.image(), (try @inodes.get(slot)).data_blocks, at)
 }
 
+// Whether these are a file's bytes from this position: those in the buffer, and otherwise the
+// disk's.
+spec fn FileSystem.reads_as(self, disk: Image, slot: Slot, at: Int, bytes: [u8]) -> Bool {
+  every i, byte in bytes { (@byte_over(disk, slot, at + i) else byte) == byte }
+}
+
+spec fn FileSystem.byte_over(self, disk: Image, slot: Slot, at: Int) -> u8? {
+  blocks = (try @inodes.get(slot)).data_blocks
+  block = try blocks.get(at / @layout.block_size)
+  if @buffer.has(block) { @byte(slot, at) } else { byte_of(@layout, disk, blocks, at) }
+}
+
 spec fn FileSystem.keeps_files(self, before: FileSystem) -> Bool { @keeps_others(before, -1) }
 
 // Whether every file, apart from the one in this slot, has the same name, size and bytes.

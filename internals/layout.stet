@@ -253,3 +253,11 @@ pub proof fn more_bytes_take_more_blocks(shape: Layout, less: Size, more: Size) 
   require less <= more
   claim shape.blocks_for(less) <= shape.blocks_for(more)
 }
+
+pub proof fn piece_is_in_one_block(shape: Layout, at: Int, count: Int) {
+  spec size = shape.block_size
+
+  require at >= 0 and at % size + count <= size
+
+  claim every i in at..at + count { i / size == at / size and i % size == at % size + i - at }
+}
