@@ -27,7 +27,7 @@ import ./internals/records {
   are_recorded, entry_of, same_blocks_same_chain, is_recorded, keeps_entry, record_is_kept,
 }
 import ./internals/space { Space, Use }
-import ./internals/volume { Volume, are_named, was_read }
+import ./internals/volume { Volume, are_named, superblock_gives, was_read }
 
 pub type VolumeError = volume.VolumeError
 
@@ -145,6 +145,28 @@ pub fn mount(costs: Costs, reserve: Microjoules) -> FileSystem fails VolumeError
   }
 
   claim if succeeds { was_read(result.buffer.on_device) }
+
+  // After a flush, the volume is never found damaged, and has the same files.
+  claim every before: FileSystem {
+    if before.is_on_device() {
+      if succeeds {
+        result.layout == before.layout and result.inodes == before.inodes
+      } else {
+        never fails VolumeError.damaged(_)
+      }
+    }
+  }
+
+  claim if succeeds { result.buffer.size() == 0 }
+  claim before Device.write(block, _) {
+    any Volume.load() returned loaded { 0 < block < loaded.layout.directory_start }
+  }
+
+  prove every before: FileSystem {
+    if before.is_flushed() { before.saved().is_whole() }
+  } by {
+    flushed_is_whole(before)
+  }
 
   loaded = Volume.load()
   repairs = loaded.repair_bitmap()

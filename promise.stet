@@ -272,3 +272,54 @@ proof fn step_keeps_the_rest(
   one_file_changes(files, buffer, inodes, slot)
   others_are_kept(buffer, before, files.inodes, files.space.used, slot)
 }
+
+spec fn FileSystem.is_flushed(self) -> Bool { @buffer.size() == 0 and @buffer.is_device_sound }
+
+// Whether everything has been written, and the reads so far have given it back.
+spec fn FileSystem.is_on_device(self) -> Bool {
+  @is_flushed() and reads_agree_with(@buffer.on_device) and superblock_gives(@layout)
+}
+
+spec fn FileSystem.saved(self) -> Volume {
+  Volume { layout: @layout, inodes: @inodes, slots: @slots, space: @space, seen: @buffer.on_device }
+}
+
+proof fn flushed_is_whole(files: FileSystem) {
+  require files.is_flushed()
+  claim files.saved().is_whole()
+
+  records.more_blocks_still_describe(
+    files.layout,
+    files.buffer.on_device,
+    files.buffer.image(),
+    files.inodes,
+  )
+}
+
+// The main promise, as a claim about the calls that follow a cut. Nothing but a test calls this.
+//
+// Unless the device fails or gives back other bytes than it was given, the next mount has the file,
+// with the size and the bytes that it had.
+fn read_after_cut(edit files: FileSystem, file: File) -> List<u8>
+    fails Refusal | VolumeError | Fault {
+  spec before = old files
+  claim if before.has(file) and files.is_on_device() {
+    not fails Refusal and not fails VolumeError.damaged(_)
+  }
+
+  claim if succeeds and before.has(file) and files.is_on_device() {
+    result.size == before.inodes[file.slot].size
+      and every at, byte in result { (before.byte(file.slot, at) else byte) == byte }
+  }
+
+  files.emergency_flush()
+  prove every at in 0..1 << 56 {
+    not before.has(file)
+      or not files.buffer.is_device_sound
+      or before.byte(file.slot, at) is none
+      or byte_of(files.layout, files.buffer.on_device, files.inodes[file.slot].data_blocks, at)
+        == before.byte(file.slot, at)
+  }
+
+  mount(files.costs(), files.reserve()).read_all(file)
+}

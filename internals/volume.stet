@@ -3,13 +3,15 @@
 
 must only panic explicitly
 
+part reloading
+
 import ../device { Device, Fault }
-import ./buffer { Image }
+import ./buffer { Image, reads_agree_with }
 import ./inodes { Inode, are_placed, are_used, count_blocks }
 import ./layout { Entry, Layout }
 import ./ranking { Slot }
 import ./records {
-  chain_gains_a_link, describes, extends, has_chain, has_entry, leads_to,
+  chain_gains_a_link, describes, extends, has_chain, has_entry, is_recorded, leads_to, word_of,
   more_blocks_still_describe,
 }
 import ./space { Space, Use }
@@ -77,6 +79,17 @@ pub fn Volume.load() -> Volume fails VolumeError | Fault {
   claim if succeeds { result.inodes.size == result.layout.max_files }
   claim if succeeds { result.is_consistent() and was_read(result.seen) }
 
+  // A volume that was saved whole is never found damaged, and comes back with the same files.
+  claim every saved: Volume {
+    if is_on_device(saved) and superblock_gives(saved.layout) {
+      if succeeds {
+        result.layout == saved.layout and result.inodes == saved.inodes
+      } else {
+        never fails VolumeError.damaged(_)
+      }
+    }
+  }
+
   geometry = Device.geometry()
   if not layout.is_supported(geometry) { fail VolumeError.unsupported_device }
   var bytes = List.filled(geometry.block_size, u8(0))
@@ -87,6 +100,9 @@ pub fn Volume.load() -> Volume fails VolumeError | Fault {
   for slot in 0..found.max_files {
     invariant volume.inodes.size == slot and bytes.size == found.block_size
     invariant volume.is_consistent() and volume.is_at_next_entry(bytes) and was_read(volume.seen)
+    invariant every saved: Volume {
+      if is_on_device(saved) and saved.layout == found { volume.follows(saved, bytes) }
+    }
 
     volume.load_next(edit bytes)
   }
@@ -120,12 +136,31 @@ fn Volume.load_next(edit self, edit bytes: [u8]) {
   claim if succeeds { @is_at_next_entry(bytes) }
 
   claim if succeeds { adds_what_was_read(@seen, old @seen) }
+  claim every saved: Volume {
+    if is_on_device(saved) and (old self).follows(saved, old bytes) {
+      fails Fault or (succeeds and @follows(saved, bytes))
+    }
+  }
 
   slot = @inodes.size
   place = @layout.entry_place(slot)
   if place.at == 0 { read_block(place.block, edit bytes, edit @seen) }
   prove extends(@seen, old @seen)
   prove every block, _ in @seen { @space.used.has(block) or block <= place.block }
+  prove every saved: Volume {
+    if is_on_device(saved) and (old self).follows(saved, old bytes) {
+      saved.seen.get(place.block) == bytes
+        and Entry.load(bytes, place.at) is some(found)
+        and is_entry_of(found, saved.inodes[slot])
+        and not @slots.has(found.name)
+        and (found.size == 0 or not found.name.is_empty())
+    }
+  } by {
+    prove is_recorded(@layout, saved.seen, slot, saved.inodes[slot])
+    prove saved.seen.get(place.block) == bytes
+    entry_reads_back(bytes, place.at, saved.inodes[slot])
+  }
+
   entry = Entry.load(bytes, place.at) else fail VolumeError.damaged(place.block)
   is_sound = if entry.name.is_empty() {
     entry.size == 0
@@ -189,6 +224,12 @@ fn load_inode(
   }
 
   claim if succeeds { adds_what_was_read(seen, old seen) }
+  claim every saved: Volume {
+    if is_on_device(saved) and is_next(saved, shape, old space, slot, entry) {
+      fails Fault
+        or (succeeds and result == saved.inodes[slot] and are_free(saved, space, slot + 1, 0, 0))
+    }
+  }
 
   var inode = Inode { name: entry.name, generation: entry.generation, size: entry.size }
   var bytes = List<u8>(), next = entry.first_pointer, referrer = shape.entry_place(slot).block
@@ -203,10 +244,25 @@ fn load_inode(
     invariant (inode.pointer_blocks.first() else next) == entry.first_pointer
     invariant has_added(space, old space, seen, old seen, inode.block_count())
     invariant adds_what_was_read(seen, old seen)
+    invariant every saved: Volume {
+      if is_on_device(saved) and is_next(saved, shape, old space, slot, entry) {
+        is_part_of(inode, saved, space, slot)
+          and (saved.inodes[slot].pointer_blocks.get(inode.pointer_blocks.size) else next) == next
+      }
+    }
+
     decreases wanted - inode.data_blocks.size
 
     bytes.grow_to(shape.block_size, 0)
     count = min(wanted - inode.data_blocks.size, per_block)
+    prove every saved: Volume {
+      if is_on_device(saved) and is_next(saved, shape, old space, slot, entry) {
+        is_next_link(saved, shape, space, slot, inode, next, count)
+      }
+    } by {
+      prove saved.inodes[slot].fits(shape)
+    }
+
     load_link(shape, edit space, slot, edit inode, next, referrer, count, edit bytes, edit seen)
     referrer = next
     next = bytes.load_le32(layout.next_pointer_at)
@@ -243,11 +299,41 @@ fn load_link(
 
   claim if succeeds { has_added(space, old space, seen, old seen, count + 1) }
   claim if succeeds { adds_what_was_read(seen, old seen) }
+  claim every saved: Volume {
+    if is_on_device(saved) and is_next_link(saved, shape, old space, slot, was, block, count) {
+      fails Fault
+        or (succeeds and is_part_of(inode, saved, space, slot) and saved.seen.get(block) == bytes)
+    }
+  }
+
+  prove every saved: Volume {
+    if saved.is_whole() and is_next_link(saved, shape, space, slot, was, block, count) {
+      space.free.has(block) and link_names(saved, slot, was, block, count)
+    }
+  } by {
+    next_link_is_free(saved, space, slot, was, block, count)
+  }
 
   claim_block(edit space, edit inode.pointer_blocks, block, referrer, slot, is_pointer: true)
   read_block(block, edit bytes, edit seen)
   prove extends(seen, old seen)
+  prove every saved: Volume {
+    if is_on_device(saved) and is_next_link(saved, shape, old space, slot, was, block, count) {
+      saved.seen.get(block) == bytes and can_claim(space, bytes, count)
+    }
+  } by {
+    named_blocks_are_free(saved, old space, space, slot, was, block, count, bytes)
+  }
+
   claim_data_blocks(edit space, edit inode.data_blocks, bytes, count, block, slot)
+  prove every saved: Volume {
+    if is_on_device(saved) and is_next_link(saved, shape, old space, slot, was, block, count) {
+      is_part_of(inode, saved, space, slot)
+    }
+  } by {
+    link_is_part(saved, old space, space, slot, was, inode, block, count, bytes)
+  }
+
   proof chain_gains_a_link(shape, seen, old seen, inode, was, block)
 }
 
@@ -299,7 +385,19 @@ fn claim_data_blocks(
     are_used(blocks, slot, false, space.used) and space.has_used(old space, count)
   }
 
+  claim if succeeds {
+    every block: u32 {
+      space.free.has(block) or not (old space.free).has(block) or is_named(bytes, count, block)
+    }
+  }
+
+  claim if can_claim(old space, bytes, count) { succeeds }
+
   for index in 0..count {
+    invariant every block: u32 {
+      space.free.has(block) or not (old space.free).has(block) or is_named(bytes, index, block)
+    }
+
     invariant blocks.size == old blocks.size + index and (old blocks).is_prefix_of(blocks)
     invariant every done in 0..index {
       bytes.le32((done + 1) * 4) == blocks[old blocks.size + done]
@@ -328,6 +426,10 @@ fn claim_block(
 ) {
   proved require are_used(blocks, slot, is_pointer, space.used)
   claim succeeds == (old space.free).has(block)
+  claim every other: u32 {
+    other == block or space.free.has(other) == (old space.free).has(other)
+  }
+
   claim if succeeds {
     blocks == old blocks + [block] and are_used(blocks, slot, is_pointer, space.used)
   }
@@ -343,6 +445,8 @@ fn claim_block(
 
 // Rewrites the bitmap's blocks that disagree with the files, and returns how many did.
 pub fn Volume.repair_bitmap(self) -> Int fails Fault {
+  claim before Device.write(block, _) { layout.bitmap_start <= block < @layout.directory_start }
+
   var stored = List.filled(@layout.block_size, u8(0)), repairs = 0
   for block in layout.bitmap_start..@layout.directory_start {
     Device.read(block, edit stored)
