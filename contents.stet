@@ -21,6 +21,10 @@ pub fn FileSystem.read(self, file: File, at: Size, edit into: [u8]) -> Int fails
     if succeeds and reads_agree_with(disk) { @reads_as(disk, file.slot, at, into[..result]) }
   }
 
+  claim before Device.read(block, bytes) {
+    block < @layout.block_count and bytes.size == @layout.block_size
+  }
+
   inode = @inode(file)
   block_size = @layout.block_size
   total = max(0, min(into.size, inode.size - at))
@@ -211,6 +215,13 @@ fn FileSystem.write_step(edit self, slot: Slot, at: Size, bytes: [u8]) fails Fau
   }
 
   spec admitted = @buffer
+  prove every block, owner in @ledger.owners {
+    @space.used.get(block)?.slot == owner
+      or (owner == slot
+        and was.outgrows(@layout, at + bytes.size)
+        and (old self).is_about_to_get(slot, block))
+  }
+
   proof blanks_are_harmless(old self, admitted, needs, slot, at, bytes.size)
   proof step_is_held(old self, admitted, needs, slot, at, bytes.size)
   proof file_is_recorded(old self, slot)

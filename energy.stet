@@ -10,6 +10,7 @@ pub type Microjoules = Int where it >= 0
 pub data Costs { startup: Microjoules, block_write: Microjoules } where block_write > 0
 
 // The energy that it takes to flush this many blocks. With none, the device needn't even start.
+// It has to fit in an Int.
 pub fn Costs.price(self, blocks: Size) -> Microjoules {
   require blocks <= @blocks_within(Int.max_value())
   claim result == exact_price(self, blocks)

@@ -10,7 +10,7 @@ must terminate
 
 part contents, planning, promise
 
-import ./device { Device, Fault }
+import ./device { Device, Fault, Geometry }
 import ./energy { Costs, Microjoules, exact_price }
 import ./internals/buffer { Buffer, Image, Kind, device_has_failed, energy_drawn, reads_agree_with }
 import ./internals/edits {
@@ -94,7 +94,8 @@ pub unique type FileSystem {
   // How many bitmap blocks the mount had to rewrite.
   pub readonly repairs: Int,
 }
-  claim @inodes.size == @layout.max_files and @buffer.block_size == @layout.block_size
+  claim @buffer.block_size == @layout.block_size and @buffer.block_count == @layout.block_count
+  claim @inodes.size == @layout.max_files
   claim are_placed(@layout, @inodes, @space) and are_named(@inodes, @slots)
   // After a flush, the directory and the pointer blocks would describe these very files.
   claim are_recorded(@layout, @buffer, @inodes)
@@ -180,7 +181,8 @@ pub fn mount(costs: Costs, reserve: Microjoules) -> FileSystem fails VolumeError
     if inode.name.is_empty() { vacant.push(slot) }
   }
 
-  buffer = Buffer.new(shape.block_size, costs, reserve, seen)
+  geometry = Geometry { block_size: shape.block_size, block_count: shape.block_count }
+  buffer = Buffer.new(geometry, costs, reserve, seen)
   proof records.more_blocks_still_describe(shape, buffer.image(), seen, inodes)
   prove are_recorded(shape, buffer, inodes)
   FileSystem {

@@ -72,7 +72,10 @@ spec fn lists(needs: [Need], block: Size) -> Bool {
 
 // Whether a block is a shared one, is this file's, or is about to be.
 spec fn FileSystem.may_need(self, need: Need, slot: Slot, grows: Bool) -> Bool {
-  if need.is_shared() { return need.block < @layout.data_start and not need.is_blank }
+  if need.is_shared() {
+    return 0 < need.block < @layout.data_start and not need.is_blank
+  }
+
   @space.used.get(need.block)?.slot == slot
     or (grows and need.is_blank and @is_about_to_get(slot, need.block))
 }

@@ -2,6 +2,8 @@
 
 pub module
 
+must only panic explicitly
+
 import ./device { Device, Fault, Geometry }
 import ./energy { Costs, Microjoules }
 
@@ -29,6 +31,7 @@ pub shared type Simulator {
   pub readonly reads: Int = 0,
   pub readonly writes: Int = 0,
 }
+  claim every _, bytes in @blocks { bytes.size == @shape.block_size }
 
 pub fn Simulator.new(geometry: Geometry, costs: Costs, charge: Microjoules) -> Simulator {
   Simulator { shape: geometry, costs, charge }

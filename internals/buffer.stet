@@ -4,7 +4,7 @@
 // nothing else. It reads nothing and allocates no block. Each is held once, under its number,
 // however many changes share it.
 
-import ../device { Device, Fault }
+import ../device { Device, Fault, Geometry }
 import ../energy { Costs, Microjoules, exact_price }
 
 // These are in the order of an emergency flush. A directory entry only reaches the device after all
@@ -18,6 +18,7 @@ pub type Image = SpecMap<Size, List<u8>>
 
 pub type Buffer {
   pub readonly block_size: Size,
+  pub readonly block_count: Size,
   pub readonly costs: Costs,
   pub readonly reserve: Microjoules,
   pub readonly pages: Map<Size, Page> = Map(),
@@ -32,7 +33,14 @@ pub type Buffer {
 }
   claim exact_price(@costs, @pages.size) <= @reserve
   claim every _, page in @pages { page.bytes.size == @block_size }
+  claim every block, _ in @pages { 0 < block < @block_count }
   claim every bytes in @spare { bytes.size == @block_size }
+  // The device is only asked for whole blocks that it has, and never for the superblock.
+  claim every pub method except [get] {
+    before Device.write(block, bytes) {
+      0 < block < old @block_count and bytes.size == old @block_size
+    }
+  }
   // A block is only taken to be on the device once a write of it has returned.
   claim every pub method except [get] {
     every block, bytes in @on_device {
@@ -69,12 +77,13 @@ pub spec fn Buffer.keeps_block(self, before: Buffer, block: Size) -> Bool {
 }
 
 pub fn Buffer.new(
-  block_size: Size,
+  geometry: Geometry,
   costs: Costs,
   reserve: Microjoules,
   on_device: ProofOnly<Image> = no_blocks(),
 ) -> Buffer {
-  Buffer { block_size, costs, reserve, on_device }
+  Geometry { block_size, block_count } = geometry
+  Buffer { block_size, block_count, costs, reserve, on_device }
 }
 
 fn no_blocks() -> ProofOnly<Image> { proof_only(Image()) }
@@ -108,6 +117,8 @@ pub fn Buffer.get(self, block: Size) -> edit [u8]? { (try @pages.get(block)).byt
 // Starts holding a block, as it is on the device.
 pub fn Buffer.load(edit self, block: Size, kind: Kind) fails Fault {
   require not @has(block), @room() > 0
+  proved require 0 < block < @block_count
+  claim before Device.read(from, into) { from == block and into.size == old @block_size }
   claim @size() == old @size() + if succeeds { 1 } else { 0 }
   claim @has(block) == succeeds and @holds_the_rest_of(old self, block)
   claim @is_device_sound == (old @is_device_sound and reads_agree_with(@on_device))
@@ -121,6 +132,7 @@ pub fn Buffer.load(edit self, block: Size, kind: Kind) fails Fault {
 // Starts holding a block of zeros, for one whose contents on the device don't matter.
 pub fn Buffer.add_blank(edit self, block: Size, kind: Kind) {
   require not @has(block), @room() > 0
+  proved require 0 < block < @block_count
   claim @size() == old @size() + 1
   claim @has(block) and @holds_the_rest_of(old self, block)
 
@@ -219,6 +231,7 @@ pub spec fn Buffer.holds_the_rest_of(self, before: Buffer, block: Size) -> Bool 
 // Whether the same blocks are held, whatever their bytes.
 pub spec fn Buffer.holds_the_same_as(self, before: Buffer) -> Bool {
   @block_size == before.block_size
+    and @block_count == before.block_count
     and @costs == before.costs
     and @reserve == before.reserve
     and every block: Size { @has(block) == before.has(block) }

@@ -2,8 +2,9 @@ import ../device { Geometry }
 import ../simulator { Simulator }
 
 const costs = Costs { startup: 50, block_write: 10 }
+const card = Geometry { block_size: 4, block_count: 8 }
 
-with Device = Simulator.new(Geometry { block_size: 4, block_count: 8 }, costs, 90)
+with Device = Simulator.new(card, costs, 90)
 
 fn on_device(block: Size) -> List<u8> {
   var bytes = List.filled(4, u8(0))
@@ -12,14 +13,14 @@ fn on_device(block: Size) -> List<u8> {
 }
 
 fn full_buffer() -> Buffer {
-  var buffer = Buffer.new(4, costs, 90)
+  var buffer = Buffer.new(card, costs, 90)
   for block, kind in [Kind.bitmap, :directory, :data, :pointer] { buffer.add_blank(block, kind) }
   buffer
 }
 
 test "a change waits in memory, and is priced until it's saved" {
   Device.write(2, "abcd")
-  var buffer = Buffer.new(4, costs, 90)
+  var buffer = Buffer.new(card, costs, 90)
   buffer.load(2, :data)
   edit page = buffer.get(2) else panic("it's held")
   page[0] = 'x'
@@ -43,7 +44,7 @@ test "an emergency flush spends the price, and writes a directory after what it 
 }
 
 test "with nothing held, an emergency flush is free" {
-  var buffer = Buffer.new(4, costs, 90)
+  var buffer = Buffer.new(card, costs, 90)
   Device.cut_power()
   buffer.emergency_flush()
   expect Device.charge == 90

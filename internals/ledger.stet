@@ -118,7 +118,7 @@ pub fn count_missing(needs: [Need], buffer: Buffer) -> Int {
 // the buffer still agrees with what the files hold.
 pub fn Ledger.admit(edit self, edit buffer: Buffer, slot: Slot, needs: [Need]) fails Fault {
   proved require @covers(buffer) and needs.size <= buffer.capacity()
-  proved require @can_share(needs)
+  proved require @can_share(needs) and are_in_range(needs, buffer)
   claim @covers(buffer)
   claim if succeeds {
     every need in needs { buffer.has(need.block) }
@@ -133,7 +133,17 @@ pub fn Ledger.admit(edit self, edit buffer: Buffer, slot: Slot, needs: [Need]) f
   claim if fails or needs.all(need => not need.is_blank) { buffer.keeps(old buffer) }
 
   // Nothing is saved while there's room.
-  claim if count_missing(needs, old buffer) <= (old buffer).room() { Device.write never called }
+  claim if count_missing(needs, old buffer) <= (old buffer).room() { Ledger.make_room never called }
+
+  if count_missing(needs, buffer) > buffer.room() { @make_room(edit buffer, needs) }
+  @hold_all(edit buffer, slot, needs, are_blank: false)
+  @hold_all(edit buffer, slot, needs, are_blank: true)
+}
+
+fn Ledger.make_room(edit self, edit buffer: Buffer, needs: [Need]) fails Fault {
+  proved require @covers(buffer) and needs.size <= buffer.capacity()
+  claim @covers(buffer) and @owns_part_of(old self) and buffer.keeps(old buffer)
+  claim if succeeds { count_missing(needs, buffer) <= buffer.room() } else { device_has_failed() }
 
   // This is counted anew each time, since a save may write some of the blocks that are needed.
   while count_missing(needs, buffer) > buffer.room() {
@@ -142,9 +152,10 @@ pub fn Ledger.admit(edit self, edit buffer: Buffer, slot: Slot, needs: [Need]) f
 
     @save_best(edit buffer)
   }
+}
 
-  @hold_all(edit buffer, slot, needs, are_blank: false)
-  @hold_all(edit buffer, slot, needs, are_blank: true)
+pub spec fn are_in_range(needs: [Need], buffer: Buffer) -> Bool {
+  every need in needs { 0 < need.block < buffer.block_count }
 }
 
 // Whether each block that's needed as a shared one is nobody's own, now or once these are held.
@@ -175,10 +186,12 @@ pub spec fn keeps_all_but_blanks(
 // Holds the blocks that are blank, or else those that aren't.
 fn Ledger.hold_all(edit self, edit buffer: Buffer, slot: Slot, needs: [Need], are_blank: Bool)
     fails Fault {
-  proved require @covers(buffer) and @can_share(needs)
+  proved require @covers(buffer) and @can_share(needs) and are_in_range(needs, buffer)
   proved require count_missing(needs, buffer) <= buffer.room()
   claim @covers(buffer) and count_missing(needs, buffer) <= buffer.room()
   claim if are_blank { succeeds }
+  claim Device.write never called
+  claim if fails { device_has_failed() }
   claim keeps_all_but_blanks(buffer, old buffer, needs, are_blank)
   claim every block: Size { buffer.has(block) or not (old buffer).has(block) }
   claim if succeeds {
@@ -219,6 +232,7 @@ proof fn fewer_are_missing(needs: [Need], before: Buffer, after: Buffer, at: Int
 
 fn Ledger.hold(edit self, edit buffer: Buffer, slot: Slot, need: Need) fails Fault {
   proved require @covers(buffer) and (buffer.has(need.block) or buffer.room() > 0)
+  proved require 0 < need.block < buffer.block_count
   proved require not (need.is_shared() and @owners.has(need.block))
   claim @covers(buffer)
   claim if need.is_blank { succeeds }
@@ -387,6 +401,7 @@ pub fn Ledger.save_down_to(edit self, edit buffer: Buffer, blocks: Int) fails Fa
 // its other blocks again.
 fn Ledger.save_best(edit self, edit buffer: Buffer) fails Fault {
   proved require @covers(buffer) and buffer.size() > 0
+  claim if fails { device_has_failed() }
   claim @covers(buffer) and @owns_part_of(old self) and buffer.keeps(old buffer)
   claim if succeeds {
     buffer.size() + @accounts.size < old buffer.size() + old @accounts.size
