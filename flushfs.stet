@@ -367,6 +367,12 @@ pub fn FileSystem.sync(edit self) fails Refusal | Fault uses Device {
   claim if fails Fault(_) { device_has_failed() }
   claim if fails Refusal(refusal) { @halted == refusal and refusal is :shut_down }
   claim @free_blocks() == (old self).free_blocks()
+
+  // What removed files had is only used again once their removal is on the device.
+  claim if fails {
+    identical(@space, old @space) and identical(@removed, old @removed)
+  }
+
   claim if succeeds {
     @price() == 0 and @space.retired.is_empty() and @removed.is_empty()
   }

@@ -136,3 +136,35 @@ test "a crash doesn't find a removed file with the bytes of one that took its bl
   files = power_up(7)
   expect files.find("a") is none or files.read_all(files.open("a")) == noise(5 * block_size)
 }
+
+test "a sync that fails doesn't free a removed file's blocks" with Device = card(10) {
+  var files = fresh(12, max_files: 4)
+  files.append(files.open("a"), noise(5 * block_size))
+  other = files.open("b")
+  files.sync()
+  files.remove(files.open("a"))
+  Device.schedule(:clean_cut, 0)
+  expect files.sync() fails Fault.no_power
+  Device.restore_power(0)
+  files.append(other, noise(5 * block_size, seed: 1))
+
+  files.set_reserve(costs.price(each(0..10)))
+  files = power_up(7)
+  expect files.find("a") is none or files.read_all(files.open("a")) == noise(5 * block_size)
+}
+
+test "a sync that fails doesn't free a removed file's name" {
+  var files = fresh(12, max_files: 4)
+  for name in ["a", "b", "c"] { _ = files.open(name) }
+  files.sync()
+
+  // The slot that's freed last is used first, and c's is in another directory block than a's.
+  for name in ["a", "c"] { files.remove(files.open(name)) }
+  Device.schedule(:clean_cut, 0)
+  expect files.sync() fails Fault.no_power
+  Device.restore_power(0)
+  files.append(files.open("a"), "new")
+
+  files.set_reserve(costs.price(each(0..6)))
+  expect power_up(7).names().has("b")
+}
