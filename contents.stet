@@ -231,11 +231,3 @@ fn FileSystem.write_step(edit self, slot: Slot, at: Size, bytes: [u8]) fails Fau
   proof step_keeps_the_rest(old self, admitted, @buffer, @inodes, @space.used, slot)
   proof unwritten_bytes_are_kept(@layout, admitted, old @buffer, was.data_blocks, at, bytes.size)
 }
-
-// A file has fewer than 2^32 blocks, so its size is far from overflowing.
-proof fn size_is_limited(files: FileSystem, slot: Slot) {
-  require slot < files.inodes.size
-  claim files.inodes[slot].size <= 1 << 52
-
-  pigeonhole_in_range(files.inodes[slot].data_blocks, block => block, 0, 1 << 32)
-}

@@ -8,7 +8,7 @@ pub module
 must only panic explicitly
 must terminate
 
-part contents, planning, promise
+part contents, planning, promise, proofs/lemmas
 
 import ./device { Device, Fault, Geometry }
 import ./energy { Costs, Microjoules, exact_price }

@@ -128,3 +128,8 @@ fn FileSystem.bitmap_need(self, block: u32) -> Need {
 
   Need { block: @layout.bit_place(block).block, kind: :bitmap }
 }
+
+// Whether a step writes the whole of a file's block with this index.
+spec fn is_overwritten(shape: Layout, index: Int, at: Int, count: Int) -> Bool {
+  at == index * shape.block_size and count == shape.block_size
+}
