@@ -164,6 +164,8 @@ pub fn FileSystem.write(edit self, file: File, at: Size, bytes: [u8]) fails Refu
   var done = 0
   while done < bytes.size {
     invariant 0 <= done <= bytes.size and (done % step == 0 or done == bytes.size)
+
+    // The steps so far amount to one write, so a failure leaves a whole number of them.
     invariant @has_written(old self, file.slot, at, bytes[..done])
     invariant @layout.blocks_for(at + bytes.size) - @layout.blocks_for(@inodes[file.slot].size)
       <= @space.free_count
@@ -176,6 +178,7 @@ pub fn FileSystem.write(edit self, file: File, at: Size, bytes: [u8]) fails Refu
       fail fault
     }
 
+    // This step carries on from where those ended.
     proof writes_join(self, middle, old self, file.slot, at, bytes, done, end)
     done = end
   }

@@ -14,8 +14,8 @@ import ./device { Device, Fault, Geometry }
 import ./energy { Costs, Microjoules, exact_price }
 import ./internals/buffer { Buffer, Image, Kind, device_has_failed, energy_drawn, reads_agree_with }
 import ./internals/edits {
-  byte_of, is_unchanged, store_in_block, mark, can_make_step, data_keeps_records,
-  same_blocks_same_bytes, changes_file, make_step, store_entry, store_size,
+  byte_of, can_make_step, changes_file, data_keeps_records, is_unchanged, make_step, mark,
+  same_blocks_same_bytes, store_entry, store_in_block, store_size,
 }
 import ./internals/inodes { Inode, are_placed, count_blocks, one_file_is_placed, step_grows_by_one }
 import ./internals/layout {
@@ -24,7 +24,7 @@ import ./internals/layout {
 import ./internals/ledger { Ledger, Need, keeps_all_but_blanks }
 import ./internals/ranking { Slot }
 import ./internals/records {
-  are_recorded, entry_of, same_blocks_same_chain, is_recorded, keeps_entry, record_is_kept,
+  are_recorded, entry_of, is_recorded, keeps_entry, record_is_kept, same_blocks_same_chain,
 }
 import ./internals/space { Space, Use }
 import ./internals/volume { Volume, are_named, superblock_gives, was_read }

@@ -4,12 +4,10 @@ must only panic explicitly
 
 import ./buffer { Buffer, Image }
 import ./inodes { Inode, step_grows_by_one }
-import ./layout {
-  Entry, Fields, Layout, keeps_neighbors, max_name_size, neighbors_read_the_same, step_spans_two,
-}
+import ./layout { Entry, Fields, Layout, keeps_neighbors, max_name_size, step_spans_two }
 import ./ranking { Slot }
 import ./records {
-  chain_grows, entry_of, is_recorded, record_is_kept, links_newest, same_blocks_same_chain, word_of,
+  chain_grows, entry_of, is_recorded, links_newest, record_is_kept, same_blocks_same_chain, word_of,
 }
 import ./space { Space }
 
@@ -62,20 +60,6 @@ proof fn other_entries_are_kept(shape: Layout, buffer: Buffer, before: Buffer, s
   require keeps_neighbors(buffer.image()[place.block], before.image()[place.block], place.at)
 
   claim keeps_other_entries(shape, buffer, before, slot)
-
-  prove every other in 0..shape.max_files {
-    other == slot
-      or entry_of(shape, buffer.image(), other) == entry_of(shape, before.image(), other)
-  } by {
-    if other != slot and shape.entry_place(other).block == place.block {
-      neighbors_read_the_same(
-        buffer.image()[place.block],
-        before.image()[place.block],
-        place.at,
-        shape.entry_place(other).at,
-      )
-    }
-  }
 }
 
 pub spec fn can_store_entry(shape: Layout, buffer: Buffer, slot: Slot) -> Bool {
@@ -108,11 +92,9 @@ fn store_data(shape: Layout, edit buffer: Buffer, blocks: [u32], at: Size, bytes
 
   claim has_stored(shape, buffer, old buffer, blocks, at, bytes)
 
-  proof step_spans_two(shape, at, bytes.size, blocks.size)
   in_first = min(bytes.size, shape.block_size - shape.split(at).at)
   _ = store_in_block(shape, edit buffer, blocks, at, bytes[..in_first])
   if in_first < bytes.size {
-    proof index_splits(at / shape.block_size + 1, 0, shape.block_size)
     _ = store_in_block(shape, edit buffer, blocks, at + in_first, bytes[in_first..])
   }
 }
@@ -188,7 +170,6 @@ fn record_growth(shape: Layout, edit buffer: Buffer, slot: Slot, inode: Inode) {
   newest = inode.data_blocks.size - 1
   index = newest % shape.pointers_per_block()
   link = chain.size - 1
-  prove link == newest / shape.pointers_per_block()
   mark(shape, edit buffer, inode.data_blocks[newest], is_free: false)
   if index == 0 {
     mark(shape, edit buffer, chain[link], is_free: false)
@@ -216,7 +197,6 @@ fn record_growth(shape: Layout, edit buffer: Buffer, slot: Slot, inode: Inode) {
   }
 
   store_pointer(edit buffer, chain[link], layout.data_pointer_at(index), inode.data_blocks[newest])
-  prove every other in 0..link { is_unchanged(buffer, linked, chain[other]) }
 }
 
 spec fn can_record_growth(shape: Layout, buffer: Buffer, inode: Inode) -> Bool {
@@ -436,10 +416,6 @@ pub fn make_step(
 
   spec extended = buffer
   proof same_blocks_same_bytes(shape, extended.image(), (old buffer).image(), inode.data_blocks)
-  prove every i in 0..was.size {
-    byte_of(shape, extended.image(), inode.data_blocks, i)
-      == byte_of(shape, (old buffer).image(), was.data_blocks, i)
-  }
 
   store_data(shape, edit buffer, inode.data_blocks, at, bytes)
   proof data_keeps_records(shape, buffer, extended, space, slot, inode)

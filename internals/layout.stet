@@ -186,15 +186,6 @@ pub spec fn keeps_neighbors(block: [u8], before: [u8], at: Int) -> Bool {
     and every i in 0..block.size { at <= i < at + entry_size or block[i] == before[i] }
 }
 
-pub proof fn neighbors_read_the_same(block: [u8], before: [u8], at: Int, other: Int) {
-  require keeps_neighbors(block, before, at), other + entry_size <= at or other >= at + entry_size
-  claim fields_at(block, other) == fields_at(before, other)
-
-  if 0 <= other <= block.size - entry_size {
-    prove block[other..other + entry_size] == before[other..other + entry_size]
-  }
-}
-
 // Returns none if the entry is damaged.
 pub fn Entry.load(block: [u8], at: Size) -> Entry? {
   claim if result is some(entry) { fields_at(block, at) == entry.fields() }

@@ -105,7 +105,6 @@ pub fn Ledger.new() -> Ledger {
 pub fn Ledger.shares(self, slot: Slot, block: Size) -> Bool {
   claim result == has_share(@sharers, slot, block)
 
-  prove times_shared(@accounts, slot, block) == Int(has_share(@sharers, slot, block))
   @accounts.get(slot) is some(account) and account.shared_blocks.has(block)
 }
 
@@ -204,16 +203,12 @@ fn Ledger.hold_all(edit self, edit buffer: Buffer, slot: Slot, needs: [Need], ar
 
   for done, need in needs {
     invariant @covers(buffer) and count_missing(needs, buffer) <= buffer.room()
-    invariant every block: Size { buffer.has(block) or not (old buffer).has(block) }
-    invariant keeps_all_but_blanks(buffer, old buffer, needs, are_blank)
-    invariant every i in 0..done { needs[i].is_blank != are_blank or buffer.has(needs[i].block) }
     invariant every block, owner in @owners {
       (old @owners).get(block) == owner or (owner == slot and asks_to_own(needs, block, are_blank))
     }
 
     if need.is_blank != are_blank { continue }
     spec before = buffer
-    prove buffer.has(need.block) or count_missing(needs, buffer) > 0
     @hold(edit buffer, slot, need) catch fault {
       proof fewer_are_missing(needs, before, buffer, done)
       fail fault
@@ -359,9 +354,7 @@ fn Ledger.oldest(self, slot: Slot, kind: Kind) -> Size {
   proved require @count_own(slot, kind) > 0
   claim @owners.get(result) == slot
 
-  block = @accounts[slot].own(kind)[0]
-  prove times_owned(@accounts, slot, block) > 0
-  block
+  @accounts[slot].own(kind)[0]
 }
 
 fn Ledger.disown_oldest(edit self, slot: Slot, kind: Kind) {
@@ -469,7 +462,6 @@ fn Ledger.save_file(edit self, edit buffer: Buffer, slot: Slot) fails Fault {
   @save_own(edit buffer, slot, :data, 0)
   @save_own(edit buffer, slot, :pointer, 0)
   while not @accounts[slot].shared_blocks.is_empty() {
-    invariant @covers(buffer) and @owns_part_of(old self) and buffer.keeps(old buffer)
     invariant @has_only_saved(slot, old self, old buffer.size() - buffer.size())
     invariant @count_own(slot, :data) == 0 and @count_own(slot, :pointer) == 0
     decreases @accounts[slot].shared_blocks.size

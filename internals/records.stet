@@ -116,8 +116,6 @@ pub spec fn links_newest(
 }
 
 pub proof fn chain_grows(shape: Layout, image: Image, before: Image, inode: Inode, was: Inode) {
-  spec per_block = shape.pointers_per_block()
-
   require was.fits(shape) and has_chain(shape, before, was.data_blocks, was.pointer_blocks)
   require was.data_blocks.is_prefix_of(inode.data_blocks)
     and was.pointer_blocks.is_prefix_of(inode.pointer_blocks)
@@ -126,14 +124,6 @@ pub proof fn chain_grows(shape: Layout, image: Image, before: Image, inode: Inod
   require links_newest(shape, image, before, inode.data_blocks, inode.pointer_blocks)
 
   claim has_chain(shape, image, inode.data_blocks, inode.pointer_blocks)
-
-  prove was.data_blocks.size / per_block == inode.pointer_blocks.size - 1
-  prove every index, block in inode.data_blocks {
-    inode.pointer_blocks.get(index / per_block) is some(pointers)
-      and word_of(image, pointers, index % per_block + 1) == block
-  } by {
-    cases index == was.data_blocks.size
-  }
 }
 
 pub spec fn keeps_entry(shape: Layout, image: Image, before: Image, slot: Slot) -> Bool {
@@ -148,8 +138,6 @@ pub proof fn record_is_kept(shape: Layout, image: Image, before: Image, slot: Sl
   }
 
   claim is_recorded(shape, image, slot, inode)
-
-  same_blocks_same_chain(shape, image, before, inode.data_blocks, inode.pointer_blocks)
 }
 
 // Whether a chain's last pointer block names this one as the next, if it has any.
@@ -182,12 +170,4 @@ pub proof fn chain_gains_a_link(
   claim has_chain(shape, image, inode.data_blocks, inode.pointer_blocks)
 
   same_blocks_same_chain(shape, image, before, was.data_blocks, was.pointer_blocks)
-  prove every index, listed in inode.data_blocks {
-    inode.pointer_blocks.get(index / per_block) is some(pointers)
-      and word_of(image, pointers, index % per_block + 1) == listed
-  } by {
-    if index >= first {
-      index_splits(was.pointer_blocks.size, index - first, per_block)
-    }
-  }
 }

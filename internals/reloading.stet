@@ -109,17 +109,6 @@ proof fn entry_reads_back(bytes: [u8], at: Size, inode: Inode) {
     and fields.size == inode.size
     and (inode.pointer_blocks.first() else fields.first_pointer) == fields.first_pointer
   claim Entry.load(bytes, at) is some(entry) and is_entry_of(entry, inode)
-
-  if layout.fields_at(bytes, at) is some(fields) {
-    entry = Entry {
-      name: inode.name,
-      generation: inode.generation,
-      size: inode.size,
-      first_pointer: fields.first_pointer,
-    }
-
-    prove entry.fields() == fields and Entry.load(bytes, at) == entry
-  }
 }
 
 proof fn next_link_is_free(

@@ -64,7 +64,6 @@ pub fn Space.next(self) -> u32 {
   proved require @free_count > 0
   claim @free.has(result) and result == first_round(@free, @cursor)
 
-  prove @free.has(@countable.keys()[0])
   @first_from(@cursor)
 }
 

@@ -11,8 +11,8 @@ import ./inodes { Inode, are_placed, are_used, count_blocks }
 import ./layout { Entry, Layout }
 import ./ranking { Slot }
 import ./records {
-  chain_gains_a_link, describes, extends, has_chain, has_entry, is_recorded, leads_to, word_of,
-  more_blocks_still_describe,
+  chain_gains_a_link, describes, extends, has_chain, has_entry, is_recorded, leads_to,
+  more_blocks_still_describe, word_of,
 }
 import ./space { Space, Use }
 
@@ -316,7 +316,6 @@ fn load_link(
 
   claim_block(edit space, edit inode.pointer_blocks, block, referrer, slot, is_pointer: true)
   read_block(block, edit bytes, edit seen)
-  prove extends(seen, old seen)
   prove every saved: Volume {
     if is_on_device(saved) and is_next_link(saved, shape, old space, slot, was, block, count) {
       saved.seen.get(block) == bytes and can_claim(space, bytes, count)
@@ -399,9 +398,6 @@ fn claim_data_blocks(
     }
 
     invariant blocks.size == old blocks.size + index and (old blocks).is_prefix_of(blocks)
-    invariant every done in 0..index {
-      bytes.le32((done + 1) * 4) == blocks[old blocks.size + done]
-    }
 
     invariant are_used(blocks, slot, false, space.used) and space.has_used(old space, index)
 

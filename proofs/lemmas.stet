@@ -211,13 +211,6 @@ spec fn FileSystem.saved(self) -> Volume {
 proof fn flushed_is_whole(files: FileSystem) {
   require files.is_flushed()
   claim files.saved().is_whole()
-
-  records.more_blocks_still_describe(
-    files.layout,
-    files.buffer.on_device,
-    files.buffer.image(),
-    files.inodes,
-  )
 }
 
 // A file has fewer than 2^32 blocks, so its size is far from overflowing.
