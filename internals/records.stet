@@ -16,12 +16,12 @@ pub spec fn describes(shape: Layout, image: Image, inodes: [Inode]) -> Bool {
   every slot, inode in inodes { is_recorded(shape, image, slot, inode) }
 }
 
-pub spec fn is_recorded(shape: Layout, image: Image, slot: Slot, inode: Inode) -> Bool {
+pub spec fn is_recorded(shape: Layout, image: Image, slot: Int, inode: Inode) -> Bool {
   has_entry(shape, image, slot, inode)
     and has_chain(shape, image, inode.data_blocks, inode.pointer_blocks)
 }
 
-pub spec fn has_entry(shape: Layout, image: Image, slot: Slot, inode: Inode) -> Bool {
+pub spec fn has_entry(shape: Layout, image: Image, slot: Int, inode: Inode) -> Bool {
   entry_of(shape, image, slot) is some(entry)
     and entry.name == inode.name.bytes
     and entry.generation == inode.generation
@@ -39,8 +39,8 @@ pub spec fn has_chain(shape: Layout, image: Image, blocks: [u32], chain: [u32]) 
     }
 }
 
-pub spec fn entry_of(shape: Layout, image: Image, slot: Slot) -> Fields? {
-  if slot >= shape.max_files { return none }
+pub spec fn entry_of(shape: Layout, image: Image, slot: Int) -> Fields? {
+  if not 0 <= slot < shape.max_files { return none }
   place = shape.entry_place(slot)
   fields_at(try image.get(place.block), place.at)
 }
@@ -126,7 +126,7 @@ pub proof fn chain_grows(shape: Layout, image: Image, before: Image, inode: Inod
   claim has_chain(shape, image, inode.data_blocks, inode.pointer_blocks)
 }
 
-pub spec fn keeps_entry(shape: Layout, image: Image, before: Image, slot: Slot) -> Bool {
+pub spec fn keeps_entry(shape: Layout, image: Image, before: Image, slot: Int) -> Bool {
   entry_of(shape, before, slot) is none
     or entry_of(shape, image, slot) == entry_of(shape, before, slot)
 }
