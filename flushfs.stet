@@ -238,6 +238,11 @@ pub fn FileSystem.free_blocks(self) -> Int { @space.free_count + @space.retired.
 pub fn FileSystem.names(self) -> List<Text> { @slots.keys().sorted() }
 
 pub fn FileSystem.find(self, name: Str) -> File? {
+  claim match result {
+    some(file) => @has(file) and @inodes[file.slot].name == name
+    none => every inode in @inodes { inode.name.is_empty() or inode.name != name }
+  }
+
   slot = try @slots.get(name)
   File { slot, generation: @inodes[slot].generation }
 }
