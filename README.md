@@ -72,21 +72,59 @@ Memory holds the unsaved blocks, the directory, and 4 bytes for each block in us
 bitmap, the directory and every pointer block.
 
 ## What's proved and what's tested
-Proved:
-- The price is never above the reserve that the file system last accepted. In part that's because
-  room is checked each time a block joins the price, with a panic if there's none. That a write
-  always makes room first, and so doesn't panic there, is only tested.
-- A call of `emergency_flush` never draws more than the price before it, by the `Costs` that it was
-  given, even if the device fails. It reads nothing.
-- If it succeeds, it has written every buffered block with its latest bytes, and no other block.
-- The file that's picked for saving has the highest recorded release. That this record equals what
-  saving the file takes off the price is only tested.
+### Proved
+**Acknowledged bytes survive.** These hold as long as the device reads back what it last stored.
+promise.stet defines their terms.
+- When a write or an append returns, the file has its bytes and its new size in what a flush would
+  leave on the device. One that's refused changes nothing, and one that the device fails has made a
+  whole number of its steps.
+- No other call changes or loses those bytes, whether it succeeds or fails, unless it writes over
+  them or removes their file.
+- After an emergency flush that succeeds, the next mount doesn't find the volume damaged. If it
+  succeeds, it has the same names and sizes, and reading a file gives those bytes.
 
-Only tested:
-- After a cut and a flush, every acknowledged byte is in its file. This is compared with a plain
-  model through generated cuts, torn blocks and device errors, and with a cut at every device
-  operation of a day's logging.
-- Shared blocks are priced once, and small appends take few writes.
+That proof stops in two places. It follows a byte from its write until it's read back after the next
+mount, so that it also survives the changes made in later mounts is only tested. And it supposes
+that the superblock gives the same layout at each mount. Nothing but a format writes that block, but
+reading it back is only tested.
+
+**The price.**
+- It's never above the reserve that the file system last accepted.
+- A call of `emergency_flush` never draws more than the price before it, by the `Costs` that it was
+  given, even if the device fails. It reads nothing, and only the device can make it fail.
+- It writes only the blocks that were held when it began, each with its latest bytes, and none
+  twice. If it succeeds, it has written them all, for exactly the price. So a shared block is priced
+  once. If it fails, the ones that it hasn't written are still held.
+
+**What's saved when room is needed.** It's from a file with the highest release, and a file's release
+is exactly the number of blocks that saving it whole takes off the price. No block that another file
+is waiting on leaves the buffer.
+
+**When a write is accepted.** A write or an append succeeds unless the device fails, the file is
+gone, it starts past the end, the files would no longer fit in the volume, or changes are halted.
+They're halted only by a reserve of under 7 blocks, a `set_reserve` that failed, or an emergency
+flush.
+
+**No call panics or runs forever,** so a write always makes room before it needs it. That covers this
+package's own code, and not the libraries that it calls, your `Device`, or running out of memory.
+After a mount, the device is only asked for whole blocks inside the volume. `stet add` still counts
+2 panics, 2 guards and 6 loops. The loops are proved to end by `stet prove`, and the rest are the
+simulator's.
+
+The proofs assume that Stet's libraries do what their claims say, and that the device's operations
+return. The simulator's own behavior is only tested.
+
+### Checked at run time
+- `Costs.price` panics if the answer wouldn't fit in an Int. The file system's own calls never do.
+- The simulator panics at a block that's off the device or the wrong size.
+
+### Only tested
+- Repeated small appends take few writes.
+- The bitmap on the device is right after a flush. No byte depends on that, since a mount rebuilds it.
+- A format makes a volume that mounts, and a removed file's handle never reaches another file.
 - If the capacitor falls short, or there's no flush at all, unsaved changes are lost, but the volume
   mounts and no file has another's bytes. That assumes no block was torn. `sync` bounds the loss.
-- A mount refuses a directory or pointers that make no sense. File contents have no checksums.
+- A mount refuses a damaged superblock. File contents have no checksums.
+
+The whole package is also compared with a plain model, through generated cuts, torn blocks, device
+errors and mounts, and cut at every device operation of a day's logging.
