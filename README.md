@@ -78,8 +78,8 @@ promise.stet defines their terms.
 - When a write or an append returns, the file has its bytes and its new size in what a flush would
   leave on the device. One that's refused changes nothing, and one that the device fails has made a
   whole number of its steps.
-- No other call changes or loses those bytes, whether it succeeds or fails, unless it writes over
-  them or removes their file.
+- No later call on that `FileSystem` changes or loses those bytes, whether it succeeds or fails,
+  unless it writes over them or removes their file.
 - After an emergency flush that succeeds, the next mount doesn't find the volume damaged. If it
   succeeds, it has the same names and sizes, and reading a file gives those bytes.
 
@@ -120,11 +120,12 @@ return. The simulator's own behavior is only tested.
 
 ### Only tested
 - Repeated small appends take few writes.
-- The bitmap on the device is right after a flush. No byte depends on that, since a mount rebuilds it.
+- The bitmap on the device is right after a flush. No byte depends on it, as a mount rebuilds it.
 - A format makes a volume that mounts, and a removed file's handle never reaches another file.
 - If the capacitor falls short, or there's no flush at all, unsaved changes are lost, but the volume
   mounts and no file has another's bytes. That assumes no block was torn. `sync` bounds the loss.
-- A mount refuses a damaged superblock. File contents have no checksums.
+- A mount refuses a superblock, a directory or pointers that make no sense. File contents have no
+  checksums.
 
 The whole package is also compared with a plain model, through generated cuts, torn blocks, device
 errors and mounts, and cut at every device operation of a day's logging.
