@@ -50,3 +50,19 @@ test "files that have gone quiet give way to busy ones" {
 
   expect Device.writes - before <= 4 * 160
 }
+
+test "quiet files give way even if each busy one releases more" {
+  var files = fresh(24)
+  all = List.filled_by(64, number => files.open("{number}"))
+  for file in all { files.append(file, record) }
+  files.sync()
+  for file in all[10..] { files.append(file, record) }
+
+  // Each of these five is alone in its directory block, while the quiet ones share theirs.
+  before = Device.writes
+  for _ in 0..40 * records_per_block {
+    for number in 0..10 by 2 { files.append(all[number], record) }
+  }
+
+  expect Device.writes - before <= 2 * 200
+}
