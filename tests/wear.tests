@@ -1,5 +1,6 @@
 // Counts the device writes that small appends take in normal running.
 
+import random
 import ../device { Device }
 import ./rig { block_size, card, fresh }
 
@@ -65,4 +66,34 @@ test "quiet files give way even if each busy one releases more" {
   }
 
   expect Device.writes - before <= 2 * 200
+}
+
+type Sensors = Int where 1 <= it <= 12
+
+test "whatever came before, files that fit in the reserve take about a write for each block" (
+  seed: u32,
+  sensors: Sensors,
+  spare: u8,
+) {
+  reserve = 3 * sensors + 4 + spare % 16
+  var files = fresh(reserve), rng = random.new(seed)
+  var all = List.filled_by(64, number => files.open("{number}"))
+  for file in all {
+    files.append(file, record.repeat(rng.below(2 * records_per_block)))
+  }
+
+  for _ in 0..rng.below(200) {
+    file = all[rng.below(all.size)]
+    size = files.size(file)
+    files.write(file, if rng.below(4) == 0 { rng.below(size + 1) } else { size }, record)
+  }
+
+  rng.shuffle(edit all)
+  before = Device.writes
+  for _ in 0..200 * records_per_block {
+    for file in all[..sensors] { files.append(file, record) }
+  }
+
+  // The second term is for clearing out the earlier changes, which is only needed once.
+  expect Device.writes - before <= 220 * sensors + 9 * reserve
 }
