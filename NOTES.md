@@ -23,6 +23,8 @@
 - If `set_reserve` fails, changes are refused until a later call of it succeeds.
 - A file that's picked for saving and has several unsaved data blocks saves all but the newest, and
   then the choice is made again. Otherwise it's saved whole. Ties are broken by a seeded generator.
+- Once making room has taken two whole saves for each unsaved block, everything is saved, highest
+  release first. So quiet files give up the reserve. That or a `sync` starts the count again.
 - A write that's refused changes no file. One that the device fails keeps a whole number of
   block-length steps from its start. A removal that it fails leaves the file gone or whole.
 - A write can't start past the end of its file. A name is any text of 1 to 100 bytes.

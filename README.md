@@ -64,8 +64,8 @@ test/benchmark.stet. The times include the simulator's.
 |-:|-:|-:|-:|
 | 1 | 16 | 256 | 30 ns |
 | 60 | 256 | 256 | 30 ns |
-| 60 | 80 | 99 | 30 ns |
-| 60 | 32 | 1.1 | 320 ns |
+| 60 | 80 | 95 | 30 ns |
+| 60 | 32 | 1.1 | 380 ns |
 | 10,000 | 25,000 | 300 | 75 ns |
 
 Memory holds the unsaved blocks, the directory, and 4 bytes for each block in use. A mount reads the

@@ -29,6 +29,8 @@ pub type Ledger {
   accounts: Map<Slot, Account> = Map(),
   sharers: Sharers = Map(),
   ranking: Ranking = Ranking.new(),
+  // How many times a file has been saved whole to make room, since everything was last saved.
+  whole_saves: Int = 0,
   // The file that each unsaved data or pointer block belongs to.
   pub readonly owners: ProofOnly<SpecMap<Size, Slot>> = proof_only(SpecMap()),
 }
@@ -149,7 +151,17 @@ fn Ledger.make_room(edit self, edit buffer: Buffer, needs: [Need]) fails Fault {
     invariant @covers(buffer) and @owns_part_of(old self) and buffer.keeps(old buffer)
     decreases buffer.size() + @accounts.size
 
+    // Quiet files that release little are never picked, and could keep the reserve forever while
+    // busy ones were saved at every append. So once that may be happening, everything is saved. It
+    // adds at most one write for every two whole saves.
+    if @whole_saves >= 2 * buffer.size() {
+      @save_down_to(edit buffer, 0)
+      return
+    }
+
+    waiting = @accounts.size
     @save_best(edit buffer)
+    if @accounts.size < waiting { @whole_saves += 1 }
   }
 }
 
@@ -387,6 +399,8 @@ pub fn Ledger.save_down_to(edit self, edit buffer: Buffer, blocks: Int) fails Fa
 
     @save_best(edit buffer)
   }
+
+  if blocks == 0 { @whole_saves = 0 }
 }
 
 // Saves from the file that releases the most. If it has several data blocks, this stops after all
