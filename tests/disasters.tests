@@ -168,3 +168,12 @@ test "a sync that fails doesn't free a removed file's name" {
   files.set_reserve(costs.price(each(0..6)))
   expect power_up(7).names().has("b")
 }
+
+test "a flush that starts on an early warning isn't stopped when the mains then fail" {
+  var files = fresh(7, max_files: 2)
+  file = files.open("a")
+  files.append(file, "sway")
+  Device.schedule(:tearing_cut, 2)
+  files.emergency_flush()
+  expect power_up(7).read_all(file) == "sway".bytes
+}
