@@ -32,6 +32,10 @@ pub shared type Simulator {
   pub readonly writes: Int = 0,
 }
   claim every _, bytes in @blocks { bytes.size == @shape.block_size }
+  // The capacitor runs the device until it's empty or the mains are back.
+  claim every method except [restore_power] {
+    if old @supply is :capacitor { @supply is :capacitor or @charge == 0 }
+  }
 
 pub fn Simulator.new(geometry: Geometry, costs: Costs, charge: Microjoules) -> Simulator {
   Simulator { shape: geometry, costs, charge }
@@ -58,6 +62,8 @@ pub Simulator is Device {
   fn geometry(self) -> Geometry { @shape }
 
   fn read(edit self, block: Size, edit into: [u8]) fails Fault {
+    claim if fails Fault.no_power { @supply is :nothing }
+
     @check_request(block, into.size)
     if @supply is :nothing { fail Fault.no_power }
     if @count_down() is some(mishap) { fail @suffer(mishap) }
@@ -67,6 +73,8 @@ pub Simulator is Device {
   }
 
   fn write(edit self, block: Size, bytes: [u8]) fails Fault {
+    claim if fails Fault.no_power { @supply is :nothing }
+
     @check_request(block, bytes.size)
     if @supply is :nothing { fail Fault.no_power }
     if @count_down() is some(mishap) {
