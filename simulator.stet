@@ -13,6 +13,8 @@ const erased: u8 = 0xff
 // - `clean_cut`: the mains fail just before an operation.
 // - `tearing_cut`: they fail during one, and a block that was being written is left as garbage.
 // - `io_error`: one operation fails in the same way, but the power stays on.
+//
+// A device that's already on its capacitor doesn't notice a cut.
 pub type Mishap = clean_cut | tearing_cut | io_error
 
 type Supply = mains | nothing | capacitor
@@ -41,8 +43,9 @@ pub fn Simulator.new(geometry: Geometry, costs: Costs, charge: Microjoules) -> S
   Simulator { shape: geometry, costs, charge }
 }
 
+// Cuts the mains, and cancels any mishap that's still to come.
 pub fn Simulator.cut_power(edit self) {
-  @supply = :nothing
+  if @supply is :mains { @supply = :nothing }
   @scheduled = none
 }
 
@@ -106,7 +109,8 @@ fn Simulator.count_down(edit self) -> Mishap? {
     return none
   }
 
-  @scheduled.take()?.mishap
+  mishap = try @scheduled.take()?.mishap
+  if @supply is :mains or mishap is :io_error { mishap } else { none }
 }
 
 fn Simulator.suffer(edit self, mishap: Mishap) -> Fault {
@@ -118,7 +122,8 @@ fn Simulator.suffer(edit self, mishap: Mishap) -> Fault {
 fn Simulator.spend(edit self, energy: Microjoules) fails Fault {
   if energy > @charge {
     @charge = 0
-    @cut_power()
+    @supply = :nothing
+    @scheduled = none
     fail Fault.no_power
   }
 

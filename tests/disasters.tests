@@ -173,7 +173,7 @@ test "a flush that starts on an early warning isn't stopped when the mains then 
   var files = fresh(7, max_files: 2)
   file = files.open("a")
   files.append(file, "sway")
-  Device.schedule(:tearing_cut, 2)
+  Device.schedule(each(:clean_cut, :tearing_cut), each(0..4))
   files.emergency_flush()
   expect power_up(7).read_all(file) == "sway".bytes
 }
