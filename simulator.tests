@@ -44,3 +44,10 @@ test "a mishap strikes the operation that it was scheduled for" with Device = sm
   expect contents(0) != "new!".bytes
   expect (contents(0) == "old!".bytes) == (mishap is :clean_cut)
 }
+
+test "a write that fails on the capacitor is still paid for" with Device = small_device(70) {
+  Device.switch_to_capacitor()
+  Device.schedule(:io_error, 0)
+  expect Device.write(0, "aaaa") fails :io_error
+  expect Device.charge == 10
+}
