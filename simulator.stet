@@ -78,6 +78,14 @@ pub Simulator is Device {
   fn write(edit self, block: Size, bytes: [u8]) fails Fault {
     claim if fails Fault.no_power { @supply is :nothing }
 
+    // Every write on the capacitor is paid for, however it ends, and no other is.
+    claim @charge
+      == if old @supply is :capacitor {
+        max(0, old @charge - @costs.block_write)
+      } else {
+        old @charge
+      }
+
     @check_request(block, bytes.size)
     if @supply is :nothing { fail Fault.no_power }
     if @count_down() is some(mishap) {
