@@ -88,12 +88,12 @@ pub Simulator is Device {
 
     @check_request(block, bytes.size)
     if @supply is :nothing { fail Fault.no_power }
+    if @supply is :capacitor { @spend(@costs.block_write) }
     if @count_down() is some(mishap) {
       if mishap is not :clean_cut { @blocks[block] = bytes.map(byte => ~byte) }
       fail @suffer(mishap)
     }
 
-    if @supply is :capacitor { @spend(@costs.block_write) }
     @blocks.get_or_insert_by(block, () => List.filled(bytes.size, erased)).copy_from(bytes)
     @writes += 1
   }
