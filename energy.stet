@@ -33,6 +33,11 @@ pub spec fn exact_price(costs: Costs, blocks: Int) -> Int {
 // The energy that a capacitor gives as it falls from `millivolts` to `cutoff_millivolts`, where the
 // device stops working. That's C(V² - Vc²)/2, rounded down.
 pub fn stored(microfarads: u32, millivolts: u16, cutoff_millivolts: u16) -> Microjoules {
+  // A microfarad times a millivolt squared is a picojoule.
+  spec picojoules = Int(microfarads) * (Int(millivolts) + cutoff_millivolts)
+    * max(0, Int(millivolts) - cutoff_millivolts) / 2
+  claim result * 1_000_000 <= picojoules < (result + 1) * 1_000_000
+
   if millivolts <= cutoff_millivolts { return 0 }
 
   squares = i128(millivolts) * millivolts - i128(cutoff_millivolts) * cutoff_millivolts

@@ -134,6 +134,9 @@ spec fn is_vacant(inodes: [Inode], slot: Slot) -> Bool {
 claim never uses Device.write except [Buffer.save, format, mount]
 claim never uses Device.read except [Buffer.load, FileSystem.read, mount]
 
+// Ordinary work never spends the reserve.
+claim never uses Device.switch_to_capacitor except [FileSystem.emergency_flush]
+
 // Erases the device, and makes an empty volume with room for this many files.
 pub fn format(max_files: u32) fails VolumeError | Fault uses Device { volume.format(max_files) }
 
@@ -410,6 +413,7 @@ pub fn FileSystem.set_reserve(edit self, reserve: Microjoules) fails Refusal | F
 pub fn FileSystem.emergency_flush(edit self) fails Fault uses Device {
   claim energy_drawn((old self).costs()) <= (old self).price()
   claim Device.read never called
+  claim before Device.write(_, _) { Device.switch_to_capacitor returned _ }
 
   // The price is for one write of each block, however many changes share it.
   claim if succeeds { energy_drawn((old self).costs()) == (old self).price() }

@@ -174,6 +174,7 @@ pub fn Buffer.save(edit self, block: Size) fails Fault {
 pub fn Buffer.emergency_flush(edit self) fails Fault {
   claim energy_drawn(old @costs) <= exact_price(old @costs, old @size())
   claim Device.read never called
+  claim before Device.write(_, _) { Device.switch_to_capacitor returned _ }
 
   // The price is for one write of each block, however many changes share it.
   claim if succeeds {
