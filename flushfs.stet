@@ -238,7 +238,11 @@ pub fn FileSystem.pending(self) -> Pending {
 pub fn FileSystem.free_blocks(self) -> Int { @space.free_count + @space.retired.size }
 
 // Every file's name, sorted by its bytes.
-pub fn FileSystem.names(self) -> List<Text> { @slots.keys().sorted() }
+pub fn FileSystem.names(self) -> List<Text> {
+  claim every name: Text { result.has(name) == (@find(name) is not none) }
+
+  @slots.keys().sorted()
+}
 
 pub fn FileSystem.find(self, name: Str) -> File? {
   claim match result {
@@ -266,6 +270,7 @@ fn FileSystem.inode(self, file: File) -> read Inode fails Refusal {
 pub fn FileSystem.open(edit self, name: Str) -> File fails Refusal | Fault uses Device {
   claim @keeps_files(old self)
   claim if succeeds { @find(name) == result and @has(result) }
+  claim if succeeds and (old self).find(name) is none { @inodes[result.slot].size == 0 }
   claim if fails Fault(_) { device_has_failed() }
   claim if fails Refusal(refusal) {
     (old self).find(name) is none and match refusal {
@@ -296,9 +301,14 @@ pub fn FileSystem.open(edit self, name: Str) -> File fails Refusal | Fault uses 
 // whole.
 pub fn FileSystem.remove(edit self, file: File) fails Refusal | Fault uses Device {
   claim if fails Fault(_) { device_has_failed() }
-  claim if fails Refusal(_) { not (old self).has(file) or old @halted is not none }
+  claim if (old self).has(file) and old @halted is none {
+    never fails Refusal
+  } else {
+    fails Refusal and identical(self, old self)
+  }
+
   claim if succeeds { not @has(file) }
-  claim @keeps_files(old self) or (not @has(file) and @keeps_others(old self, file.slot))
+  claim @keeps_files(old self) or @has_removed(old self, file.slot)
 
   _ = @inode(file)
   if @halted is some(refusal) { fail refusal }
@@ -309,7 +319,7 @@ pub fn FileSystem.remove(edit self, file: File) fails Refusal | Fault uses Devic
   // A large file may have more bitmap blocks than the reserve covers, so they're paid for one at a
   // time. If that's cut short, the next mount clears the bits that are left.
   for run in blocks.chunks_by(block => @layout.bit_place(block).block) {
-    invariant is_vacant(@inodes, file.slot) and @keeps_others(old self, file.slot)
+    invariant @has_removed(old self, file.slot)
 
     @mark_free(file.slot, run)
   }
@@ -320,7 +330,7 @@ fn FileSystem.vacate(edit self, slot: Slot) -> List<u32> {
   proved require @halted is none and slot < @inodes.size and not is_vacant(@inodes, slot)
   proved require @buffer.has(@layout.entry_place(slot).block)
   claim every block in result { block < @layout.block_count }
-  claim is_vacant(@inodes, slot) and @keeps_others(old self, slot)
+  claim @has_removed(old self, slot)
 
   // A generation is only ever compared, so it may wrap.
   generation = @inodes[slot].generation +% 1

@@ -24,16 +24,25 @@ spec fn FileSystem.byte_over(self, disk: Image, slot: Slot, at: Int) -> u8? {
 
 spec fn FileSystem.keeps_files(self, before: FileSystem) -> Bool { @keeps_others(before, -1) }
 
-// Whether every file, apart from the one in this slot, has the same name, size and bytes.
+// Whether every file, apart from the one in this slot, has the same name, size and bytes. A vacant
+// slot may get a file, but keeps its generation.
 spec fn FileSystem.keeps_others(self, before: FileSystem, changed: Int) -> Bool {
   @layout == before.layout
     and (before.buffer.is_device_sound or not @buffer.is_device_sound)
     and every slot, inode in before.inodes {
       slot == changed
-        or inode.name.is_empty()
+        or (inode.name.is_empty() and @inodes.get(slot)?.generation == inode.generation)
         or (@inodes.get(slot) == inode
           and every block in inode.data_blocks { @buffer.keeps_block(before.buffer, block) })
     }
+}
+
+// Whether only this file is gone, and its slot has moved on from the generation in its handle.
+spec fn FileSystem.has_removed(self, before: FileSystem, slot: Slot) -> Bool {
+  was = before.inodes.get(slot) else return false
+  @keeps_others(before, slot)
+    and is_vacant(@inodes, slot)
+    and @inodes[slot].generation == was.generation +% 1
 }
 
 // Whether a file now has these bytes at this position, and nothing else has changed in any file.
