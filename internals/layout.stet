@@ -151,6 +151,13 @@ pub fn Layout.from_superblock(bytes: [u8], device: Geometry) -> Layout? {
   if layout.superblock() == bytes { layout } else { none }
 }
 
+pub proof fn superblock_reads_back(geometry: Geometry, max_files: u32) {
+  require is_supported(geometry)
+  claim if Layout.of(geometry, max_files) is some(layout) {
+    Layout.from_superblock(layout.superblock(), geometry) == layout
+  }
+}
+
 // A slot is vacant if its name is empty. Its generation counts the files that were removed from it.
 pub data Entry { name: Text = "", generation: u64 = 0, size: Size = 0, first_pointer: u32 = 0 }
 
