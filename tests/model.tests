@@ -40,6 +40,13 @@ fn position(model: Model, name: Name, pick: u16) -> Int {
   pick % ((model.get(name.name)?.size else 0) + 1)
 }
 
+fn length_of(change: Change) -> Length {
+  match change {
+    :append(_, count) | :write(_, _, count) => count
+    else => 0
+  }
+}
+
 fn blocks_left(model: Model) -> Int {
   spare_blocks - model.values().sum(file => file.size.ceil_div(256) + file.size.ceil_div(63 * 256))
 }
@@ -104,12 +111,7 @@ fn check_against_model(steps: [Step], reserve: Reserve) {
   var files = fresh(reserve, max_files: 7), model = Model(), may_need_repair = false
   files.append(files.open("ballast"), List.filled(ballast_blocks * block_size, u8(7)))
   for number, step in steps {
-    length = match step.change {
-      :append(_, count) | :write(_, _, count) => count
-      else => 0
-    }
-
-    bytes = noise(length, seed: number)
+    bytes = noise(length_of(step.change), seed: number)
     fault = take_step(edit files, edit model, step, bytes)
     expect files.price() <= Device.charge
     if fault is not none and step.change is :remove(_) { may_need_repair = true }
@@ -170,4 +172,50 @@ fn long_run(seed: Int, count: Size) -> List<Step> {
 test "every acknowledged byte survives a long run" (seed: u32, reserve: Reserve) {
   set_time_limit(120s)
   check_against_model(long_run(seed, 300), reserve)
+}
+
+// `states` has the files as they were at the last sync or mount, and after each step since.
+fn expect_only_recent_loss(found: Model, states: [Model]) {
+  for name, saved in states[0] {
+    if states.all(state => state.has(name)) { expect (found.get(name)?.size else -1) >= saved.size }
+  }
+
+  for name, bytes in found {
+    versions = states.filter_map(state => copy state.get(name))
+    expect versions.any(version => version.size >= bytes.size)
+    for at in 0..bytes.size by block_size {
+      end = min(at + block_size, bytes.size)
+      expect versions.any(version => version.slice(at, end) == bytes[at..end])
+    }
+  }
+}
+
+test "a weak or dead capacitor only loses changes since the last sync" (
+  seed: u32,
+  reserve: Reserve,
+) {
+  set_time_limit(120s)
+  var files = fresh(reserve, max_files: 7), model = Model(), states: List<Model> = [Model()]
+  files.append(files.open("ballast"), List.filled(ballast_blocks * block_size, u8(7)))
+  files.sync()
+  for number, step in long_run(seed, 150) {
+    bytes = noise(length_of(step.change), seed: number)
+    for done in 0..=bytes.size by block_size {
+      states.push(expected(model, step.change, bytes.first_items(done + block_size)))
+    }
+
+    cut = step.trouble.map(((_, operations)) => (Mishap.clean_cut, operations))
+    fault = take_step(edit files, edit model, Step { ..step, trouble: cut }, bytes)
+    if step.change is :sync and fault is none { states = [model] }
+    if cut is none { continue }
+
+    Device.restore_power(costs.price(number % reserve))
+    Device.cut_power()
+    files.emergency_flush() catch :no_power {}
+    files = power_up(reserve)
+    model = snapshot(files)
+    expect_only_recent_loss(model, states)
+    expect files.free_blocks() == blocks_left(model)
+    states = [model]
+  }
 }
