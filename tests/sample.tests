@@ -7,6 +7,8 @@ import ./rig { block_size, card, power_up }
 with Device = card(8)
 
 fn plant(block: Size, hex: Str) {
+  require hex.size <= 2 * block_size
+
   var bytes = codec.from_hex(hex.replace(" ", "")) else panic("the sample is in hex")
   bytes.grow_to(block_size, 0)
   Device.write(block, bytes)
