@@ -8,6 +8,14 @@
 - **How near is "nears"?** Saving starts when the next change would take the price over the reserve.
   There's no margin besides, so a caller who wants one reports a smaller reserve.
 - **What is one "change", when choosing what to save?** All that's unsaved of one file.
+- **Should synced files survive a capacitor that falls short?** Blocks are rewritten in place, so if
+  it dies in the middle of a directory or pointer block, the volume won't mount. Two copies of those
+  blocks would prevent that, but need a new format. A mount that skips damaged files would limit it.
+- **Should a flush carry on past a bad block?** It stops, so one data block that can't be written
+  loses every file's unsaved appends. Carrying on would save the others, but would leave that file
+  with wrong bytes and no checksum to show it.
+- **Should a card that has turned read-only still mount?** It doesn't if its bitmap needs repair,
+  though the files are whole. The alternative is a mount that only reads.
 
 ## Rules that must always hold
 1. A write is acknowledged only if everything pending can still be flushed within the reserve.

@@ -48,7 +48,7 @@ fn main() {
 | `read(file, at, edit into)`, `read_all(file)`, `size(file)` | These see unsaved changes too. |
 | `price()`, `pending()`, `reserve()`, `free_blocks()` | The running price, the blocks that it's for, its limit, and the space left. |
 | `set_reserve(microjoules)` | Report the capacitor's energy as it charges or ages. |
-| `sync()` | Save everything, on the mains. |
+| `sync()` | Save everything, on the mains. Call it before the program ends or mounts again, since a `FileSystem` that's dropped saves nothing. |
 | `emergency_flush()` | Save everything, on the capacitor. Call it as soon as the power fails, and mount again afterward. |
 
 For real hardware, provide the four operations of the `Device` port in device.stet, and measure your
@@ -68,8 +68,11 @@ test/benchmark.stet. The times include the simulator's.
 | 60 | 32 | 1.1 | 380 ns |
 | 10,000 | 25,000 | 300 | 75 ns |
 
-Memory holds the unsaved blocks, the directory, and 4 bytes for each block in use. A mount reads the
-bitmap, the directory and every pointer block.
+The price can reach the whole reserve. To afford a second try of a flush that the device fails,
+report a reserve that's smaller by one `startup` and one `block_write`.
+
+Memory holds the unsaved blocks, the directory, 4 bytes for each block in use, and a bit for each
+block of the volume. A mount reads the bitmap, the directory and every pointer block.
 
 ## What's proved and what's tested
 ### Proved
@@ -79,26 +82,28 @@ promise.stet defines their terms.
   leave on the device. One that's refused changes nothing, and one that the device fails has made a
   whole number of its steps.
 - No later call on that `FileSystem` changes or loses those bytes, whether it succeeds or fails,
-  unless it writes over them or removes their file.
+  unless it writes over them or removes their file. A removal through a stale handle is refused.
 - After an emergency flush that succeeds, the next mount doesn't find the volume damaged. If it
   succeeds, it has the same names and sizes, and reading a file gives those bytes.
 
 That proof stops in two places. It follows a byte from its write until it's read back after the next
 mount, so that it also survives the changes made in later mounts is only tested. And it supposes
-that the superblock gives the same layout at each mount. Nothing but a format writes that block, but
-reading it back is only tested.
+that the superblock gives the same layout at each mount. Nothing but a format writes that block, and
+its bytes decode to the layout that they were made from. That a format stores them and a mount reads
+them is only tested.
 
 **The price.**
 - It's never above the reserve that the file system last accepted.
 - A call of `emergency_flush` never draws more than the price before it, by the `Costs` that it was
   given, even if the device fails. It reads nothing, and only the device can make it fail.
+- It switches to the capacitor before its first write, and no other call ever switches.
 - It writes only the blocks that were held when it began, each with its latest bytes, and none
   twice. If it succeeds, it has written them all, for exactly the price. So a shared block is priced
   once. If it fails, the ones that it hasn't written are still held.
 
 **What's saved when room is needed.** It's from a file with the highest release, and a file's release
 is exactly the number of blocks that saving it whole takes off the price. No block that another file
-is waiting on leaves the buffer.
+is waiting on leaves the buffer. That covers each choice, but how many are made is only tested.
 
 **When a write is accepted.** A write or an append succeeds unless the device fails, the file is
 gone, it starts past the end, the files would no longer fit in the volume, or changes are halted.
@@ -112,18 +117,22 @@ After a mount, the device is only asked for whole blocks inside the volume. `ste
 simulator's.
 
 The proofs assume that Stet's libraries do what their claims say, and that the device's operations
-return. The simulator's own behavior is only tested.
+return. The simulator is proved to charge for each write on the capacitor, and to stay on it until
+it's empty or the mains are back. The rest of its behavior is only tested.
 
 ### Checked at run time
 - `Costs.price` panics if the answer wouldn't fit in an Int. The file system's own calls never do.
 - The simulator panics at a block that's off the device or the wrong size.
 
 ### Only tested
-- Repeated small appends take few writes.
-- The bitmap on the device is right after a flush. No byte depends on it, as a mount rebuilds it.
-- A format makes a volume that mounts, and a removed file's handle never reaches another file.
-- If the capacitor falls short, or there's no flush at all, unsaved changes are lost, but the volume
-  mounts and no file has another's bytes. That assumes no block was torn. `sync` bounds the loss.
+- Repeated small appends take few writes, even after other files have filled the reserve.
+- The bitmap on the device is right after a flush, unless a removal was cut short. No byte depends
+  on it, as a mount rebuilds it.
+- A format makes a volume that mounts, and a removed file's handle never reaches another file,
+  unless changes were lost or the device was formatted again.
+- If the capacitor falls short, or there's no flush at all, changes since the last `sync` may be
+  lost, but the volume mounts and no file has another's bytes. That assumes no block was torn. A
+  directory or pointer block that's left torn stops the whole volume from mounting.
 - A mount refuses a superblock, a directory or pointers that make no sense. File contents have no
   checksums.
 
