@@ -1,31 +1,29 @@
 # Notes
 
 ## Open questions
-- **What is the model?** SPEC.md doesn't define it. Here, power may fail at any instant, even in the
-  middle of a block, which is then garbage. Memory survives on the capacitor, and the caller then
-  runs the emergency flush. That costs a fixed startup and the same energy for each block written,
-  and the device doesn't fail during it.
-- **How near is "nears"?** Saving starts when the next change would take the price over the reserve.
-  There's no margin besides, so a caller who wants one reports a smaller reserve.
-- **What is one "change", when choosing what to save?** All that's unsaved of one file.
-- **Should synced files survive a capacitor that falls short?** Blocks are rewritten in place, so if
-  it dies in the middle of a directory or pointer block, the volume won't mount. Two copies of those
-  blocks would prevent that, but need a new format. A mount that skips damaged files would limit it.
-- **Should a flush carry on past a bad block?** It stops, so one data block that can't be written
-  loses every file's unsaved appends. Carrying on would save the others, but would leave that file
-  with wrong bytes and no checksum to show it.
-- **Should a card that has turned read-only still mount?** It doesn't if its bitmap needs repair,
-  though the files are whole. The alternative is a mount that only reads.
+- **Should a file whose block failed in a flush grow as far as that block?** It keeps just the size
+  that it had on the card, so it never ends in half of a small write. But that size may date from
+  the last `sync`. Growing would keep more readings, and could cut one in two.
 
 ## Rules that must always hold
 1. A write is acknowledged only if everything pending can still be flushed within the reserve.
-2. An emergency flush never costs more than the running price.
-3. After a power cut, every acknowledged byte is there, in the right file.
+2. An emergency flush never costs more than the price before it, whatever fails.
+3. After a power cut within the model, every acknowledged byte is there, in the right file.
 4. A block that several changes share is paid for once.
 5. When room is needed, the file whose saving releases the most energy goes first.
 6. Repeated small appends cost few device writes.
+7. A data block that fails in a flush harms no file but its own.
+8. A mount that only reads never writes to the device, whatever is called afterwards.
+9. That mount gives every byte of each file that the damage didn't touch.
 
 ## Other rules
+- The model: power may fail at any instant, even in the middle of a block, which is then garbage.
+  Memory survives on the capacitor, and the caller then runs the emergency flush. That costs a fixed
+  startup and the same energy for each block written, and the device doesn't fail during it.
+- A capacitor that falls short is outside the model, and may tear a block that synced files need.
+- Saving starts when the next change would take the price over the reserve. There's no margin
+  besides, so a caller who wants one reports a smaller reserve.
+- When choosing what to save, one "change" is all that's unsaved of one file.
 - With nothing unsaved, the price is 0, without the startup.
 - On a reserve of fewer than 7 blocks, every change is refused, and reading still works.
 - If `set_reserve` fails, changes are refused until a later call of it succeeds.
@@ -39,5 +37,19 @@
 - A `File` works across mounts of its volume, and never again once its file is removed. After a
   crash that lost changes, look files up by name again, since a lost file's handle may be reissued.
 - Reusing a removed file's name, or needing its slot or its space, first saves everything.
-- An emergency flush stops at a device error. Calling it again resumes, and pays the startup again.
-- A mount rewrites bitmap blocks that disagree with the files, and counts them in `repairs`.
+- An emergency flush tries each block once, carries on past a write error, and then fails with it.
+  It stops at once if it can't switch to the capacitor or runs out of power, and fails with that.
+- A file whose data or pointer block failed keeps the size that it had on the card, which is 0 for a
+  new one. If it had grown, its directory block stays pending too, for the next flush.
+- An ordinary mount rewrites bitmap blocks that disagree with the files, and counts them in
+  `repairs`.
+- The reading mount leaves out an entry that can't be read or makes no sense. That includes one
+  whose first pointer is outside the data area, or whose size the volume couldn't hold.
+- It cuts a file short before all the data of a pointer block that can't be read or makes no sense.
+  One makes no sense if a pointer that's in use, even the one to the next pointer block, is outside
+  the data area or names a block that the same file already has.
+- It then leaves out all files that share a name or a block. It can't tell which is wrong, so for
+  each it reports as damaged the block that has the name, or the first such pointer.
+- It refuses changes with `read_only`, though `bad_name` and `no_such_file` come first, as they do
+  on any mount. `set_reserve` succeeds, and changes only what `reserve` returns, which starts at 0.
+- The simulator tears a block whose write begins with some charge, but too little.
