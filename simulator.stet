@@ -86,11 +86,25 @@ pub Simulator is Device {
         old @charge
       }
 
+    // A capacitor that dies during a write leaves every byte wrong. An empty one touches nothing.
+    claim if old @supply is :capacitor and old @charge < @costs.block_write {
+      fails Fault.no_power
+        and if old @charge == 0 {
+          identical(@blocks, old @blocks)
+        } else {
+          @blocks.get(block) is some(torn) and every i, byte in bytes { torn.get(i) != byte }
+        }
+    }
+
     @check_request(block, bytes.size)
     if @supply is :nothing { fail Fault.no_power }
-    if @supply is :capacitor { @spend(@costs.block_write) }
+    if @supply is :capacitor {
+      if 0 < @charge < @costs.block_write { @blocks[block] = garble(bytes) }
+      @spend(@costs.block_write)
+    }
+
     if @count_down() is some(mishap) {
-      if mishap is not :clean_cut { @blocks[block] = bytes.map(byte => ~byte) }
+      if mishap is not :clean_cut { @blocks[block] = garble(bytes) }
       fail @suffer(mishap)
     }
 
@@ -103,6 +117,9 @@ pub Simulator is Device {
     @supply = :capacitor
   }
 }
+
+// What a torn write leaves in its block.
+fn garble(bytes: [u8]) -> List<u8> { bytes.map(byte => ~byte) }
 
 fn Simulator.check_request(self, block: Size, size: Size) {
   if block >= @shape.block_count { panic("a block number is past the end of the device") }

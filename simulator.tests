@@ -30,7 +30,21 @@ test "after a cut, the capacitor pays until it's empty" with Device = small_devi
   expect Device.write(3, "dddd") fails :no_power
 
   Device.restore_power(79)
-  expect contents(2) == "cccc".bytes and contents(3) == [erased; 4]
+  expect contents(2) == "cccc".bytes and contents(3) == [0x9b; 4]
+}
+
+test "a capacitor tears the block that it dies in, unless it was already empty" {
+  left = each(0, 1, 9)
+  with Device = small_device(50 + left) {
+    for block in [0, 1] { Device.write(block, "old!") }
+    Device.switch_to_capacitor()
+    for block in [0, 1] { expect Device.write(block, "new!") fails :no_power }
+    expect Device.charge == 0 and Device.writes == 2
+
+    Device.restore_power(0)
+    expect contents(0) != "new!".bytes and (contents(0) == "old!".bytes) == (left == 0)
+    expect contents(1) == "old!".bytes
+  }
 }
 
 test "a mishap strikes the operation that it was scheduled for" with Device = small_device(0) {

@@ -1,0 +1,65 @@
+// A tower of 40 floors, whose card or capacitor lets it down.
+
+import ../device { Device, Fault, Geometry }
+import ../energy { Costs }
+import ../flushfs { FileSystem, Pending, VolumeError }
+import ../simulator { Simulator }
+import ./rig { noise }
+
+const costs = Costs { startup: 2000, block_write: 400 }
+const reserve = 54_400
+
+// The bitmap is block 1, and the directory is blocks 2 and 3.
+with Device = Simulator.new(Geometry { block_size: 4096, block_count: 16_384 }, costs, reserve)
+
+fn readings(floor: Int) -> List<u8> { noise(200, seed: floor) }
+
+// Each floor has 100 bytes on the card, and 100 more that are unsaved.
+fn tower() -> FileSystem {
+  flushfs.format(max_files: 64)
+  var files = flushfs.mount(costs, reserve)
+  for floor in 1..=40 {
+    files.append(files.open("floor-{floor}"), readings(floor)[..100])
+  }
+
+  files.sync()
+  for floor in 1..=40 {
+    files.append(files.open("floor-{floor}"), readings(floor)[100..])
+  }
+
+  expect files.price() == 18_800
+  expect files.pending()
+    == Pending { data_blocks: 40, directory_blocks: 2, pointer_blocks: 0, bitmap_blocks: 0 }
+
+  files
+}
+
+fn power_up() -> FileSystem {
+  Device.restore_power(reserve)
+  flushfs.mount(costs, reserve)
+}
+
+// The floors whose files have just this many bytes, all of them right.
+fn floors_with(files: FileSystem, size: Size) -> List<Int> {
+  floors(1, 40).filter(floor => {
+    files.find("floor-{floor}") is some(file) and files.read_all(file) == readings(floor)[..size]
+  })
+}
+
+fn floors(first: Int, last: Int) -> List<Int> { List.filled_by(last - first + 1, i => first + i) }
+
+test "a capacitor that runs out between two blocks leaves the synced readings" {
+  var files = tower()
+  Device.restore_power(18_000)
+  Device.cut_power()
+  expect files.emergency_flush() fails Fault.no_power
+  expect floors_with(power_up(), 100) == floors(1, 40)
+}
+
+test "a capacitor that dies in a directory block leaves the volume damaged" {
+  var files = tower()
+  Device.restore_power(18_200)
+  Device.cut_power()
+  expect files.emergency_flush() fails Fault.no_power
+  expect power_up() fails VolumeError.damaged(2)
+}
