@@ -69,10 +69,29 @@ test/benchmark.stet. The times include the simulator's.
 | 10,000 | 25,000 | 300 | 75 ns |
 
 The price can reach the whole reserve. To afford a second try of a flush that the device fails,
-report a reserve that's smaller by one `startup` and one `block_write`.
+report a reserve that's smaller by one `startup`, and by two `block_write`s for each block that may
+fail. One is for that block, and the other for its file's directory block, which is written again.
 
 Memory holds the unsaved blocks, the directory, 4 bytes for each block in use, and a bit for each
 block of the volume. A mount reads the bitmap, the directory and every pointer block.
+
+## When a flush meets a bad block
+It tries each block once, carries on, and fails with `io_error` at the end. Running out of power
+stops it at once. Every file that doesn't depend on a failed block gets all its acknowledged bytes.
+
+| The block that failed | What it costs |
+|-|-|
+| Data | Its file keeps the size that it had on the card, which may date from the last `sync`. No other file is harmed. |
+| Pointer | The same, but if the card's copy of the file already used this block, `mount` may find the volume damaged. |
+| Directory | Its files may be lost, and `mount` may find the volume damaged. |
+| Bitmap | No file depends on it. `mount` rewrites it, and fails if it can't. |
+
+**What a failed block held before may now be garbage,** even bytes that were synced. File contents
+have no checksums to show it. What's unsaved stays in `pending()` and `price()`, and a second flush
+that succeeds leaves every acknowledged byte on the card.
+
+Nothing more is promised for a capacitor that falls short. It tears the block that it dies in, and
+so does the simulator's.
 
 ## What's proved and what's tested
 ### Proved

@@ -115,6 +115,7 @@ pub unique type FileSystem {
   // Each unsaved block is in the account of the file that has it, until the capacitor is spent.
   claim @halted is some(:shut_down) or @ledger.covers(@buffer)
   claim every block, owner in @ledger.owners { @space.used.get(block)?.slot == owner }
+  claim every _, owner in @ledger.owners { owner < @inodes.size }
   // Changes are only accepted on a reserve that pays for any one step.
   claim match @halted {
     none => @buffer.capacity() >= min_reserve_blocks
@@ -131,7 +132,7 @@ spec fn is_vacant(inodes: [Inode], slot: Slot) -> Bool {
 }
 
 // Once a volume is mounted, the buffer sees every write, and every read that a change depends on.
-claim never uses Device.write except [Buffer.save, format, mount]
+claim never uses Device.write except [Buffer.save, Buffer.emergency_flush, format, mount]
 claim never uses Device.read except [Buffer.load, FileSystem.read, mount]
 
 // Ordinary work never spends the reserve.
@@ -419,7 +420,9 @@ pub fn FileSystem.set_reserve(edit self, reserve: Microjoules) fails Refusal | F
 
 // Saves everything on the capacitor. Call it as soon as the power fails, whatever the last call
 // returned. The capacitor is then spent, so changes are refused until the volume is mounted again.
-// If the device fails, calling this again carries on from the block that failed.
+//
+// It carries on past a write error, and fails with it at the end. A file whose data or pointer
+// block failed keeps the size that it had on the device. Calling this again tries what's left.
 pub fn FileSystem.emergency_flush(edit self) fails Fault uses Device {
   claim energy_drawn((old self).costs()) <= (old self).price()
   claim Device.read never called
@@ -440,9 +443,10 @@ pub fn FileSystem.emergency_flush(edit self) fails Fault uses Device {
   }
 
   claim before Device.write(block, bytes) {
-    (old @buffer.pages).get(block) is some(page) and bytes == page.bytes
+    (old @buffer.pages).get(block) is some(page)
+      and (bytes == page.bytes or (page.kind is :directory and Device.write failed _))
   }
 
   @halted = :shut_down
-  @buffer.emergency_flush()
+  @buffer.emergency_flush(@ledger.entries(@layout))
 }

@@ -6,12 +6,20 @@
 
 import ../device { Device, Fault, Geometry }
 import ../energy { Costs, Microjoules, exact_price }
+import ./layout { Place, copy_size, entry_size }
 
 // These are in the order of an emergency flush. A directory entry only reaches the device after all
 // that it refers to, and bitmaps come last because a mount can rebuild them.
 pub type Kind = data | pointer | directory | bitmap
 
-pub data Page { kind: Kind, bytes: List<u8> }
+// A directory page also keeps its bytes as they were loaded. They have each file's size on the
+// device, which a flush may need and can't read.
+pub data Page { kind: Kind, bytes: List<u8>, loaded: List<u8>? }
+
+fn Page.new(kind: Kind, take bytes: List<u8>) -> Page {
+  loaded: List<u8>? = if kind is :directory { copy bytes } else { none }
+  Page { kind, bytes, loaded }
+}
 
 // The bytes of some of a device's blocks, for proofs.
 pub type Image = SpecMap<Size, List<u8>>
@@ -33,6 +41,7 @@ pub type Buffer {
 }
   claim exact_price(@costs, @pages.size) <= @reserve
   claim every _, page in @pages { page.bytes.size == @block_size }
+  claim every _, page in @pages { (page.loaded?.size else @block_size) == @block_size }
   claim every block, _ in @pages { 0 < block < @block_count }
   claim every bytes in @spare { bytes.size == @block_size }
   // The device is only asked for whole blocks that it has, and never for the superblock.
@@ -126,7 +135,7 @@ pub fn Buffer.load(edit self, block: Size, kind: Kind) fails Fault {
   var bytes = @spare.pop() else { List.filled(@block_size, u8(0)) }
   Device.read(block, edit bytes)
   @is_device_sound = proof_only(@is_device_sound and agrees(@on_device, block, bytes))
-  @pages[block] = Page { kind, bytes }
+  @pages[block] = Page.new(kind, bytes)
 }
 
 // Starts holding a block of zeros, for one whose contents on the device don't matter.
@@ -138,7 +147,7 @@ pub fn Buffer.add_blank(edit self, block: Size, kind: Kind) {
 
   var bytes = @spare.pop() else { List.filled(@block_size, u8(0)) }
   bytes.fill(0)
-  @pages[block] = Page { kind, bytes }
+  @pages[block] = Page.new(kind, bytes)
 }
 
 // Stops holding a block without writing it.
@@ -170,8 +179,12 @@ pub fn Buffer.save(edit self, block: Size) fails Fault {
   @on_device = written
 }
 
-// Writes every block on the capacitor's energy. If that fails, the ones that are left stay held.
-pub fn Buffer.emergency_flush(edit self) fails Fault {
+// Tries each block once, on the capacitor's energy, and goes on holding those that it can't save.
+//
+// `entries` has the directory entry that depends on each data or pointer block. If that block
+// fails, its entry is written with the size that it had, so that the file can't grow over it.
+pub fn Buffer.emergency_flush(edit self, entries: Map<Size, Place>) fails Fault {
+  proved require every _, entry in entries { entry.at + entry_size <= @block_size }
   claim energy_drawn(old @costs) <= exact_price(old @costs, old @size())
   claim Device.read never called
   claim before Device.write(_, _) { Device.switch_to_capacitor returned _ }
@@ -198,11 +211,13 @@ pub fn Buffer.emergency_flush(edit self) fails Fault {
   }
 
   claim before Device.write(block, bytes) {
-    (old @pages).has(block) and bytes == (old @pages)[block].bytes
+    (old @pages).get(block) is some(page)
+      and (bytes == page.bytes or (page.kind is :directory and Device.write failed _))
   }
 
   if @pages.is_empty() { return }
   blocks = @pages.keys().sorted_by(block => Int(@pages[block].kind))
+  var stand_ins = StandIns(), has_failed = false
   Device.switch_to_capacitor()
   for done, block in blocks {
     invariant Device.write.calls.size == done and Device.switch_to_capacitor.calls.size == 1
@@ -218,8 +233,36 @@ pub fn Buffer.emergency_flush(edit self) fails Fault {
       Device.write(blocks[i], (old @pages)[blocks[i]].bytes) returned _
     }
 
+    @flush_block(block, stand_ins) catch :io_error {
+      has_failed = true
+      if entries.get(block) is some(entry) { @hold_back(entry, edit stand_ins) }
+    }
+  }
+
+  if has_failed { fail Fault.io_error }
+}
+
+// What a flush writes in place of some directory pages. The pages keep the latest sizes, for the
+// next try.
+type StandIns = Map<Size, List<u8>>
+
+// A stand-in is written even if it has nothing new, since an earlier write may have torn its block.
+fn Buffer.flush_block(edit self, block: Size, stand_ins: StandIns) fails Fault {
+  proved require @has(block)
+
+  if stand_ins.get(block) is some(bytes) and bytes != @pages[block].bytes {
+    Device.write(block, bytes)
+  } else {
     @save(block)
   }
+}
+
+// Has the flush leave an entry's size as it is on the device.
+fn Buffer.hold_back(self, entry: Place, edit stand_ins: StandIns) {
+  page = @pages.get(entry.block) else return
+  loaded = page.loaded else return
+  edit stand_in = stand_ins.get_or_insert_by(entry.block, () => copy page.bytes)
+  copy_size(edit stand_in, loaded, entry.at)
 }
 
 // Whether every block but this one is held as it was before.

@@ -38,7 +38,7 @@ test "an emergency flush spends the price, and writes a directory after what it 
   expect buffer.price() == 90 and buffer.room() == 0
 
   Device.cut_power()
-  buffer.emergency_flush()
+  buffer.emergency_flush(Map())
   expect Device.charge == 0 and buffer.price() == 0
   expect Device.write.calls.map(call => call.args.block) == [2, 3, 1, 0]
 }
@@ -46,7 +46,7 @@ test "an emergency flush spends the price, and writes a directory after what it 
 test "with nothing held, an emergency flush is free" {
   var buffer = Buffer.new(card, costs, 90)
   Device.cut_power()
-  buffer.emergency_flush()
+  buffer.emergency_flush(Map())
   expect Device.charge == 90
 }
 
@@ -54,7 +54,7 @@ test "an emergency flush mends a block that the cut tore" {
   var buffer = full_buffer()
   Device.schedule(:tearing_cut, 0)
   expect buffer.save(2) fails :no_power
-  buffer.emergency_flush()
+  buffer.emergency_flush(Map())
 
   Device.restore_power(90)
   expect on_device(2) == [0, 0, 0, 0]
@@ -62,7 +62,8 @@ test "an emergency flush mends a block that the cut tore" {
 
 test "an emergency flush that fails keeps just the blocks that it didn't write" {
   var buffer = full_buffer()
-  Device.schedule(:io_error, 3)
-  expect buffer.emergency_flush() fails :io_error
-  expect buffer.size() == 1 and buffer.count(:bitmap) == 1
+  failed = each(Kind.all)
+  Device.schedule(:io_error, Int(failed))
+  expect buffer.emergency_flush(Map()) fails :io_error
+  expect buffer.size() == 1 and buffer.count(failed) == 1
 }

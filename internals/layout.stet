@@ -229,6 +229,12 @@ pub fn store_size(edit block: [u8], at: Size, size: Size) {
   block.store_le64(at + size_at, u64(size))
 }
 
+pub fn copy_size(edit block: [u8], from: [u8], at: Size) {
+  require at + entry_size <= block.size, from.size == block.size
+
+  block[at + size_at..at + generation_at].copy_from(from[at + size_at..at + generation_at])
+}
+
 pub fn store_first_pointer(edit block: [u8], at: Size, pointer_block: u32) {
   require at + entry_size <= block.size
   claim fields_at(old block, at) is some(was)

@@ -9,6 +9,7 @@ must only panic explicitly
 
 import ../device { Device, Fault }
 import ./buffer { Buffer, Kind, device_has_failed }
+import ./layout { Layout, Place }
 import ./ranking { Ranking, Slot }
 
 // A block that a change is about to touch. If it's blank, its contents on the device aren't needed.
@@ -108,6 +109,20 @@ pub fn Ledger.shares(self, slot: Slot, block: Size) -> Bool {
   claim result == has_share(@sharers, slot, block)
 
   @accounts.get(slot) is some(account) and account.shared_blocks.has(block)
+}
+
+// For each unsaved data or pointer block, where its file's directory entry is.
+pub fn Ledger.entries(self, shape: Layout) -> Map<Size, Place> {
+  proved require every _, owner in @owners { owner < shape.max_files }
+
+  var entries = Map<Size, Place>()
+  for slot, account in @accounts {
+    for kind in [Kind.data, :pointer] {
+      for block in account.own(kind) { entries[block] = shape.entry_place(slot) }
+    }
+  }
+
+  entries
 }
 
 pub fn count_missing(needs: [Need], buffer: Buffer) -> Int {

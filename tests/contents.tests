@@ -84,7 +84,8 @@ test "a write that's refused changes nothing, and the last free byte can be used
 }
 
 test "a flush that failed can be tried again, and nothing is accepted in between" {
-  var files = fresh(10)  // It has 6 blocks to spare: 5 for a startup, and 1 for the failed write.
+  // It has 7 blocks to spare: 5 for a startup, 1 for the failed write and 1 for the file's entry.
+  var files = fresh(11)
   file = files.open("a")
   files.append(file, "1")
   Device.cut_power()

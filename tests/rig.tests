@@ -1,7 +1,7 @@
 // What the tests of the whole package share.
 
 import random
-import ../device { Device, Geometry }
+import ../device { Device, Fault, Geometry }
 import ../energy { Costs }
 import ../flushfs { FileSystem }
 import ../simulator { Simulator }
@@ -35,6 +35,28 @@ pub fn quake(edit files: FileSystem) {
   left = Device.charge - files.price()
   files.emergency_flush()
   expect Device.charge == left and files.price() == 0
+}
+
+// Wraps the card, and fails every read and write of these blocks. Such a write leaves garbage.
+pub data BadBlocks { blocks: List<Size> }
+
+pub BadBlocks is Device {
+  forward geometry, switch_to_capacitor
+
+  fn read(self, block: Size, edit into: [u8]) fails Fault {
+    Device.read(block, edit into)
+    if @blocks.has(block) { fail Fault.io_error }
+  }
+
+  fn write(self, block: Size, bytes: [u8]) fails Fault {
+    if not @blocks.has(block) { return Device.write(block, bytes) }
+    fill(block, 0xff)
+    fail Fault.io_error
+  }
+}
+
+pub fn fill(block: Size, byte: u8) {
+  Device.write(block, List.filled(Device.geometry().block_size, byte))
 }
 
 // Bytes that differ from one block to the next, and from one seed to another.

@@ -48,6 +48,29 @@ fn floors_with(files: FileSystem, size: Size) -> List<Int> {
 
 fn floors(first: Int, last: Int) -> List<Int> { List.filled_by(last - first + 1, i => first + i) }
 
+test "a bad data block only costs one floor its unsaved readings" {
+  var files = tower()
+  Device.cut_power()
+  Device.schedule(:io_error, 0)
+  expect files.emergency_flush() fails Fault.io_error
+  expect reserve - Device.charge == 18_800 and files.price() == 2800
+  expect files.pending()
+    == Pending { data_blocks: 1, directory_blocks: 1, pointer_blocks: 0, bitmap_blocks: 0 }
+
+  files = power_up()
+  expect files.size(files.open("floor-1")) == 100 and floors_with(files, 200) == floors(2, 40)
+}
+
+test "a second flush saves that floor too" {
+  var files = tower()
+  Device.cut_power()
+  Device.schedule(:io_error, 0)
+  expect files.emergency_flush() fails Fault.io_error
+  files.emergency_flush()
+  expect reserve - Device.charge == 18_800 + 2800 and files.price() == 0
+  expect floors_with(power_up(), 200) == floors(1, 40)
+}
+
 test "a capacitor that runs out between two blocks leaves the synced readings" {
   var files = tower()
   Device.restore_power(18_000)

@@ -1,0 +1,94 @@
+// Emergency flushes on a card that can't write some of its blocks.
+
+import ../device { Device, Fault }
+import ../flushfs { FileSystem, Pending }
+import ./rig { BadBlocks, block_size, card, costs, fresh, noise, power_up, quake }
+
+// With two files, the bitmap is block 1, the directory is block 2, and the first data block is 3.
+with Device = card(500)
+
+// Gives the capacitor just the price, and checks that the flush spends it all and no more.
+fn flush_past(edit files: FileSystem, bad: [Size]) {
+  Device.restore_power(files.price())
+  Device.cut_power()
+  with Device = BadBlocks { blocks: bad } { expect files.emergency_flush() fails Fault.io_error }
+  expect Device.charge == 0
+}
+
+test "a new file whose data or pointer block fails is left empty" {
+  var files = fresh(20, max_files: 2)
+  for name in ["a", "b"] { files.append(files.open(name), noise(300)) }
+  flush_past(edit files, [each(3, 4, 5)])
+
+  files = power_up(20)
+  expect files.names() == ["a", "b"] and files.size(files.open("a")) == 0
+  expect files.read_all(files.open("b")) == noise(300)
+}
+
+test "a file doesn't grow into a pointer block that failed, and can grow later" {
+  var files = fresh(20, max_files: 2)
+  file = files.open("a")
+  files.append(file, noise(63 * block_size))
+  files.sync()
+  files.append(file, "lost")
+  flush_past(edit files, [68])
+  expect files.pending()
+    == Pending { data_blocks: 0, directory_blocks: 1, pointer_blocks: 1, bitmap_blocks: 0 }
+
+  files = power_up(20)
+  files.append(file, "kept")
+  quake(edit files)
+  expect power_up(20).read_all(file) == noise(63 * block_size) + "kept".bytes
+}
+
+test "a file doesn't grow over a block that was saved once, and then failed" {
+  var files = fresh(20, max_files: 2)
+  (a, b) = (files.open("a"), files.open("b"))
+  files.append(a, noise(300))
+  files.append(b, "b")
+
+  // This saves a's own blocks, but its entry waits for b.
+  files.set_reserve(costs.price(4))
+  files.set_reserve(costs.price(20))
+  files.append(a, noise(300))
+  flush_past(edit files, [each(4, 5)])
+
+  files = power_up(20)
+  expect files.size(a) == 0 and files.read_all(b) == "b".bytes
+}
+
+test "a directory block only stays pending if a file in it was held back" {
+  var files = fresh(20, max_files: 2)
+  files.append(files.open("a"), "old")
+  files.sync()
+  files.write(files.open("a"), 0, "new")
+  files.append(files.open("b"), "b")
+  flush_past(edit files, [3])
+  expect files.pending()
+    == Pending { data_blocks: 1, directory_blocks: 0, pointer_blocks: 0, bitmap_blocks: 0 }
+}
+
+test "a torn directory block is mended, even if its only change is held back" {
+  var files = fresh(20, max_files: 2)
+  (a, b) = (files.open("a"), files.open("b"))
+  for file in [a, b] { files.append(file, "old") }
+  files.sync()
+  files.append(a, "1")
+  with Device = BadBlocks { blocks: [2] } { expect files.sync() fails Fault.io_error }
+  files.append(a, "2")
+  flush_past(edit files, [3])
+
+  files = power_up(20)
+  expect files.size(a) == 3 and files.read_all(b) == "old".bytes
+}
+
+test "running out of power stops a flush at once, even after a write error" {
+  var files = fresh(20, max_files: 2)
+  files.append(files.open("a"), noise(1000))
+  Device.restore_power(costs.price(2))
+  Device.cut_power()
+  Device.schedule(:io_error, 0)
+  tries = Device.write.calls.size
+  expect files.emergency_flush() fails Fault.no_power
+  expect Device.write.calls.size == tries + 3 and files.price() == costs.price(6)
+}
