@@ -43,6 +43,7 @@ fn main() {
 | Call | What it does |
 |-|-|
 | `format(max_files)`, `mount(costs, reserve)` | Make a volume, and open one. |
+| `mount_read_only(costs)` | Open a volume that's damaged, or whose card has turned read-only. |
 | `open(name)`, `find(name)`, `names()`, `remove(file)` | There's one flat directory. `open` makes a file that's missing. |
 | `append(file, bytes)`, `write(file, at, bytes)` | Returning is the acknowledgment. A write no longer than a block is all or nothing. |
 | `read(file, at, edit into)`, `read_all(file)`, `size(file)` | These see unsaved changes too. |

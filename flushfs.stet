@@ -47,6 +47,7 @@ pub type Refusal =
   | no_space
   | reserve_too_low
   | shut_down
+  | read_only
 
 Refusal is Shown {
   fn text(self) -> Text {
@@ -58,6 +59,7 @@ Refusal is Shown {
       :too_many_files => "the volume has as many files as it was formatted for"
       :reserve_too_low => "the reserve is too low to accept changes"
       :shut_down => "there has been an emergency flush, so the volume has to be mounted again"
+      :read_only => "the volume is only open for reading"
     }
   }
 }
@@ -119,7 +121,15 @@ pub unique type FileSystem {
   // Changes are only accepted on a reserve that pays for any one step.
   claim match @halted {
     none => @buffer.capacity() >= min_reserve_blocks
-    some(refusal) => refusal is :reserve_too_low | :shut_down
+    some(refusal) => refusal is :reserve_too_low | :shut_down | :read_only
+  }
+  // A mount that only reads stays that way, and never has anything to write.
+  claim not @is_read_only() or @buffer.size() == 0
+  claim every pub method { @is_read_only() == (old self).is_read_only() }
+  claim every pub method {
+    if (old self).is_read_only() {
+      Device.write never called and Device.switch_to_capacitor never called
+    }
   }
   claim every pub method except [set_reserve, emergency_flush] { @halted == old @halted }
   // Nothing but a write or a removal changes a file, whether the call succeeds or fails.
@@ -133,7 +143,7 @@ spec fn is_vacant(inodes: [Inode], slot: Slot) -> Bool {
 
 // Once a volume is mounted, the buffer sees every write, and every read that a change depends on.
 claim never uses Device.write except [Buffer.save, Buffer.emergency_flush, format, mount]
-claim never uses Device.read except [Buffer.load, FileSystem.read, mount]
+claim never uses Device.read except [Buffer.load, FileSystem.read, mount, mount_read_only]
 
 // Ordinary work never spends the reserve.
 claim never uses Device.switch_to_capacitor except [FileSystem.emergency_flush]
@@ -176,17 +186,8 @@ pub fn mount(costs: Costs, reserve: Microjoules) -> FileSystem fails VolumeError
   loaded = Volume.load()
   repairs = loaded.repair_bitmap()
   Volume { layout: shape, inodes, slots, space, seen } = take loaded
-  var vacant = List<Slot>()
-  for slot, inode in reverse inodes {
-    invariant every listed in vacant { listed >= slot and is_vacant(inodes, listed) }
-    invariant every other in slot..inodes.size { not is_vacant(inodes, other) or vacant.has(other) }
-    invariant vacant.all_distinct(listed => listed)
-
-    if inode.name.is_empty() { vacant.push(slot) }
-  }
-
-  geometry = Geometry { block_size: shape.block_size, block_count: shape.block_count }
-  buffer = Buffer.new(geometry, costs, reserve, seen)
+  vacant = vacant_slots(inodes)
+  buffer = Buffer.new(shape.geometry(), costs, reserve, seen)
   proof records.more_blocks_still_describe(shape, buffer.image(), seen, inodes)
   prove are_recorded(shape, buffer, inodes)
   FileSystem {
@@ -201,6 +202,35 @@ pub fn mount(costs: Costs, reserve: Microjoules) -> FileSystem fails VolumeError
   }
 }
 
+// Opens the volume for reading only, and ignores its bitmap. Nothing is ever written to the device.
+pub fn mount_read_only(costs: Costs) -> FileSystem fails VolumeError | Fault uses Device {
+  claim never uses Device.write
+  claim if succeeds {
+    result.is_read_only() and result.costs() == costs and result.reserve() == 0
+  }
+
+  Volume { layout: shape, inodes, slots, space, seen } = Volume.load()
+  vacant = vacant_slots(inodes)
+  buffer = Buffer.new(shape.geometry(), costs, 0, seen)
+  FileSystem { layout: shape, inodes, slots, space, buffer, vacant, halted: :read_only, repairs: 0 }
+}
+
+fn vacant_slots(inodes: [Inode]) -> List<Slot> {
+  claim every slot: Slot { result.has(slot) == is_vacant(inodes, slot) }
+  claim result.all_distinct(slot => slot)
+
+  var vacant = List<Slot>()
+  for slot, inode in reverse inodes {
+    invariant every listed in vacant { listed >= slot and is_vacant(inodes, listed) }
+    invariant every other in slot..inodes.size { not is_vacant(inodes, other) or vacant.has(other) }
+    invariant vacant.all_distinct(listed => listed)
+
+    if inode.name.is_empty() { vacant.push(slot) }
+  }
+
+  vacant
+}
+
 fn refusal_at(costs: Costs, reserve: Microjoules) -> Refusal? {
   if costs.blocks_within(reserve) < min_reserve_blocks { :reserve_too_low } else { none }
 }
@@ -213,6 +243,8 @@ spec fn FileSystem.is_open_if_paid_for(self) -> Bool {
     @halted is some(:reserve_too_low)
   }
 }
+
+fn FileSystem.is_read_only(self) -> Bool { @halted is some(:read_only) }
 
 pub fn FileSystem.costs(self) -> Costs { @buffer.costs }
 
@@ -385,6 +417,7 @@ fn FileSystem.admit_entry(edit self, slot: Slot) fails Fault {
 pub fn FileSystem.sync(edit self) fails Refusal | Fault uses Device {
   claim if fails Fault(_) { device_has_failed() }
   claim if fails Refusal(refusal) { @halted == refusal and refusal is :shut_down }
+  claim if @is_read_only() { succeeds }
   claim @free_blocks() == (old self).free_blocks()
 
   // What removed files had is only used again once their removal is on the device.
@@ -408,10 +441,11 @@ pub fn FileSystem.sync(edit self) fails Refusal | Fault uses Device {
 // If that fails, the old reserve stands, but changes are refused until a call of this succeeds.
 pub fn FileSystem.set_reserve(edit self, reserve: Microjoules) fails Refusal | Fault uses Device {
   claim @reserve() == if succeeds { reserve } else { (old self).reserve() }
-  claim if succeeds { @is_open_if_paid_for() } else { @halted is not none }
+  claim if succeeds { @is_open_if_paid_for() or @is_read_only() } else { @halted is not none }
   claim if fails { device_has_failed() or old @halted is some(:shut_down) }
 
   if @halted is some(:shut_down) { fail Refusal.shut_down }
+  if @is_read_only() { return @buffer.set_reserve(reserve) }
   @halted = :reserve_too_low
   @ledger.save_down_to(edit @buffer, @costs().blocks_within(reserve))
   @buffer.set_reserve(reserve)
@@ -447,6 +481,6 @@ pub fn FileSystem.emergency_flush(edit self) fails Fault uses Device {
       and (bytes == page.bytes or (page.kind is :directory and Device.write failed _))
   }
 
-  @halted = :shut_down
+  if not @is_read_only() { @halted = :shut_down }
   @buffer.emergency_flush(@ledger.entries(@layout))
 }

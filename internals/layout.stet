@@ -69,6 +69,10 @@ pub fn Layout.of(geometry: Geometry, max_files: u32) -> Layout? {
   Layout { block_size, block_bits, block_count, max_files, directory_start, data_start }
 }
 
+pub fn Layout.geometry(self) -> Geometry {
+  Geometry { block_size: @block_size, block_count: @block_count }
+}
+
 // Splits a position in a run of blocks, such as a file, into a block of that run and a byte in it.
 pub fn Layout.split(self, position: Size) -> Place {
   claim result.block == position / @block_size and result.at == position % @block_size

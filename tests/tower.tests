@@ -2,9 +2,9 @@
 
 import ../device { Device, Fault, Geometry }
 import ../energy { Costs }
-import ../flushfs { FileSystem, Pending, VolumeError }
+import ../flushfs { FileSystem, Pending, Refusal, VolumeError }
 import ../simulator { Simulator }
-import ./rig { noise }
+import ./rig { BadBlocks, fill, noise }
 
 const costs = Costs { startup: 2000, block_write: 400 }
 const reserve = 54_400
@@ -85,4 +85,63 @@ test "a capacitor that dies in a directory block leaves the volume damaged" {
   Device.cut_power()
   expect files.emergency_flush() fails Fault.no_power
   expect power_up() fails VolumeError.damaged(2)
+}
+
+fn synced_tower() {
+  var files = tower()
+  files.sync()
+}
+
+// Wraps the card, and fails every write. It counts those, and the switches to its capacitor.
+shared type ReadOnlyCard { requests: Int = 0 }
+
+ReadOnlyCard is Device {
+  forward geometry, read
+
+  fn write(edit self, _block: Size, _bytes: [u8]) fails Fault {
+    @requests += 1
+    fail Fault.io_error
+  }
+
+  fn switch_to_capacitor(edit self) fails Fault { @requests += 1 }
+}
+
+test "a card that has turned read-only gives every floor, though its bitmap is wrong" {
+  synced_tower()
+  fill(1, 0)
+  with Device = ReadOnlyCard {} {
+    expect flushfs.mount(costs, reserve) fails Fault.io_error
+    expect floors_with(flushfs.mount_read_only(costs), 200) == floors(1, 40)
+  }
+
+  with Device = BadBlocks { blocks: [1] } { expect flushfs.mount_read_only(costs) succeeds }
+}
+
+fn expect_only_reading(edit files: FileSystem) {
+  file = files.open("floor-7")
+  expect files.append(file, "x") fails Refusal.read_only
+  expect files.write(file, 0, "x") fails Refusal.read_only
+  expect files.remove(file) fails Refusal.read_only
+  expect files.open("floor-41") fails Refusal.read_only
+  expect files.price() == 0 and floors_with(files, 200) == floors(1, 40)
+}
+
+test "a reading mount refuses every change, whatever is called first" {
+  synced_tower()
+  fill(1, 0)
+  var card = ReadOnlyCard {}
+  with Device = edit card {
+    var files = flushfs.mount_read_only(costs)
+    expect_only_reading(edit files)
+    for reported in [0, reserve] {
+      files.set_reserve(reported)
+      expect_only_reading(edit files)
+      files.sync()
+      expect_only_reading(edit files)
+      files.emergency_flush()
+      expect_only_reading(edit files)
+    }
+  }
+
+  expect card.requests == 0
 }
