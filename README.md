@@ -94,6 +94,29 @@ that succeeds leaves every acknowledged byte on the card.
 Nothing more is promised for a capacitor that falls short. It tears the block that it dies in, and
 so does the simulator's.
 
+## Reading a damaged card
+If `mount` fails, try `mount_read_only(costs)`. It ignores the bitmap and never writes, and on a sound
+volume it gives the same files. It still fails for a bad superblock, an unsupported device or no
+power.
+
+```stet
+files = flushfs.mount_read_only(costs)
+Console.print("Damaged blocks: {files.damage.blocks}. Cut short: {files.damage.cut_short}")
+```
+
+- A directory entry that makes no sense is left out, and so are those of a block that can't be read.
+- A file with a pointer block that makes no sense or can't be read ends just before the data that
+  this block names.
+- Files that then share a name or a block are all left out. There's no telling which is wrong, so
+  each one's directory or pointer block is listed as damaged.
+- Every change is refused with `read_only`, whatever reserve is reported. Opening a name that exists
+  works, and `sync` and `emergency_flush` succeed and do nothing.
+
+**Garbage can make sense by chance,** since only the superblock has a checksum. A directory block of
+zeros looks like one with no files, and a wrong size or pointer can give a file wrong bytes, with no
+damage reported. If it names a sound file's block, that file is left out too. Data blocks aren't
+checked at all, and one that can't be read only fails the reads that need it.
+
 ## What's proved and what's tested
 ### Proved
 **Acknowledged bytes survive.** These hold as long as the device reads back what it last stored.

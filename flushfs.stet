@@ -26,10 +26,16 @@ import ./internals/ranking { Slot }
 import ./internals/records {
   are_recorded, entry_of, is_recorded, keeps_entry, record_is_kept, same_blocks_same_chain,
 }
+import ./internals/salvage
 import ./internals/space { Space, Use }
 import ./internals/volume { Volume, are_named, superblock_gives, was_read }
 
 pub type VolumeError = volume.VolumeError
+
+// What a mount that only reads found wrong.
+// - `blocks` has the directory and pointer blocks that were found damaged, in order.
+// - `cut_short` has the names of the files that are only there in part, sorted by their bytes.
+pub type Damage = salvage.Damage
 
 // The longest name, in bytes.
 pub const max_name_size = layout.max_name_size
@@ -95,6 +101,8 @@ pub unique type FileSystem {
   halted: Refusal?,
   // How many bitmap blocks the mount had to rewrite.
   pub readonly repairs: Int,
+  // What `mount_read_only` had to pass over. It's empty after an ordinary mount.
+  pub readonly damage: Damage = Damage {},
 }
   claim @buffer.block_size == @layout.block_size and @buffer.block_count == @layout.block_count
   claim @inodes.size == @layout.max_files
@@ -202,17 +210,29 @@ pub fn mount(costs: Costs, reserve: Microjoules) -> FileSystem fails VolumeError
   }
 }
 
-// Opens the volume for reading only, and ignores its bitmap. Nothing is ever written to the device.
+// Opens what's left of a volume that's damaged, or whose card has turned read-only. Files may be
+// left out or cut short, so look at the result's `damage`. Nothing is ever written to the device.
 pub fn mount_read_only(costs: Costs) -> FileSystem fails VolumeError | Fault uses Device {
   claim never uses Device.write
   claim if succeeds {
     result.is_read_only() and result.costs() == costs and result.reserve() == 0
   }
 
-  Volume { layout: shape, inodes, slots, space, seen } = Volume.load()
+  (salvaged, damage) = salvage.load(volume.read_superblock())
+  Volume { layout: shape, inodes, slots, space, .. } = take salvaged
   vacant = vacant_slots(inodes)
-  buffer = Buffer.new(shape.geometry(), costs, 0, seen)
-  FileSystem { layout: shape, inodes, slots, space, buffer, vacant, halted: :read_only, repairs: 0 }
+  buffer = Buffer.for_damaged(shape.geometry(), costs)
+  FileSystem {
+    layout: shape,
+    inodes,
+    slots,
+    space,
+    buffer,
+    vacant,
+    halted: :read_only,
+    repairs: 0,
+    damage,
+  }
 }
 
 fn vacant_slots(inodes: [Inode]) -> List<Slot> {

@@ -95,6 +95,11 @@ pub fn Buffer.new(
   Buffer { block_size, block_count, costs, reserve, on_device }
 }
 
+// Makes one for a device that may be damaged, so that no proof relies on what it holds.
+pub fn Buffer.for_damaged(geometry: Geometry, costs: Costs) -> Buffer {
+  Buffer { ..Buffer.new(geometry, costs, 0), is_device_sound: proof_only(false) }
+}
+
 fn no_blocks() -> ProofOnly<Image> { proof_only(Image()) }
 
 pub fn Buffer.size(self) -> Size { @pages.size }

@@ -51,7 +51,7 @@ pub spec fn are_named(inodes: [Inode], slots: Map<Text, Slot>) -> Bool {
     }
 }
 
-fn Volume.empty(take layout: Layout) -> Volume {
+pub fn Volume.empty(take layout: Layout) -> Volume {
   Volume { space: Space.new(u32(layout.data_start), u32(layout.block_count)), layout }
 }
 
@@ -74,6 +74,14 @@ pub fn format(max_files: u32) fails VolumeError | Fault uses Device {
   Device.write(0, volume.layout.superblock())
 }
 
+pub fn read_superblock() -> Layout fails VolumeError | Fault {
+  geometry = Device.geometry()
+  if not layout.is_supported(geometry) { fail VolumeError.unsupported_device }
+  var bytes = List.filled(geometry.block_size, u8(0))
+  Device.read(0, edit bytes)
+  Layout.from_superblock(bytes, geometry) else fail VolumeError.not_formatted
+}
+
 // Reads the directory and every pointer block. The free blocks are the ones that no file has.
 pub fn Volume.load() -> Volume fails VolumeError | Fault {
   claim if succeeds { result.inodes.size == result.layout.max_files }
@@ -90,13 +98,8 @@ pub fn Volume.load() -> Volume fails VolumeError | Fault {
     }
   }
 
-  geometry = Device.geometry()
-  if not layout.is_supported(geometry) { fail VolumeError.unsupported_device }
-  var bytes = List.filled(geometry.block_size, u8(0))
-  Device.read(0, edit bytes)
-  found = Layout.from_superblock(bytes, geometry) else fail VolumeError.not_formatted
-
-  var volume = Volume.empty(found)
+  found = read_superblock()
+  var volume = Volume.empty(found), bytes = List.filled(found.block_size, u8(0))
   for slot in 0..found.max_files {
     invariant volume.inodes.size == slot and bytes.size == found.block_size
     invariant volume.is_consistent() and volume.is_at_next_entry(bytes) and was_read(volume.seen)

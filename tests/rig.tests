@@ -59,6 +59,17 @@ pub fn fill(block: Size, byte: u8) {
   Device.write(block, List.filled(Device.geometry().block_size, byte))
 }
 
+pub fn contents(block: Size) -> List<u8> {
+  var bytes = List.filled(Device.geometry().block_size, u8(0))
+  Device.read(block, edit bytes)
+  bytes
+}
+
+pub fn patch(block: Size, at: Size, wrong: [u8]) {
+  bytes = contents(block)
+  Device.write(block, bytes[..at] + wrong + bytes[at + wrong.size..])
+}
+
 // Bytes that differ from one block to the next, and from one seed to another.
 pub fn noise(size: Size, seed: Int = 0) -> List<u8> {
   var rng = random.new(seed)

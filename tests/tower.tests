@@ -2,9 +2,9 @@
 
 import ../device { Device, Fault, Geometry }
 import ../energy { Costs }
-import ../flushfs { FileSystem, Pending, Refusal, VolumeError }
+import ../flushfs { Damage, FileSystem, Pending, Refusal, VolumeError }
 import ../simulator { Simulator }
-import ./rig { BadBlocks, fill, noise }
+import ./rig { BadBlocks, contents, fill, noise, patch }
 
 const costs = Costs { startup: 2000, block_write: 400 }
 const reserve = 54_400
@@ -111,10 +111,13 @@ test "a card that has turned read-only gives every floor, though its bitmap is w
   fill(1, 0)
   with Device = ReadOnlyCard {} {
     expect flushfs.mount(costs, reserve) fails Fault.io_error
-    expect floors_with(flushfs.mount_read_only(costs), 200) == floors(1, 40)
+    files = flushfs.mount_read_only(costs)
+    expect floors_with(files, 200) == floors(1, 40) and files.damage == Damage {}
   }
 
-  with Device = BadBlocks { blocks: [1] } { expect flushfs.mount_read_only(costs) succeeds }
+  with Device = BadBlocks { blocks: [1] } {
+    expect flushfs.mount_read_only(costs).damage == Damage {}
+  }
 }
 
 fn expect_only_reading(edit files: FileSystem) {
@@ -144,4 +147,23 @@ test "a reading mount refuses every change, whatever is called first" {
   }
 
   expect card.requests == 0
+}
+
+test "a bad directory block only costs the floors that are in it" {
+  synced_tower()
+  fill(3, 255)
+  expect power_up() fails VolumeError.damaged(3)
+
+  files = flushfs.mount_read_only(costs)
+  expect floors_with(files, 200) == floors(1, 32) and files.names().size == 32
+  expect files.damage == Damage { blocks: [3] }
+}
+
+test "two floors that name one pointer block are both left out" {
+  synced_tower()
+  patch(2, 128 + 16, contents(2)[16..20])
+
+  files = flushfs.mount_read_only(costs)
+  expect floors_with(files, 200) == floors(3, 40) and files.names().size == 38
+  expect files.damage == Damage { blocks: [2] }
 }

@@ -1,0 +1,143 @@
+// Reads what's left of a volume that may be damaged.
+//
+// Each file is read by itself, and is cut short if need be before it's compared with the others.
+// So a block that makes no sense can't cost another file anything, whatever it points to.
+
+must only panic explicitly
+
+import ../device { Device, Fault }
+import ./inodes { Inode }
+import ./layout { Entry, Layout }
+import ./overlaps { Overlaps }
+import ./ranking { Slot }
+import ./space { Space, Use }
+import ./volume { Volume }
+
+pub data Damage { blocks: List<Size> = [], cut_short: List<Text> = [] }
+
+// What could be read of a slot's file. One that's left out is a vacant slot.
+data Found { inode: Inode = Inode {}, is_cut_short: Bool = false }
+
+// What a pointer block names. `next` means nothing in a file's last one.
+data Link { data_blocks: List<u32>, next: u32 }
+
+pub fn load(shape: Layout) -> (Volume, Damage) fails Fault {
+  var overlaps = Overlaps.new(), damaged = Set<Size>()
+  files = read_files(shape, edit overlaps, edit damaged)
+
+  var volume = Volume.empty(shape), cut_short = List<Text>()
+  for slot, file in take files {
+    kept = unless_shared(shape, slot, file, overlaps, edit damaged)
+    if kept.is_cut_short { cut_short.push(kept.inode.name) }
+    add_file(edit volume, kept.inode)
+  }
+
+  (volume, Damage { blocks: damaged.keys().sorted(), cut_short: cut_short.sorted() })
+}
+
+fn read_files(shape: Layout, edit overlaps: Overlaps, edit damaged: Set<Size>) -> List<Found>
+    fails Fault {
+  var files = List<Found>(), directory: List<u8>? = none
+  for slot in 0..shape.max_files {
+    place = shape.entry_place(slot)
+    if place.at == 0 { directory = read_block(shape, place.block) }
+    file = read_file(shape, slot, directory, edit damaged)
+    overlaps.add(file.inode)
+
+    // A file that's already known to overlap is dropped now, or else many entries that named one
+    // long chain could fill the memory.
+    files.push(unless_shared(shape, slot, file, overlaps, edit damaged))
+  }
+
+  files
+}
+
+fn unless_shared(
+  shape: Layout,
+  slot: Slot,
+  take file: Found,
+  overlaps: Overlaps,
+  edit damaged: Set<Size>,
+) -> Found {
+  block = overlaps.blame(shape, slot, file.inode) else return file
+  damaged.add(block)
+  Found {}
+}
+
+// `directory` is the block that has this slot's entry, if it could be read.
+fn read_file(shape: Layout, slot: Slot, directory: List<u8>?, edit damaged: Set<Size>) -> Found
+    fails Fault {
+  place = shape.entry_place(slot)
+  entry = sensible_entry(shape, directory, place.at) else {
+    damaged.add(place.block)
+    return Found {}
+  }
+
+  var inode = Inode { name: entry.name, generation: entry.generation }
+  var next = entry.first_pointer, own = Set.of([entry.first_pointer])
+  wanted = entry.size.ceil_div(shape.block_size)
+  while inode.data_blocks.size < wanted {
+    decreases wanted - inode.data_blocks.size
+
+    link = read_link(shape, next, wanted - inode.data_blocks.size, edit own) else {
+      damaged.add(next)
+      inode.size = inode.data_blocks.size * shape.block_size
+      return Found { inode, is_cut_short: true }
+    }
+
+    inode.pointer_blocks.push(next)
+    inode.data_blocks.extend(link.data_blocks)
+    next = link.next
+  }
+
+  inode.size = entry.size
+  Found { inode }
+}
+
+fn sensible_entry(shape: Layout, directory: List<u8>?, at: Size) -> Entry? {
+  entry = try Entry.load(try directory, at)
+  if entry.size == 0 { return entry }
+  if entry.name.is_empty() or not is_in_data_area(shape, entry.first_pointer) { return none }
+  if shape.blocks_for(entry.size) > shape.block_count - shape.data_start { return none }
+  entry
+}
+
+// Reads a pointer block of a file that has `left` more data blocks, and adds those that it names to
+// the file's `own`. Returns none if it can't be read or makes no sense.
+fn read_link(shape: Layout, block: u32, left: Size, edit own: Set<u32>) -> Link? fails Fault {
+  bytes = try read_block(shape, block)
+  count = min(left, shape.pointers_per_block())
+  data_blocks = List.filled_by(count, index => bytes.load_le32(layout.data_pointer_at(index)))
+  next = bytes.load_le32(layout.next_pointer_at)
+  for named in data_blocks + if left > count { [next] } else { [] } {
+    if not is_in_data_area(shape, named) or not own.add(named) { return none }
+  }
+
+  Link { data_blocks, next }
+}
+
+fn is_in_data_area(shape: Layout, block: u32) -> Bool {
+  shape.data_start <= block < shape.block_count
+}
+
+// Returns none for a read error, but still fails if there's no power.
+fn read_block(shape: Layout, block: Size) -> List<u8>? fails Fault {
+  var bytes = List.filled(shape.block_size, u8(0))
+  Device.read(block, edit bytes) catch :io_error { return none }
+  bytes
+}
+
+// Puts a file in the next slot. No other has its name or any of its blocks.
+fn add_file(edit volume: Volume, take inode: Inode) {
+  slot = volume.inodes.size
+  use_blocks(edit volume.space, inode.data_blocks, slot, is_pointer: false)
+  use_blocks(edit volume.space, inode.pointer_blocks, slot, is_pointer: true)
+  if not inode.name.is_empty() { volume.slots[inode.name] = slot }
+  volume.inodes.push(inode)
+}
+
+fn use_blocks(edit space: Space, blocks: [u32], slot: Slot, is_pointer: Bool) {
+  for index, block in blocks {
+    _ = space.use_block(block, proof_only(Use { slot, is_pointer, index }))
+  }
+}

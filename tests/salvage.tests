@@ -1,0 +1,122 @@
+// What the mount that only reads makes of each kind of damage.
+
+import ../device { Device, Fault, Geometry }
+import ../flushfs { Damage, VolumeError }
+import ../simulator { Simulator }
+import ./rig { BadBlocks, card, costs, fill, fresh, noise, patch }
+
+with Device = card(500)
+
+// The entries of a and b are in block 2, and block 3 has two vacant ones.
+const a_first = 5
+const a_second = 69
+const b_data = 85
+const b_first = 86
+
+// The bytes that one pointer block covers.
+const link_size = 16_128
+
+fn plant() {
+  var files = fresh(20, max_files: 4)
+  files.append(files.open("a"), noise(20_000, seed: 'a'))
+  files.append(files.open("b"), noise(300, seed: 'b'))
+  files.sync()
+}
+
+// Expects just these files, each with so many of its first bytes.
+fn expect_salvaged(sizes: [(Str, Size)], damage: Damage) {
+  var files = flushfs.mount_read_only(costs)
+  expect files.damage == damage and files.names().size == sizes.size
+  for (name, size) in sizes {
+    expect files.read_all(files.open(name)) == noise(20_000, seed: name[0])[..size]
+  }
+}
+
+test "a file is cut short at a pointer block that's garbage" {
+  plant()
+  (block, size) = each((a_second, link_size), (a_first, 0))
+  fill(block, each(255, 0))
+  expect_salvaged([("a", size), ("b", 300)], Damage { blocks: [block], cut_short: ["a"] })
+}
+
+test "a file is cut short at a pointer block that can't be read" {
+  plant()
+  with Device = BadBlocks { blocks: [a_second, b_first, 3] } {
+    damage = Damage { blocks: [3, a_second, b_first], cut_short: ["a", "b"] }
+    expect_salvaged([("a", link_size), ("b", 0)], damage)
+  }
+}
+
+test "a directory block that can't be read has no entries, whatever the read left behind" {
+  plant()
+  with Device = BadBlocks { blocks: [2] } { expect_salvaged([], Damage { blocks: [2] }) }
+}
+
+test "one pointer that's outside the data area or repeated spoils its whole block" {
+  plant()
+  word = each(0, 2, 63)
+  patch(a_first, word * 4, u32(each(0, 3, 4, a_first, 500)).le_bytes())
+  expect_salvaged([("a", 0), ("b", 300)], Damage { blocks: [a_first], cut_short: ["a"] })
+}
+
+test "pointers that aren't in use can be anything" {
+  plant()
+  patch(a_second, each(0, 17) * 4, u32(each(1, b_first)).le_bytes())
+  expect_salvaged([("a", 20_000), ("b", 300)], Damage {})
+}
+
+test "a block that makes no sense doesn't cost the file that it points into" {
+  plant()
+  patch(a_second, 4, [b_data, 0, 0, 0, b_first, 0, 0, 0, 0, 0, 0, 0])
+  expect_salvaged([("a", link_size), ("b", 300)], Damage { blocks: [a_second], cut_short: ["a"] })
+}
+
+test "an entry that points at another file's data doesn't cost that file" {
+  plant()
+  patch(2, 16, [b_data])
+  expect_salvaged([("a", 0), ("b", 300)], Damage { blocks: [b_data], cut_short: ["a"] })
+}
+
+test "an entry that makes no sense is left out, and its neighbor isn't" {
+  plant()
+
+  // These spoil the size, the first pointer, the name's size and the name.
+  (at, byte) = each((2, 2), (7, 255), (16, 3), (17, 2), (20, 0), (20, 101), (28, 255))
+  patch(2, at, [u8(byte)])
+  expect_salvaged([("b", 300)], Damage { blocks: [2] })
+}
+
+test "files with one name are both left out, unless one of the entries makes no sense" {
+  plant()
+  patch(3, 20, [1, 0, 0, 0, 0, 0, 0, 0, 'b'])
+  expect_salvaged([("a", 20_000)], Damage { blocks: [2, 3] })
+
+  patch(3, 0, [1])
+  expect_salvaged([("a", 20_000), ("b", 300)], Damage { blocks: [3] })
+}
+
+test "a file that's cut short and still shares a block is left out, and not listed as cut" {
+  plant()
+  fill(a_second, 255)
+  patch(a_first, 4, [b_data])
+  expect_salvaged([], Damage { blocks: [a_first, a_second, b_first] })
+}
+
+test "a bad superblock or an unsupported device still fails" {
+  plant()
+  with Device = BadBlocks { blocks: [0] } {
+    expect flushfs.mount_read_only(costs) fails Fault.io_error
+  }
+
+  patch(0, 12, [0])
+  expect flushfs.mount_read_only(costs) fails VolumeError.not_formatted
+  with Device = Simulator.new(Geometry { block_size: 100, block_count: 500 }, costs, 0) {
+    expect flushfs.mount_read_only(costs) fails VolumeError.unsupported_device
+  }
+}
+
+test "a loss of power isn't taken for damage" {
+  plant()
+  Device.schedule(:clean_cut, each(0..6))
+  expect flushfs.mount_read_only(costs) fails Fault.no_power
+}
