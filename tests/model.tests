@@ -2,9 +2,9 @@
 
 import random
 import ../device { Device, Fault }
-import ../flushfs { FileSystem, Refusal }
+import ../flushfs { Damage, FileSystem, Refusal }
 import ../simulator { Mishap }
-import ./rig { block_size, card, costs, fresh, noise, power_up, quake }
+import ./rig { BadBlocks, block_size, card, contents, costs, fresh, noise, power_up, quake }
 
 // A ballast file fills this up to 7 blocks before the end of the first bitmap block, and leaves 400
 // free. So the files under test cross that boundary, wrap around the device, and run out of space.
@@ -137,6 +137,9 @@ fn check_against_model(steps: [Step], reserve: Reserve) {
 
   expect snapshot(files) == model
   quake(edit files)
+  Device.restore_power(0)
+  files = flushfs.mount_read_only(costs)
+  expect snapshot(files) == model and files.damage == Damage {}
   files = power_up(reserve)
   expect snapshot(files) == model and files.free_blocks() == blocks_left(model)
   expect files.repairs == 0 or may_need_repair
@@ -218,4 +221,136 @@ test "a weak or dead capacitor only loses changes since the last sync" (
     expect files.free_blocks() == blocks_left(model)
     states = [model]
   }
+}
+
+// The card's bitmap is blocks 1 and 2, and its directory is blocks 3 to 6.
+const data_start = 7
+
+data Blocks { directory: Size, pointers: List<Size> = [], data: List<Size> = [] }
+
+// Finds each file's blocks by reading a sound card by hand.
+fn blocks_on_card() -> Map<Text, Blocks> {
+  var found = Map<Text, Blocks>()
+  for directory in 3..data_start {
+    for entry in contents(directory).chunks(128) {
+      var blocks = Blocks { directory }, pointers = copy entry[16..20]
+      for index in 0..Int(entry.load_le32(0)).ceil_div(block_size) {
+        if index % 63 == 0 {
+          blocks.pointers.push(pointers.load_le32(0))
+          pointers = contents(pointers.load_le32(0))
+        }
+
+        blocks.data.push(pointers.load_le32(4 + index % 63 * 4))
+      }
+
+      if entry[20] > 0 { found[entry[28..28 + entry[20]].utf8_lossy()] = blocks }
+    }
+  }
+
+  found
+}
+
+// Makes some changes with no trouble, and leaves the latest ones unsaved.
+fn calm_run(seed: Int, reserve: Reserve, edit model: Model) -> FileSystem {
+  var files = fresh(reserve, max_files: 7)
+  for number, step in long_run(seed, 1 + seed % 80) {
+    bytes = noise(length_of(step.change), seed: number)
+    expect take_step(edit files, edit model, Step { ..step, trouble: none }, bytes) is none
+  }
+
+  files
+}
+
+// The blocks that a flush failed to write, and the files that it left on the card.
+data Attempt { failed: List<Size>, found: Model }
+
+fn flush_past(edit files: FileSystem, bad: [Size]) -> Attempt {
+  earlier = Device.write.calls.size
+  Device.restore_power(files.price())
+  Device.cut_power()
+  var has_failed = false
+  with Device = BadBlocks { blocks: bad } {
+    files.emergency_flush() catch :io_error { has_failed = true }
+  }
+
+  tried = Device.write.calls[earlier..].map(call => call.args.block)
+  failed = tried.filter(block => bad.has(block))
+  expect Device.charge == 0 and Set.of(tried).size == tried.size
+  expect has_failed == (failed.size > 0)
+
+  // This is the margin that README.md gives.
+  expect costs.price(failed.size) <= files.price() <= costs.price(2 * failed.size)
+
+  Device.restore_power(0)
+  Attempt { failed, found: snapshot(flushfs.mount_read_only(costs)) }
+}
+
+// How much of a file of this size can be reached without these blocks.
+fn reachable(size: Size, blocks: Blocks, bad: [Size]) -> Int {
+  link = blocks.pointers.find_where(block => bad.has(block)) else return size
+  min(size, link * 63 * block_size)
+}
+
+// Expects a file to have this size, and the right bytes in all but its bad blocks.
+fn expect_start_of(found: List<u8>?, whole: [u8], size: Int, blocks: Blocks, bad: [Size]) {
+  expect found?.size == size
+  for at in 0..size by block_size {
+    end = min(at + block_size, size)
+    expect bad.has(blocks.data[at / block_size]) or found?.slice(at, end) == whole[at..end]
+  }
+}
+
+test "each flush saves all that its bad blocks allow, and a good one saves the rest" (
+  seed: u32,
+  reserve: Reserve,
+) {
+  set_time_limit(120s)
+  var model = Model(), rng = random.new(seed), attempts = List<Attempt>()
+  var files = calm_run(seed, reserve, edit model)
+  on_card = snapshot(flushfs.mount_read_only(costs))
+  for odds in [rng.between(2, 10), 2] {
+    bad = List.filled_by(2441, block => Size(block)).filter(_ => rng.below(odds) == 0)
+    attempts.push(flush_past(edit files, bad))
+  }
+
+  expect flush_past(edit files, []).found == model
+  files = power_up(reserve)
+  expect snapshot(files) == model and files.repairs == 0
+
+  for name, blocks in blocks_on_card() {
+    for Attempt { failed, found } in attempts {
+      if failed.has(blocks.directory) { continue }
+      is_hit = (blocks.pointers + blocks.data).any(block => failed.has(block))
+      size = if is_hit { on_card.get(name)?.size else 0 } else { model[name].size }
+      expect_start_of(found.get(name), model[name], reachable(size, blocks, failed), blocks, failed)
+    }
+  }
+}
+
+test "the reading mount gives every byte that the damage leaves in reach" (seed: u32) {
+  set_time_limit(120s)
+  var model = Model(), rng = random.new(seed)
+  var files = calm_run(seed, 24, edit model)
+  files.sync()
+  placed = blocks_on_card()
+  in_use = Set.of(placed.values().flat_map(blocks => blocks.pointers + [blocks.directory]))
+  bad = (in_use.keys() + [1, 2]).filter(_ => rng.below(4) == 0)
+
+  var unreadable = List<Size>()
+  for block in bad {
+    if rng.below(2) == 0 { unreadable.push(block) } else { Device.write(block, rng.bytes(256)) }
+  }
+
+  files = with Device = BadBlocks { blocks: unreadable } { flushfs.mount_read_only(costs) }
+  var wanted = Model(), damaged = Set<Size>(), cut_short = List<Text>()
+  for name, blocks in placed {
+    path = [blocks.directory] + blocks.pointers
+    if path.first_where(block => bad.has(block)) is some(block) { damaged.add(block) }
+    if bad.has(blocks.directory) { continue }
+    wanted[name] = model[name][..reachable(model[name].size, blocks, bad)]
+    if wanted[name] != model[name] { cut_short.push(name) }
+  }
+
+  expect snapshot(files) == wanted
+  expect files.damage == Damage { blocks: damaged.keys().sorted(), cut_short: cut_short.sorted() }
 }
