@@ -140,9 +140,14 @@ them is only tested.
 - A call of `emergency_flush` never draws more than the price before it, by the `Costs` that it was
   given, even if the device fails. It reads nothing, and only the device can make it fail.
 - It switches to the capacitor before its first write, and no other call ever switches.
-- It writes only the blocks that were held when it began, each with its latest bytes, and none
-  twice. If it succeeds, it has written them all, for exactly the price. So a shared block is priced
-  once. If it fails, the ones that it hasn't written are still held.
+- It writes only the blocks that were held when it began, and none twice. If it succeeds, it has
+  written them all, for exactly the price. So a shared block is priced once. If it fails, the ones
+  whose latest bytes it hasn't written are still held.
+
+**A flush that meets an error.** It tries every block, unless it can't switch to the capacitor or
+runs out of power, and then it tries no more. Every byte that it writes is the latest, apart from
+the sizes of the files whose own blocks failed. So a failed data block harms no other file. That its
+own file keeps the size that it had on the card is only tested.
 
 **What's saved when room is needed.** It's from a file with the highest release, and a file's release
 is exactly the number of blocks that saving it whole takes off the price. No block that another file

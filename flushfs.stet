@@ -12,14 +12,16 @@ part contents, planning, promise, proofs/lemmas
 
 import ./device { Device, Fault, Geometry }
 import ./energy { Costs, Microjoules, exact_price }
-import ./internals/buffer { Buffer, Image, Kind, device_has_failed, energy_drawn, reads_agree_with }
+import ./internals/buffer {
+  Buffer, Image, Kind, device_has_failed, energy_drawn, has_stopped, reads_agree_with,
+}
 import ./internals/edits {
   byte_of, can_make_step, changes_file, data_keeps_records, is_unchanged, make_step, mark,
   same_blocks_same_bytes, store_entry, store_in_block, store_size,
 }
 import ./internals/inodes { Inode, are_placed, count_blocks, one_file_is_placed, step_grows_by_one }
 import ./internals/layout {
-  Entry, Layout, more_bytes_take_more_blocks, piece_is_in_one_block, step_spans_two,
+  Entry, Layout, is_in_size, more_bytes_take_more_blocks, piece_is_in_one_block, step_spans_two,
 }
 import ./internals/ledger { Ledger, Need, keeps_all_but_blanks }
 import ./internals/ranking { Slot }
@@ -496,9 +498,18 @@ pub fn FileSystem.emergency_flush(edit self) fails Fault uses Device {
     Device.write(block, page.bytes) returned _ or (fails and @buffer.pages.get(block) == page)
   }
 
+  // Only a loss of power stops it early, and that does so at once.
+  claim has_stopped() or every block, _ in old @buffer.pages { Device.write(block: block) called }
+  claim before Device.write(_, _) { Device.write never failed Fault.no_power }
+
+  // A block that fails harms no other file: every byte that's written is the latest, apart from the
+  // size of the file that has that block.
   claim before Device.write(block, bytes) {
     (old @buffer.pages).get(block) is some(page)
-      and (bytes == page.bytes or (page.kind is :directory and Device.write failed _))
+      and bytes.size == page.bytes.size
+      and every at in 0..bytes.size {
+        bytes[at] == page.bytes[at] or (old self).is_size_of_failed_file(block, at)
+      }
   }
 
   if not @is_read_only() { @halted = :shut_down }

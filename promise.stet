@@ -88,6 +88,16 @@ pub proof fn kept_files_keep_their_bytes(
   claim before.byte(slot, at) is none or files.byte(slot, at) == before.byte(slot, at)
 }
 
+// Whether a byte of a block is part of the size of a file, one of whose blocks has failed a write.
+spec fn FileSystem.is_size_of_failed_file(self, block: Size, at: Int) -> Bool {
+  any Device.write(bad, _) failed _ {
+    @space.used.get(bad) is some(use)
+      and use.slot < @layout.max_files
+      and @layout.entry_place(use.slot).block == block
+      and is_in_size(@layout.entry_place(use.slot).at, at)
+  }
+}
+
 spec fn FileSystem.is_flushed(self) -> Bool { @buffer.size() == 0 and @buffer.is_device_sound }
 
 // Whether everything has been written, and the reads so far have given it back.

@@ -6,7 +6,7 @@
 
 import ../device { Device, Fault, Geometry }
 import ../energy { Costs, Microjoules, exact_price }
-import ./layout { Place, copy_size, entry_size }
+import ./layout { Place, copy_size, entry_size, is_in_size }
 
 // These are in the order of an emergency flush. A directory entry only reaches the device after all
 // that it refers to, and bitmaps come last because a mount can rebuild them.
@@ -215,9 +215,12 @@ pub fn Buffer.emergency_flush(edit self, entries: Map<Size, Place>) fails Fault 
     Device.write(block, page.bytes) returned _ or @pages.get(block) == page
   }
 
+  // Only a loss of power stops it early, and that does so at once.
+  claim has_stopped() or every block, _ in old @pages { Device.write(block: block) called }
+  claim before Device.write(_, _) { Device.write never failed Fault.no_power }
+
   claim before Device.write(block, bytes) {
-    (old @pages).get(block) is some(page)
-      and (bytes == page.bytes or (page.kind is :directory and Device.write failed _))
+    (old @pages).get(block) is some(page) and is_fit_to_flush(bytes, page, block, entries)
   }
 
   if @pages.is_empty() { return }
@@ -226,16 +229,23 @@ pub fn Buffer.emergency_flush(edit self, entries: Map<Size, Place>) fails Fault 
   Device.switch_to_capacitor()
   for done, block in blocks {
     invariant Device.write.calls.size == done and Device.switch_to_capacitor.calls.size == 1
-    invariant @size() == blocks.size - done
-    invariant Device.write never failed and @keeps(old self)
+    invariant has_failed or @size() == blocks.size - done
+    invariant has_failed == (Device.write failed _) and Device.write never failed Fault.no_power
+    invariant @keeps(old self)
     invariant every written, bytes in @on_device {
       (old @on_device).get(written) == bytes or Device.write(written, bytes) returned _
     }
 
-    invariant every Device.write(written, _) returned _ { not @has(written) }
+    invariant every i in 0..blocks.size { (Device.write(block: blocks[i]) called) == (i < done) }
     invariant every i in done..blocks.size { @pages.get(blocks[i]) == (old @pages)[blocks[i]] }
     invariant every i in 0..done {
-      Device.write(blocks[i], (old @pages)[blocks[i]].bytes) returned _
+      @pages.get(blocks[i]) == (old @pages)[blocks[i]]
+        or Device.write(blocks[i], (old @pages)[blocks[i]].bytes) returned _
+    }
+
+    invariant every _, bytes in stand_ins { bytes.size == @block_size }
+    invariant every held, page in @pages {
+      is_fit_to_flush(to_write(page, held, stand_ins), page, held, entries)
     }
 
     @flush_block(block, stand_ins) catch :io_error {
@@ -247,13 +257,44 @@ pub fn Buffer.emergency_flush(edit self, entries: Map<Size, Place>) fails Fault 
   if has_failed { fail Fault.io_error }
 }
 
+pub spec fn has_stopped() -> Bool {
+  Device.switch_to_capacitor failed _ or Device.write failed Fault.no_power
+}
+
+// Whether these are a page's bytes, but with the loaded size in each entry whose block has failed.
+pub spec fn is_fit_to_flush(
+  bytes: [u8],
+  page: Page,
+  block: Size,
+  entries: Map<Size, Place>,
+) -> Bool {
+  bytes.size == page.bytes.size and every at in 0..bytes.size {
+    if page.loaded is some(loaded) and is_held_back(block, at, entries) {
+      loaded.get(at) == bytes[at]
+    } else {
+      page.bytes[at] == bytes[at]
+    }
+  }
+}
+
+spec fn is_held_back(block: Size, at: Int, entries: Map<Size, Place>) -> Bool {
+  any Device.write(bad, _) failed _ {
+    entries.get(bad) is some(entry) and entry.block == block and is_in_size(entry.at, at)
+  }
+}
+
 // What a flush writes in place of some directory pages. The pages keep the latest sizes, for the
 // next try.
 type StandIns = Map<Size, List<u8>>
 
+spec fn to_write(page: Page, block: Size, stand_ins: StandIns) -> [u8] {
+  stand_ins.get(block) else page.bytes
+}
+
 // A stand-in is written even if it has nothing new, since an earlier write may have torn its block.
 fn Buffer.flush_block(edit self, block: Size, stand_ins: StandIns) fails Fault {
   proved require @has(block)
+  claim @keeps(old self) and @holds_the_rest_of(old self, block)
 
   if stand_ins.get(block) is some(bytes) and bytes != @pages[block].bytes {
     Device.write(block, bytes)
@@ -264,6 +305,20 @@ fn Buffer.flush_block(edit self, block: Size, stand_ins: StandIns) fails Fault {
 
 // Has the flush leave an entry's size as it is on the device.
 fn Buffer.hold_back(self, entry: Place, edit stand_ins: StandIns) {
+  proved require entry.at + entry_size <= @block_size
+  proved require every _, bytes in stand_ins { bytes.size == @block_size }
+  claim every _, bytes in stand_ins { bytes.size == @block_size }
+  claim every block, page in @pages {
+    every at in 0..@block_size {
+      to_write(page, block, stand_ins)[at]
+        == if page.loaded is some(loaded) and block == entry.block and is_in_size(entry.at, at) {
+          loaded[at]
+        } else {
+          to_write(page, block, old stand_ins)[at]
+        }
+    }
+  }
+
   page = @pages.get(entry.block) else return
   loaded = page.loaded else return
   edit stand_in = stand_ins.get_or_insert_by(entry.block, () => copy page.bytes)

@@ -197,6 +197,9 @@ pub spec fn keeps_neighbors(block: [u8], before: [u8], at: Int) -> Bool {
     and every i in 0..block.size { at <= i < at + entry_size or block[i] == before[i] }
 }
 
+// Whether byte `i` of a block is part of the size in the entry that starts at `at`.
+pub spec fn is_in_size(at: Int, i: Int) -> Bool { at + size_at <= i < at + size_at + 8 }
+
 // Returns none if the entry is damaged.
 pub fn Entry.load(block: [u8], at: Size) -> Entry? {
   claim if result is some(entry) { fields_at(block, at) == entry.fields() }
@@ -235,6 +238,9 @@ pub fn store_size(edit block: [u8], at: Size, size: Size) {
 
 pub fn copy_size(edit block: [u8], from: [u8], at: Size) {
   require at + entry_size <= block.size, from.size == block.size
+  claim every i in 0..block.size {
+    block[i] == if is_in_size(at, i) { from[i] } else { (old block)[i] }
+  }
 
   block[at + size_at..at + generation_at].copy_from(from[at + size_at..at + generation_at])
 }

@@ -114,15 +114,48 @@ pub fn Ledger.shares(self, slot: Slot, block: Size) -> Bool {
 // For each unsaved data or pointer block, where its file's directory entry is.
 pub fn Ledger.entries(self, shape: Layout) -> Map<Size, Place> {
   proved require every _, owner in @owners { owner < shape.max_files }
+  claim every block: Size { result.get(block) == @entry_for(shape, block) }
 
   var entries = Map<Size, Place>()
-  for slot, account in @accounts {
-    for kind in [Kind.data, :pointer] {
-      for block in account.own(kind) { entries[block] = shape.entry_place(slot) }
+  for slot, _ in @accounts {
+    invariant every block: Size {
+      entries.get(block)
+        == if @owners.get(block) is some(owner) and _rest.has(owner) {
+          none
+        } else {
+          @entry_for(shape, block)
+        }
+    }
+
+    blocks = @own_blocks(slot)
+    spec before = entries
+    for done, block in blocks {
+      invariant every other: Size {
+        entries.get(other)
+          == if blocks[..done].has(other) { @entry_for(shape, other) } else { before.get(other) }
+      }
+
+      entries[block] = shape.entry_place(slot)
     }
   }
 
   entries
+}
+
+fn Ledger.own_blocks(self, slot: Slot) -> List<Size> {
+  claim every block: Size { result.has(block) == (@owners.get(block) == slot) }
+
+  prove every block: Size {
+    times_owned(@accounts, slot, block) == Int(@owners.get(block) == slot)
+  }
+
+  account = @accounts.get(slot) else return []
+  account.data_blocks.into_list() + account.pointer_blocks.into_list()
+}
+
+pub spec fn Ledger.entry_for(self, shape: Layout, block: Size) -> Place? {
+  owner = try @owners.get(block)
+  if owner < shape.max_files { shape.entry_place(owner) } else { none }
 }
 
 pub fn count_missing(needs: [Need], buffer: Buffer) -> Int {
