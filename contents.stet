@@ -207,6 +207,7 @@ fn FileSystem.write_step(edit self, slot: Slot, at: Size, bytes: [u8]) fails Fau
   spec was = (old @inodes)[slot]
   proved require @halted is none and @can_take_step(slot, at, bytes.size)
   claim if fails { device_has_failed() }
+  claim Ledger.admit.calls.size == 1
   claim @has_written(old self, slot, at, if succeeds { bytes } else { [] })
   claim @space.free_count + @layout.blocks_for(@inodes[slot].size)
     == old @space.free_count + @layout.blocks_for(was.size)

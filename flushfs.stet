@@ -134,13 +134,11 @@ pub unique type FileSystem {
     some(refusal) => refusal is :reserve_too_low | :shut_down | :read_only
   }
   // A mount that only reads stays that way, and never has anything to write.
-  claim not @is_read_only() or @buffer.size() == 0
-  claim every pub method { @is_read_only() == (old self).is_read_only() }
-  claim every pub method {
-    if (old self).is_read_only() {
-      Device.write never called and Device.switch_to_capacitor never called
-    }
+  claim if @is_read_only() {
+    @buffer.size() == 0 and @removed.is_empty() and @space.retired.is_empty()
   }
+  claim every pub method { @is_read_only() == (old self).is_read_only() }
+  claim every pub method { not (old self).is_read_only() or Ledger.admit never called }
   claim every pub method except [set_reserve, emergency_flush] { @halted == old @halted }
   // Nothing but a write or a removal changes a file, whether the call succeeds or fails.
   claim every pub method except [open, append, write, remove] { @keeps_files(old self) }
@@ -154,6 +152,17 @@ spec fn is_vacant(inodes: [Inode], slot: Slot) -> Bool {
 // Once a volume is mounted, the buffer sees every write, and every read that a change depends on.
 claim never uses Device.write except [Buffer.save, Buffer.emergency_flush, format, mount]
 claim never uses Device.read except [Buffer.load, FileSystem.read, mount, mount_read_only]
+
+// These are the only ways to write. A mount that only reads never calls the first, and the next
+// three each claim to save nothing for it.
+claim never uses Device.write except [
+  Ledger.admit,
+  FileSystem.sync,
+  FileSystem.set_reserve,
+  FileSystem.emergency_flush,
+  format,
+  mount,
+]
 
 // Ordinary work never spends the reserve.
 claim never uses Device.switch_to_capacitor except [FileSystem.emergency_flush]
@@ -410,6 +419,7 @@ fn FileSystem.mark_free(edit self, slot: Slot, run: [u32]) fails Fault {
 
   claim if fails { device_has_failed() }
   claim @keeps_files(old self)
+  claim Ledger.admit.calls.size == 1
 
   @ledger.admit(edit @buffer, slot, [@bitmap_need(run[0])])
   spec admitted = self
@@ -439,7 +449,8 @@ fn FileSystem.admit_entry(edit self, slot: Slot) fails Fault {
 pub fn FileSystem.sync(edit self) fails Refusal | Fault uses Device {
   claim if fails Fault(_) { device_has_failed() }
   claim if fails Refusal(refusal) { @halted == refusal and refusal is :shut_down }
-  claim if @is_read_only() { succeeds }
+  claim if (old self).is_read_only() { succeeds and Ledger.save_down_to never called }
+  claim never uses Device.write except [Ledger.save_down_to]
   claim @free_blocks() == (old self).free_blocks()
 
   // What removed files had is only used again once their removal is on the device.
@@ -452,6 +463,7 @@ pub fn FileSystem.sync(edit self) fails Refusal | Fault uses Device {
   }
 
   if @halted is some(:shut_down) { fail Refusal.shut_down }
+  if @is_read_only() { return }
   @ledger.save_down_to(edit @buffer, 0)
 
   @space.reclaim()
@@ -465,6 +477,8 @@ pub fn FileSystem.set_reserve(edit self, reserve: Microjoules) fails Refusal | F
   claim @reserve() == if succeeds { reserve } else { (old self).reserve() }
   claim if succeeds { @is_open_if_paid_for() or @is_read_only() } else { @halted is not none }
   claim if fails { device_has_failed() or old @halted is some(:shut_down) }
+  claim if (old self).is_read_only() { succeeds and Ledger.save_down_to never called }
+  claim never uses Device.write except [Ledger.save_down_to]
 
   if @halted is some(:shut_down) { fail Refusal.shut_down }
   if @is_read_only() { return @buffer.set_reserve(reserve) }
@@ -487,6 +501,10 @@ pub fn FileSystem.emergency_flush(edit self) fails Fault uses Device {
   // The price is for one write of each block, however many changes share it.
   claim if succeeds { energy_drawn((old self).costs()) == (old self).price() }
   claim before Device.write(block, _) { not Device.write(block: block) called }
+
+  claim if (old self).is_read_only() {
+    succeeds and Device.switch_to_capacitor never called and Device.write never called
+  }
 
   // Only the device can make it fail.
   claim fails == (Device.switch_to_capacitor failed _ or Device.write failed _)

@@ -201,6 +201,11 @@ pub fn Buffer.emergency_flush(edit self, entries: Map<Size, Place>) fails Fault 
 
   claim before Device.write(block, _) { not Device.write(block: block) called }
 
+  // With nothing held, it does nothing.
+  claim if old @size() == 0 {
+    succeeds and Device.switch_to_capacitor never called and Device.write never called
+  }
+
   // Only the device can make it fail.
   claim fails == (Device.switch_to_capacitor failed _ or Device.write failed _)
 
@@ -229,7 +234,7 @@ pub fn Buffer.emergency_flush(edit self, entries: Map<Size, Place>) fails Fault 
   Device.switch_to_capacitor()
   for done, block in blocks {
     invariant Device.write.calls.size == done and Device.switch_to_capacitor.calls.size == 1
-    invariant has_failed or @size() == blocks.size - done
+    invariant has_failed or (@size() == blocks.size - done and stand_ins.is_empty())
     invariant has_failed == (Device.write failed _) and Device.write never failed Fault.no_power
     invariant @keeps(old self)
     invariant every written, bytes in @on_device {
@@ -295,6 +300,7 @@ spec fn to_write(page: Page, block: Size, stand_ins: StandIns) -> [u8] {
 fn Buffer.flush_block(edit self, block: Size, stand_ins: StandIns) fails Fault {
   proved require @has(block)
   claim @keeps(old self) and @holds_the_rest_of(old self, block)
+  claim stand_ins.has(block) or @size() == old @size() - Int(succeeds)
 
   if stand_ins.get(block) is some(bytes) and bytes != @pages[block].bytes {
     Device.write(block, bytes)

@@ -42,6 +42,16 @@ pub spec fn are_placed(layout: Layout, inodes: [Inode], space: Space) -> Bool {
 
 pub spec fn Inode.block_count(self) -> Int { @data_blocks.size + @pointer_blocks.size }
 
+pub spec fn Inode.has_block(self, block: u32) -> Bool {
+  @data_blocks.has(block) or @pointer_blocks.has(block)
+}
+
+pub spec fn Inode.repeats_no_block(self) -> Bool {
+  @data_blocks.all_distinct(block => block)
+    and @pointer_blocks.all_distinct(block => block)
+    and every block in @data_blocks { not @pointer_blocks.has(block) }
+}
+
 pub spec fn count_blocks(inodes: [Inode]) -> Int { inodes.sum(inode => inode.block_count()) }
 
 // All of a file's blocks, in order.

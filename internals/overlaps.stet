@@ -12,15 +12,61 @@ pub type Overlaps {
   shared_names: Set<Text> = Set(),
   blocks: BitSet = BitSet.new(),
   shared_blocks: BitSet = BitSet.new(),
+  // The file in each slot so far.
+  pub readonly counted: ProofOnly<List<Inode>> = proof_only([]),
+}
+  claim every name: Text {
+    @names.has(name) == any inode in @counted { has_name(inode, name) }
+  }
+  claim every name: Text {
+    @shared_names.has(name) == any slot, inode in @counted {
+      has_name(inode, name) and any other in 0..slot { has_name(@counted[other], name) }
+    }
+  }
+  claim every block: u32 {
+    @blocks.has(block) == any inode in @counted { inode.has_block(block) }
+  }
+  claim every block: u32 {
+    @shared_blocks.has(block) == any slot, inode in @counted {
+      inode.has_block(block) and any other in 0..slot { @counted[other].has_block(block) }
+    }
+  }
+
+spec fn has_name(inode: Inode, name: Str) -> Bool { inode.name == name and not name.is_empty() }
+
+pub spec fn are_rivals(inode: Inode, other: Inode) -> Bool {
+  has_name(other, inode.name)
+    or any block: u32 { inode.has_block(block) and other.has_block(block) }
+}
+
+pub spec fn has_rival(inodes: [Inode], slot: Int) -> Bool {
+  inode = inodes.get(slot) else return false
+  any other, rival in inodes { other != slot and are_rivals(inode, rival) }
 }
 
 pub fn Overlaps.new() -> Overlaps { Overlaps {} }
 
 // Counts the file in the next slot, whose own blocks are all different.
 pub fn Overlaps.add(edit self, inode: Inode) {
+  proved require inode.repeats_no_block()
+  claim @counted == old @counted + [inode]
+
   if not inode.name.is_empty() and not @names.add(inode.name) { @shared_names.add(inode.name) }
-  for block in inode.data_blocks + inode.pointer_blocks {
-    if not @blocks.add(block) { @shared_blocks.add(block) }
+  add_blocks(edit @blocks, edit @shared_blocks, inode.data_blocks)
+  add_blocks(edit @blocks, edit @shared_blocks, inode.pointer_blocks)
+  @counted = proof_only(@counted + [inode])
+}
+
+fn add_blocks(edit seen: BitSet, edit shared: BitSet, blocks: [u32]) {
+  proved require blocks.all_distinct(block => block)
+  claim every block: u32 {
+    seen.has(block) == ((old seen).has(block) or blocks.has(block))
+      and shared.has(block)
+        == ((old shared).has(block) or ((old seen).has(block) and blocks.has(block)))
+  }
+
+  for block in blocks {
+    if not seen.add(block) { shared.add(block) }
   }
 }
 
@@ -28,6 +74,7 @@ pub fn Overlaps.add(edit self, inode: Inode) {
 // points to that block.
 pub fn Overlaps.blame(self, shape: Layout, slot: Slot, inode: Inode) -> Size? {
   proved require slot < shape.max_files and inode.fits(shape)
+  claim if @counted.get(slot) == inode { (result is not none) == has_rival(@counted, slot) }
 
   directory_block = shape.entry_place(slot).block
   chain = inode.pointer_blocks

@@ -5,13 +5,15 @@
 
 must only panic explicitly
 
+part salvage_terms
+
 import ../device { Device, Fault }
-import ./inodes { Inode }
+import ./inodes { Inode, are_placed, are_used, count_blocks }
 import ./layout { Entry, Layout }
-import ./overlaps { Overlaps }
+import ./overlaps { Overlaps, are_rivals, has_rival }
 import ./ranking { Slot }
 import ./space { Space, Use }
-import ./volume { Volume }
+import ./volume { Volume, are_named }
 
 pub data Damage { blocks: List<Size> = [], cut_short: List<Text> = [] }
 
@@ -22,11 +24,22 @@ data Found { inode: Inode = Inode {}, is_cut_short: Bool = false }
 data Link { data_blocks: List<u32>, next: u32 }
 
 pub fn load(shape: Layout) -> (Volume, Damage) fails Fault {
+  claim if fails { fails Fault.no_power and Device.read failed Fault.no_power }
+  claim if succeeds {
+    result.0.layout == shape and result.0.inodes.size == shape.max_files
+  }
+
+  claim if succeeds { is_indexed(result.0) }
+
   var overlaps = Overlaps.new(), damaged = Set<Size>()
   files = read_files(shape, edit overlaps, edit damaged)
 
   var volume = Volume.empty(shape), cut_short = List<Text>()
+  spec found = overlaps.counted
   for slot, file in take files {
+    invariant volume.layout == shape and volume.inodes.size == slot and is_indexed(volume)
+    invariant are_kept(volume.inodes, found)
+
     kept = unless_shared(shape, slot, file, overlaps, edit damaged)
     if kept.is_cut_short { cut_short.push(kept.inode.name) }
     add_file(edit volume, kept.inode)
@@ -37,8 +50,16 @@ pub fn load(shape: Layout) -> (Volume, Damage) fails Fault {
 
 fn read_files(shape: Layout, edit overlaps: Overlaps, edit damaged: Set<Size>) -> List<Found>
     fails Fault {
+  proved require overlaps.counted.is_empty()
+  claim if fails { fails Fault.no_power and Device.read failed Fault.no_power }
+  claim if succeeds {
+    result.size == shape.max_files and are_counted(shape, result, overlaps.counted)
+  }
+
   var files = List<Found>(), directory: List<u8>? = none
   for slot in 0..shape.max_files {
+    invariant files.size == slot and are_counted(shape, files, overlaps.counted)
+
     place = shape.entry_place(slot)
     if place.at == 0 { directory = read_block(shape, place.block) }
     file = read_file(shape, slot, directory, edit damaged)
@@ -59,6 +80,8 @@ fn unless_shared(
   overlaps: Overlaps,
   edit damaged: Set<Size>,
 ) -> Found {
+  proved require slot < shape.max_files and file.inode.fits(shape)
+
   block = overlaps.blame(shape, slot, file.inode) else return file
   damaged.add(block)
   Found {}
@@ -67,6 +90,10 @@ fn unless_shared(
 // `directory` is the block that has this slot's entry, if it could be read.
 fn read_file(shape: Layout, slot: Slot, directory: List<u8>?, edit damaged: Set<Size>) -> Found
     fails Fault {
+  proved require slot < shape.max_files
+  claim if fails { fails Fault.no_power and Device.read failed Fault.no_power }
+  claim if succeeds { is_sensible(shape, result.inode) }
+
   place = shape.entry_place(slot)
   entry = sensible_entry(shape, directory, place.at) else {
     damaged.add(place.block)
@@ -77,6 +104,16 @@ fn read_file(shape: Layout, slot: Slot, directory: List<u8>?, edit damaged: Set<
   var next = entry.first_pointer, own = Set.of([entry.first_pointer])
   wanted = entry.size.ceil_div(shape.block_size)
   while inode.data_blocks.size < wanted {
+    invariant inode.data_blocks.size
+      == min(wanted, inode.pointer_blocks.size * shape.pointers_per_block())
+    invariant (inode.pointer_blocks.size - 1) * shape.pointers_per_block() < wanted
+    invariant inode.repeats_no_block()
+    invariant every block: u32 {
+      not inode.has_block(block) or (own.has(block) and is_in_data_area(shape, block))
+    }
+
+    invariant inode.data_blocks.size == wanted
+      or (own.has(next) and is_in_data_area(shape, next) and not inode.has_block(next))
     decreases wanted - inode.data_blocks.size
 
     link = read_link(shape, next, wanted - inode.data_blocks.size, edit own) else {
@@ -105,15 +142,48 @@ fn sensible_entry(shape: Layout, directory: List<u8>?, at: Size) -> Entry? {
 // Reads a pointer block of a file that has `left` more data blocks, and adds those that it names to
 // the file's `own`. Returns none if it can't be read or makes no sense.
 fn read_link(shape: Layout, block: u32, left: Size, edit own: Set<u32>) -> Link? fails Fault {
+  claim if fails { fails Fault.no_power and Device.read failed Fault.no_power }
+  claim if succeeds and result is some(link) {
+    link.data_blocks.size == min(left, shape.pointers_per_block())
+      and are_new(shape, link.data_blocks, old own)
+      and (every other: u32 {
+        own.has(other)
+          == ((old own).has(other)
+            or link.data_blocks.has(other)
+            or (left > link.data_blocks.size and other == link.next))
+      })
+      and (left == link.data_blocks.size
+        or (are_new(shape, [link.next], old own) and not link.data_blocks.has(link.next)))
+  }
+
   bytes = try read_block(shape, block)
   count = min(left, shape.pointers_per_block())
   data_blocks = List.filled_by(count, index => bytes.load_le32(layout.data_pointer_at(index)))
   next = bytes.load_le32(layout.next_pointer_at)
-  for named in data_blocks + if left > count { [next] } else { [] } {
-    if not is_in_data_area(shape, named) or not own.add(named) { return none }
+  if not add_own(shape, data_blocks, edit own) { return none }
+  if left > count and not add_own(shape, [next], edit own) { return none }
+  Link { data_blocks, next }
+}
+
+// Returns false if a file can't have one of these blocks, or already has it.
+fn add_own(shape: Layout, blocks: [u32], edit own: Set<u32>) -> Bool {
+  claim result == are_new(shape, blocks, old own)
+  claim if result {
+    every block: u32 {
+      own.has(block) == ((old own).has(block) or blocks.has(block))
+    }
   }
 
-  Link { data_blocks, next }
+  for done, block in blocks {
+    invariant are_new(shape, blocks[..done], old own)
+    invariant every other: u32 {
+      own.has(other) == ((old own).has(other) or blocks[..done].has(other))
+    }
+
+    if not is_in_data_area(shape, block) or not own.add(block) { return false }
+  }
+
+  true
 }
 
 fn is_in_data_area(shape: Layout, block: u32) -> Bool {
@@ -122,13 +192,19 @@ fn is_in_data_area(shape: Layout, block: u32) -> Bool {
 
 // Returns none for a read error, but still fails if there's no power.
 fn read_block(shape: Layout, block: Size) -> List<u8>? fails Fault {
+  claim if succeeds and result is some(bytes) { bytes.size == shape.block_size }
+
   var bytes = List.filled(shape.block_size, u8(0))
   Device.read(block, edit bytes) catch :io_error { return none }
   bytes
 }
 
-// Puts a file in the next slot. No other has its name or any of its blocks.
+// Puts a file in the next slot.
 fn add_file(edit volume: Volume, take inode: Inode) {
+  proved require is_indexed(volume) and is_sensible(volume.layout, inode)
+  proved require every other in volume.inodes { not are_rivals(inode, other) }
+  claim is_indexed(volume) and volume.inodes == old volume.inodes + [old inode]
+
   slot = volume.inodes.size
   use_blocks(edit volume.space, inode.data_blocks, slot, is_pointer: false)
   use_blocks(edit volume.space, inode.pointer_blocks, slot, is_pointer: true)
@@ -137,7 +213,20 @@ fn add_file(edit volume: Volume, take inode: Inode) {
 }
 
 fn use_blocks(edit space: Space, blocks: [u32], slot: Slot, is_pointer: Bool) {
+  proved require blocks.all_distinct(block => block)
+    and every block in blocks { space.free.has(block) }
+  claim are_used(blocks, slot, is_pointer, space.used) and space.has_used(old space, blocks.size)
+  claim every block: u32 {
+    space.free.has(block) == ((old space.free).has(block) and not blocks.has(block))
+  }
+
   for index, block in blocks {
+    invariant are_used(blocks[..index], slot, is_pointer, space.used)
+      and space.has_used(old space, index)
+    invariant every other: u32 {
+      space.free.has(other) == ((old space.free).has(other) and not blocks[..index].has(other))
+    }
+
     _ = space.use_block(block, proof_only(Use { slot, is_pointer, index }))
   }
 }
