@@ -73,8 +73,9 @@ The price can reach the whole reserve. To afford a second try of a flush that th
 report a reserve that's smaller by one `startup`, and by two `block_write`s for each block that may
 fail. One is for that block, and the other for its file's directory block, which is written again.
 
-Memory holds the unsaved blocks, the directory, 4 bytes for each block in use, and a bit for each
-block of the volume. A mount reads the bitmap, the directory and every pointer block.
+Memory holds the unsaved blocks (twice, for those of the directory), the directory, 4 bytes for each
+block in use, and a bit for each block of the volume. An ordinary mount reads the bitmap, the
+directory and every pointer block.
 
 ## When a flush meets a bad block
 It tries each block once, carries on, and fails with `io_error` at the end. Running out of power
@@ -149,14 +150,22 @@ runs out of power, and then it tries no more. Every byte that it writes is the l
 the sizes of the files whose own blocks failed. So a failed data block harms no other file. That its
 own file keeps the size that it had on the card is only tested.
 
+**The mount that only reads.**
+- It never writes or switches to the capacitor, and nor does any later call. Every change is refused
+  and the price stays 0, while `sync`, `set_reserve` and `emergency_flush` succeed.
+- Once it has a good superblock, only a loss of power makes it fail.
+- A file whose entry and pointer blocks are intact and can be read has its whole size and all its
+  blocks, unless another file that was read has its name or one of those blocks. Then both are left
+  out. What it reads of a damaged file, and what it reports in `damage`, are only tested.
+
 **What's saved when room is needed.** It's from a file with the highest release, and a file's release
 is exactly the number of blocks that saving it whole takes off the price. No block that another file
 is waiting on leaves the buffer. That covers each choice, but how many are made is only tested.
 
 **When a write is accepted.** A write or an append succeeds unless the device fails, the file is
 gone, it starts past the end, the files would no longer fit in the volume, or changes are halted.
-They're halted only by a reserve of under 7 blocks, a `set_reserve` that failed, or an emergency
-flush.
+They're halted only by a reserve of under 7 blocks, a `set_reserve` that failed, an emergency
+flush, or a mount that only reads.
 
 **No call panics or runs forever,** so a write always makes room before it needs it. That covers this
 package's own code, and not the libraries that it calls, your `Device`, or running out of memory.
@@ -165,8 +174,9 @@ After a mount, the device is only asked for whole blocks inside the volume. `ste
 simulator's.
 
 The proofs assume that Stet's libraries do what their claims say, and that the device's operations
-return. The simulator is proved to charge for each write on the capacitor, and to stay on it until
-it's empty or the mains are back. The rest of its behavior is only tested.
+return. The simulator is proved to charge for each write on the capacitor, to stay on it until it's
+empty or the mains are back, and to tear the block that it dies in. The rest of its behavior is only
+tested.
 
 ### Checked at run time
 - `Costs.price` panics if the answer wouldn't fit in an Int. The file system's own calls never do.
@@ -174,15 +184,17 @@ it's empty or the mains are back. The rest of its behavior is only tested.
 
 ### Only tested
 - Repeated small appends take few writes, even after other files have filled the reserve.
-- The bitmap on the device is right after a flush, unless a removal was cut short. No byte depends
-  on it, as a mount rebuilds it.
+- The bitmap on the device is right after a flush that succeeds, unless a removal was cut short. No
+  byte depends on it, as a mount rebuilds it.
 - A format makes a volume that mounts, and a removed file's handle never reaches another file,
   unless changes were lost or the device was formatted again.
 - If the capacitor falls short, or there's no flush at all, changes since the last `sync` may be
   lost, but the volume mounts and no file has another's bytes. That assumes no block was torn. A
-  directory or pointer block that's left torn stops the whole volume from mounting.
-- A mount refuses a superblock, a directory or pointers that make no sense. File contents have no
-  checksums.
+  directory or pointer block that's left torn leaves the volume to `mount_read_only`.
+- An ordinary mount refuses a superblock, a directory or pointers that make no sense. File contents
+  have no checksums.
+- On a sound volume, both mounts give the same files.
+- The margin for a second flush is enough.
 
 The whole package is also compared with a plain model, through generated cuts, torn blocks, device
 errors and mounts, and cut at every device operation of a day's logging.

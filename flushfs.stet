@@ -229,6 +229,14 @@ pub fn mount_read_only(costs: Costs) -> FileSystem fails VolumeError | Fault use
     result.is_read_only() and result.costs() == costs and result.reserve() == 0
   }
 
+  // It gives each file whose entry and pointer blocks are intact, unless that has a rival.
+  claim if succeeds { salvage.has_intact_files(result.layout, result.inodes) }
+
+  // No damage past the superblock can make it fail.
+  claim if fails {
+    volume.read_superblock failed _ or Device.read failed Fault.no_power
+  }
+
   (salvaged, damage) = salvage.load(volume.read_superblock())
   Volume { layout: shape, inodes, slots, space, .. } = take salvaged
   vacant = vacant_slots(inodes)

@@ -41,7 +41,7 @@ spec fn are_free(
   }
 }
 
-spec fn is_entry_of(entry: Entry, inode: Inode) -> Bool {
+pub spec fn is_entry_of(entry: Entry, inode: Inode) -> Bool {
   entry.name == inode.name
     and entry.generation == inode.generation
     and entry.size == inode.size
@@ -102,7 +102,7 @@ spec fn can_claim(space: Space, bytes: [u8], count: Int) -> Bool {
   }
 }
 
-proof fn entry_reads_back(bytes: [u8], at: Size, inode: Inode) {
+pub proof fn entry_reads_back(bytes: [u8], at: Size, inode: Inode) {
   require layout.fields_at(bytes, at) is some(fields)
     and fields.name == inode.name.bytes
     and fields.generation == inode.generation

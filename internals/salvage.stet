@@ -8,12 +8,14 @@ must only panic explicitly
 part salvage_terms
 
 import ../device { Device, Fault }
+import ./buffer { Image, reads_agree_with }
 import ./inodes { Inode, are_placed, are_used, count_blocks }
 import ./layout { Entry, Layout }
 import ./overlaps { Overlaps, are_rivals, has_rival }
 import ./ranking { Slot }
+import ./records { is_recorded, word_of }
 import ./space { Space, Use }
-import ./volume { Volume, are_named }
+import ./volume { Volume, are_named, entry_reads_back, is_entry_of }
 
 pub data Damage { blocks: List<Size> = [], cut_short: List<Text> = [] }
 
@@ -30,6 +32,7 @@ pub fn load(shape: Layout) -> (Volume, Damage) fails Fault {
   }
 
   claim if succeeds { is_indexed(result.0) }
+  claim if succeeds { has_intact_files(shape, result.0.inodes) }
 
   var overlaps = Overlaps.new(), damaged = Set<Size>()
   files = read_files(shape, edit overlaps, edit damaged)
@@ -56,9 +59,17 @@ fn read_files(shape: Layout, edit overlaps: Overlaps, edit damaged: Set<Size>) -
     result.size == shape.max_files and are_counted(shape, result, overlaps.counted)
   }
 
+  claim if succeeds { has_found_intact(shape, overlaps.counted) }
+
   var files = List<Found>(), directory: List<u8>? = none
   for slot in 0..shape.max_files {
     invariant files.size == slot and are_counted(shape, files, overlaps.counted)
+    invariant has_found_intact(shape, overlaps.counted)
+    invariant every disk: Image {
+      slot == shape.max_files
+        or shape.entry_place(slot).at == 0
+        or is_read_back(disk, shape.entry_place(slot).block, directory)
+    }
 
     place = shape.entry_place(slot)
     if place.at == 0 { directory = read_block(shape, place.block) }
@@ -93,8 +104,21 @@ fn read_file(shape: Layout, slot: Slot, directory: List<u8>?, edit damaged: Set<
   proved require slot < shape.max_files
   claim if fails { fails Fault.no_power and Device.read failed Fault.no_power }
   claim if succeeds { is_sensible(shape, result.inode) }
+  claim every file: Stored {
+    if succeeds and is_readable(file.disk) and file.is_at(shape, slot, directory) {
+      result == Found { inode: file.inode }
+    }
+  }
 
   place = shape.entry_place(slot)
+  prove every file: Stored {
+    if file.is_at(shape, slot, directory) {
+      sensible_entry(shape, directory, place.at) is some(found) and is_entry_of(found, file.inode)
+    }
+  } by {
+    intact_entry_is_sensible(shape, slot, directory, file)
+  }
+
   entry = sensible_entry(shape, directory, place.at) else {
     damaged.add(place.block)
     return Found {}
@@ -104,19 +128,25 @@ fn read_file(shape: Layout, slot: Slot, directory: List<u8>?, edit damaged: Set<
   var next = entry.first_pointer, own = Set.of([entry.first_pointer])
   wanted = entry.size.ceil_div(shape.block_size)
   while inode.data_blocks.size < wanted {
-    invariant inode.data_blocks.size
-      == min(wanted, inode.pointer_blocks.size * shape.pointers_per_block())
-    invariant (inode.pointer_blocks.size - 1) * shape.pointers_per_block() < wanted
-    invariant inode.repeats_no_block()
-    invariant every block: u32 {
-      not inode.has_block(block) or (own.has(block) and is_in_data_area(shape, block))
+    invariant is_partly_read(shape, inode, wanted, next, own)
+    invariant every file: Stored {
+      if is_readable(file.disk) and file.is_at(shape, slot, directory) {
+        file.starts_with(inode, next)
+      }
     }
 
-    invariant inode.data_blocks.size == wanted
-      or (own.has(next) and is_in_data_area(shape, next) and not inode.has_block(next))
     decreases wanted - inode.data_blocks.size
 
-    link = read_link(shape, next, wanted - inode.data_blocks.size, edit own) else {
+    left = wanted - inode.data_blocks.size
+    prove every file: Stored {
+      if file.is_at(shape, slot, directory) and file.starts_with(inode, next) {
+        file.goes_on(shape, inode, next, left, own)
+      }
+    } by {
+      intact_file_goes_on(shape, slot, file, inode, next, own)
+    }
+
+    link = read_link(shape, next, left, edit own) else {
       damaged.add(next)
       inode.size = inode.data_blocks.size * shape.block_size
       return Found { inode, is_cut_short: true }
@@ -144,16 +174,15 @@ fn sensible_entry(shape: Layout, directory: List<u8>?, at: Size) -> Entry? {
 fn read_link(shape: Layout, block: u32, left: Size, edit own: Set<u32>) -> Link? fails Fault {
   claim if fails { fails Fault.no_power and Device.read failed Fault.no_power }
   claim if succeeds and result is some(link) {
-    link.data_blocks.size == min(left, shape.pointers_per_block())
-      and are_new(shape, link.data_blocks, old own)
-      and (every other: u32 {
-        own.has(other)
-          == ((old own).has(other)
-            or link.data_blocks.has(other)
-            or (left > link.data_blocks.size and other == link.next))
-      })
-      and (left == link.data_blocks.size
-        or (are_new(shape, [link.next], old own) and not link.data_blocks.has(link.next)))
+    link.is_sensible(shape, left, old own) and every other: u32 {
+      own.has(other) == ((old own).has(other) or link.names(other, left))
+    }
+  }
+
+  claim every disk: Image {
+    if succeeds and is_readable(disk) and link_on(disk, shape, block, left) is some(link) {
+      result == link or not link.is_sensible(shape, left, old own)
+    }
   }
 
   bytes = try read_block(shape, block)
