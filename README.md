@@ -197,4 +197,5 @@ tested.
 - The margin for a second flush is enough.
 
 The whole package is also compared with a plain model, through generated cuts, torn blocks, device
-errors and mounts, and cut at every device operation of a day's logging.
+errors, bad blocks and mounts, and cut at every device operation of a day's logging.
+test/rescue.stet flushes 200,000 files past 20,000 write errors.
