@@ -145,10 +145,6 @@ pub fn Ledger.entries(self, shape: Layout) -> Map<Size, Place> {
 fn Ledger.own_blocks(self, slot: Slot) -> List<Size> {
   claim every block: Size { result.has(block) == (@owners.get(block) == slot) }
 
-  prove every block: Size {
-    times_owned(@accounts, slot, block) == Int(@owners.get(block) == slot)
-  }
-
   account = @accounts.get(slot) else return []
   account.data_blocks.into_list() + account.pointer_blocks.into_list()
 }

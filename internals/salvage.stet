@@ -64,6 +64,8 @@ fn read_files(shape: Layout, edit overlaps: Overlaps, edit damaged: Set<Size>) -
   var files = List<Found>(), directory: List<u8>? = none
   for slot in 0..shape.max_files {
     invariant files.size == slot and are_counted(shape, files, overlaps.counted)
+
+    // What was read of an intact file doesn't depend on the files before it.
     invariant has_found_intact(shape, overlaps.counted)
     invariant every disk: Image {
       slot == shape.max_files
@@ -204,7 +206,6 @@ fn add_own(shape: Layout, blocks: [u32], edit own: Set<u32>) -> Bool {
   }
 
   for done, block in blocks {
-    invariant are_new(shape, blocks[..done], old own)
     invariant every other: u32 {
       own.has(other) == ((old own).has(other) or blocks[..done].has(other))
     }

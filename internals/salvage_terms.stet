@@ -153,7 +153,6 @@ proof fn intact_entry_is_sensible(shape: Layout, slot: Slot, directory: List<u8>
   blocks = file.inode.data_blocks + file.inode.pointer_blocks
   prove every block in blocks { file.inode.has_block(block) }
   pigeonhole_in_range(blocks, block => block, shape.data_start, shape.block_count)
-  prove file.inode.size == 0 or file.inode.has_block(file.inode.pointer_blocks[0])
 }
 
 proof fn intact_file_goes_on(
@@ -176,7 +175,6 @@ proof fn intact_file_goes_on(
   links = start.pointer_blocks.size
   count = min(left, shape.pointers_per_block())
   prove links < whole.pointer_blocks.size and whole.pointer_blocks[links] == next
-  prove (left > count) == (links + 1 < whole.pointer_blocks.size)
   prove every index in 0..count {
     word_of(file.disk, next, index + 1) == whole.data_blocks[first + index]
   } by {
@@ -185,7 +183,6 @@ proof fn intact_file_goes_on(
 
   prove word_of(file.disk, next, 1) is not none
   link = link_on(file.disk, shape, next, left) else never
-  prove every index in 0..count { link.data_blocks[index] == whole.data_blocks[first + index] }
   prove link.data_blocks == whole.data_blocks[first..first + count]
   prove left == count or link.next == whole.pointer_blocks[links + 1]
   prove every block in link.data_blocks {
@@ -193,5 +190,4 @@ proof fn intact_file_goes_on(
   }
 
   prove left == count or (whole.has_block(link.next) and not start.has_block(link.next))
-  prove link.is_sensible(shape, left, own)
 }
