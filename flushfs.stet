@@ -343,6 +343,10 @@ pub fn FileSystem.open(edit self, name: Str) -> File fails Refusal | Fault uses 
   claim @keeps_files(old self)
   claim if succeeds { @find(name) == result and @has(result) }
   claim if succeeds and (old self).find(name) is none { @inodes[result.slot].size == 0 }
+  claim if old @halted is not none {
+    if (old self).find(name) is none { fails Refusal } else { succeeds }
+  }
+
   claim if fails Fault(_) { device_has_failed() }
   claim if fails Refusal(refusal) {
     (old self).find(name) is none and match refusal {
@@ -481,6 +485,7 @@ pub fn FileSystem.sync(edit self) fails Refusal | Fault uses Device {
 
 // Reports a new reserve, as the capacitor charges, cools or ages, and saves enough to fit in it.
 // If that fails, the old reserve stands, but changes are refused until a call of this succeeds.
+// A mount that only reads goes on refusing them.
 pub fn FileSystem.set_reserve(edit self, reserve: Microjoules) fails Refusal | Fault uses Device {
   claim @reserve() == if succeeds { reserve } else { (old self).reserve() }
   claim if succeeds { @is_open_if_paid_for() or @is_read_only() } else { @halted is not none }
