@@ -49,7 +49,7 @@
   One makes no sense if a pointer that's in use, even the one to the next pointer block, is outside
   the data area or names a block that the same file already has.
 - It then leaves out all files that share a name or a block. It can't tell which is wrong, so for
-  each it reports as damaged the block that has the name, or the first such pointer.
+  each it reports as damaged one block that has that name or points to such a block.
 - It refuses changes with `read_only`, though `bad_name` and `no_such_file` come first, as they do
   on any mount. `set_reserve` succeeds, and changes only what `reserve` returns, which starts at 0.
 - The simulator tears a block whose write begins with some charge, but too little.

@@ -96,9 +96,9 @@ Nothing more is promised for a capacitor that falls short. It tears the block th
 so does the simulator's.
 
 ## Reading a damaged card
-If `mount` fails, try `mount_read_only(costs)`. It ignores the bitmap and never writes, and on a sound
-volume it gives the same files. It still fails for a bad superblock, an unsupported device or no
-power.
+If `mount` fails, try `mount_read_only(costs)`. It ignores the bitmap and never writes, and on a
+sound volume it gives the same files. It still fails for a bad superblock, an unsupported device or
+no power.
 
 ```stet
 files = flushfs.mount_read_only(costs)
@@ -170,7 +170,7 @@ flush, or a mount that only reads.
 **No call panics or runs forever,** so a write always makes room before it needs it. That covers this
 package's own code, and not the libraries that it calls, your `Device`, or running out of memory.
 After a mount, the device is only asked for whole blocks inside the volume. `stet add` still counts
-2 panics, 2 guards and 6 loops. The loops are proved to end by `stet prove`, and the rest are the
+2 panics, 2 guards and 7 loops. The loops are proved to end by `stet prove`, and the rest are the
 simulator's.
 
 The proofs assume that Stet's libraries do what their claims say, and that the device's operations
