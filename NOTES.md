@@ -1,9 +1,9 @@
 # Notes
 
 ## Open questions
-- **Should a file whose block failed in a flush grow as far as that block?** It keeps just the size
-  that it had on the card, so it never ends in half of a small write. But that size may date from
-  the last `sync`. Growing would keep more readings, and could cut one in two.
+- **May a long append that's cut short push acknowledged bytes out of a log?** Like any write that
+  the device fails, it keeps a whole number of block-length steps, and the log's start moves on with
+  them. All or nothing would take room for the whole append. One of up to a block is all or nothing.
 
 ## Rules that must always hold
 1. A write is acknowledged only if everything pending can still be flushed within the reserve.
@@ -15,6 +15,11 @@
 7. A data block that fails in a flush harms no file but its own.
 8. A mount that only reads never writes to the device, whatever is called afterwards.
 9. That mount gives every byte of each file that the damage didn't touch.
+10. An append to a log is never refused for want of space, whatever other files do.
+11. After a power cut within the model, a log has exactly its newest acknowledged bytes, up to its
+    limit.
+12. Apart from a block that was itself torn or damaged, every byte that a log gives is the one that
+    was appended at that position, even after a reset with no flush or a flush that fails.
 
 ## Other rules
 - The model: power may fail at any instant, even in the middle of a block, which is then garbage.
@@ -39,17 +44,22 @@
 - Reusing a removed file's name, or needing its slot or its space, first saves everything.
 - An emergency flush tries each block once, carries on past a write error, and then fails with it.
   It stops at once if it can't switch to the capacitor or runs out of power, and fails with that.
-- A file whose data or pointer block failed keeps the size that it had on the card, which is 0 for a
-  new one. If it had grown, its directory block stays pending too, for the next flush.
+- A file whose blocks failed ends where the data of the earliest one begins, or at its size on the
+  card if that's larger. If that isn't its whole size, its directory block stays pending too.
 - An ordinary mount rewrites bitmap blocks that disagree with the files, and counts them in
   `repairs`.
 - The reading mount leaves out an entry that can't be read or makes no sense. That includes one
-  whose first pointer is outside the data area, or whose size the volume couldn't hold.
-- It cuts a file short before all the data of a pointer block that can't be read or makes no sense.
+  whose first pointer is outside the data area, or whose blocks the volume couldn't hold.
+- It can't reach the data of a pointer block that can't be read or makes no sense, or of later ones.
   One makes no sense if a pointer that's in use, even the one to the next pointer block, is outside
   the data area or names a block that the same file already has.
 - It then leaves out all files that share a name or a block. It can't tell which is wrong, so for
   each it reports as damaged one block that has that name or points to such a block.
-- It refuses changes with `read_only`, though `bad_name` and `no_such_file` come first, as they do
-  on any mount. `set_reserve` succeeds, and changes only what `reserve` returns, which starts at 0.
+- It refuses changes with `read_only`, though a wrong name, limit or handle is refused first, as on
+  any mount. `set_reserve` succeeds, and changes only what `reserve` returns, which starts at 0.
+- It lists a log with a bad pointer block as cut short even if no kept byte was lost. If none can be
+  reached, the log keeps its size, and starts there.
+- `open_log` refuses a limit of 0 before it looks at the name. If the device fails, there's no log.
+- A read before a log's start, or a write before its end, is refused even if it's of no bytes.
+- Positions stay below 2^56 (72 PB), so an append that would take a log there gets `too_long`.
 - The simulator tears a block whose write begins with some charge, but too little.
