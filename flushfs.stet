@@ -505,7 +505,7 @@ pub fn FileSystem.set_reserve(edit self, reserve: Microjoules) fails Refusal | F
 // returned. The capacitor is then spent, so changes are refused until the volume is mounted again.
 //
 // It carries on past a write error, and fails with it at the end. A file whose data or pointer
-// block failed keeps the size that it had on the device. Calling this again tries what's left.
+// block failed only grows as far as that block's data. Calling this again tries what's left.
 pub fn FileSystem.emergency_flush(edit self) fails Fault uses Device {
   claim energy_drawn((old self).costs()) <= (old self).price()
   claim Device.read never called

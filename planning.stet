@@ -32,11 +32,12 @@ fn FileSystem.plan_step(self, slot: Slot, at: Size, count: Size) -> List<Need> {
 
   var needs = List<Need>()
   if inode.data_blocks.get(start.block) is some(block) {
-    needs.push(Need { block, kind: :data, is_blank: start.at == 0 and count == @layout.block_size })
+    is_blank = start.at == 0 and count == @layout.block_size
+    needs.push(Need { block, kind: :data, start: at - start.at, is_blank })
   }
 
   if last > start.block and inode.data_blocks.get(last) is some(block) {
-    needs.push(Need { block, kind: :data })
+    needs.push(Need { block, kind: :data, start: last * @layout.block_size })
   }
 
   if end > inode.size {
@@ -83,6 +84,7 @@ spec fn FileSystem.may_need(self, need: Need, slot: Slot, grows: Bool) -> Bool {
 // Lists the blocks that `record_growth` will touch, apart from the directory's.
 fn FileSystem.plan_growth(self, slot: Slot, edit needs: List<Need>) {
   proved require slot < @inodes.size and @inodes[slot].growth(@layout) <= @space.free_count
+  proved require @inodes[slot].data_blocks.size * @layout.block_size < 1 << 56
   claim needs.size <= old needs.size + 5 and (old needs).is_prefix_of(needs)
   claim @lists_growth(needs, @inodes[slot])
   claim every i in old needs.size..needs.size {
@@ -90,9 +92,16 @@ fn FileSystem.plan_growth(self, slot: Slot, edit needs: List<Need>) {
   }
 
   inode = @inodes[slot]
-  if inode.pointer_blocks.last() is some(block) { needs.push(Need { block, kind: :pointer }) }
-  @plan_new_block(@space.next(), :data, edit needs)
-  if inode.has_full_chain(@layout) { @plan_new_block(@space.next_but_one(), :pointer, edit needs) }
+  if inode.pointer_blocks.last() is some(block) {
+    first = (inode.pointer_blocks.size - 1) * @layout.pointers_per_block()
+    needs.push(Need { block, kind: :pointer, start: first * @layout.block_size })
+  }
+
+  start = inode.data_blocks.size * @layout.block_size
+  @plan_new_block(@space.next(), :data, start, edit needs)
+  if inode.has_full_chain(@layout) {
+    @plan_new_block(@space.next_but_one(), :pointer, start, edit needs)
+  }
 }
 
 spec fn FileSystem.lists_growth(self, needs: [Need], inode: Inode) -> Bool {
@@ -116,10 +125,10 @@ spec fn FileSystem.is_about_to_get(self, slot: Slot, block: Size) -> Bool {
       or (@inodes[slot].has_full_chain(@layout) and block == @space.next_but_one()))
 }
 
-fn FileSystem.plan_new_block(self, block: u32, kind: Kind, edit needs: List<Need>) {
+fn FileSystem.plan_new_block(self, block: u32, kind: Kind, start: Size, edit needs: List<Need>) {
   proved require block < @layout.block_count
 
-  needs.push(Need { block, kind, is_blank: true })
+  needs.push(Need { block, kind, start, is_blank: true })
   needs.push_unique(@bitmap_need(block))
 }
 

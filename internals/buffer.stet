@@ -6,7 +6,7 @@
 
 import ../device { Device, Fault, Geometry }
 import ../energy { Costs, Microjoules, exact_price }
-import ./layout { Place, copy_size, entry_size, is_in_size }
+import ./layout { Place, entry_size, is_in_size, load_size, lower_size }
 
 // These are in the order of an emergency flush. A directory entry only reaches the device after all
 // that it refers to, and bitmaps come last because a mount can rebuild them.
@@ -14,11 +14,14 @@ pub type Kind = data | pointer | directory | bitmap
 
 // A directory page also keeps its bytes as they were loaded. They have each file's size on the
 // device, which a flush may need and can't read.
-pub data Page { kind: Kind, bytes: List<u8>, loaded: List<u8>? }
+//
+// For a data block, `start` is where its data begins in its file. For a pointer block, it's where
+// the data that it names begins.
+pub data Page { kind: Kind, start: Size, bytes: List<u8>, loaded: List<u8>? }
 
-fn Page.new(kind: Kind, take bytes: List<u8>) -> Page {
+fn Page.new(kind: Kind, start: Size, take bytes: List<u8>) -> Page {
   loaded: List<u8>? = if kind is :directory { copy bytes } else { none }
-  Page { kind, bytes, loaded }
+  Page { kind, start, bytes, loaded }
 }
 
 // The bytes of some of a device's blocks, for proofs.
@@ -129,7 +132,7 @@ pub fn Buffer.set_reserve(edit self, reserve: Microjoules) {
 pub fn Buffer.get(self, block: Size) -> edit [u8]? { (try @pages.get(block)).bytes[..] }
 
 // Starts holding a block, as it is on the device.
-pub fn Buffer.load(edit self, block: Size, kind: Kind) fails Fault {
+pub fn Buffer.load(edit self, block: Size, kind: Kind, start: Size = 0) fails Fault {
   require not @has(block), @room() > 0
   proved require 0 < block < @block_count
   claim before Device.read(from, into) { from == block and into.size == old @block_size }
@@ -140,11 +143,11 @@ pub fn Buffer.load(edit self, block: Size, kind: Kind) fails Fault {
   var bytes = @spare.pop() else { List.filled(@block_size, u8(0)) }
   Device.read(block, edit bytes)
   @is_device_sound = proof_only(@is_device_sound and agrees(@on_device, block, bytes))
-  @pages[block] = Page.new(kind, bytes)
+  @pages[block] = Page.new(kind, start, bytes)
 }
 
 // Starts holding a block of zeros, for one whose contents on the device don't matter.
-pub fn Buffer.add_blank(edit self, block: Size, kind: Kind) {
+pub fn Buffer.add_blank(edit self, block: Size, kind: Kind, start: Size = 0) {
   require not @has(block), @room() > 0
   proved require 0 < block < @block_count
   claim @size() == old @size() + 1
@@ -152,7 +155,7 @@ pub fn Buffer.add_blank(edit self, block: Size, kind: Kind) {
 
   var bytes = @spare.pop() else { List.filled(@block_size, u8(0)) }
   bytes.fill(0)
-  @pages[block] = Page.new(kind, bytes)
+  @pages[block] = Page.new(kind, start, bytes)
 }
 
 // Stops holding a block without writing it.
@@ -187,9 +190,9 @@ pub fn Buffer.save(edit self, block: Size) fails Fault {
 // Tries each block once, on the capacitor's energy, and goes on holding those that it can't save.
 //
 // `entries` has the directory entry that depends on each data or pointer block. If that block
-// fails, its entry is written with the size that it had, so that the file can't grow over it.
+// fails, its entry is written with a smaller size, so that the file doesn't grow over it.
 pub fn Buffer.emergency_flush(edit self, entries: Map<Size, Place>) fails Fault {
-  proved require every _, entry in entries { entry.at + entry_size <= @block_size }
+  proved require every _, entry in entries { @can_have_entry(entry.at) }
   claim energy_drawn(old @costs) <= exact_price(old @costs, old @size())
   claim Device.read never called
   claim before Device.write(_, _) { Device.switch_to_capacitor returned _ }
@@ -228,6 +231,8 @@ pub fn Buffer.emergency_flush(edit self, entries: Map<Size, Place>) fails Fault 
     (old @pages).get(block) is some(page) and is_fit_to_flush(bytes, page, block, entries)
   }
 
+  claim before Device.write(block, bytes) { has_safe_sizes(bytes, block, old @pages, entries) }
+
   if @pages.is_empty() { return }
   blocks = @pages.keys().sorted_by(block => Int(@pages[block].kind))
   var stand_ins = StandIns(), has_failed = false
@@ -253,9 +258,15 @@ pub fn Buffer.emergency_flush(edit self, entries: Map<Size, Place>) fails Fault 
       is_fit_to_flush(to_write(page, held, stand_ins), page, held, entries)
     }
 
+    invariant every held, page in @pages {
+      has_safe_sizes(to_write(page, held, stand_ins), held, old @pages, entries)
+    }
+
     @flush_block(block, stand_ins) catch :io_error {
       has_failed = true
-      if entries.get(block) is some(entry) { @hold_back(entry, edit stand_ins) }
+      if entries.get(block) is some(entry) {
+        @hold_back(entry, @pages[block].start, edit stand_ins)
+      }
     }
   }
 
@@ -266,7 +277,7 @@ pub spec fn has_stopped() -> Bool {
   Device.switch_to_capacitor failed _ or Device.write failed Fault.no_power
 }
 
-// Whether these are a page's bytes, but with the loaded size in each entry whose block has failed.
+// Whether these are a page's bytes, apart from the size in each entry whose block has failed.
 pub spec fn is_fit_to_flush(
   bytes: [u8],
   page: Page,
@@ -274,11 +285,7 @@ pub spec fn is_fit_to_flush(
   entries: Map<Size, Place>,
 ) -> Bool {
   bytes.size == page.bytes.size and every at in 0..bytes.size {
-    if page.loaded is some(loaded) and is_held_back(block, at, entries) {
-      loaded.get(at) == bytes[at]
-    } else {
-      page.bytes[at] == bytes[at]
-    }
+    page.bytes[at] == bytes[at] or (page.loaded is not none and is_held_back(block, at, entries))
   }
 }
 
@@ -286,6 +293,42 @@ spec fn is_held_back(block: Size, at: Int, entries: Map<Size, Place>) -> Bool {
   any Device.write(bad, _) failed _ {
     entries.get(bad) is some(entry) and entry.block == block and is_in_size(entry.at, at)
   }
+}
+
+// Whether each file in a directory block has its latest size, unless it would then grow over a
+// block that has failed. If so it ends where the earliest of those starts, or at its loaded size if
+// that's larger.
+spec fn has_safe_sizes(
+  bytes: [u8],
+  block: Size,
+  pages: Map<Size, Page>,
+  entries: Map<Size, Place>,
+) -> Bool {
+  if pages.get(block) is some(page) and page.loaded is some(loaded) {
+    bytes.size == page.bytes.size and bytes.size == loaded.size and every at: Size {
+      at % entry_size != 0 or at + entry_size > bytes.size or every size: u64 {
+        (size <= load_size(bytes, at))
+          == (size <= load_size(page.bytes, at)
+            and (size <= load_size(loaded, at)
+              or not fails_before(size, Place { block, at }, pages, entries)))
+      }
+    }
+  }
+}
+
+spec fn fails_before(
+  size: Int,
+  entry: Place,
+  pages: Map<Size, Page>,
+  entries: Map<Size, Place>,
+) -> Bool {
+  any Device.write(bad, _) failed _ {
+    entries.get(bad) == entry and pages.get(bad) is some(page) and page.start < size
+  }
+}
+
+pub spec fn Buffer.can_have_entry(self, at: Size) -> Bool {
+  at % entry_size == 0 and at + entry_size <= @block_size
 }
 
 // What a flush writes in place of some directory pages. The pages keep the latest sizes, for the
@@ -300,6 +343,7 @@ spec fn to_write(page: Page, block: Size, stand_ins: StandIns) -> [u8] {
 fn Buffer.flush_block(edit self, block: Size, stand_ins: StandIns) fails Fault {
   proved require @has(block)
   claim @keeps(old self) and @holds_the_rest_of(old self, block)
+  claim if fails { identical(self, old self) }
   claim stand_ins.has(block) or @size() == old @size() - Int(succeeds)
 
   if stand_ins.get(block) is some(bytes) and bytes != @pages[block].bytes {
@@ -309,26 +353,37 @@ fn Buffer.flush_block(edit self, block: Size, stand_ins: StandIns) fails Fault {
   }
 }
 
-// Has the flush leave an entry's size as it is on the device.
-fn Buffer.hold_back(self, entry: Place, edit stand_ins: StandIns) {
-  proved require entry.at + entry_size <= @block_size
+// Keeps the flush from letting a file grow past `end`.
+fn Buffer.hold_back(self, entry: Place, end: Size, edit stand_ins: StandIns) {
+  proved require @can_have_entry(entry.at)
   proved require every _, bytes in stand_ins { bytes.size == @block_size }
   claim every _, bytes in stand_ins { bytes.size == @block_size }
   claim every block, page in @pages {
     every at in 0..@block_size {
-      to_write(page, block, stand_ins)[at]
-        == if page.loaded is some(loaded) and block == entry.block and is_in_size(entry.at, at) {
-          loaded[at]
-        } else {
-          to_write(page, block, old stand_ins)[at]
-        }
+      to_write(page, block, stand_ins)[at] == to_write(page, block, old stand_ins)[at]
+        or (page.loaded is not none and block == entry.block and is_in_size(entry.at, at))
+    }
+  }
+
+  claim every block, page in @pages {
+    every at: Size {
+      not @can_have_entry(at)
+        or load_size(to_write(page, block, stand_ins), at)
+          == if page.loaded is some(loaded) and block == entry.block and at == entry.at {
+            min(
+              load_size(to_write(page, block, old stand_ins), at),
+              max(load_size(loaded, at), u64(end)),
+            )
+          } else {
+            load_size(to_write(page, block, old stand_ins), at)
+          }
     }
   }
 
   page = @pages.get(entry.block) else return
   loaded = page.loaded else return
   edit stand_in = stand_ins.get_or_insert_by(entry.block, () => copy page.bytes)
-  copy_size(edit stand_in, loaded, entry.at)
+  lower_size(edit stand_in, entry.at, max(load_size(loaded, entry.at), u64(end)))
 }
 
 // Whether every block but this one is held as it was before.

@@ -227,6 +227,12 @@ pub fn Entry.store(self, edit block: [u8], at: Size) {
   block[at + name_at..at + name_at + @name.size].copy_from(@name)
 }
 
+pub fn load_size(block: [u8], at: Size) -> u64 {
+  require at + entry_size <= block.size
+
+  block.load_le64(at + size_at)
+}
+
 // These change one field of the entry that starts at `at`.
 pub fn store_size(edit block: [u8], at: Size, size: Size) {
   require at + entry_size <= block.size
@@ -236,13 +242,12 @@ pub fn store_size(edit block: [u8], at: Size, size: Size) {
   block.store_le64(at + size_at, u64(size))
 }
 
-pub fn copy_size(edit block: [u8], from: [u8], at: Size) {
-  require at + entry_size <= block.size, from.size == block.size
-  claim every i in 0..block.size {
-    block[i] == if is_in_size(at, i) { from[i] } else { (old block)[i] }
-  }
+pub fn lower_size(edit block: [u8], at: Size, most: u64) {
+  require at + entry_size <= block.size
+  claim load_size(block, at) == min(load_size(old block, at), most)
+  claim every i in 0..block.size { is_in_size(at, i) or block[i] == (old block)[i] }
 
-  block[at + size_at..at + generation_at].copy_from(from[at + size_at..at + generation_at])
+  block.store_le64(at + size_at, min(load_size(block, at), most))
 }
 
 pub fn store_first_pointer(edit block: [u8], at: Size, pointer_block: u32) {

@@ -13,7 +13,8 @@ import ./layout { Layout, Place }
 import ./ranking { Ranking, Slot }
 
 // A block that a change is about to touch. If it's blank, its contents on the device aren't needed.
-pub data Need { block: Size, kind: Kind, is_blank: Bool = false }
+// `start` is as in a Page.
+pub data Need { block: Size, kind: Kind, start: Size = 0, is_blank: Bool = false }
 
 pub fn Need.is_shared(self) -> Bool { @kind is :directory | :bitmap }
 
@@ -295,10 +296,10 @@ fn Ledger.hold(edit self, edit buffer: Buffer, slot: Slot, need: Need) fails Fau
       or (owner == slot and block == need.block and not need.is_shared())
   }
 
-  Need { block, kind, is_blank } = need
+  Need { block, kind, start, is_blank } = need
   is_new = not buffer.has(block)
   if is_new {
-    if is_blank { buffer.add_blank(block, kind) } else { buffer.load(block, kind) }
+    if is_blank { buffer.add_blank(block, kind, start) } else { buffer.load(block, kind, start) }
   }
 
   if need.is_shared() {

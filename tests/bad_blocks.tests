@@ -15,13 +15,16 @@ fn flush_past(edit files: FileSystem, bad: [Size]) {
   expect Device.charge == 0
 }
 
-test "a new file whose data or pointer block fails is left empty" {
+test "a new file whose data or pointer block fails ends where that block's data begins" {
   var files = fresh(20, max_files: 2)
   for name in ["a", "b"] { files.append(files.open(name), noise(300)) }
-  flush_past(edit files, [each(3, 4, 5)])
+
+  // Block 4 is the pointer block.
+  (bad, size) = each((3, 0), (4, 0), (5, block_size))
+  flush_past(edit files, [bad])
 
   files = power_up(20)
-  expect files.names() == ["a", "b"] and files.size(files.open("a")) == 0
+  expect files.names() == ["a", "b"] and files.read_all(files.open("a")) == noise(300)[..size]
   expect files.read_all(files.open("b")) == noise(300)
 }
 
@@ -51,10 +54,32 @@ test "a file doesn't grow over a block that was saved once, and then failed" {
   files.set_reserve(costs.price(4))
   files.set_reserve(costs.price(20))
   files.append(a, noise(300))
-  flush_past(edit files, [each(4, 5)])
+  (bad, size) = each((4, 0), (5, block_size))
+  flush_past(edit files, [bad])
 
   files = power_up(20)
-  expect files.size(a) == 0 and files.read_all(b) == "b".bytes
+  expect files.read_all(a) == noise(300)[..size] and files.read_all(b) == "b".bytes
+}
+
+test "a file ends at the earliest of its failed blocks, whichever is tried first" {
+  var files = fresh(80, max_files: 2)
+  file = files.open("a")
+  files.append(file, noise(66 * block_size))
+
+  // The second pointer block is 68. It names 67, 69 and 70, and is tried after them.
+  (bad, blocks) = each(([69, 70], 64), ([70, 68], 63), ([66, 68], 62))
+  flush_past(edit files, [bad[0], bad[1]])
+  expect power_up(7).read_all(file) == noise(66 * block_size)[..blocks * block_size]
+}
+
+test "a file keeps its size on the card if a block before that fails" {
+  var files = fresh(20, max_files: 2)
+  file = files.open("a")
+  files.append(file, noise(300))
+  files.sync()
+  files.write(file, 250, noise(1000))
+  flush_past(edit files, [each(3, 5)])
+  expect power_up(7).size(file) == 300
 }
 
 test "a directory block only stays pending if a file in it was held back" {

@@ -320,8 +320,9 @@ test "each flush saves all that its bad blocks allow, and a good one saves the r
   for name, blocks in blocks_on_card() {
     for Attempt { failed, found } in attempts {
       if failed.has(blocks.directory) { continue }
-      is_hit = (blocks.pointers + blocks.data).any(block => failed.has(block))
-      size = if is_hit { on_card.get(name)?.size else 0 } else { model[name].size }
+      good_blocks = blocks.data.find_where(block => failed.has(block)) else blocks.data.size
+      good = reachable(min(model[name].size, good_blocks * block_size), blocks, failed)
+      size = max(good, on_card.get(name)?.size else 0)
       expect_start_of(found.get(name), model[name], reachable(size, blocks, failed), blocks, failed)
     }
   }
