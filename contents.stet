@@ -2,17 +2,36 @@
 
 part of flushfs
 
+// For a log, this counts every byte that was ever appended.
 pub fn FileSystem.size(self, file: File) -> Size fails Refusal {
   claim if @has(file) { succeeds and result == @inodes[file.slot].size } else { fails }
 
   @inode(file).size
 }
 
+// The position of the oldest byte that a log still has. An ordinary file starts at 0.
+pub fn FileSystem.start(self, file: File) -> Size fails Refusal {
+  claim if @has(file) { succeeds and result == @inodes[file.slot].start() } else { fails }
+
+  @inode(file).start()
+}
+
+// How many bytes a log keeps. An ordinary file has no limit.
+pub fn FileSystem.limit(self, file: File) -> Size? fails Refusal {
+  inode = @inode(file)
+  if inode.is_log() { inode.limit } else { none }
+}
+
 // Fills `into` from this position, and returns how many bytes it read. That's fewer only if the
-// file ends first.
+// file ends first. A position before a log's start is refused.
 pub fn FileSystem.read(self, file: File, at: Size, edit into: [u8]) -> Int fails Refusal | Fault
     uses Device {
-  claim if @has(file) { succeeds or (fails Fault and device_has_failed()) } else { fails Refusal }
+  claim if @has(file) and at >= @inodes[file.slot].start() {
+    succeeds or (fails Fault and device_has_failed())
+  } else {
+    fails Refusal
+  }
+
   claim if succeeds {
     result == max(0, min(into.size, @inodes[file.slot].size - at))
   }
@@ -26,6 +45,7 @@ pub fn FileSystem.read(self, file: File, at: Size, edit into: [u8]) -> Int fails
   }
 
   inode = @inode(file)
+  if at < inode.start() { fail Refusal.before_start }
   block_size = @layout.block_size
   total = max(0, min(into.size, inode.size - at))
   var done = 0, scratch = List<u8>()
@@ -37,10 +57,11 @@ pub fn FileSystem.read(self, file: File, at: Size, edit into: [u8]) -> Int fails
 
     decreases total - done
 
-    place = @layout.split(at + done)
+    offset = inode.offset(@layout, at + done)
+    place = @layout.split(offset)
     block = inode.data_blocks[place.block]
     count = min(total - done, block_size - place.at)
-    proof piece_is_in_one_block(@layout, at + done, count)
+    proof piece_is_in_one_block(@layout, offset, count)
     edit piece = into[done..done + count]
     if @buffer.get(block) is some(unsaved) {
       piece.copy_from(unsaved[place.at..place.at + count])
@@ -58,15 +79,22 @@ pub fn FileSystem.read(self, file: File, at: Size, edit into: [u8]) -> Int fails
   total
 }
 
+// Returns the bytes from a file's start to its end.
 pub fn FileSystem.read_all(self, file: File) -> List<u8> fails Refusal | Fault uses Device {
   claim if @has(file) { succeeds or (fails Fault and device_has_failed()) } else { fails Refusal }
-  claim if succeeds { result.size == @inodes[file.slot].size }
-  claim every disk: Image {
-    if succeeds and reads_agree_with(disk) { @reads_as(disk, file.slot, 0, result) }
+  claim if succeeds {
+    result.size == @inodes[file.slot].size - @inodes[file.slot].start()
   }
 
-  var bytes = List.filled(@size(file), u8(0))
-  _ = @read(file, 0, edit bytes)
+  claim every disk: Image {
+    if succeeds and reads_agree_with(disk) {
+      @reads_as(disk, file.slot, @inodes[file.slot].start(), result)
+    }
+  }
+
+  start = @start(file)
+  var bytes = List.filled(@size(file) - start, u8(0))
+  _ = @read(file, start, edit bytes)
   bytes
 }
 

@@ -56,6 +56,7 @@ pub type Refusal =
   | reserve_too_low
   | shut_down
   | read_only
+  | before_start
 
 Refusal is Shown {
   fn text(self) -> Text {
@@ -68,6 +69,7 @@ Refusal is Shown {
       :reserve_too_low => "the reserve is too low to accept changes"
       :shut_down => "there has been an emergency flush, so the volume has to be mounted again"
       :read_only => "the volume is only open for reading"
+      :before_start => "the log no longer has the bytes before its start"
     }
   }
 }

@@ -6,8 +6,11 @@
 part of flushfs
 
 // A byte of a file. It's none if this mount has never written or changed the block that has it.
-spec fn FileSystem.byte(self, slot: Slot, at: Int) -> u8? {
-  byte_of(@layout, @buffer.image(), (try @inodes.get(slot)).data_blocks, at)
+spec fn FileSystem.byte(self, slot: Slot, at: Int) -> u8? { @byte_on(@buffer.image(), slot, at) }
+
+spec fn FileSystem.byte_on(self, image: Image, slot: Slot, at: Int) -> u8? {
+  inode = try @inodes.get(slot)
+  byte_of(@layout, image, inode.data_blocks, inode.offset_of(@layout, at))
 }
 
 // Whether these are a file's bytes from this position: those in the buffer, and otherwise the
@@ -17,9 +20,9 @@ spec fn FileSystem.reads_as(self, disk: Image, slot: Slot, at: Int, bytes: [u8])
 }
 
 spec fn FileSystem.byte_over(self, disk: Image, slot: Slot, at: Int) -> u8? {
-  blocks = (try @inodes.get(slot)).data_blocks
-  block = try blocks.get(at / @layout.block_size)
-  if @buffer.has(block) { @byte(slot, at) } else { byte_of(@layout, disk, blocks, at) }
+  inode = try @inodes.get(slot)
+  block = try inode.data_blocks.get(inode.offset_of(@layout, at) / @layout.block_size)
+  if @buffer.has(block) { @byte(slot, at) } else { @byte_on(disk, slot, at) }
 }
 
 spec fn FileSystem.keeps_files(self, before: FileSystem) -> Bool { @keeps_others(before, -1) }
@@ -117,8 +120,9 @@ fn read_after_cut(edit files: FileSystem, file: File) -> List<u8>
   }
 
   claim if succeeds and before.has(file) and files.is_on_device() {
-    result.size == before.inodes[file.slot].size
-      and every at, byte in result { (before.byte(file.slot, at) else byte) == byte }
+    start = before.inodes[file.slot].start()
+    result.size == before.inodes[file.slot].size - start
+      and every i, byte in result { (before.byte(file.slot, start + i) else byte) == byte }
   }
 
   files.emergency_flush()
@@ -126,8 +130,7 @@ fn read_after_cut(edit files: FileSystem, file: File) -> List<u8>
     not before.has(file)
       or not files.buffer.is_device_sound
       or before.byte(file.slot, at) is none
-      or byte_of(files.layout, files.buffer.on_device, files.inodes[file.slot].data_blocks, at)
-        == before.byte(file.slot, at)
+      or files.byte_on(files.buffer.on_device, file.slot, at) == before.byte(file.slot, at)
   }
 
   mount(files.costs(), files.reserve()).read_all(file)

@@ -2,7 +2,7 @@
 
 must only panic explicitly
 
-import ./layout { Layout }
+import ./layout { Layout, Limit, wrapped }
 import ./ranking { Slot }
 import ./space { Space, Use }
 
@@ -11,12 +11,32 @@ pub data Inode {
   name: Text = "",
   generation: u64 = 0,
   size: Size = 0,
+  limit: Limit = 0,
   data_blocks: List<u32> = [],
   pointer_blocks: List<u32> = [],
 }
 
+pub fn Inode.is_log(self) -> Bool { @limit > 0 }
+
+// The position of the first byte that can be read.
+pub fn Inode.start(self) -> Size {
+  if @is_log() { max(0, @size - @limit) } else { 0 }
+}
+
+// How far into a file's data blocks the byte with this position is.
+pub fn Inode.offset(self, shape: Layout, at: Size) -> Size {
+  claim result == @offset_of(shape, at)
+
+  if @is_log() { shape.ring_offset(@limit, at) } else { at }
+}
+
+pub spec fn Inode.offset_of(self, shape: Layout, at: Int) -> Int {
+  if @is_log() { wrapped(at, shape.ring_blocks(@limit) * shape.block_size) } else { at }
+}
+
 pub spec fn Inode.fits(self, layout: Layout) -> Bool {
-  @data_blocks.size == layout.data_blocks_for(@size)
+  @data_blocks.size
+      == (if @is_log() { layout.ring_blocks(@limit) } else { layout.data_blocks_for(@size) })
     and @pointer_blocks.size == layout.pointer_blocks_for(@data_blocks.size)
 }
 

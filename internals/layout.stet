@@ -7,6 +7,9 @@
 //   those holds the number of the next one, and then the numbers of data blocks.
 //
 // A file's size says how many of its pointers are in use. Any others mean nothing.
+//
+// A log is a file whose entry has a limit, and that says how many data blocks it has. They form a
+// ring: the byte after the last block's is in the first.
 
 must only panic explicitly
 
@@ -25,9 +28,13 @@ const size_at = 0
 const generation_at = 8
 const first_pointer_at = 16
 const name_size_at = 20
+const limit_at = 21
 const name_at = entry_size - max_name_size
 
 type BlockSize = Int where 256 <= it <= 1 << 20
+
+// A log's limit has 7 bytes of its entry. They're 0 in an ordinary file's.
+pub type Limit = Int where 0 <= it < 1 << 56
 
 // A position on the device: a block, and a byte in it.
 pub data Place { block: Size, at: Size }
@@ -118,8 +125,37 @@ pub fn data_pointer_at(index: Size) -> Int { (index + 1) * pointer_size }
 pub fn Layout.blocks_for(self, size: Size) -> Int {
   claim result == @data_blocks_for(size) + @pointer_blocks_for(@data_blocks_for(size))
 
-  data_blocks = size.ceil_div(@block_size)
+  @with_pointer_blocks(size.ceil_div(@block_size))
+}
+
+pub fn Layout.with_pointer_blocks(self, data_blocks: Size) -> Int {
+  claim result == data_blocks + @pointer_blocks_for(data_blocks)
+
   data_blocks + data_blocks.ceil_div(@pointers_per_block())
+}
+
+// How many data blocks a log has. Appends go to the spare ones, and so leave alone the bytes that
+// its entry on the device still gives. The more there are, the less often that has to be saved.
+pub fn Layout.ring_blocks(self, limit: Size) -> Size {
+  claim result * @block_size >= limit + 3 * @block_size and result * @block_size <= 1 << 57
+
+  kept = (limit + @block_size - 1) >> @block_bits
+  kept + kept / 8 + 3
+}
+
+// How far into a log's ring the byte with this position is.
+pub fn Layout.ring_offset(self, limit: Size, at: Size) -> Size {
+  claim result == wrapped(at, @ring_blocks(limit) * @block_size)
+
+  at % (@ring_blocks(limit) * @block_size)
+}
+
+pub spec fn wrapped(at: Int, length: Int) -> Int {
+  opaque
+
+  claim if at >= 0 and length > 0 { 0 <= result < length }
+
+  if length > 0 { at % length } else { 0 }
 }
 
 pub spec fn Layout.data_blocks_for(self, size: Int) -> Int { pieces(size, @block_size) }
@@ -163,10 +199,22 @@ pub proof fn superblock_reads_back(geometry: Geometry, max_files: u32) {
 }
 
 // A slot is vacant if its name is empty. Its generation counts the files that were removed from it.
-pub data Entry { name: Text = "", generation: u64 = 0, size: Size = 0, first_pointer: u32 = 0 }
+pub data Entry {
+  name: Text = "",
+  generation: u64 = 0,
+  size: Size = 0,
+  first_pointer: u32 = 0,
+  limit: Limit = 0,
+}
+
+pub fn Entry.data_blocks(self, shape: Layout) -> Size {
+  claim result == if @limit > 0 { shape.ring_blocks(@limit) } else { shape.data_blocks_for(@size) }
+
+  if @limit > 0 { shape.ring_blocks(@limit) } else { @size.ceil_div(shape.block_size) }
+}
 
 // What an entry's bytes say, whether or not they make sense.
-pub spec data Fields { name: List<u8>?, generation: u64, size: Int, first_pointer: u32 }
+pub spec data Fields { name: List<u8>?, generation: u64, size: Int, first_pointer: u32, limit: Int }
 
 pub spec fn fields_at(block: [u8], at: Int) -> Fields? {
   opaque
@@ -184,11 +232,18 @@ pub spec fn fields_at(block: [u8], at: Int) -> Fields? {
     generation: block[at..at + entry_size].load_le64(generation_at),
     size: block[at..at + entry_size].load_le64(size_at),
     first_pointer: block[at..at + entry_size].load_le32(first_pointer_at),
+    limit: load_limit(block[at..at + entry_size]),
   }
 }
 
 pub spec fn Entry.fields(self) -> Fields {
-  Fields { name: @name.bytes, generation: @generation, size: @size, first_pointer: @first_pointer }
+  Fields {
+    name: @name.bytes,
+    generation: @generation,
+    size: @size,
+    first_pointer: @first_pointer,
+    limit: @limit,
+  }
 }
 
 // Whether a block is the same outside the entry that starts at `at`.
@@ -212,7 +267,15 @@ pub fn Entry.load(block: [u8], at: Size) -> Entry? {
     generation: bytes.load_le64(generation_at),
     size: try Size.of(try bytes.le_i64(size_at)),
     first_pointer: bytes.load_le32(first_pointer_at),
+    limit: load_limit(bytes),
   }
+}
+
+// A limit is loaded and stored as the top 7 bytes of a word, whose lowest is the name's size.
+fn load_limit(entry: [u8]) -> Limit {
+  require entry.size == entry_size
+
+  Int(entry.load_le64(limit_at - 1) / 256)
 }
 
 pub fn Entry.store(self, edit block: [u8], at: Size) {
@@ -223,6 +286,7 @@ pub fn Entry.store(self, edit block: [u8], at: Size) {
   store_size(edit block, at, @size)
   store_first_pointer(edit block, at, @first_pointer)
   block.store_le64(at + generation_at, @generation)
+  block.store_le64(at + limit_at - 1, u64(@limit) * 256)
   block[at + name_size_at] = u8(@name.size)
   block[at + name_at..at + name_at + @name.size].copy_from(@name)
 }

@@ -45,6 +45,7 @@ pub spec fn is_entry_of(entry: Entry, inode: Inode) -> Bool {
   entry.name == inode.name
     and entry.generation == inode.generation
     and entry.size == inode.size
+    and entry.limit == inode.limit
     and (inode.pointer_blocks.first() else entry.first_pointer) == entry.first_pointer
 }
 
@@ -107,6 +108,7 @@ pub proof fn entry_reads_back(bytes: [u8], at: Size, inode: Inode) {
     and fields.name == inode.name.bytes
     and fields.generation == inode.generation
     and fields.size == inode.size
+    and fields.limit == inode.limit
     and (inode.pointer_blocks.first() else fields.first_pointer) == fields.first_pointer
   claim Entry.load(bytes, at) is some(entry) and is_entry_of(entry, inode)
 }

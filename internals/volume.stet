@@ -47,7 +47,11 @@ pub spec fn are_named(inodes: [Inode], slots: Map<Text, Slot>) -> Bool {
     not name.is_empty() and slot < inodes.size and inodes[slot].name == name
   })
     and every slot, inode in inodes {
-      if inode.name.is_empty() { inode.size == 0 } else { slots.get(inode.name) == slot }
+      if inode.name.is_empty() {
+        inode.size == 0 and not inode.is_log()
+      } else {
+        slots.get(inode.name) == slot
+      }
     }
 }
 
@@ -156,7 +160,7 @@ fn Volume.load_next(edit self, edit bytes: [u8]) {
         and Entry.load(bytes, place.at) is some(found)
         and is_entry_of(found, saved.inodes[slot])
         and not @slots.has(found.name)
-        and (found.size == 0 or not found.name.is_empty())
+        and ((found.size == 0 and found.limit == 0) or not found.name.is_empty())
     }
   } by {
     prove is_recorded(@layout, saved.seen, slot, saved.inodes[slot])
@@ -166,7 +170,7 @@ fn Volume.load_next(edit self, edit bytes: [u8]) {
 
   entry = Entry.load(bytes, place.at) else fail VolumeError.damaged(place.block)
   is_sound = if entry.name.is_empty() {
-    entry.size == 0
+    entry.size == 0 and entry.limit == 0
   } else {
     @slots.put(entry.name, slot) is none
   }
@@ -216,7 +220,10 @@ fn load_inode(
     result.name == entry.name and result.generation == entry.generation
   }
 
-  claim if succeeds { result.size == entry.size and result.fits(shape) }
+  claim if succeeds {
+    result.size == entry.size and result.limit == entry.limit and result.fits(shape)
+  }
+
   claim if succeeds {
     is_loaded(shape, space, seen, slot, result)
       and (result.pointer_blocks.first() else entry.first_pointer) == entry.first_pointer
@@ -234,9 +241,15 @@ fn load_inode(
     }
   }
 
-  var inode = Inode { name: entry.name, generation: entry.generation, size: entry.size }
+  var inode = Inode {
+    name: entry.name,
+    generation: entry.generation,
+    size: entry.size,
+    limit: entry.limit,
+  }
+
   var bytes = List<u8>(), next = entry.first_pointer, referrer = shape.entry_place(slot).block
-  wanted = entry.size.ceil_div(shape.block_size)
+  wanted = entry.data_blocks(shape)
   per_block = shape.pointers_per_block()
   while inode.data_blocks.size < wanted {
     invariant inode.data_blocks.size == min(wanted, inode.pointer_blocks.size * per_block)

@@ -2,7 +2,8 @@
 
 import codec
 import ../device { Device }
-import ./rig { block_size, card, power_up }
+import ../flushfs { Refusal, VolumeError }
+import ./rig { block_size, card, patch, power_up }
 
 with Device = card(8)
 
@@ -29,4 +30,34 @@ test "a volume in the first format still mounts" {
   var files = power_up(7)
   expect files.names() == ["log"] and files.repairs == 0 and files.free_blocks() == 3
   expect files.read_all(files.open("log")) == "sway".bytes
+}
+
+// A log with a limit of 6 has a ring of 4 blocks, and this one has just begun its third lap.
+fn plant_log() {
+  plant(0, "464c555348465331 00010000 08000000 02000000 bba01df6")
+  plant(1, "00")
+
+  // The limit follows the name's size.
+  plant(2, "0408000000000000 0100000000000000 07000000 03 06000000000000 6c6f67")
+  plant(3, "73776179")
+  plant(6, "00".repeat(253) + "783220")
+  plant(7, "00000000 03000000 04000000 05000000 06000000")
+}
+
+test "a log gives its newest bytes, round the end of its ring" {
+  plant_log()
+  var files = power_up(7), into = List.filled(3, u8(0))
+  log = files.open("log")
+  expect files.repairs == 0 and files.free_blocks() == 0
+  expect files.size(log) == 2052 and files.start(log) == 2046 and files.limit(log) == 6
+  expect files.read_all(log) == "2 sway".bytes
+  expect files.read(log, 2047, edit into) == 3 and into == " sw".bytes
+  expect files.read(log, 2045, edit into) fails Refusal.before_start
+}
+
+test "a limit without its blocks or without a name is damage" {
+  plant_log()
+  (at, block) = each((22, 7), (27, 7), (128 + 21, 2))
+  patch(2, at, [1])
+  expect power_up(7) fails VolumeError.damaged(found) and found == block
 }
