@@ -8,7 +8,7 @@ pub module
 must only panic explicitly
 must terminate
 
-part contents, planning, promise, proofs/lemmas
+part contents, logs, planning, promise, proofs/lemmas
 
 import ./device { Device, Fault, Geometry }
 import ./energy { Costs, Microjoules, exact_price }
@@ -19,14 +19,17 @@ import ./internals/edits {
   byte_of, can_make_step, changes_file, data_keeps_records, is_unchanged, make_step, mark,
   same_blocks_same_bytes, store_entry, store_in_block, store_size,
 }
-import ./internals/inodes { Inode, are_placed, count_blocks, one_file_is_placed, step_grows_by_one }
+import ./internals/inodes {
+  Inode, are_placed, count_blocks, one_file_is_placed, step_grows_by_one, use_blocks,
+}
 import ./internals/layout {
   Entry, Layout, is_in_size, more_bytes_take_more_blocks, piece_is_in_one_block, step_spans_two,
 }
 import ./internals/ledger { Ledger, Need, keeps_all_but_blanks }
 import ./internals/ranking { Slot }
 import ./internals/records {
-  are_recorded, entry_of, is_recorded, keeps_entry, record_is_kept, same_blocks_same_chain,
+  are_recorded, entry_of, has_chain, is_recorded, keeps_entry, record_is_kept,
+  same_blocks_same_chain,
 }
 import ./internals/salvage
 import ./internals/space { Space, Use }
@@ -56,6 +59,9 @@ pub type Refusal =
   | reserve_too_low
   | shut_down
   | read_only
+  | bad_limit
+  | not_a_log
+  | other_limit
   | before_start
 
 Refusal is Shown {
@@ -69,6 +75,9 @@ Refusal is Shown {
       :reserve_too_low => "the reserve is too low to accept changes"
       :shut_down => "there has been an emergency flush, so the volume has to be mounted again"
       :read_only => "the volume is only open for reading"
+      :bad_limit => "a log's limit can't be 0"
+      :not_a_log => "an ordinary file has that name"
+      :other_limit => "the log with that name has another limit"
       :before_start => "the log no longer has the bytes before its start"
     }
   }
@@ -141,6 +150,9 @@ pub unique type FileSystem {
   }
   claim every pub method { @is_read_only() == (old self).is_read_only() }
   claim every pub method { not (old self).is_read_only() or Ledger.admit never called }
+  claim every pub method {
+    not (old self).is_read_only() or FileSystem.write_pointers never called
+  }
   claim every pub method except [set_reserve, emergency_flush] { @halted == old @halted }
   // Nothing but a write or a removal changes a file, whether the call succeeds or fails.
   claim every pub method except [open, append, write, remove] { @keeps_files(old self) }
@@ -152,13 +164,21 @@ spec fn is_vacant(inodes: [Inode], slot: Slot) -> Bool {
 }
 
 // Once a volume is mounted, the buffer sees every write, and every read that a change depends on.
-claim never uses Device.write except [Buffer.save, Buffer.emergency_flush, format, mount]
+claim never uses Device.write except [
+  Buffer.save,
+  Buffer.write_through,
+  Buffer.emergency_flush,
+  format,
+  mount,
+]
+
 claim never uses Device.read except [Buffer.load, FileSystem.read, mount, mount_read_only]
 
-// These are the only ways to write. A mount that only reads never calls the first, and the next
-// three each claim to save nothing for it.
+// These are the only ways to write. A mount that only reads never calls the first two, and the
+// next three each claim to save nothing for it.
 claim never uses Device.write except [
   Ledger.admit,
+  FileSystem.write_pointers,
   FileSystem.sync,
   FileSystem.set_reserve,
   FileSystem.emergency_flush,
@@ -361,18 +381,54 @@ pub fn FileSystem.open(edit self, name: Str) -> File fails Refusal | Fault uses 
   if @find(name) is some(file) { return file }
   if not 1 <= name.size <= max_name_size { fail Refusal.bad_name }
   if @halted is some(refusal) { fail refusal }
-  if @removed.has(name) or (@vacant.is_empty() and not @removed.is_empty()) { @sync() }
-  slot = @vacant.last() else fail Refusal.too_many_files
-
-  generation = @inodes[slot].generation
+  slot = @slot_for(name)
   @admit_entry(slot)
-  spec before = self
-  store_entry(@layout, edit @buffer, slot, Entry { name, generation })
-  @inodes[slot] = Inode { name, generation }
-  proof one_file_changes(before, @buffer, @inodes, slot)
+  @occupy(slot, Inode { name, generation: @inodes[slot].generation })
+}
+
+// Returns the slot that a new file with this name will have.
+fn FileSystem.slot_for(edit self, name: Str) -> Slot fails Refusal | Fault {
+  proved require @halted is none
+  claim @keeps_files(old self) and @space.free_count >= old @space.free_count
+  claim @free_blocks() == (old self).free_blocks()
+  claim if succeeds { @vacant.last() == result and not @removed.has(name) }
+  claim if fails Fault(_) { device_has_failed() }
+  claim if fails Refusal(refusal) {
+    refusal is :too_many_files and every inode in @inodes { not inode.name.is_empty() }
+  }
+
+  if @removed.has(name) or (@vacant.is_empty() and not @removed.is_empty()) { @sync() }
+  @vacant.last() else fail Refusal.too_many_files
+}
+
+// Puts a new file in its slot, and gives it any blocks that it has.
+fn FileSystem.occupy(edit self, slot: Slot, inode: Inode) -> File {
+  proved require @halted is none and @vacant.last() == slot and @can_add(slot, inode)
+  proved require @buffer.has(@layout.entry_place(slot).block)
+  claim @keeps_files(old self) and @inodes[slot] == inode
+  claim result.slot == slot and @find(inode.name) == result
+  claim @free_blocks() == (old self).free_blocks() - inode.block_count()
+
+  store_entry(@layout, edit @buffer, slot, inode.entry())
+  use_blocks(edit @space, inode.data_blocks, slot, is_pointer: false)
+  use_blocks(edit @space, inode.pointer_blocks, slot, is_pointer: true)
+  @inodes[slot] = inode
+  proof one_file_changes(old self, @buffer, @inodes, slot)
   @vacant.pop()
-  @slots[name] = slot
-  File { slot, generation }
+  @slots[inode.name] = slot
+  File { slot, generation: inode.generation }
+}
+
+// Whether a file has a new name and free blocks, and only lacks its entry.
+spec fn FileSystem.can_add(self, slot: Slot, inode: Inode) -> Bool {
+  1 <= inode.name.size <= max_name_size
+    and not @slots.has(inode.name)
+    and not @removed.has(inode.name)
+    and @inodes.get(slot)?.generation == inode.generation
+    and inode.fits(@layout)
+    and inode.is_free_in(@space)
+    and (not @buffer.is_device_sound
+      or has_chain(@layout, @buffer.image(), inode.data_blocks, inode.pointer_blocks))
 }
 
 // Removes a file, and drops its unsaved bytes. If the device fails, the file is either gone or
@@ -393,14 +449,7 @@ pub fn FileSystem.remove(edit self, file: File) fails Refusal | Fault uses Devic
 
   @admit_entry(file.slot)
   blocks = @vacate(file.slot)
-
-  // A large file may have more bitmap blocks than the reserve covers, so they're paid for one at a
-  // time. If that's cut short, the next mount clears the bits that are left.
-  for run in blocks.chunks_by(block => @layout.bit_place(block).block) {
-    invariant @has_removed(old self, file.slot)
-
-    @mark_free(file.slot, run)
-  }
+  @mark_all(file.slot, blocks, is_free: true)
 }
 
 // Takes a file out of its slot, and returns the blocks that it had, in order.
@@ -423,8 +472,23 @@ fn FileSystem.vacate(edit self, slot: Slot) -> List<u32> {
   blocks
 }
 
-// Marks some blocks as free, which all have their bits in one block of the bitmap.
-fn FileSystem.mark_free(edit self, slot: Slot, run: [u32]) fails Fault {
+// Marks a file's blocks as free or in use. A large file may have more bitmap blocks than the
+// reserve covers, so they're paid for one at a time. If that's cut short, the next mount mends the
+// bitmap.
+fn FileSystem.mark_all(edit self, slot: Slot, blocks: [u32], is_free: Bool) fails Fault {
+  proved require @halted is none and every block in blocks { block < @layout.block_count }
+  claim if fails { device_has_failed() }
+  claim @keeps_files(old self)
+
+  for run in blocks.chunks_by(block => @layout.bit_place(block).block) {
+    invariant @keeps_files(old self)
+
+    @mark_run(slot, run, is_free)
+  }
+}
+
+// Marks some blocks that all have their bits in one block of the bitmap.
+fn FileSystem.mark_run(edit self, slot: Slot, run: [u32], is_free: Bool) fails Fault {
   proved require @halted is none and run.size > 0
   proved require every block in run {
     block < @layout.block_count
@@ -443,7 +507,7 @@ fn FileSystem.mark_free(edit self, slot: Slot, run: [u32]) fails Fault {
       other < @layout.directory_start or is_unchanged(@buffer, admitted.buffer, other)
     }
 
-    mark(@layout, edit @buffer, block, is_free: true)
+    mark(@layout, edit @buffer, block, is_free)
   }
 
   proof only_the_bitmap_changes(admitted, @buffer)

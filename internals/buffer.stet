@@ -1,6 +1,6 @@
 // The blocks that are waiting to be written, and the price of writing them.
 //
-// Every change to a mounted volume is made to a block that's held here, so an emergency flush needs
+// Every change to a file is made to a block that's held here, so an emergency flush needs
 // nothing else. It reads nothing and allocates no block. Each is held once, under its number,
 // however many changes share it.
 
@@ -60,7 +60,7 @@ pub type Buffer {
     }
   }
   claim every pub method except [get, load] { @is_device_sound == old @is_device_sound }
-  claim every pub method except [get, add_blank, discard] { @keeps(old self) }
+  claim every pub method except [get, add_blank, discard, write_through] { @keeps(old self) }
 
 // What the device would have if the buffer were flushed now.
 pub spec fn Buffer.image(self) -> Image {
@@ -185,6 +185,19 @@ pub fn Buffer.save(edit self, block: Size) fails Fault {
   written: ProofOnly<Image> = proof_only(@on_device.with_entry(block, @pages[block].bytes))
   @discard(block)
   @on_device = written
+}
+
+// Writes a block without holding it. A cut may leave it torn, so no file can have it yet.
+pub fn Buffer.write_through(edit self, block: Size, bytes: [u8]) fails Fault {
+  proved require not @has(block) and 0 < block < @block_count and bytes.size == @block_size
+  claim if succeeds { @image().get(block) == bytes } else { device_has_failed() }
+  claim every other: Size {
+    other == block or @image().get(other) == (old self).image().get(other)
+  }
+
+  @on_device = proof_only(@on_device.without(block))
+  Device.write(block, bytes)
+  @on_device = proof_only(@on_device.with_entry(block, bytes))
 }
 
 // Tries each block once, on the capacitor's energy, and goes on holding those that it can't save.

@@ -2,7 +2,7 @@
 
 must only panic explicitly
 
-import ./layout { Layout, Limit, wrapped }
+import ./layout { Entry, Layout, Limit, wrapped }
 import ./ranking { Slot }
 import ./space { Space, Use }
 
@@ -14,6 +14,11 @@ pub data Inode {
   limit: Limit = 0,
   data_blocks: List<u32> = [],
   pointer_blocks: List<u32> = [],
+}
+
+pub fn Inode.entry(self) -> Entry {
+  first_pointer = @pointer_blocks.first() else 0
+  Entry { name: @name, generation: @generation, size: @size, first_pointer, limit: @limit }
 }
 
 pub fn Inode.is_log(self) -> Bool { @limit > 0 }
@@ -72,6 +77,12 @@ pub spec fn Inode.repeats_no_block(self) -> Bool {
     and every block in @data_blocks { not @pointer_blocks.has(block) }
 }
 
+pub spec fn Inode.is_free_in(self, space: Space) -> Bool {
+  @repeats_no_block()
+    and (every block in @data_blocks { space.free.has(block) })
+    and every block in @pointer_blocks { space.free.has(block) }
+}
+
 pub spec fn count_blocks(inodes: [Inode]) -> Int { inodes.sum(inode => inode.block_count()) }
 
 // All of a file's blocks, in order.
@@ -118,6 +129,25 @@ pub fn Inode.grow(edit self, shape: Layout, slot: Slot, edit space: Space) {
   if is_full {
     block = space.use_next(proof_only(Use { slot, is_pointer: true, index: @pointer_blocks.size }))
     @pointer_blocks.push(block)
+  }
+}
+
+pub fn use_blocks(edit space: Space, blocks: [u32], slot: Slot, is_pointer: Bool) {
+  proved require blocks.all_distinct(block => block)
+    and every block in blocks { space.free.has(block) }
+  claim are_used(blocks, slot, is_pointer, space.used) and space.has_used(old space, blocks.size)
+  claim every block: u32 {
+    space.free.has(block) == ((old space.free).has(block) and not blocks.has(block))
+  }
+
+  for index, block in blocks {
+    invariant are_used(blocks[..index], slot, is_pointer, space.used)
+      and space.has_used(old space, index)
+    invariant every other: u32 {
+      space.free.has(other) == ((old space.free).has(other) and not blocks[..index].has(other))
+    }
+
+    _ = space.use_block(block, proof_only(Use { slot, is_pointer, index }))
   }
 }
 

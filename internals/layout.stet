@@ -121,6 +121,17 @@ pub const next_pointer_at = 0
 
 pub fn data_pointer_at(index: Size) -> Int { (index + 1) * pointer_size }
 
+pub fn Layout.pointer_block(self, next: u32, data_blocks: [u32]) -> List<u8> {
+  require data_blocks.size <= @pointers_per_block()
+  claim result.size == @block_size and result.le32(next_pointer_at) == next
+  claim every index, block in data_blocks { result.le32((index + 1) * pointer_size) == block }
+
+  var bytes = List.filled(@block_size, u8(0))
+  bytes.store_le32(next_pointer_at, next)
+  for index, block in data_blocks { bytes.store_le32(data_pointer_at(index), block) }
+  bytes
+}
+
 // How many data and pointer blocks a file of this size has.
 pub fn Layout.blocks_for(self, size: Size) -> Int {
   claim result == @data_blocks_for(size) + @pointer_blocks_for(@data_blocks_for(size))

@@ -9,12 +9,11 @@ part salvage_terms
 
 import ../device { Device, Fault }
 import ./buffer { Image, reads_agree_with }
-import ./inodes { Inode, are_placed, are_used, count_blocks }
+import ./inodes { Inode, are_placed, count_blocks, use_blocks }
 import ./layout { Entry, Layout }
 import ./overlaps { Overlaps, are_rivals, has_rival }
 import ./ranking { Slot }
 import ./records { is_recorded, word_of }
-import ./space { Space, Use }
 import ./volume { Volume, are_named, entry_reads_back, is_entry_of }
 
 pub data Damage { blocks: List<Size> = [], cut_short: List<Text> = [] }
@@ -240,23 +239,4 @@ fn add_file(edit volume: Volume, take inode: Inode) {
   use_blocks(edit volume.space, inode.pointer_blocks, slot, is_pointer: true)
   if not inode.name.is_empty() { volume.slots[inode.name] = slot }
   volume.inodes.push(inode)
-}
-
-fn use_blocks(edit space: Space, blocks: [u32], slot: Slot, is_pointer: Bool) {
-  proved require blocks.all_distinct(block => block)
-    and every block in blocks { space.free.has(block) }
-  claim are_used(blocks, slot, is_pointer, space.used) and space.has_used(old space, blocks.size)
-  claim every block: u32 {
-    space.free.has(block) == ((old space.free).has(block) and not blocks.has(block))
-  }
-
-  for index, block in blocks {
-    invariant are_used(blocks[..index], slot, is_pointer, space.used)
-      and space.has_used(old space, index)
-    invariant every other: u32 {
-      space.free.has(other) == ((old space.free).has(other) and not blocks[..index].has(other))
-    }
-
-    _ = space.use_block(block, proof_only(Use { slot, is_pointer, index }))
-  }
 }

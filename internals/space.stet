@@ -98,6 +98,23 @@ pub fn Space.use_next(edit self, use: ProofOnly<Use>) -> u32 {
   block
 }
 
+// Picks the next few free blocks, and leaves them free. The next pick starts after them, so that a
+// second try doesn't meet the same bad block.
+pub fn Space.pick(edit self, count: Size) -> List<u32> {
+  proved require count <= @free_count
+  claim result.size == count and result.all_distinct(block => block)
+  claim every block in result { @free.has(block) }
+
+  var picked = List<u32>()
+  for _ in 0..count {
+    block = @next()
+    picked.push(block)
+    @cursor = block + 1
+  }
+
+  picked
+}
+
 // Takes this block, and returns false if it isn't free.
 pub fn Space.use_block(edit self, block: u32, use: ProofOnly<Use>) -> Bool {
   claim result == (old @free).has(block)
