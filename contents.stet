@@ -124,18 +124,24 @@ fn FileSystem.append_if_paid_for(edit self, slot: Slot, bytes: [u8]) -> Bool {
   }
 
   claim if result {
-    (old self).has_space(slot, (old @inodes)[slot].size + bytes.size)
+    (old self).refusal_to_grow(slot, (old @inodes)[slot].size + bytes.size) is none
   }
 
-  proof size_is_limited(self, slot)
-  proof file_is_recorded(self, slot)
-  edit inode = @inodes[slot]
-  end = @layout.split(inode.size)
-  if end.at == 0 or bytes.size > @layout.block_size - end.at { return false }
-  if not @ledger.shares(slot, @layout.entry_place(slot).block) { return false }
-  if not store_in_block(@layout, edit @buffer, inode.data_blocks, inode.size, bytes) {
+  size = @inodes[slot].size
+  end = @layout.split(size)
+  if end.at == 0 or bytes.size > @layout.block_size - end.at or size + bytes.size > max_size {
     return false
   }
+
+  @ledger.shares(slot, @layout.entry_place(slot).block) and @append_in_block(slot, bytes)
+}
+
+// Appends bytes that all belong in one of a file's blocks. Returns false if that isn't held.
+fn FileSystem.append_in_block(edit self, slot: Slot, bytes: [u8]) -> Bool {
+  proof file_is_recorded(self, slot)
+  edit inode = @inodes[slot]
+  offset = inode.offset(@layout, inode.size)
+  if not store_in_block(@layout, edit @buffer, inode.data_blocks, offset, bytes) { return false }
 
   spec stored = @buffer
   proof data_keeps_records(@layout, stored, old @buffer, @space, slot, inode)
@@ -159,6 +165,7 @@ fn FileSystem.append_if_paid_for(edit self, slot: Slot, bytes: [u8]) -> Bool {
 }
 
 // Writes bytes at a position in a file or at its end. If this returns, they'll survive a power cut.
+// A log can only be written at its end.
 //
 // It works in steps of a block's length, so it can write far more than the reserve covers. If the
 // device fails, the steps so far stay done. A write no longer than a block is all or nothing.
@@ -175,8 +182,16 @@ pub fn FileSystem.write(edit self, file: File, at: Size, bytes: [u8]) fails Refu
   size = @size(file)
   if @halted is some(refusal) { fail refusal }
   if at > size { fail Refusal.past_end }
+  is_log = @inodes[file.slot].is_log()
+  if is_log and at < size { fail Refusal.append_only }
+  if is_log and at + bytes.size > max_size { fail Refusal.too_long }
   proof size_is_limited(self, file.slot)
-  new_blocks = @layout.blocks_for(at + bytes.size) - @layout.blocks_for(size)
+  new_blocks = if is_log {
+    0
+  } else {
+    @layout.blocks_for(at + bytes.size) - @layout.blocks_for(size)
+  }
+
   if new_blocks > @free_blocks() { fail Refusal.no_space }
   if new_blocks > @space.free_count {
     @sync() catch e {
@@ -195,13 +210,19 @@ pub fn FileSystem.write(edit self, file: File, at: Size, bytes: [u8]) fails Refu
 
     // The steps so far amount to one write, so a failure leaves a whole number of them.
     invariant @has_written(old self, file.slot, at, bytes[..done])
-    invariant @layout.blocks_for(at + bytes.size) - @layout.blocks_for(@inodes[file.slot].size)
-      <= @space.free_count
+    invariant is_log
+      or @layout.blocks_for(at + bytes.size) - @layout.blocks_for(@inodes[file.slot].size)
+        <= @space.free_count
 
     end = min(done + step, bytes.size)
     proof more_bytes_take_more_blocks(@layout, at + end, at + bytes.size)
     spec middle = self
-    @write_step(file.slot, at + done, bytes[done..end]) catch fault {
+    piece = bytes[done..end]
+    (if is_log {
+      @log_step(file.slot, piece)
+    } else {
+      @write_step(file.slot, at + done, piece)
+    }) catch fault {
       proof writes_join(self, middle, old self, file.slot, at, bytes, done, done)
       fail fault
     }
@@ -217,7 +238,17 @@ spec fn FileSystem.refusal_to_write(self, file: File, at: Size, count: Int) -> R
   if not @has(file) { return :no_such_file }
   if @halted is some(refusal) { return refusal }
   if at > @inodes[file.slot].size { return :past_end }
-  if @has_space(file.slot, at + count) { none } else { :no_space }
+  if at < @inodes[file.slot].size and @inodes[file.slot].is_log() { return :append_only }
+  @refusal_to_grow(file.slot, at + count)
+}
+
+// A log is never refused for want of space.
+spec fn FileSystem.refusal_to_grow(self, slot: Slot, size: Int) -> Refusal? {
+  if (try @inodes.get(slot)).is_log() {
+    return if size <= max_size { none } else { :too_long }
+  }
+
+  if @has_space(slot, size) { none } else { :no_space }
 }
 
 // Whether the data area could hold all the files, if this one had this size.

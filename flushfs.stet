@@ -49,6 +49,9 @@ pub const max_name_size = layout.max_name_size
 // two data blocks, two pointer blocks, two of the bitmap and one of the directory.
 pub const min_reserve_blocks = 7
 
+// A size has to fit in a Size. Only a log could ever get this far.
+const max_size = (1 << 56) - 1
+
 // Why a call was refused. No file has changed.
 pub type Refusal =
   | bad_name
@@ -63,6 +66,8 @@ pub type Refusal =
   | not_a_log
   | other_limit
   | before_start
+  | append_only
+  | too_long
 
 Refusal is Shown {
   fn text(self) -> Text {
@@ -79,6 +84,8 @@ Refusal is Shown {
       :not_a_log => "an ordinary file has that name"
       :other_limit => "the log with that name has another limit"
       :before_start => "the log no longer has the bytes before its start"
+      :append_only => "a log can only be written at its end"
+      :too_long => "a log's size has to stay below 2^56 bytes"
     }
   }
 }
@@ -151,7 +158,8 @@ pub unique type FileSystem {
   claim every pub method { @is_read_only() == (old self).is_read_only() }
   claim every pub method { not (old self).is_read_only() or Ledger.admit never called }
   claim every pub method {
-    not (old self).is_read_only() or FileSystem.write_pointers never called
+    not (old self).is_read_only()
+      or (Ledger.save_log never called and FileSystem.write_pointers never called)
   }
   claim every pub method except [set_reserve, emergency_flush] { @halted == old @halted }
   // Nothing but a write or a removal changes a file, whether the call succeeds or fails.
@@ -166,6 +174,7 @@ spec fn is_vacant(inodes: [Inode], slot: Slot) -> Bool {
 // Once a volume is mounted, the buffer sees every write, and every read that a change depends on.
 claim never uses Device.write except [
   Buffer.save,
+  Buffer.save_entry,
   Buffer.write_through,
   Buffer.emergency_flush,
   format,
@@ -174,10 +183,11 @@ claim never uses Device.write except [
 
 claim never uses Device.read except [Buffer.load, FileSystem.read, mount, mount_read_only]
 
-// These are the only ways to write. A mount that only reads never calls the first two, and the
+// These are the only ways to write. A mount that only reads never calls the first three, and the
 // next three each claim to save nothing for it.
 claim never uses Device.write except [
   Ledger.admit,
+  Ledger.save_log,
   FileSystem.write_pointers,
   FileSystem.sync,
   FileSystem.set_reserve,

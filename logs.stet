@@ -76,3 +76,38 @@ fn FileSystem.write_pointers(edit self, log: Inode) fails Fault {
     @buffer.write_through(block, @layout.pointer_block(next, named))
   }
 }
+
+// Appends up to a block's length to a log. As in `write_step`, all that can fail comes first.
+fn FileSystem.log_step(edit self, slot: Slot, bytes: [u8]) fails Fault {
+  size = @inodes[slot].size
+  entry = @layout.entry_place(slot)
+
+  // Whatever is held may reach the device at any time, and a reset would then find it under the
+  // entry that's there. So that entry has to move on before any block that it gives is reused.
+  if @buffer.is_saved_below(
+    entry,
+    @layout.least_saved_size(@inodes[slot].limit, size + bytes.size),
+  ) {
+    @ledger.save_log(edit @buffer, slot, entry)
+  }
+
+  in_first = min(bytes.size, @layout.block_size - @layout.split(size).at)
+  var needs: List<Need> = [Need { block: entry.block, kind: :directory }, @ring_need(slot, size)]
+  if in_first < bytes.size { needs.push(@ring_need(slot, size + in_first)) }
+  @ledger.admit(edit @buffer, slot, needs)
+
+  _ = @append_in_block(slot, bytes[..in_first])
+  if in_first < bytes.size { _ = @append_in_block(slot, bytes[in_first..]) }
+}
+
+// The block that a log needs in order to append at this position.
+fn FileSystem.ring_need(self, slot: Slot, at: Size) -> Need {
+  log = @inodes[slot]
+  place = @layout.split(log.offset(@layout, at))
+  Need {
+    block: log.data_blocks[place.block],
+    kind: :data,
+    start: at - place.at,
+    is_blank: place.at == 0,
+  }
+}

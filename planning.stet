@@ -2,10 +2,12 @@
 
 part of flushfs
 
-// Whether a write is to a file, is no longer than a block, and has the space that it takes.
+// Whether a write is to an ordinary file, is no longer than a block, and has the space that it
+// takes.
 spec fn FileSystem.can_take_step(self, slot: Slot, at: Size, count: Size) -> Bool {
   slot < @inodes.size
     and not is_vacant(@inodes, slot)
+    and not @inodes[slot].is_log()
     and at <= @inodes[slot].size
     and 0 < count <= @layout.block_size
     and at + count < 1 << 56

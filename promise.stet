@@ -49,14 +49,16 @@ spec fn FileSystem.has_removed(self, before: FileSystem, slot: Slot) -> Bool {
 }
 
 // Whether a file now has these bytes at this position, and nothing else has changed in any file.
+// A log only has the bytes from its start.
 spec fn FileSystem.has_written(self, before: FileSystem, slot: Slot, at: Int, bytes: [u8]) -> Bool {
   was = before.inodes.get(slot) else return false
   inode = @inodes.get(slot) else return false
   @keeps_others(before, slot)
     and inode.name == was.name
     and inode.generation == was.generation
+    and inode.limit == was.limit
     and inode.size == max(was.size, at + bytes.size)
-    and (not @buffer.is_device_sound or every i in 0..inode.size {
+    and (not @buffer.is_device_sound or every i in inode.start()..inode.size {
       if at <= i < at + bytes.size {
         @byte(slot, i) == bytes[i - at]
       } else {

@@ -12,8 +12,8 @@ import ./layout { Place, entry_size, is_in_size, load_size, lower_size }
 // that it refers to, and bitmaps come last because a mount can rebuild them.
 pub type Kind = data | pointer | directory | bitmap
 
-// A directory page also keeps its bytes as they were loaded. They have each file's size on the
-// device, which a flush may need and can't read.
+// A directory page also keeps its bytes as they are on the device. They have each file's size
+// there, which a flush may need and can't read.
 //
 // For a data block, `start` is where its data begins in its file. For a pointer block, it's where
 // the data that it names begins.
@@ -185,6 +185,31 @@ pub fn Buffer.save(edit self, block: Size) fails Fault {
   written: ProofOnly<Image> = proof_only(@on_device.with_entry(block, @pages[block].bytes))
   @discard(block)
   @on_device = written
+}
+
+// Whether a held directory entry has less than this size on the device.
+pub fn Buffer.is_saved_below(self, entry: Place, size: Size) -> Bool {
+  proved require @can_have_entry(entry.at)
+  claim not result or @has(entry.block)
+
+  page = @pages.get(entry.block) else return false
+  page.loaded is some(loaded) and load_size(loaded, entry.at) < u64(size)
+}
+
+// Brings one entry on the device up to date, and leaves the others in its block as they are there.
+// The block stays held.
+pub fn Buffer.save_entry(edit self, entry: Place) fails Fault {
+  proved require @can_have_entry(entry.at)
+  claim @holds_the_same_as(old self)
+  claim if fails { device_has_failed() }
+
+  // A block that isn't held is already up to date.
+  edit page = @pages.get(entry.block) else return
+  var bytes = copy page.loaded else return
+  end = entry.at + entry_size
+  bytes[entry.at..end].copy_from(page.bytes[entry.at..end])
+  Device.write(entry.block, bytes)
+  page.loaded = bytes
 }
 
 // Writes a block without holding it. A cut may leave it torn, so no file can have it yet.

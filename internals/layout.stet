@@ -161,6 +161,15 @@ pub fn Layout.ring_offset(self, limit: Size, at: Size) -> Size {
   at % (@ring_blocks(limit) * @block_size)
 }
 
+// The size that a log needs to have on the device before it grows to `end`. With less, the device
+// would still give bytes from the block that this reuses.
+pub fn Layout.least_saved_size(self, limit: Size, end: Size) -> Size {
+  require end > 0
+
+  reused = @split(end - 1).block - @ring_blocks(limit)
+  if reused < 0 { 0 } else { (reused + 1) * @block_size + limit }
+}
+
 pub spec fn wrapped(at: Int, length: Int) -> Int {
   opaque
 

@@ -432,6 +432,17 @@ fn Ledger.disown_oldest(edit self, slot: Slot, kind: Kind) {
   @owners = proof_only(@owners.without(block))
 }
 
+// Saves a log's data and then its entry, without waiting for the files that share the entry's
+// block.
+pub fn Ledger.save_log(edit self, edit buffer: Buffer, slot: Slot, entry: Place) fails Fault {
+  proved require @covers(buffer) and buffer.can_have_entry(entry.at)
+  claim @covers(buffer) and @owns_part_of(old self) and buffer.keeps(old buffer)
+  claim if fails { device_has_failed() }
+
+  if @accounts.has(slot) { @save_own(edit buffer, slot, :data, 0) }
+  buffer.save_entry(entry)
+}
+
 // Saves until the buffer holds no more than this many blocks.
 pub fn Ledger.save_down_to(edit self, edit buffer: Buffer, blocks: Int) fails Fault {
   proved require @covers(buffer) and blocks >= 0

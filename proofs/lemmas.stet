@@ -213,10 +213,10 @@ proof fn flushed_is_whole(files: FileSystem) {
   claim files.saved().is_whole()
 }
 
-// A file has fewer than 2^32 blocks, so its size is far from overflowing.
+// An ordinary file has fewer than 2^32 blocks, so its size is far from overflowing.
 proof fn size_is_limited(files: FileSystem, slot: Slot) {
   require slot < files.inodes.size
-  claim files.inodes[slot].size <= 1 << 52
+  claim files.inodes[slot].is_log() or files.inodes[slot].size <= 1 << 52
 
   pigeonhole_in_range(files.inodes[slot].data_blocks, block => block, 0, 1 << 32)
 }

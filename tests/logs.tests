@@ -3,7 +3,10 @@
 import ../device { Device, Fault, Geometry }
 import ../flushfs { Pending, Refusal }
 import ../internals/layout { Layout }
-import ./rig { BadBlocks, block_size, card, costs, fresh, noise, power_up, quake }
+import ./rig {
+  BadBlocks, block_size, card, costs, expect_log, fresh, logged, noise, patch, power_up, quake,
+  reading,
+}
 
 with Device = card(8192)
 
@@ -91,4 +94,72 @@ test "a second try at making a log passes over the bad block" {
     files.sync()
     expect flushfs.mount(costs, 0).names() == ["a"]
   }
+}
+
+test "whenever the power fails, each log that was made has its newest acknowledged bytes" {
+  var files = fresh(7), made = List<Text>(), size = 0
+
+  // The last of these comes too late to strike.
+  operations = each(0..=180)
+  Device.schedule(:tearing_cut, operations)
+  {
+    _ = files.open_log("a", 1_000_000)
+    made.push("a")
+    log = files.open_log("b", 1000)
+    made.push("b")
+    for number in 0..500 {
+      files.append(log, reading(number))
+      size += 24
+    }
+  } catch Fault(fault) {
+    expect fault == :no_power and operations < 180
+  }
+
+  quake(edit files)
+  files = power_up(7)
+  expect files.names() == made
+  if files.find("b") is some(log) { expect_log(files, log, max(0, size - 1000), size) }
+}
+
+test "after a reset with no flush, a log is as it was at some time since the last sync" {
+  var files = fresh(7)
+  log = files.open_log("a", 1000)
+  files.append(log, logged(0, 2400))
+  files.sync()
+  for number in 100..1100 {
+    files.append(log, reading(number))
+
+    // This writes nothing, so the first mount can carry on.
+    found = power_up(7)
+    size = found.size(log)
+    expect found.repairs == 0 and 2400 <= size <= files.size(log) and size % 24 == 0
+    expect_log(found, log, size - 1000, size)
+  }
+}
+
+test "saving a log's entry doesn't save its neighbor's ahead of that file's data" {
+  var files = fresh(20, max_files: 2)
+  (log, other) = (files.open_log("a", 10), files.open("b"))
+  files.append(other, "old")
+  files.sync()
+  files.append(other, "new")
+  files.append(log, logged(0, 5 * block_size))
+
+  files = power_up(7)
+  expect_log(files, log, 4 * block_size - 10, 4 * block_size)
+  expect files.read_all(other) == "old".bytes
+}
+
+test "a log can be appended to until its positions run out" {
+  var files = fresh(7, max_files: 2)
+  log = files.open_log("a", 1000)
+  files.sync()
+  last = (1 << 56) - 1
+  patch(5, 0, u64(last - 3000).le_bytes())
+
+  files = power_up(7)
+  files.append(log, logged(last - 3000, last))
+  expect files.append(log, "x") fails Refusal.too_long
+  quake(edit files)
+  expect_log(power_up(7), log, last - 1000, last)
 }

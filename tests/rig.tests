@@ -3,7 +3,7 @@
 import random
 import ../device { Device, Fault, Geometry }
 import ../energy { Costs }
-import ../flushfs { FileSystem }
+import ../flushfs { File, FileSystem }
 import ../simulator { Simulator }
 
 pub const costs = Costs { startup: 500, block_write: 100 }
@@ -74,4 +74,26 @@ pub fn patch(block: Size, at: Size, wrong: [u8]) {
 pub fn noise(size: Size, seed: Int = 0) -> List<u8> {
   var rng = random.new(seed)
   rng.bytes(size)
+}
+
+// A reading is 24 bytes, and no two are alike.
+pub fn reading(number: Size, sensor: Size = 0) -> List<u8> {
+  var bytes = List<u8>()
+  for word in 0..3 {
+    bytes.put_le64(u64((sensor << 40) + number * 3 + word + 1) *% 0x9e37_79b9_7f4a_7c15)
+  }
+
+  bytes
+}
+
+// The bytes of a sensor's readings between two positions.
+pub fn logged(start: Size, end: Size, sensor: Size = 0) -> List<u8> {
+  var bytes = List<u8>()
+  for number in start / 24..end.ceil_div(24) { bytes.append(reading(number, sensor)) }
+  bytes[start % 24..start % 24 + end - start]
+}
+
+pub fn expect_log(files: FileSystem, log: File, start: Size, size: Size, sensor: Size = 0) {
+  expect files.start(log) == start and files.size(log) == size
+  expect files.read_all(log) == logged(start, size, sensor)
 }

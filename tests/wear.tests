@@ -97,3 +97,19 @@ test "whatever came before, files that fit in the reserve take about a write for
   // The second term is for clearing out the earlier changes, which is only needed once.
   expect Device.writes - before <= 220 * sensors + 9 * reserve
 }
+
+test "a log takes few writes however small it is, and costs the files beside it none" {
+  var files = fresh(40)
+  (limit, most) = each((1, 170), (block_size, 200), (1000, 200), (16 * block_size, 150))
+  log = files.open_log("busy", limit)
+  slow = List.filled_by(7, number => files.open("slow-{number}"))
+  before = Device.writes
+  for number in 0..100 * records_per_block {
+    files.append(log, record)
+    if number % records_per_block == 0 {
+      for file in slow { files.append(file, "x") }
+    }
+  }
+
+  expect Device.writes - before <= most
+}
