@@ -151,6 +151,7 @@ pub unique type FileSystem {
     none => @buffer.capacity() >= min_reserve_blocks
     some(refusal) => refusal is :reserve_too_low | :shut_down | :read_only
   }
+  claim @is_read_only() or every inode in @inodes { inode.cut_start is none }
   // A mount that only reads stays that way, and never has anything to write.
   claim if @is_read_only() {
     @buffer.size() == 0 and @removed.is_empty() and @space.retired.is_empty()

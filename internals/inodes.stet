@@ -12,6 +12,8 @@ pub data Inode {
   generation: u64 = 0,
   size: Size = 0,
   limit: Limit = 0,
+  // Where a log starts, if a mount that only reads has cut it short.
+  cut_start: Size? = none,
   data_blocks: List<u32> = [],
   pointer_blocks: List<u32> = [],
 }
@@ -25,7 +27,7 @@ pub fn Inode.is_log(self) -> Bool { @limit > 0 }
 
 // The position of the first byte that can be read.
 pub fn Inode.start(self) -> Size {
-  if @is_log() { max(0, @size - @limit) } else { 0 }
+  if @is_log() { @cut_start else max(0, @size - @limit) } else { 0 }
 }
 
 // How far into a file's data blocks the byte with this position is.
@@ -40,9 +42,24 @@ pub spec fn Inode.offset_of(self, shape: Layout, at: Int) -> Int {
 }
 
 pub spec fn Inode.fits(self, layout: Layout) -> Bool {
-  @data_blocks.size
-      == (if @is_log() { layout.ring_blocks(@limit) } else { layout.data_blocks_for(@size) })
-    and @pointer_blocks.size == layout.pointer_blocks_for(@data_blocks.size)
+  @pointer_blocks.size == layout.pointer_blocks_for(@data_blocks.size)
+    and if @cut_start is some(start) {
+      @is_log() and @has_run(layout, start)
+    } else {
+      @data_blocks.size == @blocks_wanted(layout)
+    }
+}
+
+pub spec fn Inode.blocks_wanted(self, layout: Layout) -> Int {
+  if @is_log() { layout.ring_blocks(@limit) } else { layout.data_blocks_for(@size) }
+}
+
+// Whether the part of its ring that a log has is enough for its bytes from this position on.
+spec fn Inode.has_run(self, layout: Layout, start: Size) -> Bool {
+  start <= @size
+    and @data_blocks.size <= layout.ring_blocks(@limit)
+    and (start == @size
+      or @offset_of(layout, start) + @size - start <= @data_blocks.size * layout.block_size)
 }
 
 pub spec fn Inode.is_placed(self, slot: Int, used: SpecMap<Size, Use>) -> Bool {
@@ -97,6 +114,22 @@ pub fn Inode.sorted_blocks(
   claim every block in result { used.get(block)?.slot == slot }
 
   (@data_blocks + @pointer_blocks).sorted()
+}
+
+// Leaves just the bytes that are in a file's blocks, when those are only the first of them. A log
+// may have two such runs, and keeps the newer.
+pub fn Inode.cut_short(edit self, shape: Layout) {
+  reach = @data_blocks.size * shape.block_size
+  if not @is_log() {
+    @size = reach
+    return
+  }
+
+  newest = max(0, @size - 1)
+  lap = newest - shape.ring_offset(@limit, newest)
+  (start, end) = (max(@start(), lap), min(@size, lap + reach))
+  if start < end { @size = end }
+  @cut_start = if start < end { start } else { @size }
 }
 
 pub fn Inode.outgrows(self, shape: Layout, size: Size) -> Bool {

@@ -27,6 +27,7 @@ pub spec fn has_entry(shape: Layout, image: Image, slot: Int, inode: Inode) -> B
     and entry.generation == inode.generation
     and entry.size == inode.size
     and entry.limit == inode.limit
+    and inode.cut_start is none
     and (inode.pointer_blocks.is_empty() or entry.first_pointer == inode.pointer_blocks[0])
 }
 

@@ -125,9 +125,15 @@ fn read_file(shape: Layout, slot: Slot, directory: List<u8>?, edit damaged: Set<
     return Found {}
   }
 
-  var inode = Inode { name: entry.name, generation: entry.generation }
+  var inode = Inode {
+    name: entry.name,
+    generation: entry.generation,
+    size: entry.size,
+    limit: entry.limit,
+  }
+
   var next = entry.first_pointer, own = Set.of([entry.first_pointer])
-  wanted = entry.size.ceil_div(shape.block_size)
+  wanted = entry.data_blocks(shape)
   while inode.data_blocks.size < wanted {
     invariant is_partly_read(shape, inode, wanted, next, own)
     invariant every file: Stored {
@@ -149,7 +155,7 @@ fn read_file(shape: Layout, slot: Slot, directory: List<u8>?, edit damaged: Set<
 
     link = read_link(shape, next, left, edit own) else {
       damaged.add(next)
-      inode.size = inode.data_blocks.size * shape.block_size
+      inode.cut_short(shape)
       return Found { inode, is_cut_short: true }
     }
 
@@ -158,15 +164,17 @@ fn read_file(shape: Layout, slot: Slot, directory: List<u8>?, edit damaged: Set<
     next = link.next
   }
 
-  inode.size = entry.size
   Found { inode }
 }
 
 fn sensible_entry(shape: Layout, directory: List<u8>?, at: Size) -> Entry? {
   entry = try Entry.load(try directory, at)
-  if entry.size == 0 { return entry }
+  if entry.size == 0 and entry.limit == 0 { return entry }
   if entry.name.is_empty() or not is_in_data_area(shape, entry.first_pointer) { return none }
-  if shape.blocks_for(entry.size) > shape.block_count - shape.data_start { return none }
+  if shape.with_pointer_blocks(entry.data_blocks(shape)) > shape.block_count - shape.data_start {
+    return none
+  }
+
   entry
 }
 

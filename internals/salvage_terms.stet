@@ -6,7 +6,7 @@ part of salvage
 spec fn is_sensible(shape: Layout, inode: Inode) -> Bool {
   inode.fits(shape)
     and inode.repeats_no_block()
-    and (inode.size == 0 or not inode.name.is_empty())
+    and ((inode.size == 0 and not inode.is_log()) or not inode.name.is_empty())
     and every block: u32 {
       not inode.has_block(block) or shape.data_start <= block < shape.block_count
     }

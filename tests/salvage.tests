@@ -1,9 +1,9 @@
 // What the mount that only reads makes of each kind of damage.
 
 import ../device { Device, Fault, Geometry }
-import ../flushfs { Damage, VolumeError }
+import ../flushfs { Damage, Refusal, VolumeError }
 import ../simulator { Simulator }
-import ./rig { BadBlocks, card, costs, fill, fresh, noise, patch }
+import ./rig { BadBlocks, card, costs, expect_log, fill, fresh, logged, noise, patch, reading }
 
 with Device = card(500)
 
@@ -119,4 +119,59 @@ test "a loss of power isn't taken for damage" {
   plant()
   Device.schedule(:clean_cut, each(0..6))
   expect flushfs.mount_read_only(costs) fails Fault.no_power
+}
+
+// This log's ring is 179 blocks, or 45,824 bytes, and its pointer blocks are 183 to 185.
+const log_limit = 40_000
+
+test "the reading mount gives a log, and its newest run if its last pointer block is bad"
+    with Device = card(8192) {
+  var files = fresh(7, max_files: 4)
+  log = files.open_log("a", log_limit)
+  for number in 0..5000 { files.append(log, reading(number)) }
+  files.sync()
+
+  files = flushfs.mount_read_only(costs)
+  expect files.damage == Damage {} and files.open_log("a", log_limit) == log
+  expect_log(files, log, 80_000, 120_000)
+
+  // This card's bitmap has 3 more blocks.
+  fill(188, 255)
+  files = flushfs.mount_read_only(costs)
+  expect files.damage == Damage { blocks: [188], cut_short: ["a"] }
+    and files.limit(log) == log_limit
+  expect_log(files, log, 2 * 45_824, 120_000)
+
+  var into = List.filled(1, u8(0))
+  expect files.read(log, 2 * 45_824 - 1, edit into) fails Refusal.before_start
+  expect files.append(log, "x") fails Refusal.read_only
+  expect files.open_log("b", 1) fails Refusal.read_only
+}
+
+test "a log's newest run may end before the log does, be all of it, or be empty" {
+  (size, bad, start, end) = each(
+    (45_000, 185, 5000, 2 * link_size),
+    (45_824, 184, 5824, link_size),
+    (45_825, 185, 45_824, 45_825),
+    (100, 184, 0, 100),
+    (50_000, 183, 50_000, 50_000),
+    (0, 185, 0, 0),
+  )
+
+  var files = fresh(7, max_files: 4)
+  log = files.open_log("a", log_limit)
+  files.append(log, logged(0, size))
+  files.sync()
+  fill(bad, 255)
+
+  files = flushfs.mount_read_only(costs)
+  expect files.damage == Damage { blocks: [bad], cut_short: ["a"] }
+  expect_log(files, log, start, end)
+}
+
+test "an entry with a limit that the volume couldn't hold, or with just a limit, is left out" {
+  plant()
+  patch(2, 24, [1])
+  patch(3, 21, [1])
+  expect_salvaged([("b", 300)], Damage { blocks: [2, 3] })
 }
