@@ -3,7 +3,7 @@
 import codec
 import ../device { Device }
 import ../flushfs { Refusal, VolumeError }
-import ./rig { block_size, card, patch, power_up }
+import ./rig { block_size, card, patch, power_up, quake }
 
 with Device = card(8)
 
@@ -30,6 +30,35 @@ test "a volume in the first format still mounts" {
   var files = power_up(7)
   expect files.names() == ["log"] and files.repairs == 0 and files.free_blocks() == 3
   expect files.read_all(files.open("log")) == "sway".bytes
+}
+
+test "a card from before there were logs can be given one" with Device = card(16) {
+  // That version wrote these blocks, when it made a, b and c, and then removed b.
+  plant(0, "464c555348465331 00010000 10000000 03000000 40edffe1")
+  plant(1, "c0fc")
+  plant(
+    2,
+    "0600000000000000 0000000000000000 05000000 0100000000000000 61" + "00".repeat(107) + "01",
+  )
+  plant(3, "0600000000000000 0000000000000000 09000000 0100000000000000 63")
+  for index, hex in [
+    "737761792061", "0000000004", "737761792062", "0000000006", "737761792063", "0000000008",
+  ] {
+    plant(4 + index, hex)
+  }
+
+  var files = power_up(7)
+  expect files.names() == ["a", "c"] and files.repairs == 0 and files.free_blocks() == 8
+  files.append(files.open_log("log", 4), "no sway")
+  quake(edit files)
+
+  files = power_up(7)
+  expect files.read_all(files.open_log("log", 4)) == "sway".bytes
+  for name in ["a", "c"] {
+    file = files.open(name)
+    expect files.read_all(file) == "sway {name}".bytes
+    expect files.limit(file) is none and files.start(file) == 0
+  }
 }
 
 // A log with a limit of 6 has a ring of 4 blocks, and this one has just begun its third lap.

@@ -2,9 +2,9 @@
 
 import ../device { Device, Fault, Geometry }
 import ../energy { Costs }
-import ../flushfs { Damage, FileSystem, Pending, Refusal, VolumeError }
+import ../flushfs { Damage, File, FileSystem, Pending, Refusal, VolumeError }
 import ../simulator { Simulator }
-import ./rig { BadBlocks, contents, fill, noise, patch }
+import ./rig { BadBlocks, contents, expect_log, fill, logged, noise, patch, reading }
 
 const costs = Costs { startup: 2000, block_write: 400 }
 const reserve = 54_400
@@ -166,4 +166,97 @@ test "two floors that name one pointer block are both left out" {
   files = flushfs.mount_read_only(costs)
   expect floors_with(files, 200) == floors(3, 40) and files.names().size == 38
   expect files.damage == Damage { blocks: [2] }
+}
+
+fn empty_tower() -> FileSystem {
+  flushfs.format(max_files: 64)
+  flushfs.mount(costs, reserve)
+}
+
+fn after_quake(take files: FileSystem) -> FileSystem {
+  Device.cut_power()
+  files.emergency_flush()
+  power_up()
+}
+
+fn read_three(files: FileSystem, file: File, at: Size) -> List<u8> {
+  var into = List.filled(3, u8(0))
+  count = files.read(file, at, edit into)
+  into[..count]
+}
+
+test "a log keeps its newest bytes at their positions, and opens with just its own limit" {
+  var files = empty_tower()
+  log = files.open_log("a", 10)
+  files.append(log, "abcdefgh")
+  files.append(log, "ijklmn")
+  expect files.size(log) == 14 and files.start(log) == 4
+  expect files.read_all(log) == "efghijklmn".bytes
+  expect read_three(files, log, 4) == "efg".bytes and read_three(files, log, 14).is_empty()
+  expect read_three(files, log, 3) fails Refusal.before_start
+
+  expect files.write(log, 13, "X") fails Refusal.append_only
+  expect files.write(log, 15, "X") fails Refusal.past_end
+  files.write(log, 14, "X")
+  files.append(log, "abcdefghijklmnopqrstuvwxyz")
+  if each(false, true) { files = after_quake(files) }
+  expect files.size(log) == 41 and files.start(log) == 31 and files.limit(log) == 10
+  expect files.read_all(log) == "qrstuvwxyz".bytes
+
+  _ = files.open("plain")
+  free = files.free_blocks()
+  expect files.open_log("a", 10) == log and files.open("a") == log and files.find("a") == log
+  expect files.open_log("a", 11) fails Refusal.other_limit
+  expect files.open_log("b", 0) fails Refusal.bad_limit
+  expect files.open_log("plain", 10) fails Refusal.not_a_log
+  expect files.open_log("b", 70_000_000) fails Refusal.no_space
+  expect files.names() == ["a", "plain"] and files.free_blocks() == free
+}
+
+test "forty floors go on logging on a full card" {
+  set_time_limit(120s)
+  var files = empty_tower()
+  logs = floors(1, 40).map(floor => files.open_log("floor-{floor}", 1_200_000))
+  expect files.free_blocks() == 3060
+
+  filler = files.open("filler")
+  var filled = List<u8>()
+  loop {
+    block = noise(4096, seed: filled.size)
+    files.append(filler, block) catch Refusal.no_space { break }
+    filled.append(block)
+  }
+
+  files.sync()
+  files = power_up()
+  expect files.append(filler, noise(4096)) fails Refusal.no_space
+
+  writes = Device.writes
+  for number in 0..150_000 {
+    for sensor, log in logs { files.append(log, reading(number, sensor)) }
+  }
+
+  expect (Device.writes - writes) * 140 <= 40 * 150_000
+  files = after_quake(files)
+  for sensor, log in logs { expect_log(files, log, 2_400_000, 3_600_000, sensor) }
+  expect files.read_all(filler) == filled
+  for file in logs + [filler] { files.remove(file) }
+  expect files.free_blocks() == 16_380
+}
+
+test "a file or a log grows as far as its bad block, and a second flush saves the rest" {
+  var files = empty_tower(), size = 8192
+  is_log = each(false, true)
+  file = if is_log { files.open_log("a", 5000) } else { files.open("a") }
+  files.sync()
+  files.append(file, logged(0, 10_000))
+  Device.cut_power()
+  Device.schedule(:io_error, 2)
+  expect files.emergency_flush() fails Fault.io_error
+  if each(false, true) {
+    files.emergency_flush()
+    size = 10_000
+  }
+
+  expect_log(power_up(), file, if is_log { size - 5000 } else { 0 }, size)
 }
