@@ -6,6 +6,9 @@ import flushfs/energy { Costs }
 import flushfs/simulator { Simulator }
 
 const floors = 40
+
+// Each floor keeps its newest 32,000 bytes, which is about five minutes of readings.
+const limit = 32_000
 const costs = Costs { startup: 2000, block_write: 400 }
 
 // A capacitor of 6,800 µF at 5 V, for a card that works down to 3 V.
@@ -18,7 +21,7 @@ fn take_readings(edit files: FileSystem, tick: Int, edit acknowledged: [Text]) {
   for floor in 0..floors {
     sway = F64(floor) * (F64(tick) / 7.0).sin()
     reading = "{tick},{sway.to_fixed(2)}\n"
-    files.append(files.open(log_name(floor)), reading)
+    files.append(files.open_log(log_name(floor), limit), reading)
     acknowledged[floor].add(reading)
   }
 }
@@ -66,10 +69,13 @@ fn main() -> u8 {
   with Device = edit card {
     files = flushfs.mount(costs, reserve)
     for floor, log in acknowledged {
-      if files.read_all(files.open(log_name(floor))) == log.bytes { intact += 1 }
+      if files.read_all(files.open(log_name(floor))) == log.bytes.last_items(limit) { intact += 1 }
     }
+
+    top = files.open(log_name(floors - 1))
+    Console.print("The top floor's log has the bytes from {files.start(top)} to {files.size(top)}.")
   }
 
-  Console.print("With the power back, {intact} of {floors} files have every acknowledged byte.")
+  Console.print("With the power back, {intact} of {floors} logs have their newest readings.")
   if intact == floors { 0 } else { 1 }
 }

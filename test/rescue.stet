@@ -8,7 +8,7 @@ import flushfs/energy { Costs }
 const costs = Costs { startup: 2000, block_write: 400 }
 const reserve = costs.price(1 << 21)
 
-data Load { files: u32, size: Size }
+data Load { files: u32, size: Size, are_logs: Bool = false }
 data Broken { rule: Text }
 
 // On its capacitor, this fails every tenth one of its first `flaky_writes`.
@@ -40,14 +40,20 @@ fn run(load: Load) {
   flushfs.format(load.files)
   var files = flushfs.mount(costs, reserve)
   bytes = List.filled(load.size, u8(7))
-  for number in 0..load.files { files.append(files.open("{number}"), bytes) }
+  for number in 0..load.files {
+    name = "{number}"
+    file = if load.are_logs { files.open_log(name, load.size) } else { files.open(name) }
+    files.append(file, bytes)
+  }
 
   start = Clock.monotonic()
   files.emergency_flush() catch :io_error {}
   flushed = Clock.monotonic()
   files = flushfs.mount_read_only(costs)
+  kind = if load.are_logs { "logs" } else { "files" }
   Console.print(
-    "{load.files} x {load.size} B: {flushed - start} to flush, {Clock.monotonic() - flushed} to mount"
+    "{load.files} x {load.size} B, in {kind}: {flushed - start} to flush, "
+      + "{Clock.monotonic() - flushed} to mount"
   )
 
   whole = files.names().count(name => files.read_all(files.open(name)) == bytes)
@@ -56,6 +62,8 @@ fn run(load: Load) {
 
 fn main() {
   for load in [Load { files: 200_000, size: 100 }, Load { files: 1, size: 128 << 20 }] {
-    with Device = FlakyCard { flaky_writes: load.files } { run(load) }
+    for are_logs in [false, true] {
+      with Device = FlakyCard { flaky_writes: load.files } { run(Load { ..load, are_logs }) }
+    }
   }
 }
