@@ -12,12 +12,21 @@ pub fn FileSystem.size(self, file: File) -> Size fails Refusal {
 // The position of the oldest byte that a log still has. An ordinary file starts at 0.
 pub fn FileSystem.start(self, file: File) -> Size fails Refusal {
   claim if @has(file) { succeeds and result == @inodes[file.slot].start() } else { fails }
+  claim if succeeds and not @is_read_only() {
+    result == if @limit(file) is some(limit) { max(0, @size(file) - limit) } else { 0 }
+  }
 
   @inode(file).start()
 }
 
 // How many bytes a log keeps. An ordinary file has no limit.
 pub fn FileSystem.limit(self, file: File) -> Size? fails Refusal {
+  claim if @has(file) {
+    succeeds and result != 0 and (result else 0) == @inodes[file.slot].limit
+  } else {
+    fails
+  }
+
   inode = @inode(file)
   if inode.is_log() { inode.limit } else { none }
 }
@@ -58,10 +67,12 @@ pub fn FileSystem.read(self, file: File, at: Size, edit into: [u8]) -> Int fails
     decreases total - done
 
     offset = inode.offset(@layout, at + done)
+    proof kept_byte_has_a_block(@layout, inode, at + done)
     place = @layout.split(offset)
     block = inode.data_blocks[place.block]
     count = min(total - done, block_size - place.at)
     proof piece_is_in_one_block(@layout, offset, count)
+    proof piece_is_unbroken(@layout, inode, at + done, count)
     edit piece = into[done..done + count]
     if @buffer.get(block) is some(unsaved) {
       piece.copy_from(unsaved[place.at..place.at + count])
@@ -127,6 +138,7 @@ fn FileSystem.append_if_paid_for(edit self, slot: Slot, bytes: [u8]) -> Bool {
     (old self).refusal_to_grow(slot, (old @inodes)[slot].size + bytes.size) is none
   }
 
+  proof size_is_limited(self, slot)
   size = @inodes[slot].size
   end = @layout.split(size)
   if end.at == 0 or bytes.size > @layout.block_size - end.at or size + bytes.size > max_size {
@@ -137,7 +149,15 @@ fn FileSystem.append_if_paid_for(edit self, slot: Slot, bytes: [u8]) -> Bool {
 }
 
 // Appends bytes that all belong in one of a file's blocks. Returns false if that isn't held.
-fn FileSystem.append_in_block(edit self, slot: Slot, bytes: [u8]) -> Bool {
+inline fn FileSystem.append_in_block(edit self, slot: Slot, bytes: [u8]) -> Bool {
+  spec was = (old @inodes)[slot]
+  proved require @can_append(slot, bytes.size) and @buffer.has(@layout.entry_place(slot).block)
+  proved require @inodes[slot].has_block_for(@layout, bytes.size)
+  claim result == (old self).holds(slot, was.size) and (result or identical(self, old self))
+  claim @buffer.holds_the_same_as(old @buffer) and @inodes[slot].data_blocks == was.data_blocks
+  claim if result { @has_written(old self, slot, was.size, bytes) }
+
+  proof end_is_in_a_block(@layout, was, bytes.size)
   proof file_is_recorded(self, slot)
   edit inode = @inodes[slot]
   offset = inode.offset(@layout, inode.size)
@@ -148,6 +168,7 @@ fn FileSystem.append_in_block(edit self, slot: Slot, bytes: [u8]) -> Bool {
   inode.size += bytes.size
   store_size(@layout, edit @buffer, slot, inode.size)
   proof same_blocks_same_bytes(@layout, @buffer.image(), stored.image(), inode.data_blocks)
+  proof append_keeps_the_rest(@layout, @buffer.image(), (old @buffer).image(), was, bytes)
   prove keeps_blocks_of_others(@buffer, old @buffer, @space.used, slot)
   proof others_are_kept(@buffer, old @buffer, old @inodes, @space.used, slot)
   proof if stored.is_device_sound {
@@ -162,6 +183,19 @@ fn FileSystem.append_in_block(edit self, slot: Slot, bytes: [u8]) -> Bool {
 
   proof one_file_changes(old self, @buffer, @inodes, slot)
   true
+}
+
+spec fn FileSystem.can_append(self, slot: Slot, count: Size) -> Bool {
+  @halted is none
+    and slot < @inodes.size
+    and not is_vacant(@inodes, slot)
+    and @inodes[slot].size + count <= max_size
+}
+
+// Whether the buffer holds the block for this position in a file.
+spec fn FileSystem.holds(self, slot: Slot, at: Int) -> Bool {
+  inode = @inodes.get(slot) else return false
+  inode.block_at(@layout, at) is some(block) and @buffer.has(block)
 }
 
 // Writes bytes at a position in a file or at its end. If this returns, they'll survive a power cut.

@@ -16,8 +16,8 @@ import ./internals/buffer {
   Buffer, Image, Kind, device_has_failed, energy_drawn, has_stopped, reads_agree_with,
 }
 import ./internals/edits {
-  byte_of, can_make_step, changes_file, data_keeps_records, is_unchanged, make_step, mark,
-  same_blocks_same_bytes, store_entry, store_in_block, store_size,
+  byte_of, can_make_step, changes_file, changes_only, data_keeps_records, is_unchanged, make_step,
+  mark, same_blocks_same_bytes, store_entry, store_in_block, store_size,
 }
 import ./internals/inodes {
   Inode, are_placed, count_blocks, one_file_is_placed, step_grows_by_one, use_blocks,
@@ -29,7 +29,11 @@ import ./internals/ledger { Ledger, Need, keeps_all_but_blanks }
 import ./internals/ranking { Slot }
 import ./internals/records {
   are_recorded, entry_of, has_chain, is_recorded, keeps_entry, record_is_kept,
-  same_blocks_same_chain,
+  same_blocks_same_chain, has_link, links_make_a_chain,
+}
+import ./internals/rings {
+  append_keeps_the_rest, end_is_in_a_block, kept_byte_has_a_block, next_block_is_spare,
+  piece_is_unbroken, ring_keeps_places,
 }
 import ./internals/salvage
 import ./internals/space { Space, Use }
@@ -146,6 +150,7 @@ pub unique type FileSystem {
   claim @halted is some(:shut_down) or @ledger.covers(@buffer)
   claim every block, owner in @ledger.owners { @space.used.get(block)?.slot == owner }
   claim every _, owner in @ledger.owners { owner < @inodes.size }
+  claim every block: Size { not @ledger.has_shared(block) or block < @layout.data_start }
   // Changes are only accepted on a reserve that pays for any one step.
   claim match @halted {
     none => @buffer.capacity() >= min_reserve_blocks
@@ -402,7 +407,10 @@ fn FileSystem.slot_for(edit self, name: Str) -> Slot fails Refusal | Fault {
   proved require @halted is none
   claim @keeps_files(old self) and @space.free_count >= old @space.free_count
   claim @free_blocks() == (old self).free_blocks()
-  claim if succeeds { @vacant.last() == result and not @removed.has(name) }
+  claim if succeeds {
+    result < @inodes.size and @vacant.last() == result and not @removed.has(name)
+  }
+
   claim if fails Fault(_) { device_has_failed() }
   claim if fails Refusal(refusal) {
     refusal is :too_many_files and every inode in @inodes { not inode.name.is_empty() }
@@ -424,6 +432,18 @@ fn FileSystem.occupy(edit self, slot: Slot, inode: Inode) -> File {
   use_blocks(edit @space, inode.data_blocks, slot, is_pointer: false)
   use_blocks(edit @space, inode.pointer_blocks, slot, is_pointer: true)
   @inodes[slot] = inode
+  proof if @buffer.is_device_sound {
+    same_blocks_same_chain(
+      @layout,
+      @buffer.image(),
+      (old @buffer).image(),
+      inode.data_blocks,
+      inode.pointer_blocks,
+    )
+  }
+
+  proof others_are_kept(@buffer, old @buffer, old @inodes, old @space.used, slot)
+  proof one_file_is_placed(@inodes, old @inodes, @space.used, old @space.used, slot)
   proof one_file_changes(old self, @buffer, @inodes, slot)
   @vacant.pop()
   @slots[inode.name] = slot
@@ -437,6 +457,7 @@ spec fn FileSystem.can_add(self, slot: Slot, inode: Inode) -> Bool {
     and not @removed.has(inode.name)
     and @inodes.get(slot)?.generation == inode.generation
     and inode.fits(@layout)
+    and inode.cut_start is none
     and inode.is_free_in(@space)
     and (not @buffer.is_device_sound
       or has_chain(@layout, @buffer.image(), inode.data_blocks, inode.pointer_blocks))
@@ -489,10 +510,10 @@ fn FileSystem.vacate(edit self, slot: Slot) -> List<u32> {
 fn FileSystem.mark_all(edit self, slot: Slot, blocks: [u32], is_free: Bool) fails Fault {
   proved require @halted is none and every block in blocks { block < @layout.block_count }
   claim if fails { device_has_failed() }
-  claim @keeps_files(old self)
+  claim @keeps_files(old self) and @keeps_data_area(old self)
 
   for run in blocks.chunks_by(block => @layout.bit_place(block).block) {
-    invariant @keeps_files(old self)
+    invariant @keeps_files(old self) and @keeps_data_area(old self)
 
     @mark_run(slot, run, is_free)
   }
@@ -507,7 +528,7 @@ fn FileSystem.mark_run(edit self, slot: Slot, run: [u32], is_free: Bool) fails F
   }
 
   claim if fails { device_has_failed() }
-  claim @keeps_files(old self)
+  claim @keeps_files(old self) and @keeps_data_area(old self)
   claim Ledger.admit.calls.size == 1
 
   @ledger.admit(edit @buffer, slot, [@bitmap_need(run[0])])
@@ -524,11 +545,18 @@ fn FileSystem.mark_run(edit self, slot: Slot, run: [u32], is_free: Bool) fails F
   proof only_the_bitmap_changes(admitted, @buffer)
 }
 
+spec fn FileSystem.keeps_data_area(self, before: FileSystem) -> Bool {
+  every block: Size {
+    block < @layout.data_start or @buffer.keeps_block(before.buffer, block)
+  }
+}
+
 // Pays for a change to a slot's entry.
 fn FileSystem.admit_entry(edit self, slot: Slot) fails Fault {
   proved require @halted is none and slot < @inodes.size
-  claim @keeps_files(old self)
+  claim @keeps_files(old self) and @keeps_data_area(old self)
   claim if succeeds { @buffer.has(@layout.entry_place(slot).block) } else { device_has_failed() }
+  claim Ledger.admit.calls.size == 1
 
   block = @layout.entry_place(slot).block
   @ledger.admit(edit @buffer, slot, [Need { block, kind: :directory }])

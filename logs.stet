@@ -46,6 +46,7 @@ pub fn FileSystem.open_log(edit self, name: Str, limit: Size) -> File fails Refu
   ring = @layout.ring_blocks(limit)
   count = @layout.with_pointer_blocks(ring)
   if count > @free_blocks() { fail Refusal.no_space }
+  prove ring * @layout.block_size <= 1 << 52
   if count > @space.free_count { @sync() }
   slot = @slot_for(name)
 
@@ -61,48 +62,139 @@ pub fn FileSystem.open_log(edit self, name: Str, limit: Size) -> File fails Refu
   // The blocks stay free until the last line, so a failure leaves nothing to undo but some bits,
   // which the next mount clears.
   @write_pointers(log)
+  spec linked = @buffer.image()
   @mark_all(slot, blocks, is_free: false)
   @admit_entry(slot)
+  proof if @buffer.is_device_sound {
+    same_blocks_same_chain(@layout, @buffer.image(), linked, log.data_blocks, log.pointer_blocks)
+  }
+
   @occupy(slot, log)
 }
 
 // A log's pointer blocks are on the device before it exists, and never change. So they're never in
 // the price, and no flush can tear them.
 fn FileSystem.write_pointers(edit self, log: Inode) fails Fault {
+  proved require @halted is none and log.fits(@layout) and log.is_free_in(@space)
+  claim @keeps_files(old self)
+  claim if succeeds {
+    has_chain(@layout, @buffer.image(), log.data_blocks, log.pointer_blocks)
+  } else {
+    device_has_failed()
+  }
+
   per_block = @layout.pointers_per_block()
   for link, block in log.pointer_blocks {
+    invariant @keeps_files(old self)
+    invariant every done in 0..link { has_link(@layout, @buffer.image(), log, done) }
+
     named = log.data_blocks[link * per_block..].first_items(per_block)
     next = log.pointer_blocks.get(link + 1) else 0
-    @buffer.write_through(block, @layout.pointer_block(next, named))
+    @write_free_block(block, @layout.pointer_block(next, named))
   }
+
+  proof links_make_a_chain(@layout, @buffer.image(), log)
+}
+
+fn FileSystem.write_free_block(edit self, block: u32, bytes: [u8]) fails Fault {
+  proved require @halted is none and @space.free.has(block) and bytes.size == @layout.block_size
+  claim @keeps_files(old self) and changes_only(@buffer, old @buffer, block)
+  claim if succeeds { @buffer.image().get(block) == bytes } else { device_has_failed() }
+
+  @buffer.write_through(block, bytes) catch fault {
+    proof only_a_free_block_changes(old self, @buffer, block)
+    fail fault
+  }
+
+  proof only_a_free_block_changes(old self, @buffer, block)
 }
 
 // Appends up to a block's length to a log. As in `write_step`, all that can fail comes first.
 fn FileSystem.log_step(edit self, slot: Slot, bytes: [u8]) fails Fault {
-  size = @inodes[slot].size
-  entry = @layout.entry_place(slot)
+  proved require @can_append(slot, bytes.size) and @inodes[slot].is_log()
+  proved require 0 < bytes.size <= @layout.block_size
+  claim if fails { device_has_failed() }
+  claim @has_written(old self, slot, (old @inodes)[slot].size, if succeeds { bytes } else { [] })
 
-  // Whatever is held may reach the device at any time, and a reset would then find it under the
-  // entry that's there. So that entry has to move on before any block that it gives is reused.
-  if @buffer.is_saved_below(
-    entry,
-    @layout.least_saved_size(@inodes[slot].limit, size + bytes.size),
-  ) {
-    @ledger.save_log(edit @buffer, slot, entry)
+  size = @inodes[slot].size
+  in_first = min(bytes.size, @layout.block_size - @layout.split(size).at)
+  @admit_to_log(slot, bytes.size, in_first)
+  spec admitted = self
+  _ = @append_in_block(slot, bytes[..in_first])
+  proof writes_join(self, admitted, old self, slot, size, bytes, 0, in_first)
+  if in_first < bytes.size {
+    spec middle = self
+    _ = @append_in_block(slot, bytes[in_first..])
+    proof writes_join(self, middle, old self, slot, size, bytes, in_first, bytes.size)
+  }
+}
+
+// Pays for appending `count` bytes, of which `in_first` go in the first block.
+fn FileSystem.admit_to_log(edit self, slot: Slot, count: Size, in_first: Size) fails Fault {
+  spec was = (old @inodes)[slot]
+  proved require @can_append(slot, count) and @inodes[slot].is_log()
+  proved require 0 < in_first <= count <= @layout.block_size
+  claim @has_written(old self, slot, was.size, [])
+  claim if fails { device_has_failed() }
+  claim if succeeds {
+    @buffer.has(@layout.entry_place(slot).block)
+      and @holds(slot, was.size)
+      and (in_first == count or @holds(slot, was.size + in_first))
   }
 
-  in_first = min(bytes.size, @layout.block_size - @layout.split(size).at)
-  var needs: List<Need> = [Need { block: entry.block, kind: :directory }, @ring_need(slot, size)]
-  if in_first < bytes.size { needs.push(@ring_need(slot, size + in_first)) }
-  @ledger.admit(edit @buffer, slot, needs)
+  // `saved_bytes_are_never_overwritten` says why this size is enough.
+  claim before Ledger.admit(_, _, _, _) {
+    Ledger.save_log returned _
+      or not (old @buffer).is_saved_below(
+        (old @layout).entry_place(slot),
+        (old @layout).least_saved_size(was.limit, was.size + count),
+      )
+  }
 
-  _ = @append_in_block(slot, bytes[..in_first])
-  if in_first < bytes.size { _ = @append_in_block(slot, bytes[in_first..]) }
+  size = @inodes[slot].size
+  entry = @layout.entry_place(slot)
+  var needs: List<Need> = [Need { block: entry.block, kind: :directory }, @ring_need(slot, size)]
+  if in_first < count { needs.push(@ring_need(slot, size + in_first)) }
+
+  // A data block may reach the device at any time, and a reset would then find it under the entry
+  // that's there. So that entry has to move on before any block that it gives is reused.
+  least = @layout.least_saved_size(@inodes[slot].limit, size + count)
+  if @buffer.is_saved_below(entry, least) { @ledger.save_log(edit @buffer, slot, entry) }
+  @ledger.admit(edit @buffer, slot, needs)
+  proof spare_blanks_are_harmless(old self, @buffer, needs, slot)
+}
+
+// Whether a block is in a log's ring, and has none of the bytes that it keeps.
+spec fn FileSystem.is_spare(self, slot: Slot, block: Size) -> Bool {
+  log = @inodes.get(slot) else return false
+  @space.used.get(block) is some(use)
+    and use.slot == slot
+    and not use.is_pointer
+    and every at in log.start()..log.size {
+      log.block_at(@layout, at) is some(other) and other != block
+    }
 }
 
 // The block that a log needs in order to append at this position.
 fn FileSystem.ring_need(self, slot: Slot, at: Size) -> Need {
+  proved require @can_append(slot, 0) and @inodes[slot].is_log()
+  proved require 0 <= at - @inodes[slot].size <= @layout.block_size
+  claim result.kind is :data and @space.used.get(result.block)?.slot == slot
+  claim @inodes[slot].block_at(@layout, at) is some(block) and block == result.block
+  claim not result.is_blank or @is_spare(slot, result.block)
+
   log = @inodes[slot]
+  proof file_is_recorded(self, slot)
+  proof ring_keeps_places(@layout, log, at)
+  prove every kept in log.start()..log.size {
+    at % @layout.block_size > 0
+      or (log.block_at(@layout, kept) is not none
+        and log.block_at(@layout, kept) != log.block_at(@layout, at))
+  } by {
+    ring_keeps_places(@layout, log, kept)
+    if at % @layout.block_size == 0 { next_block_is_spare(@layout, log, at, kept) }
+  }
+
   place = @layout.split(log.offset(@layout, at))
   Need {
     block: log.data_blocks[place.block],

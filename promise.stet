@@ -20,8 +20,7 @@ spec fn FileSystem.reads_as(self, disk: Image, slot: Slot, at: Int, bytes: [u8])
 }
 
 spec fn FileSystem.byte_over(self, disk: Image, slot: Slot, at: Int) -> u8? {
-  inode = try @inodes.get(slot)
-  block = try inode.data_blocks.get(inode.offset_of(@layout, at) / @layout.block_size)
+  block = try (try @inodes.get(slot)).block_at(@layout, at)
   if @buffer.has(block) { @byte(slot, at) } else { @byte_on(disk, slot, at) }
 }
 

@@ -6,7 +6,7 @@
 
 import ../device { Device, Fault, Geometry }
 import ../energy { Costs, Microjoules, exact_price }
-import ./layout { Place, entry_size, is_in_size, load_size, lower_size }
+import ./layout { Place, entry_size, is_in_size, load_size, lower_size, size_in }
 
 // These are in the order of an emergency flush. A directory entry only reaches the device after all
 // that it refers to, and bitmaps come last because a mount can rebuild them.
@@ -274,6 +274,7 @@ pub fn Buffer.emergency_flush(edit self, entries: Map<Size, Place>) fails Fault 
   if @pages.is_empty() { return }
   blocks = @pages.keys().sorted_by(block => Int(@pages[block].kind))
   var stand_ins = StandIns(), has_failed = false
+  spec var ends = SpecMap<Place, Size>()
   Device.switch_to_capacitor()
   for done, block in blocks {
     invariant Device.write.calls.size == done and Device.switch_to_capacitor.calls.size == 1
@@ -296,14 +297,22 @@ pub fn Buffer.emergency_flush(edit self, entries: Map<Size, Place>) fails Fault 
       is_fit_to_flush(to_write(page, held, stand_ins), page, held, entries)
     }
 
-    invariant every held, page in @pages {
-      has_safe_sizes(to_write(page, held, stand_ins), held, old @pages, entries)
+    invariant every held, page in @pages { (old @pages).get(held) == page }
+    invariant every entry: Place {
+      every size: u64 {
+        fails_before(size, entry, old @pages, entries)
+          == (ends.get(entry) is some(end) and end < size)
+      }
     }
+
+    invariant @are_held_at(ends, stand_ins)
 
     @flush_block(block, stand_ins) catch :io_error {
       has_failed = true
       if entries.get(block) is some(entry) {
         @hold_back(entry, @pages[block].start, edit stand_ins)
+        spec start = @pages[block].start
+        spec ends = ends.with_entry(entry, min(start, ends.get(entry) else start))
       }
     }
   }
@@ -345,9 +354,9 @@ spec fn has_safe_sizes(
   if pages.get(block) is some(page) and page.loaded is some(loaded) {
     bytes.size == page.bytes.size and bytes.size == loaded.size and every at: Size {
       at % entry_size != 0 or at + entry_size > bytes.size or every size: u64 {
-        (size <= load_size(bytes, at))
-          == (size <= load_size(page.bytes, at)
-            and (size <= load_size(loaded, at)
+        (size <= size_in(bytes, at))
+          == (size <= size_in(page.bytes, at)
+            and (size <= size_in(loaded, at)
               or not fails_before(size, Place { block, at }, pages, entries)))
       }
     }
@@ -362,6 +371,21 @@ spec fn fails_before(
 ) -> Bool {
   any Device.write(bad, _) failed _ {
     entries.get(bad) == entry and pages.get(bad) is some(page) and page.start < size
+  }
+}
+
+// Whether each entry is to be written with its latest size, unless `ends` holds its file back.
+spec fn Buffer.are_held_at(self, ends: SpecMap<Place, Size>, stand_ins: StandIns) -> Bool {
+  every block, page in @pages {
+    every at: Size {
+      not @can_have_entry(at)
+        or size_in(to_write(page, block, stand_ins), at)
+          == if page.loaded is some(loaded) and ends.get(Place { block, at }) is some(end) {
+            min(size_in(page.bytes, at), max(size_in(loaded, at), end))
+          } else {
+            size_in(page.bytes, at)
+          }
+    }
   }
 }
 
@@ -406,14 +430,11 @@ fn Buffer.hold_back(self, entry: Place, end: Size, edit stand_ins: StandIns) {
   claim every block, page in @pages {
     every at: Size {
       not @can_have_entry(at)
-        or load_size(to_write(page, block, stand_ins), at)
+        or size_in(to_write(page, block, stand_ins), at)
           == if page.loaded is some(loaded) and block == entry.block and at == entry.at {
-            min(
-              load_size(to_write(page, block, old stand_ins), at),
-              max(load_size(loaded, at), u64(end)),
-            )
+            min(size_in(to_write(page, block, old stand_ins), at), max(size_in(loaded, at), end))
           } else {
-            load_size(to_write(page, block, old stand_ins), at)
+            size_in(to_write(page, block, old stand_ins), at)
           }
     }
   }

@@ -265,6 +265,7 @@ fn extend(
   spec was = old inode
   spec grows = was.outgrows(shape, size)
   proved require inode.fits(shape)
+    and not inode.is_log()
     and inode.is_placed(slot, space.used)
     and can_store_entry(shape, buffer, slot)
   proved require space.start == shape.data_start
@@ -436,6 +437,7 @@ pub spec fn can_make_step(
   }
 
   inode.fits(shape)
+    and not inode.is_log()
     and inode.is_placed(slot, space.used)
     and space.start == shape.data_start
     and buffer.block_size == shape.block_size

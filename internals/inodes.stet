@@ -2,7 +2,7 @@
 
 must only panic explicitly
 
-import ./layout { Entry, Layout, Limit, wrapped }
+import ./layout { Entry, Layout, Limit, wrapped, wraps_once }
 import ./ranking { Slot }
 import ./space { Space, Use }
 
@@ -39,6 +39,16 @@ pub fn Inode.offset(self, shape: Layout, at: Size) -> Size {
 
 pub spec fn Inode.offset_of(self, shape: Layout, at: Int) -> Int {
   if @is_log() { wrapped(at, shape.ring_blocks(@limit) * shape.block_size) } else { at }
+}
+
+pub spec fn Inode.block_at(self, shape: Layout, at: Int) -> u32? {
+  @data_blocks.get(@offset_of(shape, at) / shape.block_size)
+}
+
+// Whether so many more bytes would all go in one block, which the file already has.
+pub spec fn Inode.has_block_for(self, shape: Layout, count: Int) -> Bool {
+  (@is_log() or @size % shape.block_size > 0)
+    and @size % shape.block_size + count <= shape.block_size
 }
 
 pub spec fn Inode.fits(self, layout: Layout) -> Bool {
@@ -119,6 +129,10 @@ pub fn Inode.sorted_blocks(
 // Leaves just the bytes that are in a file's blocks, when those are only the first of them. A log
 // may have two such runs, and keeps the newer.
 pub fn Inode.cut_short(edit self, shape: Layout) {
+  proved require @cut_start is none and @data_blocks.size < @blocks_wanted(shape)
+  proved require @pointer_blocks.size == shape.pointer_blocks_for(@data_blocks.size)
+  claim @fits(shape) and (old self).start() <= @start() and @size <= old @size
+
   reach = @data_blocks.size * shape.block_size
   if not @is_log() {
     @size = reach
@@ -128,6 +142,10 @@ pub fn Inode.cut_short(edit self, shape: Layout) {
   newest = max(0, @size - 1)
   lap = newest - shape.ring_offset(@limit, newest)
   (start, end) = (max(@start(), lap), min(@size, lap + reach))
+  proof if start < end {
+    wraps_once(newest, start, shape.ring_blocks(@limit) * shape.block_size)
+  }
+
   if start < end { @size = end }
   @cut_start = if start < end { start } else { @size }
 }
@@ -185,7 +203,7 @@ pub fn use_blocks(edit space: Space, blocks: [u32], slot: Slot, is_pointer: Bool
 }
 
 pub proof fn step_grows_by_one(shape: Layout, inode: Inode, end: Size) {
-  require inode.fits(shape), end <= inode.size + shape.block_size
+  require inode.fits(shape), not inode.is_log(), end <= inode.size + shape.block_size
 
   spec blocks = inode.data_blocks.size
   claim inode.size <= blocks * shape.block_size

@@ -313,8 +313,15 @@ pub fn Entry.store(self, edit block: [u8], at: Size) {
 
 pub fn load_size(block: [u8], at: Size) -> u64 {
   require at + entry_size <= block.size
+  claim result == size_in(block, at)
 
   block.load_le64(at + size_at)
+}
+
+pub spec fn size_in(block: [u8], at: Int) -> Int {
+  opaque
+
+  if 0 <= at <= block.size - entry_size { block.load_le64(at + size_at) } else { 0 }
 }
 
 // These change one field of the entry that starts at `at`.
@@ -328,7 +335,11 @@ pub fn store_size(edit block: [u8], at: Size, size: Size) {
 
 pub fn lower_size(edit block: [u8], at: Size, most: u64) {
   require at + entry_size <= block.size
-  claim load_size(block, at) == min(load_size(old block, at), most)
+  claim size_in(block, at) == min(size_in(old block, at), most)
+  claim every other: Size {
+    at - entry_size < other < at + entry_size or size_in(block, other) == size_in(old block, other)
+  }
+
   claim every i in 0..block.size { is_in_size(at, i) or block[i] == (old block)[i] }
 
   block.store_le64(at + size_at, min(load_size(block, at), most))
@@ -363,4 +374,18 @@ pub proof fn piece_is_in_one_block(shape: Layout, at: Int, count: Int) {
   require at >= 0 and at % size + count <= size
 
   claim every i in at..at + count { i / size == at / size and i % size == at % size + i - at }
+}
+
+// Two positions that are within a lap of each other are as far apart in the ring, give or take a
+// lap.
+pub proof fn wraps_once(at: Int, other: Int, length: Int) {
+  require at >= 0, other >= 0, -length < other - at < length
+
+  spec moved = wrapped(at, length) + other - at
+  claim wrapped(other, length)
+    == if moved < 0 { moved + length } else if moved < length { moved } else { moved - length }
+
+  if moved < 0 { index_splits(at / length - 1, moved + length, length) }
+  if 0 <= moved < length { index_splits(at / length, moved, length) }
+  if moved >= length { index_splits(at / length + 1, moved - length, length) }
 }

@@ -92,9 +92,21 @@ pub spec fn Ledger.covers(self, buffer: Buffer) -> Bool {
   }
 }
 
-// Whether the only change to the owners is that some blocks have left.
+pub spec fn Ledger.has_shared(self, block: Size) -> Bool { @sharers.has(block) }
+
+// Whether the only change to the owners and the shared blocks is that some blocks have left.
 pub spec fn Ledger.owns_part_of(self, before: Ledger) -> Bool {
-  every block, owner in @owners { before.owners.get(block) == owner }
+  (every block, owner in @owners { before.owners.get(block) == owner })
+    and every block: Size { not @has_shared(block) or before.has_shared(block) }
+}
+
+// Whether each block that's newly shared was asked for as one.
+pub spec fn Ledger.shares_no_more_than(self, before: Ledger, needs: [Need]) -> Bool {
+  every block: Size {
+    not @has_shared(block)
+      or before.has_shared(block)
+      or any need in needs { need.block == block and need.is_shared() }
+  }
 }
 
 pub fn Ledger.new() -> Ledger {
@@ -165,7 +177,7 @@ pub fn count_missing(needs: [Need], buffer: Buffer) -> Int {
 pub fn Ledger.admit(edit self, edit buffer: Buffer, slot: Slot, needs: [Need]) fails Fault {
   proved require @covers(buffer) and needs.size <= buffer.capacity()
   proved require @can_share(needs) and are_in_range(needs, buffer)
-  claim @covers(buffer)
+  claim @covers(buffer) and @shares_no_more_than(old self, needs)
   claim if succeeds {
     every need in needs { buffer.has(need.block) }
   }
@@ -245,6 +257,7 @@ fn Ledger.hold_all(edit self, edit buffer: Buffer, slot: Slot, needs: [Need], ar
   proved require @covers(buffer) and @can_share(needs) and are_in_range(needs, buffer)
   proved require count_missing(needs, buffer) <= buffer.room()
   claim @covers(buffer) and count_missing(needs, buffer) <= buffer.room()
+  claim @shares_no_more_than(old self, needs)
   claim if are_blank { succeeds }
   claim Device.write never called
   claim if fails { device_has_failed() }
@@ -260,6 +273,7 @@ fn Ledger.hold_all(edit self, edit buffer: Buffer, slot: Slot, needs: [Need], ar
 
   for done, need in needs {
     invariant @covers(buffer) and count_missing(needs, buffer) <= buffer.room()
+    invariant @shares_no_more_than(old self, needs)
     invariant every block, owner in @owners {
       (old @owners).get(block) == owner or (owner == slot and asks_to_own(needs, block, are_blank))
     }
@@ -286,7 +300,7 @@ fn Ledger.hold(edit self, edit buffer: Buffer, slot: Slot, need: Need) fails Fau
   proved require @covers(buffer) and (buffer.has(need.block) or buffer.room() > 0)
   proved require 0 < need.block < buffer.block_count
   proved require not (need.is_shared() and @owners.has(need.block))
-  claim @covers(buffer)
+  claim @covers(buffer) and @shares_no_more_than(old self, [need])
   claim if need.is_blank { succeeds }
   claim keeps_all_but_blanks(buffer, old buffer, [need], true)
   claim buffer.has(need.block) == succeeds and buffer.holds_the_rest_of(old buffer, need.block)
@@ -532,6 +546,7 @@ fn Ledger.save_file(edit self, edit buffer: Buffer, slot: Slot) fails Fault {
   @save_own(edit buffer, slot, :data, 0)
   @save_own(edit buffer, slot, :pointer, 0)
   while not @accounts[slot].shared_blocks.is_empty() {
+    invariant @covers(buffer) and @owns_part_of(old self) and buffer.keeps(old buffer)
     invariant @has_only_saved(slot, old self, old buffer.size() - buffer.size())
     invariant @count_own(slot, :data) == 0 and @count_own(slot, :pointer) == 0
     decreases @accounts[slot].shared_blocks.size
@@ -591,7 +606,7 @@ fn Ledger.save_own(edit self, edit buffer: Buffer, slot: Slot, kind: Kind, kept:
 // Gives up a file's newest share of a block. The last to leave writes it.
 fn Ledger.leave_newest(edit self, edit buffer: Buffer, slot: Slot) fails Fault {
   proved require @covers(buffer) and @accounts.has(slot) and @accounts[slot].shared_blocks.size > 0
-  claim @covers(buffer) and buffer.keeps(old buffer)
+  claim @covers(buffer) and @owns_part_of(old self) and buffer.keeps(old buffer)
   claim @has_only_saved(slot, old self, old buffer.size() - buffer.size())
   claim @count_own(slot, :data) == (old self).count_own(slot, :data)
   claim @count_own(slot, :pointer) == (old self).count_own(slot, :pointer)

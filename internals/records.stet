@@ -173,3 +173,32 @@ pub proof fn chain_gains_a_link(
 
   same_blocks_same_chain(shape, image, before, was.data_blocks, was.pointer_blocks)
 }
+
+// Whether one of a file's pointer blocks names the next, and its share of the data blocks.
+pub spec fn has_link(shape: Layout, image: Image, inode: Inode, link: Int) -> Bool {
+  block = inode.pointer_blocks.get(link) else return false
+  bytes = image.get(block) else return false
+  first = link * shape.pointers_per_block()
+  bytes.le32(0) == (inode.pointer_blocks.get(link + 1) else 0)
+    and every index in 0..min(shape.pointers_per_block(), inode.data_blocks.size - first) {
+      bytes.le32((index + 1) * 4) == inode.data_blocks.get(first + index)
+    }
+}
+
+pub proof fn links_make_a_chain(shape: Layout, image: Image, inode: Inode) {
+  spec per_block = shape.pointers_per_block()
+  spec chain = inode.pointer_blocks
+
+  require inode.fits(shape) and every link in 0..chain.size { has_link(shape, image, inode, link) }
+
+  claim has_chain(shape, image, inode.data_blocks, chain)
+
+  prove every index, block in inode.data_blocks {
+    chain.get(index / per_block) is some(pointers)
+      and word_of(image, pointers, index % per_block + 1) == block
+  } by {
+    prove index / per_block < chain.size
+    prove has_link(shape, image, inode, index / per_block)
+    prove index == index / per_block * per_block + index % per_block
+  }
+}

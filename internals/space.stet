@@ -106,8 +106,30 @@ pub fn Space.pick(edit self, count: Size) -> List<u32> {
   claim every block in result { @free.has(block) }
 
   var picked = List<u32>()
-  for _ in 0..count {
+  spec first = @cursor
+  spec var left = @countable, has_wrapped = false
+  for done in 0..count {
+    invariant picked.size == done and left.size() == @free_count - done
+    invariant picked.all_distinct(block => block)
+    invariant every block in picked { @free.has(block) and not left.has(block) }
+
+    // What's left is from the cursor on, and round to where it began.
+    invariant if has_wrapped { @cursor <= first } else { first <= @cursor }
+    invariant every block: Size {
+      left.has(block)
+        == (@free.has(block)
+          and if has_wrapped {
+            @cursor <= block < first
+          } else {
+            @cursor <= block or block < first
+          })
+    }
+
+    prove left.has(left.keys()[0])
     block = @next()
+    prove left.has(block)
+    spec left = left.without(block)
+    spec has_wrapped = block < first
     picked.push(block)
     @cursor = block + 1
   }

@@ -221,7 +221,10 @@ fn load_inode(
   }
 
   claim if succeeds {
-    result.size == entry.size and result.limit == entry.limit and result.fits(shape)
+    result.size == entry.size
+      and result.limit == entry.limit
+      and result.cut_start is none
+      and result.fits(shape)
   }
 
   claim if succeeds {
@@ -282,6 +285,14 @@ fn load_inode(
     load_link(shape, edit space, slot, edit inode, next, referrer, count, edit bytes, edit seen)
     referrer = next
     next = bytes.load_le32(layout.next_pointer_at)
+    prove every saved: Volume {
+      if is_on_device(saved) and is_next(saved, shape, old space, slot, entry) {
+        (saved.inodes[slot].pointer_blocks.get(inode.pointer_blocks.size) else next) == next
+      }
+    } by {
+      prove is_recorded(shape, saved.seen, slot, saved.inodes[slot])
+      prove word_of(saved.seen, referrer, 0) == next
+    }
   }
 
   inode

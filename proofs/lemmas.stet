@@ -111,6 +111,54 @@ proof fn only_the_bitmap_changes(before: FileSystem, buffer: Buffer) {
   }
 }
 
+proof fn only_a_free_block_changes(before: FileSystem, buffer: Buffer, block: u32) {
+  require buffer.is_device_sound == before.buffer.is_device_sound
+  require before.space.free.has(block) and changes_only(buffer, before.buffer, block)
+  claim are_recorded(before.layout, buffer, before.inodes)
+  claim every inode in before.inodes {
+    every other in inode.data_blocks { buffer.keeps_block(before.buffer, other) }
+  }
+
+  if buffer.is_device_sound {
+    prove every slot, inode in before.inodes {
+      is_recorded(before.layout, buffer.image(), slot, inode)
+    } by {
+      file_is_recorded(before, slot)
+      record_is_kept(before.layout, buffer.image(), before.buffer.image(), slot, inode)
+    }
+  }
+}
+
+// The blanks that are held for a log only replace bytes that it no longer keeps.
+proof fn spare_blanks_are_harmless(files: FileSystem, buffer: Buffer, needs: [Need], slot: Slot) {
+  spec shape = files.layout
+  spec before = files.buffer
+  spec log = files.inodes[slot]
+
+  require slot < files.inodes.size and keeps_all_but_blanks(buffer, before, needs, true)
+  require every need in needs { not need.is_blank or files.is_spare(slot, need.block) }
+
+  claim are_recorded(shape, buffer, files.inodes)
+  claim every other, inode in files.inodes {
+    other == slot or every block in inode.data_blocks { buffer.keeps_block(before, block) }
+  }
+
+  claim not buffer.is_device_sound or every at in log.start()..log.size {
+    files.byte(slot, at) is none or files.byte_on(buffer.image(), slot, at) == files.byte(slot, at)
+  }
+
+  file_is_recorded(files, slot)
+  prove every block in 0..shape.data_start { buffer.keeps_block(before, block) }
+  prove every block in log.pointer_blocks { buffer.keeps_block(before, block) }
+  if buffer.is_device_sound {
+    record_is_kept(shape, buffer.image(), before.image(), slot, log)
+  }
+
+  prove keeps_blocks_of_others(buffer, before, files.space.used, slot)
+  one_file_changes(files, buffer, files.inodes, slot)
+  others_are_kept(buffer, before, files.inodes, files.space.used, slot)
+}
+
 proof fn file_is_recorded(files: FileSystem, slot: Slot) {
   spec inode = files.inodes[slot]
 
