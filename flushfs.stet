@@ -28,12 +28,12 @@ import ./internals/layout {
 import ./internals/ledger { Ledger, Need, keeps_all_but_blanks }
 import ./internals/ranking { Slot }
 import ./internals/records {
-  are_recorded, entry_of, has_chain, is_recorded, keeps_entry, record_is_kept,
-  same_blocks_same_chain, has_link, links_make_a_chain,
+  are_recorded, entry_of, has_chain, has_link, is_recorded, keeps_entry, links_make_a_chain,
+  record_is_kept, same_blocks_same_chain,
 }
 import ./internals/rings {
   append_keeps_the_rest, end_is_in_a_block, kept_byte_has_a_block, next_block_is_spare,
-  piece_is_unbroken, ring_keeps_places,
+  piece_is_unbroken,
 }
 import ./internals/salvage
 import ./internals/space { Space, Use }

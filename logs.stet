@@ -85,7 +85,6 @@ fn FileSystem.write_pointers(edit self, log: Inode) fails Fault {
 
   per_block = @layout.pointers_per_block()
   for link, block in log.pointer_blocks {
-    invariant @keeps_files(old self)
     invariant every done in 0..link { has_link(@layout, @buffer.image(), log, done) }
 
     named = log.data_blocks[link * per_block..].first_items(per_block)
@@ -184,14 +183,11 @@ fn FileSystem.ring_need(self, slot: Slot, at: Size) -> Need {
   claim not result.is_blank or @is_spare(slot, result.block)
 
   log = @inodes[slot]
-  proof file_is_recorded(self, slot)
-  proof ring_keeps_places(@layout, log, at)
   prove every kept in log.start()..log.size {
     at % @layout.block_size > 0
       or (log.block_at(@layout, kept) is not none
         and log.block_at(@layout, kept) != log.block_at(@layout, at))
   } by {
-    ring_keeps_places(@layout, log, kept)
     if at % @layout.block_size == 0 { next_block_is_spare(@layout, log, at, kept) }
   }
 

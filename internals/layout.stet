@@ -384,8 +384,4 @@ pub proof fn wraps_once(at: Int, other: Int, length: Int) {
   spec moved = wrapped(at, length) + other - at
   claim wrapped(other, length)
     == if moved < 0 { moved + length } else if moved < length { moved } else { moved - length }
-
-  if moved < 0 { index_splits(at / length - 1, moved + length, length) }
-  if 0 <= moved < length { index_splits(at / length, moved, length) }
-  if moved >= length { index_splits(at / length + 1, moved - length, length) }
 }

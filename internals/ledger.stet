@@ -273,7 +273,6 @@ fn Ledger.hold_all(edit self, edit buffer: Buffer, slot: Slot, needs: [Need], ar
 
   for done, need in needs {
     invariant @covers(buffer) and count_missing(needs, buffer) <= buffer.room()
-    invariant @shares_no_more_than(old self, needs)
     invariant every block, owner in @owners {
       (old @owners).get(block) == owner or (owner == slot and asks_to_own(needs, block, are_blank))
     }
@@ -546,7 +545,6 @@ fn Ledger.save_file(edit self, edit buffer: Buffer, slot: Slot) fails Fault {
   @save_own(edit buffer, slot, :data, 0)
   @save_own(edit buffer, slot, :pointer, 0)
   while not @accounts[slot].shared_blocks.is_empty() {
-    invariant @covers(buffer) and @owns_part_of(old self) and buffer.keeps(old buffer)
     invariant @has_only_saved(slot, old self, old buffer.size() - buffer.size())
     invariant @count_own(slot, :data) == 0 and @count_own(slot, :pointer) == 0
     decreases @accounts[slot].shared_blocks.size

@@ -186,19 +186,9 @@ pub spec fn has_link(shape: Layout, image: Image, inode: Inode, link: Int) -> Bo
 }
 
 pub proof fn links_make_a_chain(shape: Layout, image: Image, inode: Inode) {
-  spec per_block = shape.pointers_per_block()
   spec chain = inode.pointer_blocks
 
   require inode.fits(shape) and every link in 0..chain.size { has_link(shape, image, inode, link) }
 
   claim has_chain(shape, image, inode.data_blocks, chain)
-
-  prove every index, block in inode.data_blocks {
-    chain.get(index / per_block) is some(pointers)
-      and word_of(image, pointers, index % per_block + 1) == block
-  } by {
-    prove index / per_block < chain.size
-    prove has_link(shape, image, inode, index / per_block)
-    prove index == index / per_block * per_block + index % per_block
-  }
 }

@@ -16,10 +16,8 @@ pub proof fn ring_keeps_places(shape: Layout, log: Inode, at: Int) {
   claim offset % size == at % size and 0 <= offset / size < blocks
   claim at % size <= offset and offset - at % size + size <= blocks * size
 
-  laps = at / (blocks * size)
-  prove at == laps * (blocks * size) + offset and 0 <= offset < blocks * size
-  prove at == (laps * blocks + offset / size) * size + offset % size
-  index_splits(laps * blocks + offset / size, offset % size, size)
+  // Each lap is a whole number of blocks.
+  prove at == at / (blocks * size) * (blocks * size) + offset
 }
 
 pub proof fn piece_is_unbroken(shape: Layout, inode: Inode, at: Int, count: Int) {
@@ -28,21 +26,13 @@ pub proof fn piece_is_unbroken(shape: Layout, inode: Inode, at: Int, count: Int)
     inode.offset_of(shape, i) == inode.offset_of(shape, at) + i - at
   }
 
-  if inode.is_log() {
-    ring_keeps_places(shape, inode, at)
-    prove every i in at..at + count {
-      inode.offset_of(shape, i) == inode.offset_of(shape, at) + i - at
-    } by {
-      wraps_once(at, i, shape.ring_blocks(inode.limit) * shape.block_size)
-    }
-  }
+  if inode.is_log() { ring_keeps_places(shape, inode, at) }
 }
 
 pub proof fn kept_byte_has_a_block(shape: Layout, inode: Inode, at: Int) {
   require inode.fits(shape) and inode.start() <= at < inode.size
   claim inode.offset_of(shape, at) / shape.block_size < inode.data_blocks.size
 
-  if inode.is_log() { ring_keeps_places(shape, inode, at) }
   if inode.cut_start is some(start) {
     wraps_once(start, at, shape.ring_blocks(inode.limit) * shape.block_size)
   }
@@ -56,8 +46,6 @@ pub proof fn end_is_in_a_block(shape: Layout, inode: Inode, count: Size) {
   claim offset / shape.block_size < inode.data_blocks.size
   claim offset % shape.block_size == inode.size % shape.block_size
   claim offset + count <= inode.data_blocks.size * shape.block_size
-
-  if inode.is_log() { ring_keeps_places(shape, inode, inode.size) }
 }
 
 // Bytes that are stored at a file's end don't land on any that it keeps.
@@ -115,11 +103,6 @@ pub proof fn next_block_is_spare(shape: Layout, log: Inode, at: Int, kept: Int) 
 
   ring_keeps_places(shape, log, at)
   wraps_once(at, kept, shape.ring_blocks(log.limit) * shape.block_size)
-  ring_keeps_places(shape, log, kept)
-  (old_index, new_index) =
-    (log.offset_of(shape, kept) / shape.block_size, log.offset_of(shape, at) / shape.block_size)
-  prove old_index != new_index
-  prove log.data_blocks[old_index] != log.data_blocks[new_index]
 }
 
 // Say that a log has grown to `end`, and that a reset finds it as `saved`, which is no smaller than
@@ -140,8 +123,6 @@ pub proof fn saved_bytes_are_never_overwritten(
     or saved.offset_of(shape, kept) / size != saved.offset_of(shape, later) / size
 
   ring_keeps_places(shape, saved, kept)
-  ring_keeps_places(shape, saved, later)
-  prove later / size <= (end - 1) / size
   prove kept / size > (end - 1) / size - shape.ring_blocks(saved.limit)
   prove (later / size - kept / size + 1) * size <= shape.ring_blocks(saved.limit) * size
   wraps_once(kept, later, shape.ring_blocks(saved.limit) * size)

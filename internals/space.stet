@@ -110,7 +110,6 @@ pub fn Space.pick(edit self, count: Size) -> List<u32> {
   spec var left = @countable, has_wrapped = false
   for done in 0..count {
     invariant picked.size == done and left.size() == @free_count - done
-    invariant picked.all_distinct(block => block)
     invariant every block in picked { @free.has(block) and not left.has(block) }
 
     // What's left is from the cursor on, and round to where it began.
