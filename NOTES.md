@@ -27,7 +27,8 @@
   startup and the same energy for each block written, and the device doesn't fail during it.
 - A capacitor that falls short is outside the model, and may tear a block that synced files need.
 - Saving starts when the next change would take the price over the reserve. There's no margin
-  besides, so a caller who wants one reports a smaller reserve.
+  besides, so a caller who wants one reports a smaller reserve. A log also saves itself when it has
+  filled its spare blocks, whatever the price.
 - When choosing what to save, one "change" is all that's unsaved of one file.
 - With nothing unsaved, the price is 0, without the startup.
 - On a reserve of fewer than 7 blocks, every change is refused, and reading still works.

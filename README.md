@@ -45,16 +45,60 @@ fn main() {
 | `format(max_files)`, `mount(costs, reserve)` | Make a volume, and open one. |
 | `mount_read_only(costs)` | Open a volume that's damaged, or whose card has turned read-only. |
 | `open(name)`, `find(name)`, `names()`, `remove(file)` | There's one flat directory. `open` makes a file that's missing. |
+| `open_log(name, limit)` | Open a log, which keeps its newest `limit` bytes, or make one that's missing. |
 | `append(file, bytes)`, `write(file, at, bytes)` | Returning is the acknowledgment. A write no longer than a block is all or nothing. |
 | `read(file, at, edit into)`, `read_all(file)`, `size(file)` | These see unsaved changes too. |
+| `start(file)`, `limit(file)` | Where a log's bytes begin, and how many it keeps. An ordinary file has 0 and none. |
 | `price()`, `pending()`, `reserve()`, `free_blocks()` | The running price, the blocks that it's for, its limit, and the space left. |
 | `set_reserve(microjoules)` | Report the capacitor's energy as it charges or ages. |
 | `sync()` | Save everything, on the mains. Call it before the program ends or mounts again, since a `FileSystem` that's dropped saves nothing. |
 | `emergency_flush()` | Save everything, on the capacitor. Call it as soon as the power fails, and mount again afterward. |
 
 For real hardware, provide the four operations of the `Device` port in device.stet, and measure your
-worst-case `Costs`. demo/main.stet runs a tower of 40 floors through an earthquake. Build it with
+worst-case `Costs`. demo/main.stet runs the logs of 40 floors through an earthquake. Build it with
 `stet build demo/main.stet -o tmp/demo`, and run `tmp/demo`.
+
+## Logs
+A log is a file that keeps only its newest bytes. All its space is set aside when it's made, so it
+can be appended to for years, however full the card gets.
+
+```stet
+log = files.open_log("floor-43", limit: 10)
+files.append(log, "abcdefgh")
+files.append(log, "ijklmn")
+Console.print("{files.start(log)} to {files.size(log)}")  // 4 to 14
+Console.print(files.read_all(log).utf8_lossy())  // efghijklmn
+```
+
+Positions count from the first byte ever appended, so an uploader can `read` on from where it left
+off. If it has fallen behind, that's refused, and it can go on from `start(log)`. Otherwise a log is
+opened, found, listed, priced and removed like any file.
+
+| Refusal | What was asked for |
+|-|-|
+| `bad_limit` | A limit of 0. |
+| `not_a_log`, `other_limit` | The name of an ordinary file, or of a log with another limit. |
+| `no_space` | A new log that needs more than the free blocks. |
+| `before_start` | A read that begins before the log's start. |
+| `append_only` | A write that begins before its end. |
+| `too_long` | An append that would take its size to 2^56 bytes. |
+
+**Space.** Let `k` be the limit in blocks, rounded up. A log has `k + k / 8 + 3` data blocks, with
+the division rounded down. Like any file, it has a pointer block for each `block_size / 4 - 1` of
+those, rounded up. So on blocks of 4 KiB, a limit of 1,200,000 takes 293 + 36 + 3 + 1 = 333 blocks.
+Making one writes its pointer blocks at once, and none of its data blocks. If that fails, there's no
+log, and no space is lost.
+
+**Writes.** The data blocks form a ring. Before a log reuses one that its entry on the card still
+gives bytes from, it saves its data and then that entry. That takes up to two more writes each time
+it has filled its spare blocks, so a limit of just a few blocks can double the writes.
+
+**After a reset with no flush,** or a flush that falls short, a log is as it was at some time since
+the last `sync`. Each byte is right for its position, unless its own block was torn. A torn
+directory block can still lose it, as it can any file.
+
+Cards from before there were logs mount as they did, and can be given logs. **Don't mount a card
+that has logs with an older version,** which would take them for ordinary files.
 
 ## Choosing a reserve
 It has to pay for at least 7 blocks. For few writes, allow three for each file that's being appended
@@ -68,6 +112,8 @@ test/benchmark.stet. The times include the simulator's.
 | 60 | 80 | 95 | 30 ns |
 | 60 | 32 | 1.1 | 380 ns |
 | 10,000 | 25,000 | 300 | 75 ns |
+| 60 logs of 1 MiB | 256 | 250 | 30 ns |
+| 60 logs of 4 KiB | 256 | 190 | 30 ns |
 
 The price can reach the whole reserve. To afford a second try of a flush that the device fails,
 report a reserve that's smaller by one `startup`, and by two `block_write`s for each block that may
@@ -83,10 +129,12 @@ stops it at once. Every file that doesn't depend on a failed block gets all its 
 
 | The block that failed | What it costs |
 |-|-|
-| Data | Its file keeps the size that it had on the card, which may date from the last `sync`. No other file is harmed. |
-| Pointer | The same, but if the card's copy of the file already used this block, `mount` may find the volume damaged. |
+| Data | Its file ends where this block's data begins, or at its size on the card if that's larger. That may cut a reading in two. No other file is harmed. |
+| Pointer | The same, for the data that it names. But if the card's copy of the file already used this block, `mount` may find the volume damaged. |
 | Directory | Its files may be lost, and `mount` may find the volume damaged. |
 | Bitmap | No file depends on it. `mount` rewrites it, and fails if it can't. |
+
+If several of a file's blocks fail, the earliest one counts.
 
 **What a failed block held before may now be garbage,** even bytes that were synced. File contents
 have no checksums to show it. What's unsaved stays in `pending()` and `price()`, and a second flush
@@ -107,7 +155,8 @@ Console.print("Damaged blocks: {files.damage.blocks}. Cut short: {files.damage.c
 
 - A directory entry that makes no sense is left out, and so are those of a block that can't be read.
 - A file with a pointer block that makes no sense or can't be read ends just before the data that
-  this block names.
+  this block names. A log loses that part of its ring and the rest after it. Its start and size are
+  then those of the newest unbroken run that's left, which may be empty.
 - Files that then share a name or a block are all left out. There's no telling which is wrong, so
   each one's directory or pointer block is listed as damaged.
 - Every change is refused with `read_only`, whatever reserve is reported. Opening a name that exists
@@ -121,14 +170,15 @@ checked at all, and one that can't be read only fails the reads that need it.
 ## What's proved and what's tested
 ### Proved
 **Acknowledged bytes survive.** These hold as long as the device reads back what it last stored.
-promise.stet defines their terms.
+promise.stet defines their terms. A log's bytes are its newest, up to its limit.
 - When a write or an append returns, the file has its bytes and its new size in what a flush would
   leave on the device. One that's refused changes nothing, and one that the device fails has made a
   whole number of its steps.
 - No later call on that `FileSystem` changes or loses those bytes, whether it succeeds or fails,
-  unless it writes over them or removes their file. A removal through a stale handle is refused.
+  unless it writes over them, moves their log's start past them or removes their file. A removal
+  through a stale handle is refused.
 - After an emergency flush that succeeds, the next mount doesn't find the volume damaged. If it
-  succeeds, it has the same names and sizes, and reading a file gives those bytes.
+  succeeds, it has the same names, sizes and limits, and reading a file gives those bytes.
 
 That proof stops in two places. It follows a byte from its write until it's read back after the next
 mount, so that it also survives the changes made in later mounts is only tested. And it supposes
@@ -147,8 +197,9 @@ them is only tested.
 
 **A flush that meets an error.** It tries every block, unless it can't switch to the capacitor or
 runs out of power, and then it tries no more. Every byte that it writes is the latest, apart from
-the sizes of the files whose own blocks failed. So a failed data block harms no other file. That its
-own file keeps the size that it had on the card is only tested.
+the sizes of the files whose own blocks failed. So a failed data block harms no other file. Its own
+file ends as the table above says, going by what the buffer has noted of where each block's data
+begins and of the size on the card. That those notes are right is only tested.
 
 **The mount that only reads.**
 - It never writes or switches to the capacitor, and nor does any later call. Every change is refused
@@ -158,20 +209,29 @@ own file keeps the size that it had on the card is only tested.
   blocks, unless another file that was read has its name or one of those blocks. Then both are left
   out. What it reads of a damaged file, and what it reports in `damage`, are only tested.
 
-**What's saved when room is needed.** It's from a file with the highest release, and a file's release
-is exactly the number of blocks that saving it whole takes off the price. No block that another file
-is waiting on leaves the buffer. That covers each choice, but how many are made is only tested.
+**What's saved when room is needed.** It's from a file with the highest release, and a file's
+release is exactly the number of blocks that saving it whole takes off the price. No block that
+another file is waiting on leaves the buffer. That covers each choice, but how many are made is only
+tested.
 
 **When a write is accepted.** A write or an append succeeds unless the device fails, the file is
 gone, it starts past the end, the files would no longer fit in the volume, or changes are halted.
 They're halted only by a reserve of under 7 blocks, a `set_reserve` that failed, an emergency
-flush, or a mount that only reads.
+flush, or a mount that only reads. A log is never refused for want of space. In place of that, it's
+refused a write before its end, or a size of 2^56 bytes.
 
-**No call panics or runs forever,** so a write always makes room before it needs it. That covers this
-package's own code, and not the libraries that it calls, your `Device`, or running out of memory.
-After a mount, the device is only asked for whole blocks inside the volume. `stet add` still counts
-2 panics, 2 guards and 7 loops. The loops are proved to end by `stet prove`, and the rest are the
-simulator's.
+**Logs.**
+- Making one takes all its blocks from the free ones. A try that fails changes neither the files nor
+  the number of free blocks, and each refusal is only given for its own reason.
+- The size that a log waits to have on the card is enough: if its entry has that size, no block that
+  the entry gives a byte from is reused. That the card really has that entry and its data, and so
+  what a reset finds, is only tested.
+
+**No call panics or runs forever,** so a write always makes room before it needs it. That covers
+this package's own code, and not the libraries that it calls, your `Device`, or running out of
+memory. After a mount, the device is only asked for whole blocks inside the volume. `stet add` still
+counts 2 panics, 2 guards and 7 loops. The loops are proved to end by `stet prove`, and the rest are
+the simulator's.
 
 The proofs assume that Stet's libraries do what their claims say, and that the device's operations
 return. The simulator is proved to charge for each write on the capacitor, to stay on it until it's
@@ -184,8 +244,8 @@ tested.
 
 ### Only tested
 - Repeated small appends take few writes, even after other files have filled the reserve.
-- The bitmap on the device is right after a flush that succeeds, unless a removal was cut short. No
-  byte depends on it, as a mount rebuilds it.
+- The bitmap on the device is right after a flush that succeeds, unless removing a file or making a
+  log was cut short. No byte depends on it, as a mount rebuilds it.
 - A format makes a volume that mounts, and a removed file's handle never reaches another file,
   unless changes were lost or the device was formatted again.
 - If the capacitor falls short, or there's no flush at all, changes since the last `sync` may be
@@ -195,7 +255,10 @@ tested.
   have no checksums.
 - On a sound volume, both mounts give the same files.
 - The margin for a second flush is enough.
+- A log takes no more than an ordinary file of its limit, an eighth and four blocks, and making one
+  writes none of its data blocks.
 
 The whole package is also compared with a plain model, through generated cuts, torn blocks, device
 errors, bad blocks and mounts, and cut at every device operation of a day's logging.
-test/rescue.stet flushes 200,000 files past 20,000 write errors.
+Logs have a model of their own, which adds resets. test/rescue.stet flushes 200,000 files, and as
+many logs, past 20,000 write errors.
