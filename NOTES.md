@@ -1,9 +1,12 @@
 # Notes
 
 ## Open questions
-- **May a long append that's cut short push acknowledged bytes out of a log?** Like any write that
-  the device fails, it keeps a whole number of block-length steps, and the log's start moves on with
-  them. All or nothing would take room for the whole append. One of up to a block is all or nothing.
+- **May a rename write one block when it takes a name that was only just given up?** It does if the
+  card still has that name, for a renamed or removed file, in another directory block. Otherwise a
+  reset or a failed flush could leave the name there twice: `mount` would refuse the card, and the
+  reading mount would leave out both files, against rule 9. No order of writes makes a swap safe.
+- **Where will the forty fresh logs go?** A log that's put aside keeps its blocks and its place in
+  the directory. The tower then has blocks for 9 more logs of 1,200,000 bytes, and places for 24.
 
 ## Rules that must always hold
 1. A write is acknowledged only if everything pending can still be flushed within the reserve.
@@ -20,6 +23,8 @@
     limit.
 12. Apart from a block that was itself torn or damaged, every byte that a log gives is the one that
     was appended at that position, even after a reset with no flush or a flush that fails.
+13. A rename never changes any file's bytes, another file's name, or the free blocks.
+14. After a power cut within the model, each file has the last name that was acknowledged for it.
 
 ## Other rules
 - The model: power may fail at any instant, even in the middle of a block, which is then garbage.
@@ -42,7 +47,11 @@
 - A write can't start past the end of its file. A name is any text of 1 to 100 bytes.
 - A `File` works across mounts of its volume, and never again once its file is removed. After a
   crash that lost changes, look files up by name again, since a lost file's handle may be reissued.
-- Reusing a removed file's name, or needing its slot or its space, first saves everything.
+- Making a file with a removed file's name, or needing its slot or its space, first saves everything.
+- Like a small append, a rename may read its directory block, and saves if the reserve is full.
+- A new file that takes a renamed file's old name may write one block first, as a rename would.
+- After a reset with no flush, each file has a name that it had at some time since the last sync,
+  and no two have the same one. Renames in different directory blocks may be lost in any order.
 - An emergency flush tries each block once, carries on past a write error, and then fails with it.
   It stops at once if it can't switch to the capacitor or runs out of power, and fails with that.
 - A file whose blocks failed ends where the data of the earliest one begins, or at its size on the
@@ -56,8 +65,8 @@
   the data area or names a block that the same file already has.
 - It then leaves out all files that share a name or a block. It can't tell which is wrong, so for
   each it reports as damaged one block that has that name or points to such a block.
-- It refuses changes with `read_only`, though a wrong name, limit or handle is refused first, as on
-  any mount. `set_reserve` succeeds, and changes only what `reserve` returns, which starts at 0.
+- It refuses changes with `read_only`, though a wrong or taken name, or a wrong limit or handle, is
+  refused first. `set_reserve` succeeds, and changes only what `reserve` returns, which starts at 0.
 - It lists a log with a bad pointer block as cut short even if no kept byte was lost. If none can be
   reached, the log keeps its size, and starts there.
 - `open_log` refuses a limit of 0 before it looks at the name. If the device fails, there's no log.
