@@ -93,6 +93,9 @@ log, and no space is lost.
 gives bytes from, it saves its data and then that entry. That takes up to two more writes each time
 it has filled its spare blocks, so a limit of just a few blocks can double the writes.
 
+**An append that's cut short** by the device keeps its whole steps, each a block long, and they may
+push the log's older bytes out. One that's no longer than a block is all or nothing.
+
 **After a reset with no flush,** or a flush that falls short, a log is as it was at some time since
 the last `sync`. Each byte is right for its position, unless its own block was torn. A torn
 directory block can still lose it, as it can any file.

@@ -260,3 +260,16 @@ test "a file or a log grows as far as its bad block, and a second flush saves th
 
   expect_log(power_up(), file, if is_log { size - 5000 } else { 0 }, size)
 }
+
+test "a long append that's cut short keeps its whole steps, which push older bytes out" {
+  var files = empty_tower()
+  log = files.open_log("a", 5000)
+  files.append(log, logged(0, 5000))
+  Device.schedule(each(:clean_cut, :tearing_cut), each(0, 1, 2, 3, 4, 5, 6, 7, 100, 301))
+  expect files.append(log, logged(5000, 1_005_000)) fails Fault.no_power
+
+  files = after_quake(files)
+  size = files.size(log)
+  expect 5000 <= size < 1_005_000 and (size - 5000) % 4096 == 0
+  expect_log(files, log, size - 5000, size)
+}
