@@ -6,7 +6,7 @@
 
 import ../device { Device, Fault, Geometry }
 import ../energy { Costs, Microjoules, exact_price }
-import ./layout { Place, entry_size, is_in_size, load_size, lower_size, size_in }
+import ./layout { Place, copy_names, entry_size, is_in_size, load_size, lower_size, size_in }
 
 // These are in the order of an emergency flush. A directory entry only reaches the device after all
 // that it refers to, and bitmaps come last because a mount can rebuild them.
@@ -196,8 +196,8 @@ pub fn Buffer.is_saved_below(self, entry: Place, size: Size) -> Bool {
   page.loaded is some(loaded) and load_size(loaded, entry.at) < u64(size)
 }
 
-// Brings one entry on the device up to date, and leaves the others in its block as they are there.
-// The block stays held.
+// Brings one entry on the device up to date. Of the others in its block, only the renames and
+// removals are saved, since this entry may have taken a name from one. The block stays held.
 pub fn Buffer.save_entry(edit self, entry: Place) fails Fault {
   proved require @can_have_entry(entry.at)
   claim @holds_the_same_as(old self)
@@ -206,6 +206,7 @@ pub fn Buffer.save_entry(edit self, entry: Place) fails Fault {
   // A block that isn't held is already up to date.
   edit page = @pages.get(entry.block) else return
   var bytes = copy page.loaded else return
+  copy_names(edit bytes, page.bytes)
   end = entry.at + entry_size
   bytes[entry.at..end].copy_from(page.bytes[entry.at..end])
   Device.write(entry.block, bytes)

@@ -354,6 +354,26 @@ pub fn store_first_pointer(edit block: [u8], at: Size, pointer_block: u32) {
   block.store_le32(at + first_pointer_at, pointer_block)
 }
 
+// Brings the renames and removals in a directory block up to date with a later copy of it. Those
+// refer to no other block, so they can be saved at any time, unlike a new size or a new file.
+pub fn copy_names(edit block: [u8], latest: [u8]) {
+  require block.size == latest.size
+
+  for index in 0..block.size / entry_size {
+    at = index * entry_size
+    copy_name(edit block[at..at + entry_size], latest[at..at + entry_size])
+  }
+}
+
+fn copy_name(edit entry: [u8], latest: [u8]) {
+  require entry.size == entry_size, latest.size == entry_size
+
+  if entry[name_size_at] == 0 { return }
+  if latest[name_size_at] == 0 { return entry.copy_from(latest) }
+  entry[name_size_at] = latest[name_size_at]
+  entry[name_at..].copy_from(latest[name_at..])
+}
+
 pub proof fn step_spans_two(shape: Layout, at: Int, count: Int, blocks: Int) {
   require at >= 0, 0 < count <= shape.block_size
 

@@ -47,3 +47,18 @@ test "an entry is read back, and its neighbors are left alone" (entry: Entry) {
   expect (block[..128] + block[256..]).all(byte => byte == 0xff)
   expect Entry.load(block, 0) is none
 }
+
+fn directory_of(entries: [Entry]) -> List<u8> {
+  var block = List.filled(entries.size * entry_size, u8(0))
+  for index, entry in entries { entry.store(edit block, index * entry_size) }
+  block
+}
+
+test "copying names takes renames and removals, but no new size or file" {
+  log = Entry { name: "floor-1", generation: 3, size: 5, first_pointer: 9, limit: 10 }
+  renamed = Entry { ..log, name: each("q", "q".repeat(100)) }
+  gone = Entry { generation: 1 }
+  var block = directory_of([Entry { name: "b", size: 1, first_pointer: 7 }, Entry {}, log])
+  copy_names(edit block, directory_of([gone, Entry { name: "new" }, Entry { ..renamed, size: 6 }]))
+  expect block == directory_of([gone, Entry {}, renamed])
+}
