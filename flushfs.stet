@@ -117,10 +117,11 @@ pub unique type FileSystem {
   ledger: Ledger = Ledger.new(),
   // A mount puts the lowest last, so that new files share directory blocks.
   vacant: List<Slot>,
-  // The files removed since the last sync. The device may still have their entries, so their names,
-  // slots and blocks aren't used again until the next one. Otherwise a crash with no emergency
-  // flush could leave one file's bytes in another.
-  removed: Map<Text, Slot> = Map(),
+  // The files removed since the last sync. The device may still have their entries, so their slots
+  // and blocks aren't used again until the next one, and no new file gets their names. Otherwise a
+  // crash with no emergency flush could leave one file's bytes in another.
+  removed: Set<Slot> = Set(),
+  removed_names: Set<Text> = Set(),
   // Why changes are being refused, if they are.
   halted: Refusal?,
   // How many bitmap blocks the mount had to rewrite.
@@ -136,15 +137,11 @@ pub unique type FileSystem {
   // A slot that's waiting to be used again has no file, and is only listed once.
   claim every slot in @vacant { is_vacant(@inodes, slot) }
   claim @vacant.all_distinct(slot => slot)
-  claim every _, slot in @removed { is_vacant(@inodes, slot) and not @vacant.has(slot) }
-  claim every name, slot in @removed {
-    every other, same in @removed { same != slot or other == name }
-  }
+  claim every slot in @removed { is_vacant(@inodes, slot) and not @vacant.has(slot) }
   // No slot and no block is ever lost.
   claim every slot, inode in @inodes {
-    not inode.name.is_empty() or @vacant.has(slot) or any _, listed in @removed { listed == slot }
+    not inode.name.is_empty() or @vacant.has(slot) or @removed.has(slot)
   }
-  claim every name, _ in @removed { not @slots.has(name) }
   claim @space.free_count + @space.retired.size + count_blocks(@inodes) == @space.end - @space.start
   // Each unsaved block is in the account of the file that has it, until the capacitor is spent.
   claim @halted is some(:shut_down) or @ledger.covers(@buffer)
@@ -159,7 +156,10 @@ pub unique type FileSystem {
   claim @is_read_only() or every inode in @inodes { inode.cut_start is none }
   // A mount that only reads stays that way, and never has anything to write.
   claim if @is_read_only() {
-    @buffer.size() == 0 and @removed.is_empty() and @space.retired.is_empty()
+    @buffer.size() == 0
+      and @removed.is_empty()
+      and @removed_names.is_empty()
+      and @space.retired.is_empty()
   }
   claim every pub method { @is_read_only() == (old self).is_read_only() }
   claim every pub method { not (old self).is_read_only() or Ledger.admit never called }
@@ -408,7 +408,7 @@ fn FileSystem.slot_for(edit self, name: Str) -> Slot fails Refusal | Fault {
   claim @keeps_files(old self) and @space.free_count >= old @space.free_count
   claim @free_blocks() == (old self).free_blocks()
   claim if succeeds {
-    result < @inodes.size and @vacant.last() == result and not @removed.has(name)
+    result < @inodes.size and @vacant.last() == result and not @removed_names.has(name)
   }
 
   claim if fails Fault(_) { device_has_failed() }
@@ -416,7 +416,7 @@ fn FileSystem.slot_for(edit self, name: Str) -> Slot fails Refusal | Fault {
     refusal is :too_many_files and every inode in @inodes { not inode.name.is_empty() }
   }
 
-  if @removed.has(name) or (@vacant.is_empty() and not @removed.is_empty()) { @sync() }
+  if @removed_names.has(name) or (@vacant.is_empty() and not @removed.is_empty()) { @sync() }
   @vacant.last() else fail Refusal.too_many_files
 }
 
@@ -454,7 +454,7 @@ fn FileSystem.occupy(edit self, slot: Slot, inode: Inode) -> File {
 spec fn FileSystem.can_add(self, slot: Slot, inode: Inode) -> Bool {
   1 <= inode.name.size <= max_name_size
     and not @slots.has(inode.name)
-    and not @removed.has(inode.name)
+    and not @removed_names.has(inode.name)
     and @inodes.get(slot)?.generation == inode.generation
     and inode.fits(@layout)
     and inode.cut_start is none
@@ -498,7 +498,8 @@ fn FileSystem.vacate(edit self, slot: Slot) -> List<u32> {
   @ledger.discard_own(edit @buffer, slot)
   proof one_file_changes(old self, @buffer, @inodes, slot)
   @slots.swap_remove(gone.name)
-  @removed[gone.name] = slot
+  @removed.add(slot)
+  @removed_names.add(gone.name)
   blocks = gone.sorted_blocks(proof_only(slot), @space.used)
   @space.retire(blocks)
   blocks
@@ -576,7 +577,10 @@ pub fn FileSystem.sync(edit self) fails Refusal | Fault uses Device {
   }
 
   claim if succeeds {
-    @price() == 0 and @space.retired.is_empty() and @removed.is_empty()
+    @price() == 0
+      and @space.retired.is_empty()
+      and @removed.is_empty()
+      and @removed_names.is_empty()
   }
 
   if @halted is some(:shut_down) { fail Refusal.shut_down }
@@ -584,8 +588,9 @@ pub fn FileSystem.sync(edit self) fails Refusal | Fault uses Device {
   @ledger.save_down_to(edit @buffer, 0)
 
   @space.reclaim()
-  @vacant.append(@removed.values())
+  @vacant.append(@removed.keys())
   @removed.clear()
+  @removed_names.clear()
 }
 
 // Reports a new reserve, as the capacitor charges, cools or ages, and saves enough to fit in it.
