@@ -8,7 +8,7 @@ pub module
 must only panic explicitly
 must terminate
 
-part contents, logs, planning, promise, proofs/lemmas
+part contents, logs, planning, promise, renaming, proofs/lemmas
 
 import ./device { Device, Fault, Geometry }
 import ./energy { Costs, Microjoules, exact_price }
@@ -72,6 +72,7 @@ pub type Refusal =
   | before_start
   | append_only
   | too_long
+  | name_taken
 
 Refusal is Shown {
   fn text(self) -> Text {
@@ -90,6 +91,7 @@ Refusal is Shown {
       :before_start => "the log no longer has the bytes before its start"
       :append_only => "a log can only be written at its end"
       :too_long => "a log's size has to stay below 2^56 bytes"
+      :name_taken => "another file has that name"
     }
   }
 }
@@ -122,6 +124,9 @@ pub unique type FileSystem {
   // crash with no emergency flush could leave one file's bytes in another.
   removed: Set<Slot> = Set(),
   removed_names: Set<Text> = Set(),
+  // Names that were given up by a rename or a removal, and the slot that may still have each on the
+  // device.
+  old_names: Map<Text, Slot> = Map(),
   // Why changes are being refused, if they are.
   halted: Refusal?,
   // How many bitmap blocks the mount had to rewrite.
@@ -138,6 +143,7 @@ pub unique type FileSystem {
   claim every slot in @vacant { is_vacant(@inodes, slot) }
   claim @vacant.all_distinct(slot => slot)
   claim every slot in @removed { is_vacant(@inodes, slot) and not @vacant.has(slot) }
+  claim every _, slot in @old_names { slot < @inodes.size }
   // No slot and no block is ever lost.
   claim every slot, inode in @inodes {
     not inode.name.is_empty() or @vacant.has(slot) or @removed.has(slot)
@@ -167,9 +173,12 @@ pub unique type FileSystem {
     not (old self).is_read_only()
       or (Ledger.save_log never called and FileSystem.write_pointers never called)
   }
+  claim every pub method {
+    not (old self).is_read_only() or Buffer.save_names never called
+  }
   claim every pub method except [set_reserve, emergency_flush] { @halted == old @halted }
-  // Nothing but a write or a removal changes a file, whether the call succeeds or fails.
-  claim every pub method except [open, append, write, remove] { @keeps_files(old self) }
+  // Nothing but a write, a rename or a removal changes a file, whether the call succeeds or fails.
+  claim every pub method except [open, append, write, rename, remove] { @keeps_files(old self) }
   claim every pub method { @costs() == (old self).costs() }
   claim every pub method except [set_reserve] { @reserve() == (old self).reserve() }
 
@@ -181,6 +190,7 @@ spec fn is_vacant(inodes: [Inode], slot: Slot) -> Bool {
 claim never uses Device.write except [
   Buffer.save,
   Buffer.save_entry,
+  Buffer.save_names,
   Buffer.write_through,
   Buffer.emergency_flush,
   format,
@@ -189,11 +199,12 @@ claim never uses Device.write except [
 
 claim never uses Device.read except [Buffer.load, FileSystem.read, mount, mount_read_only]
 
-// These are the only ways to write. A mount that only reads never calls the first three, and the
+// These are the only ways to write. A mount that only reads never calls the first four, and the
 // next three each claim to save nothing for it.
 claim never uses Device.write except [
   Ledger.admit,
   Ledger.save_log,
+  Buffer.save_names,
   FileSystem.write_pointers,
   FileSystem.sync,
   FileSystem.set_reserve,
@@ -417,7 +428,9 @@ fn FileSystem.slot_for(edit self, name: Str) -> Slot fails Refusal | Fault {
   }
 
   if @removed_names.has(name) or (@vacant.is_empty() and not @removed.is_empty()) { @sync() }
-  @vacant.last() else fail Refusal.too_many_files
+  slot = @vacant.last() else fail Refusal.too_many_files
+  @free_name(name, slot)
+  slot
 }
 
 // Puts a new file in its slot, and gives it any blocks that it has.
@@ -480,6 +493,7 @@ pub fn FileSystem.remove(edit self, file: File) fails Refusal | Fault uses Devic
   if @halted is some(refusal) { fail refusal }
 
   @admit_entry(file.slot)
+  @note_old_name(file.slot)
   blocks = @vacate(file.slot)
   @mark_all(file.slot, blocks, is_free: true)
 }

@@ -6,7 +6,9 @@
 
 import ../device { Device, Fault, Geometry }
 import ../energy { Costs, Microjoules, exact_price }
-import ./layout { Place, copy_names, entry_size, is_in_size, load_size, lower_size, size_in }
+import ./layout {
+  Place, copy_names, entry_size, has_name, is_in_size, load_size, lower_size, size_in,
+}
 
 // These are in the order of an emergency flush. A directory entry only reaches the device after all
 // that it refers to, and bitmaps come last because a mount can rebuild them.
@@ -194,6 +196,26 @@ pub fn Buffer.is_saved_below(self, entry: Place, size: Size) -> Bool {
 
   page = @pages.get(entry.block) else return false
   page.loaded is some(loaded) and load_size(loaded, entry.at) < u64(size)
+}
+
+// Whether a held directory entry has this name on the device.
+pub fn Buffer.is_saved_as(self, entry: Place, name: Str) -> Bool {
+  proved require @can_have_entry(entry.at)
+
+  page = @pages.get(entry.block) else return false
+  page.loaded is some(loaded) and has_name(loaded, entry.at, name)
+}
+
+// Saves just the renames and removals in a directory block. The block stays held.
+pub fn Buffer.save_names(edit self, block: Size) fails Fault {
+  claim @holds_the_same_as(old self)
+  claim if fails { device_has_failed() }
+
+  edit page = @pages.get(block) else return
+  var bytes = copy page.loaded else return
+  copy_names(edit bytes, page.bytes)
+  Device.write(block, bytes)
+  page.loaded = bytes
 }
 
 // Brings one entry on the device up to date. Of the others in its block, only the renames and

@@ -354,6 +354,12 @@ pub fn store_first_pointer(edit block: [u8], at: Size, pointer_block: u32) {
   block.store_le32(at + first_pointer_at, pointer_block)
 }
 
+pub fn has_name(block: [u8], at: Size, name: Str) -> Bool {
+  require at + entry_size <= block.size
+
+  block[at + name_size_at] == name.size and block[at + name_at..at + entry_size].starts_with(name)
+}
+
 // Brings the renames and removals in a directory block up to date with a later copy of it. Those
 // refer to no other block, so they can be saved at any time, unlike a new size or a new file.
 pub fn copy_names(edit block: [u8], latest: [u8]) {
