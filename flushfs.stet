@@ -572,6 +572,7 @@ fn FileSystem.admit_entry(edit self, slot: Slot) fails Fault {
   claim @keeps_files(old self) and @keeps_data_area(old self)
   claim if succeeds { @buffer.has(@layout.entry_place(slot).block) } else { device_has_failed() }
   claim Ledger.admit.calls.size == 1
+  claim (old @buffer).room() == 0 or Ledger.make_room never called
 
   block = @layout.entry_place(slot).block
   @ledger.admit(edit @buffer, slot, [Need { block, kind: :directory }])

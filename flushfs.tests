@@ -21,3 +21,15 @@ test "the bytes after a cut are the acknowledged ones, whatever the size of a bl
     expect read_after_cut(edit files, file) == expected + "more".bytes
   }
 }
+
+test "the name after a cut is the last one that was acknowledged" {
+  reserve = costs.price(min_reserve_blocks)
+  with Device = Simulator.new(Geometry { block_size: 256, block_count: 12 }, costs, reserve) {
+    format(max_files: 2)
+    var files = mount(costs, reserve)
+    file = files.open("a")
+    for name in ["b", "c"] { files.rename(file, name) }
+    name = each("a", "b", "c")
+    expect find_after_cut(edit files, name) == if name == "c" { file } else { none }
+  }
+}

@@ -47,6 +47,21 @@ spec fn FileSystem.has_removed(self, before: FileSystem, slot: Slot) -> Bool {
     and @inodes[slot].generation == was.generation +% 1
 }
 
+// Whether a file now has this name, and every slot is otherwise as it was.
+spec fn FileSystem.has_renamed(self, before: FileSystem, slot: Slot, name: Str) -> Bool {
+  was = before.inodes.get(slot) else return false
+  @inodes == before.inodes.with_item_at(slot, Inode { ..was, name })
+}
+
+// Whether every file has each byte that it was known to have, whatever its name now is.
+spec fn FileSystem.keeps_bytes(self, before: FileSystem) -> Bool {
+  not @buffer.is_device_sound or every slot: Slot {
+    every at: Size {
+      before.byte(slot, at) is none or @byte(slot, at) == before.byte(slot, at)
+    }
+  }
+}
+
 // Whether a file now has these bytes at this position, and nothing else has changed in any file.
 // A log only has the bytes from its start.
 spec fn FileSystem.has_written(self, before: FileSystem, slot: Slot, at: Int, bytes: [u8]) -> Bool {
@@ -135,4 +150,13 @@ fn read_after_cut(edit files: FileSystem, file: File) -> List<u8>
   }
 
   mount(files.costs(), files.reserve()).read_all(file)
+}
+
+// The same promise for names: the next mount finds just what this one does, whatever is looked up.
+fn find_after_cut(edit files: FileSystem, name: Str) -> File? fails VolumeError | Fault {
+  claim if files.is_on_device() { never fails VolumeError.damaged(_) }
+  claim if succeeds and files.is_on_device() { result == (old files).find(name) }
+
+  files.emergency_flush()
+  mount(files.costs(), files.reserve()).find(name)
 }

@@ -26,6 +26,16 @@ proof fn writes_join(
   claim files.has_written(before, slot, at, bytes[..end])
 }
 
+proof fn renaming_keeps_bytes(files: FileSystem, before: FileSystem, slot: Slot, name: Str) {
+  require files.layout == before.layout and files.has_renamed(before, slot, name)
+  require files.keeps_data_area(before)
+  claim files.keeps_bytes(before)
+
+  prove every inode in before.inodes {
+    every block in inode.data_blocks { files.buffer.keeps_block(before.buffer, block) }
+  }
+}
+
 spec fn keeps_blocks_of_others(
   buffer: Buffer,
   before: Buffer,
