@@ -46,6 +46,7 @@ fn main() {
 | `mount_read_only(costs)` | Open a volume that's damaged, or whose card has turned read-only. |
 | `open(name)`, `find(name)`, `names()`, `remove(file)` | There's one flat directory. `open` makes a file that's missing. |
 | `open_log(name, limit)` | Open a log, which keeps its newest `limit` bytes, or make one that's missing. |
+| `rename(file, name)` | Give a file or a log a name that no other has. Its handles go on working. |
 | `append(file, bytes)`, `write(file, at, bytes)` | Returning is the acknowledgment. A write no longer than a block is all or nothing. |
 | `read(file, at, edit into)`, `read_all(file)`, `size(file)` | These see unsaved changes too. |
 | `start(file)`, `limit(file)` | Where a log's bytes begin, and how many it keeps. An ordinary file has 0 and none. |
@@ -72,7 +73,7 @@ Console.print(files.read_all(log).utf8_lossy())  // efghijklmn
 
 Positions count from the first byte ever appended, so an uploader can `read` on from where it left
 off. If it has fallen behind, that's refused, and it can go on from `start(log)`. Otherwise a log is
-opened, found, listed, priced and removed like any file.
+opened, found, listed, priced, renamed and removed like any file.
 
 | Refusal | What was asked for |
 |-|-|
@@ -103,6 +104,38 @@ directory block can still lose it, as it can any file.
 Cards from before there were logs mount as they did, and can be given logs. **Don't mount a card
 that has logs with an older version,** which would take them for ordinary files.
 
+## Putting a log aside
+To keep an earthquake's readings, rename its log, and start a fresh one under the old name.
+
+```stet
+var log = files.open_log("floor-44", limit: 1_200_000)
+files.rename(log, "quake-44")
+
+// The handle follows its log to the new name, so replace it before the next append.
+log = files.open_log("floor-44", limit: 1_200_000)
+```
+
+The renamed log keeps its bytes, size, start and limit. A rename needs no free block and no place in
+the directory, but **the fresh log needs both,** like any new one.
+
+| Refusal, in this order | What was asked for |
+|-|-|
+| `no_such_file` | A file that was removed. |
+| `bad_name` | A name that isn't 1 to 100 bytes. |
+| `name_taken` | A name that another file has. |
+| `reserve_too_low`, `shut_down`, `read_only` | Any rename while changes are being refused. |
+
+Otherwise, renaming a file to its own name succeeds and changes nothing. If the device fails, the
+file keeps its old name.
+
+A rename copies nothing. Like a small append, it waits in memory, for the price of one directory
+block, and only saves something if the reserve is full. There's one exception, so that the card
+never has a name twice. If the new name was only just given up by a file in another directory block,
+and the card still has it there, that block is written first. A new file that takes a renamed one's
+name waits for the same write. After a `sync`, no name needs it.
+
+After a reset with no flush, each file has a name that it had at some time since the last `sync`.
+
 ## Choosing a reserve
 It has to pay for at least 7 blocks. For few writes, allow three for each file that's being appended
 to. These are 16-byte appends from files that take turns, on blocks of 4 KiB, as measured by
@@ -123,8 +156,8 @@ report a reserve that's smaller by one `startup`, and by two `block_write`s for 
 fail. One is for that block, and the other for its file's directory block, which is written again.
 
 Memory holds the unsaved blocks (twice, for those of the directory), the directory, 4 bytes for each
-block in use, and a bit for each block of the volume. An ordinary mount reads the bitmap, the
-directory and every pointer block.
+block in use, a bit for each block of the volume, and up to two old names for each place in the
+directory. An ordinary mount reads the bitmap, the directory and every pointer block.
 
 ## When a flush meets a bad block
 It tries each block once, carries on, and fails with `io_error` at the end. Running out of power
@@ -230,6 +263,16 @@ refused a write before its end, or a size of 2^56 bytes.
   the entry gives a byte from is reused. That the card really has that entry and its data, and so
   what a reset finds, is only tested.
 
+**Renaming.**
+- A rename is refused for just the reasons above, in that order, and then changes nothing. Otherwise
+  it succeeds unless the device fails, and then every file keeps its name.
+- Once it succeeds, the file is found by its new name and no other, with the same handle, size,
+  start and limit. However it ends, it changes no other file's name, and no block is taken or freed.
+- As long as the device reads back what it stored, it changes none of the bytes that the first proof
+  follows. On that proof's terms, the mount after a flush finds just the same file for each name.
+- It only writes if the reserve is full, or if the buffer has noted that the card has the new name
+  in another directory block. That the card never has a name twice is only tested.
+
 **No call panics or runs forever,** so a write always makes room before it needs it. That covers
 this package's own code, and not the libraries that it calls, your `Device`, or running out of
 memory. After a mount, the device is only asked for whole blocks inside the volume. `stet add` still
@@ -263,5 +306,5 @@ tested.
 
 The whole package is also compared with a plain model, through generated cuts, torn blocks, device
 errors, bad blocks and mounts, and cut at every device operation of a day's logging.
-Logs have a model of their own, which adds resets. test/rescue.stet flushes 200,000 files, and as
-many logs, past 20,000 write errors.
+Logs and renames have models of their own, which add resets. test/rescue.stet flushes 200,000 files,
+and as many logs, past 20,000 write errors, and test/rotation.stet puts 200,000 logs aside.
