@@ -47,7 +47,7 @@
 - A write can't start past the end of its file. A name is any text of 1 to 100 bytes.
 - A `File` works across mounts of its volume, and never again once its file is removed. After a
   crash that lost changes, look files up by name again, since a lost file's handle may be reissued.
-- Making a file with a removed file's name, or needing its slot or its space, first saves everything.
+- Making a file with a removed file's name, or needing its slot or space, first saves everything.
 - Like a small append, a rename may read its directory block, and saves if the reserve is full.
 - A new file that takes a renamed file's old name may write one block first, as a rename would.
 - After a reset with no flush, each file has a name that it had at some time since the last sync,
