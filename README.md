@@ -205,37 +205,41 @@ checked at all, and one that can't be read only fails the reads that need it.
 
 ## What's proved and what's tested
 ### Proved
-**Acknowledged bytes survive.** These hold as long as the device reads back what it last stored.
-promise.stet defines their terms. A log's bytes are its newest, up to its limit.
-- When a write or an append returns, the file has its bytes and its new size in what a flush would
-  leave on the device. One that's refused changes nothing, and one that the device fails has made a
-  whole number of its steps.
+**Acknowledged bytes survive.** These hold as long as the device reads back what it last stored. A
+log's bytes are its newest, up to its limit. promise.stet defines the terms.
+- Once a write or an append returns, a flush that succeeds would save its bytes and the file's new
+  size. One that's refused changes nothing, and one that the device fails has made a whole number of
+  its steps.
 - No later call on that `FileSystem` changes or loses those bytes, whether it succeeds or fails,
   unless it writes over them, moves their log's start past them or removes their file. A removal
   through a stale handle is refused.
 - After an emergency flush that succeeds, the next mount doesn't find the volume damaged. If it
   succeeds, it has the same names, sizes and limits, and reading a file gives those bytes.
 
-That proof stops in two places. It follows a byte from its write until it's read back after the next
-mount, so that it also survives the changes made in later mounts is only tested. And it supposes
-that the superblock gives the same layout at each mount. Nothing but a format writes that block, and
-its bytes decode to the layout that they were made from. That a format stores them and a mount reads
-them is only tested.
+That proof follows a byte from its write until it's read back after the next mount. Three things
+around it are only tested:
+- The byte also survives the changes made in later mounts.
+- Saving a log's entry or a rename ahead of a flush harms no other block on the card.
+- Each mount finds the layout that the format stored. It's proved that only a format writes the
+  superblock, and that its bytes decode to the layout that they were made from.
 
 **The price.**
 - It's never above the reserve that the file system last accepted.
 - A call of `emergency_flush` never draws more than the price before it, by the `Costs` that it was
   given, even if the device fails. It reads nothing, and only the device can make it fail.
 - It switches to the capacitor before its first write, and no other call ever switches.
-- It writes only the blocks that were held when it began, and none twice. If it succeeds, it has
-  written them all, for exactly the price. So a shared block is priced once. If it fails, the ones
-  whose latest bytes it hasn't written are still held.
+- It writes only the blocks that were unsaved when it began, and none twice. If it succeeds, it has
+  written them all, for exactly the price. So a shared block is priced once. If it fails, any block
+  whose latest bytes it hasn't written is kept for the next try.
 
-**A flush that meets an error.** It tries every block, unless it can't switch to the capacitor or
-runs out of power, and then it tries no more. Every byte that it writes is the latest, apart from
-the sizes of the files whose own blocks failed. So a failed data block harms no other file. Its own
-file ends as the table above says, going by what the buffer has noted of where each block's data
-begins and of the size on the card. That those notes are right is only tested.
+**A flush that meets an error.**
+- It tries every block, unless it can't switch to the capacitor or runs out of power, and then it
+  tries no more.
+- Every byte that it writes is the latest, apart from the sizes of the files whose own blocks
+  failed. So a failed data block doesn't change what's written for any other file.
+
+What the next mount finds after such a flush is only tested. So it isn't proved that the card still
+mounts, or that a file ends where the table above says and doesn't grow over its failed block.
 
 **The mount that only reads.**
 - It never writes or switches to the capacitor, and nor does any later call. Every change is refused
@@ -245,33 +249,36 @@ begins and of the size on the card. That those notes are right is only tested.
   blocks, unless another file that was read has its name or one of those blocks. Then both are left
   out. What it reads of a damaged file, and what it reports in `damage`, are only tested.
 
-**What's saved when room is needed.** It's from a file with the highest release, and a file's
-release is exactly the number of blocks that saving it whole takes off the price. No block that
-another file is waiting on leaves the buffer. That covers each choice, but how many are made is only
-tested.
+**What's saved when room is needed.** A file's release is exactly the number of blocks that saving
+it whole takes off the price. Each time a file is picked, it has the highest release, and any block
+that another file is waiting on stays in the price. That room is always made by such picks, and how
+many it takes, are only tested.
 
-**When a write is accepted.** A write or an append succeeds unless the device fails, the file is
-gone, it starts past the end, the files would no longer fit in the volume, or changes are halted.
-They're halted only by a reserve of under 7 blocks, a `set_reserve` that failed, an emergency
-flush, or a mount that only reads. A log is never refused for want of space. In place of that, it's
-refused a write before its end, or a size of 2^56 bytes.
+**When a write is accepted.** A write or an append succeeds unless one of these happens:
+- The device fails. That may be at another file's block, since making room saves other files.
+- The file is gone, or the write starts past its end.
+- An ordinary file would no longer fit in the volume. A log is never refused for want of space.
+- A log is written before its end, or would reach 2^56 bytes.
+- Changes are being refused. That only happens on a reserve of under 7 blocks, after a failed
+  `set_reserve`, after an emergency flush, or on a mount that only reads.
 
 **Logs.**
 - Making one takes all its blocks from the free ones. A try that fails changes neither the files nor
   the number of free blocks, and each refusal is only given for its own reason.
-- The size that a log waits to have on the card is enough: if its entry has that size, no block that
-  the entry gives a byte from is reused. That the card really has that entry and its data, and so
-  what a reset finds, is only tested.
+- The rule for when a log saves its entry is safe: if the card has the size that the rule asks for,
+  none of the bytes that the card gives is overwritten. That the entry and its data really reach the
+  card in time, and so what a reset finds, is only tested.
 
 **Renaming.**
 - A rename is refused for just the reasons above, in that order, and then changes nothing. Otherwise
   it succeeds unless the device fails, and then every file keeps its name.
 - Once it succeeds, the file is found by its new name and no other, with the same handle, size,
   start and limit. However it ends, it changes no other file's name, and no block is taken or freed.
-- As long as the device reads back what it stored, it changes none of the bytes that the first proof
-  follows. On that proof's terms, the mount after a flush finds just the same file for each name.
-- It only writes if the reserve is full, or if the buffer has noted that the card has the new name
-  in another directory block. That the card never has a name twice is only tested.
+- It changes no file's bytes, and after a flush that succeeds, the next mount finds the same file
+  for each name. These have the same limits as the proof that acknowledged bytes survive.
+- It only writes if the reserve is full, or if the file system's own record shows the new name in
+  another directory block on the card. That the card never has a name twice isn't proved, and
+  REVIEWS.md has a case where it does, after a write error.
 
 **No call panics or runs forever,** so a write always makes room before it needs it. That covers
 this package's own code, and not the libraries that it calls, your `Device`, or running out of
