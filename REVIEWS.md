@@ -60,3 +60,58 @@ The committed code has none of them. README.md now calls those parts only tested
   would grow over its failed block.
 - Saving a log's entry writes to the block before the right one, and so over other files' entries.
 - Making room saves the first file that's waiting, and not the one that releases the most.
+
+## 2027-01-08, at 6cb0018
+The code hasn't changed since the review above, so its two bugs stand. "The forty logs" are floor-1
+to floor-40 on the tower, made in that order with limits of 1,200,000, and synced. A reading is 24
+bytes.
+
+**Tried,** from a program that added the package:
+- A reset after every write that was stored, in 6,000 random runs of 300 calls, with read errors,
+  write errors that store nothing, and flushes that fail and are tried again. Both kinds of mount
+  gave allowed names, sizes and bytes on all 1.9 million cards.
+- Device writes with a reserve that keeps changing, and in 2,000 mixes of busy and quiet files on
+  the reserve that README.md advises. The worst mix took 5.3 writes for each block filled.
+- Times for a million chained renames, for syncs after 200,000 removals, and for appends just after
+  a log of 24 or 192 GiB is made. None was slow enough to matter.
+- Each bit of a log's entry flipped, a `Device` on a real file, and the gaps below.
+
+### Bugs
+**3. If the reported reserve dips between readings, each small append costs two device writes.**
+Nothing is lost, but the card wears some 300 times as fast.
+- Input: make the forty logs, and give floor-1 to floor-32 one reading each. Then, 10,000 times,
+  call `set_reserve(14_800)`, append a reading to floor-40, and call `set_reserve(14_000)`. That's a
+  weak capacitor which sags by 5% after each reading.
+- Right answer: a few writes for each block filled, by rule 6. README.md says that this holds "even
+  after other files have filled the reserve", and advises 3 blocks for a busy file, where 14,000
+  pays for 30. A steady 14,000 takes 65 writes, so having more energy at times shouldn't cost more.
+- What it did: 20,043 writes, and 28 data blocks were still unsaved at the end. Rising to 54,400
+  instead took 20,042, and a dip after every tenth reading took 2,064. Without the 32 quiet floors'
+  readings, it took 58.
+
+### For the owner to decide
+Each was tried. README.md or NOTES.md allows these:
+- **With no `sync`, a reset or a short capacitor can lose a whole log's worth of readings.** The
+  forty logs took 50,000 readings each, which is 14 hours, and only 127 blocks were pending. After a
+  reset, all forty were empty. So they were after a flush on 52,000 against a price of 52,800, and
+  that mount gave no warning. README.md doesn't advise syncing from time to time.
+- **One pointer block that fails in a flush can lose all of an ordinary file's synced bytes.** One
+  of forty files of 1,000,000 synced bytes was given 4,096 more, and the flush tore its pointer
+  block. `mount` refused the card, and the reading mount gave that file 0 bytes.
+- **Damage to the directory can pass both mounts.** Of the 1,024 bits in a full log's entry, 55 gave
+  wrong bytes with no error when flipped. With block 2 zeroed, `mount` gave 8 of the forty logs, and
+  freed the others' blocks for reuse. The only sign was a `repairs` of 1.
+- **The version from before logs mounts a card that has them, and damages it.** After it wrote one
+  5-byte file, today's `mount` refused the card, and the reading mount left out floor-1.
+
+Neither warns of these:
+- **A reading mount beside a live one gives wrong bytes, against rule 12 if that use is allowed.** A
+  full log of 1,200,000 took 240,000 more after the reading mount was made. `read_all` on that mount
+  then gave the newest 80,128 bytes at positions 0 and up, with no error.
+- **An uploader can miss readings after a reset.** It had read 2,400 unsaved bytes, and the log went
+  back to 0. Reading on from 2,400, as README.md advises, was never refused, and skipped the next
+  100 readings.
+- **A log whose last, part-filled block can't be read takes no more readings,** even after a mount,
+  and even if writing that block would cure it. All 2,000 appends failed. Other floors carried on.
+- **A card that's swapped without a new mount is overwritten.** `sync` succeeded, and left the other
+  card damaged, with its file gone. A handle from one card also reaches a file on another.
