@@ -4,7 +4,7 @@ import random { Rng }
 import ../device { Device, Fault }
 import ../flushfs { Damage, File, FileSystem, Refusal }
 import ../simulator { Mishap }
-import ./rig { card, costs, fresh, power_up, quake }
+import ./rig { StuckBlocks, card, costs, fresh, power_up, quake }
 
 with Device = card(300)
 
@@ -22,18 +22,6 @@ data Model {
   bytes: List<u8> = [],
   is_synced: Bool = false,
   is_removed: Bool = false,
-}
-
-// Wraps the card, and fails every write of one block, which keeps what it had.
-data StuckBlock { block: Size }
-
-StuckBlock is Device {
-  forward geometry, read, switch_to_capacitor
-
-  fn write(self, block: Size, bytes: [u8]) fails Fault {
-    if block == @block { fail Fault.io_error }
-    Device.write(block, bytes)
-  }
 }
 
 fn holder(models: [Model], name: Str) -> Int? {
@@ -143,7 +131,7 @@ test "a file has its last name after a cut, and a recent one of its own after a 
         Device.schedule(:clean_cut, rng.below(4))
         change_until_fault(edit files, edit models, edit rng)
         Device.cut_power()
-        with Device = StuckBlock { block: rng.between(2, 4) } {
+        with Device = StuckBlocks { blocks: [rng.between(2, 4)] } {
           files.emergency_flush() catch Fault(_) {}
         }
 

@@ -55,6 +55,35 @@ pub BadBlocks is Device {
   }
 }
 
+// Wraps the card, and fails every write of these blocks, which keep what they had.
+pub data StuckBlocks { blocks: List<Size> }
+
+pub StuckBlocks is Device {
+  forward geometry, read, switch_to_capacitor
+
+  fn write(self, block: Size, bytes: [u8]) fails Fault {
+    if @blocks.has(block) { fail Fault.io_error }
+    Device.write(block, bytes)
+  }
+}
+
+// Wraps the card, and fails every read of each of these blocks until it's written.
+pub shared type FadedBlocks { pub blocks: Set<Size> }
+
+pub FadedBlocks is Device {
+  forward geometry, switch_to_capacitor
+
+  fn read(self, block: Size, edit into: [u8]) fails Fault {
+    Device.read(block, edit into)
+    if @blocks.has(block) { fail Fault.io_error }
+  }
+
+  fn write(edit self, block: Size, bytes: [u8]) fails Fault {
+    Device.write(block, bytes)
+    @blocks.swap_remove(block)
+  }
+}
+
 pub fn fill(block: Size, byte: u8) {
   Device.write(block, List.filled(Device.geometry().block_size, byte))
 }

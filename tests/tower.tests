@@ -6,11 +6,15 @@ import ../flushfs { Damage, File, FileSystem, Pending, Refusal, VolumeError }
 import ../simulator { Simulator }
 import ./rig { BadBlocks, contents, expect_log, fill, logged, noise, patch, reading }
 
-const costs = Costs { startup: 2000, block_write: 400 }
-const reserve = 54_400
+pub const costs = Costs { startup: 2000, block_write: 400 }
+pub const reserve = 54_400
 
 // The bitmap is block 1, and the directory is blocks 2 and 3.
-with Device = Simulator.new(Geometry { block_size: 4096, block_count: 16_384 }, costs, reserve)
+pub fn card() -> Simulator {
+  Simulator.new(Geometry { block_size: 4096, block_count: 16_384 }, costs, reserve)
+}
+
+with Device = card()
 
 fn readings(floor: Int) -> List<u8> { noise(200, seed: floor) }
 
@@ -34,7 +38,7 @@ fn tower() -> FileSystem {
   files
 }
 
-fn power_up() -> FileSystem {
+pub fn power_up() -> FileSystem {
   Device.restore_power(reserve)
   flushfs.mount(costs, reserve)
 }
@@ -46,7 +50,9 @@ fn floors_with(files: FileSystem, size: Size) -> List<Int> {
   })
 }
 
-fn floors(first: Int, last: Int) -> List<Int> { List.filled_by(last - first + 1, i => first + i) }
+pub fn floors(first: Int, last: Int) -> List<Int> {
+  List.filled_by(last - first + 1, i => first + i)
+}
 
 test "a bad data block only costs one floor its unsaved readings" {
   var files = tower()
@@ -168,7 +174,7 @@ test "two floors that name one pointer block are both left out" {
   expect files.damage == Damage { blocks: [2] }
 }
 
-fn empty_tower() -> FileSystem {
+pub fn empty_tower() -> FileSystem {
   flushfs.format(max_files: 64)
   flushfs.mount(costs, reserve)
 }

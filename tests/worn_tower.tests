@@ -1,0 +1,44 @@
+// The tower goes on logging as its card and its capacitor wear out.
+
+import ../device { Device, Fault }
+import ../flushfs { File, FileSystem }
+import ./rig { FadedBlocks, StuckBlocks, logged }
+import ./tower { card, costs, empty_tower, floors, reserve }
+
+with Device = card()
+
+fn forty_logs(edit files: FileSystem) -> List<File> {
+  logs = floors(1, 40).map(floor => files.open_log("floor-{floor}", 1_200_000))
+  files.sync()
+  logs
+}
+
+// The logs are on the card, but these bytes of each are unsaved.
+fn tower_given(size: Size) -> FileSystem {
+  var files = empty_tower()
+  for sensor, log in forty_logs(edit files) { files.append(log, logged(0, size, sensor)) }
+  files
+}
+
+// The floors whose files have just this many bytes, all of them right.
+fn floors_with(files: FileSystem, size: Size) -> List<Int> {
+  floors(1, 40).filter(floor => {
+    files.find("floor-{floor}") is some(file) and files.read_all(file) == logged(0, size, floor - 1)
+  })
+}
+
+test "a mount rewrites a bitmap that it can't read, and only fails if it can't write it either" {
+  var files = tower_given(100)
+  files.sync()
+  with Device = FadedBlocks { blocks: Set.of([1]) } {
+    with Device = StuckBlocks { blocks: [1] } {
+      expect flushfs.mount(costs, reserve) fails Fault.io_error
+      expect floors_with(flushfs.mount_read_only(costs), 100) == floors(1, 40)
+    }
+
+    files = flushfs.mount(costs, reserve)
+    expect files.repairs == 1 and files.free_blocks() == 3060
+    expect floors_with(files, 100) == floors(1, 40)
+    expect flushfs.mount(costs, reserve).repairs == 0
+  }
+}
