@@ -240,6 +240,11 @@ pub fn mount(costs: Costs, reserve: Microjoules) -> FileSystem fails VolumeError
     }
   }
 
+  // Once the files have been read, only a failed write or a loss of power can make it fail.
+  claim if fails {
+    Volume.load failed _ or Device.write failed _ or Device.read failed Fault.no_power
+  }
+
   claim if succeeds { result.buffer.size() == 0 }
   claim before Device.write(block, _) {
     any Volume.load() returned loaded { 0 < block < loaded.layout.directory_start }

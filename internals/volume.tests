@@ -1,6 +1,7 @@
 import ../device { Geometry }
 import ../energy { Costs }
 import ../simulator { Simulator }
+import ../tests/rig { FadedBlocks }
 
 fn blank_device(block_size: Size) -> Simulator {
   Simulator.new(Geometry { block_size, block_count: 3000 }, Costs { startup: 0, block_write: 1 }, 0)
@@ -54,6 +55,18 @@ test "a file's blocks are found, and a bitmap that lacks them is repaired" {
   expect volume.inodes[0].data_blocks == [11, 2500] and volume.inodes[0].pointer_blocks == [10]
   expect volume.repair_bitmap() == 2
   expect volume.repair_bitmap() == 0
+}
+
+test "each bitmap block that can't be read is one repair, whether or not it was right" {
+  plant(if each(false, true) { [log] } else { [] }, 10, [0, 11, 12])
+  volume = Volume.load()
+  with Device = FadedBlocks { blocks: Set.of([1, 2]) } {
+    expect volume.repair_bitmap() == 2
+    expect volume.repair_bitmap() == 0
+  }
+
+  Device.schedule(:clean_cut, each(0, 1))
+  expect volume.repair_bitmap() fails Fault.no_power
 }
 
 test "a pointer to a block that's in use or off the device is damage" {
