@@ -56,8 +56,8 @@
   It stops at once if it can't switch to the capacitor or runs out of power, and fails with that.
 - A file whose blocks failed ends where the data of the earliest one begins, or at its size on the
   card if that's larger. If that isn't its whole size, its directory block stays pending too.
-- An ordinary mount rewrites bitmap blocks that disagree with the files, and counts them in
-  `repairs`.
+- An ordinary mount rewrites bitmap blocks that can't be read or disagree with the files, and counts
+  them in `repairs`. It fails if such a write does, or the power.
 - The reading mount leaves out an entry that can't be read or makes no sense. That includes one
   whose first pointer is outside the data area, or whose blocks the volume couldn't hold.
 - It can't reach the data of a pointer block that can't be read or makes no sense, or of later ones.

@@ -466,15 +466,16 @@ fn claim_block(
   blocks.push(block)
 }
 
-// Rewrites the bitmap's blocks that disagree with the files, and returns how many did.
+// Rewrites the bitmap's blocks that can't be read or disagree with the files, and counts them.
 pub fn Volume.repair_bitmap(self) -> Int fails Fault {
   claim before Device.write(block, _) { layout.bitmap_start <= block < @layout.directory_start }
 
   var stored = List.filled(@layout.block_size, u8(0)), repairs = 0
   for block in layout.bitmap_start..@layout.directory_start {
-    Device.read(block, edit stored)
+    var is_readable = true
+    Device.read(block, edit stored) catch :io_error { is_readable = false }
     right = @bitmap_block(block)
-    if stored != right {
+    if not is_readable or stored != right {
       Device.write(block, right)
       repairs += 1
     }
