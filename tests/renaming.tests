@@ -2,7 +2,7 @@
 
 import ../device { Device, Fault }
 import ../flushfs { File, FileSystem, Refusal }
-import ./rig { block_size, card, costs, fresh, logged, power_up, quake }
+import ./rig { FalseErrors, block_size, card, costs, fresh, logged, power_up, quake }
 
 with Device = card(100)
 
@@ -76,6 +76,22 @@ test "a crash doesn't find a name twice, after a log saves one that its neighbor
   files = power_up(7)
   expect files.find("b") == log and files.size(log) == 4 * block_size
   expect if is_removed { files.names() == ["b"] } else { files.read_all(other) == "old".bytes }
+}
+
+test "a crash doesn't find a name twice, after a log takes one that a failed write stored"
+    with Device = card(300) {
+  var files = fresh(45, max_files: 4)
+  (a, _, log) = (files.open("a"), files.open("pad"), files.open_log("x", 10))
+  files.append(a, "hello")
+  files.sync()
+  files.rename(a, "b")
+  with Device = FalseErrors {} { expect files.sync() fails Fault.io_error }
+  files.rename(a, "c")
+  files.rename(log, "b")
+  files.append(log, logged(0, 2000))
+
+  expect power_up(45).names() == ["b", "c", "pad"]
+  expect flushfs.mount_read_only(costs).names() == ["b", "c", "pad"]
 }
 
 test "an unsaved rename isn't forgotten while many others are made and saved" {

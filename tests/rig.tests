@@ -67,6 +67,18 @@ pub StuckBlocks is Device {
   }
 }
 
+// Wraps the card, and reports an error for every write, though it's stored.
+pub data FalseErrors {}
+
+pub FalseErrors is Device {
+  forward geometry, read, switch_to_capacitor
+
+  fn write(self, block: Size, bytes: [u8]) fails Fault {
+    Device.write(block, bytes)
+    fail Fault.io_error
+  }
+}
+
 // Wraps the card, and fails every read of each of these blocks until it's written.
 pub shared type FadedBlocks { pub blocks: Set<Size> }
 

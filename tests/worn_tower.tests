@@ -2,8 +2,8 @@
 
 import ../device { Device, Fault }
 import ../flushfs { File, FileSystem }
-import ./rig { FadedBlocks, StuckBlocks, logged }
-import ./tower { card, costs, empty_tower, floors, reserve }
+import ./rig { FadedBlocks, FalseErrors, StuckBlocks, logged }
+import ./tower { card, costs, empty_tower, floors, power_up, reserve }
 
 with Device = card()
 
@@ -40,5 +40,30 @@ test "a mount rewrites a bitmap that it can't read, and only fails if it can't w
     expect files.repairs == 1 and files.free_blocks() == 3060
     expect floors_with(files, 100) == floors(1, 40)
     expect flushfs.mount(costs, reserve).repairs == 0
+  }
+}
+
+test "a name that a failed write stored isn't on the card twice, after it passes to another floor" {
+  var files = empty_tower()
+  all = floors(1, 40).map(floor => files.open("floor-{floor}"))
+  for file in all { files.append(file, "hello") }
+  files.sync()
+  files.rename(all[0], "quake")
+  with Device = FalseErrors {} { expect files.sync() fails Fault.io_error }
+
+  // The last of these comes too late to strike.
+  operations = each(0..=6)
+  Device.schedule(:clean_cut, operations)
+  {
+    files.rename(all[0], "quake-old")
+    files.rename(all[39], "quake")
+    files.append(all[39], "more")
+    files.sync()
+  } catch Fault.no_power {
+    expect operations < 6
+  }
+
+  for found in [power_up(), flushfs.mount_read_only(costs)] {
+    expect found.names().size == 40 and all.all(file => found.read_all(file).starts_with("hello"))
   }
 }
