@@ -4,7 +4,7 @@ import random { Rng }
 import ../device { Device, Fault }
 import ../flushfs { Damage, File, FileSystem, Refusal }
 import ../simulator { Mishap }
-import ./rig { StuckBlocks, card, costs, fresh, power_up, quake }
+import ./rig { StuckBlocks, card, contents, costs, fresh, power_up, quake }
 
 with Device = card(300)
 
@@ -150,4 +150,57 @@ test "a file has its last name after a cut, and a recent one of its own after a 
     expect_files(files, models)
     _ = on_card(models)
   }
+}
+
+// Wraps the card, and reports an error for a third of the writes, of which half are stored. After
+// each write, it expects the names on the card to be distinct.
+shared type FickleCard { rng: Rng }
+
+FickleCard is Device {
+  forward geometry, read, switch_to_capacitor
+
+  fn write(edit self, block: Size, bytes: [u8]) fails Fault {
+    outcome = @rng.below(6)
+    if outcome > 0 { Device.write(block, bytes) }
+    expect has_distinct_names()
+    if outcome < 2 { fail Fault.io_error }
+  }
+}
+
+// Reads the directory by hand.
+fn has_distinct_names() -> Bool {
+  directory = contents(2) + contents(3) + contents(4)
+  found = directory.chunks(128).filter(entry => entry[20] > 0)
+  Set.of(found.map(entry => copy entry[28..28 + entry[20]])).size == found.size
+}
+
+test "the card never has a name twice, whether or not the writes that fail are stored" (
+  seed: u32,
+  reserve: Reserve,
+) {
+  set_time_limit(120s)
+  var files = fresh(reserve, max_files), rng = random.new(seed), models = List<Model>()
+  with Device = FickleCard { rng: random.new(Int(seed) + 1) } {
+    for _ in 0..300 {
+      {
+        match rng.below(20) {
+          0..=3 => {
+            files.sync()
+            models = synced(models)
+          }
+          4 => if holder(models, names[rng.below(names.size)]) is some(index) {
+            files.remove(models[index].file) catch Fault.io_error {}
+            models[index].is_removed = files.find(models[index].name) is none
+          }
+          else => change(edit files, edit models, edit rng)
+        }
+      } catch Fault.io_error {}
+
+      expect_files(files, models)
+      _ = on_card(models)
+    }
+  }
+
+  quake(edit files)
+  expect_files(power_up(reserve), models)
 }
