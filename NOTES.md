@@ -1,13 +1,5 @@
 # Notes
 
-## Open questions
-- **May a rename write one block when it takes a name that was only just given up?** It does if the
-  card still has that name, for a renamed or removed file, in another directory block. Otherwise a
-  reset or a failed flush could leave the name there twice: `mount` would refuse the card, and the
-  reading mount would leave out both files, against rule 9. No order of writes makes a swap safe.
-- **Where will the forty fresh logs go?** A log that's put aside keeps its blocks and its place in
-  the directory. The tower then has blocks for 9 more logs of 1,200,000 bytes, and places for 24.
-
 ## Rules that must always hold
 1. A write is acknowledged only if everything pending can still be flushed within the reserve.
 2. An emergency flush never costs more than the price before it, whatever fails.
@@ -25,6 +17,7 @@
     was appended at that position, even after a reset with no flush or a flush that fails.
 13. A rename never changes any file's bytes, another file's name, or the free blocks.
 14. After a power cut within the model, each file has the last name that was acknowledged for it.
+15. The card never has one name twice, even after a write that was stored and reported an error.
 
 ## Other rules
 - The model: power may fail at any instant, even in the middle of a block, which is then garbage.
@@ -49,7 +42,8 @@
   crash that lost changes, look files up by name again, since a lost file's handle may be reissued.
 - Making a file with a removed file's name, or needing its slot or space, first saves everything.
 - Like a small append, a rename may read its directory block, and saves if the reserve is full.
-- A new file that takes a renamed file's old name may write one block first, as a rename would.
+- A rename or a new file writes one block first if the card may still have its name in another
+  directory block. That includes a name in a write that failed, until a write of that block succeeds.
 - After a reset with no flush, each file has a name that it had at some time since the last sync,
   and no two have the same one. Renames in different directory blocks may be lost in any order.
 - An emergency flush tries each block once, carries on past a write error, and then fails with it.

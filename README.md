@@ -116,7 +116,7 @@ log = files.open_log("floor-44", limit: 1_200_000)
 ```
 
 The renamed log keeps its bytes, size, start and limit. A rename needs no free block and no place in
-the directory, but **the fresh log needs both,** like any new one.
+the directory, but **the fresh log needs both,** like any new one. So size the card for both sets.
 
 | Refusal, in this order | What was asked for |
 |-|-|
@@ -131,8 +131,9 @@ file keeps its old name.
 A rename copies nothing. Like a small append, it waits in memory, for the price of one directory
 block, and only saves something if the reserve is full. There's one exception, so that the card
 never has a name twice. If the new name was only just given up by a file in another directory block,
-and the card still has it there, that block is written first. A new file that takes a renamed one's
-name waits for the same write. After a `sync`, no name needs it.
+and the card may still have it there, that block is written first. A write that reported an error
+may have been stored, so its names count too. A new file that takes a renamed one's name waits for
+the same write. After a `sync` that succeeds, no name needs it.
 
 After a reset with no flush, each file has a name that it had at some time since the last `sync`.
 
@@ -157,7 +158,8 @@ fail. One is for that block, and the other for its file's directory block, which
 
 Memory holds the unsaved blocks (twice, for those of the directory), the directory, 4 bytes for each
 block in use, a bit for each block of the volume, and up to two old names for each place in the
-directory. An ordinary mount reads the bitmap, the directory and every pointer block.
+directory. It also holds the names in each failed write of a directory block, until that block is
+written. An ordinary mount reads the bitmap, the directory and every pointer block.
 
 ## When a flush meets a bad block
 It tries each block once, carries on, and fails with `io_error` at the end. Running out of power
@@ -276,9 +278,8 @@ many it takes, are only tested.
   start and limit. However it ends, it changes no other file's name, and no block is taken or freed.
 - It changes no file's bytes, and after a flush that succeeds, the next mount finds the same file
   for each name. These have the same limits as the proof that acknowledged bytes survive.
-- It only writes if the reserve is full, or if the file system's own record shows the new name in
-  another directory block on the card. That the card never has a name twice isn't proved, and
-  REVIEWS.md has a case where it does, after a write error.
+- It only writes if the reserve is full, or if the file system's own record shows that the card may
+  have the new name in another directory block. That the card never has a name twice is only tested.
 
 **No call panics or runs forever,** so a write always makes room before it needs it. That covers
 this package's own code, and not the libraries that it calls, your `Device`, or running out of

@@ -52,11 +52,13 @@ spec fn FileSystem.refusal_to_rename(self, file: File, name: Str) -> Refusal? {
   @halted
 }
 
-// Whether the buffer's notes show this name on the device, in a directory block other than this
-// slot's.
+// Whether the buffer's notes show that the device may have this name, in a directory block other
+// than this slot's.
 spec fn FileSystem.is_saved_elsewhere(self, name: Str, slot: Slot) -> Bool {
-  slot < @layout.max_files and any other in 0..@layout.max_files {
-    @layout.entry_place(other).block != @layout.entry_place(slot).block
+  if slot >= @layout.max_files { return false }
+  own = @layout.entry_place(slot).block
+  (@buffer.unsure_block(name) else own) != own or any other in 0..@layout.max_files {
+    @layout.entry_place(other).block != own
       and @buffer.is_saved_as(@layout.entry_place(other), name)
   }
 }
@@ -107,9 +109,11 @@ fn FileSystem.free_name(edit self, name: Str, slot: Slot) fails Fault {
   claim @buffer.room() == (old @buffer).room()
   claim (old self).is_saved_elsewhere(name, slot) or Buffer.save_names never called
 
-  holder = @old_names.get(name) else return
-  entry = @layout.entry_place(holder)
-  if entry.block != @layout.entry_place(slot).block and @buffer.is_saved_as(entry, name) {
-    @buffer.save_names(entry.block)
-  }
+  block = @buffer.unsure_block(name) else @block_with_old_name(name) else return
+  if block != @layout.entry_place(slot).block { @buffer.save_names(block) }
+}
+
+fn FileSystem.block_with_old_name(self, name: Str) -> Size? {
+  entry = @layout.entry_place(try @old_names.get(name))
+  if @buffer.is_saved_as(entry, name) { entry.block } else { none }
 }

@@ -7,15 +7,15 @@
 import ../device { Device, Fault, Geometry }
 import ../energy { Costs, Microjoules, exact_price }
 import ./layout {
-  Place, copy_names, entry_size, has_name, is_in_size, load_size, lower_size, size_in,
+  Place, copy_names, entry_size, has_name, is_in_size, load_size, lower_size, names_in, size_in,
 }
 
 // These are in the order of an emergency flush. A directory entry only reaches the device after all
 // that it refers to, and bitmaps come last because a mount can rebuild them.
 pub type Kind = data | pointer | directory | bitmap
 
-// A directory page also keeps its bytes as they are on the device. They have each file's size
-// there, which a flush may need and can't read.
+// A directory page also keeps the bytes that the device was last known to have. They have each
+// file's size there, which a flush may need and can't read.
 //
 // For a data block, `start` is where its data begins in its file. For a pointer block, it's where
 // the data that it names begins.
@@ -29,12 +29,17 @@ fn Page.new(kind: Kind, start: Size, take bytes: List<u8>) -> Page {
 // The bytes of some of a device's blocks, for proofs.
 pub type Image = SpecMap<Size, List<u8>>
 
+// For a directory block whose latest writes failed, the names that they had. Any of those writes
+// may have been stored, so the device may have these names as well as the loaded ones.
+type UnsureNames = Map<Size, Set<Text>>
+
 pub type Buffer {
   pub readonly block_size: Size,
   pub readonly block_count: Size,
   pub readonly costs: Costs,
   pub readonly reserve: Microjoules,
   pub readonly pages: Map<Size, Page> = Map(),
+  unsure_names: UnsureNames = Map(),
   // The memory of pages that were saved, for the next ones to use.
   spare: List<List<u8>> = [],
   // What each block had when it was last written, or when the mount read it. A block that's held
@@ -180,13 +185,41 @@ pub fn Buffer.save(edit self, block: Size) fails Fault {
   claim if succeeds {
     Device.write(block, (old @pages)[block].bytes) returned _ and not @has(block)
   } else {
-    identical(self, old self)
+    @is_as_before(old self)
   }
 
-  Device.write(block, @pages[block].bytes)
+  if @pages[block].kind is :directory {
+    write_directory(block, @pages[block].bytes, edit @unsure_names)
+  } else {
+    Device.write(block, @pages[block].bytes)
+  }
+
   written: ProofOnly<Image> = proof_only(@on_device.with_entry(block, @pages[block].bytes))
   @discard(block)
   @on_device = written
+}
+
+// Whether nothing has changed, apart from the names that the device may have.
+pub spec fn Buffer.is_as_before(self, before: Buffer) -> Bool {
+  identical(self, Buffer { ..before, unsure_names: @unsure_names })
+}
+
+fn write_directory(block: Size, bytes: [u8], edit unsure_names: UnsureNames) fails Fault {
+  Device.write(block, bytes) catch fault {
+    unsure_names.get_or_insert_by(block, () => Set()).extend(names_in(bytes))
+    fail fault
+  }
+
+  unsure_names.swap_remove(block)
+}
+
+// The directory block in which a write that failed may have left this name.
+pub fn Buffer.unsure_block(self, name: Str) -> Size? {
+  for block, names in @unsure_names {
+    if names.has(name) { return block }
+  }
+
+  none
 }
 
 // Whether a held directory entry has less than this size on the device.
@@ -214,7 +247,7 @@ pub fn Buffer.save_names(edit self, block: Size) fails Fault {
   edit page = @pages.get(block) else return
   var bytes = copy page.loaded else return
   copy_names(edit bytes, page.bytes)
-  Device.write(block, bytes)
+  write_directory(block, bytes, edit @unsure_names)
   page.loaded = bytes
 }
 
@@ -231,7 +264,7 @@ pub fn Buffer.save_entry(edit self, entry: Place) fails Fault {
   copy_names(edit bytes, page.bytes)
   end = entry.at + entry_size
   bytes[entry.at..end].copy_from(page.bytes[entry.at..end])
-  Device.write(entry.block, bytes)
+  write_directory(entry.block, bytes, edit @unsure_names)
   page.loaded = bytes
 }
 
@@ -428,7 +461,7 @@ spec fn to_write(page: Page, block: Size, stand_ins: StandIns) -> [u8] {
 fn Buffer.flush_block(edit self, block: Size, stand_ins: StandIns) fails Fault {
   proved require @has(block)
   claim @keeps(old self) and @holds_the_rest_of(old self, block)
-  claim if fails { identical(self, old self) }
+  claim if fails { @is_as_before(old self) }
   claim stand_ins.has(block) or @size() == old @size() - Int(succeeds)
 
   if stand_ins.get(block) is some(bytes) and bytes != @pages[block].bytes {

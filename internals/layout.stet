@@ -360,6 +360,10 @@ pub fn has_name(block: [u8], at: Size, name: Str) -> Bool {
   block[at + name_size_at] == name.size and block[at + name_at..at + entry_size].starts_with(name)
 }
 
+pub fn names_in(block: [u8]) -> List<Text> {
+  block.chunks(entry_size).filter_map(entry => Entry.load(entry, 0)?.name)
+}
+
 // Brings the renames and removals in a directory block up to date with a later copy of it. Those
 // refer to no other block, so they can be saved at any time, unlike a new size or a new file.
 pub fn copy_names(edit block: [u8], latest: [u8]) {

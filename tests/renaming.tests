@@ -94,6 +94,24 @@ test "a crash doesn't find a name twice, after a log takes one that a failed wri
   expect flushfs.mount_read_only(costs).names() == ["b", "c", "pad"]
 }
 
+test "after writes that fail, a name only costs a write while the card may still have it" {
+  var files = fresh(12, max_files: 4)
+  (a, _, c) = three_files(edit files)
+  for name in ["d", "e"] {
+    files.rename(a, name)
+    with Device = FalseErrors {} { expect files.sync() fails Fault.io_error }
+  }
+
+  for name in ["f", "g"] { files.rename(a, name) }
+  writes = Device.writes
+  files.rename(c, "f")
+  expect Device.writes == writes
+  for name in [each("a", "d", "e"), "a", "d", "e"] {
+    files.rename(c, name)
+    expect Device.writes == writes + 1
+  }
+}
+
 test "an unsaved rename isn't forgotten while many others are made and saved" {
   var files = fresh(20, max_files: 6)
   (a, _, c) = three_files(edit files)

@@ -63,6 +63,7 @@ test "a name that a failed write stored isn't on the card twice, after it passes
     expect operations < 6
   }
 
+  Device.cut_power()  // This cancels a cut that's still to come.
   for found in [power_up(), flushfs.mount_read_only(costs)] {
     expect found.names().size == 40 and all.all(file => found.read_all(file).starts_with("hello"))
   }
