@@ -2,7 +2,7 @@
 
 import ../device { Device, Fault }
 import ../flushfs { File, FileSystem }
-import ./rig { FadedBlocks, FalseErrors, StuckBlocks, logged }
+import ./rig { FadedBlocks, FalseErrors, StuckBlocks, logged, reading }
 import ./tower { card, costs, empty_tower, floors, power_up, reserve }
 
 with Device = card()
@@ -67,4 +67,23 @@ test "a name that a failed write stored isn't on the card twice, after it passes
   for found in [power_up(), flushfs.mount_read_only(costs)] {
     expect found.names().size == 40 and all.all(file => found.read_all(file).starts_with("hello"))
   }
+}
+
+test "a floor's readings take few writes on a reserve that dips after each one" {
+  var files = empty_tower()
+  logs = forty_logs(edit files)
+  for sensor, log in logs[..32] { files.append(log, reading(0, sensor)) }
+  (high, writes) = (each(14_800, 54_400), Device.writes)
+  for number in 0..10_000 {
+    files.set_reserve(high)
+    files.append(logs[39], reading(number, 39))
+    files.set_reserve(14_000)
+  }
+
+  expect Device.writes - writes < 500
+  Device.restore_power(14_000)
+  Device.cut_power()
+  files.emergency_flush()
+  files = power_up()
+  expect floors_with(files, 24) == floors(1, 32) and floors_with(files, 240_000) == [40]
 }
