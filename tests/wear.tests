@@ -1,8 +1,9 @@
 // Counts the device writes that small appends take in normal running.
 
-import random
+import random { Rng }
 import ../device { Device }
-import ./rig { block_size, card, fresh }
+import ../flushfs { File, FileSystem }
+import ./rig { block_size, card, costs, fresh }
 
 with Device = card()
 
@@ -70,13 +71,8 @@ test "quiet files give way even if each busy one releases more" {
 
 type Sensors = Int where 1 <= it <= 12
 
-test "whatever came before, files that fit in the reserve take about a write for each block" (
-  seed: u32,
-  sensors: Sensors,
-  spare: u8,
-) {
-  reserve = 3 * sensors + 4 + spare % 16
-  var files = fresh(reserve), rng = random.new(seed)
+// Leaves many files with unsaved changes, and returns them all in a random order.
+fn busy_past(edit files: FileSystem, edit rng: Rng) -> List<File> {
   var all = List.filled_by(64, number => files.open("{number}"))
   for file in all {
     files.append(file, record.repeat(rng.below(2 * records_per_block)))
@@ -89,6 +85,17 @@ test "whatever came before, files that fit in the reserve take about a write for
   }
 
   rng.shuffle(edit all)
+  all
+}
+
+test "whatever came before, files that fit in the reserve take about a write for each block" (
+  seed: u32,
+  sensors: Sensors,
+  spare: u8,
+) {
+  reserve = 3 * sensors + 4 + spare % 16
+  var files = fresh(reserve), rng = random.new(seed)
+  all = busy_past(edit files, edit rng)
   before = Device.writes
   for _ in 0..200 * records_per_block {
     for file in all[..sensors] { files.append(file, record) }
@@ -96,6 +103,30 @@ test "whatever came before, files that fit in the reserve take about a write for
 
   // The second term is for clearing out the earlier changes, which is only needed once.
   expect Device.writes - before <= 220 * sensors + 9 * reserve
+}
+
+test "so do files that fit in the lowest of a reserve that rises and falls" (
+  seed: u32,
+  sensors: Sensors,
+  spare: u8,
+) {
+  lowest = 3 * sensors + 4 + spare % 16
+  var files = fresh(lowest), rng = random.new(seed)
+  all = busy_past(edit files, edit rng)
+
+  // The reserve goes round these, with one to three reports before each append.
+  rises = [0] + List.filled_by(rng.between(1, 5), _ => rng.below([4, 100][rng.below(2)]))
+  reports = rng.between(1, 3)
+  before = Device.writes
+  for number in 0..200 * records_per_block * sensors {
+    for report in number * reports..(number + 1) * reports {
+      files.set_reserve(costs.price(lowest + rises[report % rises.size]))
+    }
+
+    files.append(all[number % sensors], record)
+  }
+
+  expect Device.writes - before <= 220 * sensors + 9 * lowest
 }
 
 test "a log takes few writes however small it is, and costs the files beside it none" {
