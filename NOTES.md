@@ -6,7 +6,7 @@
 3. After a power cut within the model, every acknowledged byte is there, in the right file.
 4. A block that several changes share is paid for once.
 5. When room is needed, the file whose saving releases the most energy goes first.
-6. Repeated small appends cost few device writes.
+6. Repeated small appends cost few device writes, even while the reserve rises and falls.
 7. A data block that fails in a flush harms no file but its own.
 8. A mount that only reads never writes to the device, whatever is called afterwards.
 9. That mount gives every byte of each file that the damage didn't touch.
@@ -33,8 +33,9 @@
 - If `set_reserve` fails, changes are refused until a later call of it succeeds.
 - A file that's picked for saving and has several unsaved data blocks saves all but the newest, and
   then the choice is made again. Otherwise it's saved whole. Ties are broken by a seeded generator.
-- Once making room has taken two whole saves for each unsaved block, everything is saved, highest
-  release first. So quiet files give up the reserve. That or a `sync` starts the count again.
+- Once making room, for changes or for a lower reserve, has taken two whole saves for each unsaved
+  block that could stay, the next need for room saves everything, highest release first. So quiet
+  files give up the reserve. That or a `sync` starts the count again.
 - A write that's refused changes no file. One that the device fails keeps a whole number of
   block-length steps from its start. A removal that it fails leaves the file gone or whole.
 - A write can't start past the end of its file. A name is any text of 1 to 100 bytes.

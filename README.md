@@ -139,8 +139,9 @@ After a reset with no flush, each file has a name that it had at some time since
 
 ## Choosing a reserve
 It has to pay for at least 7 blocks. For few writes, allow three for each file that's being appended
-to. These are 16-byte appends from files that take turns, on blocks of 4 KiB, as measured by
-test/benchmark.stet. The times include the simulator's.
+to. If the reserve rises and falls, it's the lowest value that counts. These are 16-byte appends from
+files that take turns, on blocks of 4 KiB, as measured by test/benchmark.stet.
+The times include the simulator's.
 
 | Files | Reserve, in blocks | Appends for each device write | Time for an append |
 |-:|-:|-:|-:|
@@ -297,7 +298,8 @@ tested.
 - The simulator panics at a block that's off the device or the wrong size.
 
 ### Only tested
-- Repeated small appends take few writes, even after other files have filled the reserve.
+- Repeated small appends take few writes, even after other files have filled the reserve, and while
+  it rises and falls.
 - The bitmap on the device is right after a flush that succeeds, unless removing a file or making a
   log was cut short. No byte depends on it, as a mount rebuilds it.
 - A format makes a volume that mounts, and a removed file's handle never reaches another file,

@@ -31,7 +31,7 @@ pub type Ledger {
   accounts: Map<Slot, Account> = Map(),
   sharers: Sharers = Map(),
   ranking: Ranking = Ranking.new(),
-  // How many times a file has been saved whole to make room, since everything was last saved.
+  // How many times a file has been saved whole, since everything was last saved.
   whole_saves: Int = 0,
   // The file that each unsaved data or pointer block belongs to.
   pub readonly owners: ProofOnly<SpecMap<Size, Slot>> = proof_only(SpecMap()),
@@ -208,19 +208,16 @@ fn Ledger.make_room(edit self, edit buffer: Buffer, needs: [Need]) fails Fault {
     invariant @covers(buffer) and @owns_part_of(old self) and buffer.keeps(old buffer)
     decreases buffer.size() + @accounts.size
 
-    // Quiet files that release little are never picked, and could keep the reserve forever while
-    // busy ones were saved at every append. So once that may be happening, everything is saved. It
-    // adds at most one write for every two whole saves.
-    if @whole_saves >= 2 * buffer.size() {
-      @save_down_to(edit buffer, 0)
-      return
-    }
-
-    waiting = @accounts.size
+    if @should_save_all(buffer.size()) { return @save_down_to(edit buffer, 0) }
     @save_best(edit buffer)
-    if @accounts.size < waiting { @whole_saves += 1 }
   }
 }
+
+// Quiet files that release little are never picked, and could keep the reserve forever while busy
+// ones were saved at every append, or at every dip in the reserve. So once that may be happening,
+// everything is saved, though `kept` blocks could stay. It adds at most one write for every two
+// whole saves.
+fn Ledger.should_save_all(self, kept: Int) -> Bool { @whole_saves / 2 >= kept }
 
 pub spec fn are_in_range(needs: [Need], buffer: Buffer) -> Bool {
   every need in needs { 0 < need.block < buffer.block_count }
@@ -462,14 +459,15 @@ pub fn Ledger.save_down_to(edit self, edit buffer: Buffer, blocks: Int) fails Fa
   claim @covers(buffer) and @owns_part_of(old self) and buffer.keeps(old buffer)
   claim if succeeds { buffer.size() <= blocks } else { device_has_failed() }
 
-  while buffer.size() > blocks {
+  goal = if buffer.size() > blocks and @should_save_all(blocks) { 0 } else { blocks }
+  while buffer.size() > goal {
     invariant @covers(buffer) and @owns_part_of(old self) and buffer.keeps(old buffer)
     decreases buffer.size() + @accounts.size
 
     @save_best(edit buffer)
   }
 
-  if blocks == 0 { @whole_saves = 0 }
+  if goal == 0 { @whole_saves = 0 }
 }
 
 // Saves from the file that releases the most. If it has several data blocks, this stops after all
@@ -500,6 +498,7 @@ fn Ledger.save_best(edit self, edit buffer: Buffer) fails Fault {
     @save_own(edit buffer, slot, :data, 1)
   } else {
     @save_file(edit buffer, slot)
+    @whole_saves += 1
   }
 }
 

@@ -17,6 +17,16 @@ test "when the reserve falls, enough is saved for the weaker capacitor" {
   expect power_up(40).read_all(file) == noise(30 * block_size)
 }
 
+test "one fall saves no more than it has to" {
+  var files = fresh(70)
+  all = List.filled_by(64, number => files.open("{number}"))
+  for file in all { files.append(file, "1") }
+  files.sync()
+  for file in all { files.write(file, 0, "2") }
+  for _ in 0..2 { files.set_reserve(costs.price(10)) }
+  expect files.price() == costs.price(10)
+}
+
 test "changes are refused while the capacitor is low, and accepted once it has charged" {
   var files = fresh(7)
   file = files.open("a")

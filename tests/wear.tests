@@ -105,11 +105,7 @@ test "whatever came before, files that fit in the reserve take about a write for
   expect Device.writes - before <= 220 * sensors + 9 * reserve
 }
 
-test "so do files that fit in the lowest of a reserve that rises and falls" (
-  seed: u32,
-  sensors: Sensors,
-  spare: u8,
-) {
+fn check_changing_reserve(seed: u32, sensors: Sensors, spare: u8) {
   lowest = 3 * sensors + 4 + spare % 16
   var files = fresh(lowest), rng = random.new(seed)
   all = busy_past(edit files, edit rng)
@@ -127,6 +123,18 @@ test "so do files that fit in the lowest of a reserve that rises and falls" (
   }
 
   expect Device.writes - before <= 220 * sensors + 9 * lowest
+}
+
+test "files that fit in the lowest of a reserve that rises and falls take as few writes" (
+  seed: u32,
+  sensors: Sensors,
+  spare: u8,
+) {
+  check_changing_reserve(seed, sensors, spare)
+}
+
+test "quiet files give way no later for the blocks that a higher reserve let in" {
+  check_changing_reserve(seed: 21, sensors: 1, spare: 1)
 }
 
 test "a log takes few writes however small it is, and costs the files beside it none" {
