@@ -27,6 +27,87 @@ fn floors_with(files: FileSystem, size: Size) -> List<Int> {
   })
 }
 
+// This is floor-1's first data block.
+fn worn() -> StuckBlocks { StuckBlocks { blocks: [4] } }
+
+// Wraps the card, and counts the writes that are tried.
+shared type Counter { tries: Int = 0 }
+
+Counter is Device {
+  forward geometry, read, switch_to_capacitor
+
+  fn write(edit self, block: Size, bytes: [u8]) fails Fault {
+    @tries += 1
+    Device.write(block, bytes)
+  }
+}
+
+test "the other floors go on logging past one floor's bad block, with few writes" {
+  set_time_limit(120s)
+  (are_logs, head_start) = each((true, 0), (false, 0), (true, 400_000))
+  var files = empty_tower(), counter = Counter {}
+  if are_logs { _ = forty_logs(edit files) }
+  all = floors(1, 40).map(floor => files.open("floor-{floor}"))
+  files.sync()
+  with Device = worn() {
+    files.append(all[0], logged(0, head_start))
+    for number in 0..3600 {
+      files.append(all[0], reading(number)) catch Fault.io_error {}
+      with Device = edit counter {
+        for sensor in 1..40 { files.append(all[sensor], reading(number, sensor)) }
+      }
+    }
+
+    expect counter.tries < 4000
+  }
+
+  Device.cut_power()
+  with Device = worn() { expect files.emergency_flush() fails Fault.io_error }
+  files = power_up()
+  expect floors_with(files, 0) == [1] and floors_with(files, 86_400) == floors(2, 40)
+}
+
+test "a sync saves the other floors before it fails for a bad block" {
+  var files = tower_given(100)
+  with Device = worn() { expect files.sync() fails Fault.io_error }
+  files = power_up()
+  expect floors_with(files, 0) == [1] and floors_with(files, 100) == floors(2, 40)
+}
+
+test "a floor's readings fail until its bad block recovers or it's removed" {
+  var files = tower_given(100)
+  first = files.open("floor-1")
+  with Device = worn() {
+    expect files.sync() fails Fault.io_error
+    expect files.append(first, logged(100, 124)) fails Fault.io_error
+    expect files.read_all(first) == logged(0, 100)
+    files.append(files.open("floor-2"), logged(100, 124, 1))
+  }
+
+  if each(true, false) {
+    files.append(first, logged(100, 124))
+    Device.cut_power()
+    files.emergency_flush()
+    expect floors_with(power_up(), 124) == [1, 2]
+  } else {
+    with Device = worn() {
+      files.remove(first)
+      files.sync()
+    }
+
+    expect files.price() == 0
+  }
+}
+
+test "the reserve can be lowered past a bad block" {
+  var files = tower_given(5000)
+  with Device = worn() {
+    files.set_reserve(14_000)
+    expect files.price() <= 14_000
+    files.append(files.open("floor-40"), reading(0))
+  }
+}
+
 test "a mount rewrites a bitmap that it can't read, and only fails if it can't write it either" {
   var files = tower_given(100)
   files.sync()
