@@ -116,7 +116,7 @@ pub unique type FileSystem {
   slots: Map<Text, Slot>,
   space: Space,
   buffer: Buffer,
-  ledger: Ledger = Ledger.new(),
+  ledger: Ledger,
   // A mount puts the lowest last, so that new files share directory blocks.
   vacant: List<Slot>,
   // The files removed since the last sync. The device may still have their entries, so their slots
@@ -135,7 +135,7 @@ pub unique type FileSystem {
   pub readonly damage: Damage = Damage {},
 }
   claim @buffer.block_size == @layout.block_size and @buffer.block_count == @layout.block_count
-  claim @inodes.size == @layout.max_files
+  claim @inodes.size == @layout.max_files and @ledger.layout == @layout
   claim are_placed(@layout, @inodes, @space) and are_named(@inodes, @slots)
   // After a flush, the directory and the pointer blocks would describe these very files.
   claim are_recorded(@layout, @buffer, @inodes)
@@ -152,7 +152,6 @@ pub unique type FileSystem {
   // Each unsaved block is in the account of the file that has it, until the capacitor is spent.
   claim @halted is some(:shut_down) or @ledger.covers(@buffer)
   claim every block, owner in @ledger.owners { @space.used.get(block)?.slot == owner }
-  claim every _, owner in @ledger.owners { owner < @inodes.size }
   claim every block: Size { not @ledger.has_shared(block) or block < @layout.data_start }
   // Changes are only accepted on a reserve that pays for any one step.
   claim match @halted {
@@ -269,6 +268,7 @@ pub fn mount(costs: Costs, reserve: Microjoules) -> FileSystem fails VolumeError
     slots,
     space,
     buffer,
+    ledger: Ledger.new(shape),
     vacant,
     halted: refusal_at(costs, reserve),
     repairs,
@@ -301,6 +301,7 @@ pub fn mount_read_only(costs: Costs) -> FileSystem fails VolumeError | Fault use
     slots,
     space,
     buffer,
+    ledger: Ledger.new(shape),
     vacant,
     halted: :read_only,
     repairs: 0,
@@ -674,5 +675,5 @@ pub fn FileSystem.emergency_flush(edit self) fails Fault uses Device {
   }
 
   if not @is_read_only() { @halted = :shut_down }
-  @buffer.emergency_flush(@ledger.entries(@layout))
+  @buffer.emergency_flush(@ledger.entries())
 }

@@ -28,6 +28,7 @@ type Account {
 type Sharers = Map<Size, Set<Slot>>
 
 pub type Ledger {
+  pub readonly layout: Layout,
   accounts: Map<Slot, Account> = Map(),
   sharers: Sharers = Map(),
   ranking: Ranking = Ranking.new(),
@@ -48,6 +49,7 @@ pub type Ledger {
     }
   }
   claim every block, slots in @sharers { slots.size > 0 and not @owners.has(block) }
+  claim every _, owner in @owners { owner < @layout.max_files }
   // The ranking has every account, by its release.
   claim every slot: Slot { @ranking.releases.has(slot) == @accounts.has(slot) }
   claim every slot, account in @accounts {
@@ -87,7 +89,7 @@ spec fn is_sole(sharers: Sharers, block: Size) -> Bool {
 
 // Whether the buffer holds just the blocks that are in the accounts.
 pub spec fn Ledger.covers(self, buffer: Buffer) -> Bool {
-  every block: Size {
+  buffer.block_size == @layout.block_size and every block: Size {
     buffer.has(block) == (@owners.has(block) or @sharers.has(block))
   }
 }
@@ -109,12 +111,12 @@ pub spec fn Ledger.shares_no_more_than(self, before: Ledger, needs: [Need]) -> B
   }
 }
 
-pub fn Ledger.new() -> Ledger {
+pub fn Ledger.new(shape: Layout) -> Ledger {
   claim every block: Size {
     not result.owners.has(block) and not result.sharers.has(block)
   }
 
-  Ledger {}
+  Ledger { layout: shape }
 }
 
 // Whether a file already has a share in this directory or bitmap block, and so may change it.
@@ -125,9 +127,8 @@ pub fn Ledger.shares(self, slot: Slot, block: Size) -> Bool {
 }
 
 // For each unsaved data or pointer block, where its file's directory entry is.
-pub fn Ledger.entries(self, shape: Layout) -> Map<Size, Place> {
-  proved require every _, owner in @owners { owner < shape.max_files }
-  claim every block: Size { result.get(block) == @entry_for(shape, block) }
+pub fn Ledger.entries(self) -> Map<Size, Place> {
+  claim every block: Size { result.get(block) == @entry_for(block) }
 
   var entries = Map<Size, Place>()
   for slot, _ in @accounts {
@@ -136,7 +137,7 @@ pub fn Ledger.entries(self, shape: Layout) -> Map<Size, Place> {
         == if @owners.get(block) is some(owner) and _rest.has(owner) {
           none
         } else {
-          @entry_for(shape, block)
+          @entry_for(block)
         }
     }
 
@@ -145,10 +146,10 @@ pub fn Ledger.entries(self, shape: Layout) -> Map<Size, Place> {
     for done, block in blocks {
       invariant every other: Size {
         entries.get(other)
-          == if blocks[..done].has(other) { @entry_for(shape, other) } else { before.get(other) }
+          == if blocks[..done].has(other) { @entry_for(other) } else { before.get(other) }
       }
 
-      entries[block] = shape.entry_place(slot)
+      entries[block] = @layout.entry_place(slot)
     }
   }
 
@@ -162,9 +163,9 @@ fn Ledger.own_blocks(self, slot: Slot) -> List<Size> {
   account.data_blocks.into_list() + account.pointer_blocks.into_list()
 }
 
-pub spec fn Ledger.entry_for(self, shape: Layout, block: Size) -> Place? {
+pub spec fn Ledger.entry_for(self, block: Size) -> Place? {
   owner = try @owners.get(block)
-  if owner < shape.max_files { shape.entry_place(owner) } else { none }
+  if owner < @layout.max_files { @layout.entry_place(owner) } else { none }
 }
 
 pub fn count_missing(needs: [Need], buffer: Buffer) -> Int {
@@ -176,7 +177,7 @@ pub fn count_missing(needs: [Need], buffer: Buffer) -> Int {
 // the buffer still agrees with what the files hold.
 pub fn Ledger.admit(edit self, edit buffer: Buffer, slot: Slot, needs: [Need]) fails Fault {
   proved require @covers(buffer) and needs.size <= buffer.capacity()
-  proved require @can_share(needs) and are_in_range(needs, buffer)
+  proved require @can_share(needs) and are_in_range(needs, buffer) and slot < @layout.max_files
   claim @covers(buffer) and @shares_no_more_than(old self, needs)
   claim if succeeds {
     every need in needs { buffer.has(need.block) }
@@ -252,7 +253,7 @@ pub spec fn keeps_all_but_blanks(
 fn Ledger.hold_all(edit self, edit buffer: Buffer, slot: Slot, needs: [Need], are_blank: Bool)
     fails Fault {
   proved require @covers(buffer) and @can_share(needs) and are_in_range(needs, buffer)
-  proved require count_missing(needs, buffer) <= buffer.room()
+  proved require count_missing(needs, buffer) <= buffer.room() and slot < @layout.max_files
   claim @covers(buffer) and count_missing(needs, buffer) <= buffer.room()
   claim @shares_no_more_than(old self, needs)
   claim if are_blank { succeeds }
@@ -294,7 +295,7 @@ proof fn fewer_are_missing(needs: [Need], before: Buffer, after: Buffer, at: Int
 
 fn Ledger.hold(edit self, edit buffer: Buffer, slot: Slot, need: Need) fails Fault {
   proved require @covers(buffer) and (buffer.has(need.block) or buffer.room() > 0)
-  proved require 0 < need.block < buffer.block_count
+  proved require 0 < need.block < buffer.block_count and slot < @layout.max_files
   proved require not (need.is_shared() and @owners.has(need.block))
   claim @covers(buffer) and @shares_no_more_than(old self, [need])
   claim if need.is_blank { succeeds }
