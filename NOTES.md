@@ -18,6 +18,8 @@
 13. A rename never changes any file's bytes, another file's name, or the free blocks.
 14. After a power cut within the model, each file has the last name that was acknowledged for it.
 15. The card never has one name twice, even after a write that was stored and reported an error.
+16. While the reserve has room beside it, one file's bad data block never stops another file's
+    appends, nor keeps a sync from saving them.
 
 ## Other rules
 - The model: power may fail at any instant, even in the middle of a block, which is then garbage.
@@ -36,6 +38,12 @@
 - Once making room, for changes or for a lower reserve, has taken two whole saves for each unsaved
   block that could stay, the next need for room saves everything, highest release first. So quiet
   files give up the reserve. That or a `sync` starts the count again.
+- A data or pointer block that fails on the mains stays pending and priced. Its file keeps the size
+  that it has on the card, and if it's now larger, its directory block stays pending too. Neither
+  block counts in any file's release.
+- Failed blocks are tried again by their file's next write (even of no bytes, but not if it's
+  refused), by a sync or a flush, and when room is needed and nothing else can be saved.
+- A write also fails if one of its own file's blocks fails while it's making room.
 - A write that's refused changes no file. One that the device fails keeps a whole number of
   block-length steps from its start. A removal that it fails leaves the file gone or whole.
 - A write can't start past the end of its file. A name is any text of 1 to 100 bytes.

@@ -145,7 +145,9 @@ fn FileSystem.append_if_paid_for(edit self, slot: Slot, bytes: [u8]) -> Bool {
     return false
   }
 
-  @ledger.shares(slot, @layout.entry_place(slot).block) and @append_in_block(slot, bytes)
+  not @ledger.is_stalled(slot)
+    and @ledger.shares(slot, @layout.entry_place(slot).block)
+    and @append_in_block(slot, bytes)
 }
 
 // Appends bytes that all belong in one of a file's blocks. Returns false if that isn't held.
@@ -203,6 +205,9 @@ spec fn FileSystem.holds(self, slot: Slot, at: Int) -> Bool {
 //
 // It works in steps of a block's length, so it can write far more than the reserve covers. If the
 // device fails, the steps so far stay done. A write no longer than a block is all or nothing.
+//
+// If any of the file's blocks has failed, it first tries those again, and fails if one of them
+// does.
 pub fn FileSystem.write(edit self, file: File, at: Size, bytes: [u8]) fails Refusal | Fault
     uses Device {
   claim match (old self).refusal_to_write(file, at, bytes.size) {
@@ -227,12 +232,16 @@ pub fn FileSystem.write(edit self, file: File, at: Size, bytes: [u8]) fails Refu
   }
 
   if new_blocks > @free_blocks() { fail Refusal.no_space }
-  if new_blocks > @space.free_count {
-    @sync() catch e {
-      proof writing_nothing(self, old self, file.slot, at)
-      prove @has_written(old self, file.slot, at, bytes[..0])
-      fail e
-    }
+
+  // A sync tries this file's failed blocks too.
+  (if new_blocks > @space.free_count {
+    @sync()
+  } else {
+    @ledger.recover(edit @buffer, file.slot)
+  }) catch e {
+    proof writing_nothing(self, old self, file.slot, at)
+    prove @has_written(old self, file.slot, at, bytes[..0])
+    fail e
   }
 
   proof writing_nothing(self, old self, file.slot, at)

@@ -173,7 +173,8 @@ pub unique type FileSystem {
       or (Ledger.save_log never called and FileSystem.write_pointers never called)
   }
   claim every pub method {
-    not (old self).is_read_only() or Buffer.save_names never called
+    not (old self).is_read_only()
+      or (Buffer.save_names never called and Ledger.recover never called)
   }
   claim every pub method except [set_reserve, emergency_flush] { @halted == old @halted }
   // Nothing but a write, a rename or a removal changes a file, whether the call succeeds or fails.
@@ -189,6 +190,7 @@ spec fn is_vacant(inodes: [Inode], slot: Slot) -> Bool {
 claim never uses Device.write except [
   Buffer.save,
   Buffer.save_entry,
+  Buffer.save_except_sizes,
   Buffer.save_names,
   Buffer.write_through,
   Buffer.emergency_flush,
@@ -198,10 +200,11 @@ claim never uses Device.write except [
 
 claim never uses Device.read except [Buffer.load, FileSystem.read, mount, mount_read_only]
 
-// These are the only ways to write. A mount that only reads never calls the first four, and the
+// These are the only ways to write. A mount that only reads never calls the first five, and the
 // next three each claim to save nothing for it.
 claim never uses Device.write except [
   Ledger.admit,
+  Ledger.recover,
   Ledger.save_log,
   Buffer.save_names,
   FileSystem.write_pointers,
@@ -584,12 +587,13 @@ fn FileSystem.admit_entry(edit self, slot: Slot) fails Fault {
   @ledger.admit(edit @buffer, slot, [Need { block, kind: :directory }])
 }
 
-// Saves everything on the mains, which brings the price to 0.
+// Saves everything on the mains, which brings the price to 0. If a file's data or pointer block
+// can't be written, this saves every other file before it fails.
 pub fn FileSystem.sync(edit self) fails Refusal | Fault uses Device {
   claim if fails Fault(_) { device_has_failed() }
   claim if fails Refusal(refusal) { @halted == refusal and refusal is :shut_down }
-  claim if (old self).is_read_only() { succeeds and Ledger.save_down_to never called }
-  claim never uses Device.write except [Ledger.save_down_to]
+  claim if (old self).is_read_only() { succeeds and Ledger.sync never called }
+  claim never uses Device.write except [Ledger.sync]
   claim @free_blocks() == (old self).free_blocks()
 
   // What removed files had is only used again once their removal is on the device.
@@ -606,7 +610,7 @@ pub fn FileSystem.sync(edit self) fails Refusal | Fault uses Device {
 
   if @halted is some(:shut_down) { fail Refusal.shut_down }
   if @is_read_only() { return }
-  @ledger.save_down_to(edit @buffer, 0)
+  @ledger.sync(edit @buffer)
 
   @space.reclaim()
   @vacant.append(@removed.keys())

@@ -231,6 +231,14 @@ pub fn Buffer.is_saved_below(self, entry: Place, size: Size) -> Bool {
   page.loaded is some(loaded) and load_size(loaded, entry.at) < u64(size)
 }
 
+// Whether a held directory entry has a larger size than it does on the device.
+pub fn Buffer.has_grown(self, entry: Place) -> Bool {
+  proved require @can_have_entry(entry.at)
+
+  page = @pages.get(entry.block) else return false
+  page.loaded is some(loaded) and load_size(loaded, entry.at) < load_size(page.bytes, entry.at)
+}
+
 // Whether a held directory entry has this name on the device.
 pub fn Buffer.is_saved_as(self, entry: Place, name: Str) -> Bool {
   proved require @can_have_entry(entry.at)
@@ -265,6 +273,21 @@ pub fn Buffer.save_entry(edit self, entry: Place) fails Fault {
   end = entry.at + entry_size
   bytes[entry.at..end].copy_from(page.bytes[entry.at..end])
   write_directory(entry.block, bytes, edit @unsure_names)
+  page.loaded = bytes
+}
+
+// Saves a directory block, but doesn't let the entries at these positions grow. The block stays
+// held.
+pub fn Buffer.save_except_sizes(edit self, block: Size, held_back: [Size]) fails Fault {
+  proved require every at in held_back { @can_have_entry(at) }
+  claim @holds_the_same_as(old self)
+  claim if fails { device_has_failed() }
+
+  edit page = @pages.get(block) else return
+  loaded = page.loaded else return
+  var bytes = copy page.bytes
+  for at in held_back { lower_size(edit bytes, at, load_size(loaded, at)) }
+  write_directory(block, bytes, edit @unsure_names)
   page.loaded = bytes
 }
 

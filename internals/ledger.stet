@@ -7,6 +7,8 @@
 
 must only panic explicitly
 
+part stalls
+
 import ../device { Device, Fault }
 import ./buffer { Buffer, Kind, device_has_failed }
 import ./layout { Layout, Place }
@@ -18,19 +20,25 @@ pub data Need { block: Size, kind: Kind, start: Size = 0, is_blank: Bool = false
 
 pub fn Need.is_shared(self) -> Bool { @kind is :directory | :bitmap }
 
-// The unsaved blocks of one file. Its own are listed oldest first.
+// The unsaved blocks of one file, apart from any that have failed. Its own are listed oldest first.
 type Account {
   data_blocks: Deque<Size> = Deque(),
   pointer_blocks: Deque<Size> = Deque(),
   shared_blocks: List<Size> = [],
 }
 
-type Sharers = Map<Size, Set<Slot>>
+// What a directory or bitmap block is waiting for: the files that have it in their accounts, and
+// the stalled ones whose entries in it are held back.
+type Share { slots: Set<Slot> = Set(), held_back: Set<Slot> = Set() }
+
+type Sharers = Map<Size, Share>
+type FailedBlocks = Map<Slot, Set<Size>>
 
 pub type Ledger {
   pub readonly layout: Layout,
   accounts: Map<Slot, Account> = Map(),
   sharers: Sharers = Map(),
+  failed: FailedBlocks = Map(),
   ranking: Ranking = Ranking.new(),
   // How many times a file has been saved whole, since everything was last saved.
   whole_saves: Int = 0,
@@ -40,7 +48,8 @@ pub type Ledger {
   // Each block is listed once by its owner, or once by each of its sharers, and by no other file.
   claim every slot: Slot {
     every block: Size {
-      times_owned(@accounts, slot, block) == Int(@owners.get(block) == slot)
+      times_owned(@accounts, slot, block) + Int(has_failed(@failed, slot, block))
+        == Int(@owners.get(block) == slot)
     }
   }
   claim every slot: Slot {
@@ -48,7 +57,16 @@ pub type Ledger {
       times_shared(@accounts, slot, block) == Int(has_share(@sharers, slot, block))
     }
   }
-  claim every block, slots in @sharers { slots.size > 0 and not @owners.has(block) }
+  claim every block, share in @sharers {
+    share.slots.size + share.held_back.size > 0 and not @owners.has(block)
+  }
+  // A block is only held back for the entry of a file that has a failed block.
+  claim every block, share in @sharers {
+    every slot in share.held_back {
+      @failed.has(slot) and slot < @layout.max_files and @layout.entry_place(slot).block == block
+    }
+  }
+  claim every _, blocks in @failed { blocks.size > 0 }
   claim every _, owner in @owners { owner < @layout.max_files }
   // The ranking has every account, by its release.
   claim every slot: Slot { @ranking.releases.has(slot) == @accounts.has(slot) }
@@ -67,11 +85,11 @@ spec fn times_shared(accounts: Map<Slot, Account>, slot: Slot, block: Size) -> I
 }
 
 spec fn has_share(sharers: Sharers, slot: Slot, block: Size) -> Bool {
-  sharers.get(block) is some(slots) and slots.has(slot)
+  sharers.get(block) is some(share) and share.slots.has(slot)
 }
 
-// How many blocks would leave the price if a file were saved. That's all of its own, and the shared
-// ones that no other file is waiting on.
+// How many blocks would leave the price if a file were saved. That's all of its own that haven't
+// failed, and the shared ones that are waiting for nothing else.
 spec fn Account.release(self, sharers: Sharers) -> Int {
   @data_blocks.size + @pointer_blocks.size + count_sole(@shared_blocks, sharers)
 }
@@ -84,7 +102,7 @@ spec fn count_sole(blocks: [Size], sharers: Sharers) -> Int {
 }
 
 spec fn is_sole(sharers: Sharers, block: Size) -> Bool {
-  sharers.get(block) is some(slots) and slots.size == 1
+  sharers.get(block) is some(share) and share.slots.size == 1 and share.held_back.is_empty()
 }
 
 // Whether the buffer holds just the blocks that are in the accounts.
@@ -131,13 +149,14 @@ pub fn Ledger.entries(self) -> Map<Size, Place> {
   claim every block: Size { result.get(block) == @entry_for(block) }
 
   var entries = Map<Size, Place>()
-  for slot, _ in @accounts {
+  slots = @accounts.keys() + @failed.keys()
+  for listed, slot in slots {
     invariant every block: Size {
       entries.get(block)
-        == if @owners.get(block) is some(owner) and _rest.has(owner) {
-          none
-        } else {
+        == if @owners.get(block) is some(owner) and slots[..listed].has(owner) {
           @entry_for(block)
+        } else {
+          none
         }
     }
 
@@ -159,8 +178,8 @@ pub fn Ledger.entries(self) -> Map<Size, Place> {
 fn Ledger.own_blocks(self, slot: Slot) -> List<Size> {
   claim every block: Size { result.has(block) == (@owners.get(block) == slot) }
 
-  account = @accounts.get(slot) else return []
-  account.data_blocks.into_list() + account.pointer_blocks.into_list()
+  account = @accounts.get(slot) else return @failed_blocks(slot)
+  account.data_blocks.into_list() + account.pointer_blocks.into_list() + @failed_blocks(slot)
 }
 
 pub spec fn Ledger.entry_for(self, block: Size) -> Place? {
@@ -172,13 +191,17 @@ pub fn count_missing(needs: [Need], buffer: Buffer) -> Int {
   needs.count(need => not buffer.has(need.block))
 }
 
+pub fn are_for_a_write(needs: [Need]) -> Bool { needs.any(need => not need.is_shared()) }
+
 // Has the buffer hold these distinct blocks for a file, after saving whatever it takes to pay for
 // them. The reserve has to be enough for these blocks alone. If this fails, no blank was added, so
 // the buffer still agrees with what the files hold.
 pub fn Ledger.admit(edit self, edit buffer: Buffer, slot: Slot, needs: [Need]) fails Fault {
   proved require @covers(buffer) and needs.size <= buffer.capacity()
   proved require @can_share(needs) and are_in_range(needs, buffer) and slot < @layout.max_files
+  proved require not (@is_stalled(slot) and are_for_a_write(needs))
   claim @covers(buffer) and @shares_no_more_than(old self, needs)
+  claim if succeeds and are_for_a_write(needs) { not @is_stalled(slot) }
   claim if succeeds {
     every need in needs { buffer.has(need.block) }
   }
@@ -195,6 +218,9 @@ pub fn Ledger.admit(edit self, edit buffer: Buffer, slot: Slot, needs: [Need]) f
   claim if count_missing(needs, old buffer) <= (old buffer).room() { Ledger.make_room never called }
 
   if count_missing(needs, buffer) > buffer.room() { @make_room(edit buffer, needs) }
+
+  // Making room may have stalled this very file.
+  if @is_stalled(slot) and are_for_a_write(needs) { fail Fault.io_error }
   @hold_all(edit buffer, slot, needs, are_blank: false)
   @hold_all(edit buffer, slot, needs, are_blank: true)
 }
@@ -207,10 +233,13 @@ fn Ledger.make_room(edit self, edit buffer: Buffer, needs: [Need]) fails Fault {
   // This is counted anew each time, since a save may write some of the blocks that are needed.
   while count_missing(needs, buffer) > buffer.room() {
     invariant @covers(buffer) and @owns_part_of(old self) and buffer.keeps(old buffer)
-    decreases buffer.size() + @accounts.size
+    decreases @work_left(buffer)
 
-    if @should_save_all(buffer.size()) { return @save_down_to(edit buffer, 0) }
-    @save_best(edit buffer)
+    if @should_save_all(buffer.size()) and not @accounts.is_empty() {
+      @save_accounts(edit buffer)
+    } else if not @save_more(edit buffer) {
+      fail Fault.io_error
+    }
   }
 }
 
@@ -337,16 +366,16 @@ fn Ledger.join(edit self, slot: Slot, block: Size) {
     @sharers.has(other) == (other == block or (old @sharers).has(other))
   }
 
-  edit sharers = @sharers.get_or_insert_by(block, () => Set())
-  if sole_member(sharers) is some(other) {
+  edit share = @sharers.get_or_insert_by(block, () => Share {})
+  if share.sole_member() is some(other) {
     prove times_shared(@accounts, other, block) == 1
     proof sole_is_counted(@accounts[other].shared_blocks, old @sharers, block)
     @ranking.adjust(other, -1)
   }
 
   // A file that releases nothing is ranked too, since its sharers are waiting on it.
-  @ranking.adjust(slot, Int(sharers.is_empty()))
-  sharers.add(slot)
+  @ranking.adjust(slot, Int(share.slots.is_empty() and share.held_back.is_empty()))
+  share.slots.add(slot)
   @accounts.get_or_insert_by(slot, () => Account {}).shared_blocks.push(block)
   prove every other, account in @accounts {
     @ranking.releases.get(other) == account.release(@sharers)
@@ -356,14 +385,15 @@ fn Ledger.join(edit self, slot: Slot, block: Size) {
   }
 }
 
-fn sole_member(slots: Set<Slot>) -> Slot? {
-  claim (result is not none) == (slots.size == 1)
+// The one file that a block is waiting for, if saving that file would release it.
+fn Share.sole_member(self) -> Slot? {
+  claim (result is not none) == (@slots.size == 1 and @held_back.is_empty())
   claim if result is some(sole) {
-    every slot: Slot { slots.has(slot) == (slot == sole) }
+    every slot: Slot { @slots.has(slot) == (slot == sole) }
   }
 
-  if slots.size == 1 {
-    for slot in slots { return slot }
+  if @slots.size == 1 and @held_back.is_empty() {
+    for slot in @slots { return slot }
   }
 
   none
@@ -391,6 +421,7 @@ pub fn Ledger.discard_own(edit self, edit buffer: Buffer, slot: Slot) {
   claim every _, owner in @owners { owner != slot }
   claim drops_only(buffer, old buffer, old self, slot)
 
+  @discard_failed(edit buffer, slot)
   for kind in [Kind.data, :pointer] {
     while @count_own(slot, kind) > 0 {
       decreases @count_own(slot, kind)
@@ -446,12 +477,27 @@ fn Ledger.disown_oldest(edit self, slot: Slot, kind: Kind) {
 // Saves a log's data and then its entry, without waiting for the files that share the entry's
 // block.
 pub fn Ledger.save_log(edit self, edit buffer: Buffer, slot: Slot, entry: Place) fails Fault {
-  proved require @covers(buffer) and buffer.can_have_entry(entry.at)
+  proved require @covers(buffer) and buffer.can_have_entry(entry.at) and not @is_stalled(slot)
   claim @covers(buffer) and @owns_part_of(old self) and buffer.keeps(old buffer)
-  claim if fails { device_has_failed() }
+  claim if succeeds { not @is_stalled(slot) } else { device_has_failed() }
 
   if @accounts.has(slot) { @save_own(edit buffer, slot, :data, 0) }
+  if @is_stalled(slot) { fail Fault.io_error }
   buffer.save_entry(entry)
+}
+
+// Tries every block once, and fails at the end if any is left.
+pub fn Ledger.sync(edit self, edit buffer: Buffer) fails Fault {
+  proved require @covers(buffer)
+  claim @covers(buffer) and @owns_part_of(old self) and buffer.keeps(old buffer)
+  claim if succeeds { buffer.size() == 0 } else { device_has_failed() }
+
+  @retry_all(edit buffer)
+  @save_accounts(edit buffer)
+  if not @failed.is_empty() {
+    @save_neighbors(edit buffer)
+    fail Fault.io_error
+  }
 }
 
 // Saves until the buffer holds no more than this many blocks.
@@ -460,22 +506,59 @@ pub fn Ledger.save_down_to(edit self, edit buffer: Buffer, blocks: Int) fails Fa
   claim @covers(buffer) and @owns_part_of(old self) and buffer.keeps(old buffer)
   claim if succeeds { buffer.size() <= blocks } else { device_has_failed() }
 
-  goal = if buffer.size() > blocks and @should_save_all(blocks) { 0 } else { blocks }
-  while buffer.size() > goal {
+  if buffer.size() > blocks and @should_save_all(blocks) { @save_accounts(edit buffer) }
+  while buffer.size() > blocks {
     invariant @covers(buffer) and @owns_part_of(old self) and buffer.keeps(old buffer)
-    decreases buffer.size() + @accounts.size
+    decreases @work_left(buffer)
+
+    if not @save_more(edit buffer) {
+      @save_neighbors(edit buffer)
+      fail Fault.io_error
+    }
+  }
+}
+
+// Saves every file whole, which leaves just the failed blocks and those that wait for them.
+fn Ledger.save_accounts(edit self, edit buffer: Buffer) fails Fault {
+  proved require @covers(buffer)
+  claim @covers(buffer) and @owns_part_of(old self) and buffer.keeps(old buffer)
+  claim if succeeds { @accounts.is_empty() } else { device_has_failed() }
+
+  while not @accounts.is_empty() {
+    invariant @covers(buffer) and @owns_part_of(old self) and buffer.keeps(old buffer)
+    decreases @work_left(buffer)
 
     @save_best(edit buffer)
   }
 
-  if goal == 0 { @whole_saves = 0 }
+  @whole_saves = 0
+}
+
+// Saves from the best file. Only if there's none does it try the failed blocks again, and then it
+// returns false if they all fail.
+fn Ledger.save_more(edit self, edit buffer: Buffer) -> Bool fails Fault {
+  proved require @covers(buffer) and buffer.size() > 0
+  claim @covers(buffer) and @owns_part_of(old self) and buffer.keeps(old buffer)
+
+  if not @accounts.is_empty() {
+    @save_best(edit buffer)
+    return true
+  }
+
+  held = buffer.size()
+  @retry_all(edit buffer)
+  buffer.size() < held
+}
+
+spec fn Ledger.work_left(self, buffer: Buffer) -> Int {
+  2 * buffer.size() + @accounts.size + @accounts.values().sum(account => account.data_blocks.size)
 }
 
 // Saves from the file that releases the most. If it has several data blocks, this stops after all
 // but the newest. That's often room enough, and the file's next append would only have to pay for
 // its other blocks again.
 fn Ledger.save_best(edit self, edit buffer: Buffer) fails Fault {
-  proved require @covers(buffer) and buffer.size() > 0
+  proved require @covers(buffer) and not @accounts.is_empty()
   claim if fails { device_has_failed() }
   claim @covers(buffer) and @owns_part_of(old self) and buffer.keeps(old buffer)
   claim if succeeds {
@@ -493,7 +576,7 @@ fn Ledger.save_best(edit self, edit buffer: Buffer) fails Fault {
     }
   }
 
-  proof some_file_is_ranked(self, buffer)
+  prove @ranking.releases.has(@accounts.key_at(0))
   slot = @ranking.best() else never
   if @count_own(slot, :data) > 1 {
     @save_own(edit buffer, slot, :data, 1)
@@ -513,16 +596,21 @@ spec fn Ledger.saved_by_pick(self, slot: Slot) -> Int {
 
 spec fn Ledger.release(self, slot: Slot) -> Int { @ranking.releases.get(slot) else 0 }
 
-// Every unsaved block is in some file's account.
-proof fn some_file_is_ranked(ledger: Ledger, buffer: Buffer) {
+// Every unsaved block is in some file's account, unless a file is stalled.
+proof fn some_file_is_waiting(ledger: Ledger, buffer: Buffer) {
   require ledger.covers(buffer) and buffer.size() > 0
-  claim any slot: Slot { ledger.ranking.releases.has(slot) }
+  claim ledger.accounts.size + ledger.failed.size > 0
 
   block = buffer.pages.key_at(0)
   prove buffer.has(block)
-  slot = ledger.owners.get(block) else { ledger.sharers[block].keys()[0] }
-  prove times_owned(ledger.accounts, slot, block) + times_shared(ledger.accounts, slot, block) > 0
-  prove ledger.ranking.releases.has(slot)
+  slot = ledger.owners.get(block) else {
+    share = ledger.sharers[block]
+    if share.slots.is_empty() { share.held_back.keys()[0] } else { share.slots.keys()[0] }
+  }
+
+  prove ledger.is_stalled(slot)
+    or times_owned(ledger.accounts, slot, block) + times_shared(ledger.accounts, slot, block) > 0
+  prove ledger.is_stalled(slot) or ledger.accounts.has(slot)
 }
 
 // Each step leaves the ledger right, in case the next write fails.
@@ -575,7 +663,7 @@ spec fn Ledger.is_for_others(self, slot: Slot, block: Size) -> Bool {
   @sharers.has(block) and not (is_sole(@sharers, block) and has_share(@sharers, slot, block))
 }
 
-// Saves a file's data or pointer blocks, apart from the newest few.
+// Saves a file's data or pointer blocks, apart from the newest few. Any that fail are set aside.
 fn Ledger.save_own(edit self, edit buffer: Buffer, slot: Slot, kind: Kind, kept: Size) fails Fault {
   proved require @covers(buffer) and @accounts.has(slot)
   claim @covers(buffer) and @owns_part_of(old self) and buffer.keeps(old buffer)
@@ -596,12 +684,16 @@ fn Ledger.save_own(edit self, edit buffer: Buffer, slot: Slot, kind: Kind, kept:
     invariant @count_own(slot, :data) <= (old self).count_own(slot, :data)
     decreases @count_own(slot, kind)
 
-    buffer.save(@oldest(slot, kind))
+    buffer.save(@oldest(slot, kind)) catch :io_error {
+      @stall(buffer, slot, kind)
+      continue
+    }
+
     @disown_oldest(slot, kind)
   }
 }
 
-// Gives up a file's newest share of a block. The last to leave writes it.
+// Gives up a file's newest share of a block. The last to leave writes it, unless it's held back.
 fn Ledger.leave_newest(edit self, edit buffer: Buffer, slot: Slot) fails Fault {
   proved require @covers(buffer) and @accounts.has(slot) and @accounts[slot].shared_blocks.size > 0
   claim @covers(buffer) and @owns_part_of(old self) and buffer.keeps(old buffer)
@@ -614,14 +706,14 @@ fn Ledger.leave_newest(edit self, edit buffer: Buffer, slot: Slot) fails Fault {
 
   block = @accounts[slot].shared_blocks.last() else never
   prove times_shared(@accounts, slot, block) > 0 and has_share(@sharers, slot, block)
-  if @sharers[block].size == 1 {
+  if @sharers[block].sole_member() is not none {
     buffer.save(block)
     @ranking.adjust(slot, -1)
     @sharers.swap_remove(block)
   } else {
-    edit sharers = @sharers[block]
-    sharers.swap_remove(slot)
-    if sole_member(sharers) is some(other) {
+    edit share = @sharers[block]
+    share.slots.swap_remove(slot)
+    if share.sole_member() is some(other) {
       prove times_shared(@accounts, other, block) == 1
       @ranking.adjust(other, 1)
     }

@@ -20,7 +20,7 @@ test "a block that two files share is paid for once, and written by the last to 
   ledger.admit(edit buffer, 1, needs(:directory, [1]) + needs(:data, [20]))
   expect buffer.price() == 4
 
-  ledger.save_down_to(edit buffer, 0)
+  ledger.sync(edit buffer)
   expect Device.write.calls.map(call => call.args.block) == [11, 10, 20, 1]
 }
 
@@ -62,16 +62,20 @@ test "a file's release is just what saving it takes off the price" (touches: Lis
       + needs(:directory, [touch.directory])
       + needs(:bitmap, [4 + touch.bitmap])
 
+    ledger.recover(edit buffer, touch.slot) catch _ { continue }
     ledger.admit(edit buffer, touch.slot, wanted) catch _ { continue }
     expect wanted.all(need => buffer.has(need.block))
   }
 
   Device.cut_power()  // This cancels an error that's still to come.
   Device.restore_power(0)
-  for slot in ledger.accounts.keys() {
-    expected = buffer.price() - ledger.ranking.releases[slot]
-    ledger.save_file(edit buffer, slot)
-    expect buffer.price() == expected
+  for are_retried in [false, true] {
+    if are_retried { ledger.retry_all(edit buffer) }
+    for slot in ledger.accounts.keys() {
+      expected = buffer.price() - ledger.ranking.releases[slot]
+      ledger.save_file(edit buffer, slot)
+      expect buffer.price() == expected
+    }
   }
 
   expect buffer.price() == 0 and ledger.sharers.is_empty()

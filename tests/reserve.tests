@@ -1,6 +1,6 @@
 import ../device { Device, Fault }
 import ../flushfs { Refusal }
-import ./rig { block_size, card, costs, fresh, noise, power_up, quake }
+import ./rig { StuckBlocks, block_size, card, costs, fresh, noise, power_up, quake }
 
 with Device = card()
 
@@ -44,8 +44,13 @@ test "if a fall can't be met, nothing more is acknowledged on the old reserve" {
   var files = fresh(40)
   file = files.open("a")
   files.append(file, noise(30 * block_size - 1))
-  Device.schedule(:io_error, 3)
-  expect files.set_reserve(costs.price(10)) fails Fault.io_error
+
+  // These ten data blocks keep the directory block waiting too.
+  with Device = StuckBlocks { blocks: List.filled_by(10, index => 40 + index) } {
+    expect files.set_reserve(costs.price(10)) fails Fault.io_error
+  }
+
+  expect files.price() == costs.price(11)
   expect files.append(file, "x") fails Refusal.reserve_too_low
 
   files.set_reserve(costs.price(10))
