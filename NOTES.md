@@ -44,6 +44,7 @@
 - Failed blocks are tried again by their file's next write (even of no bytes, but not if it's
   refused), by a sync or a flush, and when room is needed and nothing else can be saved.
 - A write also fails if one of its own file's blocks fails while it's making room.
+- A file can be removed even when its own failed blocks fill the reserve.
 - A write that's refused changes no file. One that the device fails keeps a whole number of
   block-length steps from its start. A removal that it fails leaves the file gone or whole.
 - A write can't start past the end of its file. A name is any text of 1 to 100 bytes.

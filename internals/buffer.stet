@@ -66,8 +66,12 @@ pub type Buffer {
       (old @on_device).get(block) == bytes or Device.write(block, bytes) returned _
     }
   }
-  claim every pub method except [get, load] { @is_device_sound == old @is_device_sound }
-  claim every pub method except [get, add_blank, discard, write_through] { @keeps(old self) }
+  claim every pub method except [get, load, load_instead] {
+    @is_device_sound == old @is_device_sound
+  }
+  claim every pub method except [get, add_blank, discard, load_instead, write_through] {
+    @keeps(old self)
+  }
 
 // What the device would have if the buffer were flushed now.
 pub spec fn Buffer.image(self) -> Image {
@@ -151,6 +155,27 @@ pub fn Buffer.load(edit self, block: Size, kind: Kind, start: Size = 0) fails Fa
   Device.read(block, edit bytes)
   @is_device_sound = proof_only(@is_device_sound and agrees(@on_device, block, bytes))
   @pages[block] = Page.new(kind, start, bytes)
+}
+
+// Starts holding a directory block, and pays for it by discarding another, unless the read fails.
+pub fn Buffer.load_instead(edit self, block: Size, dropped: Size) fails Fault {
+  proved require not @has(block) and @has(dropped) and 0 < block < @block_count
+  claim before Device.read(from, into) { from == block and into.size == old @block_size }
+  claim if fails { device_has_failed() and identical(self, old self) }
+  claim if succeeds {
+    every other: Size {
+      @has(other) == (other == block or (other != dropped and (old self).has(other)))
+    }
+  }
+
+  claim @is_device_sound == (old @is_device_sound and reads_agree_with(@on_device))
+  claim every other: Size { other == dropped or @keeps_block(old self, other) }
+
+  var bytes = List.filled(@block_size, u8(0))
+  Device.read(block, edit bytes)
+  @discard(dropped)
+  @is_device_sound = proof_only(@is_device_sound and agrees(@on_device, block, bytes))
+  @pages[block] = Page.new(:directory, 0, bytes)
 }
 
 // Starts holding a block of zeros, for one whose contents on the device don't matter.

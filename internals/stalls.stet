@@ -14,6 +14,12 @@ pub fn Ledger.is_stalled(self, slot: Slot) -> Bool {
   not @failed.is_empty() and @failed.has(slot)
 }
 
+pub fn Ledger.is_set_aside(self, slot: Slot, block: Size) -> Bool {
+  claim result == has_failed(@failed, slot, block)
+
+  @failed.get(slot) is some(blocks) and blocks.has(block)
+}
+
 spec fn has_failed(failed: FailedBlocks, slot: Slot, block: Size) -> Bool {
   failed.get(slot) is some(blocks) and blocks.has(block)
 }
@@ -71,6 +77,25 @@ fn Ledger.retry(edit self, edit buffer: Buffer, slot: Slot) fails Fault {
     buffer.save(block) catch :io_error { continue }
     @disown_failed(slot, block)
   }
+}
+
+// Has the buffer hold a file's directory block in place of one of its failed blocks, which is lost.
+pub fn Ledger.admit_instead(edit self, edit buffer: Buffer, slot: Slot, dropped: Size) fails Fault {
+  proved require @covers(buffer) and @is_set_aside(slot, dropped) and slot < @layout.max_files
+  proved require not buffer.has(@layout.entry_place(slot).block)
+    and buffer.block_count == @layout.block_count
+  claim @covers(buffer)
+  claim every block, owner in @owners { (old @owners).get(block) == owner }
+  claim every block: Size {
+    not @has_shared(block)
+      or (old self).has_shared(block)
+      or block == @layout.entry_place(slot).block
+  }
+
+  block = @layout.entry_place(slot).block
+  buffer.load_instead(block, dropped)
+  @disown_failed(slot, dropped)
+  @join(slot, block)
 }
 
 fn Ledger.discard_failed(edit self, edit buffer: Buffer, slot: Slot) {

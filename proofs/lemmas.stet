@@ -139,6 +139,30 @@ proof fn only_a_free_block_changes(before: FileSystem, buffer: Buffer, block: u3
   }
 }
 
+proof fn only_a_data_block_is_lost(files: FileSystem, buffer: Buffer, slot: Slot, lost: u32) {
+  spec before = files.buffer
+
+  require slot < files.inodes.size and files.inodes[slot].data_blocks.has(lost)
+  require before.is_device_sound or not buffer.is_device_sound
+  require every block: Size { block == lost or buffer.keeps_block(before, block) }
+
+  claim are_recorded(files.layout, buffer, files.inodes)
+  claim every other, inode in files.inodes {
+    other == slot or every block in inode.data_blocks { buffer.keeps_block(before, block) }
+  }
+
+  file_is_recorded(files, slot)
+  prove every block in 0..files.layout.data_start { buffer.keeps_block(before, block) }
+  prove every block in files.inodes[slot].pointer_blocks { buffer.keeps_block(before, block) }
+  if buffer.is_device_sound {
+    record_is_kept(files.layout, buffer.image(), before.image(), slot, files.inodes[slot])
+  }
+
+  prove keeps_blocks_of_others(buffer, before, files.space.used, slot)
+  one_file_changes(files, buffer, files.inodes, slot)
+  others_are_kept(buffer, before, files.inodes, files.space.used, slot)
+}
+
 // The blanks that are held for a log only replace bytes that it no longer keeps.
 proof fn spare_blanks_are_harmless(files: FileSystem, buffer: Buffer, needs: [Need], slot: Slot) {
   spec shape = files.layout

@@ -72,3 +72,27 @@ test "a long write stops once making room meets its own bad block" {
 
   expect files.read_all(file) == noise(100 * block_size)[..4 * block_size]
 }
+
+test "a file can be removed even if its failed blocks fill the reserve" {
+  var files = fresh(7, max_files: 2)
+  (a, b) = (files.open("a"), files.open("b"))
+  files.append(a, noise(7 * block_size))
+  files.sync()
+  files.write(a, 0, noise(7 * block_size, seed: 1))
+  worn = StuckBlocks { blocks: List.filled_by(8, index => 3 + index) }
+  with Device = worn { expect files.append(b, "b") fails Fault.io_error }
+
+  // If its entry can't be read, it stays whole.
+  Device.schedule(:io_error, 0)
+  expect files.remove(a) fails Fault.io_error
+  expect files.read_all(a) == noise(7 * block_size, seed: 1)
+
+  with Device = worn {
+    files.remove(a)
+    files.append(b, "b")
+    files.sync()
+  }
+
+  files = power_up(7)
+  expect files.names() == ["b"] and files.repairs == 0
+}

@@ -137,6 +137,7 @@ fn Run.sync(edit self) {
 }
 
 fn Run.remove(edit self, index: Int) {
+  was_stalled = @has_failed(@models[index])
   var has_failed = false
   with Device = edit @card {
     @files.remove(@models[index].file) catch Fault.io_error { has_failed = true }
@@ -148,6 +149,7 @@ fn Run.remove(edit self, index: Int) {
   }
 
   if has_failed { @expect_no_room(@capacity() - 1) }
+  expect not (has_failed and was_stalled)
 }
 
 fn expect_bytes(files: FileSystem, model: Model, size: Size) {
