@@ -119,6 +119,7 @@ pub fn FileSystem.append(edit self, file: File, bytes: [u8]) fails Refusal | Fau
 
   claim if succeeds { @has_written(old self, file.slot, end, bytes) }
   claim if fails Fault(_) { @has_written_part(old self, file.slot, end, bytes) }
+  claim if succeeds { not @ledger.is_stalled(file.slot) }
 
   size = @size(file)
   if @halted is none and @append_if_paid_for(file.slot, bytes) { return }
@@ -217,6 +218,7 @@ pub fn FileSystem.write(edit self, file: File, at: Size, bytes: [u8]) fails Refu
 
   claim if succeeds { @has_written(old self, file.slot, at, bytes) }
   claim if fails Fault(_) { @has_written_part(old self, file.slot, at, bytes) }
+  claim if succeeds { not @ledger.is_stalled(file.slot) }
 
   size = @size(file)
   if @halted is some(refusal) { fail refusal }
@@ -233,12 +235,10 @@ pub fn FileSystem.write(edit self, file: File, at: Size, bytes: [u8]) fails Refu
 
   if new_blocks > @free_blocks() { fail Refusal.no_space }
 
-  // A sync tries this file's failed blocks too.
-  (if new_blocks > @space.free_count {
-    @sync()
-  } else {
+  {
     @ledger.recover(edit @buffer, file.slot)
-  }) catch e {
+    if new_blocks > @space.free_count { @sync() }
+  } catch e {
     proof writing_nothing(self, old self, file.slot, at)
     prove @has_written(old self, file.slot, at, bytes[..0])
     fail e
@@ -250,6 +250,7 @@ pub fn FileSystem.write(edit self, file: File, at: Size, bytes: [u8]) fails Refu
   var done = 0
   while done < bytes.size {
     invariant 0 <= done <= bytes.size and (done % step == 0 or done == bytes.size)
+    invariant not @ledger.is_stalled(file.slot)
 
     // The steps so far amount to one write, so a failure leaves a whole number of them.
     invariant @has_written(old self, file.slot, at, bytes[..done])
@@ -269,6 +270,8 @@ pub fn FileSystem.write(edit self, file: File, at: Size, bytes: [u8]) fails Refu
       proof writes_join(self, middle, old self, file.slot, at, bytes, done, done)
       fail fault
     }
+
+    prove not @ledger.is_stalled(file.slot)
 
     // This step carries on from where those ended.
     proof writes_join(self, middle, old self, file.slot, at, bytes, done, end)
@@ -308,7 +311,8 @@ spec fn FileSystem.has_space(self, slot: Slot, size: Int) -> Bool {
 fn FileSystem.write_step(edit self, slot: Slot, at: Size, bytes: [u8]) fails Fault {
   spec was = (old @inodes)[slot]
   proved require @halted is none and @can_take_step(slot, at, bytes.size)
-  claim if fails { device_has_failed() }
+  proved require not @ledger.is_stalled(slot)
+  claim if succeeds { not @ledger.is_stalled(slot) } else { device_has_failed() }
   claim Ledger.admit.calls.size == 1
   claim @has_written(old self, slot, at, if succeeds { bytes } else { [] })
   claim @space.free_count + @layout.blocks_for(@inodes[slot].size)

@@ -25,7 +25,7 @@ import ./internals/inodes {
 import ./internals/layout {
   Entry, Layout, is_in_size, more_bytes_take_more_blocks, piece_is_in_one_block, step_spans_two,
 }
-import ./internals/ledger { Ledger, Need, keeps_all_but_blanks }
+import ./internals/ledger { Ledger, Need, are_for_a_write, keeps_all_but_blanks }
 import ./internals/ranking { Slot }
 import ./internals/records {
   are_recorded, entry_of, has_chain, has_link, is_recorded, keeps_entry, links_make_a_chain,
@@ -557,7 +557,8 @@ fn FileSystem.vacate(edit self, slot: Slot) -> List<u32> {
 // reserve covers, so they're paid for one at a time. If that's cut short, the next mount mends the
 // bitmap.
 fn FileSystem.mark_all(edit self, slot: Slot, blocks: [u32], is_free: Bool) fails Fault {
-  proved require @halted is none and every block in blocks { block < @layout.block_count }
+  proved require @halted is none and slot < @inodes.size
+  proved require every block in blocks { block < @layout.block_count }
   claim if fails { device_has_failed() }
   claim @keeps_files(old self) and @keeps_data_area(old self)
 
@@ -570,7 +571,7 @@ fn FileSystem.mark_all(edit self, slot: Slot, blocks: [u32], is_free: Bool) fail
 
 // Marks some blocks that all have their bits in one block of the bitmap.
 fn FileSystem.mark_run(edit self, slot: Slot, run: [u32], is_free: Bool) fails Fault {
-  proved require @halted is none and run.size > 0
+  proved require @halted is none and slot < @inodes.size and run.size > 0
   proved require every block in run {
     block < @layout.block_count
       and @layout.bit_place(block).block == @layout.bit_place(run[0]).block
@@ -620,6 +621,10 @@ pub fn FileSystem.sync(edit self) fails Refusal | Fault uses Device {
   claim if (old self).is_read_only() { succeeds and Ledger.sync never called }
   claim never uses Device.write except [Ledger.sync]
   claim @free_blocks() == (old self).free_blocks()
+
+  claim if succeeds and not @is_read_only() {
+    every slot: Slot { not @ledger.is_stalled(slot) }
+  }
 
   // What removed files had is only used again once their removal is on the device.
   claim if fails {

@@ -111,8 +111,8 @@ fn FileSystem.write_free_block(edit self, block: u32, bytes: [u8]) fails Fault {
 // Appends up to a block's length to a log. As in `write_step`, all that can fail comes first.
 fn FileSystem.log_step(edit self, slot: Slot, bytes: [u8]) fails Fault {
   proved require @can_append(slot, bytes.size) and @inodes[slot].is_log()
-  proved require 0 < bytes.size <= @layout.block_size
-  claim if fails { device_has_failed() }
+  proved require 0 < bytes.size <= @layout.block_size and not @ledger.is_stalled(slot)
+  claim if succeeds { not @ledger.is_stalled(slot) } else { device_has_failed() }
   claim @has_written(old self, slot, (old @inodes)[slot].size, if succeeds { bytes } else { [] })
 
   size = @inodes[slot].size
@@ -132,9 +132,9 @@ fn FileSystem.log_step(edit self, slot: Slot, bytes: [u8]) fails Fault {
 fn FileSystem.admit_to_log(edit self, slot: Slot, count: Size, in_first: Size) fails Fault {
   spec was = (old @inodes)[slot]
   proved require @can_append(slot, count) and @inodes[slot].is_log()
-  proved require 0 < in_first <= count <= @layout.block_size
+  proved require 0 < in_first <= count <= @layout.block_size and not @ledger.is_stalled(slot)
   claim @has_written(old self, slot, was.size, [])
-  claim if fails { device_has_failed() }
+  claim if succeeds { not @ledger.is_stalled(slot) } else { device_has_failed() }
   claim if succeeds {
     @buffer.has(@layout.entry_place(slot).block)
       and @holds(slot, was.size)
@@ -159,6 +159,8 @@ fn FileSystem.admit_to_log(edit self, slot: Slot, count: Size, in_first: Size) f
   // that's there. So that entry has to move on before any block that it gives is reused.
   least = @layout.least_saved_size(@inodes[slot].limit, size + count)
   if @buffer.is_saved_below(entry, least) { @ledger.save_log(edit @buffer, slot, entry) }
+  prove @ledger.can_share(needs) and ledger.are_in_range(needs, @buffer)
+  prove not needs[1].is_shared() and are_for_a_write(needs)
   @ledger.admit(edit @buffer, slot, needs)
   proof spare_blanks_are_harmless(old self, @buffer, needs, slot)
 }

@@ -24,30 +24,73 @@ spec fn has_failed(failed: FailedBlocks, slot: Slot, block: Size) -> Bool {
   failed.get(slot) is some(blocks) and blocks.has(block)
 }
 
+spec fn is_held_back(sharers: Sharers, slot: Slot, block: Size) -> Bool {
+  sharers.get(block) is some(share) and share.held_back.has(slot)
+}
+
 // Whether no file has stalled since then, unless the device has failed.
 pub spec fn Ledger.only_stalls_on_error(self, before: Ledger) -> Bool {
-  device_has_failed() or every slot, _ in @failed { before.is_stalled(slot) }
+  device_has_failed() or every slot, _ in @failed { before.failed.has(slot) }
 }
 
 // Sets a file's oldest data or pointer block aside, after a write of it has failed.
 fn Ledger.stall(edit self, buffer: Buffer, slot: Slot, kind: Kind) {
   proved require @covers(buffer) and @count_own(slot, kind) > 0
   claim @covers(buffer) and @owns_part_of(old self)
+  claim @accounts.size == old @accounts.size and @accounts.has(slot)
+  claim count_data(@accounts) == count_data(old @accounts) - Int(kind is :data)
+  claim every other: Kind {
+    @count_own(slot, other)
+      == (old self).count_own(slot, other) - Int((other is :data) == (kind is :data))
+  }
+
+  claim every block: Size {
+    @stays_after(slot, block) or not (old self).stays_after(slot, block)
+  }
 
   block = @oldest(slot, kind)
   @disown_oldest(slot, kind)
-  @failed.get_or_insert_by(slot, () => Set()).add(block)
-  @owners = proof_only(@owners.with_entry(block, slot))
+  @own_failed(slot, block)
 
   // The file may have no share left in its entry's block, if it was saved and then overwritten.
   entry = @layout.entry_place(slot)
   if buffer.has_grown(entry) { @hold_back(slot, entry.block) }
 }
 
+fn Ledger.own_failed(edit self, slot: Slot, block: Size) {
+  proved require not @owners.has(block) and not @sharers.has(block) and slot < @layout.max_files
+  claim identical(@owners, (old @owners).with_entry(block, slot)) and @failed.has(slot)
+  claim every other: Size {
+    has_failed(@failed, slot, other) == (other == block or has_failed(old @failed, slot, other))
+  }
+
+  @failed.get_or_insert_by(slot, () => Set()).add(block)
+  @owners = proof_only(@owners.with_entry(block, slot))
+}
+
 fn Ledger.hold_back(edit self, slot: Slot, block: Size) {
+  proved require @is_stalled(slot)
+    and slot < @layout.max_files
+    and @layout.entry_place(slot).block == block
+  claim every other: Size { @sharers.has(other) == (old @sharers).has(other) }
+  claim every other: Size {
+    @stays_after(slot, other) or not (old self).stays_after(slot, other)
+  }
+
   edit share = @sharers.get(block) else return
-  if share.sole_member() is some(other) { @ranking.adjust(other, -1) }
+  if share.sole_member() is some(other) {
+    prove times_shared(@accounts, other, block) == 1
+    proof sole_is_counted(@accounts[other].shared_blocks, old @sharers, block)
+    @ranking.adjust(other, -1)
+  }
+
   share.held_back.add(slot)
+  prove every other, account in @accounts {
+    @ranking.releases.get(other) == account.release(@sharers)
+  } by {
+    prove times_shared(@accounts, other, block) == Int(has_share(old @sharers, other, block))
+    one_block_changes(account.shared_blocks, old @sharers, @sharers, block)
+  }
 }
 
 // Tries each of a file's failed blocks again, and fails if any is left.
@@ -63,20 +106,50 @@ pub fn Ledger.recover(edit self, edit buffer: Buffer, slot: Slot) fails Fault {
 fn Ledger.retry_all(edit self, edit buffer: Buffer) fails Fault {
   proved require @covers(buffer)
   claim @covers(buffer) and @owns_part_of(old self) and buffer.keeps(old buffer)
-  claim device_has_failed() or (succeeds and @failed.is_empty())
+  claim @only_stalls_on_error(old self)
+  claim device_has_failed() or (succeeds and every slot: Slot { not @failed.has(slot) })
+  claim @has_retried(old self, buffer, old buffer)
 
-  for slot in @failed.keys() { @retry(edit buffer, slot) }
+  slots = @failed.keys()
+  for done, slot in slots {
+    invariant @covers(buffer) and @owns_part_of(old self) and buffer.keeps(old buffer)
+    invariant @only_stalls_on_error(old self) and @has_retried(old self, buffer, old buffer)
+    invariant device_has_failed() or every i in 0..done { not @failed.has(slots[i]) }
+
+    @retry(edit buffer, slot)
+  }
+}
+
+// Whether some blocks have been saved, or else nothing has changed.
+spec fn Ledger.has_retried(self, before: Ledger, buffer: Buffer, old_buffer: Buffer) -> Bool {
+  if buffer.size() < old_buffer.size() {
+    @work_left(buffer) < before.work_left(old_buffer)
+  } else {
+    buffer.size() == old_buffer.size() and identical(self, before)
+  }
 }
 
 fn Ledger.retry(edit self, edit buffer: Buffer, slot: Slot) fails Fault {
   proved require @covers(buffer)
   claim @covers(buffer) and @owns_part_of(old self) and buffer.keeps(old buffer)
+  claim @only_stalls_on_error(old self)
   claim device_has_failed() or (succeeds and not @is_stalled(slot))
+  claim @has_retried(old self, buffer, old buffer)
 
-  for block in @failed_blocks(slot) {
+  blocks = @failed_blocks(slot)
+  for done, block in blocks {
+    invariant @covers(buffer) and @owns_part_of(old self) and buffer.keeps(old buffer)
+    invariant @only_stalls_on_error(old self) and @has_retried(old self, buffer, old buffer)
+    invariant every i in done..blocks.size { has_failed(@failed, slot, blocks[i]) }
+    invariant device_has_failed() or every other: Size {
+      not has_failed(@failed, slot, other) or blocks[done..].has(other)
+    }
+
     buffer.save(block) catch :io_error { continue }
     @disown_failed(slot, block)
   }
+
+  proof stalled_file_has_a_block(self, slot)
 }
 
 // Has the buffer hold a file's directory block in place of one of its failed blocks, which is lost.
@@ -92,8 +165,17 @@ pub fn Ledger.admit_instead(edit self, edit buffer: Buffer, slot: Slot, dropped:
       or block == @layout.entry_place(slot).block
   }
 
+  claim (old buffer).is_device_sound or not buffer.is_device_sound
+  claim every block: Size { block == dropped or buffer.keeps_block(old buffer, block) }
+  claim if succeeds {
+    buffer.has(@layout.entry_place(slot).block)
+  } else {
+    device_has_failed() and identical(buffer, old buffer)
+  }
+
   block = @layout.entry_place(slot).block
   buffer.load_instead(block, dropped)
+  prove (old buffer).is_device_sound or not buffer.is_device_sound
   @disown_failed(slot, dropped)
   @join(slot, block)
 }
@@ -103,13 +185,35 @@ fn Ledger.discard_failed(edit self, edit buffer: Buffer, slot: Slot) {
   claim @covers(buffer) and @owns_part_of(old self) and not @is_stalled(slot)
   claim drops_only(buffer, old buffer, old self, slot)
 
-  for block in @failed_blocks(slot) {
+  blocks = @failed_blocks(slot)
+  for done, block in blocks {
+    invariant @covers(buffer)
+      and @owns_part_of(old self)
+      and drops_only(buffer, old buffer, old self, slot)
+    invariant every other: Size {
+      has_failed(@failed, slot, other) == blocks[done..].has(other)
+    }
+
+    prove has_failed(@failed, slot, block) and @owners.get(block) == slot
     buffer.discard(block)
     @disown_failed(slot, block)
+  }
+
+  proof stalled_file_has_a_block(self, slot)
+}
+
+proof fn stalled_file_has_a_block(ledger: Ledger, slot: Slot) {
+  claim not ledger.failed.has(slot) or any block: Size { has_failed(ledger.failed, slot, block) }
+
+  if ledger.failed.get(slot) is some(blocks) {
+    prove has_failed(ledger.failed, slot, blocks.key_at(0))
   }
 }
 
 fn Ledger.failed_blocks(self, slot: Slot) -> List<Size> {
+  claim every block: Size { result.has(block) == has_failed(@failed, slot, block) }
+  claim result.all_distinct(block => block)
+
   blocks = @failed.get(slot) else return []
   blocks.keys()
 }
@@ -117,6 +221,15 @@ fn Ledger.failed_blocks(self, slot: Slot) -> List<Size> {
 // Forgets a failed block that has left the buffer.
 fn Ledger.disown_failed(edit self, slot: Slot, block: Size) {
   proved require has_failed(@failed, slot, block)
+  claim (old @owners).get(block) == slot and identical(@owners, (old @owners).without(block))
+  claim every other: Size { @sharers.has(other) == (old @sharers).has(other) }
+  claim every other: Size {
+    has_failed(@failed, slot, other) == (other != block and has_failed(old @failed, slot, other))
+  }
+
+  claim every other, _ in @failed { (old @failed).has(other) }
+  claim @accounts.size <= old @accounts.size + 1
+    and count_data(@accounts) == count_data(old @accounts)
 
   if @failed[slot].size == 1 {
     @stop_holding_back(slot)
@@ -131,12 +244,25 @@ fn Ledger.disown_failed(edit self, slot: Slot, block: Size) {
 // Makes an entry that was held back an ordinary change again.
 fn Ledger.stop_holding_back(edit self, slot: Slot) {
   proved require slot < @layout.max_files
+  claim every block: Size {
+    @sharers.has(block) == (old @sharers).has(block) and not is_held_back(@sharers, slot, block)
+  }
+
+  claim @accounts.size <= old @accounts.size + 1
+    and count_data(@accounts) == count_data(old @accounts)
 
   block = @layout.entry_place(slot).block
   if not (@sharers.get(block) is some(share) and share.held_back.has(slot)) { return }
   if not @shares(slot, block) { @join(slot, block) }
+  spec joined = @sharers
   @sharers[block].held_back.swap_remove(slot)
   if @sharers[block].sole_member() is not none { @ranking.adjust(slot, 1) }
+  prove every other, account in @accounts {
+    @ranking.releases.get(other) == account.release(@sharers)
+  } by {
+    prove times_shared(@accounts, other, block) == Int(has_share(joined, other, block))
+    one_block_changes(account.shared_blocks, joined, @sharers, block)
+  }
 }
 
 // Once all else is saved, this writes the directory blocks that are left, so that the entries that
