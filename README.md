@@ -40,6 +40,22 @@ fn main() {
 }
 ```
 
+**Call `sync()` at intervals.** A reset with no flush, such as a crash or a watchdog's, can lose
+everything since the last `sync`, and so can a capacitor that falls short. That may be far more than
+`pending()` shows, because a file's new size can wait in memory long after its data is written.
+
+Here's what syncing costs on the card above, with forty logs of 1,200,000 bytes. Each takes 50,000
+readings of 24 bytes, one a second.
+
+| Sync | Device writes | What a reset can lose |
+|-|-:|-|
+| Never | 11,595 | All 14 hours, which leaves every log empty |
+| Every hour | 12,137 | An hour |
+| Every 10 minutes | 15,086 | 10 minutes |
+| Every minute | 46,426 | A minute |
+
+That's about 42 writes for each sync: one for each log's last block, and two for the directory.
+
 | Call | What it does |
 |-|-|
 | `format(max_files)`, `mount(costs, reserve)` | Make a volume, and open one. |

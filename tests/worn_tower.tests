@@ -168,3 +168,19 @@ test "a floor's readings take few writes on a reserve that dips after each one" 
   files = power_up()
   expect floors_with(files, 24) == floors(1, 32) and floors_with(files, 240_000) == [40]
 }
+
+// README.md has these figures.
+test "syncing at intervals limits what a reset loses, for some more writes" {
+  set_time_limit(120s)
+  (interval, cost) = each((100_000, 11_595), (3600, 12_137), (600, 15_086), (60, 46_426))
+  var files = empty_tower()
+  logs = forty_logs(edit files)
+  writes = Device.writes
+  for number in 0..50_000 {
+    for sensor, log in logs { files.append(log, reading(number, sensor)) }
+    if (number + 1) % interval == 0 { files.sync() }
+  }
+
+  expect Device.writes - writes == cost
+  expect floors_with(power_up(), (50_000 - 50_000 % interval) * 24) == floors(1, 40)
+}
