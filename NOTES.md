@@ -1,5 +1,13 @@
 # Notes
 
+## Open questions
+- **Should a file be removable after `set_reserve` has failed?** If failed blocks cost more than the
+  new reserve, every change is refused, even the removal that would make room. The caller has to
+  report the old reserve again, remove the file, and then report the new one.
+- **Should `mount` cut a file short at a torn pointer block?** A failed write may leave garbage in
+  one that the card's copy of the file uses. A sync still saves the other files, but after a reset
+  only the reading mount gives them. Removing the file and syncing before the reset avoids that.
+
 ## Rules that must always hold
 1. A write is acknowledged only if everything pending can still be flushed within the reserve.
 2. An emergency flush never costs more than the price before it, whatever fails.
@@ -53,7 +61,8 @@
 - Making a file with a removed file's name, or needing its slot or space, first saves everything.
 - Like a small append, a rename may read its directory block, and saves if the reserve is full.
 - A rename or a new file writes one block first if the card may still have its name in another
-  directory block. That includes a name in a write that failed, until a write of that block succeeds.
+  directory block. That includes a name in a write that failed, until a write of that block
+  succeeds.
 - After a reset with no flush, each file has a name that it had at some time since the last sync,
   and no two have the same one. Renames in different directory blocks may be lost in any order.
 - An emergency flush tries each block once, carries on past a write error, and then fails with it.

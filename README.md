@@ -71,6 +71,10 @@ That's about 42 writes for each sync: one for each log's last block, and two for
 | `sync()` | Save everything, on the mains. Call it before the program ends or mounts again, since a `FileSystem` that's dropped saves nothing. |
 | `emergency_flush()` | Save everything, on the capacitor. Call it as soon as the power fails, and mount again afterward. |
 
+**A mount has its card to itself,** and nothing checks that. A reading mount is out of date once
+another mount writes, and may then give wrong bytes. A card that's swapped needs a new mount, and a
+handle is only for its own volume.
+
 For real hardware, provide the four operations of the `Device` port in device.stet, and measure your
 worst-case `Costs`. demo/main.stet runs the logs of 40 floors through an earthquake. Build it with
 `stet build demo/main.stet -o tmp/demo`, and run `tmp/demo`.
@@ -155,9 +159,9 @@ After a reset with no flush, each file has a name that it had at some time since
 
 ## Choosing a reserve
 It has to pay for at least 7 blocks. For few writes, allow three for each file that's being appended
-to. If the reserve rises and falls, it's the lowest value that counts. These are 16-byte appends from
-files that take turns, on blocks of 4 KiB, as measured by test/benchmark.stet.
-The times include the simulator's.
+to. If the reserve rises and falls, it's the lowest value that counts. These are 16-byte appends
+from files that take turns, on blocks of 4 KiB, as measured by test/benchmark.stet. The times
+include the simulator's.
 
 | Files | Reserve, in blocks | Appends for each device write | Time for an append |
 |-:|-:|-:|-:|
@@ -177,6 +181,26 @@ Memory holds the unsaved blocks (twice, for those of the directory), the directo
 block in use, a bit for each block of the volume, and up to two old names for each place in the
 directory. It also holds the names in each failed write of a directory block, until that block is
 written. An ordinary mount reads the bitmap, the directory and every pointer block.
+
+## When a block fails on the mains
+If the device reports an error for a file's data or pointer block, that block stays in `pending()`
+and `price()`, and the file keeps the size that it has on the card. If it's now larger, its
+directory block stays pending too. Saving carries on with the other blocks.
+
+| Call | What it does until that block is written |
+|-|-|
+| A write or an append to that file | It first tries the file's failed blocks again. If one fails, so does the call, with `io_error`, and no file changes. |
+| Another file's change, or `set_reserve` | It only fails if the failed blocks and their directory blocks leave no room in the reserve. |
+| `sync` | It tries them again. If one fails, it saves every other file, and then fails with `io_error`. |
+| One that needs a removed file's name, place or space | It syncs first, and so may fail in the same way. A rename never has to. |
+
+So if one file's appends keep failing while the others' succeed, that's the file to remove. Its
+bytes can still be read until then. Bad blocks aren't remembered, so a later file may be given the
+same one.
+
+A write that fails may leave garbage in its block. After a reset, that does the same harm to synced
+bytes as a block that fails in a flush. A loss of power, or a bad directory or bitmap block, fails
+whichever call meets it.
 
 ## When a flush meets a bad block
 It tries each block once, carries on, and fails with `io_error` at the end. Running out of power
@@ -199,6 +223,7 @@ Nothing more is promised for a capacitor that falls short. It tears the block th
 so does the simulator's.
 
 ## Reading a damaged card
+`mount` rewrites a bitmap block that's wrong or can't be read, and counts it in `repairs`.
 If `mount` fails, try `mount_read_only(costs)`. It ignores the bitmap and never writes, and on a
 sound volume it gives the same files. It still fails for a bad superblock, an unsupported device or
 no power.
@@ -238,7 +263,8 @@ log's bytes are its newest, up to its limit. promise.stet defines the terms.
 That proof follows a byte from its write until it's read back after the next mount. Three things
 around it are only tested:
 - The byte also survives the changes made in later mounts.
-- Saving a log's entry or a rename ahead of a flush harms no other block on the card.
+- Saving part of a directory block ahead of a flush harms no other block on the card. That's done
+  for a log's entry, for a rename, and for the neighbors of a file that has a failed block.
 - Each mount finds the layout that the format stored. It's proved that only a format writes the
   superblock, and that its bytes decode to the layout that they were made from.
 
@@ -250,6 +276,13 @@ around it are only tested:
 - It writes only the blocks that were unsaved when it began, and none twice. If it succeeds, it has
   written them all, for exactly the price. So a shared block is priced once. If it fails, any block
   whose latest bytes it hasn't written is kept for the next try.
+
+**A block that fails on the mains.** Its bytes are kept for the flush, as above. Once a write or an
+append succeeds, the file system has no failed block on record for that file. What the table above
+says of other files and of `sync`, and that the file doesn't grow on the card, are only tested.
+
+**The ordinary mount.** Once it has read the files, only a failed write or a loss of power makes it
+fail.
 
 **A flush that meets an error.**
 - It tries every block, unless it can't switch to the capacitor or runs out of power, and then it
@@ -269,12 +302,12 @@ mounts, or that a file ends where the table above says and doesn't grow over its
   out. What it reads of a damaged file, and what it reports in `damage`, are only tested.
 
 **What's saved when room is needed.** A file's release is exactly the number of blocks that saving
-it whole takes off the price. Each time a file is picked, it has the highest release, and any block
-that another file is waiting on stays in the price. That room is always made by such picks, and how
-many it takes, are only tested.
+it whole takes off the price, unless the device fails. Each time a file is picked, it has the
+highest release, and any block that another file is waiting on stays in the price. That room is made
+by such picks, and how many it takes, are only tested.
 
 **When a write is accepted.** A write or an append succeeds unless one of these happens:
-- The device fails. That may be at another file's block, since making room saves other files.
+- The device fails during that call. When another file's bad block can fail it is only tested.
 - The file is gone, or the write starts past its end.
 - An ordinary file would no longer fit in the volume. A log is never refused for want of space.
 - A log is written before its end, or would reach 2^56 bytes.
@@ -301,8 +334,8 @@ many it takes, are only tested.
 **No call panics or runs forever,** so a write always makes room before it needs it. That covers
 this package's own code, and not the libraries that it calls, your `Device`, or running out of
 memory. After a mount, the device is only asked for whole blocks inside the volume. `stet add` still
-counts 2 panics, 2 guards and 7 loops. The loops are proved to end by `stet prove`, and the rest are
-the simulator's.
+counts 2 panics, 3 guards and 8 loops. The loops are proved to end by `stet prove`. One guard isn't
+proved, and is on a count that would take 2^63 saves to overflow. The rest are the simulator's.
 
 The proofs assume that Stet's libraries do what their claims say, and that the device's operations
 return. The simulator is proved to charge for each write on the capacitor, to stay on it until it's
@@ -332,5 +365,7 @@ tested.
 
 The whole package is also compared with a plain model, through generated cuts, torn blocks, device
 errors, bad blocks and mounts, and cut at every device operation of a day's logging.
-Logs and renames have models of their own, which add resets. test/rescue.stet flushes 200,000 files,
-and as many logs, past 20,000 write errors, and test/rotation.stet puts 200,000 logs aside.
+Logs, renames and blocks that fail on the mains have models of their own, which add resets. That of
+renames also has writes that are stored and report an error. test/rescue.stet flushes 200,000 files,
+and as many logs, past 20,000 write errors. test/worn.stet syncs as many files past as many bad
+blocks, and test/rotation.stet puts 200,000 logs aside.
