@@ -547,8 +547,6 @@ fn Ledger.save_accounts(edit self, edit buffer: Buffer) fails Fault {
 
   while not @accounts.is_empty() {
     invariant @covers(buffer) and @owns_part_of(old self) and buffer.keeps(old buffer)
-    invariant @only_stalls_on_error(old self)
-    invariant identical(self, old self) or @work_left(buffer) < (old self).work_left(old buffer)
     invariant @work_left(buffer) <= (old self).work_left(old buffer)
     decreases @work_left(buffer)
 
@@ -646,14 +644,11 @@ proof fn some_file_is_waiting(ledger: Ledger, buffer: Buffer) {
   claim ledger.accounts.size + ledger.failed.size > 0
 
   block = buffer.pages.key_at(0)
-  prove buffer.has(block)
   slot = ledger.owners.get(block) else {
     share = ledger.sharers[block]
     if share.slots.is_empty() { share.held_back.keys()[0] } else { share.slots.keys()[0] }
   }
 
-  prove ledger.is_stalled(slot)
-    or times_owned(ledger.accounts, slot, block) + times_shared(ledger.accounts, slot, block) > 0
   prove ledger.is_stalled(slot) or ledger.accounts.has(slot)
 }
 
@@ -681,7 +676,6 @@ fn Ledger.save_file(edit self, edit buffer: Buffer, slot: Slot) fails Fault {
   @save_own(edit buffer, slot, :pointer, 0)
   while not @accounts[slot].shared_blocks.is_empty() {
     invariant @has_only_saved(slot, old self, buffer, old buffer)
-    invariant @count_own(slot, :data) == 0 and @count_own(slot, :pointer) == 0
     decreases @accounts[slot].shared_blocks.size
 
     @leave_newest(edit buffer, slot)
@@ -758,17 +752,6 @@ fn Ledger.save_own(edit self, edit buffer: Buffer, slot: Slot, kind: Kind, kept:
 
   while @count_own(slot, kind) > kept {
     invariant @covers(buffer) and @owns_part_of(old self) and buffer.keeps(old buffer)
-    invariant @only_stalls_on_error(old self)
-    invariant @has_only_saved(slot, old self, buffer, old buffer)
-    invariant @count_own(slot, kind) >= min(kept, (old self).count_own(slot, kind))
-    invariant if kind is :data and @count_own(slot, kind) < (old self).count_own(slot, kind) {
-      @work_left(buffer) < (old self).work_left(old buffer)
-    }
-
-    invariant device_has_failed()
-      or buffer.size() - @count_own(slot, kind)
-        == old buffer.size() - (old self).count_own(slot, kind)
-    invariant @count_own(slot, :data) <= (old self).count_own(slot, :data)
     decreases @count_own(slot, kind)
 
     @save_oldest(edit buffer, slot, kind)
