@@ -14,7 +14,10 @@ fn on_device(block: Size) -> List<u8> {
 
 fn full_buffer() -> Buffer {
   var buffer = Buffer.new(card, costs, 90)
-  for block, kind in [Kind.bitmap, :directory, :data, :pointer] { buffer.add_blank(block, kind) }
+  for index, kind in [Kind.bitmap, :directory, :data, :pointer] {
+    buffer.add_blank(1 + index, kind)
+  }
+
   buffer
 }
 
@@ -40,7 +43,7 @@ test "an emergency flush spends the price, and writes a directory after what it 
   Device.cut_power()
   buffer.emergency_flush(Map())
   expect Device.charge == 0 and buffer.price() == 0
-  expect Device.write.calls.map(call => call.args.block) == [2, 3, 1, 0]
+  expect Device.write.calls.map(call => call.args.block) == [3, 4, 2, 1]
 }
 
 test "with nothing held, an emergency flush is free" {
@@ -53,11 +56,11 @@ test "with nothing held, an emergency flush is free" {
 test "an emergency flush mends a block that the cut tore" {
   var buffer = full_buffer()
   Device.schedule(:tearing_cut, 0)
-  expect buffer.save(2) fails :no_power
+  expect buffer.save(3) fails :no_power
   buffer.emergency_flush(Map())
 
   Device.restore_power(90)
-  expect on_device(2) == [0, 0, 0, 0]
+  expect on_device(3) == [0, 0, 0, 0]
 }
 
 test "an emergency flush that fails keeps just the blocks that it didn't write" {

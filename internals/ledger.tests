@@ -59,8 +59,8 @@ test "a file's release is just what saving it takes off the price" (touches: Lis
     if touch.error_after is some(operations) { Device.schedule(:io_error, operations) }
     wanted = needs(:data, [20 + 10 * touch.slot + touch.own])
       + needs(:pointer, [10 + touch.slot])
-      + needs(:directory, [touch.directory])
-      + needs(:bitmap, [4 + touch.bitmap])
+      + needs(:directory, [1 + touch.directory])
+      + needs(:bitmap, [5 + touch.bitmap])
 
     ledger.recover(edit buffer, touch.slot) catch _ { continue }
     ledger.admit(edit buffer, touch.slot, wanted) catch _ { continue }
