@@ -1,6 +1,6 @@
 import ./device { Geometry }
 import ./simulator { Simulator }
-import ./tests/rig { costs, noise }
+import ./tests/support/rig { costs, noise }
 
 // The simulator is a device that meets the conditions of `read_after_cut`'s claims.
 test "the bytes after a cut are the acknowledged ones, whatever the size of a block" {

@@ -1,7 +1,7 @@
 import ../device { Geometry }
 import ../energy { Costs }
 import ../simulator { Simulator }
-import ../tests/rig { FadedBlocks }
+import ../tests/support/rig { FadedBlocks }
 
 fn blank_device(block_size: Size) -> Simulator {
   Simulator.new(Geometry { block_size, block_count: 3000 }, Costs { startup: 0, block_write: 1 }, 0)

@@ -2,7 +2,7 @@
 
 import ../device { Device, Fault }
 import ../flushfs { FileSystem, Pending }
-import ./rig { BadBlocks, block_size, card, costs, fresh, noise, power_up, quake }
+import ./support/rig { BadBlocks, block_size, card, costs, fresh, noise, power_up, quake }
 
 // With two files, the bitmap is block 1, the directory is block 2, and the first data block is 3.
 with Device = card(500)

@@ -1,6 +1,6 @@
 import ../device { Device, Fault }
 import ../flushfs { Pending, Refusal }
-import ./rig { block_size, card, costs, fresh, noise, power_up, quake }
+import ./support/rig { block_size, card, costs, fresh, noise, power_up, quake }
 
 with Device = card()
 

@@ -2,7 +2,7 @@
 
 import ../device { Device, Fault }
 import ../flushfs { FileSystem, VolumeError }
-import ./rig { block_size, card, costs, fresh, noise, power_up, quake }
+import ./support/rig { block_size, card, costs, fresh, noise, power_up, quake }
 
 // This is small enough that the day's last files reuse the blocks of its first.
 with Device = card(40)

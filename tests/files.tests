@@ -1,6 +1,6 @@
 import ../device { Device }
 import ../flushfs { Pending, Refusal }
-import ./rig { card, costs, fresh, power_up, quake }
+import ./support/rig { card, costs, fresh, power_up, quake }
 
 with Device = card()
 

@@ -5,7 +5,8 @@ import random { Rng }
 import ../device { Device, Fault }
 import ../flushfs { File, FileSystem }
 import ../simulator { Mishap }
-import ./rig { BadBlocks, block_size, card, contents, costs, fresh, power_up, quake }
+import ./support/raw_card
+import ./support/rig { BadBlocks, block_size, card, contents, costs, fresh, power_up, quake }
 
 // The directory is blocks 2 and 3. A new log soon needs the blocks of one that was removed.
 const data_start = 4
@@ -42,13 +43,11 @@ fn append(edit files: FileSystem, edit log: Model, edit rng: Rng) {
   if fault is some(given) { fail given }
 }
 
-// Finds a log's data blocks by reading the card by hand.
+// Finds a log's data blocks on the card.
 fn ring_on_card(number: Int, limit: Size) -> List<Size> {
-  directory = contents(2) + contents(3)
-  entry = directory.chunks(128).first_where(bytes => bytes[28] == "{number}"[0])
-    else panic("it was synced")
-  pointers = contents(entry.load_le32(16))
-  List.filled_by(limit.ceil_div(block_size) * 9 / 8 + 3, index => pointers.load_le32(4 + 4 * index))
+  entries = raw_card.entries(2, data_start)
+  log = entries.first_where(entry => entry.name == "{number}") else panic("it was synced")
+  log.blocks(limit.ceil_div(block_size) * 9 / 8 + 3).data
 }
 
 fn block_of(ring: [Size], at: Size) -> Size { ring[at / block_size % ring.size] }

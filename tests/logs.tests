@@ -3,7 +3,7 @@
 import ../device { Device, Fault, Geometry }
 import ../flushfs { Pending, Refusal }
 import ../internals/layout { Layout }
-import ./rig {
+import ./support/rig {
   BadBlocks, block_size, card, costs, expect_log, fresh, logged, noise, patch, power_up, quake,
   reading,
 }

@@ -4,7 +4,8 @@ import random
 import ../device { Device, Fault }
 import ../flushfs { Damage, FileSystem, Refusal }
 import ../simulator { Mishap }
-import ./rig { BadBlocks, block_size, card, contents, costs, fresh, noise, power_up, quake }
+import ./support/raw_card { Blocks }
+import ./support/rig { BadBlocks, block_size, card, costs, fresh, noise, power_up, quake }
 
 // A ballast file fills this up to 7 blocks before the end of the first bitmap block, and leaves 400
 // free. So the files under test cross that boundary, wrap around the device, and run out of space.
@@ -226,28 +227,10 @@ test "a weak or dead capacitor only loses changes since the last sync" (
 // The card's bitmap is blocks 1 and 2, and its directory is blocks 3 to 6.
 const data_start = 7
 
-data Blocks { directory: Size, pointers: List<Size> = [], data: List<Size> = [] }
-
-// Finds each file's blocks by reading a sound card by hand.
+// Finds each file's blocks on a sound card.
 fn blocks_on_card() -> Map<Text, Blocks> {
-  var found = Map<Text, Blocks>()
-  for directory in 3..data_start {
-    for entry in contents(directory).chunks(128) {
-      var blocks = Blocks { directory }, pointers = copy entry[16..20]
-      for index in 0..Int(entry.load_le32(0)).ceil_div(block_size) {
-        if index % 63 == 0 {
-          blocks.pointers.push(pointers.load_le32(0))
-          pointers = contents(pointers.load_le32(0))
-        }
-
-        blocks.data.push(pointers.load_le32(4 + index % 63 * 4))
-      }
-
-      if entry[20] > 0 { found[entry[28..28 + entry[20]].utf8_lossy()] = blocks }
-    }
-  }
-
-  found
+  entries = raw_card.entries(3, data_start)
+  Map.of(entries, entry => (entry.name, entry.blocks(entry.size.ceil_div(block_size))))
 }
 
 // Makes some changes with no trouble, and leaves the latest ones unsaved.

@@ -4,7 +4,8 @@ import random { Rng }
 import ../device { Device, Fault }
 import ../flushfs { Damage, File, FileSystem, Refusal }
 import ../simulator { Mishap }
-import ./rig { StuckBlocks, card, contents, costs, fresh, power_up, quake }
+import ./support/raw_card
+import ./support/rig { StuckBlocks, card, costs, fresh, power_up, quake }
 
 with Device = card(300)
 
@@ -167,11 +168,9 @@ FickleCard is Device {
   }
 }
 
-// Reads the directory by hand.
 fn has_distinct_names() -> Bool {
-  directory = contents(2) + contents(3) + contents(4)
-  found = directory.chunks(128).filter(entry => entry[20] > 0)
-  Set.of(found.map(entry => copy entry[28..28 + entry[20]])).size == found.size
+  entries = raw_card.entries(2, 5)
+  Set.of(entries.map(entry => copy entry.name)).size == entries.size
 }
 
 test "the card never has a name twice, whether or not the writes that fail are stored" (

@@ -1,6 +1,6 @@
 import ../device { Device }
 import ../flushfs { Pending, Refusal }
-import ./rig { block_size, card, fresh, noise, power_up, quake }
+import ./support/rig { block_size, card, fresh, noise, power_up, quake }
 
 with Device = card()
 

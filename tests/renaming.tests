@@ -2,7 +2,7 @@
 
 import ../device { Device, Fault }
 import ../flushfs { File, FileSystem, Refusal }
-import ./rig { FalseErrors, block_size, card, costs, fresh, logged, power_up, quake }
+import ./support/rig { FalseErrors, block_size, card, costs, fresh, logged, power_up, quake }
 
 with Device = card(100)
 

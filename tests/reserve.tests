@@ -1,6 +1,6 @@
 import ../device { Device, Fault }
 import ../flushfs { Refusal }
-import ./rig { StuckBlocks, block_size, card, costs, fresh, noise, power_up, quake }
+import ./support/rig { StuckBlocks, block_size, card, costs, fresh, noise, power_up, quake }
 
 with Device = card()
 

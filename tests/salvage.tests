@@ -3,7 +3,9 @@
 import ../device { Device, Fault, Geometry }
 import ../flushfs { Damage, Refusal, VolumeError }
 import ../simulator { Simulator }
-import ./rig { BadBlocks, card, costs, expect_log, fill, fresh, logged, noise, patch, reading }
+import ./support/rig {
+  BadBlocks, card, costs, expect_log, fill, fresh, logged, noise, patch, reading,
+}
 
 with Device = card(500)
 

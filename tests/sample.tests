@@ -3,7 +3,7 @@
 import codec
 import ../device { Device }
 import ../flushfs { Refusal, VolumeError }
-import ./rig { block_size, card, patch, power_up, quake }
+import ./support/rig { block_size, card, patch, power_up, quake }
 
 with Device = card(8)
 

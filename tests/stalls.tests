@@ -2,7 +2,7 @@
 
 import ../device { Device, Fault }
 import ../flushfs { Pending }
-import ./rig { StuckBlocks, block_size, card, costs, fresh, noise, power_up }
+import ./support/rig { StuckBlocks, block_size, card, costs, fresh, noise, power_up }
 
 // With two files, the bitmap is block 1, the directory is block 2, and the first data block is 3.
 // Its pointer block is 4.

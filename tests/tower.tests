@@ -4,7 +4,7 @@ import ../device { Device, Fault, Geometry }
 import ../energy { Costs }
 import ../flushfs { Damage, File, FileSystem, Pending, Refusal, VolumeError }
 import ../simulator { Simulator }
-import ./rig { BadBlocks, contents, expect_log, fill, logged, noise, patch, reading }
+import ./support/rig { BadBlocks, contents, expect_log, fill, logged, noise, patch, reading }
 
 pub const costs = Costs { startup: 2000, block_write: 400 }
 pub const reserve = 54_400

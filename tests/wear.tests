@@ -3,7 +3,7 @@
 import random { Rng }
 import ../device { Device }
 import ../flushfs { File, FileSystem }
-import ./rig { block_size, card, costs, fresh }
+import ./support/rig { block_size, card, costs, fresh }
 
 with Device = card()
 

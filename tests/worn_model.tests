@@ -4,7 +4,7 @@
 import random { Rng }
 import ../device { Device, Fault }
 import ../flushfs { Damage, File, FileSystem }
-import ./rig { block_size, card, costs, fresh, power_up, quake }
+import ./support/rig { block_size, card, costs, fresh, power_up, quake }
 
 // The directory is blocks 4 to 7. No run reaches the end of the card, so blocks are given out in
 // order, and none twice.

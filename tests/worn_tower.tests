@@ -2,7 +2,7 @@
 
 import ../device { Device, Fault }
 import ../flushfs { File, FileSystem }
-import ./rig { FadedBlocks, FalseErrors, StuckBlocks, logged, reading }
+import ./support/rig { FadedBlocks, FalseErrors, StuckBlocks, logged, reading }
 import ./tower { card, costs, empty_tower, floors, power_up, reserve }
 
 with Device = card()

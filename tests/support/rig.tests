@@ -1,10 +1,10 @@
 // What the tests of the whole package share.
 
 import random
-import ../device { Device, Fault, Geometry }
-import ../energy { Costs }
-import ../flushfs { File, FileSystem }
-import ../simulator { Simulator }
+import ../../device { Device, Fault, Geometry }
+import ../../energy { Costs }
+import ../../flushfs { File, FileSystem }
+import ../../simulator { Simulator }
 
 pub const costs = Costs { startup: 500, block_write: 100 }
 
