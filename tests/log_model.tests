@@ -78,7 +78,7 @@ fn fall_back(edit logs: [Model], reserve: Size) -> FileSystem {
 }
 
 // Flushes past some bad data blocks, and takes each model back to its earliest unsaved one.
-fn flush_past(edit files: FileSystem, edit logs: [Model], bad: [Size]) {
+fn flush_and_cut_back(edit files: FileSystem, edit logs: [Model], bad: [Size]) {
   on_card = flushfs.mount_read_only(costs)
   earlier = Device.write.calls.size
   Device.cut_power()
@@ -130,7 +130,7 @@ test "whatever fails, a log gives its newest bytes as of some time since the las
       }
       3 => {
         data_area = List.filled_by(block_count - data_start, index => Size(data_start + index))
-        flush_past(edit files, edit logs, data_area.filter(_ => rng.below(4) == 0))
+        flush_and_cut_back(edit files, edit logs, data_area.filter(_ => rng.below(4) == 0))
         files = power_up(reserve)
       }
       4 => files.sync()

@@ -247,7 +247,7 @@ fn calm_run(seed: Int, reserve: Reserve, edit model: Model) -> FileSystem {
 // The blocks that a flush failed to write, and the files that it left on the card.
 data Attempt { failed: List<Size>, found: Model }
 
-fn flush_past(edit files: FileSystem, bad: [Size]) -> Attempt {
+fn attempt_flush(edit files: FileSystem, bad: [Size]) -> Attempt {
   earlier = Device.write.calls.size
   Device.restore_power(files.price())
   Device.cut_power()
@@ -293,10 +293,10 @@ test "each flush saves all that its bad blocks allow, and a good one saves the r
   on_card = snapshot(flushfs.mount_read_only(costs))
   for odds in [rng.between(2, 10), 2] {
     bad = List.filled_by(2441, block => Size(block)).filter(_ => rng.below(odds) == 0)
-    attempts.push(flush_past(edit files, bad))
+    attempts.push(attempt_flush(edit files, bad))
   }
 
-  expect flush_past(edit files, []).found == model
+  expect attempt_flush(edit files, []).found == model
   files = power_up(reserve)
   expect snapshot(files) == model and files.repairs == 0
 

@@ -1,100 +1,53 @@
 // A tower of 40 floors, whose card or capacitor lets it down.
 
-import ../device { Device, Fault, Geometry }
-import ../energy { Costs }
+import ../device { Device, Fault }
 import ../flushfs { Damage, File, FileSystem, Pending, Refusal, VolumeError }
-import ../simulator { Simulator }
 import ./support/rig { BadBlocks, contents, expect_log, fill, logged, noise, patch, reading }
+import ./support/tower { floors, floors_with }
 
-pub const costs = Costs { startup: 2000, block_write: 400 }
-pub const reserve = 54_400
-
-// The bitmap is block 1, and the directory is blocks 2 and 3.
-pub fn card() -> Simulator {
-  Simulator.new(Geometry { block_size: 4096, block_count: 16_384 }, costs, reserve)
-}
-
-with Device = card()
-
-fn readings(floor: Int) -> List<u8> { noise(200, seed: floor) }
-
-// Each floor has 100 bytes on the card, and 100 more that are unsaved.
-fn tower() -> FileSystem {
-  flushfs.format(max_files: 64)
-  var files = flushfs.mount(costs, reserve)
-  for floor in 1..=40 {
-    files.append(files.open("floor-{floor}"), readings(floor)[..100])
-  }
-
-  files.sync()
-  for floor in 1..=40 {
-    files.append(files.open("floor-{floor}"), readings(floor)[100..])
-  }
-
-  expect files.price() == 18_800
-  expect files.pending()
-    == Pending { data_blocks: 40, directory_blocks: 2, pointer_blocks: 0, bitmap_blocks: 0 }
-
-  files
-}
-
-pub fn power_up() -> FileSystem {
-  Device.restore_power(reserve)
-  flushfs.mount(costs, reserve)
-}
-
-// The floors whose files have just this many bytes, all of them right.
-fn floors_with(files: FileSystem, size: Size) -> List<Int> {
-  floors(1, 40).filter(floor => {
-    files.find("floor-{floor}") is some(file) and files.read_all(file) == readings(floor)[..size]
-  })
-}
-
-pub fn floors(first: Int, last: Int) -> List<Int> {
-  List.filled_by(last - first + 1, i => first + i)
-}
+with Device = tower.card()
 
 test "a bad data block only costs one floor its unsaved readings" {
-  var files = tower()
+  var files = tower.half_saved()
   Device.cut_power()
   Device.schedule(:io_error, 0)
   expect files.emergency_flush() fails Fault.io_error
-  expect reserve - Device.charge == 18_800 and files.price() == 2800
+  expect tower.reserve - Device.charge == 18_800 and files.price() == 2800
   expect files.pending()
     == Pending { data_blocks: 1, directory_blocks: 1, pointer_blocks: 0, bitmap_blocks: 0 }
 
-  files = power_up()
+  files = tower.remount()
   expect files.size(files.open("floor-1")) == 100 and floors_with(files, 200) == floors(2, 40)
 }
 
 test "a second flush saves that floor too" {
-  var files = tower()
+  var files = tower.half_saved()
   Device.cut_power()
   Device.schedule(:io_error, 0)
   expect files.emergency_flush() fails Fault.io_error
   files.emergency_flush()
-  expect reserve - Device.charge == 18_800 + 2800 and files.price() == 0
-  expect floors_with(power_up(), 200) == floors(1, 40)
+  expect tower.reserve - Device.charge == 18_800 + 2800 and files.price() == 0
+  expect floors_with(tower.remount(), 200) == floors(1, 40)
 }
 
 test "a capacitor that runs out between two blocks leaves the synced readings" {
-  var files = tower()
+  var files = tower.half_saved()
   Device.restore_power(18_000)
   Device.cut_power()
   expect files.emergency_flush() fails Fault.no_power
-  expect floors_with(power_up(), 100) == floors(1, 40)
+  expect floors_with(tower.remount(), 100) == floors(1, 40)
 }
 
 test "a capacitor that dies in a directory block leaves the volume damaged" {
-  var files = tower()
+  var files = tower.half_saved()
   Device.restore_power(18_200)
   Device.cut_power()
   expect files.emergency_flush() fails Fault.no_power
-  expect power_up() fails VolumeError.damaged(2)
+  expect tower.remount() fails VolumeError.damaged(2)
 }
 
 fn synced_tower() {
-  var files = tower()
+  var files = tower.half_saved()
   files.sync()
 }
 
@@ -116,13 +69,13 @@ test "a card that has turned read-only gives every floor, though its bitmap is w
   synced_tower()
   fill(1, 0)
   with Device = ReadOnlyCard {} {
-    expect flushfs.mount(costs, reserve) fails Fault.io_error
-    files = flushfs.mount_read_only(costs)
+    expect flushfs.mount(tower.costs, tower.reserve) fails Fault.io_error
+    files = flushfs.mount_read_only(tower.costs)
     expect floors_with(files, 200) == floors(1, 40) and files.damage == Damage {}
   }
 
   with Device = BadBlocks { blocks: [1] } {
-    expect flushfs.mount_read_only(costs).damage == Damage {}
+    expect flushfs.mount_read_only(tower.costs).damage == Damage {}
   }
 }
 
@@ -140,9 +93,9 @@ test "a reading mount refuses every change, whatever is called first" {
   fill(1, 0)
   var card = ReadOnlyCard {}
   with Device = edit card {
-    var files = flushfs.mount_read_only(costs)
+    var files = flushfs.mount_read_only(tower.costs)
     expect_only_reading(edit files)
-    for reported in [0, reserve] {
+    for reported in [0, tower.reserve] {
       files.set_reserve(reported)
       expect_only_reading(edit files)
       files.sync()
@@ -158,9 +111,9 @@ test "a reading mount refuses every change, whatever is called first" {
 test "a bad directory block only costs the floors that are in it" {
   synced_tower()
   fill(3, 255)
-  expect power_up() fails VolumeError.damaged(3)
+  expect tower.remount() fails VolumeError.damaged(3)
 
-  files = flushfs.mount_read_only(costs)
+  files = flushfs.mount_read_only(tower.costs)
   expect floors_with(files, 200) == floors(1, 32) and files.names().size == 32
   expect files.damage == Damage { blocks: [3] }
 }
@@ -169,20 +122,9 @@ test "two floors that name one pointer block are both left out" {
   synced_tower()
   patch(2, 128 + 16, contents(2)[16..20])
 
-  files = flushfs.mount_read_only(costs)
+  files = flushfs.mount_read_only(tower.costs)
   expect floors_with(files, 200) == floors(3, 40) and files.names().size == 38
   expect files.damage == Damage { blocks: [2] }
-}
-
-pub fn empty_tower() -> FileSystem {
-  flushfs.format(max_files: 64)
-  flushfs.mount(costs, reserve)
-}
-
-fn after_quake(take files: FileSystem) -> FileSystem {
-  Device.cut_power()
-  files.emergency_flush()
-  power_up()
 }
 
 fn read_three(files: FileSystem, file: File, at: Size) -> List<u8> {
@@ -192,7 +134,7 @@ fn read_three(files: FileSystem, file: File, at: Size) -> List<u8> {
 }
 
 test "a log keeps its newest bytes at their positions, and opens with just its own limit" {
-  var files = empty_tower()
+  var files = tower.empty()
   log = files.open_log("a", 10)
   files.append(log, "abcdefgh")
   files.append(log, "ijklmn")
@@ -205,7 +147,7 @@ test "a log keeps its newest bytes at their positions, and opens with just its o
   expect files.write(log, 15, "X") fails Refusal.past_end
   files.write(log, 14, "X")
   files.append(log, "abcdefghijklmnopqrstuvwxyz")
-  if each(false, true) { files = after_quake(files) }
+  if each(false, true) { files = tower.after_quake(files) }
   expect files.size(log) == 41 and files.start(log) == 31 and files.limit(log) == 10
   expect files.read_all(log) == "qrstuvwxyz".bytes
 
@@ -221,7 +163,7 @@ test "a log keeps its newest bytes at their positions, and opens with just its o
 
 test "forty floors go on logging on a full card" {
   set_time_limit(120s)
-  var files = empty_tower()
+  var files = tower.empty()
   logs = floors(1, 40).map(floor => files.open_log("floor-{floor}", 1_200_000))
   expect files.free_blocks() == 3060
 
@@ -234,7 +176,7 @@ test "forty floors go on logging on a full card" {
   }
 
   files.sync()
-  files = power_up()
+  files = tower.remount()
   expect files.append(filler, noise(4096)) fails Refusal.no_space
 
   writes = Device.writes
@@ -243,7 +185,7 @@ test "forty floors go on logging on a full card" {
   }
 
   expect (Device.writes - writes) * 140 <= 40 * 150_000
-  files = after_quake(files)
+  files = tower.after_quake(files)
   for sensor, log in logs { expect_log(files, log, 2_400_000, 3_600_000, sensor) }
   expect files.read_all(filler) == filled
   for file in logs + [filler] { files.remove(file) }
@@ -251,7 +193,7 @@ test "forty floors go on logging on a full card" {
 }
 
 test "a file or a log grows as far as its bad block, and a second flush saves the rest" {
-  var files = empty_tower(), size = 8192
+  var files = tower.empty(), size = 8192
   is_log = each(false, true)
   file = if is_log { files.open_log("a", 5000) } else { files.open("a") }
   files.sync()
@@ -264,24 +206,24 @@ test "a file or a log grows as far as its bad block, and a second flush saves th
     size = 10_000
   }
 
-  expect_log(power_up(), file, if is_log { size - 5000 } else { 0 }, size)
+  expect_log(tower.remount(), file, if is_log { size - 5000 } else { 0 }, size)
 }
 
 test "a long append that's cut short keeps its whole steps, which push older bytes out" {
-  var files = empty_tower()
+  var files = tower.empty()
   log = files.open_log("a", 5000)
   files.append(log, logged(0, 5000))
   Device.schedule(each(:clean_cut, :tearing_cut), each(0, 1, 2, 3, 4, 5, 6, 7, 100, 301))
   expect files.append(log, logged(5000, 1_005_000)) fails Fault.no_power
 
-  files = after_quake(files)
+  files = tower.after_quake(files)
   size = files.size(log)
   expect 5000 <= size < 1_005_000 and (size - 5000) % 4096 == 0
   expect_log(files, log, size - 5000, size)
 }
 
 test "a rename waits in memory, and the file's handle goes on working" {
-  var files = empty_tower()
+  var files = tower.empty()
   file = files.open("a")
   files.append(file, "hello")
   files.sync()
@@ -294,18 +236,18 @@ test "a rename waits in memory, and the file's handle goes on working" {
   expect files.names() == ["b"] and files.find("a") is none and files.open("b") == file
   files.append(file, "!")
 
-  files = after_quake(files)
+  files = tower.after_quake(files)
   expect files.names() == ["b"] and files.read_all(file) == "hello!".bytes
 }
 
 test "a log is put aside, and a fresh one takes its name" {
-  var files = empty_tower()
+  var files = tower.empty()
   log = files.open_log("floor", 10)
   files.append(log, "abcdefghijklmn")
   files.rename(log, "quake")
   files.append(files.open_log("floor", 10), "xyz")
 
-  files = after_quake(files)
+  files = tower.after_quake(files)
   expect files.open_log("quake", 10) == log
   expect files.size(log) == 14 and files.start(log) == 4 and files.limit(log) == 10
   expect files.read_all(log) == "efghijklmn".bytes
@@ -313,7 +255,7 @@ test "a log is put aside, and a fresh one takes its name" {
 }
 
 test "a rename that's refused, or is to the file's own name, changes nothing" {
-  var files = empty_tower()
+  var files = tower.empty()
   (a, _, c) = (files.open("a"), files.open("b"), files.open("c"))
   files.remove(c)
   files.sync()
@@ -324,11 +266,11 @@ test "a rename that's refused, or is to the file's own name, changes nothing" {
   expect files.names() == ["a", "b"] and files.price() == 0
 
   files.rename(a, "x".repeat(100))
-  expect after_quake(files).names() == ["b", "x".repeat(100)]
+  expect tower.after_quake(files).names() == ["b", "x".repeat(100)]
 }
 
 test "forty logs are renamed with no write, for the price of two blocks" {
-  var files = empty_tower()
+  var files = tower.empty()
   logs = floors(1, 40).map(floor => files.open_log("floor-{floor}", 1_200_000))
   for sensor, log in logs { files.append(log, logged(0, 2400, sensor)) }
   files.sync()
@@ -338,9 +280,9 @@ test "forty logs are renamed with no write, for the price of two blocks" {
 
   Device.cut_power()
   files.emergency_flush()
-  expect reserve - Device.charge == 2800
-  files = power_up()
-  if each(false, true) { files = flushfs.mount_read_only(costs) }
+  expect tower.reserve - Device.charge == 2800
+  files = tower.remount()
+  if each(false, true) { files = flushfs.mount_read_only(tower.costs) }
   expect files.names() == floors(1, 40).map(floor => "quake-{floor}").sorted()
   for sensor, log in logs {
     expect files.find("quake-{sensor + 1}") == log
@@ -349,7 +291,7 @@ test "forty logs are renamed with no write, for the price of two blocks" {
 }
 
 test "a rename needs no free block and no vacant slot" {
-  var files = empty_tower(), filled = List<u8>()
+  var files = tower.empty(), filled = List<u8>()
   for floor in 1..=64 { _ = files.open("floor-{floor}") }
   file = files.open("floor-1")
   loop {
@@ -359,20 +301,20 @@ test "a rename needs no free block and no vacant slot" {
   }
 
   files.rename(file, "quake")
-  files = after_quake(files)
+  files = tower.after_quake(files)
   expect files.find("quake") == file and files.read_all(file) == filled
   expect files.free_blocks() == 0
 }
 
 test "a rename is refused while changes are, but first if the name is taken" {
-  var files = empty_tower()
+  var files = tower.empty()
   (a, _) = (files.open("a"), files.open("b"))
   files.sync()
   refusal = each(Refusal.reserve_too_low, Refusal.shut_down, Refusal.read_only)
   match refusal {
     :reserve_too_low => files.set_reserve(4799)
     :shut_down => files.emergency_flush()
-    else => files = flushfs.mount_read_only(costs)
+    else => files = flushfs.mount_read_only(tower.costs)
   }
 
   for name in ["c", "a"] {

@@ -3,29 +3,9 @@
 import ../device { Device, Fault }
 import ../flushfs { File, FileSystem }
 import ./support/rig { FadedBlocks, FalseErrors, StuckBlocks, logged, reading }
-import ./tower { card, costs, empty_tower, floors, power_up, reserve }
+import ./support/tower { floors, floors_with }
 
-with Device = card()
-
-fn forty_logs(edit files: FileSystem) -> List<File> {
-  logs = floors(1, 40).map(floor => files.open_log("floor-{floor}", 1_200_000))
-  files.sync()
-  logs
-}
-
-// The logs are on the card, but these bytes of each are unsaved.
-fn tower_given(size: Size) -> FileSystem {
-  var files = empty_tower()
-  for sensor, log in forty_logs(edit files) { files.append(log, logged(0, size, sensor)) }
-  files
-}
-
-// The floors whose files have just this many bytes, all of them right.
-fn floors_with(files: FileSystem, size: Size) -> List<Int> {
-  floors(1, 40).filter(floor => {
-    files.find("floor-{floor}") is some(file) and files.read_all(file) == logged(0, size, floor - 1)
-  })
-}
+with Device = tower.card()
 
 // This is floor-1's first data block.
 fn worn() -> StuckBlocks { StuckBlocks { blocks: [4] } }
@@ -45,8 +25,8 @@ Counter is Device {
 test "the other floors go on logging past one floor's bad block, with few writes" {
   set_time_limit(120s)
   (are_logs, head_start) = each((true, 0), (false, 0), (true, 400_000))
-  var files = empty_tower(), counter = Counter {}
-  if are_logs { _ = forty_logs(edit files) }
+  var files = tower.empty(), counter = Counter {}
+  if are_logs { _ = tower.forty_logs(edit files) }
   all = floors(1, 40).map(floor => files.open("floor-{floor}"))
   files.sync()
   with Device = worn() {
@@ -63,19 +43,19 @@ test "the other floors go on logging past one floor's bad block, with few writes
 
   Device.cut_power()
   with Device = worn() { expect files.emergency_flush() fails Fault.io_error }
-  files = power_up()
+  files = tower.remount()
   expect floors_with(files, 0) == [1] and floors_with(files, 86_400) == floors(2, 40)
 }
 
 test "a sync saves the other floors before it fails for a bad block" {
-  var files = tower_given(100)
+  var files = tower.logs_given(100)
   with Device = worn() { expect files.sync() fails Fault.io_error }
-  files = power_up()
+  files = tower.remount()
   expect floors_with(files, 0) == [1] and floors_with(files, 100) == floors(2, 40)
 }
 
 test "a floor's readings fail until its bad block recovers or it's removed" {
-  var files = tower_given(100)
+  var files = tower.logs_given(100)
   first = files.open("floor-1")
   with Device = worn() {
     expect files.sync() fails Fault.io_error
@@ -88,7 +68,7 @@ test "a floor's readings fail until its bad block recovers or it's removed" {
     files.append(first, logged(100, 124))
     Device.cut_power()
     files.emergency_flush()
-    expect floors_with(power_up(), 124) == [1, 2]
+    expect floors_with(tower.remount(), 124) == [1, 2]
   } else {
     with Device = worn() {
       files.remove(first)
@@ -100,7 +80,7 @@ test "a floor's readings fail until its bad block recovers or it's removed" {
 }
 
 test "the reserve can be lowered past a bad block" {
-  var files = tower_given(5000)
+  var files = tower.logs_given(5000)
   with Device = worn() {
     files.set_reserve(14_000)
     expect files.price() <= 14_000
@@ -109,23 +89,23 @@ test "the reserve can be lowered past a bad block" {
 }
 
 test "a mount rewrites a bitmap that it can't read, and only fails if it can't write it either" {
-  var files = tower_given(100)
+  var files = tower.logs_given(100)
   files.sync()
   with Device = FadedBlocks { blocks: Set.of([1]) } {
     with Device = StuckBlocks { blocks: [1] } {
-      expect flushfs.mount(costs, reserve) fails Fault.io_error
-      expect floors_with(flushfs.mount_read_only(costs), 100) == floors(1, 40)
+      expect flushfs.mount(tower.costs, tower.reserve) fails Fault.io_error
+      expect floors_with(flushfs.mount_read_only(tower.costs), 100) == floors(1, 40)
     }
 
-    files = flushfs.mount(costs, reserve)
+    files = flushfs.mount(tower.costs, tower.reserve)
     expect files.repairs == 1 and files.free_blocks() == 3060
     expect floors_with(files, 100) == floors(1, 40)
-    expect flushfs.mount(costs, reserve).repairs == 0
+    expect flushfs.mount(tower.costs, tower.reserve).repairs == 0
   }
 }
 
 test "a name that a failed write stored isn't on the card twice, after it passes to another floor" {
-  var files = empty_tower()
+  var files = tower.empty()
   all = floors(1, 40).map(floor => files.open("floor-{floor}"))
   for file in all { files.append(file, "hello") }
   files.sync()
@@ -145,14 +125,14 @@ test "a name that a failed write stored isn't on the card twice, after it passes
   }
 
   Device.cut_power()  // This cancels a cut that's still to come.
-  for found in [power_up(), flushfs.mount_read_only(costs)] {
+  for found in [tower.remount(), flushfs.mount_read_only(tower.costs)] {
     expect found.names().size == 40 and all.all(file => found.read_all(file).starts_with("hello"))
   }
 }
 
 test "a floor's readings take few writes on a reserve that dips after each one" {
-  var files = empty_tower()
-  logs = forty_logs(edit files)
+  var files = tower.empty()
+  logs = tower.forty_logs(edit files)
   for sensor, log in logs[..32] { files.append(log, reading(0, sensor)) }
   (high, writes) = (each(14_800, 54_400), Device.writes)
   for number in 0..10_000 {
@@ -165,7 +145,7 @@ test "a floor's readings take few writes on a reserve that dips after each one" 
   Device.restore_power(14_000)
   Device.cut_power()
   files.emergency_flush()
-  files = power_up()
+  files = tower.remount()
   expect floors_with(files, 24) == floors(1, 32) and floors_with(files, 240_000) == [40]
 }
 
@@ -173,8 +153,8 @@ test "a floor's readings take few writes on a reserve that dips after each one" 
 test "syncing at intervals limits what a reset loses, for some more writes" {
   set_time_limit(120s)
   (interval, cost) = each((100_000, 11_595), (3600, 12_137), (600, 15_086), (60, 46_426))
-  var files = empty_tower()
-  logs = forty_logs(edit files)
+  var files = tower.empty()
+  logs = tower.forty_logs(edit files)
   writes = Device.writes
   for number in 0..50_000 {
     for sensor, log in logs { files.append(log, reading(number, sensor)) }
@@ -182,5 +162,5 @@ test "syncing at intervals limits what a reset loses, for some more writes" {
   }
 
   expect Device.writes - writes == cost
-  expect floors_with(power_up(), (50_000 - 50_000 % interval) * 24) == floors(1, 40)
+  expect floors_with(tower.remount(), (50_000 - 50_000 % interval) * 24) == floors(1, 40)
 }
