@@ -1,12 +1,13 @@
-// Making and using logs on a small card, with the least reserve.
+// Making and using logs.
 
 import ../device { Device, Fault, Geometry }
-import ../flushfs { Pending, Refusal }
+import ../flushfs { File, FileSystem, Pending, Refusal }
 import ../internals/layout { Layout }
 import ./support/rig {
   BadBlocks, block_size, card, costs, expect_log, fresh, logged, noise, patch, power_up, quake,
   reading,
 }
+import ./support/tower { floors }
 
 with Device = card(8192)
 
@@ -162,4 +163,84 @@ test "a log can be appended to until its positions run out" {
   expect files.append(log, "x") fails Refusal.too_long
   quake(edit files)
   expect_log(power_up(7), log, last - 1000, last)
+}
+
+fn read_three(files: FileSystem, file: File, at: Size) -> List<u8> {
+  var into = List.filled(3, u8(0))
+  count = files.read(file, at, edit into)
+  into[..count]
+}
+
+test "a log keeps its newest bytes at their positions, and opens with just its own limit"
+    with Device = tower.card() {
+  var files = tower.empty()
+  log = files.open_log("a", 10)
+  files.append(log, "abcdefgh")
+  files.append(log, "ijklmn")
+  expect files.size(log) == 14 and files.start(log) == 4
+  expect files.read_all(log) == "efghijklmn".bytes
+  expect read_three(files, log, 4) == "efg".bytes and read_three(files, log, 14).is_empty()
+  expect read_three(files, log, 3) fails Refusal.before_start
+
+  expect files.write(log, 13, "X") fails Refusal.append_only
+  expect files.write(log, 15, "X") fails Refusal.past_end
+  files.write(log, 14, "X")
+  files.append(log, "abcdefghijklmnopqrstuvwxyz")
+  if each(false, true) { files = tower.after_quake(files) }
+  expect files.size(log) == 41 and files.start(log) == 31 and files.limit(log) == 10
+  expect files.read_all(log) == "qrstuvwxyz".bytes
+
+  _ = files.open("plain")
+  free = files.free_blocks()
+  expect files.open_log("a", 10) == log and files.open("a") == log and files.find("a") == log
+  expect files.open_log("a", 11) fails Refusal.other_limit
+  expect files.open_log("b", 0) fails Refusal.bad_limit
+  expect files.open_log("plain", 10) fails Refusal.not_a_log
+  expect files.open_log("b", 70_000_000) fails Refusal.no_space
+  expect files.names() == ["a", "plain"] and files.free_blocks() == free
+}
+
+test "forty floors go on logging on a full card" with Device = tower.card() {
+  set_time_limit(120s)
+  var files = tower.empty()
+  logs = floors(1, 40).map(floor => files.open_log("floor-{floor}", 1_200_000))
+  expect files.free_blocks() == 3060
+
+  filler = files.open("filler")
+  var filled = List<u8>()
+  loop {
+    block = noise(4096, seed: filled.size)
+    files.append(filler, block) catch Refusal.no_space { break }
+    filled.append(block)
+  }
+
+  files.sync()
+  files = tower.remount()
+  expect files.append(filler, noise(4096)) fails Refusal.no_space
+
+  writes = Device.writes
+  for number in 0..150_000 {
+    for sensor, log in logs { files.append(log, reading(number, sensor)) }
+  }
+
+  expect (Device.writes - writes) * 140 <= 40 * 150_000
+  files = tower.after_quake(files)
+  for sensor, log in logs { expect_log(files, log, 2_400_000, 3_600_000, sensor) }
+  expect files.read_all(filler) == filled
+  for file in logs + [filler] { files.remove(file) }
+  expect files.free_blocks() == 16_380
+}
+
+test "a long append that's cut short keeps its whole steps, which push older bytes out"
+    with Device = tower.card() {
+  var files = tower.empty()
+  log = files.open_log("a", 5000)
+  files.append(log, logged(0, 5000))
+  Device.schedule(each(:clean_cut, :tearing_cut), each(0, 1, 2, 3, 4, 5, 6, 7, 100, 301))
+  expect files.append(log, logged(5000, 1_005_000)) fails Fault.no_power
+
+  files = tower.after_quake(files)
+  size = files.size(log)
+  expect 5000 <= size < 1_005_000 and (size - 5000) % 4096 == 0
+  expect_log(files, log, size - 5000, size)
 }

@@ -1,10 +1,120 @@
-// Names that pass from one file to another, and renames that the device fails.
+// Renames, names that pass from one file to another, and renames that the device fails.
 
 import ../device { Device, Fault }
-import ../flushfs { File, FileSystem, Refusal }
-import ./support/rig { FalseErrors, block_size, card, costs, fresh, logged, power_up, quake }
+import ../flushfs { File, FileSystem, Pending, Refusal }
+import ./support/rig {
+  FalseErrors, block_size, card, costs, expect_log, fresh, logged, noise, power_up, quake,
+}
+import ./support/tower { floors }
 
 with Device = card(100)
+
+test "a rename waits in memory, and the file's handle goes on working" with Device = tower.card() {
+  var files = tower.empty()
+  file = files.open("a")
+  files.append(file, "hello")
+  files.sync()
+  writes = Device.writes
+  files.rename(file, "b")
+  expect Device.writes == writes and files.price() == 2400
+  expect files.pending()
+    == Pending { data_blocks: 0, directory_blocks: 1, pointer_blocks: 0, bitmap_blocks: 0 }
+
+  expect files.names() == ["b"] and files.find("a") is none and files.open("b") == file
+  files.append(file, "!")
+
+  files = tower.after_quake(files)
+  expect files.names() == ["b"] and files.read_all(file) == "hello!".bytes
+}
+
+test "a log is put aside, and a fresh one takes its name" with Device = tower.card() {
+  var files = tower.empty()
+  log = files.open_log("floor", 10)
+  files.append(log, "abcdefghijklmn")
+  files.rename(log, "quake")
+  files.append(files.open_log("floor", 10), "xyz")
+
+  files = tower.after_quake(files)
+  expect files.open_log("quake", 10) == log
+  expect files.size(log) == 14 and files.start(log) == 4 and files.limit(log) == 10
+  expect files.read_all(log) == "efghijklmn".bytes
+  expect files.read_all(files.open("floor")) == "xyz".bytes and files.free_blocks() == 16_370
+}
+
+test "a rename that's refused, or is to the file's own name, changes nothing"
+    with Device = tower.card() {
+  var files = tower.empty()
+  (a, _, c) = (files.open("a"), files.open("b"), files.open("c"))
+  files.remove(c)
+  files.sync()
+  expect files.rename(a, "b") fails Refusal.name_taken
+  for name in ["", "x".repeat(101)] { expect files.rename(a, name) fails Refusal.bad_name }
+  expect files.rename(c, each("b", "")) fails Refusal.no_such_file
+  files.rename(a, "a")
+  expect files.names() == ["a", "b"] and files.price() == 0
+
+  files.rename(a, "x".repeat(100))
+  expect tower.after_quake(files).names() == ["b", "x".repeat(100)]
+}
+
+test "forty logs are renamed with no write, for the price of two blocks"
+    with Device = tower.card() {
+  var files = tower.empty()
+  logs = floors(1, 40).map(floor => files.open_log("floor-{floor}", 1_200_000))
+  for sensor, log in logs { files.append(log, logged(0, 2400, sensor)) }
+  files.sync()
+  writes = Device.writes
+  for sensor, log in logs { files.rename(log, "quake-{sensor + 1}") }
+  expect Device.writes == writes and files.price() == 2800 and files.free_blocks() == 3060
+
+  Device.cut_power()
+  files.emergency_flush()
+  expect tower.reserve - Device.charge == 2800
+  files = tower.remount()
+  if each(false, true) { files = flushfs.mount_read_only(tower.costs) }
+  expect files.names() == floors(1, 40).map(floor => "quake-{floor}").sorted()
+  for sensor, log in logs {
+    expect files.find("quake-{sensor + 1}") == log
+    expect_log(files, log, 0, 2400, sensor)
+  }
+}
+
+test "a rename needs no free block and no vacant slot" with Device = tower.card() {
+  var files = tower.empty(), filled = List<u8>()
+  for floor in 1..=64 { _ = files.open("floor-{floor}") }
+  file = files.open("floor-1")
+  loop {
+    block = noise(4096, seed: filled.size)
+    files.append(file, block) catch Refusal.no_space { break }
+    filled.append(block)
+  }
+
+  files.rename(file, "quake")
+  files = tower.after_quake(files)
+  expect files.find("quake") == file and files.read_all(file) == filled
+  expect files.free_blocks() == 0
+}
+
+test "a rename is refused while changes are, but first if the name is taken"
+    with Device = tower.card() {
+  var files = tower.empty()
+  (a, _) = (files.open("a"), files.open("b"))
+  files.sync()
+  refusal = each(Refusal.reserve_too_low, Refusal.shut_down, Refusal.read_only)
+  match refusal {
+    :reserve_too_low => files.set_reserve(4799)
+    :shut_down => files.emergency_flush()
+    else => files = flushfs.mount_read_only(tower.costs)
+  }
+
+  for name in ["c", "a"] {
+    expect files.rename(a, name) fails Refusal(given) and given == refusal
+  }
+
+  expect files.rename(a, "b") fails Refusal.name_taken
+  expect files.rename(a, "") fails Refusal.bad_name
+  expect files.names() == ["a", "b"] and files.price() == 0
+}
 
 // The entries of a and b share a directory block. That of c shares the next with a vacant slot.
 fn three_files(edit files: FileSystem) -> (File, File, File) {

@@ -1,8 +1,11 @@
-// Emergency flushes on a card that can't write some of its blocks.
+// Emergency flushes that meet a bad block, or whose capacitor falls short.
 
 import ../device { Device, Fault }
-import ../flushfs { FileSystem, Pending }
-import ./support/rig { BadBlocks, block_size, card, costs, fresh, noise, power_up, quake }
+import ../flushfs { FileSystem, Pending, VolumeError }
+import ./support/rig {
+  BadBlocks, block_size, card, costs, expect_log, fresh, logged, noise, power_up, quake,
+}
+import ./support/tower { floors, floors_with }
 
 // With two files, the bitmap is block 1, the directory is block 2, and the first data block is 3.
 with Device = card(500)
@@ -116,4 +119,63 @@ test "running out of power stops a flush at once, even after a write error" {
   tries = Device.write.calls.size
   expect files.emergency_flush() fails Fault.no_power
   expect Device.write.calls.size == tries + 3 and files.price() == costs.price(6)
+}
+
+test "a bad data block only costs one floor its unsaved readings" with Device = tower.card() {
+  var files = tower.half_saved()
+  Device.cut_power()
+  Device.schedule(:io_error, 0)
+  expect files.emergency_flush() fails Fault.io_error
+  expect tower.reserve - Device.charge == 18_800 and files.price() == 2800
+  expect files.pending()
+    == Pending { data_blocks: 1, directory_blocks: 1, pointer_blocks: 0, bitmap_blocks: 0 }
+
+  files = tower.remount()
+  expect files.size(files.open("floor-1")) == 100 and floors_with(files, 200) == floors(2, 40)
+}
+
+test "a second flush saves that floor too" with Device = tower.card() {
+  var files = tower.half_saved()
+  Device.cut_power()
+  Device.schedule(:io_error, 0)
+  expect files.emergency_flush() fails Fault.io_error
+  files.emergency_flush()
+  expect tower.reserve - Device.charge == 18_800 + 2800 and files.price() == 0
+  expect floors_with(tower.remount(), 200) == floors(1, 40)
+}
+
+test "a capacitor that runs out between two blocks leaves the synced readings"
+    with Device = tower.card() {
+  var files = tower.half_saved()
+  Device.restore_power(18_000)
+  Device.cut_power()
+  expect files.emergency_flush() fails Fault.no_power
+  expect floors_with(tower.remount(), 100) == floors(1, 40)
+}
+
+test "a capacitor that dies in a directory block leaves the volume damaged"
+    with Device = tower.card() {
+  var files = tower.half_saved()
+  Device.restore_power(18_200)
+  Device.cut_power()
+  expect files.emergency_flush() fails Fault.no_power
+  expect tower.remount() fails VolumeError.damaged(2)
+}
+
+test "a file or a log grows as far as its bad block, and a second flush saves the rest"
+    with Device = tower.card() {
+  var files = tower.empty(), size = 8192
+  is_log = each(false, true)
+  file = if is_log { files.open_log("a", 5000) } else { files.open("a") }
+  files.sync()
+  files.append(file, logged(0, 10_000))
+  Device.cut_power()
+  Device.schedule(:io_error, 2)
+  expect files.emergency_flush() fails Fault.io_error
+  if each(false, true) {
+    files.emergency_flush()
+    size = 10_000
+  }
+
+  expect_log(tower.remount(), file, if is_log { size - 5000 } else { 0 }, size)
 }

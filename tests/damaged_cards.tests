@@ -1,11 +1,13 @@
-// What the mount that only reads makes of each kind of damage.
+// What each kind of mount makes of a damaged card.
 
 import ../device { Device, Fault, Geometry }
-import ../flushfs { Damage, Refusal, VolumeError }
+import ../flushfs { Damage, FileSystem, Refusal, VolumeError }
 import ../simulator { Simulator }
 import ./support/rig {
-  BadBlocks, card, costs, expect_log, fill, fresh, logged, noise, patch, reading,
+  BadBlocks, block_size, card, contents, costs, expect_log, fill, fresh, logged, noise, patch,
+  reading,
 }
+import ./support/tower { floors, floors_with }
 
 with Device = card(500)
 
@@ -176,4 +178,86 @@ test "an entry with a limit that the volume couldn't hold, or with just a limit,
   patch(2, 24, [1])
   patch(3, 21, [1])
   expect_salvaged([("b", 300)], Damage { blocks: [2, 3] })
+}
+
+fn synced_tower() {
+  var files = tower.half_saved()
+  files.sync()
+}
+
+// Wraps the card, and fails every write. It counts those, and the switches to its capacitor.
+shared type ReadOnlyCard { requests: Int = 0 }
+
+ReadOnlyCard is Device {
+  forward geometry, read
+
+  fn write(edit self, _block: Size, _bytes: [u8]) fails Fault {
+    @requests += 1
+    fail Fault.io_error
+  }
+
+  fn switch_to_capacitor(edit self) fails Fault { @requests += 1 }
+}
+
+test "a card that has turned read-only gives every floor, though its bitmap is wrong"
+    with Device = tower.card() {
+  synced_tower()
+  fill(1, 0)
+  with Device = ReadOnlyCard {} {
+    expect flushfs.mount(tower.costs, tower.reserve) fails Fault.io_error
+    files = flushfs.mount_read_only(tower.costs)
+    expect floors_with(files, 200) == floors(1, 40) and files.damage == Damage {}
+  }
+
+  with Device = BadBlocks { blocks: [1] } {
+    expect flushfs.mount_read_only(tower.costs).damage == Damage {}
+  }
+}
+
+fn expect_only_reading(edit files: FileSystem) {
+  file = files.open("floor-7")
+  expect files.append(file, "x") fails Refusal.read_only
+  expect files.write(file, 0, "x") fails Refusal.read_only
+  expect files.remove(file) fails Refusal.read_only
+  expect files.open("floor-41") fails Refusal.read_only
+  expect files.price() == 0 and floors_with(files, 200) == floors(1, 40)
+}
+
+test "a reading mount refuses every change, whatever is called first" with Device = tower.card() {
+  synced_tower()
+  fill(1, 0)
+  var card = ReadOnlyCard {}
+  with Device = edit card {
+    var files = flushfs.mount_read_only(tower.costs)
+    expect_only_reading(edit files)
+    for reported in [0, tower.reserve] {
+      files.set_reserve(reported)
+      expect_only_reading(edit files)
+      files.sync()
+      expect_only_reading(edit files)
+      files.emergency_flush()
+      expect_only_reading(edit files)
+    }
+  }
+
+  expect card.requests == 0
+}
+
+test "a bad directory block only costs the floors that are in it" with Device = tower.card() {
+  synced_tower()
+  fill(3, 255)
+  expect tower.remount() fails VolumeError.damaged(3)
+
+  files = flushfs.mount_read_only(tower.costs)
+  expect floors_with(files, 200) == floors(1, 32) and files.names().size == 32
+  expect files.damage == Damage { blocks: [3] }
+}
+
+test "two floors that name one pointer block are both left out" with Device = tower.card() {
+  synced_tower()
+  patch(2, 128 + 16, contents(2)[16..20])
+
+  files = flushfs.mount_read_only(tower.costs)
+  expect floors_with(files, 200) == floors(3, 40) and files.names().size == 38
+  expect files.damage == Damage { blocks: [2] }
 }
