@@ -4,8 +4,8 @@ import ../device { Device, Fault, Geometry }
 import ../flushfs { Damage, FileSystem, Refusal, VolumeError }
 import ../simulator { Simulator }
 import ./support/rig {
-  BadBlocks, block_size, card, contents, costs, expect_log, fill, fresh, logged, noise, patch,
-  reading,
+  BadBlocks, FadedBlocks, StuckBlocks, block_size, card, contents, costs, expect_log, fill, fresh,
+  logged, noise, patch, reading,
 }
 import ./support/tower { floors, floors_with }
 
@@ -260,4 +260,21 @@ test "two floors that name one pointer block are both left out" with Device = to
   files = flushfs.mount_read_only(tower.costs)
   expect floors_with(files, 200) == floors(3, 40) and files.names().size == 38
   expect files.damage == Damage { blocks: [2] }
+}
+
+test "a mount rewrites a bitmap that it can't read, and only fails if it can't write it either"
+    with Device = tower.card() {
+  var files = tower.logs_given(100)
+  files.sync()
+  with Device = FadedBlocks { blocks: Set.of([1]) } {
+    with Device = StuckBlocks { blocks: [1] } {
+      expect flushfs.mount(tower.costs, tower.reserve) fails Fault.io_error
+      expect floors_with(flushfs.mount_read_only(tower.costs), 100) == floors(1, 40)
+    }
+
+    files = flushfs.mount(tower.costs, tower.reserve)
+    expect files.repairs == 1 and files.free_blocks() == 3060
+    expect floors_with(files, 100) == floors(1, 40)
+    expect flushfs.mount(tower.costs, tower.reserve).repairs == 0
+  }
 }

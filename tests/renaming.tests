@@ -265,3 +265,30 @@ test "if the device fails during a rename, the file keeps its old name" {
   files = power_up(7)
   expect bytes_by_name(edit files) == ["b=b", "c=c", "d=a"]
 }
+
+test "a name that a failed write stored isn't on the card twice, after it passes to another floor"
+    with Device = tower.card() {
+  var files = tower.empty()
+  all = floors(1, 40).map(floor => files.open("floor-{floor}"))
+  for file in all { files.append(file, "hello") }
+  files.sync()
+  files.rename(all[0], "quake")
+  with Device = FalseErrors {} { expect files.sync() fails Fault.io_error }
+
+  // The last of these comes too late to strike.
+  operations = each(0..=6)
+  Device.schedule(:clean_cut, operations)
+  {
+    files.rename(all[0], "quake-old")
+    files.rename(all[39], "quake")
+    files.append(all[39], "more")
+    files.sync()
+  } catch Fault.no_power {
+    expect operations < 6
+  }
+
+  Device.cut_power()  // This cancels a cut that's still to come.
+  for found in [tower.remount(), flushfs.mount_read_only(tower.costs)] {
+    expect found.names().size == 40 and all.all(file => found.read_all(file).starts_with("hello"))
+  }
+}

@@ -3,7 +3,8 @@
 import random { Rng }
 import ../device { Device }
 import ../flushfs { File, FileSystem }
-import ./support/rig { block_size, card, costs, fresh }
+import ./support/rig { block_size, card, costs, fresh, reading }
+import ./support/tower { floors, floors_with }
 
 with Device = card()
 
@@ -151,4 +152,24 @@ test "a log takes few writes however small it is, and costs the files beside it 
   }
 
   expect Device.writes - before <= most
+}
+
+test "a floor's readings take few writes on a reserve that dips after each one"
+    with Device = tower.card() {
+  var files = tower.empty()
+  logs = tower.forty_logs(edit files)
+  for sensor, log in logs[..32] { files.append(log, reading(0, sensor)) }
+  (high, writes) = (each(14_800, 54_400), Device.writes)
+  for number in 0..10_000 {
+    files.set_reserve(high)
+    files.append(logs[39], reading(number, 39))
+    files.set_reserve(14_000)
+  }
+
+  expect Device.writes - writes < 500
+  Device.restore_power(14_000)
+  Device.cut_power()
+  files.emergency_flush()
+  files = tower.remount()
+  expect floors_with(files, 24) == floors(1, 32) and floors_with(files, 240_000) == [40]
 }

@@ -96,6 +96,18 @@ pub FadedBlocks is Device {
   }
 }
 
+// Wraps the card, and counts the writes that are tried.
+pub shared type WriteCounter { pub tries: Int = 0 }
+
+pub WriteCounter is Device {
+  forward geometry, read, switch_to_capacitor
+
+  fn write(edit self, block: Size, bytes: [u8]) fails Fault {
+    @tries += 1
+    Device.write(block, bytes)
+  }
+}
+
 pub fn fill(block: Size, byte: u8) {
   Device.write(block, List.filled(Device.geometry().block_size, byte))
 }

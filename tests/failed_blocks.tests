@@ -1,8 +1,11 @@
-// Data and pointer blocks that fail on the mains.
+// Data and pointer blocks that fail on the mains. failed_flushes.tests has those on the capacitor.
 
 import ../device { Device, Fault }
 import ../flushfs { Pending }
-import ./support/rig { StuckBlocks, block_size, card, costs, fresh, noise, power_up }
+import ./support/rig {
+  StuckBlocks, WriteCounter, block_size, card, costs, fresh, logged, noise, power_up, reading,
+}
+import ./support/tower { floors, floors_with }
 
 // With two files, the bitmap is block 1, the directory is block 2, and the first data block is 3.
 // Its pointer block is 4.
@@ -95,4 +98,75 @@ test "a file can be removed even if its failed blocks fill the reserve" {
 
   files = power_up(7)
   expect files.names() == ["b"] and files.repairs == 0
+}
+
+// This is floor-1's first data block.
+fn worn() -> StuckBlocks { StuckBlocks { blocks: [4] } }
+
+test "the other floors go on logging past one floor's bad block, with few writes"
+    with Device = tower.card() {
+  set_time_limit(120s)
+  (are_logs, head_start) = each((true, 0), (false, 0), (true, 400_000))
+  var files = tower.empty(), counter = WriteCounter {}
+  if are_logs { _ = tower.forty_logs(edit files) }
+  all = floors(1, 40).map(floor => files.open("floor-{floor}"))
+  files.sync()
+  with Device = worn() {
+    files.append(all[0], logged(0, head_start))
+    for number in 0..3600 {
+      files.append(all[0], reading(number)) catch Fault.io_error {}
+      with Device = edit counter {
+        for sensor in 1..40 { files.append(all[sensor], reading(number, sensor)) }
+      }
+    }
+
+    expect counter.tries < 4000
+  }
+
+  Device.cut_power()
+  with Device = worn() { expect files.emergency_flush() fails Fault.io_error }
+  files = tower.remount()
+  expect floors_with(files, 0) == [1] and floors_with(files, 86_400) == floors(2, 40)
+}
+
+test "a sync saves the other floors before it fails for a bad block" with Device = tower.card() {
+  var files = tower.logs_given(100)
+  with Device = worn() { expect files.sync() fails Fault.io_error }
+  files = tower.remount()
+  expect floors_with(files, 0) == [1] and floors_with(files, 100) == floors(2, 40)
+}
+
+test "a floor's readings fail until its bad block recovers or it's removed"
+    with Device = tower.card() {
+  var files = tower.logs_given(100)
+  first = files.open("floor-1")
+  with Device = worn() {
+    expect files.sync() fails Fault.io_error
+    expect files.append(first, logged(100, 124)) fails Fault.io_error
+    expect files.read_all(first) == logged(0, 100)
+    files.append(files.open("floor-2"), logged(100, 124, 1))
+  }
+
+  if each(true, false) {
+    files.append(first, logged(100, 124))
+    Device.cut_power()
+    files.emergency_flush()
+    expect floors_with(tower.remount(), 124) == [1, 2]
+  } else {
+    with Device = worn() {
+      files.remove(first)
+      files.sync()
+    }
+
+    expect files.price() == 0
+  }
+}
+
+test "the reserve can be lowered past a bad block" with Device = tower.card() {
+  var files = tower.logs_given(5000)
+  with Device = worn() {
+    files.set_reserve(14_000)
+    expect files.price() <= 14_000
+    files.append(files.open("floor-40"), reading(0))
+  }
 }
