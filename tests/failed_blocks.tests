@@ -1,9 +1,10 @@
 // Data and pointer blocks that fail on the mains. failed_flushes.tests has those on the capacitor.
 
 import ../device { Device, Fault }
-import ../flushfs { Pending }
+import ../flushfs { Damage, Pending, Refusal, VolumeError }
 import ./support/rig {
-  StuckBlocks, WriteCounter, block_size, card, costs, fresh, logged, noise, power_up, reading,
+  BadBlocks, FadedBlocks, StuckBlocks, WriteCounter, block_size, card, costs, fresh, logged, noise,
+  power_up, reading,
 }
 import ./support/tower { floors, floors_with }
 
@@ -168,5 +169,96 @@ test "the reserve can be lowered past a bad block" with Device = tower.card() {
     files.set_reserve(14_000)
     expect files.price() <= 14_000
     files.append(files.open("floor-40"), reading(0))
+  }
+}
+
+test "a write of no bytes tries its file's failed block again, but one that's refused doesn't"
+    with Device = tower.card() {
+  var files = tower.logs_given(100), counter = WriteCounter {}
+  first = files.open("floor-1")
+  with Device = worn() {
+    expect files.sync() fails Fault.io_error
+    with Device = edit counter { expect files.write(first, 101, "x") fails Refusal.past_end }
+    expect counter.tries == 0
+    with Device = edit counter { expect files.append(first, "") fails Fault.io_error }
+    expect counter.tries == 1
+  }
+
+  with Device = edit counter { files.append(first, "") }
+  expect counter.tries == 2 and files.price() == 2400
+}
+
+test "another floor's bad block keeps a removed floor's name from a new file, but not from a rename"
+    with Device = tower.card() {
+  var files = tower.logs_given(100)
+  with Device = worn() {
+    files.remove(files.open("floor-2"))
+    expect files.open("floor-2") fails Fault.io_error
+    files.rename(files.open("floor-3"), "floor-2")
+    _ = files.open("roof")
+  }
+
+  expect files.names().size == 40
+}
+
+test "once failed blocks have failed a fall in the reserve, a removal needs the old reserve again"
+    with Device = tower.card() {
+  var files = tower.empty()
+  log = files.open_log("a", 1_200_000)
+  files.sync()
+  files.append(log, logged(0, 40_960))
+  with Device = StuckBlocks { blocks: List.filled_by(10, index => 4 + index) } {
+    expect files.set_reserve(4800) fails Fault.io_error
+    expect files.price() == 6400 and files.reserve() == 54_400
+    expect files.remove(log) fails Refusal.reserve_too_low
+
+    files.set_reserve(54_400)
+    files.remove(log)
+    files.set_reserve(4800)
+    expect files.price() == 2800
+  }
+}
+
+test "a torn pointer block leaves the card to the reading mount, unless its file is removed first"
+    with Device = tower.card() {
+  var files = tower.empty()
+  (a, b) = (files.open("a"), files.open("b"))
+  for sensor, file in [a, b] { files.append(file, logged(0, 100, sensor)) }
+  files.sync()
+  files.append(a, logged(100, 4196))
+  files.append(b, logged(100, 200, 1))
+  torn = BadBlocks { blocks: [5] }
+  with Device = torn { expect files.sync() fails Fault.io_error }
+
+  if each(true, false) {
+    expect tower.remount() fails VolumeError.damaged(5)
+    files = flushfs.mount_read_only(tower.costs)
+    expect files.read_all(b) == logged(0, 200, 1) and files.size(a) == 0
+    expect files.damage == Damage { blocks: [5], cut_short: ["a"] }
+  } else {
+    with Device = torn {
+      files.remove(a)
+      files.sync()
+    }
+
+    files = tower.remount()
+    expect files.names() == ["b"] and files.repairs == 0
+  }
+}
+
+test "a log whose last block can't be read takes no appends, but can be put aside"
+    with Device = tower.card() {
+  var files = tower.logs_given(100)
+  files.sync()
+  with Device = FadedBlocks { blocks: Set.of([4]) } {
+    files = flushfs.mount(tower.costs, tower.reserve)
+    expect files.append(files.open("floor-1"), reading(0)) fails Fault.io_error
+    files.rename(files.open("floor-1"), "worn-1")
+    files.append(files.open_log("floor-1", 1_200_000), reading(0))
+    files.sync()
+
+    files = flushfs.mount(tower.costs, tower.reserve)
+    expect files.names().size == 41 and files.size(files.open("worn-1")) == 100
+    expect files.read_all(files.open("floor-1")) == reading(0)
   }
 }

@@ -179,3 +179,22 @@ test "a file or a log grows as far as its bad block, and a second flush saves th
 
   expect_log(tower.remount(), file, if is_log { size - 5000 } else { 0 }, size)
 }
+
+test "a log doesn't grow over a block that was saved once, and then failed"
+    with Device = tower.card() {
+  var files = tower.empty()
+  log = files.open_log("a", 1_200_000)
+  files.sync()
+  _ = files.open("b")
+  files.append(log, logged(0, 5000))
+
+  // This saves the log's own blocks, but its entry waits for b.
+  for reserve in [2400, tower.reserve] { files.set_reserve(reserve) }
+  expect files.pending()
+    == Pending { data_blocks: 0, directory_blocks: 1, pointer_blocks: 0, bitmap_blocks: 0 }
+
+  files.append(log, logged(5000, 5100))
+  Device.cut_power()
+  with Device = BadBlocks { blocks: [5] } { expect files.emergency_flush() fails Fault.io_error }
+  expect_log(tower.remount(), log, 0, 4096)
+}

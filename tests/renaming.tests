@@ -204,6 +204,22 @@ test "a crash doesn't find a name twice, after a log takes one that a failed wri
   expect flushfs.mount_read_only(costs).names() == ["b", "c", "pad"]
 }
 
+test "a crash doesn't find a name twice, after a failed write of a log's entry stored it"
+    with Device = card(300) {
+  var files = fresh(45, max_files: 4)
+  (log, _, other) = (files.open_log("x", 10), files.open("pad"), files.open("y"))
+  files.sync()
+  files.rename(log, "b")
+  with Device = FalseErrors { only: 2 } {
+    expect files.append(log, logged(0, 2000)) fails Fault.io_error
+  }
+
+  files.rename(log, "c")
+  writes = Device.writes
+  files.rename(other, "b")
+  expect Device.writes == writes + 1 and power_up(45).names() == ["c", "pad", "y"]
+}
+
 test "after writes that fail, a name only costs a write while the card may still have it" {
   var files = fresh(12, max_files: 4)
   (a, _, c) = three_files(edit files)

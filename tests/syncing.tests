@@ -2,7 +2,7 @@
 
 import ../device { Device }
 import ../flushfs
-import ./support/rig { reading }
+import ./support/rig { logged, reading }
 import ./support/tower { floors, floors_with }
 
 with Device = tower.card()
@@ -21,4 +21,13 @@ test "syncing at intervals limits what a reset loses, for some more writes" {
 
   expect Device.writes - writes == cost
   expect floors_with(tower.remount(), (50_000 - 50_000 % interval) * 24) == floors(1, 40)
+}
+
+test "after a reset a log may go back, and a read past its end then gives no bytes" {
+  var files = tower.empty(), into = List.filled(24, u8(0))
+  first = tower.forty_logs(edit files)[0]
+  files.append(first, logged(0, 2400))
+
+  files = tower.remount()
+  expect files.size(first) == 0 and files.read(first, 2400, edit into) == 0
 }

@@ -67,15 +67,15 @@ pub StuckBlocks is Device {
   }
 }
 
-// Wraps the card, and reports an error for every write, though it's stored.
-pub data FalseErrors {}
+// Wraps the card, and reports an error for every write, or just one block's, though it's stored.
+pub data FalseErrors { only: Size? = none }
 
 pub FalseErrors is Device {
   forward geometry, read, switch_to_capacitor
 
   fn write(self, block: Size, bytes: [u8]) fails Fault {
     Device.write(block, bytes)
-    fail Fault.io_error
+    if @only is none or @only == block { fail Fault.io_error }
   }
 }
 
