@@ -120,6 +120,12 @@ pub spec fn Ledger.owns_part_of(self, before: Ledger) -> Bool {
     and every block: Size { not @has_shared(block) or before.has_shared(block) }
 }
 
+// What every step of saving keeps true, however it ends. Blocks may have left the ledger and the
+// buffer together, but a flush would still leave the same bytes on the device.
+pub spec fn Ledger.loses_nothing(self, before: Ledger, buffer: Buffer, old_buffer: Buffer) -> Bool {
+  @covers(buffer) and @owns_part_of(before) and buffer.keeps(old_buffer)
+}
+
 // Whether each block that's newly shared was asked for as one.
 pub spec fn Ledger.shares_no_more_than(self, before: Ledger, needs: [Need]) -> Bool {
   every block: Size {
@@ -227,13 +233,13 @@ pub fn Ledger.admit(edit self, edit buffer: Buffer, slot: Slot, needs: [Need]) f
 
 fn Ledger.make_room(edit self, edit buffer: Buffer, needs: [Need]) fails Fault {
   proved require @covers(buffer) and needs.size <= buffer.capacity()
-  claim @covers(buffer) and @owns_part_of(old self) and buffer.keeps(old buffer)
+  claim @loses_nothing(old self, buffer, old buffer)
   claim @only_stalls_on_error(old self)
   claim if succeeds { count_missing(needs, buffer) <= buffer.room() } else { device_has_failed() }
 
   // This is counted anew each time, since a save may write some of the blocks that are needed.
   while count_missing(needs, buffer) > buffer.room() {
-    invariant @covers(buffer) and @owns_part_of(old self) and buffer.keeps(old buffer)
+    invariant @loses_nothing(old self, buffer, old buffer)
     invariant @only_stalls_on_error(old self)
     decreases @work_left(buffer)
 
@@ -493,7 +499,7 @@ fn Ledger.disown_oldest(edit self, slot: Slot, kind: Kind) {
 // block.
 pub fn Ledger.save_log(edit self, edit buffer: Buffer, slot: Slot, entry: Place) fails Fault {
   proved require @covers(buffer) and buffer.can_have_entry(entry.at) and not @is_stalled(slot)
-  claim @covers(buffer) and @owns_part_of(old self) and buffer.keeps(old buffer)
+  claim @loses_nothing(old self, buffer, old buffer)
   claim if succeeds { not @is_stalled(slot) } else { device_has_failed() }
 
   if @accounts.has(slot) { @save_own(edit buffer, slot, :data, 0) }
@@ -504,7 +510,7 @@ pub fn Ledger.save_log(edit self, edit buffer: Buffer, slot: Slot, entry: Place)
 // Tries every block once, and fails at the end if any is left.
 pub fn Ledger.sync(edit self, edit buffer: Buffer) fails Fault {
   proved require @covers(buffer)
-  claim @covers(buffer) and @owns_part_of(old self) and buffer.keeps(old buffer)
+  claim @loses_nothing(old self, buffer, old buffer)
   claim if succeeds { buffer.size() == 0 and @failed.is_empty() } else { device_has_failed() }
 
   @retry_all(edit buffer)
@@ -520,12 +526,12 @@ pub fn Ledger.sync(edit self, edit buffer: Buffer) fails Fault {
 // Saves until the buffer holds no more than this many blocks.
 pub fn Ledger.save_down_to(edit self, edit buffer: Buffer, blocks: Int) fails Fault {
   proved require @covers(buffer) and blocks >= 0
-  claim @covers(buffer) and @owns_part_of(old self) and buffer.keeps(old buffer)
+  claim @loses_nothing(old self, buffer, old buffer)
   claim if succeeds { buffer.size() <= blocks } else { device_has_failed() }
 
   if buffer.size() > blocks and @should_save_all(blocks) { @save_accounts(edit buffer) }
   while buffer.size() > blocks {
-    invariant @covers(buffer) and @owns_part_of(old self) and buffer.keeps(old buffer)
+    invariant @loses_nothing(old self, buffer, old buffer)
     decreases @work_left(buffer)
 
     if not @save_more(edit buffer) {
@@ -538,7 +544,7 @@ pub fn Ledger.save_down_to(edit self, edit buffer: Buffer, blocks: Int) fails Fa
 // Saves every file whole, which leaves just the failed blocks and those that wait for them.
 fn Ledger.save_accounts(edit self, edit buffer: Buffer) fails Fault {
   proved require @covers(buffer)
-  claim @covers(buffer) and @owns_part_of(old self) and buffer.keeps(old buffer)
+  claim @loses_nothing(old self, buffer, old buffer)
   claim @only_stalls_on_error(old self)
   claim if succeeds { @accounts.is_empty() } else { device_has_failed() }
   claim if succeeds and old @accounts.size > 0 {
@@ -546,7 +552,7 @@ fn Ledger.save_accounts(edit self, edit buffer: Buffer) fails Fault {
   }
 
   while not @accounts.is_empty() {
-    invariant @covers(buffer) and @owns_part_of(old self) and buffer.keeps(old buffer)
+    invariant @loses_nothing(old self, buffer, old buffer)
     invariant @work_left(buffer) <= (old self).work_left(old buffer)
     decreases @work_left(buffer)
 
@@ -560,7 +566,7 @@ fn Ledger.save_accounts(edit self, edit buffer: Buffer) fails Fault {
 // returns false if they all fail.
 fn Ledger.save_more(edit self, edit buffer: Buffer) -> Bool fails Fault {
   proved require @covers(buffer) and buffer.size() > 0
-  claim @covers(buffer) and @owns_part_of(old self) and buffer.keeps(old buffer)
+  claim @loses_nothing(old self, buffer, old buffer)
   claim @only_stalls_on_error(old self)
   claim if succeeds and result {
     @work_left(buffer) < (old self).work_left(old buffer)
@@ -603,7 +609,7 @@ spec fn count_data(accounts: Map<Slot, Account>) -> Int {
 fn Ledger.save_best(edit self, edit buffer: Buffer) fails Fault {
   proved require @covers(buffer) and not @accounts.is_empty()
   claim if fails { device_has_failed() }
-  claim @covers(buffer) and @owns_part_of(old self) and buffer.keeps(old buffer)
+  claim @loses_nothing(old self, buffer, old buffer)
   claim @only_stalls_on_error(old self)
   claim if succeeds { @work_left(buffer) < (old self).work_left(old buffer) }
 
@@ -655,7 +661,7 @@ proof fn some_file_is_waiting(ledger: Ledger, buffer: Buffer) {
 // Each step leaves the ledger right, in case the next write fails.
 fn Ledger.save_file(edit self, edit buffer: Buffer, slot: Slot) fails Fault {
   proved require @covers(buffer) and @accounts.has(slot)
-  claim @covers(buffer) and @owns_part_of(old self) and buffer.keeps(old buffer)
+  claim @loses_nothing(old self, buffer, old buffer)
   claim @only_stalls_on_error(old self)
 
   claim if succeeds { @accounts.size == old @accounts.size - 1 } else { device_has_failed() }
@@ -734,7 +740,7 @@ spec fn Ledger.stays_after(self, slot: Slot, block: Size) -> Bool {
 // Saves a file's data or pointer blocks, apart from the newest few.
 fn Ledger.save_own(edit self, edit buffer: Buffer, slot: Slot, kind: Kind, kept: Size) fails Fault {
   proved require @covers(buffer) and @accounts.has(slot)
-  claim @covers(buffer) and @owns_part_of(old self) and buffer.keeps(old buffer)
+  claim @loses_nothing(old self, buffer, old buffer)
   claim @only_stalls_on_error(old self)
   claim @has_only_saved(slot, old self, buffer, old buffer)
   claim if fails { device_has_failed() }
@@ -751,7 +757,7 @@ fn Ledger.save_own(edit self, edit buffer: Buffer, slot: Slot, kind: Kind, kept:
   }
 
   while @count_own(slot, kind) > kept {
-    invariant @covers(buffer) and @owns_part_of(old self) and buffer.keeps(old buffer)
+    invariant @loses_nothing(old self, buffer, old buffer)
     decreases @count_own(slot, kind)
 
     @save_oldest(edit buffer, slot, kind)
@@ -761,7 +767,7 @@ fn Ledger.save_own(edit self, edit buffer: Buffer, slot: Slot, kind: Kind, kept:
 // Saves a file's oldest data or pointer block, or sets it aside if the device reports an error.
 fn Ledger.save_oldest(edit self, edit buffer: Buffer, slot: Slot, kind: Kind) fails Fault {
   proved require @covers(buffer) and @count_own(slot, kind) > 0
-  claim @covers(buffer) and @owns_part_of(old self) and buffer.keeps(old buffer)
+  claim @loses_nothing(old self, buffer, old buffer)
   claim @only_stalls_on_error(old self) and @has_only_saved(slot, old self, buffer, old buffer)
   claim if fails { device_has_failed() }
   claim device_has_failed() or buffer.size() == old buffer.size() - 1
@@ -776,7 +782,7 @@ fn Ledger.save_oldest(edit self, edit buffer: Buffer, slot: Slot, kind: Kind) fa
 // Gives up a file's newest share of a block. The last to leave writes it, unless it's held back.
 fn Ledger.leave_newest(edit self, edit buffer: Buffer, slot: Slot) fails Fault {
   proved require @covers(buffer) and @accounts.has(slot) and @accounts[slot].shared_blocks.size > 0
-  claim @covers(buffer) and @owns_part_of(old self) and buffer.keeps(old buffer)
+  claim @loses_nothing(old self, buffer, old buffer)
   claim @has_only_saved(slot, old self, buffer, old buffer)
   claim @count_own(slot, :data) == (old self).count_own(slot, :data)
   claim @count_own(slot, :pointer) == (old self).count_own(slot, :pointer)

@@ -96,7 +96,7 @@ fn Ledger.hold_back(edit self, slot: Slot, block: Size) {
 // Tries each of a file's failed blocks again, and fails if any is left.
 pub fn Ledger.recover(edit self, edit buffer: Buffer, slot: Slot) fails Fault {
   proved require @covers(buffer)
-  claim @covers(buffer) and @owns_part_of(old self) and buffer.keeps(old buffer)
+  claim @loses_nothing(old self, buffer, old buffer)
   claim if succeeds { not @is_stalled(slot) } else { device_has_failed() }
 
   @retry(edit buffer, slot)
@@ -105,14 +105,14 @@ pub fn Ledger.recover(edit self, edit buffer: Buffer, slot: Slot) fails Fault {
 
 fn Ledger.retry_all(edit self, edit buffer: Buffer) fails Fault {
   proved require @covers(buffer)
-  claim @covers(buffer) and @owns_part_of(old self) and buffer.keeps(old buffer)
+  claim @loses_nothing(old self, buffer, old buffer)
   claim @only_stalls_on_error(old self)
   claim device_has_failed() or (succeeds and every slot: Slot { not @failed.has(slot) })
   claim @has_retried(old self, buffer, old buffer)
 
   slots = @failed.keys()
   for done, slot in slots {
-    invariant @covers(buffer) and @owns_part_of(old self) and buffer.keeps(old buffer)
+    invariant @loses_nothing(old self, buffer, old buffer)
     invariant @only_stalls_on_error(old self) and @has_retried(old self, buffer, old buffer)
     invariant device_has_failed() or every i in 0..done { not @failed.has(slots[i]) }
 
@@ -131,7 +131,7 @@ spec fn Ledger.has_retried(self, before: Ledger, buffer: Buffer, old_buffer: Buf
 
 fn Ledger.retry(edit self, edit buffer: Buffer, slot: Slot) fails Fault {
   proved require @covers(buffer)
-  claim @covers(buffer) and @owns_part_of(old self) and buffer.keeps(old buffer)
+  claim @loses_nothing(old self, buffer, old buffer)
   claim @only_stalls_on_error(old self)
   claim device_has_failed() or (succeeds and not @is_stalled(slot))
   claim @has_retried(old self, buffer, old buffer)
