@@ -30,68 +30,74 @@ pub fn Ledger.save_log(edit self, edit buffer: Buffer, slot: Slot, entry: Place)
   buffer.save_entry(entry)
 }
 
+// Saves until the reserve can pay for these blocks too.
 fn Ledger.make_room(edit self, edit buffer: Buffer, needs: [Need]) fails Fault {
   proved require @covers(buffer) and needs.size <= buffer.capacity()
   claim @loses_nothing(old self, buffer, old buffer)
   claim @only_stalls_on_error(old self)
   claim if succeeds { count_missing(needs, buffer) <= buffer.room() } else { device_has_failed() }
 
-  // This is counted anew each time, since a save may write some of the blocks that are needed.
-  while count_missing(needs, buffer) > buffer.room() {
-    invariant @loses_nothing(old self, buffer, old buffer)
-    invariant @only_stalls_on_error(old self)
-    decreases @work_left(buffer)
-
-    if @should_save_all(buffer.size()) and not @accounts.is_empty() {
-      @save_accounts(edit buffer)
-    } else if not @save_more(edit buffer) {
-      fail Fault.io_error
-    }
+  if not @save_to_fit(edit buffer, needs, buffer.capacity(), may_save_all: true) {
+    fail Fault.io_error
   }
 }
 
-// Saves until the buffer holds no more than this many blocks.
+// Saves until the buffer holds no more than this many blocks, for a reserve that has fallen.
 pub fn Ledger.save_down_to(edit self, edit buffer: Buffer, blocks: Int) fails Fault {
   proved require @covers(buffer) and blocks >= 0
   claim @loses_nothing(old self, buffer, old buffer)
   claim if succeeds { buffer.size() <= blocks } else { device_has_failed() }
 
+  // One deep fall takes many whole saves, though no quiet file is in the way. So only the saves
+  // from before this one can be a reason to save everything.
   if buffer.size() > blocks and @should_save_all(blocks) { @save_accounts(edit buffer) }
-  while buffer.size() > blocks {
-    invariant @loses_nothing(old self, buffer, old buffer)
-    decreases @work_left(buffer)
-
-    if not @save_more(edit buffer) {
-      @save_neighbors(edit buffer)
-      fail Fault.io_error
-    }
+  if not @save_to_fit(edit buffer, [], blocks, may_save_all: false) {
+    // The capacitor can no longer pay for a flush, so the other files' entries can't wait for one.
+    @save_neighbors(edit buffer)
+    fail Fault.io_error
   }
 }
 
-// Saves from the best file. Only if there's none does it try the failed blocks again, and then it
-// returns false if they all fail.
-fn Ledger.save_more(edit self, edit buffer: Buffer) -> Bool fails Fault {
-  proved require @covers(buffer) and buffer.size() > 0
+// Saves until the blocks that are held or needed come to no more than `limit`. Failed blocks are
+// only tried again once there's nothing else to save, and it returns false if they all fail.
+fn Ledger.save_to_fit(
+  edit self,
+  edit buffer: Buffer,
+  needs: [Need],
+  limit: Int,
+  may_save_all: Bool,
+) -> Bool fails Fault {
+  proved require @covers(buffer) and needs.size <= limit
   claim @loses_nothing(old self, buffer, old buffer)
   claim @only_stalls_on_error(old self)
   claim if succeeds and result {
-    @work_left(buffer) < (old self).work_left(old buffer)
+    buffer.size() + count_missing(needs, buffer) <= limit
   } else {
     device_has_failed()
   }
 
   claim if succeeds { result or @accounts.is_empty() }
 
-  if not @accounts.is_empty() {
-    @save_best(edit buffer)
-    return true
+  // This is counted anew each time, since a save may write some of the blocks that are needed.
+  while buffer.size() + count_missing(needs, buffer) > limit {
+    invariant @loses_nothing(old self, buffer, old buffer)
+    invariant @only_stalls_on_error(old self)
+    decreases @work_left(buffer)
+
+    held = buffer.size()
+    if @accounts.is_empty() {
+      proof some_file_is_waiting(self, buffer)
+      prove @failed.has(@failed.key_at(0))
+      @retry_all(edit buffer)
+      if buffer.size() == held { return false }
+    } else if may_save_all and @should_save_all(held) {
+      @save_accounts(edit buffer)
+    } else {
+      @save_best(edit buffer)
+    }
   }
 
-  proof some_file_is_waiting(self, buffer)
-  prove @failed.has(@failed.key_at(0))
-  held = buffer.size()
-  @retry_all(edit buffer)
-  buffer.size() < held
+  true
 }
 
 // Quiet files that release little are never picked, and could keep the reserve forever while busy
