@@ -104,7 +104,18 @@ fn Ledger.save_to_fit(
 // ones were saved at every append, or at every dip in the reserve. So once that may be happening,
 // everything is saved, though `kept` blocks could stay. It adds at most one write for every two
 // whole saves.
-fn Ledger.should_save_all(self, kept: Int) -> Bool { @whole_saves / 2 >= kept }
+fn Ledger.should_save_all(self, kept: Size) -> Bool { @whole_saves / 2 >= kept }
+
+// On a card that fails every sync, the count may never start again. So it stops once it's enough
+// for a buffer of any size.
+fn Ledger.count_whole_save(edit self) {
+  claim never panics
+  claim every kept: Size {
+    @should_save_all(kept) == ((old @whole_saves + 1) / 2 >= kept)
+  }
+
+  if not @should_save_all(1 << 56) { @whole_saves += 1 }
+}
 
 // Saves every file whole, which leaves just the failed blocks and those that wait for them.
 fn Ledger.save_accounts(edit self, edit buffer: Buffer) fails Fault {
@@ -169,7 +180,7 @@ fn Ledger.save_best(edit self, edit buffer: Buffer) fails Fault {
     @save_own(edit buffer, slot, :data, 1)
   } else {
     @save_file(edit buffer, slot)
-    @whole_saves += 1
+    @count_whole_save()
   }
 }
 
