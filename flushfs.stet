@@ -526,7 +526,7 @@ fn FileSystem.admit_removal(edit self, slot: Slot) fails Fault {
     return @admit_entry(slot)
   }
 
-  failed = @inodes[slot].data_blocks.first_where(block => @ledger.is_set_aside(slot, block))
+  failed = @inodes[slot].data_blocks.first_where(block => @ledger.is_failed_block(slot, block))
     else return @admit_entry(slot)
   @ledger.admit_instead(edit @buffer, slot, failed)
   proof only_a_data_block_is_lost(old self, @buffer, slot, failed)

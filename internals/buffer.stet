@@ -303,15 +303,15 @@ pub fn Buffer.save_entry(edit self, entry: Place) fails Fault {
 
 // Saves a directory block, but doesn't let the entries at these positions grow. The block stays
 // held.
-pub fn Buffer.save_except_sizes(edit self, block: Size, held_back: [Size]) fails Fault {
-  proved require every at in held_back { @can_have_entry(at) }
+pub fn Buffer.save_except_sizes(edit self, block: Size, capped: [Size]) fails Fault {
+  proved require every at in capped { @can_have_entry(at) }
   claim @holds_the_same_as(old self)
   claim if fails { device_has_failed() }
 
   edit page = @pages.get(block) else return
   loaded = page.loaded else return
   var bytes = copy page.bytes
-  for at in held_back { lower_size(edit bytes, at, load_size(loaded, at)) }
+  for at in capped { lower_size(edit bytes, at, load_size(loaded, at)) }
   write_directory(block, bytes, edit @unsure_names)
   page.loaded = bytes
 }
@@ -409,12 +409,12 @@ pub fn Buffer.emergency_flush(edit self, entries: Map<Size, Place>) fails Fault 
       }
     }
 
-    invariant @are_held_at(ends, stand_ins)
+    invariant @are_capped_at(ends, stand_ins)
 
     @flush_block(block, stand_ins) catch :io_error {
       has_failed = true
       if entries.get(block) is some(entry) {
-        @hold_back(entry, @pages[block].start, edit stand_ins)
+        @cap_size(entry, @pages[block].start, edit stand_ins)
         spec start = @pages[block].start
         spec ends = ends.with_entry(entry, min(start, ends.get(entry) else start))
       }
@@ -436,11 +436,12 @@ pub spec fn is_fit_to_flush(
   entries: Map<Size, Place>,
 ) -> Bool {
   bytes.size == page.bytes.size and every at in 0..bytes.size {
-    page.bytes[at] == bytes[at] or (page.loaded is not none and is_held_back(block, at, entries))
+    page.bytes[at] == bytes[at]
+      or (page.loaded is not none and is_in_capped_size(block, at, entries))
   }
 }
 
-spec fn is_held_back(block: Size, at: Int, entries: Map<Size, Place>) -> Bool {
+spec fn is_in_capped_size(block: Size, at: Int, entries: Map<Size, Place>) -> Bool {
   any Device.write(bad, _) failed _ {
     entries.get(bad) is some(entry) and entry.block == block and is_in_size(entry.at, at)
   }
@@ -478,8 +479,8 @@ spec fn fails_before(
   }
 }
 
-// Whether each entry is to be written with its latest size, unless `ends` holds its file back.
-spec fn Buffer.are_held_at(self, ends: SpecMap<Place, Size>, stand_ins: StandIns) -> Bool {
+// Whether each entry is to be written with its latest size, unless `ends` has a cap for it.
+spec fn Buffer.are_capped_at(self, ends: SpecMap<Place, Size>, stand_ins: StandIns) -> Bool {
   every block, page in @pages {
     every at: Size {
       not @can_have_entry(at)
@@ -520,7 +521,7 @@ fn Buffer.flush_block(edit self, block: Size, stand_ins: StandIns) fails Fault {
 }
 
 // Keeps the flush from letting a file grow past `end`.
-fn Buffer.hold_back(self, entry: Place, end: Size, edit stand_ins: StandIns) {
+fn Buffer.cap_size(self, entry: Place, end: Size, edit stand_ins: StandIns) {
   proved require @can_have_entry(entry.at)
   proved require every _, bytes in stand_ins { bytes.size == @block_size }
   claim every _, bytes in stand_ins { bytes.size == @block_size }

@@ -25,8 +25,8 @@ type Account {
 }
 
 // What a directory or bitmap block is waiting for: the files that have it in their accounts, and
-// the stalled ones whose entries in it are held back.
-type Share { slots: Set<Slot> = Set(), held_back: Set<Slot> = Set() }
+// the stalled ones that have pinned it.
+type Share { slots: Set<Slot> = Set(), pinned_by: Set<Slot> = Set() }
 
 type Sharers = Map<Size, Share>
 type FailedBlocks = Map<Slot, Set<Size>>
@@ -55,11 +55,11 @@ pub type Ledger {
     }
   }
   claim every block, share in @sharers {
-    share.slots.size + share.held_back.size > 0 and not @owners.has(block)
+    share.slots.size + share.pinned_by.size > 0 and not @owners.has(block)
   }
-  // A block is only held back for the entry of a file that has a failed block.
+  // A block is only pinned for the entry of a file that has a failed block.
   claim every block, share in @sharers {
-    every slot in share.held_back {
+    every slot in share.pinned_by {
       @failed.has(slot) and slot < @layout.max_files and @layout.entry_place(slot).block == block
     }
   }
@@ -99,7 +99,7 @@ spec fn count_sole(blocks: [Size], sharers: Sharers) -> Int {
 }
 
 spec fn is_sole(sharers: Sharers, block: Size) -> Bool {
-  sharers.get(block) is some(share) and share.slots.size == 1 and share.held_back.is_empty()
+  sharers.get(block) is some(share) and share.slots.size == 1 and share.pinned_by.is_empty()
 }
 
 // Whether the buffer holds just the blocks that are in the accounts.
@@ -200,7 +200,7 @@ fn Ledger.join(edit self, slot: Slot, block: Size) {
 
   claim has_share(@sharers, slot, block)
   claim every other: Slot {
-    is_held_back(@sharers, other, block) == is_held_back(old @sharers, other, block)
+    has_pin(@sharers, other, block) == has_pin(old @sharers, other, block)
   }
 
   claim @accounts.size <= old @accounts.size + 1
@@ -214,7 +214,7 @@ fn Ledger.join(edit self, slot: Slot, block: Size) {
   }
 
   // A file that releases nothing is ranked too, since its sharers are waiting on it.
-  @ranking.adjust(slot, Int(share.slots.is_empty() and share.held_back.is_empty()))
+  @ranking.adjust(slot, Int(share.slots.is_empty() and share.pinned_by.is_empty()))
   share.slots.add(slot)
   @accounts.get_or_insert_by(slot, () => Account {}).shared_blocks.push(block)
   prove every other, account in @accounts {
@@ -227,12 +227,12 @@ fn Ledger.join(edit self, slot: Slot, block: Size) {
 
 // The one file that a block is waiting for, if saving that file would release it.
 fn Share.sole_member(self) -> Slot? {
-  claim (result is not none) == (@slots.size == 1 and @held_back.is_empty())
+  claim (result is not none) == (@slots.size == 1 and @pinned_by.is_empty())
   claim if result is some(sole) {
     every slot: Slot { @slots.has(slot) == (slot == sole) }
   }
 
-  if @slots.size == 1 and @held_back.is_empty() {
+  if @slots.size == 1 and @pinned_by.is_empty() {
     for slot in @slots { return slot }
   }
 

@@ -85,7 +85,7 @@ test "a file keeps its size on the card if a block before that fails" {
   expect power_up(7).size(file) == 300
 }
 
-test "a directory block only stays pending if a file in it was held back" {
+test "a directory block only stays pending if a file in it was cut short" {
   var files = fresh(20, max_files: 2)
   files.append(files.open("a"), "old")
   files.sync()
@@ -96,7 +96,7 @@ test "a directory block only stays pending if a file in it was held back" {
     == Pending { data_blocks: 1, directory_blocks: 0, pointer_blocks: 0, bitmap_blocks: 0 }
 }
 
-test "a torn directory block is mended, even if its only change is held back" {
+test "a torn directory block is mended, even if its only change can't be saved" {
   var files = fresh(20, max_files: 2)
   (a, b) = (files.open("a"), files.open("b"))
   for file in [a, b] { files.append(file, "old") }

@@ -1,9 +1,9 @@
 // What happens when the device reports an error for a data or pointer block, on the mains.
 //
-// The block leaves its file's account, so that saving carries on without it, but the buffer still
-// holds it. Its file is *stalled* until all such blocks are written, and can't be written to. If
-// the file is larger than its entry on the device says, that entry is *held back*, and so its
-// directory block stays in the buffer too.
+// That block has *failed*. It leaves its file's account, so that saving carries on without it, but
+// the buffer still holds it. Its file is *stalled* until all such blocks are written, and can't be
+// written to. If the file is larger than its entry on the device says, it *pins* its directory
+// block, which then stays in the buffer too.
 
 part of ledger
 
@@ -14,7 +14,7 @@ pub fn Ledger.is_stalled(self, slot: Slot) -> Bool {
   not @failed.is_empty() and @failed.has(slot)
 }
 
-pub fn Ledger.is_set_aside(self, slot: Slot, block: Size) -> Bool {
+pub fn Ledger.is_failed_block(self, slot: Slot, block: Size) -> Bool {
   claim result == has_failed(@failed, slot, block)
 
   @failed.get(slot) is some(blocks) and blocks.has(block)
@@ -24,8 +24,8 @@ spec fn has_failed(failed: FailedBlocks, slot: Slot, block: Size) -> Bool {
   failed.get(slot) is some(blocks) and blocks.has(block)
 }
 
-spec fn is_held_back(sharers: Sharers, slot: Slot, block: Size) -> Bool {
-  sharers.get(block) is some(share) and share.held_back.has(slot)
+spec fn has_pin(sharers: Sharers, slot: Slot, block: Size) -> Bool {
+  sharers.get(block) is some(share) and share.pinned_by.has(slot)
 }
 
 // Whether no file has stalled since then, unless the device has failed.
@@ -33,7 +33,7 @@ pub spec fn Ledger.only_stalls_on_error(self, before: Ledger) -> Bool {
   device_has_failed() or every slot, _ in @failed { before.failed.has(slot) }
 }
 
-// Sets a file's oldest data or pointer block aside, after a write of it has failed.
+// Records that a write of a file's oldest data or pointer block has failed.
 fn Ledger.stall(edit self, buffer: Buffer, slot: Slot, kind: Kind) {
   proved require @covers(buffer) and @count_own(slot, kind) > 0
   claim @covers(buffer) and @owns_part_of(old self)
@@ -54,7 +54,7 @@ fn Ledger.stall(edit self, buffer: Buffer, slot: Slot, kind: Kind) {
 
   // The file may have no share left in its entry's block, if it was saved and then overwritten.
   entry = @layout.entry_place(slot)
-  if buffer.has_grown(entry) { @hold_back(slot, entry.block) }
+  if buffer.has_grown(entry) { @pin(slot, entry.block) }
 }
 
 fn Ledger.own_failed(edit self, slot: Slot, block: Size) {
@@ -68,7 +68,7 @@ fn Ledger.own_failed(edit self, slot: Slot, block: Size) {
   @owners = proof_only(@owners.with_entry(block, slot))
 }
 
-fn Ledger.hold_back(edit self, slot: Slot, block: Size) {
+fn Ledger.pin(edit self, slot: Slot, block: Size) {
   proved require @is_stalled(slot)
     and slot < @layout.max_files
     and @layout.entry_place(slot).block == block
@@ -84,7 +84,7 @@ fn Ledger.hold_back(edit self, slot: Slot, block: Size) {
     @ranking.adjust(other, -1)
   }
 
-  share.held_back.add(slot)
+  share.pinned_by.add(slot)
   prove every other, account in @accounts {
     @ranking.releases.get(other) == account.release(@sharers)
   } by {
@@ -153,7 +153,7 @@ fn Ledger.retry(edit self, edit buffer: Buffer, slot: Slot) fails Fault {
 
 // Has the buffer hold a file's directory block in place of one of its failed blocks, which is lost.
 pub fn Ledger.admit_instead(edit self, edit buffer: Buffer, slot: Slot, dropped: Size) fails Fault {
-  proved require @covers(buffer) and @is_set_aside(slot, dropped) and slot < @layout.max_files
+  proved require @covers(buffer) and @is_failed_block(slot, dropped) and slot < @layout.max_files
   proved require not buffer.has(@layout.entry_place(slot).block)
     and buffer.block_count == @layout.block_count
   claim @covers(buffer)
@@ -231,7 +231,7 @@ fn Ledger.disown_failed(edit self, slot: Slot, block: Size) {
     and count_data(@accounts) == count_data(old @accounts)
 
   if @failed[slot].size == 1 {
-    @stop_holding_back(slot)
+    @unpin(slot)
     @failed.swap_remove(slot)
   } else {
     @failed[slot].swap_remove(block)
@@ -240,21 +240,21 @@ fn Ledger.disown_failed(edit self, slot: Slot, block: Size) {
   @owners = proof_only(@owners.without(block))
 }
 
-// Makes an entry that was held back an ordinary change again.
-fn Ledger.stop_holding_back(edit self, slot: Slot) {
+// Turns a file's pin on its directory block, if it has one, into an ordinary share.
+fn Ledger.unpin(edit self, slot: Slot) {
   proved require slot < @layout.max_files
   claim every block: Size {
-    @sharers.has(block) == (old @sharers).has(block) and not is_held_back(@sharers, slot, block)
+    @sharers.has(block) == (old @sharers).has(block) and not has_pin(@sharers, slot, block)
   }
 
   claim @accounts.size <= old @accounts.size + 1
     and count_data(@accounts) == count_data(old @accounts)
 
   block = @layout.entry_place(slot).block
-  if not (@sharers.get(block) is some(share) and share.held_back.has(slot)) { return }
+  if not (@sharers.get(block) is some(share) and share.pinned_by.has(slot)) { return }
   if not @shares(slot, block) { @join(slot, block) }
   spec joined = @sharers
-  @sharers[block].held_back.swap_remove(slot)
+  @sharers[block].pinned_by.swap_remove(slot)
   if @sharers[block].sole_member() is not none { @ranking.adjust(slot, 1) }
   prove every other, account in @accounts {
     @ranking.releases.get(other) == account.release(@sharers)
@@ -272,6 +272,6 @@ fn Ledger.save_neighbors(self, edit buffer: Buffer) fails Fault {
   claim if fails { device_has_failed() }
 
   for block, share in @sharers {
-    buffer.save_except_sizes(block, share.held_back.map(slot => @layout.entry_place(slot).at))
+    buffer.save_except_sizes(block, share.pinned_by.map(slot => @layout.entry_place(slot).at))
   }
 }

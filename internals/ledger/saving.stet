@@ -138,7 +138,7 @@ fn Ledger.save_accounts(edit self, edit buffer: Buffer) fails Fault {
   @whole_saves = 0
 }
 
-// Each pick or retry lowers this, even if it only sets some blocks aside.
+// Each pick or retry lowers this, even if its blocks all fail.
 spec fn Ledger.work_left(self, buffer: Buffer) -> Int {
   claim result >= 0
 
@@ -202,7 +202,7 @@ proof fn some_file_is_waiting(ledger: Ledger, buffer: Buffer) {
   block = buffer.pages.key_at(0)
   slot = ledger.owners.get(block) else {
     share = ledger.sharers[block]
-    if share.slots.is_empty() { share.held_back.keys()[0] } else { share.slots.keys()[0] }
+    if share.slots.is_empty() { share.pinned_by.keys()[0] } else { share.slots.keys()[0] }
   }
 
   prove ledger.is_stalled(slot) or ledger.accounts.has(slot)
@@ -293,7 +293,7 @@ fn Ledger.save_own(edit self, edit buffer: Buffer, slot: Slot, kind: Kind, kept:
   }
 }
 
-// Saves a file's oldest data or pointer block, or sets it aside if the device reports an error.
+// Saves a file's oldest data or pointer block, or stalls the file if the device reports an error.
 fn Ledger.save_oldest(edit self, edit buffer: Buffer, slot: Slot, kind: Kind) fails Fault {
   proved require @covers(buffer) and @count_own(slot, kind) > 0
   claim @loses_nothing(old self, buffer, old buffer)
@@ -308,7 +308,7 @@ fn Ledger.save_oldest(edit self, edit buffer: Buffer, slot: Slot, kind: Kind) fa
   @disown_oldest(slot, kind)
 }
 
-// Gives up a file's newest share of a block. The last to leave writes it, unless it's held back.
+// Gives up a file's newest share of a block. The last to leave writes it, unless it's pinned.
 fn Ledger.leave_newest(edit self, edit buffer: Buffer, slot: Slot) fails Fault {
   proved require @covers(buffer) and @accounts.has(slot) and @accounts[slot].shared_blocks.size > 0
   claim @loses_nothing(old self, buffer, old buffer)
