@@ -5,12 +5,12 @@
 // there. Part of a directory block may be written sooner: a log's entry, its names, or all but the
 // growth of files that have failed blocks. So no entry reaches the device ahead of its blocks.
 //
-// This file has the accounts. Its parts admit blocks to them, choose what to save, and deal with
-// the blocks that fail.
+// This file has the accounts. Its parts admit blocks to them, keep track of the shared ones, choose
+// what to save, and deal with the blocks that fail.
 
 must only panic explicitly
 
-part ledger/admitting, ledger/failed_blocks, ledger/saving
+part ledger/admitting, ledger/failed_blocks, ledger/saving, ledger/shares
 
 import ../device { Device, Fault }
 import ./buffer { Buffer, Kind, device_has_failed }
@@ -24,11 +24,6 @@ type Account {
   shared_blocks: List<Size> = [],
 }
 
-// What a directory or bitmap block is waiting for: the files that have it in their accounts, and
-// the stalled ones that have pinned it.
-type Share { slots: Set<Slot> = Set(), pinned_by: Set<Slot> = Set() }
-
-type Sharers = Map<Size, Share>
 type FailedBlocks = Map<Slot, Set<Size>>
 
 pub type Ledger {
@@ -81,25 +76,10 @@ spec fn times_shared(accounts: Map<Slot, Account>, slot: Slot, block: Size) -> I
   account.shared_blocks.count_of(block)
 }
 
-spec fn has_share(sharers: Sharers, slot: Slot, block: Size) -> Bool {
-  sharers.get(block) is some(share) and share.slots.has(slot)
-}
-
 // How many blocks would leave the price if a file were saved. That's all of its own that haven't
 // failed, and the shared ones that are waiting for nothing else.
 spec fn Account.release(self, sharers: Sharers) -> Int {
   @data_blocks.size + @pointer_blocks.size + count_sole(@shared_blocks, sharers)
-}
-
-spec fn count_sole(blocks: [Size], sharers: Sharers) -> Int {
-  claim 0 <= result <= blocks.size
-
-  block = blocks.last() else return 0
-  count_sole(blocks[..blocks.size - 1], sharers) + Int(is_sole(sharers, block))
-}
-
-spec fn is_sole(sharers: Sharers, block: Size) -> Bool {
-  sharers.get(block) is some(share) and share.slots.size == 1 and share.pinned_by.is_empty()
 }
 
 // Whether the buffer holds just the blocks that are in the accounts.
@@ -129,13 +109,6 @@ pub fn Ledger.new(shape: Layout) -> Ledger {
   }
 
   Ledger { layout: shape }
-}
-
-// Whether a file already has a share in this directory or bitmap block, and so may change it.
-pub fn Ledger.shares(self, slot: Slot, block: Size) -> Bool {
-  claim result == has_share(@sharers, slot, block)
-
-  @accounts.get(slot) is some(account) and account.shared_blocks.has(block)
 }
 
 // For each unsaved data or pointer block, where its file's directory entry is.
@@ -190,68 +163,6 @@ fn Ledger.own(edit self, slot: Slot, block: Size, kind: Kind) {
   own.push_back(block)
   @ranking.adjust(slot, 1)
   @owners = proof_only(@owners.with_entry(block, slot))
-}
-
-fn Ledger.join(edit self, slot: Slot, block: Size) {
-  proved require not @owners.has(block) and not has_share(@sharers, slot, block)
-  claim every other: Size {
-    @sharers.has(other) == (other == block or (old @sharers).has(other))
-  }
-
-  claim has_share(@sharers, slot, block)
-  claim every other: Slot {
-    has_pin(@sharers, other, block) == has_pin(old @sharers, other, block)
-  }
-
-  claim @accounts.size <= old @accounts.size + 1
-    and count_data(@accounts) == count_data(old @accounts)
-
-  edit share = @sharers.get_or_insert_by(block, () => Share {})
-  if share.sole_member() is some(other) {
-    prove times_shared(@accounts, other, block) == 1
-    proof sole_is_counted(@accounts[other].shared_blocks, old @sharers, block)
-    @ranking.adjust(other, -1)
-  }
-
-  // A file that releases nothing is ranked too, since its sharers are waiting on it.
-  @ranking.adjust(slot, Int(share.slots.is_empty() and share.pinned_by.is_empty()))
-  share.slots.add(slot)
-  @accounts.get_or_insert_by(slot, () => Account {}).shared_blocks.push(block)
-  prove every other, account in @accounts {
-    @ranking.releases.get(other) == account.release(@sharers)
-  } by {
-    prove times_shared(old @accounts, other, block) == Int(has_share(old @sharers, other, block))
-    one_block_changes(account.shared_blocks, old @sharers, @sharers, block)
-  }
-}
-
-// The one file that a block is waiting for, if saving that file would release it.
-fn Share.sole_member(self) -> Slot? {
-  claim (result is not none) == (@slots.size == 1 and @pinned_by.is_empty())
-  claim if result is some(sole) {
-    every slot: Slot { @slots.has(slot) == (slot == sole) }
-  }
-
-  if @slots.size == 1 and @pinned_by.is_empty() {
-    for slot in @slots { return slot }
-  }
-
-  none
-}
-
-proof fn sole_is_counted(blocks: [Size], sharers: Sharers, block: Size) {
-  require is_sole(sharers, block)
-  claim count_sole(blocks, sharers) >= blocks.count_of(block)
-}
-
-proof fn one_block_changes(blocks: [Size], before: Sharers, after: Sharers, block: Size) {
-  require every other: Size {
-    other == block or is_sole(before, other) == is_sole(after, other)
-  }
-
-  claim count_sole(blocks, after) - (if is_sole(after, block) { blocks.count_of(block) } else { 0 })
-    == count_sole(blocks, before)
-      - (if is_sole(before, block) { blocks.count_of(block) } else { 0 })
 }
 
 // Drops a removed file's own blocks, which need never be written.

@@ -149,7 +149,7 @@ fn Ledger.hold(edit self, edit buffer: Buffer, slot: Slot, need: Need) fails Fau
   }
 
   if need.is_shared() {
-    if not @shares(slot, block) { @join(slot, block) }
+    if not @shares(slot, block) { @change_share(slot, block, :join) }
   } else if is_new {
     @own(slot, block, kind)
   }

@@ -24,10 +24,6 @@ spec fn has_failed(failed: FailedBlocks, slot: Slot, block: Size) -> Bool {
   failed.get(slot) is some(blocks) and blocks.has(block)
 }
 
-spec fn has_pin(sharers: Sharers, slot: Slot, block: Size) -> Bool {
-  sharers.get(block) is some(share) and share.pinned_by.has(slot)
-}
-
 // Whether no file has stalled since then, unless the device has failed.
 pub spec fn Ledger.only_stalls_on_error(self, before: Ledger) -> Bool {
   device_has_failed() or every slot, _ in @failed { before.failed.has(slot) }
@@ -54,7 +50,9 @@ fn Ledger.stall(edit self, buffer: Buffer, slot: Slot, kind: Kind) {
 
   // The file may have no share left in its entry's block, if it was saved and then overwritten.
   entry = @layout.entry_place(slot)
-  if buffer.has_grown(entry) { @pin(slot, entry.block) }
+  if buffer.has_grown(entry) and @sharers.has(entry.block) {
+    @change_share(slot, entry.block, :pin)
+  }
 }
 
 fn Ledger.own_failed(edit self, slot: Slot, block: Size) {
@@ -66,31 +64,6 @@ fn Ledger.own_failed(edit self, slot: Slot, block: Size) {
 
   @failed.get_or_insert_by(slot, () => Set()).add(block)
   @owners = proof_only(@owners.with_entry(block, slot))
-}
-
-fn Ledger.pin(edit self, slot: Slot, block: Size) {
-  proved require @is_stalled(slot)
-    and slot < @layout.max_files
-    and @layout.entry_place(slot).block == block
-  claim every other: Size { @sharers.has(other) == (old @sharers).has(other) }
-  claim every other: Size {
-    @stays_after(slot, other) or not (old self).stays_after(slot, other)
-  }
-
-  edit share = @sharers.get(block) else return
-  if share.sole_member() is some(other) {
-    prove times_shared(@accounts, other, block) == 1
-    proof sole_is_counted(@accounts[other].shared_blocks, old @sharers, block)
-    @ranking.adjust(other, -1)
-  }
-
-  share.pinned_by.add(slot)
-  prove every other, account in @accounts {
-    @ranking.releases.get(other) == account.release(@sharers)
-  } by {
-    prove times_shared(@accounts, other, block) == Int(has_share(old @sharers, other, block))
-    one_block_changes(account.shared_blocks, old @sharers, @sharers, block)
-  }
 }
 
 // Tries each of a file's failed blocks again, and fails if any is left.
@@ -176,7 +149,7 @@ pub fn Ledger.admit_instead(edit self, edit buffer: Buffer, slot: Slot, dropped:
   buffer.load_instead(block, dropped)
   prove (old buffer).is_device_sound or not buffer.is_device_sound
   @disown_failed(slot, dropped)
-  @join(slot, block)
+  @change_share(slot, block, :join)
 }
 
 fn Ledger.discard_failed(edit self, edit buffer: Buffer, slot: Slot) {
@@ -252,16 +225,8 @@ fn Ledger.unpin(edit self, slot: Slot) {
 
   block = @layout.entry_place(slot).block
   if not (@sharers.get(block) is some(share) and share.pinned_by.has(slot)) { return }
-  if not @shares(slot, block) { @join(slot, block) }
-  spec joined = @sharers
-  @sharers[block].pinned_by.swap_remove(slot)
-  if @sharers[block].sole_member() is not none { @ranking.adjust(slot, 1) }
-  prove every other, account in @accounts {
-    @ranking.releases.get(other) == account.release(@sharers)
-  } by {
-    prove times_shared(@accounts, other, block) == Int(has_share(joined, other, block))
-    one_block_changes(account.shared_blocks, joined, @sharers, block)
-  }
+  if not @shares(slot, block) { @change_share(slot, block, :join) }
+  @change_share(slot, block, :unpin)
 }
 
 // Once all else is saved, this writes the directory blocks that are left, so that the entries that

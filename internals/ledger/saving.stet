@@ -321,24 +321,6 @@ fn Ledger.leave_newest(edit self, edit buffer: Buffer, slot: Slot) fails Fault {
 
   block = @accounts[slot].shared_blocks.last() else never
   prove times_shared(@accounts, slot, block) > 0 and has_share(@sharers, slot, block)
-  if @sharers[block].sole_member() is not none {
-    buffer.save(block)
-    @ranking.adjust(slot, -1)
-    @sharers.swap_remove(block)
-  } else {
-    edit share = @sharers[block]
-    share.slots.swap_remove(slot)
-    if share.sole_member() is some(other) {
-      prove times_shared(@accounts, other, block) == 1
-      @ranking.adjust(other, 1)
-    }
-  }
-
-  @accounts[slot].shared_blocks.pop()
-  prove every other, account in @accounts {
-    @ranking.releases.get(other) == account.release(@sharers)
-  } by {
-    prove times_shared(old @accounts, other, block) == Int(has_share(old @sharers, other, block))
-    one_block_changes(account.shared_blocks, old @sharers, @sharers, block)
-  }
+  if @sharers[block].sole_member() is not none { buffer.save(block) }
+  @change_share(slot, block, :leave)
 }
