@@ -313,13 +313,13 @@ fn FileSystem.write_step(edit self, slot: Slot, at: Size, bytes: [u8]) fails Fau
   proved require @halted is none and @can_take_step(slot, at, bytes.size)
   proved require not @ledger.is_stalled(slot)
   claim if succeeds { not @ledger.is_stalled(slot) } else { device_has_failed() }
-  claim Ledger.admit.calls.size == 1
+  claim Ledger.admit_write.calls.size == 1
   claim @has_written(old self, slot, at, if succeeds { bytes } else { [] })
   claim @space.free_count + @layout.blocks_for(@inodes[slot].size)
     == old @space.free_count + @layout.blocks_for(was.size)
 
   needs = @plan_step(slot, at, bytes.size)
-  @ledger.admit(edit @buffer, slot, needs) catch fault {
+  @ledger.admit_write(edit @buffer, slot, needs) catch fault {
     proof writing_nothing(self, old self, slot, at)
     fail fault
   }

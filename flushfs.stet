@@ -25,7 +25,7 @@ import ./internals/inodes {
 import ./internals/layout {
   Entry, Layout, is_in_size, more_bytes_take_more_blocks, piece_is_in_one_block, step_spans_two,
 }
-import ./internals/ledger { Ledger, Need, are_for_a_write, keeps_all_but_blanks }
+import ./internals/ledger { Ledger, Need, keeps_all_but_blanks }
 import ./internals/ranking { Slot }
 import ./internals/records {
   are_recorded, entry_of, has_chain, has_link, is_recorded, keeps_entry, links_make_a_chain,
@@ -167,7 +167,10 @@ pub unique type FileSystem {
       and @space.retired.is_empty()
   }
   claim every pub method { @is_read_only() == (old self).is_read_only() }
-  claim every pub method { not (old self).is_read_only() or Ledger.admit never called }
+  claim every pub method {
+    not (old self).is_read_only()
+      or (Ledger.admit_write never called and Ledger.admit_shared never called)
+  }
   claim every pub method {
     not (old self).is_read_only()
       or (Ledger.save_log never called and FileSystem.write_pointers never called)
@@ -206,10 +209,11 @@ claim never uses Device.read except [
   mount_read_only,
 ]
 
-// These are the only ways to write. A mount that only reads never calls the first five, and the
+// These are the only ways to write. A mount that only reads never calls the first six, and the
 // next three each claim to save nothing for it.
 claim never uses Device.write except [
-  Ledger.admit,
+  Ledger.admit_write,
+  Ledger.admit_shared,
   Ledger.recover,
   Ledger.save_log,
   Buffer.save_names,
@@ -579,9 +583,9 @@ fn FileSystem.mark_run(edit self, slot: Slot, run: [u32], is_free: Bool) fails F
 
   claim if fails { device_has_failed() }
   claim @keeps_files(old self) and @keeps_data_area(old self)
-  claim Ledger.admit.calls.size == 1
+  claim Ledger.admit_shared.calls.size == 1
 
-  @ledger.admit(edit @buffer, slot, [@bitmap_need(run[0])])
+  @ledger.admit_shared(edit @buffer, slot, @bitmap_need(run[0]))
   spec admitted = self
   for block in run {
     invariant @buffer.holds_the_same_as(admitted.buffer)
@@ -606,11 +610,11 @@ fn FileSystem.admit_entry(edit self, slot: Slot) fails Fault {
   proved require @halted is none and slot < @inodes.size
   claim @keeps_files(old self) and @keeps_data_area(old self)
   claim if succeeds { @buffer.has(@layout.entry_place(slot).block) } else { device_has_failed() }
-  claim Ledger.admit.calls.size == 1
+  claim Ledger.admit_shared.calls.size == 1
   claim (old @buffer).room() == 0 or Ledger.make_room never called
 
   block = @layout.entry_place(slot).block
-  @ledger.admit(edit @buffer, slot, [Need { block, kind: :directory }])
+  @ledger.admit_shared(edit @buffer, slot, Need { block, kind: :directory })
 }
 
 // Saves everything on the mains, which brings the price to 0. If a file's data or pointer block

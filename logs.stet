@@ -142,7 +142,7 @@ fn FileSystem.admit_to_log(edit self, slot: Slot, count: Size, in_first: Size) f
   }
 
   // `saved_bytes_are_never_overwritten` says why this size is enough.
-  claim before Ledger.admit(_, _, _, _) {
+  claim before Ledger.admit_write(_, _, _, _) {
     Ledger.save_log returned _
       or not (old @buffer).is_saved_below(
         (old @layout).entry_place(slot),
@@ -160,8 +160,7 @@ fn FileSystem.admit_to_log(edit self, slot: Slot, count: Size, in_first: Size) f
   least = @layout.least_saved_size(@inodes[slot].limit, size + count)
   if @buffer.is_saved_below(entry, least) { @ledger.save_log(edit @buffer, slot, entry) }
   prove @ledger.can_share(needs) and ledger.are_in_range(needs, @buffer)
-  prove not needs[1].is_shared() and are_for_a_write(needs)
-  @ledger.admit(edit @buffer, slot, needs)
+  @ledger.admit_write(edit @buffer, slot, needs)
   proof spare_blanks_are_harmless(old self, @buffer, needs, slot)
 }
 

@@ -18,7 +18,7 @@ spec fn FileSystem.can_take_step(self, slot: Slot, at: Size, count: Size) -> Boo
 fn FileSystem.plan_step(self, slot: Slot, at: Size, count: Size) -> List<Need> {
   spec grows = @inodes[slot].outgrows(@layout, at + count)
   proved require @can_take_step(slot, at, count)
-  claim result.size <= min_reserve_blocks and are_for_a_write(result)
+  claim result.size <= min_reserve_blocks
   claim @lists_step(result, slot, at, count)
   claim every need in result { @may_need(need, slot, grows) }
   claim every need in result {

@@ -16,8 +16,12 @@ fn needs(kind: Kind, blocks: [Size]) -> List<Need> { blocks.map(block => Need { 
 
 test "a block that two files share is paid for once, and written by the last to be saved" {
   var ledger = new_ledger(), buffer = Buffer.new(card, costs, 10)
-  ledger.admit(edit buffer, 0, needs(:directory, [1]) + needs(:pointer, [10]) + needs(:data, [11]))
-  ledger.admit(edit buffer, 1, needs(:directory, [1]) + needs(:data, [20]))
+  ledger.admit_write(
+    edit buffer,
+    0,
+    needs(:directory, [1]) + needs(:pointer, [10]) + needs(:data, [11]),
+  )
+  ledger.admit_write(edit buffer, 1, needs(:directory, [1]) + needs(:data, [20]))
   expect buffer.price() == 4
 
   ledger.sync(edit buffer)
@@ -26,19 +30,22 @@ test "a block that two files share is paid for once, and written by the last to 
 
 test "the file that releases the most is saved, and not the one that touches the most" {
   var ledger = new_ledger(), buffer = Buffer.new(card, costs, 6)
-  ledger.admit(edit buffer, 0, needs(:bitmap, [1, 2, 3]) + needs(:data, [10]))
-  ledger.admit(edit buffer, 1, needs(:bitmap, [1, 2, 3]))
-  ledger.admit(edit buffer, 2, needs(:data, [20]) + needs(:pointer, [21]))
+  ledger.admit_write(edit buffer, 0, needs(:bitmap, [1, 2, 3]) + needs(:data, [10]))
+  ledger.admit_write(edit buffer, 1, needs(:bitmap, [1, 2, 3]))
+  ledger.admit_write(edit buffer, 2, needs(:data, [20]) + needs(:pointer, [21]))
   expect Device.write never called
 
-  ledger.admit(edit buffer, 1, needs(:data, [30]))
+  ledger.admit_write(edit buffer, 1, needs(:data, [30]))
   expect Device.write.calls.map(call => call.args.block) == [20, 21]
 }
 
 test "a file keeps its newest blocks if saving its older data makes enough room" {
   var ledger = new_ledger(), buffer = Buffer.new(card, costs, 5)
   shared = needs(:directory, [1]) + needs(:pointer, [2])
-  for block in 10..14 { ledger.admit(edit buffer, 0, shared + needs(:data, [block])) }
+  for block in 10..14 {
+    ledger.admit_write(edit buffer, 0, shared + needs(:data, [block]))
+  }
+
   expect Device.write.calls.map(call => call.args.block) == [10, 11]
 }
 
@@ -46,7 +53,7 @@ test "if a block can't be read, no blank is left behind" {
   var ledger = new_ledger(), buffer = Buffer.new(card, costs, 5)
   Device.schedule(:io_error, 0)
   wanted = [Need { block: 10, kind: :data, is_blank: true }, Need { block: 1, kind: :directory }]
-  expect ledger.admit(edit buffer, 0, wanted) fails :io_error
+  expect ledger.admit_write(edit buffer, 0, wanted) fails :io_error
   expect buffer.size() == 0
 }
 
@@ -63,7 +70,7 @@ test "a file's release is just what saving it takes off the price" (touches: Lis
       + needs(:bitmap, [5 + touch.bitmap])
 
     ledger.recover(edit buffer, touch.slot) catch _ { continue }
-    ledger.admit(edit buffer, touch.slot, wanted) catch _ { continue }
+    ledger.admit_write(edit buffer, touch.slot, wanted) catch _ { continue }
     expect wanted.all(need => buffer.has(need.block))
   }
 

@@ -8,15 +8,15 @@ pub data Need { block: Size, kind: Kind, start: Size = 0, is_blank: Bool = false
 
 pub fn Need.is_shared(self) -> Bool { @kind is :directory | :bitmap }
 
-// Has the buffer hold these distinct blocks for a file, after saving whatever it takes to pay for
-// them. The reserve has to be enough for these blocks alone. If this fails, no blank was added, so
-// the buffer still agrees with what the files hold.
-pub fn Ledger.admit(edit self, edit buffer: Buffer, slot: Slot, needs: [Need]) fails Fault {
+// Has the buffer hold these distinct blocks for a write to a file, after saving whatever it takes
+// to pay for them. The reserve has to be enough for these blocks alone. If this fails, no blank was
+// added, so the buffer still agrees with what the files hold.
+pub fn Ledger.admit_write(edit self, edit buffer: Buffer, slot: Slot, needs: [Need]) fails Fault {
   proved require @covers(buffer) and needs.size <= buffer.capacity()
   proved require @can_share(needs) and are_in_range(needs, buffer) and slot < @layout.max_files
-  proved require not (@is_stalled(slot) and are_for_a_write(needs))
+  proved require not @is_stalled(slot)
   claim @covers(buffer) and @shares_no_more_than(old self, needs)
-  claim if succeeds and are_for_a_write(needs) { not @is_stalled(slot) }
+  claim if succeeds { not @is_stalled(slot) }
   claim if succeeds {
     every need in needs { buffer.has(need.block) }
   }
@@ -35,16 +35,35 @@ pub fn Ledger.admit(edit self, edit buffer: Buffer, slot: Slot, needs: [Need]) f
   if count_missing(needs, buffer) > buffer.room() { @make_room(edit buffer, needs) }
 
   // Making room may have stalled this very file.
-  if @is_stalled(slot) and are_for_a_write(needs) { fail Fault.io_error }
+  if @is_stalled(slot) { fail Fault.io_error }
   @hold_all(edit buffer, slot, needs, are_blank: false)
   @hold_all(edit buffer, slot, needs, are_blank: true)
 }
 
-pub fn count_missing(needs: [Need], buffer: Buffer) -> Int {
-  needs.count(need => not buffer.has(need.block))
+// Does the same for one directory or bitmap block. That changes no bytes of the file, so it may be
+// stalled.
+pub fn Ledger.admit_shared(edit self, edit buffer: Buffer, slot: Slot, need: Need) fails Fault {
+  proved require @covers(buffer) and buffer.capacity() > 0 and slot < @layout.max_files
+  proved require need.is_shared() and not need.is_blank
+  proved require 0 < need.block < buffer.block_count and not @owners.has(need.block)
+  claim @covers(buffer) and buffer.keeps(old buffer) and @gains_only(old self, need.block)
+  claim if succeeds { buffer.has(need.block) } else { device_has_failed() }
+  claim if (old buffer).has(need.block) or (old buffer).room() > 0 { Ledger.make_room never called }
+
+  if not buffer.has(need.block) and buffer.room() == 0 { @make_room(edit buffer, [need]) }
+  @hold(edit buffer, slot, need)
 }
 
-pub fn are_for_a_write(needs: [Need]) -> Bool { needs.any(need => not need.is_shared()) }
+// Whether no block has a new owner, and no other than this one is newly shared.
+pub spec fn Ledger.gains_only(self, before: Ledger, shared: Size) -> Bool {
+  (every block, owner in @owners { before.owners.get(block) == owner }) and every block: Size {
+    not @has_shared(block) or before.has_shared(block) or block == shared
+  }
+}
+
+fn count_missing(needs: [Need], buffer: Buffer) -> Int {
+  needs.count(need => not buffer.has(need.block))
+}
 
 pub spec fn are_in_range(needs: [Need], buffer: Buffer) -> Bool {
   every need in needs { 0 < need.block < buffer.block_count }
