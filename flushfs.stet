@@ -201,13 +201,7 @@ claim never uses Device.write except [
   mount,
 ]
 
-claim never uses Device.read except [
-  Buffer.load,
-  Buffer.load_instead,
-  FileSystem.read,
-  mount,
-  mount_read_only,
-]
+claim never uses Device.read except [Buffer.load, FileSystem.read, mount, mount_read_only]
 
 // These are the only ways to write. A mount that only reads never calls the first six, and the
 // next three each claim to save nothing for it.
@@ -511,29 +505,11 @@ pub fn FileSystem.remove(edit self, file: File) fails Refusal | Fault uses Devic
   _ = @inode(file)
   if @halted is some(refusal) { fail refusal }
 
-  @admit_removal(file.slot)
+  @ledger.admit_removal(edit @buffer, file.slot, @inodes[file.slot].data_blocks)
+  proof only_its_data_is_lost(old self, @buffer, file.slot)
   @note_old_name(file.slot)
   blocks = @vacate(file.slot)
   @mark_all(file.slot, blocks, is_free: true)
-}
-
-// Pays for removing a file. Its failed blocks may fill the reserve, so one of them can give way.
-fn FileSystem.admit_removal(edit self, slot: Slot) fails Fault {
-  proved require @halted is none and slot < @inodes.size
-  claim if succeeds {
-    @keeps_others(old self, slot) and @buffer.has(@layout.entry_place(slot).block)
-  } else {
-    @keeps_files(old self) and device_has_failed()
-  }
-
-  if not @ledger.is_stalled(slot) or @buffer.has(@layout.entry_place(slot).block) {
-    return @admit_entry(slot)
-  }
-
-  failed = @inodes[slot].data_blocks.first_where(block => @ledger.is_failed_block(slot, block))
-    else return @admit_entry(slot)
-  @ledger.admit_instead(edit @buffer, slot, failed)
-  proof only_a_data_block_is_lost(old self, @buffer, slot, failed)
 }
 
 // Takes a file out of its slot, and returns the blocks that it had, in order.

@@ -66,12 +66,8 @@ pub type Buffer {
       (old @on_device).get(block) == bytes or Device.write(block, bytes) returned _
     }
   }
-  claim every pub method except [get, load, load_instead] {
-    @is_device_sound == old @is_device_sound
-  }
-  claim every pub method except [get, add_blank, discard, load_instead, write_through] {
-    @keeps(old self)
-  }
+  claim every pub method except [get, load] { @is_device_sound == old @is_device_sound }
+  claim every pub method except [get, add_blank, discard, load, write_through] { @keeps(old self) }
 
 // What the device would have if the buffer were flushed now.
 pub spec fn Buffer.image(self) -> Image {
@@ -91,6 +87,12 @@ pub spec fn Buffer.image(self) -> Image {
 pub spec fn Buffer.keeps(self, before: Buffer) -> Bool {
   (before.is_device_sound or not @is_device_sound)
     and every block: Size { @keeps_block(before, block) }
+}
+
+pub spec fn Buffer.keeps_all_but(self, before: Buffer, lost: [u32]) -> Bool {
+  (before.is_device_sound or not @is_device_sound) and every block: Size {
+    @keeps_block(before, block) or any other in lost { other == block }
+  }
 }
 
 pub spec fn Buffer.keeps_block(self, before: Buffer, block: Size) -> Bool {
@@ -142,40 +144,31 @@ pub fn Buffer.set_reserve(edit self, reserve: Microjoules) {
 // The bytes of a block, to read or to change, if it's held.
 pub fn Buffer.get(self, block: Size) -> edit [u8]? { (try @pages.get(block)).bytes[..] }
 
-// Starts holding a block, as it is on the device.
-pub fn Buffer.load(edit self, block: Size, kind: Kind, start: Size = 0) fails Fault {
-  require not @has(block), @room() > 0
+// Starts holding a block, as it is on the device. It may be paid for by discarding another, which
+// only happens once the read has succeeded.
+pub fn Buffer.load(edit self, block: Size, kind: Kind, start: Size = 0, replaced: Size? = none)
+    fails Fault {
+  require not @has(block), if replaced is some(other) { @has(other) } else { @room() > 0 }
   proved require 0 < block < @block_count
   claim before Device.read(from, into) { from == block and into.size == old @block_size }
-  claim @size() == old @size() + if succeeds { 1 } else { 0 }
-  claim @has(block) == succeeds and @holds_the_rest_of(old self, block)
+  claim @size() == old @size() + Int(succeeds and replaced is none) and @has(block) == succeeds
   claim @is_device_sound == (old @is_device_sound and reads_agree_with(@on_device))
-
-  var bytes = @spare.pop() else { List.filled(@block_size, u8(0)) }
-  Device.read(block, edit bytes)
-  @is_device_sound = proof_only(@is_device_sound and agrees(@on_device, block, bytes))
-  @pages[block] = Page.new(kind, start, bytes)
-}
-
-// Starts holding a directory block, and pays for it by discarding another, unless the read fails.
-pub fn Buffer.load_instead(edit self, block: Size, dropped: Size) fails Fault {
-  proved require not @has(block) and @has(dropped) and 0 < block < @block_count
-  claim before Device.read(from, into) { from == block and into.size == old @block_size }
-  claim if fails { device_has_failed() and identical(self, old self) }
-  claim if succeeds {
-    every other: Size {
-      @has(other) == (other == block or (other != dropped and (old self).has(other)))
+  claim if fails { device_has_failed() }
+  claim if fails or replaced is none { @keeps(old self) and @holds_the_rest_of(old self, block) }
+  claim every other: Size {
+    if succeeds and other == replaced {
+      not @has(other)
+    } else {
+      @keeps_block(old self, other)
+        and (other == block or identical(@pages.get(other), (old @pages).get(other)))
     }
   }
 
-  claim @is_device_sound == (old @is_device_sound and reads_agree_with(@on_device))
-  claim every other: Size { other == dropped or @keeps_block(old self, other) }
-
-  var bytes = List.filled(@block_size, u8(0))
+  var bytes = @spare.pop() else { List.filled(@block_size, u8(0)) }
   Device.read(block, edit bytes)
-  @discard(dropped)
+  if replaced is some(other) { @discard(other) }
   @is_device_sound = proof_only(@is_device_sound and agrees(@on_device, block, bytes))
-  @pages[block] = Page.new(:directory, 0, bytes)
+  @pages[block] = Page.new(kind, start, bytes)
 }
 
 // Starts holding a block of zeros, for one whose contents on the device don't matter.

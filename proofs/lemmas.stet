@@ -139,12 +139,10 @@ proof fn only_a_free_block_changes(before: FileSystem, buffer: Buffer, block: u3
   }
 }
 
-proof fn only_a_data_block_is_lost(files: FileSystem, buffer: Buffer, slot: Slot, lost: u32) {
+proof fn only_its_data_is_lost(files: FileSystem, buffer: Buffer, slot: Slot) {
   spec before = files.buffer
 
-  require slot < files.inodes.size and files.inodes[slot].data_blocks.has(lost)
-  require before.is_device_sound or not buffer.is_device_sound
-  require every block: Size { block == lost or buffer.keeps_block(before, block) }
+  require slot < files.inodes.size and buffer.keeps_all_but(before, files.inodes[slot].data_blocks)
 
   claim are_recorded(files.layout, buffer, files.inodes)
   claim every other, inode in files.inodes {

@@ -54,6 +54,34 @@ pub fn Ledger.admit_shared(edit self, edit buffer: Buffer, slot: Slot, need: Nee
   @hold(edit buffer, slot, need)
 }
 
+// Has the buffer hold the directory block of a file that's about to be removed. The file's failed
+// blocks may fill the reserve, so if one of its data blocks has failed, that gives way and is lost.
+pub fn Ledger.admit_removal(edit self, edit buffer: Buffer, slot: Slot, data_blocks: [u32])
+    fails Fault {
+  spec directory = (old @layout).entry_place(slot).block
+  proved require @covers(buffer) and buffer.capacity() > 0 and slot < @layout.max_files
+  proved require buffer.block_count == @layout.block_count
+    and not @owners.has(@layout.entry_place(slot).block)
+  claim @covers(buffer) and @gains_only(old self, directory)
+  claim buffer.keeps_all_but(old buffer, data_blocks)
+  claim if succeeds {
+    buffer.has(directory)
+  } else {
+    device_has_failed() and buffer.keeps(old buffer)
+  }
+
+  block = @layout.entry_place(slot).block
+  if @is_stalled(slot)
+      and not buffer.has(block)
+      and data_blocks.first_where(own => @failed[slot].has(own)) is some(lost) {
+    buffer.load(block, :directory, replaced: lost)
+    @disown_failed(slot, lost)
+    @change_share(slot, block, :join)
+  } else {
+    @admit_shared(edit buffer, slot, Need { block, kind: :directory })
+  }
+}
+
 // Whether no block has a new owner, and no other than this one is newly shared.
 pub spec fn Ledger.gains_only(self, before: Ledger, shared: Size) -> Bool {
   (every block, owner in @owners { before.owners.get(block) == owner }) and every block: Size {

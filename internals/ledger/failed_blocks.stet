@@ -14,12 +14,6 @@ pub fn Ledger.is_stalled(self, slot: Slot) -> Bool {
   not @failed.is_empty() and @failed.has(slot)
 }
 
-pub fn Ledger.is_failed_block(self, slot: Slot, block: Size) -> Bool {
-  claim result == has_failed(@failed, slot, block)
-
-  @failed.get(slot) is some(blocks) and blocks.has(block)
-}
-
 spec fn has_failed(failed: FailedBlocks, slot: Slot, block: Size) -> Bool {
   failed.get(slot) is some(blocks) and blocks.has(block)
 }
@@ -122,34 +116,6 @@ fn Ledger.retry(edit self, edit buffer: Buffer, slot: Slot) fails Fault {
   }
 
   proof stalled_file_has_a_block(self, slot)
-}
-
-// Has the buffer hold a file's directory block in place of one of its failed blocks, which is lost.
-pub fn Ledger.admit_instead(edit self, edit buffer: Buffer, slot: Slot, dropped: Size) fails Fault {
-  proved require @covers(buffer) and @is_failed_block(slot, dropped) and slot < @layout.max_files
-  proved require not buffer.has(@layout.entry_place(slot).block)
-    and buffer.block_count == @layout.block_count
-  claim @covers(buffer)
-  claim every block, owner in @owners { (old @owners).get(block) == owner }
-  claim every block: Size {
-    not @has_shared(block)
-      or (old self).has_shared(block)
-      or block == @layout.entry_place(slot).block
-  }
-
-  claim (old buffer).is_device_sound or not buffer.is_device_sound
-  claim every block: Size { block == dropped or buffer.keeps_block(old buffer, block) }
-  claim if succeeds {
-    buffer.has(@layout.entry_place(slot).block)
-  } else {
-    device_has_failed() and identical(buffer, old buffer)
-  }
-
-  block = @layout.entry_place(slot).block
-  buffer.load_instead(block, dropped)
-  prove (old buffer).is_device_sound or not buffer.is_device_sound
-  @disown_failed(slot, dropped)
-  @change_share(slot, block, :join)
 }
 
 fn Ledger.discard_failed(edit self, edit buffer: Buffer, slot: Slot) {
