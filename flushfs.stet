@@ -177,7 +177,7 @@ pub unique type FileSystem {
   }
   claim every pub method {
     not (old self).is_read_only()
-      or (Buffer.save_names never called and Ledger.recover never called)
+      or (Buffer.save_changes never called and Ledger.recover never called)
   }
   claim every pub method except [set_reserve, emergency_flush] { @halted == old @halted }
   // Nothing but a write, a rename or a removal changes a file, whether the call succeeds or fails.
@@ -192,9 +192,7 @@ spec fn is_vacant(inodes: [Inode], slot: Slot) -> Bool {
 // Once a volume is mounted, the buffer sees every write, and every read that a change depends on.
 claim never uses Device.write except [
   Buffer.save,
-  Buffer.save_entry,
-  Buffer.save_except_sizes,
-  Buffer.save_names,
+  Buffer.save_changes,
   Buffer.write_through,
   Buffer.emergency_flush,
   format,
@@ -210,7 +208,7 @@ claim never uses Device.write except [
   Ledger.admit_shared,
   Ledger.recover,
   Ledger.save_log,
-  Buffer.save_names,
+  Buffer.save_changes,
   FileSystem.write_pointers,
   FileSystem.sync,
   FileSystem.set_reserve,

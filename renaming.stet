@@ -26,9 +26,9 @@ pub fn FileSystem.rename(edit self, file: File, name: Str) fails Refusal | Fault
   claim identical(@space, old @space) and @free_blocks() == (old self).free_blocks()
 
   // It only writes if the reserve is full, or if the name has to leave another block first.
-  claim never uses Device.write except [Ledger.make_room, Buffer.save_names]
+  claim never uses Device.write except [Ledger.make_room, Buffer.save_changes]
   claim (old @buffer).room() == 0 or Ledger.make_room never called
-  claim (old self).is_saved_elsewhere(name, file.slot) or Buffer.save_names never called
+  claim (old self).is_saved_elsewhere(name, file.slot) or Buffer.save_changes never called
 
   _ = @inode(file)
   if not 1 <= name.size <= max_name_size { fail Refusal.bad_name }
@@ -107,10 +107,10 @@ fn FileSystem.free_name(edit self, name: Str, slot: Slot) fails Fault {
   claim @keeps_files(old self) and @keeps_data_area(old self)
   claim if fails { device_has_failed() }
   claim @buffer.room() == (old @buffer).room()
-  claim (old self).is_saved_elsewhere(name, slot) or Buffer.save_names never called
+  claim (old self).is_saved_elsewhere(name, slot) or Buffer.save_changes never called
 
   block = @buffer.unsure_block(name) else @block_with_old_name(name) else return
-  if block != @layout.entry_place(slot).block { @buffer.save_names(block) }
+  if block != @layout.entry_place(slot).block { @buffer.save_changes(block, :names) }
 }
 
 fn FileSystem.block_with_old_name(self, name: Str) -> Size? {

@@ -4,6 +4,8 @@
 // nothing else. It reads nothing and allocates no block. Each is held once, under its number,
 // however many changes share it.
 
+part directory
+
 import ../device { Device, Fault, Geometry }
 import ../energy { Costs, Microjoules, exact_price }
 import ./layout {
@@ -222,93 +224,6 @@ pub spec fn Buffer.is_as_before(self, before: Buffer) -> Bool {
   identical(self, Buffer { ..before, unsure_names: @unsure_names })
 }
 
-fn write_directory(block: Size, bytes: [u8], edit unsure_names: UnsureNames) fails Fault {
-  Device.write(block, bytes) catch fault {
-    unsure_names.get_or_insert_by(block, () => Set()).extend(names_in(bytes))
-    fail fault
-  }
-
-  unsure_names.swap_remove(block)
-}
-
-// The directory block in which a write that failed may have left this name.
-pub fn Buffer.unsure_block(self, name: Str) -> Size? {
-  for block, names in @unsure_names {
-    if names.has(name) { return block }
-  }
-
-  none
-}
-
-// Whether a held directory entry has less than this size on the device.
-pub fn Buffer.is_saved_below(self, entry: Place, size: Size) -> Bool {
-  proved require @can_have_entry(entry.at)
-  claim not result or @has(entry.block)
-
-  page = @pages.get(entry.block) else return false
-  page.loaded is some(loaded) and load_size(loaded, entry.at) < u64(size)
-}
-
-// Whether a held directory entry has a larger size than it does on the device.
-pub fn Buffer.has_grown(self, entry: Place) -> Bool {
-  proved require @can_have_entry(entry.at)
-
-  page = @pages.get(entry.block) else return false
-  page.loaded is some(loaded) and load_size(loaded, entry.at) < load_size(page.bytes, entry.at)
-}
-
-// Whether a held directory entry has this name on the device.
-pub fn Buffer.is_saved_as(self, entry: Place, name: Str) -> Bool {
-  proved require @can_have_entry(entry.at)
-
-  page = @pages.get(entry.block) else return false
-  page.loaded is some(loaded) and has_name(loaded, entry.at, name)
-}
-
-// Saves just the renames and removals in a directory block. The block stays held.
-pub fn Buffer.save_names(edit self, block: Size) fails Fault {
-  claim @holds_the_same_as(old self)
-  claim if fails { device_has_failed() }
-
-  edit page = @pages.get(block) else return
-  var bytes = copy page.loaded else return
-  copy_names(edit bytes, page.bytes)
-  write_directory(block, bytes, edit @unsure_names)
-  page.loaded = bytes
-}
-
-// Brings one entry on the device up to date. Of the others in its block, only the renames and
-// removals are saved, since this entry may have taken a name from one. The block stays held.
-pub fn Buffer.save_entry(edit self, entry: Place) fails Fault {
-  proved require @can_have_entry(entry.at)
-  claim @holds_the_same_as(old self)
-  claim if fails { device_has_failed() }
-
-  // A block that isn't held is already up to date.
-  edit page = @pages.get(entry.block) else return
-  var bytes = copy page.loaded else return
-  copy_names(edit bytes, page.bytes)
-  end = entry.at + entry_size
-  bytes[entry.at..end].copy_from(page.bytes[entry.at..end])
-  write_directory(entry.block, bytes, edit @unsure_names)
-  page.loaded = bytes
-}
-
-// Saves a directory block, but doesn't let the entries at these positions grow. The block stays
-// held.
-pub fn Buffer.save_except_sizes(edit self, block: Size, capped: [Size]) fails Fault {
-  proved require every at in capped { @can_have_entry(at) }
-  claim @holds_the_same_as(old self)
-  claim if fails { device_has_failed() }
-
-  edit page = @pages.get(block) else return
-  loaded = page.loaded else return
-  var bytes = copy page.bytes
-  for at in capped { lower_size(edit bytes, at, load_size(loaded, at)) }
-  write_directory(block, bytes, edit @unsure_names)
-  page.loaded = bytes
-}
-
 // Writes a block without holding it. A cut may leave it torn, so no file can have it yet.
 pub fn Buffer.write_through(edit self, block: Size, bytes: [u8]) fails Fault {
   proved require not @has(block) and 0 < block < @block_count and bytes.size == @block_size
@@ -485,10 +400,6 @@ spec fn Buffer.are_capped_at(self, ends: SpecMap<Place, Size>, stand_ins: StandI
           }
     }
   }
-}
-
-pub spec fn Buffer.can_have_entry(self, at: Size) -> Bool {
-  at % entry_size == 0 and at + entry_size <= @block_size
 }
 
 // What a flush writes in place of some directory pages. The pages keep the latest sizes, for the

@@ -195,14 +195,15 @@ fn Ledger.unpin(edit self, slot: Slot) {
   @change_share(slot, block, :unpin)
 }
 
-// Once all else is saved, this writes the directory blocks that are left, so that the entries that
-// are held back don't keep their neighbors off the device.
+// Once all else is saved, this writes the directory blocks that are left, so that the stalled
+// files that pinned them don't keep their neighbors off the device.
 fn Ledger.save_neighbors(self, edit buffer: Buffer) fails Fault {
   proved require @covers(buffer) and @accounts.is_empty()
   claim buffer.holds_the_same_as(old buffer) and buffer.keeps(old buffer)
   claim if fails { device_has_failed() }
 
   for block, share in @sharers {
-    buffer.save_except_sizes(block, share.pinned_by.map(slot => @layout.entry_place(slot).at))
+    stalled = share.pinned_by.map(slot => @layout.entry_place(slot).at)
+    buffer.save_changes(block, :all_but_growth(stalled))
   }
 }

@@ -27,7 +27,7 @@ pub fn Ledger.save_log(edit self, edit buffer: Buffer, slot: Slot, entry: Place)
 
   if @accounts.has(slot) { @save_own(edit buffer, slot, :data, 0) }
   if @is_stalled(slot) { fail Fault.io_error }
-  buffer.save_entry(entry)
+  buffer.save_changes(entry.block, :entry(entry.at))
 }
 
 // Saves until the reserve can pay for these blocks too.

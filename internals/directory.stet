@@ -1,0 +1,100 @@
+// What the device has of the directory blocks that are held, and saving a part of one early.
+
+part of buffer
+
+// Which of a directory block's changes to save. Each has all the block's renames and removals,
+// since one entry may have taken its name from another.
+// - `names` has nothing more.
+// - `entry` has all of the entry at this position.
+// - `all_but_growth` has everything, but doesn't let the entries at these positions grow.
+pub type Changes = names | entry(Size) | all_but_growth(List<Size>)
+
+// Saves some of a directory block's changes. The block stays held.
+pub fn Buffer.save_changes(edit self, block: Size, changes: Changes) fails Fault {
+  proved require changes.fit_in(@block_size)
+  claim @holds_the_same_as(old self)
+  claim if fails { device_has_failed() }
+
+  // A block that isn't held is already up to date.
+  edit page = @pages.get(block) else return
+  loaded = page.loaded else return
+  bytes = changes.applied_to(loaded, latest: page.bytes)
+  write_directory(block, bytes, edit @unsure_names)
+  page.loaded = bytes
+}
+
+fn Changes.applied_to(self, loaded: [u8], latest: [u8]) -> List<u8> {
+  proved require loaded.size == latest.size and @fit_in(latest.size)
+  claim result.size == latest.size
+
+  var bytes = if self is :all_but_growth(_) { copy latest } else { copy loaded }
+  match self {
+    :names => copy_names(edit bytes, latest)
+    :entry(at) => {
+      copy_names(edit bytes, latest)
+      bytes[at..at + entry_size].copy_from(latest[at..at + entry_size])
+    }
+    :all_but_growth(entries) => for at in entries {
+      lower_size(edit bytes, at, load_size(loaded, at))
+    }
+  }
+
+  bytes
+}
+
+pub spec fn Changes.fit_in(self, block_size: Size) -> Bool {
+  match self {
+    :names => true
+    :entry(at) => is_entry_start(at, block_size)
+    :all_but_growth(entries) => every at in entries { is_entry_start(at, block_size) }
+  }
+}
+
+spec fn is_entry_start(at: Size, block_size: Size) -> Bool {
+  at % entry_size == 0 and at + entry_size <= block_size
+}
+
+pub spec fn Buffer.can_have_entry(self, at: Size) -> Bool { is_entry_start(at, @block_size) }
+
+fn write_directory(block: Size, bytes: [u8], edit unsure_names: UnsureNames) fails Fault {
+  Device.write(block, bytes) catch fault {
+    unsure_names.get_or_insert_by(block, () => Set()).extend(names_in(bytes))
+    fail fault
+  }
+
+  unsure_names.swap_remove(block)
+}
+
+// The directory block in which a write that failed may have left this name.
+pub fn Buffer.unsure_block(self, name: Str) -> Size? {
+  for block, names in @unsure_names {
+    if names.has(name) { return block }
+  }
+
+  none
+}
+
+// Whether a held directory entry has this name on the device.
+pub fn Buffer.is_saved_as(self, entry: Place, name: Str) -> Bool {
+  proved require @can_have_entry(entry.at)
+
+  page = @pages.get(entry.block) else return false
+  page.loaded is some(loaded) and has_name(loaded, entry.at, name)
+}
+
+// Whether a held directory entry has less than this size on the device.
+pub fn Buffer.is_saved_below(self, entry: Place, size: Size) -> Bool {
+  proved require @can_have_entry(entry.at)
+  claim not result or @has(entry.block)
+
+  page = @pages.get(entry.block) else return false
+  page.loaded is some(loaded) and load_size(loaded, entry.at) < u64(size)
+}
+
+// Whether a held directory entry has a larger size than it does on the device.
+pub fn Buffer.has_grown(self, entry: Place) -> Bool {
+  proved require @can_have_entry(entry.at)
+
+  page = @pages.get(entry.block) else return false
+  page.loaded is some(loaded) and load_size(loaded, entry.at) < load_size(page.bytes, entry.at)
+}
