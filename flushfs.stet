@@ -26,6 +26,7 @@ import ./internals/layout {
   Entry, Layout, is_in_size, more_bytes_take_more_blocks, piece_is_in_one_block, step_spans_two,
 }
 import ./internals/ledger { Ledger, Need, keeps_all_but_blanks }
+import ./internals/lingering { LingeringNames }
 import ./internals/ranking { Slot }
 import ./internals/records {
   are_recorded, entry_of, has_chain, has_link, is_recorded, keeps_entry, links_make_a_chain,
@@ -120,13 +121,9 @@ pub unique type FileSystem {
   // A mount puts the lowest last, so that new files share directory blocks.
   vacant: List<Slot>,
   // The files removed since the last sync. The device may still have their entries, so their slots
-  // and blocks aren't used again until the next one, and no new file gets their names. Otherwise a
-  // crash with no emergency flush could leave one file's bytes in another.
+  // and blocks aren't used again until the next one. Otherwise a crash with no emergency flush
+  // could leave one file's bytes in another.
   removed: Set<Slot> = Set(),
-  removed_names: Set<Text> = Set(),
-  // Names that were given up by a rename or a removal, and the slot that may still have each on the
-  // device.
-  old_names: Map<Text, Slot> = Map(),
   // Why changes are being refused, if they are.
   halted: Refusal?,
   // How many bitmap blocks the mount had to rewrite.
@@ -143,7 +140,6 @@ pub unique type FileSystem {
   claim every slot in @vacant { is_vacant(@inodes, slot) }
   claim @vacant.all_distinct(slot => slot)
   claim every slot in @removed { is_vacant(@inodes, slot) and not @vacant.has(slot) }
-  claim every _, slot in @old_names { slot < @inodes.size }
   // No slot and no block is ever lost.
   claim every slot, inode in @inodes {
     not inode.name.is_empty() or @vacant.has(slot) or @removed.has(slot)
@@ -163,7 +159,7 @@ pub unique type FileSystem {
   claim if @is_read_only() {
     @buffer.size() == 0
       and @removed.is_empty()
-      and @removed_names.is_empty()
+      and @buffer.lingering.removed.is_empty()
       and @space.retired.is_empty()
   }
   claim every pub method { @is_read_only() == (old self).is_read_only() }
@@ -216,6 +212,9 @@ claim never uses Device.write except [
   format,
   mount,
 ]
+
+// A name only lingers if the device had it as its file gave it up, or if a write of it has failed.
+claim never uses LingeringNames.add except [Buffer.give_up_name, buffer.write_directory]
 
 // Ordinary work never spends the reserve.
 claim never uses Device.switch_to_capacitor except [FileSystem.emergency_flush]
@@ -430,7 +429,7 @@ fn FileSystem.slot_for(edit self, name: Str) -> Slot fails Refusal | Fault {
   claim @keeps_files(old self) and @space.free_count >= old @space.free_count
   claim @free_blocks() == (old self).free_blocks()
   claim if succeeds {
-    result < @inodes.size and @vacant.last() == result and not @removed_names.has(name)
+    result < @inodes.size and @vacant.last() == result and not @buffer.lingering.removed.has(name)
   }
 
   claim if fails Fault(_) { device_has_failed() }
@@ -438,9 +437,12 @@ fn FileSystem.slot_for(edit self, name: Str) -> Slot fails Refusal | Fault {
     refusal is :too_many_files and every inode in @inodes { not inode.name.is_empty() }
   }
 
-  if @removed_names.has(name) or (@vacant.is_empty() and not @removed.is_empty()) { @sync() }
+  if @buffer.lingering.removed.has(name) or (@vacant.is_empty() and not @removed.is_empty()) {
+    @sync()
+  }
+
   slot = @vacant.last() else fail Refusal.too_many_files
-  @free_name(name, slot)
+  @buffer.free_name(name, @layout.entry_place(slot).block)
   slot
 }
 
@@ -478,7 +480,7 @@ fn FileSystem.occupy(edit self, slot: Slot, inode: Inode) -> File {
 spec fn FileSystem.can_add(self, slot: Slot, inode: Inode) -> Bool {
   1 <= inode.name.size <= max_name_size
     and not @slots.has(inode.name)
-    and not @removed_names.has(inode.name)
+    and not @buffer.lingering.removed.has(inode.name)
     and @inodes.get(slot)?.generation == inode.generation
     and inode.fits(@layout)
     and inode.cut_start is none
@@ -505,7 +507,7 @@ pub fn FileSystem.remove(edit self, file: File) fails Refusal | Fault uses Devic
 
   @ledger.admit_removal(edit @buffer, file.slot, @inodes[file.slot].data_blocks)
   proof only_its_data_is_lost(old self, @buffer, file.slot)
-  @note_old_name(file.slot)
+  @buffer.give_up_name(@layout.entry_place(file.slot), @inodes[file.slot].name, is_removal: true)
   blocks = @vacate(file.slot)
   @mark_all(file.slot, blocks, is_free: true)
 }
@@ -525,7 +527,6 @@ fn FileSystem.vacate(edit self, slot: Slot) -> List<u32> {
   proof one_file_changes(old self, @buffer, @inodes, slot)
   @slots.swap_remove(gone.name)
   @removed.add(slot)
-  @removed_names.add(gone.name)
   blocks = gone.sorted_blocks(proof_only(slot), @space.used)
   @space.retire(blocks)
   blocks
@@ -613,17 +614,17 @@ pub fn FileSystem.sync(edit self) fails Refusal | Fault uses Device {
     @price() == 0
       and @space.retired.is_empty()
       and @removed.is_empty()
-      and @removed_names.is_empty()
+      and @buffer.lingering.removed.is_empty()
   }
 
   if @halted is some(:shut_down) { fail Refusal.shut_down }
   if @is_read_only() { return }
   @ledger.sync(edit @buffer)
 
+  @buffer.free_removed_names()
   @space.reclaim()
   @vacant.append(@removed.keys())
   @removed.clear()
-  @removed_names.clear()
 }
 
 // Reports a new reserve, as the capacitor charges, cools or ages, and saves enough to fit in it.

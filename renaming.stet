@@ -1,8 +1,4 @@
-// Renaming a file, in such a way that the device never has one name twice.
-//
-// The names in a directory block all reach the device together, so a name can pass between its
-// files in memory. Blocks reach it in any order, or not at all, so a name has to leave the device
-// before it passes to a file in another block.
+// Renaming a file. internals/lingering.stet says why the device never gets one name twice.
 
 part of flushfs
 
@@ -28,7 +24,7 @@ pub fn FileSystem.rename(edit self, file: File, name: Str) fails Refusal | Fault
   // It only writes if the reserve is full, or if the name has to leave another block first.
   claim never uses Device.write except [Ledger.make_room, Buffer.save_changes]
   claim (old @buffer).room() == 0 or Ledger.make_room never called
-  claim (old self).is_saved_elsewhere(name, file.slot) or Buffer.save_changes never called
+  claim (old self).lingers_elsewhere(name, file.slot) or Buffer.save_changes never called
 
   _ = @inode(file)
   if not 1 <= name.size <= max_name_size { fail Refusal.bad_name }
@@ -37,9 +33,10 @@ pub fn FileSystem.rename(edit self, file: File, name: Str) fails Refusal | Fault
   if @halted is some(refusal) { fail refusal }
   if holder == file.slot { return }
 
-  @free_name(name, file.slot)
+  entry = @layout.entry_place(file.slot)
+  @buffer.free_name(name, entry.block)
   @admit_entry(file.slot)
-  @note_old_name(file.slot)
+  @buffer.give_up_name(entry, @inodes[file.slot].name, is_removal: false)
   @set_name(file.slot, name)
   proof renaming_keeps_bytes(self, old self, file.slot, name)
 }
@@ -52,15 +49,11 @@ spec fn FileSystem.refusal_to_rename(self, file: File, name: Str) -> Refusal? {
   @halted
 }
 
-// Whether the buffer's notes show that the device may have this name, in a directory block other
-// than this slot's.
-spec fn FileSystem.is_saved_elsewhere(self, name: Str, slot: Slot) -> Bool {
-  if slot >= @layout.max_files { return false }
-  own = @layout.entry_place(slot).block
-  (@buffer.unsure_block(name) else own) != own or any other in 0..@layout.max_files {
-    @layout.entry_place(other).block != own
-      and @buffer.is_saved_as(@layout.entry_place(other), name)
-  }
+// Whether the device may still have this name, in a directory block other than this slot's.
+spec fn FileSystem.lingers_elsewhere(self, name: Str, slot: Slot) -> Bool {
+  slot < @layout.max_files
+    and @buffer.lingering.blocks.get(name) is some(block)
+    and block != @layout.entry_place(slot).block
 }
 
 fn FileSystem.set_name(edit self, slot: Slot, name: Str) {
@@ -86,34 +79,4 @@ fn FileSystem.set_name(edit self, slot: Slot, name: Str) {
   }
 
   proof one_file_changes(old self, @buffer, @inodes, slot)
-}
-
-// Notes that a file is about to give up its name, if that's the one that it has on the device.
-fn FileSystem.note_old_name(edit self, slot: Slot) {
-  proved require slot < @inodes.size
-
-  // The device has at most one name for each slot, so this drops at least half of the notes.
-  if @old_names.size >= 2 * @inodes.size {
-    @old_names.retain((name, holder) => @buffer.is_saved_as(@layout.entry_place(holder), name))
-  }
-
-  name = @inodes[slot].name
-  if @buffer.is_saved_as(@layout.entry_place(slot), name) { @old_names[name] = slot }
-}
-
-// Makes it safe to give this slot a name that no file has.
-fn FileSystem.free_name(edit self, name: Str, slot: Slot) fails Fault {
-  proved require @halted is none and slot < @inodes.size
-  claim @keeps_files(old self) and @keeps_data_area(old self)
-  claim if fails { device_has_failed() }
-  claim @buffer.room() == (old @buffer).room()
-  claim (old self).is_saved_elsewhere(name, slot) or Buffer.save_changes never called
-
-  block = @buffer.unsure_block(name) else @block_with_old_name(name) else return
-  if block != @layout.entry_place(slot).block { @buffer.save_changes(block, :names) }
-}
-
-fn FileSystem.block_with_old_name(self, name: Str) -> Size? {
-  entry = @layout.entry_place(try @old_names.get(name))
-  if @buffer.is_saved_as(entry, name) { entry.block } else { none }
 }

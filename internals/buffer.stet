@@ -11,6 +11,7 @@ import ../energy { Costs, Microjoules, exact_price }
 import ./layout {
   Place, copy_names, entry_size, has_name, is_in_size, load_size, lower_size, names_in, size_in,
 }
+import ./lingering { LingeringNames }
 
 // These are in the order of an emergency flush. A directory entry only reaches the device after all
 // that it refers to, and bitmaps come last because a mount can rebuild them.
@@ -31,17 +32,13 @@ fn Page.new(kind: Kind, start: Size, take bytes: List<u8>) -> Page {
 // The bytes of some of a device's blocks, for proofs.
 pub type Image = SpecMap<Size, List<u8>>
 
-// For a directory block whose latest writes failed, the names that they had. Any of those writes
-// may have been stored, so the device may have these names as well as the loaded ones.
-type UnsureNames = Map<Size, Set<Text>>
-
 pub type Buffer {
   pub readonly block_size: Size,
   pub readonly block_count: Size,
   pub readonly costs: Costs,
   pub readonly reserve: Microjoules,
   pub readonly pages: Map<Size, Page> = Map(),
-  unsure_names: UnsureNames = Map(),
+  pub readonly lingering: LingeringNames = LingeringNames.new(),
   // The memory of pages that were saved, for the next ones to use.
   spare: List<List<u8>> = [],
   // What each block had when it was last written, or when the mount read it. A block that's held
@@ -208,8 +205,12 @@ pub fn Buffer.save(edit self, block: Size) fails Fault {
     @is_as_before(old self)
   }
 
+  claim if succeeds and (old @pages)[block].kind is :directory {
+    @lingering.has_cleared(old @lingering, block)
+  }
+
   if @pages[block].kind is :directory {
-    write_directory(block, @pages[block].bytes, edit @unsure_names)
+    write_directory(block, @pages[block].bytes, edit @lingering)
   } else {
     Device.write(block, @pages[block].bytes)
   }
@@ -221,7 +222,7 @@ pub fn Buffer.save(edit self, block: Size) fails Fault {
 
 // Whether nothing has changed, apart from the names that the device may have.
 pub spec fn Buffer.is_as_before(self, before: Buffer) -> Bool {
-  identical(self, Buffer { ..before, unsure_names: @unsure_names })
+  identical(self, Buffer { ..before, lingering: @lingering })
 }
 
 // Writes a block without holding it. A cut may leave it torn, so no file can have it yet.

@@ -14,12 +14,13 @@ pub fn Buffer.save_changes(edit self, block: Size, changes: Changes) fails Fault
   proved require changes.fit_in(@block_size)
   claim @holds_the_same_as(old self)
   claim if fails { device_has_failed() }
+  claim @lingering.has_cleared(old @lingering, block) or identical(@pages, old @pages)
 
   // A block that isn't held is already up to date.
   edit page = @pages.get(block) else return
   loaded = page.loaded else return
   bytes = changes.applied_to(loaded, latest: page.bytes)
-  write_directory(block, bytes, edit @unsure_names)
+  write_directory(block, bytes, edit @lingering)
   page.loaded = bytes
 }
 
@@ -56,26 +57,53 @@ spec fn is_entry_start(at: Size, block_size: Size) -> Bool {
 
 pub spec fn Buffer.can_have_entry(self, at: Size) -> Bool { is_entry_start(at, @block_size) }
 
-fn write_directory(block: Size, bytes: [u8], edit unsure_names: UnsureNames) fails Fault {
+// Every write of a directory block on the mains goes through this.
+fn write_directory(block: Size, bytes: [u8], edit names: LingeringNames) fails Fault {
+  claim if succeeds { names.has_cleared(old names, block) } else { device_has_failed() }
+
   Device.write(block, bytes) catch fault {
-    unsure_names.get_or_insert_by(block, () => Set()).extend(names_in(bytes))
+    for name in names_in(bytes) { names.add(name, block) }
     fail fault
   }
 
-  unsure_names.swap_remove(block)
+  names.clear_block(block)
 }
 
-// The directory block in which a write that failed may have left this name.
-pub fn Buffer.unsure_block(self, name: Str) -> Size? {
-  for block, names in @unsure_names {
-    if names.has(name) { return block }
+// Records that the file with this held entry is about to be renamed or removed.
+pub fn Buffer.give_up_name(edit self, entry: Place, name: Str, is_removal: Bool) {
+  proved require @can_have_entry(entry.at)
+  claim @is_as_before(old self)
+  claim every other: Text {
+    @lingering.blocks.get(other)
+      == if other == name and @is_saved_as(entry, name) {
+        entry.block
+      } else {
+        (old @lingering.blocks).get(other)
+      }
   }
 
-  none
+  if @is_saved_as(entry, name) { @lingering.add(name, entry.block) }
+  if is_removal { @lingering.add_removed(name) }
+}
+
+// Makes it safe for a file in this directory block to take a name that no file has.
+pub fn Buffer.free_name(edit self, name: Str, block: Size) fails Fault {
+  claim @holds_the_same_as(old self)
+  claim if fails { device_has_failed() }
+
+  if @lingering.blocks.get(name) is some(other) and other != block { @save_changes(other, :names) }
+}
+
+// Frees the names of removed files, once a sync has saved everything.
+pub fn Buffer.free_removed_names(edit self) {
+  proved require @size() == 0
+  claim @is_as_before(old self) and @lingering.removed.is_empty()
+
+  @lingering.clear_removed()
 }
 
 // Whether a held directory entry has this name on the device.
-pub fn Buffer.is_saved_as(self, entry: Place, name: Str) -> Bool {
+fn Buffer.is_saved_as(self, entry: Place, name: Str) -> Bool {
   proved require @can_have_entry(entry.at)
 
   page = @pages.get(entry.block) else return false

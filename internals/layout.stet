@@ -360,8 +360,11 @@ pub fn has_name(block: [u8], at: Size, name: Str) -> Bool {
   block[at + name_size_at] == name.size and block[at + name_at..at + entry_size].starts_with(name)
 }
 
+// The names of the files in a directory block.
 pub fn names_in(block: [u8]) -> List<Text> {
-  block.chunks(entry_size).filter_map(entry => Entry.load(entry, 0)?.name)
+  var names = block.chunks(entry_size).filter_map(entry => Entry.load(entry, 0)?.name)
+  names.retain(name => not name.is_empty())
+  names
 }
 
 // Brings the renames and removals in a directory block up to date with a later copy of it. Those
