@@ -2,13 +2,16 @@
 //
 // A change is acknowledged when its call returns. It may then be only in memory, but the reserve is
 // enough to save it, along with all the others. When the power fails, call `emergency_flush`.
+//
+// This file has the calls that mount a volume, open and remove its files, and save them. Those that
+// read and write are in contents.stet, `open_log` is in logs.stet, and `rename` in renaming.stet.
 
 pub module
 
 must only panic explicitly
 must terminate
 
-part contents, logs, planning, promise, renaming, proofs/lemmas
+part bitmap, contents, logs, planning, promise, renaming, slots, proofs/lemmas
 
 import ./device { Device, Fault, Geometry }
 import ./energy { Costs, Microjoules, exact_price }
@@ -181,10 +184,6 @@ pub unique type FileSystem {
   claim every pub method { @costs() == (old self).costs() }
   claim every pub method except [set_reserve] { @reserve() == (old self).reserve() }
 
-spec fn is_vacant(inodes: [Inode], slot: Slot) -> Bool {
-  slot < inodes.size and inodes[slot].name.is_empty()
-}
-
 // Once a volume is mounted, the buffer sees every write, and every read that a change depends on.
 claim never uses Device.write except [
   Buffer.save,
@@ -313,37 +312,6 @@ pub fn mount_read_only(costs: Costs) -> FileSystem fails VolumeError | Fault use
   }
 }
 
-fn vacant_slots(inodes: [Inode]) -> List<Slot> {
-  claim every slot: Slot { result.has(slot) == is_vacant(inodes, slot) }
-  claim result.all_distinct(slot => slot)
-
-  var vacant = List<Slot>()
-  for slot, inode in reverse inodes {
-    invariant every listed in vacant { listed >= slot and is_vacant(inodes, listed) }
-    invariant every other in slot..inodes.size { not is_vacant(inodes, other) or vacant.has(other) }
-    invariant vacant.all_distinct(listed => listed)
-
-    if inode.name.is_empty() { vacant.push(slot) }
-  }
-
-  vacant
-}
-
-fn refusal_at(costs: Costs, reserve: Microjoules) -> Refusal? {
-  if costs.blocks_within(reserve) < min_reserve_blocks { :reserve_too_low } else { none }
-}
-
-// Whether changes are accepted, unless the reserve can't pay for the costliest step.
-spec fn FileSystem.is_open_if_paid_for(self) -> Bool {
-  if exact_price(@costs(), min_reserve_blocks) <= @reserve() {
-    @halted is none
-  } else {
-    @halted is some(:reserve_too_low)
-  }
-}
-
-fn FileSystem.is_read_only(self) -> Bool { @halted is some(:read_only) }
-
 pub fn FileSystem.costs(self) -> Costs { @buffer.costs }
 
 pub fn FileSystem.reserve(self) -> Microjoules { @buffer.reserve }
@@ -385,18 +353,6 @@ pub fn FileSystem.find(self, name: Str) -> File? {
   File { slot, generation: @inodes[slot].generation }
 }
 
-spec fn FileSystem.has(self, file: File) -> Bool {
-  @inodes.get(file.slot) is some(inode)
-    and inode.generation == file.generation
-    and not inode.name.is_empty()
-}
-
-fn FileSystem.inode(self, file: File) -> read Inode fails Refusal {
-  inode = @inodes.get(file.slot) else fail Refusal.no_such_file
-  if inode.generation != file.generation or inode.name.is_empty() { fail Refusal.no_such_file }
-  inode
-}
-
 // Returns the file with this name, after making an empty one if there's none.
 pub fn FileSystem.open(edit self, name: Str) -> File fails Refusal | Fault uses Device {
   claim @keeps_files(old self)
@@ -423,72 +379,6 @@ pub fn FileSystem.open(edit self, name: Str) -> File fails Refusal | Fault uses 
   @occupy(slot, Inode { name, generation: @inodes[slot].generation })
 }
 
-// Returns the slot that a new file with this name will have.
-fn FileSystem.slot_for(edit self, name: Str) -> Slot fails Refusal | Fault {
-  proved require @halted is none
-  claim @keeps_files(old self) and @space.free_count >= old @space.free_count
-  claim @free_blocks() == (old self).free_blocks()
-  claim if succeeds {
-    result < @inodes.size and @vacant.last() == result and not @buffer.lingering.removed.has(name)
-  }
-
-  claim if fails Fault(_) { device_has_failed() }
-  claim if fails Refusal(refusal) {
-    refusal is :too_many_files and every inode in @inodes { not inode.name.is_empty() }
-  }
-
-  if @buffer.lingering.removed.has(name) or (@vacant.is_empty() and not @removed.is_empty()) {
-    @sync()
-  }
-
-  slot = @vacant.last() else fail Refusal.too_many_files
-  @buffer.free_name(name, @layout.entry_place(slot).block)
-  slot
-}
-
-// Puts a new file in its slot, and gives it any blocks that it has.
-fn FileSystem.occupy(edit self, slot: Slot, inode: Inode) -> File {
-  proved require @halted is none and @vacant.last() == slot and @can_add(slot, inode)
-  proved require @buffer.has(@layout.entry_place(slot).block)
-  claim @keeps_files(old self) and @inodes[slot] == inode
-  claim result.slot == slot and @find(inode.name) == result
-  claim @free_blocks() == (old self).free_blocks() - inode.block_count()
-
-  store_entry(@layout, edit @buffer, slot, inode.entry())
-  use_blocks(edit @space, inode.data_blocks, slot, is_pointer: false)
-  use_blocks(edit @space, inode.pointer_blocks, slot, is_pointer: true)
-  @inodes[slot] = inode
-  proof if @buffer.is_device_sound {
-    same_blocks_same_chain(
-      @layout,
-      @buffer.image(),
-      (old @buffer).image(),
-      inode.data_blocks,
-      inode.pointer_blocks,
-    )
-  }
-
-  proof others_are_kept(@buffer, old @buffer, old @inodes, old @space.used, slot)
-  proof one_file_is_placed(@inodes, old @inodes, @space.used, old @space.used, slot)
-  proof one_file_changes(old self, @buffer, @inodes, slot)
-  @vacant.pop()
-  @slots[inode.name] = slot
-  File { slot, generation: inode.generation }
-}
-
-// Whether a file has a new name and free blocks, and only lacks its entry.
-spec fn FileSystem.can_add(self, slot: Slot, inode: Inode) -> Bool {
-  1 <= inode.name.size <= max_name_size
-    and not @slots.has(inode.name)
-    and not @buffer.lingering.removed.has(inode.name)
-    and @inodes.get(slot)?.generation == inode.generation
-    and inode.fits(@layout)
-    and inode.cut_start is none
-    and inode.is_free_in(@space)
-    and (not @buffer.is_device_sound
-      or has_chain(@layout, @buffer.image(), inode.data_blocks, inode.pointer_blocks))
-}
-
 // Removes a file, and drops its unsaved bytes. If the device fails, the file is either gone or
 // whole.
 pub fn FileSystem.remove(edit self, file: File) fails Refusal | Fault uses Device {
@@ -510,86 +400,6 @@ pub fn FileSystem.remove(edit self, file: File) fails Refusal | Fault uses Devic
   @buffer.give_up_name(@layout.entry_place(file.slot), @inodes[file.slot].name, is_removal: true)
   blocks = @vacate(file.slot)
   @mark_all(file.slot, blocks, is_free: true)
-}
-
-// Takes a file out of its slot, and returns the blocks that it had, in order.
-fn FileSystem.vacate(edit self, slot: Slot) -> List<u32> {
-  proved require @halted is none and slot < @inodes.size and not is_vacant(@inodes, slot)
-  proved require @buffer.has(@layout.entry_place(slot).block)
-  claim every block in result { block < @layout.block_count }
-  claim @has_removed(old self, slot)
-
-  // A generation is only ever compared, so it may wrap.
-  generation = @inodes[slot].generation +% 1
-  store_entry(@layout, edit @buffer, slot, Entry { generation })
-  gone = replace(edit @inodes[slot], Inode { generation })
-  @ledger.discard_own(edit @buffer, slot)
-  proof one_file_changes(old self, @buffer, @inodes, slot)
-  @slots.swap_remove(gone.name)
-  @removed.add(slot)
-  blocks = gone.sorted_blocks(proof_only(slot), @space.used)
-  @space.retire(blocks)
-  blocks
-}
-
-// Marks a file's blocks as free or in use. A large file may have more bitmap blocks than the
-// reserve covers, so they're paid for one at a time. If that's cut short, the next mount mends the
-// bitmap.
-fn FileSystem.mark_all(edit self, slot: Slot, blocks: [u32], is_free: Bool) fails Fault {
-  proved require @halted is none and slot < @inodes.size
-  proved require every block in blocks { block < @layout.block_count }
-  claim if fails { device_has_failed() }
-  claim @keeps_files(old self) and @keeps_data_area(old self)
-
-  for run in blocks.chunks_by(block => @layout.bit_place(block).block) {
-    invariant @keeps_files(old self) and @keeps_data_area(old self)
-
-    @mark_run(slot, run, is_free)
-  }
-}
-
-// Marks some blocks that all have their bits in one block of the bitmap.
-fn FileSystem.mark_run(edit self, slot: Slot, run: [u32], is_free: Bool) fails Fault {
-  proved require @halted is none and slot < @inodes.size and run.size > 0
-  proved require every block in run {
-    block < @layout.block_count
-      and @layout.bit_place(block).block == @layout.bit_place(run[0]).block
-  }
-
-  claim if fails { device_has_failed() }
-  claim @keeps_files(old self) and @keeps_data_area(old self)
-  claim Ledger.admit_shared.calls.size == 1
-
-  @ledger.admit_shared(edit @buffer, slot, @bitmap_need(run[0]))
-  spec admitted = self
-  for block in run {
-    invariant @buffer.holds_the_same_as(admitted.buffer)
-    invariant every other: Size {
-      other < @layout.directory_start or is_unchanged(@buffer, admitted.buffer, other)
-    }
-
-    mark(@layout, edit @buffer, block, is_free)
-  }
-
-  proof only_the_bitmap_changes(admitted, @buffer)
-}
-
-spec fn FileSystem.keeps_data_area(self, before: FileSystem) -> Bool {
-  every block: Size {
-    block < @layout.data_start or @buffer.keeps_block(before.buffer, block)
-  }
-}
-
-// Pays for a change to a slot's entry.
-fn FileSystem.admit_entry(edit self, slot: Slot) fails Fault {
-  proved require @halted is none and slot < @inodes.size
-  claim @keeps_files(old self) and @keeps_data_area(old self)
-  claim if succeeds { @buffer.has(@layout.entry_place(slot).block) } else { device_has_failed() }
-  claim Ledger.admit_shared.calls.size == 1
-  claim (old @buffer).room() == 0 or Ledger.make_room never called
-
-  block = @layout.entry_place(slot).block
-  @ledger.admit_shared(edit @buffer, slot, Need { block, kind: :directory })
 }
 
 // Saves everything on the mains, which brings the price to 0. If a file's data or pointer block
@@ -690,3 +500,18 @@ pub fn FileSystem.emergency_flush(edit self) fails Fault uses Device {
   if not @is_read_only() { @halted = :shut_down }
   @buffer.emergency_flush(@ledger.entries())
 }
+
+fn refusal_at(costs: Costs, reserve: Microjoules) -> Refusal? {
+  if costs.blocks_within(reserve) < min_reserve_blocks { :reserve_too_low } else { none }
+}
+
+// Whether changes are accepted, unless the reserve can't pay for the costliest step.
+spec fn FileSystem.is_open_if_paid_for(self) -> Bool {
+  if exact_price(@costs(), min_reserve_blocks) <= @reserve() {
+    @halted is none
+  } else {
+    @halted is some(:reserve_too_low)
+  }
+}
+
+fn FileSystem.is_read_only(self) -> Bool { @halted is some(:read_only) }

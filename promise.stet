@@ -39,6 +39,12 @@ spec fn FileSystem.keeps_others(self, before: FileSystem, changed: Int) -> Bool 
     }
 }
 
+spec fn FileSystem.keeps_data_area(self, before: FileSystem) -> Bool {
+  every block: Size {
+    block < @layout.data_start or @buffer.keeps_block(before.buffer, block)
+  }
+}
+
 // Whether only this file is gone, and its slot has moved on from the generation in its handle.
 spec fn FileSystem.has_removed(self, before: FileSystem, slot: Slot) -> Bool {
   was = before.inodes.get(slot) else return false
