@@ -260,22 +260,14 @@ pub fn mount(costs: Costs, reserve: Microjoules) -> FileSystem fails VolumeError
 
   loaded = Volume.load()
   repairs = loaded.repair_bitmap()
-  Volume { layout: shape, inodes, slots, space, seen } = take loaded
-  vacant = vacant_slots(inodes)
-  buffer = Buffer.new(shape.geometry(), costs, reserve, seen)
-  proof records.more_blocks_still_describe(shape, buffer.image(), seen, inodes)
-  prove are_recorded(shape, buffer, inodes)
-  FileSystem {
-    layout: shape,
-    inodes,
-    slots,
-    space,
-    buffer,
-    ledger: Ledger.new(shape),
-    vacant,
-    halted: refusal_at(costs, reserve),
-    repairs,
-  }
+  buffer = Buffer.new(loaded.layout.geometry(), costs, reserve, loaded.seen)
+  proof records.more_blocks_still_describe(
+    loaded.layout,
+    buffer.image(),
+    loaded.seen,
+    loaded.inodes,
+  )
+  assemble(loaded, buffer, refusal_at(costs, reserve), repairs, Damage {})
 }
 
 // Opens what's left of a volume that's damaged, or whose card has turned read-only. Files may be
@@ -295,21 +287,8 @@ pub fn mount_read_only(costs: Costs) -> FileSystem fails VolumeError | Fault use
   }
 
   (salvaged, damage) = salvage.load(volume.read_superblock())
-  Volume { layout: shape, inodes, slots, space, .. } = take salvaged
-  vacant = vacant_slots(inodes)
-  buffer = Buffer.for_damaged(shape.geometry(), costs)
-  FileSystem {
-    layout: shape,
-    inodes,
-    slots,
-    space,
-    buffer,
-    ledger: Ledger.new(shape),
-    vacant,
-    halted: :read_only,
-    repairs: 0,
-    damage,
-  }
+  buffer = Buffer.for_damaged(salvaged.layout.geometry(), costs)
+  assemble(salvaged, buffer, :read_only, repairs: 0, damage)
 }
 
 pub fn FileSystem.costs(self) -> Costs { @buffer.costs }
@@ -372,8 +351,7 @@ pub fn FileSystem.open(edit self, name: Str) -> File fails Refusal | Fault uses 
   }
 
   if @find(name) is some(file) { return file }
-  if not 1 <= name.size <= max_name_size { fail Refusal.bad_name }
-  if @halted is some(refusal) { fail refusal }
+  @check_new_file(name)
   slot = @slot_for(name)
   @admit_entry(slot)
   @occupy(slot, Inode { name, generation: @inodes[slot].generation })
@@ -499,6 +477,39 @@ pub fn FileSystem.emergency_flush(edit self) fails Fault uses Device {
 
   if not @is_read_only() { @halted = :shut_down }
   @buffer.emergency_flush(@ledger.entries())
+}
+
+// Puts a volume that a mount has read together with an empty buffer.
+fn assemble(
+  take found: Volume,
+  take buffer: Buffer,
+  halted: Refusal?,
+  repairs: Int,
+  take damage: Damage,
+) -> FileSystem {
+  proved require salvage.is_indexed(found) and found.inodes.size == found.layout.max_files
+  proved require buffer.block_size == found.layout.block_size
+    and buffer.block_count == found.layout.block_count
+  proved require buffer.size() == 0 and buffer.lingering.removed.is_empty()
+  proved require are_recorded(found.layout, buffer, found.inodes)
+  proved require halted is some(:read_only)
+    or (halted == refusal_at(buffer.costs, buffer.reserve)
+      and every inode in found.inodes { inode.cut_start is none })
+
+  Volume { layout: shape, inodes, slots, space, .. } = take found
+  vacant = vacant_slots(inodes)
+  FileSystem {
+    layout: shape,
+    inodes,
+    slots,
+    space,
+    buffer,
+    ledger: Ledger.new(shape),
+    vacant,
+    halted,
+    repairs,
+    damage,
+  }
 }
 
 fn refusal_at(costs: Costs, reserve: Microjoules) -> Refusal? {

@@ -41,8 +41,7 @@ pub fn FileSystem.open_log(edit self, name: Str, limit: Size) -> File fails Refu
     return file
   }
 
-  if not 1 <= name.size <= max_name_size { fail Refusal.bad_name }
-  if @halted is some(refusal) { fail refusal }
+  @check_new_file(name)
   ring = @layout.ring_blocks(limit)
   count = @layout.with_pointer_blocks(ring)
   if count > @free_blocks() { fail Refusal.no_space }

@@ -27,7 +27,7 @@ pub fn FileSystem.rename(edit self, file: File, name: Str) fails Refusal | Fault
   claim (old self).lingers_elsewhere(name, file.slot) or Buffer.save_changes never called
 
   _ = @inode(file)
-  if not 1 <= name.size <= max_name_size { fail Refusal.bad_name }
+  check_name(name)
   holder = @slots.get(name)
   if holder is some(slot) and slot != file.slot { fail Refusal.name_taken }
   if @halted is some(refusal) { fail refusal }

@@ -34,6 +34,16 @@ fn vacant_slots(inodes: [Inode]) -> List<Slot> {
   vacant
 }
 
+fn check_name(name: Str) fails Refusal {
+  if not 1 <= name.size <= max_name_size { fail Refusal.bad_name }
+}
+
+// Makes the checks that come first for any new file or log.
+fn FileSystem.check_new_file(self, name: Str) fails Refusal {
+  check_name(name)
+  if @halted is some(refusal) { fail refusal }
+}
+
 // Returns the slot that a new file with this name will have.
 fn FileSystem.slot_for(edit self, name: Str) -> Slot fails Refusal | Fault {
   proved require @halted is none
