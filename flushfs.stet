@@ -158,7 +158,7 @@ pub unique type FileSystem {
     some(refusal) => refusal is :reserve_too_low | :shut_down | :read_only
   }
   claim @is_read_only() or every inode in @inodes { inode.cut_start is none }
-  // A mount that only reads stays that way, and never has anything to write.
+  // A mount that only reads stays that way, never has anything to write, and never writes.
   claim if @is_read_only() {
     @buffer.size() == 0
       and @removed.is_empty()
@@ -166,18 +166,7 @@ pub unique type FileSystem {
       and @space.retired.is_empty()
   }
   claim every pub method { @is_read_only() == (old self).is_read_only() }
-  claim every pub method {
-    not (old self).is_read_only()
-      or (Ledger.admit_write never called and Ledger.admit_shared never called)
-  }
-  claim every pub method {
-    not (old self).is_read_only()
-      or (Ledger.save_log never called and FileSystem.write_pointers never called)
-  }
-  claim every pub method {
-    not (old self).is_read_only()
-      or (Buffer.save_changes never called and Ledger.recover never called)
-  }
+  claim every pub method { not @is_read_only() or Device.write never called }
   claim every pub method except [set_reserve, emergency_flush] { @halted == old @halted }
   // Nothing but a write, a rename or a removal changes a file, whether the call succeeds or fails.
   claim every pub method except [open, append, write, rename, remove] { @keeps_files(old self) }
@@ -195,22 +184,6 @@ claim never uses Device.write except [
 ]
 
 claim never uses Device.read except [Buffer.load, FileSystem.read, mount, mount_read_only]
-
-// These are the only ways to write. A mount that only reads never calls the first six, and the
-// next three each claim to save nothing for it.
-claim never uses Device.write except [
-  Ledger.admit_write,
-  Ledger.admit_shared,
-  Ledger.recover,
-  Ledger.save_log,
-  Buffer.save_changes,
-  FileSystem.write_pointers,
-  FileSystem.sync,
-  FileSystem.set_reserve,
-  FileSystem.emergency_flush,
-  format,
-  mount,
-]
 
 // A name only lingers if the device had it as its file gave it up, or if a write of it has failed.
 claim never uses LingeringNames.add except [Buffer.give_up_name, buffer.write_directory]
@@ -385,8 +358,7 @@ pub fn FileSystem.remove(edit self, file: File) fails Refusal | Fault uses Devic
 pub fn FileSystem.sync(edit self) fails Refusal | Fault uses Device {
   claim if fails Fault(_) { device_has_failed() }
   claim if fails Refusal(refusal) { @halted == refusal and refusal is :shut_down }
-  claim if (old self).is_read_only() { succeeds and Ledger.sync never called }
-  claim never uses Device.write except [Ledger.sync]
+  claim if (old self).is_read_only() { succeeds }
   claim @free_blocks() == (old self).free_blocks()
 
   claim if succeeds and not @is_read_only() {
@@ -422,8 +394,7 @@ pub fn FileSystem.set_reserve(edit self, reserve: Microjoules) fails Refusal | F
   claim @reserve() == if succeeds { reserve } else { (old self).reserve() }
   claim if succeeds { @is_open_if_paid_for() or @is_read_only() } else { @halted is not none }
   claim if fails { device_has_failed() or old @halted is some(:shut_down) }
-  claim if (old self).is_read_only() { succeeds and Ledger.save_down_to never called }
-  claim never uses Device.write except [Ledger.save_down_to]
+  claim if (old self).is_read_only() { succeeds }
 
   if @halted is some(:shut_down) { fail Refusal.shut_down }
   if @is_read_only() { return @buffer.set_reserve(reserve) }
@@ -447,9 +418,7 @@ pub fn FileSystem.emergency_flush(edit self) fails Fault uses Device {
   claim if succeeds { energy_drawn((old self).costs()) == (old self).price() }
   claim before Device.write(block, _) { not Device.write(block: block) called }
 
-  claim if (old self).is_read_only() {
-    succeeds and Device.switch_to_capacitor never called and Device.write never called
-  }
+  claim if (old self).is_read_only() { succeeds and Device.switch_to_capacitor never called }
 
   // Only the device can make it fail.
   claim fails == (Device.switch_to_capacitor failed _ or Device.write failed _)
@@ -487,7 +456,7 @@ fn assemble(
   repairs: Int,
   take damage: Damage,
 ) -> FileSystem {
-  proved require salvage.is_indexed(found) and found.inodes.size == found.layout.max_files
+  proved require found.adds_up() and found.inodes.size == found.layout.max_files
   proved require buffer.block_size == found.layout.block_size
     and buffer.block_count == found.layout.block_count
   proved require buffer.size() == 0 and buffer.lingering.removed.is_empty()

@@ -263,13 +263,8 @@ pub fn Buffer.emergency_flush(edit self, entries: Map<Size, Place>) fails Fault 
   // Only the device can make it fail.
   claim fails == (Device.switch_to_capacitor failed _ or Device.write failed _)
 
-  // Nothing that was held is left out, and nothing else on the device is touched.
+  // Each block is written, or else the call fails and it's still held, for the next try.
   claim if succeeds { @size() == 0 }
-  claim if succeeds {
-    every block, page in old @pages { Device.write(block, page.bytes) returned _ }
-  }
-
-  // If it fails, a block that it hasn't written is still held, for the next try.
   claim every block, page in old @pages {
     Device.write(block, page.bytes) returned _ or @pages.get(block) == page
   }

@@ -117,14 +117,16 @@ pub fn Volume.load() -> Volume fails VolumeError | Fault {
   volume
 }
 
-// Whether the files so far have their own names and blocks, and are as the device describes them.
-pub spec fn Volume.is_consistent(self) -> Bool {
+// Whether the files so far have their own names and blocks, and every other block is free.
+pub spec fn Volume.adds_up(self) -> Bool {
   are_placed(@layout, @inodes, @space)
     and are_named(@inodes, @slots)
-    and describes(@layout, @seen, @inodes)
     and @space.retired.is_empty()
     and @space.free_count + count_blocks(@inodes) == @space.end - @space.start
 }
+
+// Whether they're also as the device describes them.
+pub spec fn Volume.is_consistent(self) -> Bool { @adds_up() and describes(@layout, @seen, @inodes) }
 
 // Whether the directory has been read up to the next entry, whose block is in `bytes` unless the
 // entry starts it.

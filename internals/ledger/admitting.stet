@@ -75,6 +75,7 @@ pub fn Ledger.admit_removal(edit self, edit buffer: Buffer, slot: Slot, data_blo
       and not buffer.has(block)
       and data_blocks.first_where(own => @failed[slot].has(own)) is some(lost) {
     buffer.load(block, :directory, replaced: lost)
+    prove (old buffer).is_device_sound or not buffer.is_device_sound
     @disown_failed(slot, lost)
     @change_share(slot, block, :join)
   } else {

@@ -231,6 +231,7 @@ fn Ledger.save_file(edit self, edit buffer: Buffer, slot: Slot) fails Fault {
   @save_own(edit buffer, slot, :data, 0)
   @save_own(edit buffer, slot, :pointer, 0)
   while not @accounts[slot].shared_blocks.is_empty() {
+    invariant @loses_nothing(old self, buffer, old buffer)
     invariant @has_only_saved(slot, old self, buffer, old buffer)
     decreases @accounts[slot].shared_blocks.size
 
