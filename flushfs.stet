@@ -158,7 +158,7 @@ pub unique type FileSystem {
     some(refusal) => refusal is :reserve_too_low | :shut_down | :read_only
   }
   claim @is_read_only() or every inode in @inodes { inode.cut_start is none }
-  // A mount that only reads stays that way, never has anything to write, and never writes.
+  // A mount that only reads stays that way, and never has anything to write.
   claim if @is_read_only() {
     @buffer.size() == 0
       and @removed.is_empty()
@@ -166,6 +166,7 @@ pub unique type FileSystem {
       and @space.retired.is_empty()
   }
   claim every pub method { @is_read_only() == (old self).is_read_only() }
+  // It never writes. With `old self` here, the prover would follow every call down to its writes.
   claim every pub method { not @is_read_only() or Device.write never called }
   claim every pub method except [set_reserve, emergency_flush] { @halted == old @halted }
   // Nothing but a write, a rename or a removal changes a file, whether the call succeeds or fails.

@@ -1,4 +1,5 @@
-// What the device has of the directory blocks that are held, and saving a part of one early.
+// The names and sizes that the device has in the directory blocks that are held, and saving a part
+// of one early.
 
 part of buffer
 
