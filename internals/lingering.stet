@@ -27,9 +27,7 @@ pub fn LingeringNames.add(edit self, name: Str, block: Size) {
     @blocks.get(other) == if other == name { block } else { (old @blocks).get(other) }
   }
 
-  if @blocks.get(name) == block { return }
-  @blocks[name] = block
-  @by_block.get_or_insert(block, []).push(name)
+  if @blocks.put(name, block) != block { @by_block.get_or_insert(block, []).push(name) }
 }
 
 pub fn LingeringNames.clear_block(edit self, block: Size) {

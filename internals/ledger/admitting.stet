@@ -50,7 +50,7 @@ pub fn Ledger.admit_shared(edit self, edit buffer: Buffer, slot: Slot, need: Nee
   claim if succeeds { buffer.has(need.block) } else { device_has_failed() }
   claim if (old buffer).has(need.block) or (old buffer).room() > 0 { Ledger.make_room never called }
 
-  if not buffer.has(need.block) and buffer.room() == 0 { @make_room(edit buffer, [need]) }
+  if buffer.room() == 0 and not buffer.has(need.block) { @make_room(edit buffer, [need]) }
   @hold(edit buffer, slot, need)
 }
 

@@ -90,7 +90,7 @@ fn Ledger.change_share(edit self, slot: Slot, block: Size, change: ShareChange) 
       @accounts.get_or_insert_by(slot, () => Account {}).shared_blocks.push(block)
 
       // A file that releases nothing is ranked too, since its sharers are waiting on it.
-      @ranking.adjust(slot, 0)
+      if share.sole_member() is none { @ranking.adjust(slot, 0) }
     }
     :leave => {
       share.slots.swap_remove(slot)
