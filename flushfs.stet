@@ -235,12 +235,6 @@ pub fn mount(costs: Costs, reserve: Microjoules) -> FileSystem fails VolumeError
   loaded = Volume.load()
   repairs = loaded.repair_bitmap()
   buffer = Buffer.new(loaded.layout.geometry(), costs, reserve, loaded.seen)
-  proof records.more_blocks_still_describe(
-    loaded.layout,
-    buffer.image(),
-    loaded.seen,
-    loaded.inodes,
-  )
   assemble(loaded, buffer, refusal_at(costs, reserve), repairs, Damage {})
 }
 

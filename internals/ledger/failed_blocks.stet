@@ -105,6 +105,7 @@ fn Ledger.retry(edit self, edit buffer: Buffer, slot: Slot) fails Fault {
 
   blocks = @failed_blocks(slot)
   for done, block in blocks {
+    // The prover can find this one by itself, but may take minutes to.
     invariant @loses_nothing(old self, buffer, old buffer)
     invariant @only_stalls_on_error(old self) and @has_retried(old self, buffer, old buffer)
     invariant every i in done..blocks.size { has_failed(@failed, slot, blocks[i]) }
